@@ -1,0 +1,44 @@
+# Notes
+
+## Open questions
+The brief is silent on these. Each has the answer that the app gives today.
+
+- **What happens when a rating is lowered?** Its future bookings take more points, and might no longer fit. Those that fit are kept at the new points, and the rest are canceled. The supervisor sees which before saving, and the student is told.
+- **May a student who hasn't been rated reserve?** No. Anyone can create an account, so the first rating is how the supervisor lets a student onto a kind of machine.
+- **Does a promotion change a booking that's under way?** No. "Future" means that it hasn't begun.
+- **Can two supervisors be on at once?** Shifts never overlap, so post one shift with both people's points.
+- **How many points is "several"?** A beginner takes 3, an improving student 2 and a practiced student 1.
+
+## Rules that must always hold
+Attention
+1. The attention booked at any moment never exceeds the shift's points, even when machines stand idle.
+2. Every booking lies within one shift, and no two shifts overlap.
+3. No machine has two students at once, and no student has two machines at once.
+4. A booking takes the points of its student's rating on that kind of machine. Nobody reserves a kind that they aren't rated on, or a machine that's out of service.
+
+Ratings
+
+5. Only a supervisor can change a rating, and never their own.
+6. A promotion frees points in that student's future bookings on that kind of machine alone, and cancels nothing.
+
+Who may do what
+
+7. Only a supervisor can change the machines, the shifts or the shop's time zone.
+8. A student reserves only for themselves, and cancels only their own bookings. A supervisor can cancel anyone's.
+9. Nobody loses a booking to someone else's decision without being told.
+10. Nobody can reserve or change a half hour that's over.
+
+Who may see what
+
+11. A visitor sees nothing but the sign-in form.
+12. A student sees the shifts, the machines, when each is taken and the total attention booked. They're never shown who else has booked, or anyone else's rating, sign-offs or email address.
+13. A supervisor sees every booking and rating. An admin is a supervisor who also gives out roles.
+
+## Other rules that a user would notice
+- Shifts and bookings start and end on the hour or the half hour, within one day.
+- All times are on the shop's clock, whose time zone a supervisor sets. It starts as UTC.
+- The half hour that's under way can still be reserved, so a student can walk in.
+- Ending a booking that's under way frees the present half hour too. The half hours before it stay on the sheet.
+- A shift can't be shortened past its bookings, or given fewer points than are booked.
+- Canceling a shift, taking a machine out of service, retiring one or disabling an account cancels the bookings that depended on it.
+- Supervisors don't reserve machines.
