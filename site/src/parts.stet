@@ -1,0 +1,26 @@
+// Small views that several screens use.
+import widgets/dialog
+
+// An input and its label. If what's typed is refused, Stet puts the reason after the label, inside
+// the div.
+pub view Field(label: Str, ...input) {<div><label>{label} <input .../></label></div>}
+
+pub view TitledDialog(title: Str, subtitle: Str = "", on.close, children: view()) {
+  <dialog.Dialog aria-label={title} on.close={on.close()}>
+    <div class="stack">
+      <hgroup>
+        <h2>{title}</h2>
+        if not subtitle.is_empty() { <p>{subtitle}</p> }
+      </hgroup>
+      children()
+    </div>
+  </dialog.Dialog>
+}
+
+// The end of a dialog's form.
+pub view FormButtons(submit: Str, on.cancel) {
+  <footer>
+    <button class="primary">{submit}</button>
+    <button type="button" on.click={on.cancel()}>"Cancel"</button>
+  </footer>
+}
