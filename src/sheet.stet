@@ -1,0 +1,209 @@
+// One day's booking sheet: its shifts, and the bookings in them. It's saved as one row, so the
+// rules about attention are a `where` on its type, and no code can make a sheet that breaks them.
+must only panic explicitly
+
+import ../share/shop_time { Period }
+import ../share/skills { Kind }
+
+pub type Points = Int where 1 <= it <= 99, "Choose from 1 to 99 points."
+pub type ShiftTitle = Text where it.char_count() <= 60, "Keep the title to 60 characters."
+
+pub data Shift { hours: Period, points: Points, title: ShiftTitle = "" }
+
+// `points` is how much attention it takes, for as long as it lasts.
+pub data Booking { student_id: Text, machine_id: Text, kind: Kind, period: Period, points: Points }
+
+// Both maps go by id.
+pub data Sheet { shifts: Map<Text, Shift> = Map(), bookings: Map<Text, Booking> = Map() }
+  where is_sound(shifts, bookings)
+
+fn is_sound(shifts: Map<Text, Shift>, bookings: Map<Text, Booking>) -> Bool {
+  are_apart(shifts)
+    and are_in_shifts(bookings, shifts)
+    and never_clash(bookings)
+    and are_supervised(bookings, shifts)
+}
+
+// Every edit ends here, so each has to prove that the `where` will let it through.
+fn sound_sheet(take shifts: Map<Text, Shift>, take bookings: Map<Text, Booking>) -> Sheet {
+  proved require is_sound(shifts, bookings)
+
+  // allow(slow-guard): a day has few bookings, and a second check of these rules is worth having.
+  Sheet { shifts, bookings }
+}
+
+fn are_apart(shifts: Map<Text, Shift>) -> Bool {
+  every id, shift in shifts {
+    every other_id, other in shifts { id == other_id or not shift.hours.overlaps(other.hours) }
+  }
+}
+
+fn are_in_shifts(bookings: Map<Text, Booking>, shifts: Map<Text, Shift>) -> Bool {
+  every _, booking in bookings {
+    any _, shift in shifts { shift.hours.covers(booking.period) }
+  }
+}
+
+fn never_clash(bookings: Map<Text, Booking>) -> Bool {
+  every id, booking in bookings {
+    every other_id, other in bookings { id == other_id or not clash(booking, other) }
+  }
+}
+
+fn clash(a: Booking, b: Booking) -> Bool {
+  a.period.overlaps(b.period) and (a.machine_id == b.machine_id or a.student_id == b.student_id)
+}
+
+fn are_supervised(bookings: Map<Text, Booking>, shifts: Map<Text, Shift>) -> Bool {
+  every _, shift in shifts {
+    every slot in shift.hours.from..shift.hours.to { load_of(bookings, slot) <= shift.points }
+  }
+}
+
+fn load_of(bookings: Map<Text, Booking>, slot: Int) -> Int {
+  bookings.values().sum(booking => if booking.period.has(slot) { booking.points } else { 0 })
+}
+
+// The attention that's booked in this half hour.
+pub fn Sheet.load(self, slot: Int) -> Int { load_of(@bookings, slot) }
+
+// ## Reserving
+
+// Why a sheet has no room for a booking.
+pub type Obstacle =
+  | outside_shifts
+  | machine_taken(Period)
+  | student_busy(Period)
+  | short_of_attention(slot: Int, points_left: Int)
+
+pub fn Sheet.obstacle(self, wanted: Booking) -> Obstacle? {
+  // The type would be content with a sheet that refused everyone, so this says just when it
+  // doesn't.
+  claim (result is none) == @has_room_for(wanted)
+
+  shift = @shift_covering(wanted.period) else return :outside_shifts
+  for _, other in @bookings {
+    if other.machine_id == wanted.machine_id and other.period.overlaps(wanted.period) {
+      return :machine_taken(other.period)
+    }
+  }
+
+  for _, other in @bookings {
+    if other.student_id == wanted.student_id and other.period.overlaps(wanted.period) {
+      return :student_busy(other.period)
+    }
+  }
+
+  for slot in wanted.period.from..wanted.period.to {
+    points_left = shift.points - @load(slot)
+    if points_left < wanted.points { return :short_of_attention(slot, points_left) }
+  }
+
+  none
+}
+
+spec fn Sheet.has_room_for(self, wanted: Booking) -> Bool {
+  (every _, other in @bookings { not clash(other, wanted) }) and any _, shift in @shifts {
+    shift.hours.covers(wanted.period) and every slot in wanted.period.from..wanted.period.to {
+      @load(slot) + wanted.points <= shift.points
+    }
+  }
+}
+
+fn Sheet.shift_covering(self, period: Period) -> Shift? {
+  for _, shift in @shifts {
+    if shift.hours.covers(period) { return shift }
+  }
+
+  none
+}
+
+// Adds a booking, in place of any that has this id, or fails with what's in its way.
+pub fn Sheet.with_booking(self, id: Str, booking: Booking) -> Sheet fails Obstacle {
+  claim succeeds == @without_booking(id).has_room_for(booking)
+  claim if succeeds {
+    result.shifts == @shifts and result.bookings.get(id) == booking
+  }
+
+  claim if succeeds {
+    every other: Text {
+      other == id or result.bookings.get(other) == @bookings.get(other)
+    }
+  }
+
+  rest = @without_booking(id)
+  if rest.obstacle(booking) is some(obstacle) { fail obstacle }
+  var bookings = copy rest.bookings
+  bookings[id] = booking
+  sound_sheet(@shifts, bookings)
+}
+
+pub fn Sheet.without_booking(self, id: Str) -> Sheet {
+  var bookings = copy @bookings
+  _ = bookings.swap_remove(id)
+  sound_sheet(@shifts, bookings)
+}
+
+// ## Shifts
+
+// Why a sheet can't have a shift as it was asked for.
+pub type ShiftProblem =
+  | overlaps(Period)
+  | strands_booking(Period)
+  | too_few_points(slot: Int, booked: Int)
+
+// Adds a shift, in place of any that has this id. It never costs anyone a booking.
+pub fn Sheet.with_shift(self, id: Str, shift: Shift) -> Sheet fails ShiftProblem {
+  claim if succeeds {
+    result.bookings == @bookings and result.shifts.get(id) == shift
+  }
+
+  for other_id, other in @shifts {
+    if other_id != id and other.hours.overlaps(shift.hours) {
+      fail ShiftProblem.overlaps(other.hours)
+    }
+  }
+
+  var shifts = copy @shifts
+  shifts[id] = shift
+  for _, booking in @bookings {
+    if not shifts.any((_, other) => other.hours.covers(booking.period)) {
+      fail ShiftProblem.strands_booking(booking.period)
+    }
+  }
+
+  for slot in shift.hours.from..shift.hours.to {
+    if @load(slot) > shift.points { fail ShiftProblem.too_few_points(slot, @load(slot)) }
+  }
+
+  sound_sheet(shifts, @bookings)
+}
+
+// ## The harm that the rules are for
+
+// Whenever students are at machines, a supervisor is on who can watch them all. This is worded
+// without the helpers above, so that a slip in one of those can't hide in both.
+pub proof fn nobody_works_unwatched(sheet: Sheet, id: Text, slot: Int) {
+  spec at_work = sheet.bookings.values().sum(booking => {
+    if booking.period.from <= slot and slot < booking.period.to { booking.points } else { 0 }
+  })
+
+  claim if sheet.bookings.get(id) is some(one) and one.period.from <= slot < one.period.to {
+    any _, shift in sheet.shifts {
+      shift.hours.from <= slot < shift.hours.to and at_work <= shift.points
+    }
+  }
+
+  prove at_work == sheet.load(slot)
+}
+
+// Nobody finds another student at their machine, or is expected at two.
+pub proof fn nobody_is_double_booked(sheet: Sheet, one_id: Text, other_id: Text, slot: Int) {
+  claim if one_id != other_id
+      and sheet.bookings.get(one_id) is some(one)
+      and sheet.bookings.get(other_id) is some(other)
+      and one.period.from <= slot < one.period.to
+      and other.period.from <= slot < other.period.to {
+    one.machine_id != other.machine_id and one.student_id != other.student_id
+  }
+}
