@@ -26,7 +26,7 @@ Who may do what
 7. Only a supervisor can change the machines, the shifts or the shop's time zone.
 8. A student reserves only for themselves, and cancels only their own bookings. A supervisor can cancel anyone's.
 9. Nobody loses a booking to someone else's decision without being told.
-10. Nobody can reserve or change a half hour that's over.
+10. Nobody can reserve a half hour that's over, or change what was booked in one.
 
 Who may see what
 
@@ -36,9 +36,10 @@ Who may see what
 
 ## Other rules that a user would notice
 - Shifts and bookings start and end on the hour or the half hour, within one day.
-- All times are on the shop's clock, whose time zone a supervisor sets. It starts as UTC.
+- All times are on the shop's clock, whose time zone a supervisor sets. It starts as UTC. Setting it leaves shifts and bookings at the same times on that clock.
 - The half hour that's under way can still be reserved, so a student can walk in.
 - Ending a booking that's under way frees the present half hour too. The half hours before it stay on the sheet.
-- A shift can't be shortened past its bookings, or given fewer points than are booked.
+- A shift can't be shortened past its bookings, or given fewer points than are booked. One that's over can't be posted or changed.
+- A shift can be posted for up to 26 weeks in a row. If one week clashes, none is posted. After that, each week is changed by itself.
 - Canceling a shift, taking a machine out of service, retiring one or disabling an account cancels the bookings that depended on it.
 - Supervisors don't reserve machines.

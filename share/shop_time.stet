@@ -22,6 +22,18 @@ pub fn Period.covers(self, other: Period) -> Bool { @from <= other.from and othe
 
 pub fn Period.size(self) -> Int { @to - @from }
 
+pub fn Period.slots(self) -> List<Int> { List.filled_by(@size(), index => @from + index) }
+
+// The half hour that's under way.
+pub data ShopTime { day: Date, slot: Slot } where slot < slots_a_day
+
+// How many of a day's slots are over. The next one is the first that can still be reserved.
+pub fn ShopTime.slots_over(self, day: Date) -> Slot {
+  if day < @day { slots_a_day } else if day == @day { @slot } else { 0 }
+}
+
+pub fn ShopTime.is_after(self, day: Date, period: Period) -> Bool { period.to <= @slots_over(day) }
+
 // ## Wording
 
 pub fn Period.text(self) -> Text {

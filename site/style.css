@@ -7,6 +7,7 @@
 
 .account { display: flex; align-items: center; gap: .5rem; color: inherit; text-decoration: none }
 .actions { justify-content: end; flex-wrap: nowrap; --gap: .25rem }
+.pair { display: grid; grid-template-columns: 1fr 1fr; gap: 1rem }
 .columns.top { align-items: start }
 
 /* A dialog that's opened from a table's cell mustn't inherit that cell's text styles. */
@@ -34,3 +35,8 @@ dialog { white-space: normal; text-align: start }
 .sign-in-again > .row { order: -1 }
 .sign-in-again::backdrop { background: var(--background) }
 fieldset[name=code] { display: contents }
+
+/* A shift's load, in a table's cell */
+.sparkline { display: inline-flex; align-items: end; gap: 1px; width: 7rem; height: 1.5rem; background: var(--secondary); border-radius: 2px }
+.sparkline > span { flex: 1; background: var(--chart-1) }
+.sparkline > .full { background: var(--warning-mark) }

@@ -1,9 +1,13 @@
 // What the server saves, and the rules that every change to it has to follow.
+import time { Date }
+import tzdata
 import server/members
 import server/saved_state
 import server/store
+import ../share/shop_time { ShopTime }
 import ../share/skills { Kind }
 import ./roles { Role }
+import ./sheet { Sheet }
 
 // A form shows the message that follows each `where`.
 pub type UserName = Text
@@ -20,6 +24,16 @@ pub type State {
   // By user id. Show these to others, and not email addresses.
   pub names: store.Table<Text, UserName> = store.Table(),
   pub machines: store.Table<Text, Machine> = store.Table(),  // by id
+  pub sheets: store.Table<Date, Sheet> = store.Table(),
+  pub time_zone: Text = "UTC",
+}
+
+pub fn State.sheet(self, day: Date) -> Sheet { @sheets.get(day) else Sheet {} }
+
+pub fn State.shop_time(self, moment: Moment) -> ShopTime {
+  zone = tzdata.load(@time_zone) else panic("a time zone is looked up before it's saved")
+  local = zone.to_local(moment)
+  ShopTime { day: local.date, slot: 2 * local.time.hour + local.time.minute / 30 }
 }
 
 pub State is store.Tables
@@ -44,13 +58,18 @@ pub State is saved_state.Stored {
   // nothing is saved. Those with a `proved require` are also proved of every mutation.
   fn rules(before: State, after: State, edit tx: saved_state.Tx) {
     // A new table won't compile until it's listed here.
-    State { names, machines } = after
+    State { names, machines, sheets, time_zone } = after
     is_supervisor = tx.role >= Role.supervisor.rank()
 
     only_own_name = names.all_changes(before.names, (member_id, _, _) => member_id == tx.user_id)
     tx.guard_rule("only a supervisor can set someone else's name", only_own_name or is_supervisor)
 
     shop_is_unchanged = machines.all_changes(before.machines, (_, _, _) => false)
+      and time_zone == before.time_zone
+      and sheets.all_changes(before.sheets, (day, _, _) => {
+        after.sheet(day).shifts == before.sheet(day).shifts
+      })
+
     kept_shop =
       tx.keeps_rule("only a supervisor can change the shop", is_supervisor or shop_is_unchanged)
     proved require kept_shop

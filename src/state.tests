@@ -1,7 +1,13 @@
 // These tests break each rule in `State.rules` on purpose. The mutations never do, so nothing else
 // would notice if a rule were weakened or removed.
+import ./sheet { Shift }
+import ./test_shop { hours, march }
 
 const lathe = Machine { name: "Lathe 1", model: "", kind: :lathe }
+
+fn morning_shift() -> Sheet {
+  Sheet {}.with_shift("am", Shift { hours: hours(8, 12), points: 6 })
+}
 
 fn sample_state() -> State {
   var sample = State {}
@@ -26,9 +32,11 @@ test "only a supervisor can set someone else's name" {
 }
 
 test "only a supervisor can change the shop" {
-  expect broken_by("sam", db => db.machines.put("another", lathe)) is none
-  expect broken_by("ann", db => db.machines.put("another", lathe))
-    == "only a supervisor can change the shop"
+  user = each("sam", "ann")
+  rule: Text? = if user == "ann" { "only a supervisor can change the shop" } else { none }
+  expect broken_by(user, db => db.machines.put("another", lathe)) == rule
+  expect broken_by(user, db => db.time_zone = "Asia/Tokyo") == rule
+  expect broken_by(user, db => db.sheets.put(march(2), morning_shift())) == rule
 }
 
 test "a machine is never removed, and keeps its kind" {

@@ -39,6 +39,7 @@ pub view Shell(children: view()) in Layout {
       <a class="brand" href="/"><Icon name={icons.eye}/>"Watchful Eye"</a>
       <nav>
         if @me.is_supervisor {
+          <NavLink section="shifts" icon={icons.clock}>"Shifts"</NavLink>
           <NavLink section="machines" icon={icons.cog}>"Machines"</NavLink>
           <NavLink section="people" icon={icons.users}>"People"</NavLink>
         }

@@ -1,0 +1,71 @@
+// The supervisor's list of the shifts to come, with the load through each.
+import icons { Icon }
+import locale
+import extra/data_table
+import ../../share/shop_time { day_text }
+import ../../src/shifts { ListedShift }
+import ./layout { Shell }
+import ./shift_forms { PostShiftButton, ShiftActions }
+
+view ShiftsScreen() at "/shifts" in Shell {
+  live schedule = await Server.shifts.schedule()
+  live columns = [
+    data_table.column("day", "Day"),
+    data_table.column("hours", "Hours", has_data: false),
+    data_table.column("shift.title", "Title"),
+    data_table.column("booking_count", "Bookings"),
+    data_table.column("load", "Attention at its peak", has_data: false),
+    data_table.actions_column("Actions", width: 190),
+  ]
+  live table = data_table.table(@schedule.shifts, listed => listed.id, @columns)
+
+  <title>"Shifts"</title>
+  <header>
+    <hgroup>
+      <h1>"Shifts"</h1>
+      <p>"When you're on, and how much you can watch. Times are in {@schedule.time_zone}."</p>
+    </hgroup>
+    <PostShiftButton day={@schedule.now.day}/>
+  </header>
+  <TimeZoneWarning shop_zone={@schedule.time_zone}/>
+  <data_table.Table table={@table} label="Shifts" empty="No shifts are coming up.">
+    view cell(listed, field) {
+      match field {
+        "day" => <a href="/?day={listed.day}"><strong>{day_text(listed.day)}</strong></a>
+        "hours" => "{listed.shift.hours.text()}"
+        "load" => <LoadSummary listed={listed}/>
+        "actions" => <ShiftActions listed={listed}/>
+        else => "{@table.cell_text(listed, field)}"
+      }
+    }
+  </data_table.Table>
+  <data_table.Footer table={@table}/>
+}
+
+view LoadSummary(listed: ListedShift) {
+  live points = listed.shift.points
+
+  <span class="row">
+    <span class="sparkline" aria-hidden="true">
+      for slot, load in listed.loads key slot {
+        <span class.full={load == @points} style.height="{100 * load / @points}%"></span>
+      }
+    </span>
+    <span class="peak">"{listed.loads.max() else 0} of {@points}"</span>
+  </span>
+}
+
+// The shop's clock decides which half hours are over, so it matters if it's in the wrong zone.
+view TimeZoneWarning(shop_zone: Str) {
+  if locale.zone_name() is some(here) and here != shop_zone {
+    <div class="alert warning">
+      <Icon name={icons.clock}/>
+      <div class="row">
+        <p>"The shop's clock is set to {shop_zone}, but this device is in {here}."</p>
+        <button class="small" on.click={await Server.shifts.set_time_zone(here)}>
+          "The shop is in {here}"
+        </button>
+      </div>
+    </div>
+  }
+}

@@ -1,0 +1,100 @@
+// The shifts that a supervisor posts, and the shop's clock that they go by.
+import calls { CallError, Edit }
+import fields
+import time { Date }
+import tzdata
+import server/backend { Now, Staff, Tx }
+import ../share/shop_time { ShopTime, day_text, time_text }
+import ./sheet { Sheet, Shift, ShiftProblem }
+import ./state { State }
+
+pub type Weeks = Int where 1 <= it <= 26, "Choose from 1 to 26 weeks."
+
+// `loads` has the attention that's booked in each of its half hours.
+pub data ListedShift { key id: Text, day: Date, shift: Shift, booking_count: Int, loads: List<Int> }
+
+pub ListedShift is fields.Fields
+
+pub data Schedule { now: ShopTime, time_zone: Text, shifts: List<ListedShift> }
+
+// Returns a day's shifts, earliest first.
+pub fn listed(day: Date, sheet: Sheet) -> List<ListedShift> {
+  shifts = sheet.shifts.map((id, shift) => ListedShift {
+    id,
+    day,
+    shift,
+    booking_count: sheet.bookings.count((_, booking) => shift.hours.covers(booking.period)),
+    loads: shift.hours.slots().map(slot => sheet.load(slot)),
+  })
+
+  shifts.sorted_by(it => it.shift.hours.from)
+}
+
+// Lists the shifts that aren't over yet.
+export query schedule(_: Staff, db: State, moment: Now) -> Schedule {
+  now = db.shop_time(moment)
+  sheets = db.sheets.all().from(now.day).to_list()
+  shifts = sheets.flat_map(((day, sheet)) => listed(day, sheet))
+  Schedule {
+    now,
+    time_zone: db.time_zone,
+    shifts: shifts.filter(it => not now.is_after(it.day, it.shift.hours)),
+  }
+}
+
+// Posts the shift on this day of each week. If one of them can't be posted, none is.
+export mutation post(_: Staff, edit db: State, edit tx: Tx, day: Date, weeks: Weeks, shift: Shift) {
+  if db.shop_time(tx.now).is_after(day, shift.hours) { fail already_over() }
+  for week in 0..weeks {
+    date = day.plus_days(7 * week) else fail calls.invalid("That's too far ahead.", field: "day")
+    save(edit db, date, tx.new_id(), shift)
+  }
+}
+
+export mutation update(
+  _: Staff,
+  edit db: State,
+  moment: Now,
+  day: Date,
+  id: Text,
+  change: Edit<Shift>,
+) -> Shift {
+  now = db.shop_time(moment)
+  saved = find(db, day, id)
+  shift = change.over(saved)
+  if now.is_after(day, saved.hours) or now.is_after(day, shift.hours) { fail already_over() }
+  save(edit db, day, id, shift)
+  shift
+}
+
+export mutation set_time_zone(_: Staff, edit db: State, name: Text) {
+  if tzdata.load(name) is none {
+    fail calls.invalid("The server doesn't know that time zone.")
+  }
+
+  db.time_zone = name
+}
+
+fn find(db: State, day: Date, id: Str) -> Shift {
+  db.sheet(day).shifts.get(id) else fail calls.not_found("That shift has been canceled.")
+}
+
+fn save(edit db: State, day: Date, id: Str, shift: Shift) {
+  sheet = db.sheet(day).with_shift(id, shift) catch problem {
+    fail calls.invalid(explain(day, problem))
+  }
+
+  db.sheets.put(day, sheet)
+}
+
+fn explain(day: Date, problem: ShiftProblem) -> Text {
+  match problem {
+    :overlaps(hours) => "That overlaps the {hours.text()} shift on {day_text(day)}."
+    :strands_booking(period) =>
+      "That would leave the {period.text()} booking unsupervised. Cancel the booking first."
+    :too_few_points(slot, booked) =>
+      "{booked} points are booked at {time_text(slot)}, so the shift needs at least that many."
+  }
+}
+
+fn already_over() -> CallError { calls.invalid("Those hours are already over.") }

@@ -1,0 +1,89 @@
+import test_tabs { css, open_blank_tab }
+import server/scenarios { wait }
+import ./account { joined, sign_in_by_form, signed_in }
+import ./main { play }
+import ./test_shop { hours, march, post_shift }
+
+with scenarios
+
+test "a supervisor posts a weekly shift, and changes one week of it" with test_tabs {
+  play(() => {
+    tab = signed_in("admin").open_tab("/shifts")
+    expect tab.is_visible("No shifts are coming up.")
+    tab.click("Post a shift")
+    tab.type("Day", "2027-03-02")
+    tab.type("Weeks in a row", "2")
+    tab.type("Starts", "9:30 am")
+    tab.type("Ends", "9:00 am")
+    tab.click("Post")
+    expect tab.is_visible("It has to end after it starts.")
+    tab.type("Ends", "12:00 pm")
+    tab.click("Post")
+    expect tab.texts(css("tbody strong")) == ["Tue, Mar 2", "Tue, Mar 9"]
+
+    tab.click("Edit the shift on Tue, Mar 9, 9:30 am–12:00 pm")
+    tab.type("Attention points", "4")
+    tab.click("Save")
+    expect tab.texts(css(".peak")) == ["0 of 6", "0 of 4"]
+  })
+}
+
+test "if one week of a shift overlaps another shift, none is posted" {
+  play(() => {
+    sam = signed_in("admin")
+    post_shift(sam, march(9), hours(11, 14), 6)
+    expect sam.send(Server.shifts.post(march(2), 3, Shift {
+      hours: hours(9, 12),
+      points: 6,
+    })) fails e and e.message == "That overlaps the 11:00 am–2:00 pm shift on Tue, Mar 9."
+
+    expect sam.send(Server.shifts.schedule()).shifts.size == 1
+  })
+}
+
+test "a shift that's over leaves the list, and can't be posted or changed" {
+  play(() => {
+    sam = signed_in("admin")
+    post_shift(sam, march(1), hours(9, 10), 6)
+    listed = copy sam.send(Server.shifts.schedule()).shifts[0]
+    wait(1h)
+    expect sam.send(Server.shifts.schedule()).shifts.is_empty()
+
+    longer = Edit.of(listed.shift, Shift { hours: hours(9, 12), points: 6 })
+    expect sam.send(Server.shifts.update(march(1), listed.id, longer)) fails e
+      and e.message == "Those hours are already over."
+    expect post_shift(sam, march(1), hours(7, 8), 6) fails e
+      and e.message == "Those hours are already over."
+  })
+}
+
+test "a shift that would repeat past the end of the calendar is refused" {
+  play(() => {
+    last_day = Date { year: 9999, month: 12, day: 31 }
+    posting = Server.shifts.post(last_day, 2, Shift { hours: hours(9, 12), points: 6 })
+    expect signed_in("admin").send(posting) fails e and e.message == "That's too far ahead."
+  })
+}
+
+test "a supervisor sets the shop's clock from their device" with test_tabs {
+  play(() => {
+    sam = signed_in("admin")
+    tab = open_blank_tab()
+    tab.set_time_zone("Pacific/Honolulu")
+    tab.visit("/shifts")
+    sign_in_by_form(tab, "admin", "a-password")
+    tab.click("The shop is in Pacific/Honolulu")
+    expect sam.send(Server.shifts.schedule()).now
+      == ShopTime { day: Date { year: 2027, month: 2, day: 28 }, slot: 46 }
+    expect not tab.is_visible("The shop is in Pacific/Honolulu")
+    expect sam.send(Server.shifts.set_time_zone("Mars/Olympus")) fails e and e.kind is :invalid
+  })
+}
+
+test "a student can't post a shift or set the clock" {
+  play(() => {
+    ann = joined("ann")
+    expect post_shift(ann, march(2), hours(9, 12), 6) fails e and e.kind is :forbidden
+    expect ann.send(Server.shifts.set_time_zone("Asia/Tokyo")) fails e and e.kind is :forbidden
+  })
+}
