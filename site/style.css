@@ -40,3 +40,27 @@ fieldset[name=code] { display: contents }
 .sparkline { display: inline-flex; align-items: end; gap: 1px; width: 7rem; height: 1.5rem; background: var(--secondary); border-radius: 2px }
 .sparkline > span { flex: 1; background: var(--chart-1) }
 .sparkline > .full { background: var(--warning-mark) }
+
+/* Ratings */
+.pips { display: inline-flex; gap: 2px; vertical-align: middle }
+.pips > i { width: .45em; height: .45em; border-radius: 50%; background: currentColor }
+.level-unrated { background: none; box-shadow: inset 0 0 0 1px var(--border); color: var(--muted-foreground) }
+.level-beginner { background: var(--warning-soft); color: var(--warning) }
+.level-improving { background: var(--selected); color: var(--primary-text) }
+.level-practiced { background: var(--success-soft); color: var(--success) }
+.rating:hover > .badge { box-shadow: inset 0 0 0 1px currentColor }
+
+.skill { display: grid; grid-template-columns: 1fr auto; align-items: start; gap: 1rem }
+.skill h2 { color: var(--muted-foreground); font-size: 1em; font-weight: 500 }
+.skill-level { font-size: 1.6rem; font-weight: 650; line-height: 1.3 }
+.ladder { grid-column: 1 / -1; align-self: end; display: flex; gap: 4px; color: var(--muted-foreground); font-size: .8rem }
+.ladder > span { flex: 1; padding-top: .35rem; border-top: 6px solid var(--accent) }
+.ladder > .reached { border-color: var(--primary); color: var(--foreground) }
+
+.choices { display: grid; gap: .4rem; padding: 0; border: 0 }
+.choices > label { display: flex; align-items: center; gap: .75rem; padding: .55rem .8rem; border: 1px solid var(--border); border-radius: var(--radius); cursor: pointer }
+.choices > label:has(:checked) { border-color: var(--ring); background: var(--selected) }
+.choices > label > span:first-of-type { flex: 1 }
+.choices .badge { margin-inline-start: .5rem }
+.choices small { display: block; color: var(--muted-foreground) }
+.choices .pips { color: var(--primary-text); font-size: 1.3rem }

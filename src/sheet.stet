@@ -3,9 +3,8 @@
 must only panic explicitly
 
 import ../share/shop_time { Period }
-import ../share/skills { Kind }
+import ../share/skills { Kind, Points }
 
-pub type Points = Int where 1 <= it <= 99, "Choose from 1 to 99 points."
 pub type ShiftTitle = Text where it.char_count() <= 60, "Keep the title to 60 characters."
 
 pub data Shift { hours: Period, points: Points, title: ShiftTitle = "" }

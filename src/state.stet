@@ -2,10 +2,12 @@
 import time { Date }
 import tzdata
 import server/members
+import server/private_rows { Private }
 import server/saved_state
 import server/store
 import ../share/shop_time { ShopTime }
 import ../share/skills { Kind }
+import ./card { Card }
 import ./roles { Role }
 import ./sheet { Sheet }
 
@@ -25,6 +27,7 @@ pub type State {
   pub names: store.Table<Text, UserName> = store.Table(),
   pub machines: store.Table<Text, Machine> = store.Table(),  // by id
   pub sheets: store.Table<Date, Sheet> = store.Table(),
+  pub cards: store.Table<Text, Private<Card>> = store.Table(),  // by student id
   pub time_zone: Text = "UTC",
 }
 
@@ -58,7 +61,7 @@ pub State is saved_state.Stored {
   // nothing is saved. Those with a `proved require` are also proved of every mutation.
   fn rules(before: State, after: State, edit tx: saved_state.Tx) {
     // A new table won't compile until it's listed here.
-    State { names, machines, sheets, time_zone } = after
+    State { names, machines, sheets, cards, time_zone } = after
     is_supervisor = tx.role >= Role.supervisor.rank()
 
     only_own_name = names.all_changes(before.names, (member_id, _, _) => member_id == tx.user_id)
@@ -81,5 +84,15 @@ pub State is saved_state.Stored {
 
     kept_machines = tx.keeps_rule("a machine is never removed, and keeps its kind", machines_last)
     proved require kept_machines
+
+    only_supervisors_rate = cards.all_changes(before.cards, (student_id, _, _) => {
+      is_supervisor and student_id != tx.user_id
+    })
+
+    kept_ratings = tx.keeps_rule(
+      "only a supervisor can change a rating, and never their own",
+      only_supervisors_rate,
+    )
+    proved require kept_ratings
   }
 }

@@ -1,5 +1,7 @@
 // These tests break each rule in `State.rules` on purpose. The mutations never do, so nothing else
 // would notice if a rule were weakened or removed.
+import ../share/skills { Level }
+import ./card { SignOff }
 import ./sheet { Shift }
 import ./test_shop { hours, march }
 
@@ -43,4 +45,16 @@ test "a machine is never removed, and keeps its kind" {
   rule = "a machine is never removed, and keeps its kind"
   expect broken_by("sam", db => db.machines.remove("lathe")) == rule
   expect broken_by("sam", db => db.machines.put("lathe", Machine { ..lathe, kind: :mill })) == rule
+}
+
+fn set_level(edit db: State, student_id: Str, kind: Kind, level: Level) {
+  sign_off = SignOff { kind, level, supervisor_id: "sam", day: march(1), note: "" }
+  db.cards.put(student_id, Private(student_id, Card {}.signed(sign_off)))
+}
+
+test "only a supervisor can change a rating, and never their own" {
+  rule = "only a supervisor can change a rating, and never their own"
+  expect broken_by("sam", db => set_level(edit db, "cy", :lathe, :practiced)) is none
+  expect broken_by(each("cy", "bo"), db => set_level(edit db, "cy", :lathe, :practiced)) == rule
+  expect broken_by("sam", db => set_level(edit db, "sam", :lathe, :practiced)) == rule
 }

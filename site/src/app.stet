@@ -9,6 +9,8 @@ import ./reset_screens
 import ./sheet_screen
 import ./shifts_screen
 import ./sign_in { Welcome }
+import ./student_screens
+import ./students_screen
 
 // The page's settings, which an ordinary app leaves as they are.
 const config = site.Config {}

@@ -40,8 +40,11 @@ pub view Shell(children: view()) in Layout {
       <nav>
         if @me.is_supervisor {
           <NavLink section="shifts" icon={icons.clock}>"Shifts"</NavLink>
+          <NavLink section="students" icon={icons.graduation_cap}>"Students"</NavLink>
           <NavLink section="machines" icon={icons.cog}>"Machines"</NavLink>
           <NavLink section="people" icon={icons.users}>"People"</NavLink>
+        } else {
+          <NavLink section="ratings" icon={icons.graduation_cap}>"My ratings"</NavLink>
         }
       </nav>
       <div class="row">

@@ -18,9 +18,9 @@ pub view TitledDialog(title: Str, subtitle: Str = "", on.close, children: view()
 }
 
 // The end of a dialog's form.
-pub view FormButtons(submit: Str, on.cancel) {
+pub view FormButtons(submit: Str, is_disabled: Bool = false, on.cancel) {
   <footer>
-    <button class="primary">{submit}</button>
+    <button class="primary" disabled={is_disabled}>{submit}</button>
     <button type="button" on.click={on.cancel()}>"Cancel"</button>
   </footer>
 }

@@ -1,0 +1,59 @@
+// The dialog in which a supervisor changes a rating.
+import calls
+import widgets/toasts
+import ../../share/skills { Kind, Level }
+import ../../src/card { Note }
+import ../../src/ratings { RatingChange }
+import ./parts { FormButtons, TitledDialog }
+import ./progress { Pips }
+
+pub view SignOffDialog(student_id: Text, name: Str, kind: Kind, current: Level, on.close) {
+  var level = Level.all.get(Int(current) + 1) else current
+  var note = ""
+  live preview = Server.ratings.preview(student_id, kind, @level)
+
+  <TitledDialog title="Rate {name} on the {kind.name}" on.close={on.close()}>
+    <fieldset class="choices" aria-label="Rating">
+      for choice in Level.all {
+        <label>
+          <input
+            type="radio"
+            name="level"
+            aria-label={choice.label}
+            checked={choice == @level}
+            on.change={@level = choice}
+          />
+          <span>
+            <strong>{choice.label}</strong>
+            if choice == current { <span class="badge">"Now"</span> }
+            <small>{choice.meaning}</small>
+          </span>
+          if choice.points is some(points) { <Pips count={points}/> }
+        </label>
+      }
+    </fieldset>
+    <label>
+      "Note for the student (optional)"
+      <textarea value={edit @note} maxlength="300"></textarea>
+    </label>
+    if @preview is some(change) {
+      <Signature key={change.to} change={change} note={@note} on.close={on.close()}/>
+    }
+  </TitledDialog>
+}
+
+// This starts over for each level, so that only someone else's change counts as a surprise.
+view Signature(change: RatingChange, note: Text, on.close) {
+  live decision = calls.deciding_on(change)
+
+  <form
+    on.submit={
+      checked_note = Note.of(note) else fail calls.invalid("Keep the note to 300 characters.")
+      await Server.ratings.sign_off(@decision.seen, checked_note)
+      toasts.show("The rating has been changed.", kind: :success)
+      await on.close()
+    }
+  >
+    <FormButtons submit="Sign off" is_disabled={change.to == change.from} on.cancel={on.close()}/>
+  </form>
+}
