@@ -1,10 +1,12 @@
 // Who may see and do what. An export that's only for supervisors takes `Staff`, and every other
 // test of who the user is goes here.
 import calls
+import time { Date }
 import server/backend { User }
 import server/private_rows
 import ./card { Card }
 import ./roles { Role }
+import ./sheet { Booking }
 import ./state { State }
 
 pub fn is_supervisor(user: User) -> Bool { user.role >= Role.supervisor.rank() }
@@ -17,4 +19,18 @@ pub fn card(db: State, user: User, student_id: Str) -> Card {
   if user.id != student_id and not is_supervisor(user) { fail calls.not_found() }
   stored = db.cards.get(student_id) else return Card {}
   stored.read(private_rows.read_as(student_id)) else Card {}
+}
+
+pub fn check_may_reserve(user: User) {
+  if is_supervisor(user) { fail calls.forbidden("Only students reserve machines.") }
+}
+
+// Whether the user may know whose booking this is, and cancel it.
+pub fn may_manage(user: User, booking: Booking) -> Bool {
+  booking.student_id == user.id or is_supervisor(user)
+}
+
+pub fn booking(db: State, user: User, day: Date, id: Str) -> Booking {
+  if db.sheet(day).bookings.get(id) is some(found) and may_manage(user, found) { return found }
+  fail calls.not_found("That booking is no longer on the sheet.")
 }

@@ -17,8 +17,8 @@ import ./people
 import ./routes
 import ./state { database }
 
-// Only access.card can look inside a training card. This doesn't cover a copy of what it returns.
-claim never uses private_rows.read_as except [access.card]
+// Only access.card and the rules can look inside a training card. This doesn't cover a copy of one.
+claim never uses private_rows.read_as except [access.card, state.State.rules]
 
 fn main() {
   system.private_file_modes()  // so that this machine's other users can't read what it saves

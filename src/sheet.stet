@@ -2,7 +2,7 @@
 // rules about attention are a `where` on its type, and no code can make a sheet that breaks them.
 must only panic explicitly
 
-import ../share/shop_time { Period }
+import ../share/shop_time { Period, Slot }
 import ../share/skills { Kind, Points }
 
 pub type ShiftTitle = Text where it.char_count() <= 60, "Keep the title to 60 characters."
@@ -140,6 +140,16 @@ pub fn Sheet.with_booking(self, id: Str, booking: Booking) -> Sheet fails Obstac
 pub fn Sheet.without_booking(self, id: Str) -> Sheet {
   var bookings = copy @bookings
   _ = bookings.swap_remove(id)
+  sound_sheet(@shifts, bookings)
+}
+
+// Frees whatever a booking holds from `slot` on. If that's all of it, it's removed.
+pub fn Sheet.ending(self, id: Str, slot: Slot) -> Sheet {
+  booking = @bookings.get(id) else return self
+  if slot <= booking.period.from { return @without_booking(id) }
+  period = Period { from: booking.period.from, to: min(slot, booking.period.to) }
+  var bookings = copy @bookings
+  bookings[id] = Booking { ..booking, period }
   sound_sheet(@shifts, bookings)
 }
 

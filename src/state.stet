@@ -9,6 +9,7 @@ import ../share/shop_time { ShopTime }
 import ../share/skills { Kind }
 import ./card { Card }
 import ./roles { Role }
+import ./rules
 import ./sheet { Sheet }
 
 // A form shows the message that follows each `where`.
@@ -94,5 +95,14 @@ pub State is saved_state.Stored {
       only_supervisors_rate,
     )
     proved require kept_ratings
+
+    clock = after.shop_time(tx.now)
+    tx.guard_rule(
+      "a student books and cancels only for themselves",
+      rules.only_own_bookings(before, after, tx.user_id, is_supervisor),
+    )
+    tx.guard_rule("a booking takes its rating's points", rules.booked_as_rated(before, after))
+    tx.guard_rule("a booking stays put", rules.bookings_stay_put(before, after))
+    tx.guard_rule("the past is never changed", rules.past_is_fixed(before, after, clock))
   }
 }

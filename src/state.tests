@@ -1,27 +1,46 @@
 // These tests break each rule in `State.rules` on purpose. The mutations never do, so nothing else
 // would notice if a rule were weakened or removed.
-import ../share/skills { Level }
+import ../share/shop_time { Period }
+import ../share/skills { Level, Points }
 import ./card { SignOff }
-import ./sheet { Shift }
+import ./sheet { Booking, Obstacle, Shift, ShiftProblem }
 import ./test_shop { hours, march }
 
 const lathe = Machine { name: "Lathe 1", model: "", kind: :lathe }
 
 fn morning_shift() -> Sheet {
-  Sheet {}.with_shift("am", Shift { hours: hours(8, 12), points: 6 })
+  Sheet {}.with_shift("am", Shift { hours: hours(7, 13), points: 6 })
 }
 
+fn booking(student_id: Str, during: Period, points: Points = 3) -> Booking {
+  Booking { student_id, machine_id: "lathe", kind: :lathe, period: during, points }
+}
+
+fn put_booking(edit db: State, id: Str, saved: Booking) {
+  db.sheets.put(march(1), db.sheet(march(1)).with_booking(id, saved))
+}
+
+fn end_booking(edit db: State, id: Str, hour: Int) {
+  db.sheets.put(march(1), db.sheet(march(1)).ending(id, 2 * hour))
+}
+
+// It's 9:00. Ann and Bo are beginners on the lathe. She's on it now, and has it again at 11:00.
 fn sample_state() -> State {
   var sample = State {}
   sample.machines.insert("lathe", lathe)
+  for student_id in ["ann", "bo"] { set_level(edit sample, student_id, :lathe, :beginner) }
+  sample.sheets.put(march(1), morning_shift())
+  put_booking(edit sample, "now", booking("ann", hours(8, 10)))
+  put_booking(edit sample, "later", booking("ann", hours(11, 12)))
   sample
 }
 
 // Returns the name of the rule that this edit of the sample breaks. Sam is the supervisor.
-fn broken_by(user_id: Str, make_edit: fn(edit State)) -> Text? {
+fn broken_by(user_id: Str, make_edit: fn(edit State) fails Obstacle | ShiftProblem) -> Text? {
   role = if user_id == "sam" { Role.supervisor } else { Role.student }
   before = sample_state()
-  var after = copy before, tx = saved_state.fake_tx(user_id, Moment.epoch(), role.rank())
+  var after = copy before
+  var tx = saved_state.fake_tx(user_id, march(1).start_of_day() + 9h, role.rank())
   make_edit(edit after)
   saved_state.run_rules(before, after, edit tx)
   tx.broken_rule.map(broken => "{broken.text()}")
@@ -57,4 +76,36 @@ test "only a supervisor can change a rating, and never their own" {
   expect broken_by("sam", db => set_level(edit db, "cy", :lathe, :practiced)) is none
   expect broken_by(each("cy", "bo"), db => set_level(edit db, "cy", :lathe, :practiced)) == rule
   expect broken_by("sam", db => set_level(edit db, "sam", :lathe, :practiced)) == rule
+}
+
+test "a student books and cancels only for themselves" {
+  rule = "a student books and cancels only for themselves"
+  for_bo = booking("bo", hours(10, 11))
+  expect broken_by("bo", db => put_booking(edit db, "new", for_bo)) is none
+  expect broken_by(each("ann", "sam"), db => put_booking(edit db, "new", for_bo)) == rule
+  expect broken_by("ann", db => end_booking(edit db, each("now", "later"), 9)) is none
+  expect broken_by("bo", db => end_booking(edit db, each("now", "later"), 9)) == rule
+}
+
+test "a booking takes its rating's points" {
+  fair = booking("bo", hours(10, 11))
+  wrong = each(
+    Booking { ..fair, points: 1 },
+    Booking { ..fair, student_id: "cy" },
+    Booking { ..fair, machine_id: "nothing" },
+  )
+  expect broken_by(wrong.student_id, db => put_booking(edit db, "new", wrong))
+    == "a booking takes its rating's points"
+}
+
+test "a booking stays put" {
+  moved =
+    each(booking("ann", hours(11, 13)), booking("ann", hours(10, 11)), booking("bo", hours(11, 12)))
+  expect broken_by("ann", db => put_booking(edit db, "later", moved)) == "a booking stays put"
+}
+
+test "the past is never changed" {
+  rule = "the past is never changed"
+  expect broken_by("bo", db => put_booking(edit db, "new", booking("bo", hours(7, 8)))) == rule
+  expect broken_by("ann", db => end_booking(edit db, "now", 8)) == rule
 }

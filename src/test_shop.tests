@@ -1,12 +1,15 @@
 // What the scenes set their shop up with. A scene starts on Monday, March 1, 2027, just after 9:00.
-import calls { Seen }
+import calls { Edit, ExportCall, Seen }
 import time { Date }
 import server/scenarios { TestClient }
 import ../share/shop_time { Period }
 import ../share/skills { Kind, Level, Points }
+import ./account { joined, signed_in }
+import ./bookings
+import ./machines { Details }
 import ./ratings
 import ./sheet { Shift }
-import ./shifts
+import ./shifts { ListedShift }
 import ./students
 
 pub fn march(day: Int) -> Date { Date { year: 2027, month: 3, day } }
@@ -28,4 +31,46 @@ pub fn rate(supervisor: TestClient, student: TestClient, kind: Kind, level: Leve
 // Their ratings on the lathe and the mill.
 pub fn levels_of(student: TestClient) -> List<Level> {
   student.send(Server.students.my_progress()).skills.map(skill => skill.level)
+}
+
+// `machine_ids` goes by name.
+pub data Shop { supervisor: TestClient, machine_ids: Map<Text, Text> }
+
+// A shop with two lathes and two mills, and a shift tomorrow from 9:00 to 1:00.
+pub fn open_shop(points: Points = 6) -> Shop {
+  var shop = Shop { supervisor: signed_in("admin"), machine_ids: Map() }
+  for kind in Kind.all {
+    for number in 1..=2 {
+      name = "{kind.label} {number}"
+      adding = Server.machines.add(kind, Details { name, model: "" })
+      shop.machine_ids[name] = shop.supervisor.send(adding)
+    }
+  }
+
+  post_shift(shop.supervisor, march(2), hours(9, 13), points)
+  shop
+}
+
+// Has someone join, and rates them the same on both kinds.
+pub fn Shop.student(self, name: Str, level: Level) -> TestClient {
+  student = joined(name)
+  for kind in Kind.all { rate(@supervisor, student, kind, level) }
+  student
+}
+
+pub fn Shop.reserve(self, machine: Str, during: Period, day: Date = march(2)) -> ExportCall<Text> {
+  Server.bookings.reserve(day, @machine_ids[machine], during)
+}
+
+pub fn Shop.next_shift(self) -> ListedShift {
+  copy @supervisor.send(Server.shifts.schedule()).shifts[0]
+}
+
+// The attention that's booked in each half hour of the next shift.
+pub fn Shop.loads(self) -> List<Int> { @next_shift().loads }
+
+pub fn Shop.change_shift(self, during: Period, points: Points) {
+  listed = @next_shift()
+  change = Edit.of(listed.shift, Shift { hours: during, points })
+  _ = @supervisor.send(Server.shifts.update(listed.day, listed.id, change))
 }

@@ -1,0 +1,58 @@
+// A student reserves a machine, and gives it up.
+import calls
+import time { Date }
+import server/backend { Tx, User }
+import ../share/shop_time { Period, time_text }
+import ../share/skills { points_text }
+import ./access
+import ./machines
+import ./sheet { Booking, Obstacle }
+import ./state { State }
+
+// The page's sheet may be out of date by the time this is sent, so everything is tested here.
+export mutation reserve(
+  user: User,
+  edit db: State,
+  edit tx: Tx,
+  day: Date,
+  machine_id: Text,
+  period: Period,
+) -> Text {
+  access.check_may_reserve(user)
+  machine = machines.find(db, machine_id)
+  kind = machine.kind
+  points = access.card(db, user, tx.user_id).level(kind).points
+    else fail calls.invalid("Ask a supervisor to rate you on the {kind.name} first.")
+  if period.from < db.shop_time(tx.now).slots_over(day) {
+    fail calls.invalid("That time has already passed.")
+  }
+
+  id = tx.new_id()
+  booking = Booking { student_id: tx.user_id, machine_id, kind, period, points }
+  sheet = db.sheet(day).with_booking(id, booking) catch obstacle {
+    fail calls.invalid(explain(obstacle, machine.name, points))
+  }
+
+  db.sheets.put(day, sheet)
+  id
+}
+
+pub fn explain(obstacle: Obstacle, machine_name: Str, points: Int) -> Text {
+  match obstacle {
+    :outside_shifts => "A booking has to fit within one of the supervisor's shifts."
+    :machine_taken(period) => "{machine_name} is taken for {period.text()}."
+    :student_busy(period) => "You already have a machine for {period.text()}."
+    :short_of_attention(slot, points_left) => {
+      left = if points_left == 0 { "no points" } else { "only {points_text(points_left)}" }
+      "{machine_name} is free, but at {time_text(slot)} the supervisor has {left} left, and you need {points}."
+    }
+  }
+}
+
+// Gives up what's left of a booking.
+export mutation cancel(user: User, edit db: State, edit tx: Tx, day: Date, id: Text) {
+  booking = access.booking(db, user, day, id)
+  now = db.shop_time(tx.now)
+  if now.is_after(day, booking.period) { fail calls.invalid("That booking is already over.") }
+  db.sheets.put(day, db.sheet(day).ending(id, now.slots_over(day)))
+}

@@ -1,0 +1,73 @@
+// The rules about how bookings may change. `State.rules` asks each of them after every change.
+import time { Date }
+import server/private_rows
+import ../share/shop_time { Period, ShopTime }
+import ../share/skills { Kind, Level }
+import ./sheet { Booking }
+import ./state { State }
+
+// A student reserves only for themselves, and changes only their own bookings.
+pub fn only_own_bookings(before: State, after: State, user_id: Str, is_supervisor: Bool) -> Bool {
+  all_changed_bookings(before, after, (_, _, was, now) => match (was, now) {
+    (none, some(added)) => added.student_id == user_id
+    (some(previous), _) => is_supervisor or previous.student_id == user_id
+    (none, none) => true
+  })
+}
+
+// A new booking takes the points of its student's rating on that machine's kind.
+pub fn booked_as_rated(before: State, after: State) -> Bool {
+  all_changed_bookings(before, after, (_, _, was, now) => {
+    if was is not none { return true }
+    added = now else return true
+    machine = after.machines.get(added.machine_id) else return false
+    machine.kind == added.kind and is_as_rated(after, added)
+  })
+}
+
+// A booking is never moved, lengthened or handed on, so it can't slip past the rule above.
+pub fn bookings_stay_put(before: State, after: State) -> Bool {
+  all_changed_bookings(before, after, (_, _, was, now) => {
+    (some(previous), some(edited)) = (was, now) else return true
+    edited == Booking { ..previous, period: edited.period, points: edited.points }
+      and edited.period.from == previous.period.from
+      and edited.period.to <= previous.period.to
+  })
+}
+
+pub fn past_is_fixed(before: State, after: State, clock: ShopTime) -> Bool {
+  all_changed_bookings(before, after, (day, _, was, now) => {
+    part_before(was, clock.slots_over(day)) == part_before(now, clock.slots_over(day))
+  })
+}
+
+fn part_before(booking: Booking?, slot: Int) -> Booking? {
+  whole = try booking
+  if whole.period.from >= slot { return none }
+  Booking { ..whole, period: Period { from: whole.period.from, to: min(whole.period.to, slot) } }
+}
+
+fn is_as_rated(db: State, booking: Booking) -> Bool {
+  level(db, booking.student_id, booking.kind).points == booking.points
+}
+
+// This reads anyone's card, which main.stet allows only under `State.rules`.
+fn level(db: State, student_id: Str, kind: Kind) -> Level {
+  stored = db.cards.get(student_id) else return :unrated
+  card = stored.read(private_rows.read_as(student_id)) else return :unrated
+  card.level(kind)
+}
+
+// Tests each booking that was added, edited or removed. `rule` is given its day, its id, and the
+// booking as it was and as it is now.
+fn all_changed_bookings(
+  before: State,
+  after: State,
+  rule: fn(Date, Text, Booking?, Booking?) -> Bool,
+) -> Bool {
+  after.sheets.all_changes(before.sheets, (day, _, _) => {
+    (was, now) = (before.sheet(day).bookings, after.sheet(day).bookings)
+    was.all((id, booking) => now.get(id) == booking or rule(day, id, booking, now.get(id)))
+      and now.all((id, booking) => was.has(id) or rule(day, id, none, booking))
+  })
+}
