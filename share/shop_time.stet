@@ -34,6 +34,11 @@ pub fn ShopTime.slots_over(self, day: Date) -> Slot {
 
 pub fn ShopTime.is_after(self, day: Date, period: Period) -> Bool { period.to <= @slots_over(day) }
 
+// Whether the period is in the future, and so hasn't begun.
+pub fn ShopTime.is_before(self, day: Date, period: Period) -> Bool {
+  @day < day or (@day == day and @slot < period.from)
+}
+
 // ## Wording
 
 pub fn Period.text(self) -> Text {

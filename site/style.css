@@ -48,6 +48,7 @@ fieldset[name=code] { display: contents }
 .level-beginner { background: var(--warning-soft); color: var(--warning) }
 .level-improving { background: var(--selected); color: var(--primary-text) }
 .level-practiced { background: var(--success-soft); color: var(--success) }
+.my-skills { color: inherit; text-decoration: none; --gap: 1rem }
 .rating:hover > .badge { box-shadow: inset 0 0 0 1px currentColor }
 
 .skill { display: grid; grid-template-columns: 1fr auto; align-items: start; gap: 1rem }

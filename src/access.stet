@@ -4,6 +4,7 @@ import calls
 import time { Date }
 import server/backend { User }
 import server/private_rows
+import ../share/skills { Kind, Points }
 import ./card { Card }
 import ./roles { Role }
 import ./sheet { Booking }
@@ -23,6 +24,12 @@ pub fn card(db: State, user: User, student_id: Str) -> Card {
 
 pub fn check_may_reserve(user: User) {
   if is_supervisor(user) { fail calls.forbidden("Only students reserve machines.") }
+}
+
+// The attention that the user would take on this kind of machine, or none if they may not reserve
+// it.
+pub fn points_to_reserve(db: State, user: User, kind: Kind) -> Points? {
+  if is_supervisor(user) { none } else { card(db, user, user.id).level(kind).points }
 }
 
 // Whether the user may know whose booking this is, and cancel it.

@@ -2,12 +2,51 @@
 import calls
 import time { Date }
 import server/backend { Tx, User }
-import ../share/shop_time { Period, time_text }
-import ../share/skills { points_text }
+import ../share/shop_time { Period, ShopTime, time_text }
+import ../share/skills { Kind, Points, points_text }
 import ./access
+import ./account
 import ./machines
 import ./sheet { Booking, Obstacle }
 import ./state { State }
+
+pub type Stage = upcoming | under_way | over
+
+pub data ShownBooking {
+  key id: Text,
+  day: Date,
+  period: Period,
+  stage: Stage,
+  machine: Text,
+  kind: Kind,
+  points: Points,
+  student_id: Text,
+  student: Text,
+}
+
+// Returns none if it's another student's.
+pub fn shown(
+  db: State,
+  user: User,
+  now: ShopTime,
+  day: Date,
+  id: Str,
+  booking: Booking,
+) -> ShownBooking? {
+  claim (result is not none) == (booking.student_id == user.id or access.is_supervisor(user))
+
+  if not access.may_manage(user, booking) { return none }
+  Booking { student_id, machine_id, kind, period, points } = booking
+  machine = db.machines.get(machine_id)?.name else kind.label
+  student = account.name_of(db, student_id)
+  stage = stage_of(now, day, period)
+  ShownBooking { id, day, period, stage, machine, kind, points, student_id, student }
+}
+
+fn stage_of(now: ShopTime, day: Date, period: Period) -> Stage {
+  if now.is_after(day, period) { return :over }
+  if now.is_before(day, period) { :upcoming } else { :under_way }
+}
 
 // The page's sheet may be out of date by the time this is sent, so everything is tested here.
 export mutation reserve(
@@ -21,7 +60,7 @@ export mutation reserve(
   access.check_may_reserve(user)
   machine = machines.find(db, machine_id)
   kind = machine.kind
-  points = access.card(db, user, tx.user_id).level(kind).points
+  points = access.points_to_reserve(db, user, kind)
     else fail calls.invalid("Ask a supervisor to rate you on the {kind.name} first.")
   if period.from < db.shop_time(tx.now).slots_over(day) {
     fail calls.invalid("That time has already passed.")
@@ -37,7 +76,7 @@ export mutation reserve(
   id
 }
 
-pub fn explain(obstacle: Obstacle, machine_name: Str, points: Int) -> Text {
+fn explain(obstacle: Obstacle, machine_name: Str, points: Int) -> Text {
   match obstacle {
     :outside_shifts => "A booking has to fit within one of the supervisor's shifts."
     :machine_taken(period) => "{machine_name} is taken for {period.text()}."

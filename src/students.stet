@@ -47,7 +47,7 @@ fn progress_of(db: State, user: User, id: Str) -> Progress {
   Progress { id, name: account.name_of(db, id), skills: skills_of(db, user, id), sign_offs }
 }
 
-fn skills_of(db: State, user: User, id: Str) -> List<Skill> {
+pub fn skills_of(db: State, user: User, id: Str) -> List<Skill> {
   card = access.card(db, user, id)
   Kind.all.map(kind => Skill { kind, level: card.level(kind) })
 }

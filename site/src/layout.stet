@@ -38,6 +38,7 @@ pub view Shell(children: view()) in Layout {
     <header>
       <a class="brand" href="/"><Icon name={icons.eye}/>"Watchful Eye"</a>
       <nav>
+        <NavLink section="" icon={icons.calendar_days}>"Sheet"</NavLink>
         if @me.is_supervisor {
           <NavLink section="shifts" icon={icons.clock}>"Shifts"</NavLink>
           <NavLink section="students" icon={icons.graduation_cap}>"Students"</NavLink>

@@ -1,6 +1,7 @@
-// Posting and changing a shift.
+// Posting and changing a shift, and setting the clock that shifts go by.
 import editing { Draft }
 import icons { Icon }
+import locale
 import time { Date }
 import widgets/toasts
 import ../../share/shop_time { Period, Slot, day_text, slots_a_day, time_text }
@@ -95,4 +96,19 @@ view TimeField(label: Str, edit slot: Draft<Slot>, first: Int) {
       </select>
     </label>
   </div>
+}
+
+// The shop's clock decides which half hours are over, so it matters if it's in the wrong zone.
+pub view TimeZoneWarning(shop_zone: Str) {
+  if locale.zone_name() is some(here) and here != shop_zone {
+    <div class="alert warning">
+      <Icon name={icons.clock}/>
+      <div class="row">
+        <p>"The shop's clock is set to {shop_zone}, but this device is in {here}."</p>
+        <button class="small" on.click={await Server.shifts.set_time_zone(here)}>
+          "The shop is in {here}"
+        </button>
+      </div>
+    </div>
+  }
 }

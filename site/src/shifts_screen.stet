@@ -1,11 +1,9 @@
 // The supervisor's list of the shifts to come, with the load through each.
-import icons { Icon }
-import locale
 import extra/data_table
 import ../../share/shop_time { day_text }
 import ../../src/shifts { ListedShift }
 import ./layout { Shell }
-import ./shift_forms { PostShiftButton, ShiftActions }
+import ./shift_forms { PostShiftButton, ShiftActions, TimeZoneWarning }
 
 view ShiftsScreen() at "/shifts" in Shell {
   live schedule = await Server.shifts.schedule()
@@ -53,19 +51,4 @@ view LoadSummary(listed: ListedShift) {
     </span>
     <span class="peak">"{listed.loads.max() else 0} of {@points}"</span>
   </span>
-}
-
-// The shop's clock decides which half hours are over, so it matters if it's in the wrong zone.
-view TimeZoneWarning(shop_zone: Str) {
-  if locale.zone_name() is some(here) and here != shop_zone {
-    <div class="alert warning">
-      <Icon name={icons.clock}/>
-      <div class="row">
-        <p>"The shop's clock is set to {shop_zone}, but this device is in {here}."</p>
-        <button class="small" on.click={await Server.shifts.set_time_zone(here)}>
-          "The shop is in {here}"
-        </button>
-      </div>
-    </div>
-  }
 }

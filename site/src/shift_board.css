@@ -1,0 +1,49 @@
+.board { display: grid; grid-template-columns: minmax(0, 1fr); gap: .75rem }
+.board > header { display: flex; flex-wrap: wrap; align-items: center; gap: .25rem .75rem; margin: 0 }
+.board h2 { flex: none; margin: 0 }
+.board > header > :global(.actions) { margin-inline-start: auto }
+
+/* Every lane has the same columns: a name, and then one for each half hour. */
+.scroller { overflow-x: auto }
+.lanes { --name-width: 10.5rem; display: grid; gap: 3px; min-width: calc(var(--name-width) + var(--slots) * 2.4rem) }
+.lane { display: grid; grid-template-columns: var(--name-width) repeat(var(--slots), minmax(0, 1fr)); gap: 3px }
+.name { position: sticky; inset-inline-start: 0; z-index: 1; display: grid; align-content: center; padding-inline-end: .5rem; background: var(--card); line-height: 1.3 }
+.name > * { overflow: hidden; text-overflow: ellipsis; white-space: nowrap }
+.name small { color: var(--muted-foreground) }
+.lathe + .mill { margin-top: .5rem }
+
+.axis > span { height: 1.4rem; padding-inline-start: .3rem; color: var(--muted-foreground); font-size: .78rem; white-space: nowrap }
+.axis > .hour { border-inline-start: 1px solid var(--input) }
+.axis > .now { box-shadow: inset 0 -3px var(--destructive) }
+
+.chart { margin-bottom: .5rem }
+.load { display: grid; gap: .15rem; text-align: center; font-size: .8rem; font-variant-numeric: tabular-nums }
+.gauge { display: flex; align-items: end; height: 5.25rem; background: var(--secondary) }
+.gauge > span { flex: 1; background: var(--chart-1); transition: height .3s }
+.segmented-gauge { mask: linear-gradient(transparent 2px, #000 0) 0 0 / 100% calc(100% / var(--points)) }
+.full .gauge > span { background: var(--warning-mark) }
+.full .figure { color: var(--warning); font-weight: 700 }
+.past .gauge { opacity: .45 }
+
+.cell { position: relative; display: grid; align-content: center; min-width: 0; height: 2.9rem; padding-inline: .5rem; border-radius: 4px; font-size: .85rem; line-height: 1.3; text-align: start }
+.cell > * { overflow: hidden; text-overflow: ellipsis; white-space: nowrap }
+.cell small { color: inherit; font-size: .75rem }
+.open { background: var(--card); box-shadow: inset 0 0 0 1px color-mix(in oklab, var(--input) 60%, transparent) }
+.short { background: repeating-linear-gradient(135deg, color-mix(in oklab, var(--warning-mark) 40%, transparent) 0 2px, var(--warning-soft) 2px 8px) }
+.shut { background: var(--muted) }
+.taken { background: var(--accent); color: var(--muted-foreground) }
+.booked > span { font-weight: 600 }
+.level-3 { background: var(--primary); color: var(--primary-foreground) }
+.level-2 { background: color-mix(in oklab, var(--chart-1) 35%, var(--selected)); color: var(--foreground) }
+.level-1 { background: color-mix(in oklab, var(--chart-1) 6%, var(--selected)); color: var(--foreground) }
+.own { background: var(--primary); color: var(--primary-foreground) }
+
+.legend { display: flex; flex-wrap: wrap; gap: .4rem 1.25rem; padding: 0; color: var(--muted-foreground); font-size: .85rem; list-style: none }
+.legend li { display: flex; align-items: center; gap: .4rem; margin: 0 }
+.legend .cell { width: 1.4rem; height: 1.1rem }
+
+@media (max-width: 40rem) {
+  .board { padding: .75rem }
+  .lanes { --name-width: 5.5rem }
+  .chart .name small { white-space: normal }
+}

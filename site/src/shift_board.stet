@@ -1,0 +1,136 @@
+// One shift on the sheet. The load and the machines share a row of half hours, so it's plain to see
+// why an idle machine can't be had.
+import ../../share/shop_time { Period, ShopTime, time_text }
+import ../../share/skills { points_text }
+import ../../src/bookings { ShownBooking }
+import ../../src/shifts { ListedShift }
+import ../../src/timetable { Board, Cell, Row }
+import ./progress { Pips }
+import ./shift_forms { ShiftActions }
+
+pub view ShiftBoard(board: Board, now: ShopTime, is_supervisor: Bool) {
+  live shift = board.listed.shift
+  live slots_over = now.slots_over(board.listed.day)
+  live current_slot: Int? = if now.day == board.listed.day { now.slot } else { none }
+
+  <article class="card board">
+    <header>
+      <h2>{@shift.hours.text()}</h2>
+      if not @shift.title.is_blank() { <span class="muted">{@shift.title}</span> }
+      if board.is_over {
+        <span class="badge">"Over"</span>
+      } else if @current_slot is some(slot) and @shift.hours.has(slot) {
+        <span class="badge success">"On now"</span>
+      }
+      if is_supervisor and not board.is_over { <ShiftActions listed={board.listed}/> }
+    </header>
+    <div class="scroller">
+      <div class="lanes" style.--slots={@shift.hours.size()}>
+        <TimeAxis hours={@shift.hours} current_slot={@current_slot}/>
+        <LoadChart listed={board.listed} slots_over={@slots_over}/>
+        for row in board.rows { <MachineLane row={row} is_supervisor={is_supervisor}/> }
+      </div>
+    </div>
+    if board.rows.is_empty() { <p class="empty">"No machines have been listed yet."</p> }
+  </article>
+}
+
+view TimeAxis(hours: Period, current_slot: Int?) {
+  <div class="lane axis" aria-hidden="true">
+    <div class="name"></div>
+    for slot in hours.from..hours.to {
+      <span class.hour={slot % 2 == 0} class.now={current_slot == slot}>
+        if slot % 2 == 0 { "{time_text(slot).replace(":00", "")}" }
+      </span>
+    }
+  </div>
+}
+
+// Each half hour is a column with a segment for each of the shift's points.
+view LoadChart(listed: ListedShift, slots_over: Int) {
+  live points = listed.shift.points
+
+  <div class="lane chart" role="group" aria-label="Attention" style.--points={@points}>
+    <div class="name">
+      <strong>"Attention"</strong>
+      <small>"booked, of {points_text(@points)}"</small>
+    </div>
+    for index, load in listed.loads key index {
+      slot = listed.shift.hours.from + index
+      label = "{time_text(slot)}: {load} of {points_text(@points)} booked"
+      <div
+        class="load"
+        class.full={load == @points}
+        class.past={slot < slots_over}
+        role="img"
+        aria-label={label}
+        data-tip={label}
+      >
+        <span class="gauge" class.segmented-gauge={@points <= 16}>
+          <span style.height="{100 * load / @points}%"></span>
+        </span>
+        <span class="figure">"{load}"</span>
+      </div>
+    }
+  </div>
+}
+
+view MachineLane(row: Row, is_supervisor: Bool) {
+  <div class="lane machine {row.kind.name}" role="group" aria-label={row.name}>
+    <div class="name">
+      <strong>{row.name}</strong>
+      <small>
+        if row.model.is_blank() { "{row.kind.label}" } else { "{row.model}" }
+      </small>
+    </div>
+    for cell in row.cells key cell.period.from {
+      <CellView cell={cell} is_supervisor={is_supervisor}/>
+    }
+  </div>
+}
+
+view CellView(cell: Cell, is_supervisor: Bool) {
+  match cell.use {
+    :booked(booking) => <BookingCell booking={booking} is_supervisor={is_supervisor}/>
+    :taken => <div class="cell taken" style.grid-column="span {cell.period.size()}">
+      <span class.sr-only={cell.period.size() < 2}>"Reserved"</span>
+      <small class.sr-only={cell.period.size() < 3}>{cell.period.text()}</small>
+    </div>
+    :open => <div class="cell open"></div>
+    :short_of_attention => <div class="cell short"></div>
+    :busy_elsewhere | :not_rated | :over => <div class="cell shut"></div>
+  }
+}
+
+view BookingCell(booking: ShownBooking, is_supervisor: Bool) {
+  <div
+    class="cell booked level-{booking.points}"
+    class.own={not is_supervisor}
+    style.grid-column="span {booking.period.size()}"
+  >
+    <span>
+      if is_supervisor { "{booking.student}" } else { "You" }
+    </span>
+    <small>
+      <Pips count={booking.points}/>
+      if booking.period.size() >= 3 { " {booking.period.text()}" }
+    </small>
+  </div>
+}
+
+pub view Legend(is_supervisor: Bool) {
+  <ul class="legend">
+    if is_supervisor {
+      <li><span class="cell open"></span>"Free"</li>
+      <li><span class="cell short"></span>"Free, but you have no attention left"</li>
+      <li><span class="cell booked level-3"></span>"3 points"</li>
+      <li><span class="cell booked level-2"></span>"2 points"</li>
+      <li><span class="cell booked level-1"></span>"1 point"</li>
+    } else {
+      <li><span class="cell open"></span>"Free, with enough supervision for you"</li>
+      <li><span class="cell short"></span>"Free, but not enough supervision"</li>
+      <li><span class="cell taken"></span>"Reserved"</li>
+      <li><span class="cell booked own"></span>"Yours"</li>
+    }
+  </ul>
+}

@@ -1,0 +1,149 @@
+// A day's sheet as one person sees it: what each machine is doing in each half hour of each shift.
+import time { Date }
+import server/backend { Now, User }
+import ../share/shop_time { Period, ShopTime }
+import ../share/skills { Kind, Points }
+import ./access
+import ./bookings { ShownBooking }
+import ./machines
+import ./sheet { Booking, Sheet }
+import ./shifts { ListedShift }
+import ./state { State }
+import ./students { Skill }
+
+pub type Use =
+  | open
+  | short_of_attention  // The machine is free, but the supervisor isn't.
+  | busy_elsewhere
+  | not_rated
+  | over
+  | taken  // by someone whom the viewer may not know
+  | booked(ShownBooking)
+
+// A booking is one cell however long it is, and any other cell is a half hour.
+pub data Cell { period: Period, use: Use }
+
+// `points` is what the viewer would take on this machine, if they may reserve it.
+pub data Row {
+  key id: Text,
+  name: Text,
+  model: Text,
+  kind: Kind,
+  points: Points?,
+  cells: List<Cell>,
+}
+
+pub data Board { listed: ListedShift, is_over: Bool, rows: List<Row> }
+
+// `percent_booked` is the share of the day's attention.
+pub data DaySummary {
+  key day: Date,
+  hours: List<Period>,
+  percent_booked: Int,
+  has_own_booking: Bool,
+}
+
+pub data Timetable {
+  now: ShopTime,
+  time_zone: Text,
+  day: Date,
+  week: List<DaySummary>,
+  boards: List<Board>,
+  is_supervisor: Bool,
+  skills: List<Skill>,
+}
+
+// With no day, this gives the next one on which the shop is open.
+export query of_day(user: User, db: State, moment: Now, day: Date?) -> Timetable {
+  now = db.shop_time(moment)
+  shown_day = day else next_open_day(db, now)
+  viewer = Viewer { user, now, day: shown_day, sheet: db.sheet(shown_day) }
+  monday = shown_day.monday()
+  Timetable {
+    now,
+    time_zone: db.time_zone,
+    day: shown_day,
+    week: monday.through(monday.plus_days(6) else shown_day).map(it => summary(db, user, it)),
+    boards: shifts.listed(shown_day, viewer.sheet).map(listed => viewer.board(db, listed)),
+    is_supervisor: access.is_supervisor(user),
+    skills: students.skills_of(db, user, user.id),
+  }
+}
+
+fn next_open_day(db: State, now: ShopTime) -> Date {
+  for row in db.sheets.all().from(now.day) {
+    day = row.key()
+    if row.value().shifts.any((_, shift) => not now.is_after(day, shift.hours)) { return day }
+  }
+
+  now.day
+}
+
+fn summary(db: State, user: User, day: Date) -> DaySummary {
+  Sheet { shifts: posted, bookings: booked } = db.sheet(day)
+  offered = posted.values().sum(shift => shift.points * shift.hours.size())
+  used = booked.values().sum(booking => booking.points * booking.period.size())
+  DaySummary {
+    day,
+    hours: posted.map((_, shift) => shift.hours).sorted_by(hours => hours.from),
+    percent_booked: if offered == 0 { 0 } else { 100 * used / offered },
+    has_own_booking: booked.any((_, booking) => booking.student_id == user.id),
+  }
+}
+
+// Who is looking at which sheet, and when.
+type Viewer { user: read User, now: ShopTime, day: Date, sheet: Sheet }
+
+fn Viewer.board(self, db: State, listed: ListedShift) -> Board {
+  hours = listed.shift.hours
+  rows = machines.in_order(db).map(((id, machine)) => @row(db, hours, id, machine))
+  Board { listed, is_over: @now.is_after(@day, hours), rows }
+}
+
+fn Viewer.row(self, db: State, hours: Period, id: Str, machine: state.Machine) -> Row {
+  points = access.points_to_reserve(db, @user, machine.kind)
+  var row = Row {
+    id,
+    name: machine.name,
+    model: machine.model,
+    kind: machine.kind,
+    points,
+    cells: [],
+  }
+
+  var slot: Int = hours.from
+  while slot < hours.to {
+    half_hour = Period { from: slot, to: slot + 1 }
+    cell = @booked_cell(db, id, slot)
+      else Cell { period: half_hour, use: @idle_use(row, half_hour) }
+    slot = cell.period.to
+    row.cells.push(cell)
+  }
+
+  row
+}
+
+fn Viewer.booked_cell(self, db: State, machine_id: Str, slot: Int) -> Cell? {
+  for id, booking in @sheet.bookings {
+    if booking.machine_id != machine_id or not booking.period.has(slot) { continue }
+    shown = bookings.shown(db, @user, @now, @day, id, booking)
+    return Cell { period: booking.period, use: shown.map(it => Use.booked(it)) else :taken }
+  }
+
+  none
+}
+
+// This asks the sheet just as reserving does. A supervisor is shown whether anyone at all would
+// fit.
+fn Viewer.idle_use(self, row: Row, period: Period) -> Use {
+  if @now.is_after(@day, period) { return :over }
+  if row.points is none and not access.is_supervisor(@user) { return :not_rated }
+  points = row.points else 1
+  wanted = Booking { student_id: @user.id, machine_id: row.id, kind: row.kind, period, points }
+  match @sheet.obstacle(wanted) {
+    none => :open
+    some(:short_of_attention(_, _)) => :short_of_attention
+    some(:student_busy(_)) => :busy_elsewhere
+    some(:machine_taken(_) | :outside_shifts) => panic("this is an idle half hour of a shift")
+  }
+}

@@ -1,0 +1,100 @@
+import test_tabs { BrowserTab, css }
+import server/scenarios { TestClient, wait }
+import ./account { joined }
+import ./main { play }
+import ./test_shop { Shop, hours, march, open_shop, post_shift, rate }
+
+with scenarios
+
+// Draws a machine's lane with a letter for each cell, such as o for open and s for short of
+// attention.
+pub fn lane(tab: BrowserTab, number: Int) -> Text {
+  cells = ".machine:nth-child({number + 2}) > .cell"
+  var letters = ""
+  for index in 0..tab.count(css(cells)) {
+    classes = tab.attribute(css("{cells}:nth-child({index + 2})"), "class") else ""
+    for (class, letter) in [
+      ("open", "o"), ("short", "s"), ("shut", "-"), ("taken", "T"), ("booked", "B"),
+    ] {
+      if classes.words().list().has(class) { letters.add(letter) }
+    }
+  }
+
+  letters
+}
+
+// Of the 5 points, Ann takes 3 from 10:00 to 12:00, and Bo takes 2 from 11:00 to 1:00.
+fn busy_shop() -> (Shop, TestClient) {
+  shop = open_shop(points: 5)
+  (ann, bo) = (shop.student("ann", :beginner), shop.student("bo", :improving))
+  _ = ann.send(shop.reserve("Lathe 1", hours(10, 12)))
+  _ = bo.send(shop.reserve("Mill 2", hours(11, 13)))
+  (shop, ann)
+}
+
+test "the supervisor sees the load through the shift, and who is on each machine" with test_tabs {
+  play(() => {
+    tab = busy_shop().0.supervisor.open_tab("/")
+    expect tab.texts(css("h1")) == ["Tuesday, March 2, 2027"]
+    expect tab.texts(css(".figure")) == ["0", "0", "3", "3", "5", "5", "2", "2"]
+    expect tab.texts(css(".full .figure")) == ["5", "5"]
+    expect tab.attribute(css(".load:nth-child(4) .gauge > span"), "style")?.contains("60%") == true
+    expect tab.texts(css(".machine .booked > span")) == ["ann", "bo"]
+    expect [1, 2, 3, 4].map(number => lane(tab, number))
+      == ["ooBoo", "oooossoo", "oooossoo", "ooooB"]
+    expect tab.attribute(css(".fullness"), "aria-label") == "50% of the attention is booked"
+
+    tab.click("Shifts")
+    expect tab.texts(css(".peak")) == ["5 of 5"]
+  })
+}
+
+test "a student sees which free machines have enough supervision for their rating" with test_tabs {
+  play(() => {
+    (shop, _) = busy_shop()
+    cy = shop.student("cy", :beginner)
+    rate(shop.supervisor, cy, :mill, :improving)
+    tab = cy.open_tab("/")
+    expect [1, 2, 3, 4].map(number => lane(tab, number))
+      == ["ooToo", "oossssoo", "oooossoo", "ooooT"]
+    expect not tab.is_visible("Post a shift") and tab.count(css(".week .own")) == 0
+  })
+}
+
+test "a student's own booking, and the time that's over, close the other machines" with test_tabs {
+  play(() => {
+    (_, ann) = busy_shop()
+    wait(24h + 35m)
+    tab = ann.open_tab("/")
+    expect [1, 2].map(number => lane(tab, number)) == ["-oBoo", "-o----oo"]
+    expect tab.is_visible("On now") and tab.count(css(".week .own")) == 1
+  })
+}
+
+test "someone who isn't rated is told why they can't reserve" with test_tabs {
+  play(() => {
+    _ = busy_shop()
+    tab = joined("cy").open_tab("/")
+    expect lane(tab, 1) == "--T--"
+      and tab.has_text(css(".alert"), "once a supervisor has rated you")
+  })
+}
+
+test "the week shows each day's shifts in order, and leads to other days" with test_tabs {
+  play(() => {
+    shop = open_shop()
+    post_shift(shop.supervisor, march(4), hours(14, 17), 4)
+    post_shift(shop.supervisor, march(4), hours(9, 11), 4)
+    tab = shop.supervisor.open_tab("/?day=2027-03-04")
+    expect tab.texts(css(".board h2")) == ["9:00–11:00 am", "2:00–5:00 pm"]
+    expect tab.texts(css(".week small")) == [
+      "Closed", "9:00 am–1:00 pm", "Closed", "9:00–11:00 am", "2:00–5:00 pm", "Closed", "Closed",
+      "Closed",
+    ]
+    tab.click("Next week")
+    expect tab.texts(css("h1")) == ["Thursday, March 11, 2027"]
+    expect tab.is_visible("No supervisor is on, so the shop is closed.")
+    tab.visit(each("/?day=9999-12-31", "/?day=0000-01-01"))
+    expect tab.is_visible("No supervisor is on, so the shop is closed.")
+  })
+}
