@@ -1,4 +1,5 @@
 @import "stet/look";
+@import "./board.css";
 
 /* The blue-green of machine-tool enamel. The build works out the page's other colors from it. */
 @palette { color: #1c6580; gray: cool }
@@ -8,6 +9,7 @@
 .account { display: flex; align-items: center; gap: .5rem; color: inherit; text-decoration: none }
 .actions { justify-content: end; flex-wrap: nowrap; --gap: .25rem }
 .pair { display: grid; grid-template-columns: 1fr 1fr; gap: 1rem }
+.verdicts { display: grid; gap: .4rem }
 .columns.top { align-items: start }
 
 /* A dialog that's opened from a table's cell mustn't inherit that cell's text styles. */

@@ -9,7 +9,7 @@ with scenarios
 // Draws a machine's lane with a letter for each cell, such as o for open and s for short of
 // attention.
 pub fn lane(tab: BrowserTab, number: Int) -> Text {
-  cells = ".machine:nth-child({number + 2}) > .cell"
+  cells = ".machine:nth-of-type({number + 2}) > .cell"
   var letters = ""
   for index in 0..tab.count(css(cells)) {
     classes = tab.attribute(css("{cells}:nth-child({index + 2})"), "class") else ""
@@ -96,5 +96,84 @@ test "the week shows each day's shifts in order, and leads to other days" with t
     expect tab.is_visible("No supervisor is on, so the shop is closed.")
     tab.visit(each("/?day=9999-12-31", "/?day=0000-01-01"))
     expect tab.is_visible("No supervisor is on, so the shop is closed.")
+  })
+}
+
+// ## Reserving from the sheet
+
+test "a student sees why a period wouldn't work, and reserves one that does" with test_tabs {
+  play(() => {
+    (shop, _) = busy_shop()
+    tab = shop.student("cy", :improving).open_tab("/")
+    tab.click("Lathe 2 at 9:30 am")
+    expect tab.texts(css(".verdicts p"))
+      == ["Lathe 2 is free.", "There's enough supervision. You need 2 points, of the 2 left."]
+
+    tab.type("Until", "11:30 am (2 h)")
+    expect tab.texts(css(".verdicts p")) == [
+      "Lathe 2 is free.",
+      "There isn't enough supervision at 11:00 am. You need 2 points, with 0 left.",
+    ]
+    expect tab.is_disabled("Reserve")
+
+    tab.type("From", "9:00 am")
+    tab.click("Reserve")
+    expect tab.is_visible("Lathe 2 is yours on Tue, Mar 2, 9:00–11:00 am.")
+    expect lane(tab, 2) == "Bssoo" and shop.loads() == [2, 2, 5, 5, 5, 5, 2, 2]
+  })
+}
+
+test "the dialog says when the machine or the student isn't free" with test_tabs {
+  play(() => {
+    (_, ann) = busy_shop()
+    tab = ann.open_tab("/")
+    tab.click("Reserve Mill 2")
+    tab.type("From", "12:00 pm")
+    expect tab.is_visible("Mill 2 is taken for 11:00 am–1:00 pm.") and tab.is_disabled("Reserve")
+    tab.type("From", "10:30 am")
+    expect tab.is_visible("You have another machine at 10:30 am.")
+  })
+}
+
+test "of two students who both see the last points as free, the second is told" with test_tabs {
+  play(() => {
+    shop = open_shop(points: 4)
+    (ann, bo) =
+      (shop.student("ann", :beginner).open_tab("/"), shop.student("bo", :beginner).open_tab("/"))
+    ann.click("Lathe 1 at 9:00 am")
+    bo.click("Mill 1 at 9:00 am")
+    bo.set_network(:late_request(2s))
+    bo.click("Reserve")
+    ann.click("Reserve")
+    wait(10s)
+    expect bo.is_visible(
+      "Mill 1 is free, but at 9:00 am the supervisor has only 1 point left, and you need 3."
+    )
+    expect shop.loads() == [3, 3, 3, 3, 0, 0, 0, 0]
+  })
+}
+
+test "a reservation is made once, whatever the network does" with test_tabs {
+  play(() => {
+    shop = open_shop()
+    tab = shop.student("ann", :practiced).open_tab("/")
+    tab.click("Lathe 1 at 12:00 pm")
+    tab.set_network(each(:lost_request(1), :lost_reply(1), :repeat(5s)))
+    tab.click("Reserve")
+    wait(45s)
+    expect shop.loads() == [0, 0, 0, 0, 0, 0, 1, 1] and not tab.is_visible("Until")
+  })
+}
+
+test "a sheet that's left open follows the clock" with test_tabs {
+  play(() => {
+    shop = open_shop()
+    ann = shop.student("ann", :practiced)
+    wait(24h + 29m)
+    tab = ann.open_tab("/")
+    tab.click("Lathe 1 at 9:00 am")
+    expect tab.is_visible("Until") and not tab.is_disabled("Reserve")
+    wait(70s)
+    expect tab.is_visible("That time has already passed.") and tab.is_disabled("Reserve")
   })
 }

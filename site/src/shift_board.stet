@@ -2,10 +2,9 @@
 // why an idle machine can't be had.
 import ../../share/shop_time { Period, ShopTime, time_text }
 import ../../share/skills { points_text }
-import ../../src/bookings { ShownBooking }
 import ../../src/shifts { ListedShift }
-import ../../src/timetable { Board, Cell, Row }
-import ./progress { Pips }
+import ../../src/timetable { Board }
+import ./machine_lane { MachineLane }
 import ./shift_forms { ShiftActions }
 
 pub view ShiftBoard(board: Board, now: ShopTime, is_supervisor: Bool) {
@@ -28,7 +27,9 @@ pub view ShiftBoard(board: Board, now: ShopTime, is_supervisor: Bool) {
       <div class="lanes" style.--slots={@shift.hours.size()}>
         <TimeAxis hours={@shift.hours} current_slot={@current_slot}/>
         <LoadChart listed={board.listed} slots_over={@slots_over}/>
-        for row in board.rows { <MachineLane row={row} is_supervisor={is_supervisor}/> }
+        for row in board.rows {
+          <MachineLane board={board} row={row} is_supervisor={is_supervisor}/>
+        }
       </div>
     </div>
     if board.rows.is_empty() { <p class="empty">"No machines have been listed yet."</p> }
@@ -72,49 +73,6 @@ view LoadChart(listed: ListedShift, slots_over: Int) {
         <span class="figure">"{load}"</span>
       </div>
     }
-  </div>
-}
-
-view MachineLane(row: Row, is_supervisor: Bool) {
-  <div class="lane machine {row.kind.name}" role="group" aria-label={row.name}>
-    <div class="name">
-      <strong>{row.name}</strong>
-      <small>
-        if row.model.is_blank() { "{row.kind.label}" } else { "{row.model}" }
-      </small>
-    </div>
-    for cell in row.cells key cell.period.from {
-      <CellView cell={cell} is_supervisor={is_supervisor}/>
-    }
-  </div>
-}
-
-view CellView(cell: Cell, is_supervisor: Bool) {
-  match cell.use {
-    :booked(booking) => <BookingCell booking={booking} is_supervisor={is_supervisor}/>
-    :taken => <div class="cell taken" style.grid-column="span {cell.period.size()}">
-      <span class.sr-only={cell.period.size() < 2}>"Reserved"</span>
-      <small class.sr-only={cell.period.size() < 3}>{cell.period.text()}</small>
-    </div>
-    :open => <div class="cell open"></div>
-    :short_of_attention => <div class="cell short"></div>
-    :busy_elsewhere | :not_rated | :over => <div class="cell shut"></div>
-  }
-}
-
-view BookingCell(booking: ShownBooking, is_supervisor: Bool) {
-  <div
-    class="cell booked level-{booking.points}"
-    class.own={not is_supervisor}
-    style.grid-column="span {booking.period.size()}"
-  >
-    <span>
-      if is_supervisor { "{booking.student}" } else { "You" }
-    </span>
-    <small>
-      <Pips count={booking.points}/>
-      if booking.period.size() >= 3 { " {booking.period.text()}" }
-    </small>
   </div>
 }
 

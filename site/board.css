@@ -1,15 +1,16 @@
+/* A shift on the booking sheet */
 .board { display: grid; grid-template-columns: minmax(0, 1fr); gap: .75rem }
 .board > header { display: flex; flex-wrap: wrap; align-items: center; gap: .25rem .75rem; margin: 0 }
 .board h2 { flex: none; margin: 0 }
-.board > header > :global(.actions) { margin-inline-start: auto }
+.board > header > .actions { margin-inline-start: auto }
 
 /* Every lane has the same columns: a name, and then one for each half hour. */
 .scroller { overflow-x: auto }
 .lanes { --name-width: 10.5rem; display: grid; gap: 3px; min-width: calc(var(--name-width) + var(--slots) * 2.4rem) }
 .lane { display: grid; grid-template-columns: var(--name-width) repeat(var(--slots), minmax(0, 1fr)); gap: 3px }
-.name { position: sticky; inset-inline-start: 0; z-index: 1; display: grid; align-content: center; padding-inline-end: .5rem; background: var(--card); line-height: 1.3 }
-.name > * { overflow: hidden; text-overflow: ellipsis; white-space: nowrap }
-.name small { color: var(--muted-foreground) }
+.lane > .name { position: sticky; inset-inline-start: 0; z-index: 1; display: grid; align-content: center; padding-inline-end: .5rem; background: var(--card); line-height: 1.3 }
+.lane > .name > * { overflow: hidden; text-overflow: ellipsis; white-space: nowrap }
+.lane > .name small { color: var(--muted-foreground) }
 .lathe + .mill { margin-top: .5rem }
 
 .axis > span { height: 1.4rem; padding-inline-start: .3rem; color: var(--muted-foreground); font-size: .78rem; white-space: nowrap }
@@ -21,22 +22,25 @@
 .gauge { display: flex; align-items: end; height: 5.25rem; background: var(--secondary) }
 .gauge > span { flex: 1; background: var(--chart-1); transition: height .3s }
 .segmented-gauge { mask: linear-gradient(transparent 2px, #000 0) 0 0 / 100% calc(100% / var(--points)) }
-.full .gauge > span { background: var(--warning-mark) }
-.full .figure { color: var(--warning); font-weight: 700 }
-.past .gauge { opacity: .45 }
+.load.full .gauge > span { background: var(--warning-mark) }
+.load.full .figure { color: var(--warning); font-weight: 700 }
+.load.past .gauge { opacity: .45 }
 
 .cell { position: relative; display: grid; align-content: center; min-width: 0; height: 2.9rem; padding-inline: .5rem; border-radius: 4px; font-size: .85rem; line-height: 1.3; text-align: start }
 .cell > * { overflow: hidden; text-overflow: ellipsis; white-space: nowrap }
 .cell small { color: inherit; font-size: .75rem }
-.open { background: var(--card); box-shadow: inset 0 0 0 1px color-mix(in oklab, var(--input) 60%, transparent) }
-.short { background: repeating-linear-gradient(135deg, color-mix(in oklab, var(--warning-mark) 40%, transparent) 0 2px, var(--warning-soft) 2px 8px) }
-.shut { background: var(--muted) }
-.taken { background: var(--accent); color: var(--muted-foreground) }
+.cell.open { background: var(--card); box-shadow: inset 0 0 0 1px color-mix(in oklab, var(--input) 60%, transparent) }
+.cell.short { background: repeating-linear-gradient(135deg, color-mix(in oklab, var(--warning-mark) 40%, transparent) 0 2px, var(--warning-soft) 2px 8px) }
+.cell.shut { background: var(--muted) }
+.cell.taken { background: var(--accent); color: var(--muted-foreground) }
+button.open::after { content: "+"; color: var(--primary-text); font-size: 1.1rem; text-align: center; opacity: .55 }
+button.cell.open:hover { background: var(--selected); box-shadow: inset 0 0 0 2px var(--ring) }
+button.name:hover strong { color: var(--primary-text); text-decoration: underline }
 .booked > span { font-weight: 600 }
-.level-3 { background: var(--primary); color: var(--primary-foreground) }
-.level-2 { background: color-mix(in oklab, var(--chart-1) 35%, var(--selected)); color: var(--foreground) }
-.level-1 { background: color-mix(in oklab, var(--chart-1) 6%, var(--selected)); color: var(--foreground) }
-.own { background: var(--primary); color: var(--primary-foreground) }
+.cell.level-3 { background: var(--primary); color: var(--primary-foreground) }
+.cell.level-2 { background: color-mix(in oklab, var(--chart-1) 35%, var(--selected)); color: var(--foreground) }
+.cell.level-1 { background: color-mix(in oklab, var(--chart-1) 6%, var(--selected)); color: var(--foreground) }
+.booked.own { background: var(--primary); color: var(--primary-foreground) }
 
 .legend { display: flex; flex-wrap: wrap; gap: .4rem 1.25rem; padding: 0; color: var(--muted-foreground); font-size: .85rem; list-style: none }
 .legend li { display: flex; align-items: center; gap: .4rem; margin: 0 }
@@ -45,5 +49,5 @@
 @media (max-width: 40rem) {
   .board { padding: .75rem }
   .lanes { --name-width: 5.5rem }
-  .chart .name small { white-space: normal }
+  .chart > .name small { white-space: normal }
 }

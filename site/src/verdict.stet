@@ -1,0 +1,58 @@
+// Whether a period on one machine would work, as the sheet on the screen has it. The server decides
+// again when the student reserves.
+import ../../share/shop_time { Period, time_text }
+import ../../share/skills { points_text }
+import ../../src/shifts { ListedShift }
+import ../../src/timetable { Row }
+
+pub data Verdict { is_fine: Bool, text: Text }
+
+pub fn on_machine(row: Row, period: Period) -> Verdict {
+  for cell in row.cells {
+    if not cell.period.overlaps(period) { continue }
+    problem: Text = match cell.use {
+      :open | :short_of_attention | :not_rated => continue
+      :over => "That time has already passed."
+      :busy_elsewhere => "You have another machine at {time_text(cell.period.from)}."
+      :taken => "{row.name} is taken for {cell.period.text()}."
+      :booked(_) => "You already have {row.name} for {cell.period.text()}."
+    }
+
+    return Verdict { is_fine: false, text: problem }
+  }
+
+  Verdict { is_fine: true, text: "{row.name} is free." }
+}
+
+pub fn on_supervision(listed: ListedShift, row: Row, period: Period) -> Verdict {
+  needed = row.points else return Verdict {
+    is_fine: false,
+    text: "A supervisor has to rate you on the {row.kind.name} first.",
+  }
+
+  tightest = period.slots().min_by(slot => points_left(listed, slot)) else period.from
+  left = points_left(listed, tightest)
+  text = if left >= needed {
+    "There's enough supervision. You need {points_text(needed)}, of the {left} left."
+  } else {
+    "There isn't enough supervision at {time_text(tightest)}. You need {points_text(needed)}, with {left} left."
+  }
+
+  Verdict { is_fine: left >= needed, text }
+}
+
+// A shift that has been shortened since the period was chosen has no points in what it lost.
+fn points_left(listed: ListedShift, slot: Int) -> Int {
+  load = listed.loads.get(slot - listed.shift.hours.from) else return 0
+  listed.shift.points - load
+}
+
+// The period to offer first: as much as is open from `start`, up to two hours.
+pub fn suggested_end(row: Row, start: Int) -> Int {
+  var end = start
+  while end < start + 4 and row.cells.any(cell => cell.period.from == end and cell.use is :open) {
+    end += 1
+  }
+
+  max(end, start + 1)
+}
