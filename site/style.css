@@ -50,7 +50,7 @@ fieldset[name=code] { display: contents }
 .level-beginner { background: var(--warning-soft); color: var(--warning) }
 .level-improving { background: var(--selected); color: var(--primary-text) }
 .level-practiced { background: var(--success-soft); color: var(--success) }
-.my-skills { color: inherit; text-decoration: none; --gap: 1rem }
+.my-ratings { color: inherit; text-decoration: none; --gap: 1rem }
 .rating:hover > .badge { box-shadow: inset 0 0 0 1px currentColor }
 
 .skill { display: grid; grid-template-columns: 1fr auto; align-items: start; gap: 1rem }
@@ -67,3 +67,11 @@ fieldset[name=code] { display: contents }
 .choices .badge { margin-inline-start: .5rem }
 .choices small { display: block; color: var(--muted-foreground) }
 .choices .pips { color: var(--primary-text); font-size: 1.3rem }
+
+.rating + .experience { margin-inline-start: .6rem }
+.student-summary { padding: .6rem .8rem; border-radius: var(--radius); background: var(--muted) }
+
+/* A list of bookings */
+.calendar-leaf { flex: none; display: grid; width: 3rem; border: 1px solid var(--border); border-radius: var(--radius); background: var(--card); color: inherit; text-align: center; text-decoration: none; overflow: hidden }
+.calendar-leaf small { background: var(--primary); color: var(--primary-foreground); font-size: .72rem }
+.calendar-leaf strong { font-size: 1.15rem }

@@ -8,7 +8,7 @@ import ./access
 import ./account
 import ./machines
 import ./sheet { Booking, Obstacle }
-import ./state { State }
+import ./state { Entry, State }
 
 pub type Stage = upcoming | under_way | over
 
@@ -25,16 +25,10 @@ pub data ShownBooking {
 }
 
 // Returns none if it's another student's.
-pub fn shown(
-  db: State,
-  user: User,
-  now: ShopTime,
-  day: Date,
-  id: Str,
-  booking: Booking,
-) -> ShownBooking? {
-  claim (result is not none) == (booking.student_id == user.id or access.is_supervisor(user))
+pub fn shown(db: State, user: User, now: ShopTime, entry: Entry) -> ShownBooking? {
+  claim (result is not none) == (entry.booking.student_id == user.id or access.is_supervisor(user))
 
+  Entry { day, id, booking } = entry
   if not access.may_manage(user, booking) { return none }
   Booking { student_id, machine_id, kind, period, points } = booking
   machine = db.machines.get(machine_id)?.name else kind.label

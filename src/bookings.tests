@@ -1,4 +1,5 @@
 import tasks
+import test_tabs { css }
 import server/scenarios { anonymous, kill, start, wait }
 import ./account { joined }
 import ./main { play }
@@ -123,5 +124,51 @@ test "a shift can't be cut below what's booked in it" {
     expect shop.change_shift(hours(9, 12), 6) fails e
       and e.message.starts_with("That would leave the 11:00 am–1:00 pm booking unsupervised.")
     shop.change_shift(hours(11, 13), 3)
+  })
+}
+
+// ## Through the page
+
+test "a student's list has their own bookings in order, and they cancel one" with test_tabs {
+  play(() => {
+    shop = open_shop()
+    (ann, bo) = (shop.student("ann", :improving), shop.student("bo", :improving))
+    _ = ann.send(shop.reserve("Lathe 2", hours(12, 13)))
+    _ = ann.send(shop.reserve("Mill 1", hours(9, 10)))
+    _ = bo.send(shop.reserve("Mill 2", hours(9, 10)))
+    tab = ann.open_tab("/bookings")
+    expect tab.texts(css(".bookings div > *"))
+      == ["Mill 1", "Tuesday, 9:00–10:00 am", "Lathe 2", "Tuesday, 12:00–1:00 pm"]
+
+    tab.click("Cancel Mill 1 on Tue, Mar 2, 9:00–10:00 am")
+    tab.click("Cancel the booking")
+    expect shop.loads() == [2, 2, 0, 0, 0, 0, 2, 2]
+
+    tab.click("Sheet")
+    tab.click("You on Lathe 2, 12:00–1:00 pm")
+    tab.click("Cancel Lathe 2 on Tue, Mar 2, 12:00–1:00 pm")
+    tab.click("Cancel the booking")
+    tab.click("My bookings")
+    expect tab.is_visible("Find a machine")
+  })
+}
+
+test "time on a kind of machine counts only that student's half hours that are over"
+    with test_tabs {
+  play(() => {
+    shop = open_shop()
+    (ann, bo) = (shop.student("ann", :improving), shop.student("bo", :improving))
+    _ = ann.send(shop.reserve("Lathe 1", hours(9, 10)))
+    _ = ann.send(shop.reserve("Mill 1", hours(10, 12)))
+    _ = ann.send(shop.reserve("Lathe 1", hours(12, 13)))
+    _ = bo.send(shop.reserve("Lathe 2", hours(9, 11)))
+    wait(26h + 40m)
+    tab = ann.open_tab("/ratings")
+    expect tab.texts(css(".experience")) == ["1 h booked so far", "1 h 30 min booked so far"]
+    tab.click("My bookings")
+    expect tab.texts(css(".bookings div > strong")) == ["Mill 1", "Lathe 1"]
+    expect tab.count(css(".badge", text: "Under way")) == 1
+    expect shop.supervisor.open_tab("/students").texts(css(".experience"))
+      == ["1 h", "1 h 30 min", "2 h"]
   })
 }

@@ -10,7 +10,7 @@ import ../share/skills { Kind }
 import ./card { Card }
 import ./roles { Role }
 import ./rules
-import ./sheet { Sheet }
+import ./sheet { Booking, Sheet }
 
 // A form shows the message that follows each `where`.
 pub type UserName = Text
@@ -33,6 +33,21 @@ pub type State {
 }
 
 pub fn State.sheet(self, day: Date) -> Sheet { @sheets.get(day) else Sheet {} }
+
+// A booking, with where it's saved.
+pub data Entry { day: Date, id: Text, booking: Booking }
+
+// Returns everyone's bookings that are under way or still to come, earliest first.
+pub fn State.unfinished_bookings(self, now: ShopTime) -> List<Entry> {
+  var entries = List<Entry>()
+  for (day, sheet) in @sheets.all().from(now.day).to_list() {
+    for id, booking in sheet.bookings {
+      if not now.is_after(day, booking.period) { entries.push(Entry { day, id, booking }) }
+    }
+  }
+
+  entries.sorted_by(entry => (entry.day, entry.booking.period.from))
+}
 
 pub fn State.shop_time(self, moment: Moment) -> ShopTime {
   zone = tzdata.load(@time_zone) else panic("a time zone is looked up before it's saved")

@@ -2,14 +2,13 @@
 import time { Date }
 import server/backend { Now, User }
 import ../share/shop_time { Period, ShopTime }
-import ../share/skills { Kind, Points }
+import ../share/skills { Kind, Level, Points }
 import ./access
 import ./bookings { ShownBooking }
 import ./machines
 import ./sheet { Booking, Sheet }
 import ./shifts { ListedShift }
-import ./state { State }
-import ./students { Skill }
+import ./state { Entry, State }
 
 pub type Use =
   | open
@@ -43,6 +42,8 @@ pub data DaySummary {
   has_own_booking: Bool,
 }
 
+pub data Rating { key kind: Kind, level: Level }
+
 pub data Timetable {
   now: ShopTime,
   time_zone: Text,
@@ -50,7 +51,7 @@ pub data Timetable {
   week: List<DaySummary>,
   boards: List<Board>,
   is_supervisor: Bool,
-  skills: List<Skill>,
+  ratings: List<Rating>,
 }
 
 // With no day, this gives the next one on which the shop is open.
@@ -58,6 +59,7 @@ export query of_day(user: User, db: State, moment: Now, day: Date?) -> Timetable
   now = db.shop_time(moment)
   shown_day = day else next_open_day(db, now)
   viewer = Viewer { user, now, day: shown_day, sheet: db.sheet(shown_day) }
+  card = access.card(db, user, user.id)
   monday = shown_day.monday()
   Timetable {
     now,
@@ -66,7 +68,7 @@ export query of_day(user: User, db: State, moment: Now, day: Date?) -> Timetable
     week: monday.through(monday.plus_days(6) else shown_day).map(it => summary(db, user, it)),
     boards: shifts.listed(shown_day, viewer.sheet).map(listed => viewer.board(db, listed)),
     is_supervisor: access.is_supervisor(user),
-    skills: students.skills_of(db, user, user.id),
+    ratings: Kind.all.map(kind => Rating { kind, level: card.level(kind) }),
   }
 }
 
@@ -126,7 +128,7 @@ fn Viewer.row(self, db: State, hours: Period, id: Str, machine: state.Machine) -
 fn Viewer.booked_cell(self, db: State, machine_id: Str, slot: Int) -> Cell? {
   for id, booking in @sheet.bookings {
     if booking.machine_id != machine_id or not booking.period.has(slot) { continue }
-    shown = bookings.shown(db, @user, @now, @day, id, booking)
+    shown = bookings.shown(db, @user, @now, Entry { day: @day, id, booking })
     return Cell { period: booking.period, use: shown.map(it => Use.booked(it)) else :taken }
   }
 

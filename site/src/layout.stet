@@ -45,6 +45,7 @@ pub view Shell(children: view()) in Layout {
           <NavLink section="machines" icon={icons.cog}>"Machines"</NavLink>
           <NavLink section="people" icon={icons.users}>"People"</NavLink>
         } else {
+          <NavLink section="bookings" icon={icons.bookmark}>"My bookings"</NavLink>
           <NavLink section="ratings" icon={icons.graduation_cap}>"My ratings"</NavLink>
         }
       </nav>
@@ -64,7 +65,7 @@ pub view Shell(children: view()) in Layout {
 view NavLink(section: Str, icon: icons.Drawing, children: view()) {
   live is_current = (router.segments().first() else "") == section
 
-  <a href="/{section}" aria-current={if @is_current { "page" }}>
+  <a href={if section.is_empty() { "/" } else { "/{section}" }} aria-current={if @is_current { "page" }}>
     <Icon name={icon}/>children()
   </a>
 }

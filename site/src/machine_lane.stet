@@ -2,6 +2,7 @@
 import ../../share/shop_time { time_text }
 import ../../src/bookings { ShownBooking }
 import ../../src/timetable { Board, Cell, Row, Use }
+import ./booking_views { BookingDialog }
 import ./progress { Pips }
 import ./reserve_dialog { ReserveDialog }
 
@@ -24,7 +25,11 @@ pub view MachineLane(board: Board, row: Row, is_supervisor: Bool) {
     }
     for cell in row.cells key cell.period.from {
       match cell.use {
-        :booked(booking) => <BookingCell booking={booking} is_supervisor={is_supervisor}/>
+        :booked(booking) => <BookingCell
+          key={booking.id}
+          booking={booking}
+          is_supervisor={is_supervisor}
+        />
         :taken => <TakenCell cell={cell}/>
         else => <IdleCell
           name={row.name}
@@ -78,17 +83,24 @@ view TakenCell(cell: Cell) {
 }
 
 view BookingCell(booking: ShownBooking, is_supervisor: Bool) {
-  <div
-    class="cell booked level-{booking.points}"
+  live who: Text = if is_supervisor { booking.student } else { "You" }
+  var is_open = false
+
+  <button
+    class="plain cell booked level-{booking.points}"
     class.own={not is_supervisor}
     style.grid-column="span {booking.period.size()}"
+    aria-label="{@who} on {booking.machine}, {booking.period.text()}"
+    data-tip={if booking.period.size() < 3 { "{@who}, {booking.period.text()}" }}
+    on.click={@is_open = true}
   >
-    <span>
-      if is_supervisor { "{booking.student}" } else { "You" }
-    </span>
+    <span>{@who}</span>
     <small>
       <Pips count={booking.points}/>
       if booking.period.size() >= 3 { " {booking.period.text()}" }
     </small>
-  </div>
+  </button>
+  if @is_open {
+    <BookingDialog booking={booking} is_supervisor={is_supervisor} on.close={@is_open = false}/>
+  }
 }

@@ -1,5 +1,6 @@
 // Ratings, and the sign-offs that led to them.
 import locale
+import ../../share/shop_time { length_text }
 import ../../share/skills { Level, points_text }
 import ../../src/students { ShownSignOff, Skill }
 
@@ -29,6 +30,7 @@ pub view SkillCard(skill: Skill, children: view()) {
           "A supervisor's rating is needed to reserve one"
         }
       </p>
+      <p class="muted experience">"{length_text(skill.slots_worked)} booked so far"</p>
     </div>
     children()
     <div class="ladder" aria-hidden="true">

@@ -2,8 +2,7 @@
 import icons { Icon }
 import locale
 import time { Date }
-import ../../src/students { Skill }
-import ../../src/timetable { Timetable }
+import ../../src/timetable { Rating, Timetable }
 import ./layout { Shell }
 import ./progress { LevelBadge }
 import ./shift_board { Legend, ShiftBoard }
@@ -19,12 +18,12 @@ view SheetScreen(day: Date? = none) at "/" in Shell {
     if @sheet.is_supervisor {
       <PostShiftButton day={max(@sheet.day, @sheet.now.day)}/>
     } else {
-      <MySkills skills={@sheet.skills}/>
+      <MyRatings ratings={@sheet.ratings}/>
     }
   </header>
   if @sheet.is_supervisor {
     <TimeZoneWarning shop_zone={@sheet.time_zone}/>
-  } else if @sheet.skills.all(skill => skill.level is :unrated) {
+  } else if @sheet.ratings.all(rating => rating.level is :unrated) {
     <p class="alert">
       <Icon name={icons.graduation_cap}/>
       "Welcome. You can reserve a machine once a supervisor has rated you, so stop by during a shift."
@@ -34,10 +33,10 @@ view SheetScreen(day: Date? = none) at "/" in Shell {
   <Boards sheet={@sheet}/>
 }
 
-view MySkills(skills: [Skill]) {
-  <a class="row my-skills" href="/ratings">
-    for skill in skills {
-      <span>"{skill.kind.label} " <LevelBadge level={skill.level}/></span>
+view MyRatings(ratings: [Rating]) {
+  <a class="row my-ratings" href="/ratings">
+    for rating in ratings {
+      <span>"{rating.kind.label} " <LevelBadge level={rating.level}/></span>
     }
   </a>
 }

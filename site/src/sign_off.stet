@@ -4,8 +4,26 @@ import widgets/toasts
 import ../../share/skills { Kind, Level }
 import ../../src/card { Note }
 import ../../src/ratings { RatingChange }
+import ../../src/students { Progress, Skill }
 import ./parts { FormButtons, TitledDialog }
 import ./progress { Pips }
+
+pub view SignOffButton(student: Progress, skill: Skill) {
+  var is_open = false
+
+  <button aria-label="Change the {skill.kind.name} rating" on.click={@is_open = true}>
+    "Change rating"
+  </button>
+  if @is_open {
+    <SignOffDialog
+      student_id={student.id}
+      name={student.name}
+      kind={skill.kind}
+      current={skill.level}
+      on.close={@is_open = false}
+    />
+  }
+}
 
 pub view SignOffDialog(student_id: Text, name: Str, kind: Kind, current: Level, on.close) {
   var level = Level.all.get(Int(current) + 1) else current

@@ -1,8 +1,9 @@
 // One student's page, as a supervisor sees it and as they see it themselves.
-import ../../src/students { Progress, Skill }
+import ../../src/students
+import ./booking_views { BookingList }
 import ./layout { Shell }
 import ./progress { SignOffList, SkillCard }
-import ./sign_off { SignOffDialog }
+import ./sign_off { SignOffButton }
 
 view StudentScreen(id: Text) at "/students/{id}" in Shell {
   live student = await Server.students.progress(id)
@@ -14,24 +15,23 @@ view StudentScreen(id: Text) at "/students/{id}" in Shell {
       <SkillCard skill={skill}><SignOffButton student={@student} skill={skill}/></SkillCard>
     }
   </div>
+  <section>
+    <h2>"Bookings to come"</h2>
+    if @student.upcoming.is_empty() { <p class="empty">"They have nothing booked."</p> }
+    <BookingList upcoming={@student.upcoming}/>
+  </section>
   <SignOffList sign_offs={@student.sign_offs}/>
 }
 
-view SignOffButton(student: Progress, skill: Skill) {
-  var is_open = false
+view MyBookings() at "/bookings" in Shell {
+  live mine = await Server.students.my_progress()
 
-  <button aria-label="Change the {skill.kind.name} rating" on.click={@is_open = true}>
-    "Change rating"
-  </button>
-  if @is_open {
-    <SignOffDialog
-      student_id={student.id}
-      name={student.name}
-      kind={skill.kind}
-      current={skill.level}
-      on.close={@is_open = false}
-    />
+  <title>"My bookings"</title>
+  <h1>"My bookings"</h1>
+  if @mine.upcoming.is_empty() {
+    <p class="empty">"You have nothing booked." <a href="/">"Find a machine"</a></p>
   }
+  <BookingList upcoming={@mine.upcoming}/>
 }
 
 view MyRatings() at "/ratings" in Shell {

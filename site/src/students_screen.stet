@@ -1,6 +1,7 @@
 // The supervisor's list of students, with a rating for each kind of machine.
 import fields
 import extra/data_table
+import ../../share/shop_time { length_text }
 import ../../share/skills { Kind, Level }
 import ../../src/students { Skill, Student }
 import ./layout { Shell }
@@ -31,7 +32,10 @@ view StudentsScreen() at "/students" in Shell {
   live table = data_table.table(@rows, row => row.id, @columns, default_sort: "name")
 
   <title>"Students"</title>
-  <hgroup><h1>"Students"</h1><p>"Choose a rating to sign someone off."</p></hgroup>
+  <hgroup>
+    <h1>"Students"</h1>
+    <p>"Choose a rating to sign someone off. Beside it is their time so far on that kind."</p>
+  </hgroup>
   <data_table.DataTable table={@table} label="Students" empty="No students have joined yet.">
     view cell(row, field) {
       match field {
@@ -54,6 +58,9 @@ view RatingButton(row: Row, skill: Skill) {
   >
     <LevelBadge level={skill.level}/>
   </button>
+  if skill.slots_worked > 0 {
+    <small class="muted experience">{length_text(skill.slots_worked)}</small>
+  }
   if @is_open {
     <SignOffDialog
       student_id={row.id}
