@@ -8,7 +8,7 @@ import ../share/skills { Kind, Points }
 import ./card { Card }
 import ./roles { Role }
 import ./sheet { Booking }
-import ./state { State }
+import ./state { Notice, State }
 
 pub fn is_supervisor(user: User) -> Bool { user.role >= Role.supervisor.rank() }
 pub fn is_admin(user: User) -> Bool { user.role >= Role.admin.rank() }
@@ -40,4 +40,8 @@ pub fn may_manage(user: User, booking: Booking) -> Bool {
 pub fn booking(db: State, user: User, day: Date, id: Str) -> Booking {
   if db.sheet(day).bookings.get(id) is some(found) and may_manage(user, found) { return found }
   fail calls.not_found("That booking is no longer on the sheet.")
+}
+
+pub fn own_notices(db: State, user: User) -> List<((Text, Text), Notice)> {
+  db.notices.all().under(user.id).to_list()
 }

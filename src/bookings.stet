@@ -7,8 +7,9 @@ import ../share/skills { Kind, Points, points_text }
 import ./access
 import ./account
 import ./machines
+import ./notices
 import ./sheet { Booking, Obstacle }
-import ./state { Entry, State }
+import ./state { Caption, Entry, State }
 
 pub type Stage = upcoming | under_way | over
 
@@ -30,8 +31,8 @@ pub fn shown(db: State, user: User, now: ShopTime, entry: Entry) -> ShownBooking
 
   Entry { day, id, booking } = entry
   if not access.may_manage(user, booking) { return none }
-  Booking { student_id, machine_id, kind, period, points } = booking
-  machine = db.machines.get(machine_id)?.name else kind.label
+  Booking { student_id, kind, period, points, .. } = booking
+  machine = db.machine_name(booking)
   student = account.name_of(db, student_id)
   stage = stage_of(now, day, period)
   ShownBooking { id, day, period, stage, machine, kind, points, student_id, student }
@@ -82,10 +83,24 @@ fn explain(obstacle: Obstacle, machine_name: Str, points: Int) -> Text {
   }
 }
 
-// Gives up what's left of a booking.
-export mutation cancel(user: User, edit db: State, edit tx: Tx, day: Date, id: Text) {
+// Frees what's left of a booking. `reason` is for a supervisor to give the student.
+export mutation cancel(
+  user: User,
+  edit db: State,
+  edit tx: Tx,
+  day: Date,
+  id: Text,
+  reason: Caption = "",
+) {
   booking = access.booking(db, user, day, id)
   now = db.shop_time(tx.now)
   if now.is_after(day, booking.period) { fail calls.invalid("That booking is already over.") }
-  db.sheets.put(day, db.sheet(day).ending(id, now.slots_over(day)))
+  if booking.student_id == tx.user_id {
+    db.sheets.put(day, db.sheet(day).ending(id, now.slots_over(day)))
+    return
+  }
+
+  who = "{account.name_of(db, tx.user_id)} canceled it"
+  told = if reason.is_blank() { "{who}." } else { "{who}: {reason}" }
+  notices.cancel_and_tell(edit db, now, Entry { day, id, booking }, told)
 }

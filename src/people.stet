@@ -12,6 +12,7 @@ import server/password_reset
 import ./account
 import ./account { UserName }
 import ./account_mail
+import ./notices
 import ./roles
 import ./roles { Role }
 import ./state { database, State }
@@ -85,16 +86,21 @@ export mutation set_role(staff: Staff, edit _db: State, edit tx: Tx, id: Text, r
   members.set_role(edit tx, id, role.rank(), members.as_staff(staff), database)
 }
 
-// For someone who has left. They're signed out and can't sign in, and their rows stay.
+// For someone who has left. They're signed out and can't sign in, and their record stays. Their
+// bookings are canceled, since those would hold machines and attention that nobody will use.
 export mutation set_disabled(
   staff: Staff,
-  edit _db: State,
+  edit db: State,
   edit tx: Tx,
   id: Text,
   is_disabled: Bool,
 ) {
   if is_disabled {
     members.disable(edit tx, id, members.as_staff(staff), database)
+    now = db.shop_time(tx.now)
+    for entry in db.unfinished_bookings(now).filter(it => it.booking.student_id == id) {
+      notices.cancel_and_tell(edit db, now, entry, "Your account was disabled.")
+    }
   } else {
     members.enable(edit tx, id, members.as_staff(staff), database)
   }

@@ -5,6 +5,7 @@ import ./account
 import ./account_mail
 import ./bookings
 import ./machines
+import ./notices
 import ./people
 import ./ratings
 import ./reset
@@ -25,6 +26,7 @@ pub fn add(edit router: backend.Router) {
   account.add_routes(edit router)
   bookings.add_routes(edit router)
   machines.add_routes(edit router)
+  notices.add_routes(edit router)
   people.add_routes(edit router)
   ratings.add_routes(edit router)
   reset.add_routes(edit router)

@@ -47,6 +47,15 @@ fn part_before(booking: Booking?, slot: Int) -> Booking? {
   Booking { ..whole, period: Period { from: whole.period.from, to: min(whole.period.to, slot) } }
 }
 
+pub fn losses_are_told(before: State, after: State, user_id: Str) -> Bool {
+  all_changed_bookings(before, after, (_, id, was, now) => {
+    previous = was else return true
+    now?.period == previous.period
+      or previous.student_id == user_id
+      or after.notices.has((previous.student_id, id))
+  })
+}
+
 fn is_as_rated(db: State, booking: Booking) -> Bool {
   level(db, booking.student_id, booking.kind).points == booking.points
 }

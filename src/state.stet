@@ -5,7 +5,7 @@ import server/members
 import server/private_rows { Private }
 import server/saved_state
 import server/store
-import ../share/shop_time { ShopTime }
+import ../share/shop_time { Period, ShopTime }
 import ../share/skills { Kind }
 import ./card { Card }
 import ./roles { Role }
@@ -23,16 +23,24 @@ pub type Caption = Text where it.char_count() <= 80, "Keep this to 80 characters
 
 pub data Machine { name: MachineName, model: Caption, kind: Kind }
 
+// What a student is told of a booking that they've lost.
+pub data Notice { day: Date, period: Period, machine: Text, reason: Text }
+
 pub type State {
   // By user id. Show these to others, and not email addresses.
   pub names: store.Table<Text, UserName> = store.Table(),
   pub machines: store.Table<Text, Machine> = store.Table(),  // by id
   pub sheets: store.Table<Date, Sheet> = store.Table(),
-  pub cards: store.Table<Text, Private<Card>> = store.Table(),  // by student id
+  pub cards: store.Table<Text, Private<Card>> = store.Table(),     // by student id
+  pub notices: store.Table<(Text, Text), Notice> = store.Table(),  // by student and booking id
   pub time_zone: Text = "UTC",
 }
 
 pub fn State.sheet(self, day: Date) -> Sheet { @sheets.get(day) else Sheet {} }
+
+pub fn State.machine_name(self, booking: Booking) -> Text {
+  @machines.get(booking.machine_id)?.name else booking.kind.label
+}
 
 // A booking, with where it's saved.
 pub data Entry { day: Date, id: Text, booking: Booking }
@@ -77,7 +85,7 @@ pub State is saved_state.Stored {
   // nothing is saved. Those with a `proved require` are also proved of every mutation.
   fn rules(before: State, after: State, edit tx: saved_state.Tx) {
     // A new table won't compile until it's listed here.
-    State { names, machines, sheets, cards, time_zone } = after
+    State { names, machines, sheets, cards, notices, time_zone } = after
     is_supervisor = tx.role >= Role.supervisor.rank()
 
     only_own_name = names.all_changes(before.names, (member_id, _, _) => member_id == tx.user_id)
@@ -119,5 +127,15 @@ pub State is saved_state.Stored {
     tx.guard_rule("a booking takes its rating's points", rules.booked_as_rated(before, after))
     tx.guard_rule("a booking stays put", rules.bookings_stay_put(before, after))
     tx.guard_rule("the past is never changed", rules.past_is_fixed(before, after, clock))
+    tx.guard_rule("nobody loses a booking untold", rules.losses_are_told(before, after, tx.user_id))
+
+    only_own_dismissals = notices.all_changes(before.notices, ((student_id, _), _, now) => {
+      if now is none { student_id == tx.user_id } else { is_supervisor }
+    })
+
+    tx.guard_rule(
+      "only a supervisor leaves a notice, and only its student dismisses it",
+      only_own_dismissals,
+    )
   }
 }

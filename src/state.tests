@@ -32,6 +32,7 @@ fn sample_state() -> State {
   sample.sheets.put(march(1), morning_shift())
   put_booking(edit sample, "now", booking("ann", hours(8, 10)))
   put_booking(edit sample, "later", booking("ann", hours(11, 12)))
+  tell(edit sample, "bo", "lost")
   sample
 }
 
@@ -108,4 +109,29 @@ test "the past is never changed" {
   rule = "the past is never changed"
   expect broken_by("bo", db => put_booking(edit db, "new", booking("bo", hours(7, 8)))) == rule
   expect broken_by("ann", db => end_booking(edit db, "now", 8)) == rule
+}
+
+fn tell(edit db: State, student_id: Text, id: Text) {
+  db.notices.put((student_id, id), Notice {
+    day: march(1),
+    period: hours(8, 9),
+    machine: "",
+    reason: "",
+  })
+}
+
+test "nobody loses a booking untold" {
+  (id, told) = (each("now", "later"), each("ann", "bo"))
+  rule: Text? = if told == "ann" { none } else { "nobody loses a booking untold" }
+  expect broken_by("sam", db => {
+    end_booking(edit db, id, 9)
+    tell(edit db, told, id)
+  }) == rule
+}
+
+test "only a supervisor leaves a notice, and only its student dismisses it" {
+  rule = "only a supervisor leaves a notice, and only its student dismisses it"
+  expect broken_by("bo", db => tell(edit db, "ann", "later")) == rule
+  expect broken_by(each("ann", "sam"), db => db.notices.remove(("bo", "lost"))) == rule
+  expect broken_by("bo", db => db.notices.remove(("bo", "lost"))) is none
 }

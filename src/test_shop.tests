@@ -7,6 +7,7 @@ import ../share/skills { Kind, Level, Points }
 import ./account { joined, signed_in }
 import ./bookings
 import ./machines { Details }
+import ./notices
 import ./ratings
 import ./sheet { Shift }
 import ./shifts { ListedShift }
@@ -31,6 +32,11 @@ pub fn rate(supervisor: TestClient, student: TestClient, kind: Kind, level: Leve
 // Their ratings on the lathe and the mill.
 pub fn levels_of(student: TestClient) -> List<Level> {
   student.send(Server.students.my_progress()).skills.map(skill => skill.level)
+}
+
+// Why they've lost each booking, as their notices say.
+pub fn reasons_given(student: TestClient) -> List<Text> {
+  student.send(Server.notices.mine()).map(notice => notice.reason)
 }
 
 // `machine_ids` goes by name.

@@ -1,16 +1,14 @@
 // Bookings in a list, and the dialog that opens from one on the sheet.
 import locale
-import widgets/dialog
-import widgets/toasts
 import ../../share/shop_time { day_text }
 import ../../share/skills { points_text }
 import ../../src/bookings { ShownBooking }
 import ../../src/students
-import ./parts { TitledDialog }
+import ./parts { DangerButtons, Field, TitledDialog }
 import ./progress { LevelBadge, Pips }
 import ./sign_off { SignOffButton }
 
-pub view BookingList(upcoming: [ShownBooking]) {
+pub view BookingList(upcoming: [ShownBooking], is_supervisor: Bool) {
   <ul class="list bookings">
     for booking in upcoming {
       <li>
@@ -26,46 +24,60 @@ pub view BookingList(upcoming: [ShownBooking]) {
         <span class="muted cost">
           <Pips count={booking.points}/>" {points_text(booking.points)}"
         </span>
-        <CancelButton booking={booking}/>
+        <CancelButton booking={booking} is_supervisor={is_supervisor}/>
       </li>
     }
   </ul>
 }
 
-view CancelButton(booking: ShownBooking) {
+view CancelButton(booking: ShownBooking, is_supervisor: Bool) {
   live verb = if booking.stage is :under_way { "End" } else { "Cancel" }
-  live name = "{booking.machine} on {day_text(booking.day)}, {booking.period.text()}"
+  var is_asking = false
 
-  <button
-    class="small"
-    aria-label="{@verb} {@name}"
-    on.click={
-      if await dialog.confirm(
-        "{@verb} this booking?",
-        detail: "{@name}. The machine and its attention go back on the sheet.",
-        accept: "{@verb} the booking",
-        decline: "Keep it",
-        is_destructive: true,
-      ) {
-        await Server.bookings.cancel(booking.day, booking.id)
-        toasts.show("The time is free again.", kind: :success)
-      }
-    }
-  >
+  <button class="small" aria-label="{@verb} {describe(booking)}" on.click={@is_asking = true}>
     "{@verb} booking"
   </button>
+  if @is_asking {
+    <TitledDialog
+      title="{@verb} this booking?"
+      subtitle={describe(booking)}
+      on.close={@is_asking = false}
+    >
+      <form
+        on.submit={
+          await Server.bookings.cancel(booking.day, booking.id, form)
+          @is_asking = false
+        }
+      >
+        if is_supervisor {
+          <Field label="Reason (optional)" name="reason" placeholder="Didn't show up"/>
+          <p class="muted">"{booking.student} will be told."</p>
+        } else {
+          <input type="hidden" name="reason" value=""/>
+          <p>"The machine and the attention go back on the sheet for someone else."</p>
+        }
+        <DangerButtons submit="{@verb} the booking" on.cancel={@is_asking = false}/>
+      </form>
+    </TitledDialog>
+  }
+}
+
+fn describe(booking: ShownBooking) -> Text {
+  "{booking.machine} on {day_text(booking.day)}, {booking.period.text()}"
 }
 
 pub view BookingDialog(booking: ShownBooking, is_supervisor: Bool, on.close) {
   <TitledDialog
     title={if is_supervisor { booking.student } else { "Your booking" }}
-    subtitle="{booking.machine} on {day_text(booking.day)}, {booking.period.text()}"
+    subtitle={describe(booking)}
     on.close={on.close()}
   >
     <p><Pips count={booking.points}/>" Takes {points_text(booking.points)} of attention"</p>
     if is_supervisor { <StudentSummary booking={booking}/> }
     <footer class="row">
-      if booking.stage != :over { <CancelButton booking={booking}/> }
+      if booking.stage != :over {
+        <CancelButton booking={booking} is_supervisor={is_supervisor}/>
+      }
       <button class="small end" autofocus on.click={on.close()}>"Close"</button>
     </footer>
   </TitledDialog>

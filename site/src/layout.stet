@@ -6,6 +6,8 @@ import widgets/dialog
 import widgets/toasts
 import widgets/tooltips
 import ../../src/account
+import ../../src/notices
+import ./notice_list { NoticeList }
 import ./sign_in { SignInAgain }
 
 // Goes around every screen, including the sign-in form.
@@ -31,6 +33,7 @@ pub view PlainLayout(children: view()) in Layout { <main class="flow narrow">chi
 // Goes around the screens that need an account.
 pub view Shell(children: view()) in Layout {
   live me = await Server.account.me()
+  live unread = await Server.notices.mine()
 
   task live { await Server.follow_changes() }
 
@@ -58,14 +61,20 @@ pub view Shell(children: view()) in Layout {
         <button class="ghost small" on.click={Server.sign_out("/")}>"Sign out"</button>
       </div>
     </header>
-    <main class="flow">children()</main>
+    <main class="flow">
+      <NoticeList unread={@unread}/>
+      children()
+    </main>
   </div>
 }
 
 view NavLink(section: Str, icon: icons.Drawing, children: view()) {
   live is_current = (router.segments().first() else "") == section
 
-  <a href={if section.is_empty() { "/" } else { "/{section}" }} aria-current={if @is_current { "page" }}>
+  <a
+    href={if section.is_empty() { "/" } else { "/{section}" }}
+    aria-current={if @is_current { "page" }}
+  >
     <Icon name={icon}/>children()
   </a>
 }

@@ -24,3 +24,11 @@ pub view FormButtons(submit: Str, is_disabled: Bool = false, on.cancel) {
     <button type="button" on.click={on.cancel()}>"Cancel"</button>
   </footer>
 }
+
+// The end of a form that takes something away.
+pub view DangerButtons(submit: Str, on.cancel) {
+  <footer>
+    <button class="danger">{submit}</button>
+    <button type="button" on.click={on.cancel()}>"Keep it"</button>
+  </footer>
+}

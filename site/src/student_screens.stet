@@ -18,7 +18,7 @@ view StudentScreen(id: Text) at "/students/{id}" in Shell {
   <section>
     <h2>"Bookings to come"</h2>
     if @student.upcoming.is_empty() { <p class="empty">"They have nothing booked."</p> }
-    <BookingList upcoming={@student.upcoming}/>
+    <BookingList upcoming={@student.upcoming} is_supervisor={true}/>
   </section>
   <SignOffList sign_offs={@student.sign_offs}/>
 }
@@ -31,7 +31,7 @@ view MyBookings() at "/bookings" in Shell {
   if @mine.upcoming.is_empty() {
     <p class="empty">"You have nothing booked." <a href="/">"Find a machine"</a></p>
   }
-  <BookingList upcoming={@mine.upcoming}/>
+  <BookingList upcoming={@mine.upcoming} is_supervisor={false}/>
 }
 
 view MyRatings() at "/ratings" in Shell {

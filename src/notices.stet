@@ -1,0 +1,29 @@
+// When a supervisor's decision costs a student a booking, the student is told why.
+import time { Date }
+import server/backend { Tx, User }
+import ../share/shop_time { Period, ShopTime }
+import ./access
+import ./state { Entry, Notice, State }
+
+// Ends what's left of a booking, and leaves its student a notice.
+pub fn cancel_and_tell(edit db: State, now: ShopTime, entry: Entry, reason: Str) {
+  Entry { day, id, booking } = entry
+  db.sheets.put(day, db.sheet(day).ending(id, now.slots_over(day)))
+  notice = Notice { day, period: booking.period, machine: db.machine_name(booking), reason }
+  db.notices.put((booking.student_id, id), notice)
+}
+
+pub data ShownNotice { key id: Text, day: Date, period: Period, machine: Text, reason: Text }
+
+export query mine(user: User, db: State) -> List<ShownNotice> {
+  shown = access.own_notices(db, user).map((((_, id), notice)) => {
+    Notice { day, period, machine, reason } = notice
+    ShownNotice { id, day, period, machine, reason }
+  })
+
+  shown.sorted_by(notice => (notice.day, notice.period.from))
+}
+
+export mutation dismiss(edit db: State, edit tx: Tx, id: Text) {
+  db.notices.remove((tx.user_id, id))
+}
