@@ -75,3 +75,4 @@ fieldset[name=code] { display: contents }
 .calendar-leaf { flex: none; display: grid; width: 3rem; border: 1px solid var(--border); border-radius: var(--radius); background: var(--card); color: inherit; text-align: center; text-decoration: none; overflow: hidden }
 .calendar-leaf small { background: var(--primary); color: var(--primary-foreground); font-size: .72rem }
 .calendar-leaf strong { font-size: 1.15rem }
+.losses ul { max-height: 12rem; margin-top: .25rem; padding-inline-start: 1.1rem; overflow-y: auto }

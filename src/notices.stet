@@ -7,8 +7,12 @@ import ./state { Entry, Notice, State }
 
 // Ends what's left of a booking, and leaves its student a notice.
 pub fn cancel_and_tell(edit db: State, now: ShopTime, entry: Entry, reason: Str) {
+  db.sheets.put(entry.day, db.sheet(entry.day).ending(entry.id, now.slots_over(entry.day)))
+  tell(edit db, entry, reason)
+}
+
+pub fn tell(edit db: State, entry: Entry, reason: Str) {
   Entry { day, id, booking } = entry
-  db.sheets.put(day, db.sheet(day).ending(id, now.slots_over(day)))
   notice = Notice { day, period: booking.period, machine: db.machine_name(booking), reason }
   db.notices.put((booking.student_id, id), notice)
 }

@@ -1,28 +1,57 @@
-// A supervisor rates a student on one kind of machine.
+// A supervisor rates a student on one kind of machine, and their future bookings follow.
 import calls { Seen }
-import server/backend { Staff, Tx, User }
+import server/backend { Now, Staff, Tx, User }
 import server/private_rows { Private }
-import ../share/skills { Kind, Level }
+import ../share/shop_time { ShopTime }
+import ../share/skills { Kind, Level, points_text }
 import ./access
+import ./bookings { ShownBooking }
 import ./card { Note, SignOff }
+import ./notices
+import ./rerating { Rerating }
 import ./roles
-import ./state { State }
+import ./state { Entry, State }
 
-// What a supervisor agrees to when they sign.
-pub data RatingChange { student_id: Text, kind: Kind, from: Level, to: Level }
+// What a supervisor agrees to when they sign. `lost` has the bookings that would no longer fit.
+pub data RatingChange {
+  student_id: Text,
+  kind: Kind,
+  from: Level,
+  to: Level,
+  lost: List<ShownBooking>,
+}
+
+// `kept` counts the future bookings that would stay, at the new points.
+pub data Preview { change: RatingChange, kept: Int }
 
 export query preview(
   staff: Staff,
   db: State,
+  moment: Now,
   student_id: Text,
   kind: Kind,
   level: Level,
-) -> RatingChange {
-  RatingChange {
-    student_id,
-    kind,
-    from: access.card(db, User.of_staff(staff), student_id).level(kind),
-    to: level,
+) -> Preview {
+  preview_of(db, User.of_staff(staff), db.shop_time(moment), student_id, kind, level)
+}
+
+fn preview_of(
+  db: State,
+  user: User,
+  now: ShopTime,
+  student_id: Str,
+  kind: Kind,
+  to: Level,
+) -> Preview {
+  rerating = Rerating { student_id, kind, points: to.points, now }
+  affected = db.unfinished_bookings(now).filter(entry => rerating.affects(entry.day, entry.booking))
+  lost = affected
+    .filter(entry => not rerating.applied(entry.day, db.sheet(entry.day)).bookings.has(entry.id))
+    .filter_map(entry => bookings.shown(db, user, now, entry))
+  from = access.card(db, user, student_id).level(kind)
+  Preview {
+    kept: affected.size - lost.size,
+    change: RatingChange { student_id, kind, from, to, lost },
   }
 }
 
@@ -35,13 +64,35 @@ export mutation sign_off(
 ) {
   RatingChange { student_id, kind, to: level, .. } = seen.value
   check_is_student(tx, student_id)
-  card = access.card(db, User.of_staff(staff), student_id)
-  seen.check_unchanged(RatingChange { student_id, kind, from: card.level(kind), to: level })
-  if level == card.level(kind) { fail calls.invalid("That's their rating already.") }
+  (user, now) = (User.of_staff(staff), db.shop_time(tx.now))
+  change = preview_of(db, user, now, student_id, kind, level).change
+  seen.check_unchanged(change)
+  if change.from == level { fail calls.invalid("That's their rating already.") }
 
-  day = db.shop_time(tx.now).day
-  signed = card.signed(SignOff { kind, level, supervisor_id: tx.user_id, day, note })
-  db.cards.put(student_id, Private(student_id, signed))
+  sign_off = SignOff { kind, level, supervisor_id: tx.user_id, day: now.day, note }
+  db.cards.put(student_id, Private(student_id, access.card(db, user, student_id).signed(sign_off)))
+  rerate(edit db, Rerating { student_id, kind, points: level.points, now })
+}
+
+fn rerate(edit db: State, rerating: Rerating) {
+  for day in db.sheets.all().from(rerating.now.day).keys() {
+    sheet = db.sheet(day)
+    if not sheet.bookings.any((_, booking) => rerating.affects(day, booking)) { continue }
+    changed = rerating.applied(day, sheet)
+    for id, booking in sheet.bookings {
+      if not changed.bookings.has(id) {
+        notices.tell(edit db, Entry { day, id, booking }, why_lost(rerating))
+      }
+    }
+
+    db.sheets.put(day, changed)
+  }
+}
+
+fn why_lost(rerating: Rerating) -> Text {
+  kind = rerating.kind.name
+  points = rerating.points else return "You're no longer rated on the {kind}."
+  "You now take {points_text(points)} on the {kind}, and that shift didn't have enough left."
 }
 
 fn check_is_student(tx: Tx, id: Str) {

@@ -1,10 +1,10 @@
 import test_tabs { css }
-import server/scenarios
+import server/scenarios { TestClient, wait }
 import ./account { joined, signed_in }
 import ./main { play }
 import ./people { invited }
 import ./students
-import ./test_shop { id_of, levels_of, rate }
+import ./test_shop { hours, id_of, levels_of, march, open_shop, post_shift, rate, reasons_given }
 
 with scenarios
 
@@ -32,7 +32,7 @@ test "a student can't rate anyone, or read another's card" {
   play(() => {
     (ann, bo) = (joined("ann"), joined("bo"))
     student_id = id_of(each(ann, bo))
-    change = RatingChange { student_id, kind: :lathe, from: :unrated, to: :practiced }
+    change = RatingChange { student_id, kind: :lathe, from: :unrated, to: :practiced, lost: [] }
     expect ann.send(Server.ratings.sign_off(Seen.of(change), "")) fails e and e.kind is :forbidden
     expect ann.send(Server.students.progress(id_of(bo))) fails e and e.kind is :forbidden
     expect levels_of(ann) == [Level.unrated, :unrated]
@@ -50,10 +50,85 @@ test "a supervisor can't rate themselves or another supervisor" {
 test "a sign-off from a screen that's behind doesn't undo another supervisor's" {
   play(() => {
     (admin, (sam, _), ann) = (signed_in("admin"), invited("sam", :supervisor), joined("ann"))
-    seen = sam.send(Server.ratings.preview(id_of(ann), :lathe, :beginner))
+    seen = sam.send(Server.ratings.preview(id_of(ann), :lathe, :beginner)).change
     rate(admin, ann, :lathe, :practiced)
     expect sam.send(Server.ratings.sign_off(Seen.of(seen), "")) fails e
       and e.code == "changed_elsewhere"
     expect levels_of(ann) == [Level.practiced, :unrated]
+  })
+}
+
+// ## What a rating does to bookings
+
+fn points_booked(student: TestClient) -> List<Int> {
+  student.send(Server.students.my_progress()).upcoming.map(booking => Int(booking.points))
+}
+
+test "a promotion frees points in that student's future bookings on that kind alone" {
+  play(() => {
+    shop = open_shop(points: 6)
+    post_shift(shop.supervisor, march(9), hours(9, 13), 6)
+    (ann, bo) = (shop.student("ann", :beginner), shop.student("bo", :beginner))
+    _ = ann.send(shop.reserve("Lathe 1", hours(9, 10)))
+    _ = ann.send(shop.reserve("Mill 1", hours(10, 11)))
+    _ = ann.send(shop.reserve("Lathe 2", hours(11, 12)))
+    _ = ann.send(shop.reserve("Lathe 1", hours(9, 10), day: march(9)))
+    _ = bo.send(shop.reserve("Lathe 1", hours(11, 12)))
+    cy = shop.student("cy", :improving)
+    expect cy.send(shop.reserve("Mill 2", hours(11, 12))) fails _
+
+    wait(24h + 10m)  // so that Ann's first booking is under way
+    rate(shop.supervisor, ann, :lathe, :practiced)
+    expect points_booked(ann) == [3, 3, 1, 1] and points_booked(bo) == [3]
+    _ = cy.send(shop.reserve("Mill 2", hours(11, 12)))
+    expect shop.loads() == [3, 3, 3, 3, 6, 6, 0, 0] and reasons_given(ann).is_empty()
+  })
+}
+
+test "a supervisor signs someone off from the sheet, and sees the load fall" with test_tabs {
+  play(() => {
+    shop = open_shop()
+    _ = shop.student("ann", :beginner).send(shop.reserve("Mill 1", hours(9, 10)))
+    office = shop.supervisor.open_tab("/")
+    office.click("ann on Mill 1, 9:00–10:00 am")
+    office.click("Change the mill rating")
+    expect office.is_visible("1 future mill booking will take 2 points instead of 3.")
+    office.click("Sign off")
+    expect office.texts(css(".figure")) == ["2", "2", "0", "0", "0", "0", "0", "0"]
+  })
+}
+
+test "a lower rating keeps the bookings that fit, and names the rest first" with test_tabs {
+  play(() => {
+    shop = open_shop(points: 4)
+    (ann, bo) = (shop.student("ann", :practiced), shop.student("bo", :improving))
+    _ = ann.send(shop.reserve("Lathe 1", hours(9, 10)))
+    _ = ann.send(shop.reserve("Lathe 1", hours(10, 12)))
+    _ = bo.send(shop.reserve("Mill 1", hours(11, 12)))
+    office = shop.supervisor.open_tab("/students/{id_of(ann)}")
+    office.click("Change the lathe rating")
+    office.click("Beginner")
+    expect office.is_visible("1 future lathe booking will take 3 points instead of 1.")
+    expect office.texts(css(".losses li")) == ["Lathe 1 on Tue, Mar 2, 10:00 am–12:00 pm"]
+    office.click("Sign off")
+    expect shop.loads() == [3, 3, 0, 0, 2, 2, 0, 0]
+    expect reasons_given(ann)
+      == ["You now take 3 points on the lathe, and that shift didn't have enough left."]
+  })
+}
+
+test "taking a rating away cancels that kind's bookings, but none that the supervisor wasn't shown" {
+  play(() => {
+    shop = open_shop()
+    ann = shop.student("ann", :practiced)
+    _ = ann.send(shop.reserve("Mill 1", hours(9, 10)))
+    seen = shop.supervisor.send(Server.ratings.preview(id_of(ann), :lathe, :unrated)).change
+    _ = ann.send(shop.reserve("Lathe 1", hours(10, 11)))
+    expect shop.supervisor.send(Server.ratings.sign_off(Seen.of(seen), "")) fails e
+      and e.code == "changed_elsewhere"
+
+    rate(shop.supervisor, ann, :lathe, :unrated)
+    expect shop.loads() == [1, 1, 0, 0, 0, 0, 0, 0]
+    expect reasons_given(ann) == ["You're no longer rated on the lathe."]
   })
 }

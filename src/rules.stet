@@ -4,7 +4,7 @@ import server/private_rows
 import ../share/shop_time { Period, ShopTime }
 import ../share/skills { Kind, Level }
 import ./sheet { Booking }
-import ./state { State }
+import ./state { Entry, State }
 
 // A student reserves only for themselves, and changes only their own bookings.
 pub fn only_own_bookings(before: State, after: State, user_id: Str, is_supervisor: Bool) -> Bool {
@@ -54,6 +54,37 @@ pub fn losses_are_told(before: State, after: State, user_id: Str) -> Bool {
       or previous.student_id == user_id
       or after.notices.has((previous.student_id, id))
   })
+}
+
+// A booking's points change only if it's in the future, and its student has just been rated on its
+// kind of machine.
+pub fn only_ratings_move_points(before: State, after: State, clock: ShopTime) -> Bool {
+  all_changed_bookings(before, after, (day, _, was, now) => {
+    (some(previous), some(edited)) = (was, now) else return true
+    edited.points == previous.points
+      or (clock.is_before(day, previous.period)
+        and is_rerated(before, after, previous)
+        and is_as_rated(after, edited))
+  })
+}
+
+// A change of rating reaches every such booking, and cancels only those that would take more.
+pub fn bookings_follow_ratings(before: State, after: State, clock: ShopTime) -> Bool {
+  if after.cards.all_changes(before.cards, (_, _, _) => false) { return true }
+  before.unfinished_bookings(clock).all(entry => {
+    Entry { day, id, booking } = entry
+    now = after.sheet(day).bookings.get(id)
+    if not clock.is_before(day, booking.period) or not is_rerated(before, after, booking) {
+      return now == booking
+    }
+
+    points = level(after, booking.student_id, booking.kind).points else return now is none
+    now == Booking { ..booking, points } or (now is none and points > booking.points)
+  })
+}
+
+fn is_rerated(before: State, after: State, booking: Booking) -> Bool {
+  level(before, booking.student_id, booking.kind) != level(after, booking.student_id, booking.kind)
 }
 
 fn is_as_rated(db: State, booking: Booking) -> Bool {

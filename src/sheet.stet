@@ -121,7 +121,7 @@ fn Sheet.shift_covering(self, period: Period) -> Shift? {
 pub fn Sheet.with_booking(self, id: Str, booking: Booking) -> Sheet fails Obstacle {
   claim succeeds == @without_booking(id).has_room_for(booking)
   claim if succeeds {
-    result.shifts == @shifts and result.bookings.get(id) == booking
+    identical(result.shifts, @shifts) and result.bookings.get(id) == booking
   }
 
   claim if succeeds {
@@ -140,7 +140,7 @@ pub fn Sheet.with_booking(self, id: Str, booking: Booking) -> Sheet fails Obstac
 pub fn Sheet.without_booking(self, id: Str) -> Sheet {
   var bookings = copy @bookings
   _ = bookings.swap_remove(id)
-  sound_sheet(@shifts, bookings)
+  sound_sheet(copy @shifts, bookings)
 }
 
 // Frees whatever a booking holds from `slot` on. If that's all of it, it's removed.
@@ -151,6 +151,24 @@ pub fn Sheet.ending(self, id: Str, slot: Slot) -> Sheet {
   var bookings = copy @bookings
   bookings[id] = Booking { ..booking, period }
   sound_sheet(@shifts, bookings)
+}
+
+// Changes a booking's points, or removes it if its shift can't spare that many.
+pub fn Sheet.repriced(self, id: Str, points: Points) -> Sheet {
+  claim identical(result.shifts, @shifts)
+  claim every other: Text {
+    other == id or result.bookings.get(other) == @bookings.get(other)
+  }
+
+  claim if @bookings.get(id) is some(was) {
+    result.bookings.get(id) == Booking { ..was, points }
+      or (not result.bookings.has(id) and points > was.points)
+  } else {
+    not result.bookings.has(id)
+  }
+
+  booking = @bookings.get(id) else return self
+  @with_booking(id, Booking { ..booking, points }) catch _ { @without_booking(id) }
 }
 
 // ## Shifts

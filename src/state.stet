@@ -128,6 +128,14 @@ pub State is saved_state.Stored {
     tx.guard_rule("a booking stays put", rules.bookings_stay_put(before, after))
     tx.guard_rule("the past is never changed", rules.past_is_fixed(before, after, clock))
     tx.guard_rule("nobody loses a booking untold", rules.losses_are_told(before, after, tx.user_id))
+    tx.guard_rule(
+      "only a rating changes a booking's points",
+      rules.only_ratings_move_points(before, after, clock),
+    )
+    tx.guard_rule(
+      "a rating changes just that student's future bookings on that kind",
+      rules.bookings_follow_ratings(before, after, clock),
+    )
 
     only_own_dismissals = notices.all_changes(before.notices, ((student_id, _), _, now) => {
       if now is none { student_id == tx.user_id } else { is_supervisor }

@@ -135,3 +135,32 @@ test "only a supervisor leaves a notice, and only its student dismisses it" {
   expect broken_by(each("ann", "sam"), db => db.notices.remove(("bo", "lost"))) == rule
   expect broken_by("bo", db => db.notices.remove(("bo", "lost"))) is none
 }
+
+fn set_points(edit db: State, id: Str, points: Points) {
+  db.sheets.put(march(1), db.sheet(march(1)).repriced(id, points))
+}
+
+test "only a rating changes a booking's points" {
+  rule = "only a rating changes a booking's points"
+  expect broken_by(each("ann", "sam"), db => set_points(edit db, "later", 1)) == rule
+  expect broken_by("sam", db => {
+    set_level(edit db, "ann", :lathe, :improving)
+    set_points(edit db, "later", 1)
+  }) == rule
+}
+
+test "a rating changes just that student's future bookings on that kind" {
+  rule = "a rating changes just that student's future bookings on that kind"
+  expect broken_by("sam", db => {
+    set_level(edit db, "ann", :lathe, :practiced)
+    set_points(edit db, "later", 1)
+  }) is none
+
+  expect broken_by("sam", db => set_level(edit db, "ann", :lathe, each(Level.practiced, :unrated)))
+    == rule
+  expect broken_by("sam", db => {
+    set_level(edit db, each("ann", "bo"), :lathe, :practiced)
+    end_booking(edit db, "later", 9)
+    tell(edit db, "ann", "later")
+  }) == rule
+}

@@ -25,7 +25,7 @@ pub fn post_shift(supervisor: TestClient, day: Date, during: Period, points: Poi
 pub fn id_of(person: TestClient) -> Text { person.send(Server.students.my_progress()).id }
 
 pub fn rate(supervisor: TestClient, student: TestClient, kind: Kind, level: Level) {
-  change = supervisor.send(Server.ratings.preview(id_of(student), kind, level))
+  change = supervisor.send(Server.ratings.preview(id_of(student), kind, level)).change
   supervisor.send(Server.ratings.sign_off(Seen.of(change), ""))
 }
 

@@ -66,6 +66,25 @@ fn describe(booking: ShownBooking) -> Text {
   "{booking.machine} on {day_text(booking.day)}, {booking.period.text()}"
 }
 
+// Warns a supervisor of the bookings that their decision would cancel.
+pub view Losses(lost: [ShownBooking], shows_names: Bool = false) {
+  if lost.is_empty() { return }
+  <div class="alert warning losses">
+    <div>
+      <strong>
+        "{lost.size.with_noun("booking", "bookings")} will be canceled, with a notice:"
+      </strong>
+      <ul>
+        for booking in lost {
+          <li>
+            if shows_names { "{booking.student}: " } {describe(booking)}
+          </li>
+        }
+      </ul>
+    </div>
+  </div>
+}
+
 pub view BookingDialog(booking: ShownBooking, is_supervisor: Bool, on.close) {
   <TitledDialog
     title={if is_supervisor { booking.student } else { "Your booking" }}

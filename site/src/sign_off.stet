@@ -1,10 +1,11 @@
 // The dialog in which a supervisor changes a rating.
 import calls
 import widgets/toasts
-import ../../share/skills { Kind, Level }
+import ../../share/skills { Kind, Level, points_text }
 import ../../src/card { Note }
-import ../../src/ratings { RatingChange }
+import ../../src/ratings { Preview, RatingChange }
 import ../../src/students { Progress, Skill }
+import ./booking_views { Losses }
 import ./parts { FormButtons, TitledDialog }
 import ./progress { Pips }
 
@@ -54,10 +55,29 @@ pub view SignOffDialog(student_id: Text, name: Str, kind: Kind, current: Level, 
       "Note for the student (optional)"
       <textarea value={edit @note} maxlength="300"></textarea>
     </label>
-    if @preview is some(change) {
-      <Signature key={change.to} change={change} note={@note} on.close={on.close()}/>
+    if @preview is some(preview) {
+      <Effects preview={preview}/>
+      <Signature
+        key={preview.change.to}
+        change={preview.change}
+        note={@note}
+        on.close={on.close()}
+      />
     }
   </TitledDialog>
+}
+
+view Effects(preview: Preview) {
+  RatingChange { kind, from, to, lost, .. } = preview.change
+
+  if from == to { return }
+  if preview.kept > 0 and from.points is some(before) and to.points is some(after) {
+    bookings = preview.kept.with_noun("future {kind.name} booking", "future {kind.name} bookings")
+    <p class="alert" class.success={after < before}>
+      "{bookings} will take {points_text(after)} instead of {before}."
+    </p>
+  }
+  <Losses lost={lost}/>
 }
 
 // This starts over for each level, so that only someone else's change counts as a surprise.

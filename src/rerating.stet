@@ -1,0 +1,55 @@
+// What a change of rating does to a day's sheet.
+must only panic explicitly
+
+import time { Date }
+import ../share/shop_time { ShopTime }
+import ../share/skills { Kind, Points }
+import ./sheet { Booking, Sheet }
+
+// From `now` on, a student takes `points` on one kind of machine. With none, they may not use it.
+pub data Rerating { student_id: Text, kind: Kind, points: Points?, now: ShopTime }
+
+pub fn Rerating.affects(self, day: Date, booking: Booking) -> Bool {
+  claim result
+    == (booking.student_id == @student_id
+      and booking.kind == @kind
+      and (day > @now.day or (day == @now.day and booking.period.from > @now.slot)))
+
+  booking.student_id == @student_id
+    and booking.kind == @kind
+    and @now.is_before(day, booking.period)
+}
+
+// Gives each booking that's affected its new points, and removes those that then wouldn't fit.
+pub fn Rerating.applied(self, day: Date, sheet: Sheet) -> Sheet {
+  claim identical(result.shifts, sheet.shifts)
+  claim every id, _ in result.bookings { sheet.bookings.has(id) }
+  claim every id, booking in sheet.bookings { @is_fair(day, booking, result.bookings.get(id)) }
+
+  var changed = copy sheet
+  for id, booking in sheet.bookings {
+    invariant identical(changed.shifts, sheet.shifts)
+    invariant every other, _ in changed.bookings { sheet.bookings.has(other) }
+    invariant every other, was in sheet.bookings {
+      now = changed.bookings.get(other)
+      if _rest.has(other) { now == was } else { @is_fair(day, was, now) }
+    }
+
+    if not @affects(day, booking) { continue }
+    changed = if @points is some(points) {
+      changed.repriced(id, points)
+    } else {
+      changed.without_booking(id)
+    }
+  }
+
+  changed
+}
+
+// Any other booking is left as it was. One that's affected gets the new points, and can only be
+// lost if those are more than it had, so a promotion never costs anyone a booking.
+spec fn Rerating.is_fair(self, day: Date, was: Booking, now: Booking?) -> Bool {
+  if not @affects(day, was) { return now == was }
+  points = @points else return now is none
+  now == Booking { ..was, points } or (now is none and points > was.points)
+}
