@@ -100,7 +100,6 @@ export mutation cancel(
     return
   }
 
-  who = "{account.name_of(db, tx.user_id)} canceled it"
-  told = if reason.is_blank() { "{who}." } else { "{who}: {reason}" }
+  told = notices.because("{account.name_of(db, tx.user_id)} canceled it", reason)
   notices.cancel_and_tell(edit db, now, Entry { day, id, booking }, told)
 }

@@ -17,6 +17,11 @@ pub fn tell(edit db: State, entry: Entry, reason: Str) {
   db.notices.put((booking.student_id, id), notice)
 }
 
+// Words what happened, with the supervisor's own reason if they gave one.
+pub fn because(what: Str, reason: Str) -> Text {
+  if reason.is_blank() { "{what}." } else { "{what}: {reason}" }
+}
+
 pub data ShownNotice { key id: Text, day: Date, period: Period, machine: Text, reason: Text }
 
 export query mine(user: User, db: State) -> List<ShownNotice> {

@@ -193,17 +193,36 @@ pub fn Sheet.with_shift(self, id: Str, shift: Shift) -> Sheet fails ShiftProblem
 
   var shifts = copy @shifts
   shifts[id] = shift
-  for _, booking in @bookings {
-    if not shifts.any((_, other) => other.hours.covers(booking.period)) {
-      fail ShiftProblem.strands_booking(booking.period)
-    }
-  }
-
+  @check_bookings_are_in(shifts)
   for slot in shift.hours.from..shift.hours.to {
     if @load(slot) > shift.points { fail ShiftProblem.too_few_points(slot, @load(slot)) }
   }
 
   sound_sheet(shifts, @bookings)
+}
+
+// Takes away whatever is left of a shift from `slot` on. Its bookings have to be ended first.
+pub fn Sheet.with_shift_ended(self, id: Str, slot: Slot) -> Sheet fails ShiftProblem {
+  claim if succeeds { result.bookings == @bookings }
+
+  shift = @shifts.get(id) else return self
+  if shift.hours.from < slot {
+    hours = Period { from: shift.hours.from, to: min(slot, shift.hours.to) }
+    return @with_shift(id, Shift { ..shift, hours })
+  }
+
+  var shifts = copy @shifts
+  _ = shifts.swap_remove(id)
+  @check_bookings_are_in(shifts)
+  sound_sheet(shifts, @bookings)
+}
+
+fn Sheet.check_bookings_are_in(self, shifts: Map<Text, Shift>) {
+  for _, booking in @bookings {
+    if not shifts.any((_, other) => other.hours.covers(booking.period)) {
+      fail ShiftProblem.strands_booking(booking.period)
+    }
+  }
 }
 
 // ## The harm that the rules are for

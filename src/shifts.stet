@@ -1,12 +1,14 @@
 // The shifts that a supervisor posts, and the shop's clock that they go by.
-import calls { CallError, Edit }
+import calls { CallError, Edit, Seen }
 import fields
 import time { Date }
 import tzdata
-import server/backend { Now, Staff, Tx }
-import ../share/shop_time { ShopTime, day_text, time_text }
+import server/backend { Now, Staff, Tx, User }
+import ../share/shop_time { Period, ShopTime, day_text, time_text }
+import ./bookings { ShownBooking }
+import ./notices
 import ./sheet { Sheet, Shift, ShiftProblem }
-import ./state { State }
+import ./state { Caption, Entry, State }
 
 pub type Weeks = Int where 1 <= it <= 26, "Choose from 1 to 26 weeks."
 
@@ -65,6 +67,47 @@ export mutation update(
   if now.is_after(day, saved.hours) or now.is_after(day, shift.hours) { fail already_over() }
   save(edit db, day, id, shift)
   shift
+}
+
+// What a supervisor agrees to when they cancel a shift.
+pub data Closing { day: Date, id: Text, hours: Period, lost: List<ShownBooking> }
+
+// Returns none if the shift has been canceled.
+export query closing(staff: Staff, db: State, moment: Now, day: Date, id: Text) -> Closing? {
+  shift = try db.sheet(day).shifts.get(id)
+  closing_of(db, User.of_staff(staff), db.shop_time(moment), day, id, shift.hours)
+}
+
+fn closing_of(db: State, user: User, now: ShopTime, day: Date, id: Str, hours: Period) -> Closing {
+  lost = bookings_left_in(db, now, day, hours).filter_map(it => bookings.shown(db, user, now, it))
+  Closing { day, id, hours, lost }
+}
+
+fn bookings_left_in(db: State, now: ShopTime, day: Date, hours: Period) -> List<Entry> {
+  db.unfinished_bookings(now).filter(it => it.day == day and hours.covers(it.booking.period))
+}
+
+// A shift that's under way keeps the half hours that are over.
+export mutation cancel(
+  staff: Staff,
+  edit db: State,
+  edit tx: Tx,
+  seen: Seen<Closing>,
+  reason: Caption,
+) {
+  Closing { day, id, .. } = seen.value
+  (hours, now) = (find(db, day, id).hours, db.shop_time(tx.now))
+  if now.is_after(day, hours) { fail already_over() }
+  seen.check_unchanged(closing_of(db, User.of_staff(staff), now, day, id, hours))
+  for entry in bookings_left_in(db, now, day, hours) {
+    notices.cancel_and_tell(edit db, now, entry, notices.because("The shift was canceled", reason))
+  }
+
+  sheet = db.sheet(day).with_shift_ended(id, now.slots_over(day)) catch _ {
+    panic("its bookings have just been ended")
+  }
+
+  db.sheets.put(day, sheet)
 }
 
 export mutation set_time_zone(_: Staff, edit db: State, name: Text) {

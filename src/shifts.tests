@@ -2,7 +2,7 @@ import test_tabs { css, open_blank_tab }
 import server/scenarios { wait }
 import ./account { joined, sign_in_by_form, signed_in }
 import ./main { play }
-import ./test_shop { hours, march, post_shift }
+import ./test_shop { hours, march, open_shop, post_shift, reasons_given }
 
 with scenarios
 
@@ -85,5 +85,45 @@ test "a student can't post a shift or set the clock" {
     ann = joined("ann")
     expect post_shift(ann, march(2), hours(9, 12), 6) fails e and e.kind is :forbidden
     expect ann.send(Server.shifts.set_time_zone("Asia/Tokyo")) fails e and e.kind is :forbidden
+  })
+}
+
+// ## Canceling
+
+test "canceling a shift cancels its bookings, and leaves the day's other shift" with test_tabs {
+  play(() => {
+    shop = open_shop()
+    post_shift(shop.supervisor, march(2), hours(13, 14), 6)
+    ann = shop.student("ann", :beginner)
+    _ = ann.send(shop.reserve("Mill 1", hours(12, 13)))
+    _ = ann.send(shop.reserve("Mill 1", hours(13, 14)))
+    tab = shop.supervisor.open_tab("/")
+    tab.click("Cancel the shift on Tue, Mar 2, 9:00 am–1:00 pm")
+    expect tab.texts(css(".losses li")) == ["ann: Mill 1 on Tue, Mar 2, 12:00–1:00 pm"]
+    tab.type("Reason (optional)", "Snow day")
+    tab.click("Cancel the shift")
+    expect tab.texts(css(".board h2")) == ["1:00–2:00 pm"] and shop.loads() == [3, 3]
+    expect reasons_given(ann) == ["The shift was canceled: Snow day"]
+  })
+}
+
+test "a shift that's canceled partway keeps what's over, and nothing unseen is canceled"
+    with test_tabs {
+  play(() => {
+    shop = open_shop()
+    ann = shop.student("ann", :beginner)
+    wait(24h)
+    seen = shop.supervisor.send(Server.shifts.closing(march(2), shop.next_shift().id)) else never
+    _ = ann.send(shop.reserve("Mill 1", hours(9, 12)))
+    expect shop.supervisor.send(Server.shifts.cancel(Seen.of(seen), "")) fails e
+      and e.code == "changed_elsewhere"
+
+    wait(70m)
+    tab = shop.supervisor.open_tab("/")
+    tab.click("Cancel the shift on Tue, Mar 2, 9:00 am–1:00 pm")
+    tab.click("Cancel the shift")
+    expect tab.texts(css(".board h2")) == ["9:00–10:00 am"]
+    expect tab.texts(css(".figure")) == ["3", "3"] and not tab.is_visible("Cancel the shift")
+    expect reasons_given(ann) == ["The shift was canceled."]
   })
 }

@@ -7,6 +7,7 @@ import widgets/toasts
 import ../../share/shop_time { Period, Slot, day_text, slots_a_day, time_text }
 import ../../src/sheet { Shift }
 import ../../src/shifts { ListedShift, Weeks }
+import ./cancel_shift { CancelShift }
 import ./parts { Field, FormButtons, TitledDialog }
 
 pub view PostShiftButton(day: Date) {
@@ -44,12 +45,19 @@ view PostShift(first_day: Date, on.close) {
 pub view ShiftActions(listed: ListedShift) {
   live name = "the shift on {day_text(listed.day)}, {listed.shift.hours.text()}"
   var is_editing = false
+  var is_canceling = false
 
   <div class="row actions">
     <button class="ghost small" aria-label="Edit {@name}" on.click={@is_editing = true}>
       "Edit"
     </button>
+    <button class="ghost small" aria-label="Cancel {@name}" on.click={@is_canceling = true}>
+      "Cancel"
+    </button>
   </div>
+  if @is_canceling {
+    <CancelShift listed={listed} on.close={@is_canceling = false}/>
+  }
   if @is_editing {
     <EditShift listed={listed} on.close={@is_editing = false}/>
   }
