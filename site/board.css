@@ -32,6 +32,7 @@
 .cell.open { background: var(--card); box-shadow: inset 0 0 0 1px color-mix(in oklab, var(--input) 60%, transparent) }
 .cell.short { background: repeating-linear-gradient(135deg, color-mix(in oklab, var(--warning-mark) 40%, transparent) 0 2px, var(--warning-soft) 2px 8px) }
 .cell.shut { background: var(--muted) }
+.cell.down { border: 1px dashed var(--input); color: var(--muted-foreground) }
 .cell.taken { background: var(--accent); color: var(--muted-foreground) }
 button.open::after { content: "+"; color: var(--primary-text); font-size: 1.1rem; text-align: center; opacity: .55 }
 button.cell.open:hover { background: var(--selected); box-shadow: inset 0 0 0 2px var(--ring) }

@@ -64,7 +64,6 @@ fieldset[name=code] { display: contents }
 .choices > label { display: flex; align-items: center; gap: .75rem; padding: .55rem .8rem; border: 1px solid var(--border); border-radius: var(--radius); cursor: pointer }
 .choices > label:has(:checked) { border-color: var(--ring); background: var(--selected) }
 .choices > label > span:first-of-type { flex: 1 }
-.choices .badge { margin-inline-start: .5rem }
 .choices small { display: block; color: var(--muted-foreground) }
 .choices .pips { color: var(--primary-text); font-size: 1.3rem }
 

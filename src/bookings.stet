@@ -54,6 +54,7 @@ export mutation reserve(
 ) -> Text {
   access.check_may_reserve(user)
   machine = machines.find(db, machine_id)
+  if not machine.status.works_on(day) { fail calls.invalid("{machine.name} is out of service.") }
   kind = machine.kind
   points = access.points_to_reserve(db, user, kind)
     else fail calls.invalid("Ask a supervisor to rate you on the {kind.name} first.")

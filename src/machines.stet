@@ -1,14 +1,19 @@
 // The shop's lathes and mills, which a supervisor lists.
-import calls { Edit }
+import calls { Edit, Seen }
 import fields
+import time { Date }
 import unicode
-import server/backend { Staff, Tx }
+import server/backend { Now, Staff, Tx, User }
+import ../share/service { Status }
+import ../share/shop_time { ShopTime }
 import ../share/skills { Kind }
-import ./state { Caption, MachineName, State }
+import ./bookings { ShownBooking }
+import ./notices
+import ./state { Caption, Entry, MachineName, State }
 
 pub data Details { name: MachineName, model: Caption }
 
-pub data Machine { key id: Text, details: Details, kind: Kind }
+pub data Machine { key id: Text, details: Details, kind: Kind, status: Status }
 
 pub Machine is fields.Fields
 
@@ -23,12 +28,19 @@ pub fn find(db: State, id: Str) -> state.Machine {
 
 fn details_of(saved: state.Machine) -> Details { Details { name: saved.name, model: saved.model } }
 
-fn shown(id: Str, saved: state.Machine) -> Machine {
-  Machine { id, details: details_of(saved), kind: saved.kind }
+// A machine whose day to come back has arrived is simply in service.
+fn status_on(today: Date, saved: state.Machine) -> Status {
+  if saved.status.works_on(today) { :in_service } else { saved.status }
 }
 
-export query list(_: Staff, db: State) -> List<Machine> {
-  in_order(db).map(((id, saved)) => shown(id, saved))
+export query list(_: Staff, db: State, moment: Now) -> List<Machine> {
+  today = db.shop_time(moment).day
+  in_order(db).map(((id, saved)) => Machine {
+    id,
+    details: details_of(saved),
+    kind: saved.kind,
+    status: status_on(today, saved),
+  })
 }
 
 export mutation add(_: Staff, edit db: State, edit tx: Tx, kind: Kind, details: Details) -> Text {
@@ -53,4 +65,44 @@ fn check_name_is_free(db: State, id: Str, name: Str) {
       fail calls.invalid("There's already a machine called {other.name}.", field: "name")
     }
   }
+}
+
+// ## Out of service
+
+// What a supervisor agrees to when they change a machine's status.
+pub data StatusChange { id: Text, from: Status, to: Status, lost: List<ShownBooking> }
+
+export query status_change(
+  staff: Staff,
+  db: State,
+  moment: Now,
+  id: Text,
+  to: Status,
+) -> StatusChange {
+  change_of(db, User.of_staff(staff), db.shop_time(moment), id, to)
+}
+
+fn change_of(db: State, user: User, now: ShopTime, id: Str, to: Status) -> StatusChange {
+  lost = stranded(db, now, id, to).filter_map(entry => bookings.shown(db, user, now, entry))
+  StatusChange { id, from: status_on(now.day, find(db, id)), to, lost }
+}
+
+fn stranded(db: State, now: ShopTime, id: Str, status: Status) -> List<Entry> {
+  db.unfinished_bookings(now)
+    .filter(it => it.booking.machine_id == id and not status.works_on(it.day))
+}
+
+export mutation set_status(staff: Staff, edit db: State, edit tx: Tx, seen: Seen<StatusChange>) {
+  StatusChange { id, to: status, .. } = seen.value
+  now = db.shop_time(tx.now)
+  seen.check_unchanged(change_of(db, User.of_staff(staff), now, id, status))
+  if status is :down(_) and status.works_on(now.day) {
+    fail calls.invalid("Choose a day after today, or leave it blank.")
+  }
+
+  for entry in stranded(db, now, id, status) {
+    notices.cancel_and_tell(edit db, now, entry, "The machine was taken out of service.")
+  }
+
+  db.machines.put(id, state.Machine { ..find(db, id), status })
 }

@@ -1,7 +1,8 @@
 import test_tabs { css }
-import server/scenarios
+import server/scenarios { wait }
 import ./account { joined, signed_in }
 import ./main { play }
+import ./test_shop { Shop, hours, march, open_shop, post_shift, reasons_given }
 
 with scenarios
 
@@ -30,5 +31,60 @@ test "a student can't add a machine" {
   play(() => {
     adding = Server.machines.add(:lathe, Details { name: "Mine", model: "" })
     expect joined("ann").send(adding) fails e and e.kind is :forbidden
+  })
+}
+
+fn set_mill_status(shop: Shop, status: Status) {
+  change = shop.supervisor.send(Server.machines.status_change(shop.machine_ids["Mill 1"], status))
+  shop.supervisor.send(Server.machines.set_status(Seen.of(change)))
+}
+
+test "a machine that's down loses its bookings until the day it's back" with test_tabs {
+  play(() => {
+    shop = open_shop()
+    post_shift(shop.supervisor, march(3), hours(9, 13), 6)
+    ann = shop.student("ann", :practiced)
+    _ = ann.send(shop.reserve("Mill 1", hours(9, 10)))
+    _ = ann.send(shop.reserve("Mill 2", hours(10, 11)))
+    _ = ann.send(shop.reserve("Mill 1", hours(9, 10), day: march(3)))
+    office = shop.supervisor.open_tab("/machines")
+    office.click("Change the status of Mill 1")
+    expect office.count(css(".losses li")) == 2
+    office.type("Back on (optional)", "2027-03-03")
+    expect office.texts(css(".losses li")) == ["ann: Mill 1 on Tue, Mar 2, 9:00–10:00 am"]
+    office.click("Save")
+
+    expect reasons_given(ann) == ["The machine was taken out of service."]
+    expect ann.send(shop.reserve("Mill 1", hours(12, 13))) fails e
+      and e.message == "Mill 1 is out of service."
+    _ = ann.send(shop.reserve("Mill 1", hours(12, 13), day: march(3)))
+    office.click("Sheet")
+    expect office.texts(css(".down")) == ["Out of service, back Wed, Mar 3"]
+  })
+}
+
+test "a machine comes back by itself, on a day after today" {
+  play(() => {
+    shop = open_shop()
+    expect set_mill_status(shop, :down(march(1))) fails e
+      and e.message == "Choose a day after today, or leave it blank."
+    set_mill_status(shop, :down(march(2)))
+    expect shop.supervisor.send(Server.machines.list())[2].status == :down(march(2))
+    wait(15h)
+    expect shop.supervisor.send(Server.machines.list())[2].status == :in_service
+  })
+}
+
+test "a retired machine stays only on the days when it was used" with test_tabs {
+  play(() => {
+    shop = open_shop()
+    post_shift(shop.supervisor, march(3), hours(9, 13), 6)
+    _ = shop.student("ann", :practiced).send(shop.reserve("Mill 1", hours(9, 12)))
+    wait(25h)
+    set_mill_status(shop, :retired)
+    tab = shop.supervisor.open_tab("/")
+    expect tab.is_visible("ann on Mill 1, 9:00–10:00 am")
+    tab.visit("/?day=2027-03-03")
+    expect tab.texts(css(".machine strong")) == ["Lathe 1", "Lathe 2", "Mill 2"]
   })
 }

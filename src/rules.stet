@@ -25,6 +25,23 @@ pub fn booked_as_rated(before: State, after: State) -> Bool {
   })
 }
 
+// This can be broken by adding a booking, or by changing a machine.
+pub fn machines_work(before: State, after: State, clock: ShopTime) -> Bool {
+  for_new_bookings = all_changed_bookings(before, after, (day, _, was, now) => {
+    if was is none and now is some(added) { works(after, added.machine_id, day) } else { true }
+  })
+
+  for_new_bookings and after.machines.all_changes(before.machines, (id, was, now) => {
+    was?.status == now?.status
+      or after.unfinished_bookings(clock)
+        .all(it => it.booking.machine_id != id or works(after, id, it.day))
+  })
+}
+
+fn works(db: State, machine_id: Str, day: Date) -> Bool {
+  db.machines.get(machine_id) is some(machine) and machine.status.works_on(day)
+}
+
 // A booking is never moved, lengthened or handed on, so it can't slip past the rule above.
 pub fn bookings_stay_put(before: State, after: State) -> Bool {
   all_changed_bookings(before, after, (_, _, was, now) => {

@@ -5,6 +5,7 @@ import server/members
 import server/private_rows { Private }
 import server/saved_state
 import server/store
+import ../share/service { Status }
 import ../share/shop_time { Period, ShopTime }
 import ../share/skills { Kind }
 import ./card { Card }
@@ -21,7 +22,7 @@ pub type MachineName = Text
 
 pub type Caption = Text where it.char_count() <= 80, "Keep this to 80 characters."
 
-pub data Machine { name: MachineName, model: Caption, kind: Kind }
+pub data Machine { name: MachineName, model: Caption, kind: Kind, status: Status = :in_service }
 
 // What a student is told of a booking that they've lost.
 pub data Notice { day: Date, period: Period, machine: Text, reason: Text }
@@ -125,6 +126,10 @@ pub State is saved_state.Stored {
       rules.only_own_bookings(before, after, tx.user_id, is_supervisor),
     )
     tx.guard_rule("a booking takes its rating's points", rules.booked_as_rated(before, after))
+    tx.guard_rule(
+      "nobody is booked on a machine that's out of service",
+      rules.machines_work(before, after, clock),
+    )
     tx.guard_rule("a booking stays put", rules.bookings_stay_put(before, after))
     tx.guard_rule("the past is never changed", rules.past_is_fixed(before, after, clock))
     tx.guard_rule("nobody loses a booking untold", rules.losses_are_told(before, after, tx.user_id))

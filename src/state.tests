@@ -28,6 +28,7 @@ fn end_booking(edit db: State, id: Str, hour: Int) {
 fn sample_state() -> State {
   var sample = State {}
   sample.machines.insert("lathe", lathe)
+  sample.machines.insert("old", Machine { ..lathe, status: :retired })
   for student_id in ["ann", "bo"] { set_level(edit sample, student_id, :lathe, :beginner) }
   sample.sheets.put(march(1), morning_shift())
   put_booking(edit sample, "now", booking("ann", hours(8, 10)))
@@ -163,4 +164,12 @@ test "a rating changes just that student's future bookings on that kind" {
     end_booking(edit db, "later", 9)
     tell(edit db, "ann", "later")
   }) == rule
+}
+
+test "nobody is booked on a machine that's out of service" {
+  rule = "nobody is booked on a machine that's out of service"
+  down = Machine { ..lathe, status: :down(march(2)) }
+  expect broken_by("sam", db => db.machines.put("lathe", down)) == rule
+  on_old_lathe = Booking { ..booking("bo", hours(10, 11)), machine_id: "old" }
+  expect broken_by("bo", db => put_booking(edit db, "new", on_old_lathe)) == rule
 }

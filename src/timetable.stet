@@ -1,6 +1,7 @@
 // A day's sheet as one person sees it: what each machine is doing in each half hour of each shift.
 import time { Date }
 import server/backend { Now, User }
+import ../share/service { Status }
 import ../share/shop_time { Period, ShopTime }
 import ../share/skills { Kind, Level, Points }
 import ./access
@@ -16,10 +17,11 @@ pub type Use =
   | busy_elsewhere
   | not_rated
   | over
+  | down(Status)
   | taken  // by someone whom the viewer may not know
   | booked(ShownBooking)
 
-// A booking is one cell however long it is, and any other cell is a half hour.
+// A booking or an outage is one cell however long it is, and any other cell is a half hour.
 pub data Cell { period: Period, use: Use }
 
 // `points` is what the viewer would take on this machine, if they may reserve it.
@@ -98,7 +100,11 @@ type Viewer { user: read User, now: ShopTime, day: Date, sheet: Sheet }
 
 fn Viewer.board(self, db: State, listed: ListedShift) -> Board {
   hours = listed.shift.hours
-  rows = machines.in_order(db).map(((id, machine)) => @row(db, hours, id, machine))
+  in_shop = machines.in_order(db).filter(((id, machine)) => {
+    machine.status != :retired or @sheet.bookings.any((_, booking) => booking.machine_id == id)
+  })
+
+  rows = in_shop.map(((id, machine)) => @row(db, hours, id, machine))
   Board { listed, is_over: @now.is_after(@day, hours), rows }
 }
 
@@ -115,9 +121,8 @@ fn Viewer.row(self, db: State, hours: Period, id: Str, machine: state.Machine) -
 
   var slot: Int = hours.from
   while slot < hours.to {
-    half_hour = Period { from: slot, to: slot + 1 }
     cell = @booked_cell(db, id, slot)
-      else Cell { period: half_hour, use: @idle_use(row, half_hour) }
+      else @idle_cell(row, machine.status, Period { from: slot, to: hours.to })
     slot = cell.period.to
     row.cells.push(cell)
   }
@@ -135,10 +140,17 @@ fn Viewer.booked_cell(self, db: State, machine_id: Str, slot: Int) -> Cell? {
   none
 }
 
+// Returns the cell that `rest`, which is what's left of the shift, begins with.
+fn Viewer.idle_cell(self, row: Row, status: Status, rest: Period) -> Cell {
+  period = Period { from: rest.from, to: rest.from + 1 }
+  if @now.is_after(@day, period) { return Cell { period, use: :over } }
+  if not status.works_on(@day) { return Cell { period: rest, use: :down(status) } }
+  Cell { period, use: @idle_use(row, period) }
+}
+
 // This asks the sheet just as reserving does. A supervisor is shown whether anyone at all would
 // fit.
 fn Viewer.idle_use(self, row: Row, period: Period) -> Use {
-  if @now.is_after(@day, period) { return :over }
   if row.points is none and not access.is_supervisor(@user) { return :not_rated }
   points = row.points else 1
   wanted = Booking { student_id: @user.id, machine_id: row.id, kind: row.kind, period, points }

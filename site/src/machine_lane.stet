@@ -30,6 +30,9 @@ pub view MachineLane(board: Board, row: Row, is_supervisor: Bool) {
           booking={booking}
           is_supervisor={is_supervisor}
         />
+        :down(status) => <div class="cell down" style.grid-column="span {cell.period.size()}">
+          <span>{status.text()}</span>
+        </div>
         :taken => <TakenCell cell={cell}/>
         else => <IdleCell
           name={row.name}

@@ -2,10 +2,12 @@
 import editing { Draft }
 import icons { Icon }
 import extra/data_table
+import ../../share/service { Status }
 import ../../share/skills { Kind }
 import ../../src/machines { Details, Machine }
 import ./layout { Shell }
 import ./parts { Field, FormButtons, TitledDialog }
+import ./status_dialog { StatusDialog }
 
 view MachinesScreen() at "/machines" in Shell {
   live all = await Server.machines.list()
@@ -13,7 +15,8 @@ view MachinesScreen() at "/machines" in Shell {
     data_table.column("details.name", "Machine"),
     data_table.column("kind", "Kind"),
     data_table.column("details.model", "Model"),
-    data_table.actions_column("Actions", width: 280),
+    data_table.column("status", "Status", has_data: false),
+    data_table.actions_column("Actions", width: 190),
   ]
   live table = data_table.table(@all, machine => machine.id, @columns, is_paged: false)
   var is_adding = false
@@ -31,6 +34,7 @@ view MachinesScreen() at "/machines" in Shell {
       match field {
         "details.name" => <strong>{machine.details.name}</strong>
         "kind" => "{machine.kind.label}"
+        "status" => <span class="status {tone_of(machine.status)}">{machine.status.text()}</span>
         "actions" => <MachineActions machine={machine}/>
         else => "{machine.details.model}"
       }
@@ -39,15 +43,32 @@ view MachinesScreen() at "/machines" in Shell {
   if @is_adding { <AddMachine on.close={@is_adding = false}/> }
 }
 
+table tone_of(status: Status) -> Literal {
+  :in_service => "success"
+  :down(_)    => "warning"
+  :retired    => "muted"
+}
+
 view MachineActions(machine: Machine) {
   live name = machine.details.name
   var is_editing = false
+  var is_changing_status = false
 
   <div class="row actions">
     <button class="ghost small" aria-label="Edit {@name}" on.click={@is_editing = true}>
       "Edit"
     </button>
+    <button
+      class="ghost small"
+      aria-label="Change the status of {@name}"
+      on.click={@is_changing_status = true}
+    >
+      "Change status"
+    </button>
   </div>
+  if @is_changing_status {
+    <StatusDialog machine={machine} on.close={@is_changing_status = false}/>
+  }
   if @is_editing {
     <EditMachine machine={machine} on.close={@is_editing = false}/>
   }

@@ -32,3 +32,18 @@ pub view DangerButtons(submit: Str, on.cancel) {
     <button type="button" on.click={on.cancel()}>"Keep it"</button>
   </footer>
 }
+
+// One choice in a fieldset that has the class `choices`. `children` goes at its far end.
+pub view RadioCard(label: Str, meaning: Str, is_checked: Bool, on.choose, children: view()) {
+  <label>
+    <input
+      type="radio"
+      name="choice"
+      aria-label={label}
+      checked={is_checked}
+      on.change={on.choose()}
+    />
+    <span><strong>{label}</strong><small>{meaning}</small></span>
+    children()
+  </label>
+}

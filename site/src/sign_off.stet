@@ -6,7 +6,7 @@ import ../../src/card { Note }
 import ../../src/ratings { Preview, RatingChange }
 import ../../src/students { Progress, Skill }
 import ./booking_views { Losses }
-import ./parts { FormButtons, TitledDialog }
+import ./parts { FormButtons, RadioCard, TitledDialog }
 import ./progress { Pips }
 
 pub view SignOffButton(student: Progress, skill: Skill) {
@@ -34,21 +34,15 @@ pub view SignOffDialog(student_id: Text, name: Str, kind: Kind, current: Level, 
   <TitledDialog title="Rate {name} on the {kind.name}" on.close={on.close()}>
     <fieldset class="choices" aria-label="Rating">
       for choice in Level.all {
-        <label>
-          <input
-            type="radio"
-            name="level"
-            aria-label={choice.label}
-            checked={choice == @level}
-            on.change={@level = choice}
-          />
-          <span>
-            <strong>{choice.label}</strong>
-            if choice == current { <span class="badge">"Now"</span> }
-            <small>{choice.meaning}</small>
-          </span>
+        <RadioCard
+          label={choice.label}
+          meaning={choice.meaning}
+          is_checked={choice == @level}
+          on.choose={@level = choice}
+        >
+          if choice == current { <span class="badge">"Now"</span> }
           if choice.points is some(points) { <Pips count={points}/> }
-        </label>
+        </RadioCard>
       }
     </fieldset>
     <label>

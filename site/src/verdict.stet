@@ -14,6 +14,7 @@ pub fn on_machine(row: Row, period: Period) -> Verdict {
       :open | :short_of_attention | :not_rated => continue
       :over => "That time has already passed."
       :busy_elsewhere => "You have another machine at {time_text(cell.period.from)}."
+      :down(_) => "{row.name} is out of service."
       :taken => "{row.name} is taken for {cell.period.text()}."
       :booked(_) => "You already have {row.name} for {cell.period.text()}."
     }
