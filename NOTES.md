@@ -43,4 +43,5 @@ Who may see what
 - A shift can be posted for up to 26 weeks in a row. If one week clashes, none is posted. After that, each week is changed by itself.
 - Canceling a shift, taking a machine out of service, retiring one or disabling an account cancels the bookings that depended on it.
 - A machine that's out of service loses only the bookings before the day that it's due back. A retired one leaves the sheet, except on days when it was used. No two machines have the same name, and a machine's kind can't be changed.
+- A student who loses a booking gets an email, and a notice that stays on every screen until they dismiss it.
 - Supervisors don't reserve machines.

@@ -102,5 +102,5 @@ export mutation cancel(
   }
 
   told = notices.because("{account.name_of(db, tx.user_id)} canceled it", reason)
-  notices.cancel_and_tell(edit db, now, Entry { day, id, booking }, told)
+  notices.cancel_and_tell(edit db, edit tx, now, Entry { day, id, booking }, told)
 }

@@ -101,7 +101,7 @@ export mutation set_status(staff: Staff, edit db: State, edit tx: Tx, seen: Seen
   }
 
   for entry in stranded(db, now, id, status) {
-    notices.cancel_and_tell(edit db, now, entry, "The machine was taken out of service.")
+    notices.cancel_and_tell(edit db, edit tx, now, entry, "The machine was taken out of service.")
   }
 
   db.machines.put(id, state.Machine { ..find(db, id), status })

@@ -3,18 +3,20 @@ import time { Date }
 import server/backend { Tx, User }
 import ../share/shop_time { Period, ShopTime }
 import ./access
+import ./notice_mail
 import ./state { Entry, Notice, State }
 
 // Ends what's left of a booking, and leaves its student a notice.
-pub fn cancel_and_tell(edit db: State, now: ShopTime, entry: Entry, reason: Str) {
+pub fn cancel_and_tell(edit db: State, edit tx: Tx, now: ShopTime, entry: Entry, reason: Str) {
   db.sheets.put(entry.day, db.sheet(entry.day).ending(entry.id, now.slots_over(entry.day)))
-  tell(edit db, entry, reason)
+  tell(edit db, edit tx, entry, reason)
 }
 
-pub fn tell(edit db: State, entry: Entry, reason: Str) {
+pub fn tell(edit db: State, edit tx: Tx, entry: Entry, reason: Str) {
   Entry { day, id, booking } = entry
   notice = Notice { day, period: booking.period, machine: db.machine_name(booking), reason }
   db.notices.put((booking.student_id, id), notice)
+  notice_mail.add(edit tx, booking.student_id, id)
 }
 
 // Words what happened, with the supervisor's own reason if they gave one.

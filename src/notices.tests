@@ -1,5 +1,5 @@
 import test_tabs { css }
-import server/scenarios
+import server/scenarios { becomes_true, checkpoint, kill, last_as_reply, start }
 import ./bookings
 import ./main { play }
 import ./people
@@ -48,5 +48,20 @@ test "disabling an account frees its bookings, and nobody else's" {
     _ = bo.send(shop.reserve("Mill 2", hours(9, 10)))
     shop.supervisor.send(Server.people.set_disabled(id_of(ann), true))
     expect shop.loads() == [1, 1, 0, 0, 0, 0, 0, 0]
+  })
+}
+
+test "the notice is mailed to that student alone, even if the server is killed at once" {
+  play(() => {
+    shop = open_shop()
+    (ann, _) = (shop.student("ann", :beginner), shop.student("bo", :beginner))
+    (lost, since) = (ann.send(shop.reserve("Mill 1", hours(9, 10))), checkpoint())
+    shop.supervisor.send(Server.bookings.cancel(march(2), lost, "A class needs it."))
+    kill()
+    start([])
+    expect becomes_true(2m, () => not since.outgoing_calls("MAIL ann@example.com").is_empty())
+    body = last_as_reply(since.outgoing_calls("MAIL ann@example.com")).body
+    expect body.contains("Mill 1 on Tue, Mar 2, 9:00") and body.contains("A class needs it.")
+    expect since.outgoing_calls("MAIL bo@example.com").is_empty()
   })
 }

@@ -71,17 +71,17 @@ export mutation sign_off(
 
   sign_off = SignOff { kind, level, supervisor_id: tx.user_id, day: now.day, note }
   db.cards.put(student_id, Private(student_id, access.card(db, user, student_id).signed(sign_off)))
-  rerate(edit db, Rerating { student_id, kind, points: level.points, now })
+  rerate(edit db, edit tx, Rerating { student_id, kind, points: level.points, now })
 }
 
-fn rerate(edit db: State, rerating: Rerating) {
+fn rerate(edit db: State, edit tx: Tx, rerating: Rerating) {
   for day in db.sheets.all().from(rerating.now.day).keys() {
     sheet = db.sheet(day)
     if not sheet.bookings.any((_, booking) => rerating.affects(day, booking)) { continue }
     changed = rerating.applied(day, sheet)
     for id, booking in sheet.bookings {
       if not changed.bookings.has(id) {
-        notices.tell(edit db, Entry { day, id, booking }, why_lost(rerating))
+        notices.tell(edit db, edit tx, Entry { day, id, booking }, why_lost(rerating))
       }
     }
 

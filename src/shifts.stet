@@ -100,7 +100,13 @@ export mutation cancel(
   if now.is_after(day, hours) { fail already_over() }
   seen.check_unchanged(closing_of(db, User.of_staff(staff), now, day, id, hours))
   for entry in bookings_left_in(db, now, day, hours) {
-    notices.cancel_and_tell(edit db, now, entry, notices.because("The shift was canceled", reason))
+    notices.cancel_and_tell(
+      edit db,
+      edit tx,
+      now,
+      entry,
+      notices.because("The shift was canceled", reason),
+    )
   }
 
   sheet = db.sheet(day).with_shift_ended(id, now.slots_over(day)) catch _ {
