@@ -1,9 +1,17 @@
+import calls { ExportCall, Seen }
 import server/access_test { Customer }
-import server/scenarios { anonymous }
+import server/scenarios { TestClient, anonymous }
 import server/two_worlds
+import ../share/skills { Level }
 import ./account { joined, signed_in }
+import ./bookings
+import ./card { Note }
+import ./machines { Details }
 import ./main { play }
 import ./people { invited }
+import ./ratings
+import ./shifts
+import ./test_shop { hours, id_of, march, open_shop, post_shift }
 
 // This fails if a user can see or change what's another's, or use what's only for supervisors. It
 // finds each export by itself, and what's meant to be shared is listed here.
@@ -12,6 +20,11 @@ test "each route keeps users apart" with scenarios {
   access_test.run(play, set_up_users, [
     :shared("/_calls/account/join"),
     :shared("/_calls/reset/*"),
+    // Students share the machines and each day's sheet. The tests below cover what it may show.
+    :shared_input("/_calls/bookings/reserve", "machine_id"),
+    :shared_input("/_calls/bookings/reserve", "day"),
+    :shared_table("sheets"),
+    :shared_reply("/_calls/timetable/of_day"),
   ])
 }
 
@@ -30,6 +43,51 @@ test "only a supervisor can tell what a student's email address is" with scenari
   })
 }
 
+test "a student can't tell another's rating, or what the supervisor wrote" with scenarios {
+  set_time_limit(5m)
+  two_worlds.run(play, worlds => {
+    shop = open_shop()
+    (admin, ann, bo) = (shop.supervisor, joined("ann"), shop.student("bo", :beginner))
+    ann_id = id_of(ann)
+    (low, high) =
+      (signing(admin, ann, :beginner, "Nervous"), signing(admin, ann, :practiced, "Steady"))
+    _ = worlds.secretly_either(
+      owner: admin,
+      outsiders: [bo, anonymous()],
+      () => admin.post_call(low),
+      () => admin.post_call(high),
+    )
+    _ = bo.send(shop.reserve("Lathe 1", hours(9, 10)))
+    expect bo.send(Server.ratings.preview(ann_id, :lathe, :unrated)) fails e
+      and e.kind is :forbidden
+  })
+}
+
+test "a student can't tell who has a machine" with scenarios {
+  set_time_limit(5m)
+  two_worlds.run(play, worlds => {
+    shop = open_shop()
+    (ann, amy, bo) = (
+      shop.student("ann", :beginner),
+      shop.student("amy", :beginner),
+      shop.student("bo", :beginner),
+    )
+    closing = Server.shifts.closing(march(2), shop.next_shift().id)
+    retiring = Server.machines.status_change(shop.machine_ids["Lathe 1"], :retired)
+    reserving = shop.reserve("Lathe 1", hours(9, 10))
+    _ = worlds.secretly_either(
+      owner: shop.supervisor,
+      outsiders: [bo, anonymous()],
+      () => ann.post_call(reserving),
+      () => amy.post_call(reserving),
+    )
+    expect bo.send(reserving) fails e and e.message == "Lathe 1 is taken for 9:00–10:00 am."
+    _ = bo.send(shop.reserve("Lathe 2", hours(9, 10)))
+    expect bo.send(closing) fails e and e.kind is :forbidden
+    expect bo.send(retiring) fails e and e.kind is :forbidden
+  })
+}
+
 // List what a lower role may use after `except`, so that a route that's added later is refused too.
 const only_for_admins = """
   /_calls/people/* except /_calls/people/list /_calls/people/invite /_calls/people/withdraw
@@ -43,6 +101,7 @@ fn set_up_users(name: Str) -> Customer {
   expect signed_out.post("/_calls/sign_out", "").status() == 204
   ((clerk, _), (leaver, leaver_id)) =
     (invited("clerk-{name}", :supervisor), invited("left-{name}", :supervisor))
+  use_the_shop(admin, user, name)
   Customer {
     people: [user],
     staff: [copy admin, copy clerk],  // They may see every user's data.
@@ -53,4 +112,32 @@ fn set_up_users(name: Str) -> Customer {
     refused: [(signed_out, "/_calls/account/me"), (clerk, only_for_admins)],
     leavers: [(leaver, admin.new_call(Server.people.set_disabled(leaver_id, true)))],
   }
+}
+
+// Gives a student a rating, a booking and a notice. Each has a machine and a shift of their own.
+fn use_the_shop(admin: TestClient, student: TestClient, name: Str) {
+  number = (access_test.names.find(name) else 0) + 1
+  machine_id =
+    admin.send(Server.machines.add(:lathe, Details { name: "Lathe {number}", model: "" }))
+  day = march(1 + number)
+  post_shift(admin, day, hours(9, 13), 6)
+  sign_off(admin, student, :improving, "{name} holds a good tolerance")
+  lost = student.send(Server.bookings.reserve(day, machine_id, hours(9, 10)))
+  admin.send(Server.bookings.cancel(day, lost, "{name} was late"))
+  _ = student.send(Server.bookings.reserve(day, machine_id, hours(10, 11)))
+  student.send(
+    Server.bookings.cancel(
+      day,
+      student.send(Server.bookings.reserve(day, machine_id, hours(11, 12))),
+    )
+  )
+}
+
+fn signing(admin: TestClient, student: TestClient, level: Level, note: Note) -> ExportCall<()> {
+  change = admin.send(Server.ratings.preview(id_of(student), :lathe, level)).change
+  Server.ratings.sign_off(Seen.of(change), note)
+}
+
+fn sign_off(admin: TestClient, student: TestClient, level: Level, note: Note) {
+  admin.send(signing(admin, student, level, note))
 }
