@@ -1,14 +1,15 @@
 /* A shift on the booking sheet */
 .board { display: grid; grid-template-columns: minmax(0, 1fr); gap: .75rem }
 .board > header { display: flex; flex-wrap: wrap; align-items: center; gap: .25rem .75rem; margin: 0 }
-.board h2 { flex: none; margin: 0 }
+.board > header > h2 { flex: none; margin: 0 }
 .board > header > .actions { margin-inline-start: auto }
 
 /* Every lane has the same columns: a name, and then one for each half hour. */
 .scroller { overflow-x: auto }
 .lanes { --name-width: 10.5rem; display: grid; gap: 3px; min-width: calc(var(--name-width) + var(--slots) * 2.4rem) }
 .lane { display: grid; grid-template-columns: var(--name-width) repeat(var(--slots), minmax(0, 1fr)); gap: 3px }
-.lane > .name { position: sticky; inset-inline-start: 0; z-index: 1; display: grid; align-content: center; padding-inline-end: .5rem; background: var(--card); line-height: 1.3 }
+.lane > .name, .cell { grid-template-columns: minmax(0, 1fr); gap: 0 }
+.lane > .name { border-radius: 0; position: sticky; inset-inline-start: 0; z-index: 1; display: grid; align-content: center; padding-inline-end: .5rem; background: var(--card); line-height: 1.3 }
 .lane > .name > * { overflow: hidden; text-overflow: ellipsis; white-space: nowrap }
 .lane > .name small { color: var(--muted-foreground) }
 .lathe + .mill { margin-top: .5rem }

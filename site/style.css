@@ -10,6 +10,8 @@
 .actions { justify-content: end; flex-wrap: nowrap; --gap: .25rem }
 .pair { display: grid; grid-template-columns: 1fr 1fr; gap: 1rem }
 .verdicts { display: grid; gap: .4rem }
+.verdicts > p { margin: 0 }
+.alert > .row { flex: 1; max-width: none }
 .columns.top { align-items: start }
 
 /* A dialog that's opened from a table's cell mustn't inherit that cell's text styles. */
@@ -54,7 +56,8 @@ fieldset[name=code] { display: contents }
 .rating:hover > .badge { box-shadow: inset 0 0 0 1px currentColor }
 
 .skill { display: grid; grid-template-columns: 1fr auto; align-items: start; gap: 1rem }
-.skill h2 { color: var(--muted-foreground); font-size: 1em; font-weight: 500 }
+.skill > div > * { margin: 0 }
+.skill > div > h2 { color: var(--muted-foreground); font-size: 1em; font-weight: 500 }
 .skill-level { font-size: 1.6rem; font-weight: 650; line-height: 1.3 }
 .ladder { grid-column: 1 / -1; align-self: end; display: flex; gap: 4px; color: var(--muted-foreground); font-size: .8rem }
 .ladder > span { flex: 1; padding-top: .35rem; border-top: 6px solid var(--accent) }
@@ -67,10 +70,11 @@ fieldset[name=code] { display: contents }
 .choices small { display: block; color: var(--muted-foreground) }
 .choices .pips { color: var(--primary-text); font-size: 1.3rem }
 
-.rating + .experience { margin-inline-start: .6rem }
 .student-summary { padding: .6rem .8rem; border-radius: var(--radius); background: var(--muted) }
 
 /* A list of bookings */
+.bookings > li { gap: .9rem }
+.bookings > li > div > small { white-space: normal }
 .calendar-leaf { flex: none; display: grid; width: 3rem; border: 1px solid var(--border); border-radius: var(--radius); background: var(--card); color: inherit; text-align: center; text-decoration: none; overflow: hidden }
 .calendar-leaf small { background: var(--primary); color: var(--primary-foreground); font-size: .72rem }
 .calendar-leaf strong { font-size: 1.15rem }

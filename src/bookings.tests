@@ -164,7 +164,8 @@ test "time on a kind of machine counts only that student's half hours that are o
     _ = bo.send(shop.reserve("Lathe 2", hours(9, 11)))
     wait(26h + 40m)
     tab = ann.open_tab("/ratings")
-    expect tab.texts(css(".experience")) == ["1 h booked so far", "1 h 30 min booked so far"]
+    expect tab.texts(css(".experience"))
+      == ["1 h on the lathe so far", "1 h 30 min on the mill so far"]
     tab.click("My bookings")
     expect tab.texts(css(".bookings div > strong")) == ["Mill 1", "Lathe 1"]
     expect tab.count(css(".badge", text: "Under way")) == 1

@@ -52,6 +52,7 @@ pub data Timetable {
   day: Date,
   week: List<DaySummary>,
   boards: List<Board>,
+  has_machines: Bool,
   is_supervisor: Bool,
   ratings: List<Rating>,
 }
@@ -69,6 +70,7 @@ export query of_day(user: User, db: State, moment: Now, day: Date?) -> Timetable
     day: shown_day,
     week: monday.through(monday.plus_days(6) else shown_day).map(it => summary(db, user, it)),
     boards: shifts.listed(shown_day, viewer.sheet).map(listed => viewer.board(db, listed)),
+    has_machines: db.machines.size() > 0,
     is_supervisor: access.is_supervisor(user),
     ratings: Kind.all.map(kind => Rating { kind, level: card.level(kind) }),
   }

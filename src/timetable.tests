@@ -1,6 +1,6 @@
 import test_tabs { BrowserTab, css }
 import server/scenarios { TestClient, wait }
-import ./account { joined }
+import ./account { joined, signed_in }
 import ./main { play }
 import ./test_shop { Shop, hours, march, open_shop, post_shift, rate }
 
@@ -99,6 +99,16 @@ test "the week shows each day's shifts in order, and leads to other days" with t
   })
 }
 
+test "a new shop's supervisor is shown how to begin" with test_tabs {
+  play(() => {
+    tab = signed_in("admin").open_tab("/")
+    expect tab.is_visible("Set up your shop")
+    _ = open_shop()
+    tab.reload()
+    expect not tab.is_visible("Set up your shop")
+  })
+}
+
 // ## Reserving from the sheet
 
 test "a student sees why a period wouldn't work, and reserves one that does" with test_tabs {
@@ -106,13 +116,15 @@ test "a student sees why a period wouldn't work, and reserves one that does" wit
     (shop, _) = busy_shop()
     tab = shop.student("cy", :improving).open_tab("/")
     tab.click("Lathe 2 at 9:30 am")
-    expect tab.texts(css(".verdicts p"))
-      == ["Lathe 2 is free.", "There's enough supervision. You need 2 points, of the 2 left."]
+    expect tab.texts(css(".verdicts p")) == [
+      "Lathe 2 is free.",
+      "There's enough supervision. You need 2 points, and the supervisor has 2 to spare.",
+    ]
 
     tab.type("Until", "11:30 am (2 h)")
     expect tab.texts(css(".verdicts p")) == [
       "Lathe 2 is free.",
-      "There isn't enough supervision at 11:00 am. You need 2 points, with 0 left.",
+      "There isn't enough supervision at 11:00 am. You need 2 points, and the supervisor has 0 to spare.",
     ]
     expect tab.is_disabled("Reserve")
 

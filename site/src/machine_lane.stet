@@ -80,7 +80,7 @@ view IdleCell(name: Str, cell: Cell, may_choose: Bool, on.choose) {
 
 view TakenCell(cell: Cell) {
   <div class="cell taken" style.grid-column="span {cell.period.size()}">
-    <span class.sr-only={cell.period.size() < 2}>"Reserved"</span>
+    <span class.sr-only={cell.period.size() < 2}>"Taken"</span>
     <small class.sr-only={cell.period.size() < 3}>{cell.period.text()}</small>
   </div>
 }

@@ -30,7 +30,9 @@ pub view SkillCard(skill: Skill, children: view()) {
           "A supervisor's rating is needed to reserve one"
         }
       </p>
-      <p class="muted experience">"{length_text(skill.slots_worked)} booked so far"</p>
+      <p class="muted experience">
+        "{length_text(skill.slots_worked)} on the {skill.kind.name} so far"
+      </p>
     </div>
     children()
     <div class="ladder" aria-hidden="true">

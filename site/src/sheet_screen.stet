@@ -45,9 +45,26 @@ view Boards(sheet: Timetable) {
   for board in sheet.boards key board.listed.id {
     <ShiftBoard board={board} now={sheet.now} is_supervisor={sheet.is_supervisor}/>
   }
-  if sheet.boards.is_empty() {
+  if sheet.is_supervisor and not sheet.has_machines {
+    <FirstSteps/>
+  } else if sheet.boards.is_empty() {
     <p class="empty"><Icon name={icons.eye_off}/>"No supervisor is on, so the shop is closed."</p>
   } else {
     <Legend is_supervisor={sheet.is_supervisor}/>
   }
+}
+
+view FirstSteps() {
+  <article class="card stack">
+    <h2>"Set up your shop"</h2>
+    <ol>
+      <li><a href="/machines">"List the lathes and mills."</a></li>
+      <li>
+        <a href="/shifts">"Post your shifts,"</a>" each with the attention that you can give."
+      </li>
+      <li>
+        <a href="/students">"Rate your students"</a>" as they join. They can reserve from then on."
+      </li>
+    </ol>
+  </article>
 }

@@ -7,10 +7,19 @@ import ../../src/timetable { Board }
 import ./machine_lane { MachineLane }
 import ./shift_forms { ShiftActions }
 
+const least_cell_width = 38  // in pixels, as board.css has it
+
 pub view ShiftBoard(board: Board, now: ShopTime, is_supervisor: Bool) {
   live shift = board.listed.shift
   live slots_over = now.slots_over(board.listed.day)
   live current_slot: Int? = if now.day == board.listed.day { now.slot } else { none }
+
+  // On a phone, a shift that's under way opens near the present, and not at hours that are over.
+  task skip_the_past {
+    if @current_slot is some(slot) and @shift.hours.has(slot) {
+      Window.scroll("shift-{@shift.hours.from}", (slot - @shift.hours.from) * least_cell_width, 0)
+    }
+  }
 
   <article class="card board">
     <header>
@@ -23,7 +32,7 @@ pub view ShiftBoard(board: Board, now: ShopTime, is_supervisor: Bool) {
       }
       if is_supervisor and not board.is_over { <ShiftActions listed={board.listed}/> }
     </header>
-    <div class="scroller">
+    <div class="scroller" id="shift-{@shift.hours.from}">
       <div class="lanes" style.--slots={@shift.hours.size()}>
         <TimeAxis hours={@shift.hours} current_slot={@current_slot}/>
         <LoadChart listed={board.listed} slots_over={@slots_over}/>
@@ -32,7 +41,7 @@ pub view ShiftBoard(board: Board, now: ShopTime, is_supervisor: Bool) {
         }
       </div>
     </div>
-    if board.rows.is_empty() { <p class="empty">"No machines have been listed yet."</p> }
+    if board.rows.is_empty() { <p class="empty">"No machines are listed."</p> }
   </article>
 }
 
@@ -87,8 +96,9 @@ pub view Legend(is_supervisor: Bool) {
     } else {
       <li><span class="cell open"></span>"Free, with enough supervision for you"</li>
       <li><span class="cell short"></span>"Free, but not enough supervision"</li>
-      <li><span class="cell taken"></span>"Reserved"</li>
+      <li><span class="cell taken"></span>"Taken"</li>
       <li><span class="cell booked own"></span>"Yours"</li>
+      <li><span class="cell shut"></span>"Past, or not open to you"</li>
     }
   </ul>
 }

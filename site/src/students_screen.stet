@@ -51,16 +51,18 @@ view StudentsScreen() at "/students" in Shell {
 view RatingButton(row: Row, skill: Skill) {
   var is_open = false
 
-  <button
-    class="plain rating"
-    aria-label="Rate {row.name} on the {skill.kind.name}"
-    on.click={@is_open = true}
-  >
-    <LevelBadge level={skill.level}/>
-  </button>
-  if skill.slots_worked > 0 {
-    <small class="muted experience">{length_text(skill.slots_worked)}</small>
-  }
+  <span class="row">
+    <button
+      class="plain rating"
+      aria-label="Rate {row.name} on the {skill.kind.name}"
+      on.click={@is_open = true}
+    >
+      <LevelBadge level={skill.level}/>
+    </button>
+    if skill.slots_worked > 0 {
+      <small class="muted experience">{length_text(skill.slots_worked)}</small>
+    }
+  </span>
   if @is_open {
     <SignOffDialog
       student_id={row.id}

@@ -33,12 +33,13 @@ pub fn on_supervision(listed: ListedShift, row: Row, period: Period) -> Verdict 
 
   tightest = period.slots().min_by(slot => points_left(listed, slot)) else period.from
   left = points_left(listed, tightest)
-  text = if left >= needed {
-    "There's enough supervision. You need {points_text(needed)}, of the {left} left."
+  finding: Text = if left >= needed {
+    "There's enough supervision."
   } else {
-    "There isn't enough supervision at {time_text(tightest)}. You need {points_text(needed)}, with {left} left."
+    "There isn't enough supervision at {time_text(tightest)}."
   }
 
+  text = "{finding} You need {points_text(needed)}, and the supervisor has {left} to spare."
   Verdict { is_fine: left >= needed, text }
 }
 
