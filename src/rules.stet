@@ -1,13 +1,39 @@
-// The rules about how bookings may change. `State.rules` asks each of them after every change.
+// The rules about how bookings may change. `State.rules` checks them after every change, and one
+// that breaks any isn't saved. They aren't proved, so the mutations' tests show that none does.
 import time { Date }
 import server/private_rows
+import server/saved_state { Tx }
 import ../share/shop_time { Period, ShopTime }
 import ../share/skills { Kind, Level }
 import ./sheet { Booking }
 import ./state { Entry, State }
 
+pub fn guard_bookings(before: State, after: State, edit tx: Tx, is_supervisor: Bool) {
+  clock = after.shop_time(tx.now)
+  tx.guard_rule(
+    "a student books and cancels only for themselves",
+    only_own_bookings(before, after, tx.user_id, is_supervisor),
+  )
+  tx.guard_rule("a booking takes its rating's points", booked_as_rated(before, after))
+  tx.guard_rule(
+    "nobody is booked on a machine that's out of service",
+    machines_work(before, after, clock),
+  )
+  tx.guard_rule("a booking stays put", bookings_stay_put(before, after))
+  tx.guard_rule("the past is never changed", past_is_fixed(before, after, clock))
+  tx.guard_rule("nobody loses a booking untold", losses_are_told(before, after, tx.user_id))
+  tx.guard_rule(
+    "only a rating changes a booking's points",
+    only_ratings_move_points(before, after, clock),
+  )
+  tx.guard_rule(
+    "a rating changes just that student's future bookings on that kind",
+    bookings_follow_ratings(before, after, clock),
+  )
+}
+
 // A student reserves only for themselves, and changes only their own bookings.
-pub fn only_own_bookings(before: State, after: State, user_id: Str, is_supervisor: Bool) -> Bool {
+fn only_own_bookings(before: State, after: State, user_id: Str, is_supervisor: Bool) -> Bool {
   all_changed_bookings(before, after, (_, _, was, now) => match (was, now) {
     (none, some(added)) => added.student_id == user_id
     (some(previous), _) => is_supervisor or previous.student_id == user_id
@@ -16,7 +42,7 @@ pub fn only_own_bookings(before: State, after: State, user_id: Str, is_superviso
 }
 
 // A new booking takes the points of its student's rating on that machine's kind.
-pub fn booked_as_rated(before: State, after: State) -> Bool {
+fn booked_as_rated(before: State, after: State) -> Bool {
   all_changed_bookings(before, after, (_, _, was, now) => {
     if was is not none { return true }
     added = now else return true
@@ -26,7 +52,7 @@ pub fn booked_as_rated(before: State, after: State) -> Bool {
 }
 
 // This can be broken by adding a booking, or by changing a machine.
-pub fn machines_work(before: State, after: State, clock: ShopTime) -> Bool {
+fn machines_work(before: State, after: State, clock: ShopTime) -> Bool {
   for_new_bookings = all_changed_bookings(before, after, (day, _, was, now) => {
     if was is none and now is some(added) { works(after, added.machine_id, day) } else { true }
   })
@@ -43,7 +69,7 @@ fn works(db: State, machine_id: Str, day: Date) -> Bool {
 }
 
 // A booking is never moved, lengthened or handed on, so it can't slip past the rule above.
-pub fn bookings_stay_put(before: State, after: State) -> Bool {
+fn bookings_stay_put(before: State, after: State) -> Bool {
   all_changed_bookings(before, after, (_, _, was, now) => {
     (some(previous), some(edited)) = (was, now) else return true
     edited == Booking { ..previous, period: edited.period, points: edited.points }
@@ -52,7 +78,7 @@ pub fn bookings_stay_put(before: State, after: State) -> Bool {
   })
 }
 
-pub fn past_is_fixed(before: State, after: State, clock: ShopTime) -> Bool {
+fn past_is_fixed(before: State, after: State, clock: ShopTime) -> Bool {
   all_changed_bookings(before, after, (day, _, was, now) => {
     part_before(was, clock.slots_over(day)) == part_before(now, clock.slots_over(day))
   })
@@ -64,7 +90,7 @@ fn part_before(booking: Booking?, slot: Int) -> Booking? {
   Booking { ..whole, period: Period { from: whole.period.from, to: min(whole.period.to, slot) } }
 }
 
-pub fn losses_are_told(before: State, after: State, user_id: Str) -> Bool {
+fn losses_are_told(before: State, after: State, user_id: Str) -> Bool {
   all_changed_bookings(before, after, (_, id, was, now) => {
     previous = was else return true
     now?.period == previous.period
@@ -75,7 +101,7 @@ pub fn losses_are_told(before: State, after: State, user_id: Str) -> Bool {
 
 // A booking's points change only if it's in the future, and its student has just been rated on its
 // kind of machine.
-pub fn only_ratings_move_points(before: State, after: State, clock: ShopTime) -> Bool {
+fn only_ratings_move_points(before: State, after: State, clock: ShopTime) -> Bool {
   all_changed_bookings(before, after, (day, _, was, now) => {
     (some(previous), some(edited)) = (was, now) else return true
     edited.points == previous.points
@@ -86,7 +112,7 @@ pub fn only_ratings_move_points(before: State, after: State, clock: ShopTime) ->
 }
 
 // A change of rating reaches every such booking, and cancels only those that would take more.
-pub fn bookings_follow_ratings(before: State, after: State, clock: ShopTime) -> Bool {
+fn bookings_follow_ratings(before: State, after: State, clock: ShopTime) -> Bool {
   if after.cards.all_changes(before.cards, (_, _, _) => false) { return true }
   before.unfinished_bookings(clock).all(entry => {
     Entry { day, id, booking } = entry

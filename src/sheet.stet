@@ -145,6 +145,12 @@ pub fn Sheet.without_booking(self, id: Str) -> Sheet {
 
 // Frees whatever a booking holds from `slot` on. If that's all of it, it's removed.
 pub fn Sheet.ending(self, id: Str, slot: Slot) -> Sheet {
+  claim every other: Text {
+    other == id or result.bookings.get(other) == @bookings.get(other)
+  }
+
+  claim if result.bookings.get(id) is some(kept) { kept.period.to <= slot }
+
   booking = @bookings.get(id) else return self
   if slot <= booking.period.from { return @without_booking(id) }
   period = Period { from: booking.period.from, to: min(slot, booking.period.to) }

@@ -90,7 +90,9 @@ pub State is saved_state.Stored {
     is_supervisor = tx.role >= Role.supervisor.rank()
 
     only_own_name = names.all_changes(before.names, (member_id, _, _) => member_id == tx.user_id)
-    tx.guard_rule("only a supervisor can set someone else's name", only_own_name or is_supervisor)
+    kept_names =
+      tx.keeps_rule("only a supervisor can set someone else's name", only_own_name or is_supervisor)
+    proved require kept_names
 
     shop_is_unchanged = machines.all_changes(before.machines, (_, _, _) => false)
       and time_zone == before.time_zone
@@ -120,35 +122,16 @@ pub State is saved_state.Stored {
     )
     proved require kept_ratings
 
-    clock = after.shop_time(tx.now)
-    tx.guard_rule(
-      "a student books and cancels only for themselves",
-      rules.only_own_bookings(before, after, tx.user_id, is_supervisor),
-    )
-    tx.guard_rule("a booking takes its rating's points", rules.booked_as_rated(before, after))
-    tx.guard_rule(
-      "nobody is booked on a machine that's out of service",
-      rules.machines_work(before, after, clock),
-    )
-    tx.guard_rule("a booking stays put", rules.bookings_stay_put(before, after))
-    tx.guard_rule("the past is never changed", rules.past_is_fixed(before, after, clock))
-    tx.guard_rule("nobody loses a booking untold", rules.losses_are_told(before, after, tx.user_id))
-    tx.guard_rule(
-      "only a rating changes a booking's points",
-      rules.only_ratings_move_points(before, after, clock),
-    )
-    tx.guard_rule(
-      "a rating changes just that student's future bookings on that kind",
-      rules.bookings_follow_ratings(before, after, clock),
-    )
-
     only_own_dismissals = notices.all_changes(before.notices, ((student_id, _), _, now) => {
       if now is none { student_id == tx.user_id } else { is_supervisor }
     })
 
-    tx.guard_rule(
+    kept_notices = tx.keeps_rule(
       "only a supervisor leaves a notice, and only its student dismisses it",
       only_own_dismissals,
     )
+    proved require kept_notices
+
+    rules.guard_bookings(before, after, edit tx, is_supervisor)
   }
 }
