@@ -2,9 +2,9 @@
 
 pub type Points = Int where 1 <= it <= 99, "Choose from 1 to 99 points."
 
-pub table Kind | label: Str | plural: Str {
-  lathe        | "Lathe"    | "Lathes"
-  mill         | "Mill"     | "Mills"
+pub table Kind | label: Str {
+  lathe        | "Lathe"
+  mill         | "Mill"
 }
 
 // These go from least to most skilled. Someone who isn't rated can't reserve at any price.

@@ -189,3 +189,26 @@ test "a sheet that's left open follows the clock" with test_tabs {
     expect tab.is_visible("That time has already passed.") and tab.is_disabled("Reserve")
   })
 }
+
+// ## The whole page
+
+test "no screen breaks, whatever a student or a supervisor clicks" with test_tabs {
+  set_time_limit(120s)
+  play(() => {
+    (shop, ann) = busy_shop()
+    tab = each(ann, shop.supervisor).open_tab("/")
+    tab.run_random_steps(60)
+  })
+}
+
+test "the sheet fits a phone, and opens a long shift near the present" with test_tabs {
+  play(() => {
+    shop = open_shop()
+    post_shift(shop.supervisor, march(1), hours(1, 18), 6)
+    tab = shop.student("ann", :beginner).open_tab("/bookings")
+    tab.resize(390, 800)
+    tab.click("Sheet")
+    expect not tab.overflows_horizontally(css("html"))
+    expect 0.0 < tab.bounding_box("Lathe 1 at 9:00 am").x < 250.0
+  })
+}

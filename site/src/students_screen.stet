@@ -25,7 +25,7 @@ view StudentsScreen() at "/students" in Shell {
     Level.all.map(level => data_table.FilterOption { value: level.name, label: level.label })
   live columns = [
     data_table.column("name", "Student"),
-    data_table.column("email", "Email", cell_class: "wide-only"),
+    data_table.column("email", "Email"),
     data_table.column("lathe.level", "Lathe", options: @levels),
     data_table.column("mill.level", "Mill", options: @levels),
   ]
