@@ -139,6 +139,7 @@ test "a student's list has their own bookings in order, and they cancel one" wit
     tab = ann.open_tab("/bookings")
     expect tab.texts(css(".bookings div > *"))
       == ["Mill 1", "Tuesday, 9:00–10:00 am", "Lathe 2", "Tuesday, 12:00–1:00 pm"]
+    expect tab.texts(css(".cost")) == ["2 points", "2 points"]
 
     tab.click("Cancel Mill 1 on Tue, Mar 2, 9:00–10:00 am")
     tab.click("Cancel the booking")

@@ -97,6 +97,7 @@ test "canceling a shift cancels its bookings, and leaves the day's other shift" 
     ann = shop.student("ann", :beginner)
     _ = ann.send(shop.reserve("Mill 1", hours(12, 13)))
     _ = ann.send(shop.reserve("Mill 1", hours(13, 14)))
+    expect shop.next_shift().booking_count == 1
     tab = shop.supervisor.open_tab("/")
     tab.click("Cancel the shift on Tue, Mar 2, 9:00 am–1:00 pm")
     expect tab.texts(css(".losses li")) == ["ann: Mill 1 on Tue, Mar 2, 12:00–1:00 pm"]

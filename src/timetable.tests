@@ -99,6 +99,29 @@ test "the week shows each day's shifts in order, and leads to other days" with t
   })
 }
 
+test "a booking is drawn under the half hours that it takes" with test_tabs {
+  play(() => {
+    tab = busy_shop().1.open_tab("/")
+    for (cell, first, last) in [(".booked", 2, 5), (".taken", 4, 7)] {
+      drawn = tab.bounding_box(css(".machine {cell}"))
+      left = tab.bounding_box(css(".load:nth-child({first + 2})"))
+      right = tab.bounding_box(css(".load:nth-child({last + 2})"))
+      expect (drawn.x - left.x).abs() < 1.0
+      expect (drawn.x + drawn.width - right.x - right.width).abs() < 1.0
+    }
+  })
+}
+
+test "the sheet opens at the next day with a shift that isn't over" {
+  play(() => {
+    shop = open_shop()
+    post_shift(shop.supervisor, march(1), hours(9, 10), 6)
+    expect shop.supervisor.send(Server.timetable.of_day(none)).day == march(1)
+    wait(1h)
+    expect shop.supervisor.send(Server.timetable.of_day(none)).day == march(2)
+  })
+}
+
 test "a new shop's supervisor is shown how to begin" with test_tabs {
   play(() => {
     tab = signed_in("admin").open_tab("/")

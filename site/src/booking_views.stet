@@ -21,7 +21,7 @@ pub view BookingList(upcoming: [ShownBooking], is_supervisor: Bool) {
           <small>"{locale.date(booking.day, :weekday)}, {booking.period.text()}"</small>
         </div>
         if booking.stage is :under_way { <span class="badge success">"Under way"</span> }
-        <span class="muted wide-only">
+        <span class="cost muted wide-only">
           <Pips count={booking.points}/>" {points_text(booking.points)}"
         </span>
         <CancelButton booking={booking} is_supervisor={is_supervisor}/>
