@@ -19,7 +19,7 @@ pub fn card(db: State, user: User, student_id: Str) -> Card {
 
   if user.id != student_id and not is_supervisor(user) { fail calls.not_found() }
   stored = db.cards.get(student_id) else return Card {}
-  stored.read(private_rows.read_as(student_id)) else Card {}
+  stored.read(private_rows.read_as(student_id)) else panic("a card is saved under its owner")
 }
 
 pub fn check_may_reserve(user: User) {
