@@ -5,7 +5,7 @@ The brief is silent on these. Each has the answer that the app gives today.
 
 - **What happens when a rating is lowered?** Its future bookings take more points, and might no longer fit. Those that fit are kept at the new points, and the rest are canceled. The supervisor sees which before saving, and the student is told.
 - **May a student who hasn't been rated reserve?** No. Anyone can create an account, so the first rating is how the supervisor lets a student onto a kind of machine.
-- **Does a promotion change a booking that's under way?** No. "Future" means that it hasn't begun.
+- **Does a new rating change a booking that's under way?** No, whether it's higher or lower. "Future" means that it hasn't begun. The supervisor can end such a booking.
 - **Can two supervisors be on at once?** Shifts never overlap, so post one shift with both people's points.
 - **How many points is "several"?** A beginner takes 3, an improving student 2 and a practiced student 1.
 
@@ -14,7 +14,7 @@ Attention
 1. The attention booked at any moment never exceeds the shift's points, even when machines stand idle.
 2. Every booking lies within one shift, and no two shifts overlap.
 3. No machine has two students at once, and no student has two machines at once.
-4. A booking takes the points of its student's rating on that kind of machine. Nobody reserves a kind that they aren't rated on, or a machine that's out of service.
+4. A booking takes the points of its student's rating on that kind of machine, as that was when it began. Nobody reserves a kind that they aren't rated on, or a machine that's out of service.
 
 Ratings
 
@@ -41,7 +41,9 @@ Who may see what
 - Ending a booking that's under way frees the present half hour too. The half hours before it stay on the sheet.
 - A shift can't be shortened past its bookings, or given fewer points than are booked. One that's over can't be posted or changed.
 - A shift can be posted for up to 26 weeks in a row. If one week clashes, none is posted. After that, each week is changed by itself.
-- Canceling a shift, taking a machine out of service, retiring one or disabling an account cancels the bookings that depended on it.
+- Canceling a shift, taking a machine out of service, retiring one or disabling an account cancels the bookings that depended on it. A shift that's canceled partway keeps its half hours that are over.
 - A machine that's out of service loses only the bookings before the day that it's due back. A retired one leaves the sheet, except on days when it was used. No two machines have the same name, and a machine's kind can't be changed.
 - A student who loses a booking gets an email, and a notice that stays on every screen until they dismiss it.
-- Supervisors don't reserve machines.
+- Supervisors don't reserve machines, and only students are rated.
+- A student's time so far on a kind of machine is their booked half hours that are over. Attendance isn't taken.
+- The sheet opens at the next day with a shift that isn't over.
