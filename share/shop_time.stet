@@ -18,7 +18,11 @@ pub fn Period.overlaps(self, other: Period) -> Bool {
   @from < other.to and other.from < @to
 }
 
-pub fn Period.covers(self, other: Period) -> Bool { @from <= other.from and other.to <= @to }
+pub fn Period.covers(self, other: Period) -> Bool {
+  claim result == every slot in other.from..other.to { @from <= slot < @to }
+
+  @from <= other.from and other.to <= @to
+}
 
 pub fn Period.size(self) -> Int { @to - @from }
 

@@ -12,6 +12,9 @@ pub table Role.rank(self) -> Int {
   :admin      => 5
 }
 
+// Whoever joins has rank 0, so the rules that ask for a supervisor's rank mustn't let that in.
+claim Role.student.rank() == 0 and 0 < Role.supervisor.rank() < Role.admin.rank()
+
 pub fn with_rank(rank: Int) -> Role {
   Role.all.filter(role => role.rank() <= rank).max_by(role => role.rank()) else :student
 }
