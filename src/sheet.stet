@@ -138,6 +138,11 @@ pub fn Sheet.with_booking(self, id: Str, booking: Booking) -> Sheet fails Obstac
 }
 
 pub fn Sheet.without_booking(self, id: Str) -> Sheet {
+  claim identical(result.shifts, @shifts) and not result.bookings.has(id)
+  claim every other: Text {
+    other == id or result.bookings.get(other) == @bookings.get(other)
+  }
+
   var bookings = copy @bookings
   _ = bookings.swap_remove(id)
   sound_sheet(copy @shifts, bookings)
@@ -145,11 +150,22 @@ pub fn Sheet.without_booking(self, id: Str) -> Sheet {
 
 // Frees whatever a booking holds from `slot` on. If that's all of it, it's removed.
 pub fn Sheet.ending(self, id: Str, slot: Slot) -> Sheet {
+  claim identical(result.shifts, @shifts)
   claim every other: Text {
     other == id or result.bookings.get(other) == @bookings.get(other)
   }
 
   claim if result.bookings.get(id) is some(kept) { kept.period.to <= slot }
+
+  // The half hours before `slot` stay, just as they were booked.
+  claim if @bookings.get(id) is some(was) and was.period.from < slot {
+    result.bookings.get(id) is some(kept)
+      and kept == Booking { ..was, period: kept.period }
+      and kept.period.from == was.period.from
+      and kept.period.to == min(was.period.to, slot)
+  } else {
+    not result.bookings.has(id)
+  }
 
   booking = @bookings.get(id) else return self
   if slot <= booking.period.from { return @without_booking(id) }
@@ -187,8 +203,15 @@ pub type ShiftProblem =
 
 // Adds a shift, in place of any that has this id. It never costs anyone a booking.
 pub fn Sheet.with_shift(self, id: Str, shift: Shift) -> Sheet fails ShiftProblem {
+  claim succeeds == @can_have_shift(id, shift)
   claim if succeeds {
-    result.bookings == @bookings and result.shifts.get(id) == shift
+    identical(result.bookings, @bookings) and result.shifts.get(id) == shift
+  }
+
+  claim if succeeds {
+    every other: Text {
+      other == id or result.shifts.get(other) == @shifts.get(other)
+    }
   }
 
   for other_id, other in @shifts {
@@ -207,9 +230,45 @@ pub fn Sheet.with_shift(self, id: Str, shift: Shift) -> Sheet fails ShiftProblem
   sound_sheet(shifts, @bookings)
 }
 
+// It overlaps no other shift, holds every booking that no other does, and has the points for them.
+spec fn Sheet.can_have_shift(self, id: Str, shift: Shift) -> Bool {
+  (every other_id, other in @shifts { other_id == id or not other.hours.overlaps(shift.hours) })
+    and (every _, booking in @bookings {
+      shift.hours.covers(booking.period)
+        or any other_id, other in @shifts { other_id != id and other.hours.covers(booking.period) }
+    })
+    and every slot in shift.hours.from..shift.hours.to { @load(slot) <= shift.points }
+}
+
 // Takes away whatever is left of a shift from `slot` on. Its bookings have to be ended first.
 pub fn Sheet.with_shift_ended(self, id: Str, slot: Slot) -> Sheet fails ShiftProblem {
-  claim if succeeds { result.bookings == @bookings }
+  claim succeeds
+    == if @shifts.get(id) is some(was) {
+      every _, booking in @bookings {
+        not was.hours.covers(booking.period) or booking.period.to <= slot
+      }
+    } else {
+      true
+    }
+
+  claim if succeeds { identical(result.bookings, @bookings) }
+  claim if succeeds {
+    every other: Text {
+      other == id or result.shifts.get(other) == @shifts.get(other)
+    }
+  }
+
+  // The half hours before `slot` stay, with the points and the title that they had.
+  claim if succeeds {
+    if @shifts.get(id) is some(was) and was.hours.from < slot {
+      result.shifts.get(id) is some(kept)
+        and kept == Shift { ..was, hours: kept.hours }
+        and kept.hours.from == was.hours.from
+        and kept.hours.to == min(was.hours.to, slot)
+    } else {
+      not result.shifts.has(id)
+    }
+  }
 
   shift = @shifts.get(id) else return self
   if shift.hours.from < slot {
