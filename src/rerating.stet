@@ -2,7 +2,7 @@
 must only panic explicitly
 
 import time { Date }
-import ../share/shop_time { ShopTime }
+import ../share/shop_time { ShopTime, Slot }
 import ../share/skills { Kind, Points }
 import ./sheet { Booking, Sheet }
 
@@ -24,7 +24,9 @@ pub fn Rerating.affects(self, day: Date, booking: Booking) -> Bool {
 pub fn Rerating.applied(self, day: Date, sheet: Sheet) -> Sheet {
   claim identical(result.shifts, sheet.shifts)
   claim every id, _ in result.bookings { sheet.bookings.has(id) }
-  claim every id, booking in sheet.bookings { @is_fair(day, booking, result.bookings.get(id)) }
+  claim every id, booking in sheet.bookings {
+    @is_fair(day, sheet, booking, result.bookings.get(id))
+  }
 
   var changed = copy sheet
   for id, booking in sheet.bookings {
@@ -32,7 +34,14 @@ pub fn Rerating.applied(self, day: Date, sheet: Sheet) -> Sheet {
     invariant every other, _ in changed.bookings { sheet.bookings.has(other) }
     invariant every other, was in sheet.bookings {
       now = changed.bookings.get(other)
-      if _rest.has(other) { now == was } else { @is_fair(day, was, now) }
+      if _rest.has(other) { now == was } else { @is_fair(day, sheet, was, now) }
+    }
+
+    // A student's bookings never overlap, so what happens to one makes no room for another.
+    invariant every other, was in sheet.bookings {
+      if _rest.has(other) and was.student_id == @student_id {
+        every slot in was.period.from..was.period.to { changed.load(slot) == sheet.load(slot) }
+      }
     }
 
     if not @affects(day, booking) { continue }
@@ -46,10 +55,12 @@ pub fn Rerating.applied(self, day: Date, sheet: Sheet) -> Sheet {
   changed
 }
 
-// Any other booking is left as it was. One that's affected gets the new points, and can only be
-// lost if those are more than it had, so a promotion never costs anyone a booking.
-spec fn Rerating.is_fair(self, day: Date, was: Booking, now: Booking?) -> Bool {
+// Any other booking is left as it was. One that's affected is kept at the new points if its shift
+// can spare them. It's only lost if those are more than it had, so a promotion never costs anyone a
+// booking.
+spec fn Rerating.is_fair(self, day: Date, sheet: Sheet, was: Booking, now: Booking?) -> Bool {
   if not @affects(day, was) { return now == was }
   points = @points else return now is none
-  now == Booking { ..was, points } or (now is none and points > was.points)
+  if sheet.can_spare(was, points) { return now == Booking { ..was, points } }
+  now is none and points > was.points
 }

@@ -111,7 +111,8 @@ fn only_ratings_move_points(before: State, after: State, clock: ShopTime) -> Boo
   })
 }
 
-// A change of rating reaches every such booking, and cancels only those that would take more.
+// A change of rating reaches every such booking, and cancels only those that would take more than
+// their shift can spare.
 fn bookings_follow_ratings(before: State, after: State, clock: ShopTime) -> Bool {
   if after.cards.all_changes(before.cards, (_, _, _) => false) { return true }
   before.unfinished_bookings(clock).all(entry => {
@@ -122,7 +123,8 @@ fn bookings_follow_ratings(before: State, after: State, clock: ShopTime) -> Bool
     }
 
     points = level(after, booking.student_id, booking.kind).points else return now is none
-    now == Booking { ..booking, points } or (now is none and points > booking.points)
+    if now is not none { return now == Booking { ..booking, points } }
+    points > booking.points and not before.sheet(day).can_spare(booking, points)
   })
 }
 

@@ -66,6 +66,10 @@ fn load_of(bookings: Map<Text, Booking>, slot: Int) -> Int {
 // The attention that's booked in this half hour.
 pub fn Sheet.load(self, slot: Int) -> Int { load_of(@bookings, slot) }
 
+spec fn share_of(booking: Booking, slot: Int) -> Int {
+  if booking.period.has(slot) { booking.points } else { 0 }
+}
+
 // ## Reserving
 
 // Why a sheet has no room for a booking.
@@ -130,6 +134,12 @@ pub fn Sheet.with_booking(self, id: Str, booking: Booking) -> Sheet fails Obstac
     }
   }
 
+  claim if succeeds {
+    every slot: Slot {
+      result.load(slot) == @without_booking(id).load(slot) + share_of(booking, slot)
+    }
+  }
+
   rest = @without_booking(id)
   if rest.obstacle(booking) is some(obstacle) { fail obstacle }
   var bookings = copy rest.bookings
@@ -141,6 +151,10 @@ pub fn Sheet.without_booking(self, id: Str) -> Sheet {
   claim identical(result.shifts, @shifts) and not result.bookings.has(id)
   claim every other: Text {
     other == id or result.bookings.get(other) == @bookings.get(other)
+  }
+
+  claim if @bookings.get(id) is some(was) {
+    every slot: Slot { result.load(slot) == @load(slot) - share_of(was, slot) }
   }
 
   var bookings = copy @bookings
@@ -182,15 +196,29 @@ pub fn Sheet.repriced(self, id: Str, points: Points) -> Sheet {
     other == id or result.bookings.get(other) == @bookings.get(other)
   }
 
-  claim if @bookings.get(id) is some(was) {
+  claim if @bookings.get(id) is some(was) and @can_spare(was, points) {
     result.bookings.get(id) == Booking { ..was, points }
-      or (not result.bookings.has(id) and points > was.points)
   } else {
     not result.bookings.has(id)
   }
 
+  claim if @bookings.get(id) is some(was) and points <= was.points { result.bookings.has(id) }
+  claim if @bookings.get(id) is some(was) {
+    every slot: Slot { was.period.has(slot) or result.load(slot) == @load(slot) }
+  }
+
   booking = @bookings.get(id) else return self
   @with_booking(id, Booking { ..booking, points }) catch _ { @without_booking(id) }
+}
+
+// Whether one of this sheet's bookings would still fit if it took `points`. Only claims and rules
+// ask this, and `repriced` finds out by trying.
+pub fn Sheet.can_spare(self, booking: Booking, points: Points) -> Bool {
+  any _, shift in @shifts {
+    shift.hours.covers(booking.period) and every slot in booking.period.from..booking.period.to {
+      @load(slot) - booking.points + points <= shift.points
+    }
+  }
 }
 
 // ## Shifts

@@ -39,8 +39,15 @@ fn sample_state() -> State {
 
 // Returns the name of the rule that this edit of the sample breaks. Sam is the supervisor.
 fn broken_by(user_id: Str, make_edit: fn(edit State) fails Obstacle | ShiftProblem) -> Text? {
+  broken_from(sample_state(), user_id, make_edit)
+}
+
+fn broken_from(
+  before: State,
+  user_id: Str,
+  make_edit: fn(edit State) fails Obstacle | ShiftProblem,
+) -> Text? {
   role = if user_id == "sam" { Role.supervisor } else { Role.student }
-  before = sample_state()
   var after = copy before
   var tx = saved_state.fake_tx(user_id, march(1).start_of_day() + 9h, role.rank())
   make_edit(edit after)
@@ -163,6 +170,26 @@ test "a rating changes just that student's future bookings on that kind" {
     set_level(edit db, each("ann", "bo"), :lathe, :practiced)
     end_booking(edit db, "later", 9)
     tell(edit db, "ann", "later")
+  }) == rule
+}
+
+test "a lowered rating cancels a booking only if it no longer fits" {
+  // Ann takes 3 of the 6 points at 11:00, and Cy takes 1. Di's booking leaves 3 for Cy, or just 2.
+  (di_from, is_room) = each((12, true), (11, false))
+  var before = sample_state()
+  set_level(edit before, "cy", :lathe, :practiced)
+  put_booking(edit before, "cy's", Booking { ..booking("cy", hours(11, 12), 1), machine_id: "b" })
+  put_booking(edit before, "di's", Booking {
+    ..booking("di", hours(di_from, 13), 1),
+    machine_id: "c",
+  })
+
+  name = "a rating changes just that student's future bookings on that kind"
+  rule: Text? = if is_room { name } else { none }
+  expect broken_from(before, "sam", db => {
+    set_level(edit db, "cy", :lathe, :beginner)
+    end_booking(edit db, "cy's", 9)
+    tell(edit db, "cy", "cy's")
   }) == rule
 }
 
