@@ -6,6 +6,7 @@ The brief is silent on these. Each has the answer that the app gives today.
 - **What happens when a rating is lowered?** Its future bookings take more points, and might no longer fit. Those that fit are kept at the new points, and the rest are canceled. The supervisor sees which before saving, and the student is told.
 - **May a student who hasn't been rated reserve?** No. Anyone can create an account, so the first rating is how the supervisor lets a student onto a kind of machine.
 - **Does a new rating change a booking that's under way?** No, whether it's higher or lower. "Future" means that it hasn't begun. The supervisor can end such a booking.
+- **What if a new time zone would turn the shop's clock back?** Until the first booking begins, it goes back, since a new shop starts in UTC. After that it stands still until the new zone catches up, so what's over stays over. A zone that's set too far east by mistake therefore costs the hours that it skipped.
 - **Can two supervisors be on at once?** Shifts never overlap, so post one shift with both people's points.
 - **How many points is "several"?** A beginner takes 3, an improving student 2 and a practiced student 1.
 
@@ -26,7 +27,7 @@ Who may do what
 7. Only a supervisor can change the machines, the shifts or the shop's time zone.
 8. A student reserves only for themselves, and cancels only their own bookings. A supervisor can cancel anyone's.
 9. Nobody loses a booking to someone else's decision without being told.
-10. Nobody can reserve a half hour that's over, or change what was booked in one.
+10. Nobody can reserve a half hour that's over, or change what was booked in one. Once a booking has begun, the shop's clock never goes back.
 
 Who may see what
 
@@ -36,7 +37,7 @@ Who may see what
 
 ## Other rules that a user would notice
 - Shifts and bookings start and end on the hour or the half hour, within one day.
-- All times are on the shop's clock, whose time zone a supervisor sets. It starts as UTC. Setting it leaves shifts and bookings at the same times on that clock.
+- All times are on the shop's clock, whose time zone a supervisor sets. It starts as UTC. Setting it leaves shifts and bookings at the same times on that clock. When daylight saving time ends, the clock stands still through the hour that's repeated.
 - The half hour that's under way can still be reserved, so a student can walk in.
 - Ending a booking that's under way frees the present half hour too. The half hours before it stay on the sheet.
 - A shift can't be shortened past its bookings, or given fewer points than are booked. One that's over can't be posted or changed.

@@ -1,4 +1,5 @@
 // Times as the clock on the shop's wall shows them. A day is cut into half hours, called slots.
+import json { Json }
 import time { Date }
 import zone
 
@@ -30,6 +31,8 @@ pub fn Period.slots(self) -> List<Int> { List.filled_by(@size(), index => @from 
 
 // The half hour that's under way.
 pub data ShopTime { day: Date, slot: Slot } where slot < slots_a_day
+
+pub ShopTime is Ordered, Json
 
 // How many of a day's slots are over. The next one is the first that can still be reserved.
 pub fn ShopTime.slots_over(self, day: Date) -> Slot {

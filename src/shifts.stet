@@ -116,11 +116,14 @@ export mutation cancel(
   db.sheets.put(day, sheet)
 }
 
-export mutation set_time_zone(_: Staff, edit db: State, name: Text) {
+// A new shop's clock starts in UTC, so it has to be free to go back until the shop is in use.
+export mutation set_time_zone(_: Staff, edit db: State, edit tx: Tx, name: Text) {
   if tzdata.load(name) is none {
     fail calls.invalid("The server doesn't know that time zone.")
   }
 
+  now = db.shop_time(tx.now)
+  if db.has_been_used(now) { db.clock_held_at = now }
   db.time_zone = name
 }
 

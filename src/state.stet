@@ -1,6 +1,5 @@
 // What the server saves, and the rules that every change to it has to follow.
 import time { Date }
-import tzdata
 import server/members
 import server/private_rows { Private }
 import server/saved_state
@@ -12,6 +11,7 @@ import ./card { Card }
 import ./roles { Role }
 import ./rules
 import ./sheet { Booking, Sheet }
+import ./shop_clock
 
 // A form shows the message that follows each `where`.
 pub type UserName = Text
@@ -35,6 +35,7 @@ pub type State {
   pub cards: store.Table<Text, Private<Card>> = store.Table(),     // by student id
   pub notices: store.Table<(Text, Text), Notice> = store.Table(),  // by student and booking id
   pub time_zone: Text = "UTC",
+  pub clock_held_at: ShopTime? = none,  // The shop's clock never shows an earlier time.
 }
 
 pub fn State.sheet(self, day: Date) -> Sheet { @sheets.get(day) else Sheet {} }
@@ -59,9 +60,18 @@ pub fn State.unfinished_bookings(self, now: ShopTime) -> List<Entry> {
 }
 
 pub fn State.shop_time(self, moment: Moment) -> ShopTime {
-  zone = tzdata.load(@time_zone) else panic("a time zone is looked up before it's saved")
-  local = zone.to_local(moment)
-  ShopTime { day: local.date, slot: 2 * local.time.hour + local.time.minute / 30 }
+  shop_clock.time_at(moment, @time_zone, @clock_held_at)
+}
+
+// Whether any booking has begun. Until one has, the shop is still being set up.
+pub fn State.has_been_used(self, now: ShopTime) -> Bool {
+  claim result == any day: Date { has_begun(now, day, @sheet(day)) }
+
+  @sheets.all().keys().any(day => has_begun(now, day, @sheet(day)))
+}
+
+fn has_begun(now: ShopTime, day: Date, sheet: Sheet) -> Bool {
+  any _, booking in sheet.bookings { not now.is_before(day, booking.period) }
 }
 
 pub State is store.Tables
@@ -86,7 +96,7 @@ pub State is saved_state.Stored {
   // nothing is saved. Those with a `proved require` are also proved of every mutation.
   fn rules(before: State, after: State, edit tx: saved_state.Tx) {
     // A new table won't compile until it's listed here.
-    State { names, machines, sheets, cards, notices, time_zone } = after
+    State { names, machines, sheets, cards, notices, time_zone, clock_held_at } = after
     is_supervisor = tx.role >= Role.supervisor.rank()
 
     only_own_name = names.all_changes(before.names, (member_id, _, _) => member_id == tx.user_id)
@@ -96,6 +106,7 @@ pub State is saved_state.Stored {
 
     shop_is_unchanged = machines.all_changes(before.machines, (_, _, _) => false)
       and time_zone == before.time_zone
+      and clock_held_at == before.clock_held_at
       and sheets.all_changes(before.sheets, (day, _, _) => {
         after.sheet(day).shifts == before.sheet(day).shifts
       })
@@ -103,6 +114,14 @@ pub State is saved_state.Stored {
     kept_shop =
       tx.keeps_rule("only a supervisor can change the shop", is_supervisor or shop_is_unchanged)
     proved require kept_shop
+
+    // What's over has to stay over, or the rules about bookings would mean little.
+    clock_was = before.shop_time(tx.now)
+    kept_clock = tx.keeps_rule(
+      "the clock is never turned back once a booking has begun",
+      after.shop_time(tx.now) >= clock_was or not before.has_been_used(clock_was),
+    )
+    proved require kept_clock
 
     // Bookings and ratings go by a machine's kind, and old sheets still name it.
     machines_last = machines.all_changes(before.machines, (_, was, now) => {

@@ -66,7 +66,14 @@ test "only a supervisor can change the shop" {
   rule: Text? = if user == "ann" { "only a supervisor can change the shop" } else { none }
   expect broken_by(user, db => db.machines.put("another", lathe)) == rule
   expect broken_by(user, db => db.time_zone = "Asia/Tokyo") == rule
+  expect broken_by(user, db => db.clock_held_at = ShopTime { day: march(1), slot: 20 }) == rule
   expect broken_by(user, db => db.sheets.put(march(2), morning_shift())) == rule
+}
+
+test "the clock is never turned back once a booking has begun" {
+  expect broken_by("sam", db => db.time_zone = "America/Chicago")
+    == "the clock is never turned back once a booking has begun"
+  expect broken_from(State {}, "sam", db => db.time_zone = "America/Chicago") is none
 }
 
 test "a machine is never removed, and keeps its kind" {
