@@ -6,6 +6,8 @@ import ./shop_time { day_text }
 pub type Status = in_service | down(back_on: Date?) | retired
 
 pub fn Status.works_on(self, day: Date) -> Bool {
+  claim result == (self is :in_service or (self is :down(some(back_on)) and back_on <= day))
+
   match self {
     :in_service => true
     :down(some(back_on)) => day >= back_on

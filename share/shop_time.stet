@@ -36,13 +36,21 @@ pub ShopTime is Ordered, Json
 
 // How many of a day's slots are over. The next one is the first that can still be reserved.
 pub fn ShopTime.slots_over(self, day: Date) -> Slot {
+  claim every slot in 0..slots_a_day { (slot < result) == (ShopTime { day, slot } < self) }
+
   if day < @day { slots_a_day } else if day == @day { @slot } else { 0 }
 }
 
-pub fn ShopTime.is_after(self, day: Date, period: Period) -> Bool { period.to <= @slots_over(day) }
+pub fn ShopTime.is_after(self, day: Date, period: Period) -> Bool {
+  claim result == (ShopTime { day, slot: period.to - 1 } < self)
+
+  period.to <= @slots_over(day)
+}
 
 // Whether the period is in the future, and so hasn't begun.
 pub fn ShopTime.is_before(self, day: Date, period: Period) -> Bool {
+  claim result == (self < ShopTime { day, slot: period.from })
+
   @day < day or (@day == day and @slot < period.from)
 }
 

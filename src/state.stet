@@ -47,16 +47,56 @@ pub fn State.machine_name(self, booking: Booking) -> Text {
 // A booking, with where it's saved.
 pub data Entry { day: Date, id: Text, booking: Booking }
 
+pub fn State.booking(self, day: Date, id: Str) -> Booking? { @sheet(day).bookings.get(id) }
+
+// Returns the days that have a sheet, from `first` on. This filters the keys, since a proof doesn't
+// know which dates a walk's `from` takes.
+pub fn State.days_from(self, first: Date) -> List<Date> {
+  claim every day: Date { result.has(day) == (day >= first and @sheets.row(day) is not none) }
+  claim result.all_distinct(day => day)
+
+  @sheets.all().keys().filter(day => day >= first)
+}
+
 // Returns everyone's bookings that are under way or still to come, earliest first.
 pub fn State.unfinished_bookings(self, now: ShopTime) -> List<Entry> {
+  claim every entry in result { @is_unfinished(entry, now) }
+  claim every entry: Entry { if @is_unfinished(entry, now) { result.has(entry) } }
+
   var entries = List<Entry>()
-  for (day, sheet) in @sheets.all().from(now.day).to_list() {
-    for id, booking in sheet.bookings {
-      if not now.is_after(day, booking.period) { entries.push(Entry { day, id, booking }) }
+  days = @days_from(now.day)
+  for done, day in days {
+    invariant every entry in entries { @is_unfinished(entry, now) }
+    invariant every entry: Entry {
+      if @is_unfinished(entry, now) and days[..done].has(entry.day) { entries.has(entry) }
     }
+
+    entries.append(@unfinished_on(day, now))
   }
 
   entries.sorted_by(entry => (entry.day, entry.booking.period.from))
+}
+
+fn State.unfinished_on(self, day: Date, now: ShopTime) -> List<Entry> {
+  claim every entry in result { @is_unfinished(entry, now) }
+  claim every entry: Entry { if @is_unfinished(entry, now) and entry.day == day { result.has(entry) } }
+
+  var entries = List<Entry>()
+  sheet = @sheet(day)
+  for id, booking in sheet.bookings {
+    invariant every entry in entries { @is_unfinished(entry, now) }
+    invariant every entry: Entry {
+      if @is_unfinished(entry, now) and entry.day == day and not _rest.has(entry.id) { entries.has(entry) }
+    }
+
+    if not now.is_after(day, booking.period) { entries.push(Entry { day, id, booking }) }
+  }
+
+  entries
+}
+
+pub spec fn State.is_unfinished(self, entry: Entry, now: ShopTime) -> Bool {
+  @booking(entry.day, entry.id) == entry.booking and not now.is_after(entry.day, entry.booking.period)
 }
 
 pub fn State.shop_time(self, moment: Moment) -> ShopTime {
