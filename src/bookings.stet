@@ -63,6 +63,7 @@ export mutation reserve(
   }
 
   id = tx.new_id()
+  if db.booking(day, id) is not none { panic("a new id has never been used") }
   booking = Booking { student_id: tx.user_id, machine_id, kind, period, points }
   sheet = db.sheet(day).with_booking(id, booking) catch obstacle {
     fail calls.invalid(explain(obstacle, machine.name, points))
@@ -102,5 +103,5 @@ export mutation cancel(
   }
 
   told = notices.because("{account.name_of(db, tx.user_id)} canceled it", reason)
-  notices.cancel_and_tell(edit db, edit tx, now, Entry { day, id, booking }, told)
+  notices.cancel_and_tell(edit db, edit tx, now, [Entry { day, id, booking }], told)
 }

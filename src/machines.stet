@@ -100,9 +100,7 @@ export mutation set_status(staff: Staff, edit db: State, edit tx: Tx, seen: Seen
     fail calls.invalid("Choose a day after today, or leave it blank.")
   }
 
-  for entry in stranded(db, now, id, status) {
-    notices.cancel_and_tell(edit db, edit tx, now, entry, "The machine was taken out of service.")
-  }
-
+  lost = stranded(db, now, id, status)
+  notices.cancel_and_tell(edit db, edit tx, now, lost, "The machine was taken out of service.")
   db.machines.put(id, state.Machine { ..find(db, id), status })
 }

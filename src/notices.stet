@@ -4,12 +4,35 @@ import server/backend { Tx, User }
 import ../share/shop_time { Period, ShopTime }
 import ./access
 import ./notice_mail
+import ./sheet { is_ended }
 import ./state { Entry, Notice, State }
 
-// Ends what's left of a booking, and leaves its student a notice.
-pub fn cancel_and_tell(edit db: State, edit tx: Tx, now: ShopTime, entry: Entry, reason: Str) {
-  db.sheets.put(entry.day, db.sheet(entry.day).ending(entry.id, now.slots_over(entry.day)))
-  tell(edit db, edit tx, entry, reason)
+// Ends what's left of each of these bookings, and leaves its student a notice.
+pub fn cancel_and_tell(edit db: State, edit tx: Tx, now: ShopTime, entries: [Entry], reason: Str) {
+  claim if succeeds {
+    db.has_same_shop(old db) and are_canceled(old db, db, now, entries)
+  }
+
+  for done, entry in entries {
+    invariant db.has_same_shop(old db) and are_canceled(old db, db, now, entries[..done])
+
+    db.sheets.put(entry.day, db.sheet(entry.day).ending(entry.id, now.slots_over(entry.day)))
+    tell(edit db, edit tx, entry, reason)
+  }
+}
+
+// These bookings have been ended and their students told, and every other is as it was.
+pub spec fn are_canceled(before: State, after: State, now: ShopTime, entries: [Entry]) -> Bool {
+  (every entry in entries { after.has_told(entry.booking.student_id, entry.id) })
+    and every day: Date {
+      every id: Text {
+        if any entry in entries { entry.day == day and entry.id == id } {
+          is_ended(before.booking(day, id), after.booking(day, id), now.slots_over(day))
+        } else {
+          after.booking(day, id) == before.booking(day, id)
+        }
+      }
+    }
 }
 
 pub fn tell(edit db: State, edit tx: Tx, entry: Entry, reason: Str) {

@@ -98,9 +98,8 @@ export mutation set_disabled(
   if is_disabled {
     members.disable(edit tx, id, members.as_staff(staff), database)
     now = db.shop_time(tx.now)
-    for entry in db.unfinished_bookings(now).filter(it => it.booking.student_id == id) {
-      notices.cancel_and_tell(edit db, edit tx, now, entry, "Your account was disabled.")
-    }
+    lost = db.unfinished_bookings(now).filter(it => it.booking.student_id == id)
+    notices.cancel_and_tell(edit db, edit tx, now, lost, "Your account was disabled.")
   } else {
     members.enable(edit tx, id, members.as_staff(staff), database)
   }

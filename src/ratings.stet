@@ -1,5 +1,6 @@
 // A supervisor rates a student on one kind of machine, and their future bookings follow.
 import calls { Seen }
+import time { Date }
 import server/backend { Now, Staff, Tx, User }
 import server/private_rows { Private }
 import ../share/shop_time { ShopTime }
@@ -10,6 +11,7 @@ import ./card { Note, SignOff }
 import ./notices
 import ./rerating { Rerating }
 import ./roles
+import ./sheet { Sheet }
 import ./state { Entry, State }
 
 // What a supervisor agrees to when they sign. `lost` has the bookings that would no longer fit.
@@ -74,18 +76,66 @@ export mutation sign_off(
   rerate(edit db, edit tx, Rerating { student_id, kind, points: level.points, now })
 }
 
+// Applies a new rating to every day's sheet.
 fn rerate(edit db: State, edit tx: Tx, rerating: Rerating) {
-  for day in db.sheets.all().from(rerating.now.day).keys() {
-    sheet = db.sheet(day)
-    if not sheet.bookings.any((_, booking) => rerating.affects(day, booking)) { continue }
-    changed = rerating.applied(day, sheet)
-    for id, booking in sheet.bookings {
-      if not changed.bookings.has(id) {
-        notices.tell(edit db, edit tx, Entry { day, id, booking }, why_lost(rerating))
+  claim if succeeds { db.has_same_shop(old db) }
+  claim if succeeds {
+    every day: Date { is_rerated(rerating, day, (old db).sheet(day), db) }
+  }
+
+  days = db.days_from(rerating.now.day)
+  for done, day in days {
+    invariant db.has_same_shop(old db)
+    invariant every other: Date {
+      if days[..done].has(other) {
+        is_rerated(rerating, other, (old db).sheet(other), db)
+      } else {
+        identical(db.sheet(other), (old db).sheet(other))
       }
     }
 
-    db.sheets.put(day, changed)
+    rerate_day(edit db, edit tx, rerating, day)
+  }
+}
+
+fn rerate_day(edit db: State, edit tx: Tx, rerating: Rerating, day: Date) {
+  claim if succeeds {
+    db.has_same_shop(old db) and is_rerated(rerating, day, (old db).sheet(day), db)
+  }
+
+  claim if succeeds {
+    every other: Date {
+      other == day or identical(db.sheet(other), (old db).sheet(other))
+    }
+  }
+
+  sheet = db.sheet(day)
+  if not sheet.bookings.any((_, booking) => rerating.affects(day, booking)) { return }
+  changed = rerating.applied(day, sheet)
+  for id, booking in sheet.bookings {
+    invariant db.has_same_shop(old db) and identical(db.sheets, old db.sheets)
+    invariant every other, was in sheet.bookings {
+      _rest.has(other) or changed.bookings.has(other) or db.has_told(was.student_id, other)
+    }
+
+    if not changed.bookings.has(id) {
+      notices.tell(edit db, edit tx, Entry { day, id, booking }, why_lost(rerating))
+    }
+  }
+
+  db.sheets.put(day, changed)
+}
+
+// Each booking on this day's sheet has been treated fairly, each loss told, and none added.
+spec fn is_rerated(rerating: Rerating, day: Date, sheet: Sheet, after: State) -> Bool {
+  every id: Text {
+    now = after.booking(day, id)
+    if sheet.bookings.get(id) is some(was) {
+      rerating.is_fair(day, sheet, was, now)
+        and (now is not none or after.has_told(was.student_id, id))
+    } else {
+      now is none
+    }
   }
 }
 

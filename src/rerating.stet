@@ -58,7 +58,7 @@ pub fn Rerating.applied(self, day: Date, sheet: Sheet) -> Sheet {
 // Any other booking is left as it was. One that's affected is kept at the new points if its shift
 // can spare them. It's only lost if those are more than it had, so a promotion never costs anyone a
 // booking.
-spec fn Rerating.is_fair(self, day: Date, sheet: Sheet, was: Booking, now: Booking?) -> Bool {
+pub spec fn Rerating.is_fair(self, day: Date, sheet: Sheet, was: Booking, now: Booking?) -> Bool {
   if not @affects(day, was) { return now == was }
   points = @points else return now is none
   if sheet.can_spare(was, points) { return now == Booking { ..was, points } }

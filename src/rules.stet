@@ -1,5 +1,5 @@
 // The rules about how bookings may change. `State.rules` checks them after every change, and one
-// that breaks any isn't saved. They aren't proved, so the mutations' tests show that none does.
+// that breaks any isn't saved. Those with a `proved require` are also proved of every mutation.
 import time { Date }
 import server/private_rows
 import server/saved_state { Tx }
@@ -10,11 +10,15 @@ import ./state { Entry, State }
 
 pub fn guard_bookings(before: State, after: State, edit tx: Tx, is_supervisor: Bool) {
   clock = after.shop_time(tx.now)
-  tx.guard_rule(
+  kept_own = tx.keeps_rule(
     "a student books and cancels only for themselves",
     only_own_bookings(before, after, tx.user_id, is_supervisor),
   )
-  tx.guard_rule("a booking takes its rating's points", booked_as_rated(before, after))
+  proved require kept_own
+
+  kept_rated = tx.keeps_rule("a booking takes its rating's points", booked_as_rated(before, after))
+  proved require kept_rated
+
   tx.guard_rule(
     "nobody is booked on a machine that's out of service",
     machines_work(before, after, clock),

@@ -170,16 +170,7 @@ pub fn Sheet.ending(self, id: Str, slot: Slot) -> Sheet {
   }
 
   claim if result.bookings.get(id) is some(kept) { kept.period.to <= slot }
-
-  // The half hours before `slot` stay, just as they were booked.
-  claim if @bookings.get(id) is some(was) and was.period.from < slot {
-    result.bookings.get(id) is some(kept)
-      and kept == Booking { ..was, period: kept.period }
-      and kept.period.from == was.period.from
-      and kept.period.to == min(was.period.to, slot)
-  } else {
-    not result.bookings.has(id)
-  }
+  claim is_ended(@bookings.get(id), result.bookings.get(id), slot)
 
   booking = @bookings.get(id) else return self
   if slot <= booking.period.from { return @without_booking(id) }
@@ -187,6 +178,16 @@ pub fn Sheet.ending(self, id: Str, slot: Slot) -> Sheet {
   var bookings = copy @bookings
   bookings[id] = Booking { ..booking, period }
   sound_sheet(@shifts, bookings)
+}
+
+// The half hours before `slot` stay, just as they were booked, and no others do.
+pub spec fn is_ended(before: Booking?, after: Booking?, slot: Int) -> Bool {
+  was = before else return after is none
+  if slot <= was.period.from { return after is none }
+  after is some(kept)
+    and kept == Booking { ..was, period: kept.period }
+    and kept.period.from == was.period.from
+    and kept.period.to == min(was.period.to, slot)
 }
 
 // Changes a booking's points, or removes it if its shift can't spare that many.

@@ -48,6 +48,10 @@ export query schedule(_: Staff, db: State, moment: Now) -> Schedule {
 export mutation post(_: Staff, edit db: State, edit tx: Tx, day: Date, weeks: Weeks, shift: Shift) {
   if db.shop_time(tx.now).is_after(day, shift.hours) { fail already_over() }
   for week in 0..weeks {
+    invariant every date: Date {
+      identical(db.sheet(date).bookings, (old db).sheet(date).bookings)
+    }
+
     date = day.plus_days(7 * week) else fail calls.invalid("That's too far ahead.", field: "day")
     save(edit db, date, tx.new_id(), shift)
   }
@@ -99,16 +103,9 @@ export mutation cancel(
   (hours, now) = (find(db, day, id).hours, db.shop_time(tx.now))
   if now.is_after(day, hours) { fail already_over() }
   seen.check_unchanged(closing_of(db, User.of_staff(staff), now, day, id, hours))
-  for entry in bookings_left_in(db, now, day, hours) {
-    notices.cancel_and_tell(
-      edit db,
-      edit tx,
-      now,
-      entry,
-      notices.because("The shift was canceled", reason),
-    )
-  }
-
+  lost = bookings_left_in(db, now, day, hours)
+  told = notices.because("The shift was canceled", reason)
+  notices.cancel_and_tell(edit db, edit tx, now, lost, told)
   sheet = db.sheet(day).with_shift_ended(id, now.slots_over(day)) catch _ {
     panic("its bookings have just been ended")
   }

@@ -49,10 +49,26 @@ pub data Entry { day: Date, id: Text, booking: Booking }
 
 pub fn State.booking(self, day: Date, id: Str) -> Booking? { @sheet(day).bookings.get(id) }
 
+// Whether only bookings and notices have changed since `was`, and no notice has gone.
+pub spec fn State.has_same_shop(self, was: State) -> Bool {
+  identical(self, State { ..was, sheets: @sheets, notices: @notices })
+    and (every day: Date { identical(@sheet(day).shifts, was.sheet(day).shifts) })
+    and every key: (Text, Text) {
+      was.notices.row(key) is none or @notices.row(key) is not none
+    }
+}
+
+pub spec fn State.has_told(self, student_id: Text, booking_id: Text) -> Bool {
+  @notices.row((student_id, booking_id)) is not none
+}
+
 // Returns the days that have a sheet, from `first` on. This filters the keys, since a proof doesn't
 // know which dates a walk's `from` takes.
 pub fn State.days_from(self, first: Date) -> List<Date> {
-  claim every day: Date { result.has(day) == (day >= first and @sheets.row(day) is not none) }
+  claim every day: Date {
+    result.has(day) == (day >= first and @sheets.row(day) is not none)
+  }
+
   claim result.all_distinct(day => day)
 
   @sheets.all().keys().filter(day => day >= first)
@@ -61,7 +77,9 @@ pub fn State.days_from(self, first: Date) -> List<Date> {
 // Returns everyone's bookings that are under way or still to come, earliest first.
 pub fn State.unfinished_bookings(self, now: ShopTime) -> List<Entry> {
   claim every entry in result { @is_unfinished(entry, now) }
-  claim every entry: Entry { if @is_unfinished(entry, now) { result.has(entry) } }
+  claim every entry: Entry {
+    if @is_unfinished(entry, now) { result.has(entry) }
+  }
 
   var entries = List<Entry>()
   days = @days_from(now.day)
@@ -79,14 +97,18 @@ pub fn State.unfinished_bookings(self, now: ShopTime) -> List<Entry> {
 
 fn State.unfinished_on(self, day: Date, now: ShopTime) -> List<Entry> {
   claim every entry in result { @is_unfinished(entry, now) }
-  claim every entry: Entry { if @is_unfinished(entry, now) and entry.day == day { result.has(entry) } }
+  claim every entry: Entry {
+    if @is_unfinished(entry, now) and entry.day == day { result.has(entry) }
+  }
 
   var entries = List<Entry>()
   sheet = @sheet(day)
   for id, booking in sheet.bookings {
     invariant every entry in entries { @is_unfinished(entry, now) }
     invariant every entry: Entry {
-      if @is_unfinished(entry, now) and entry.day == day and not _rest.has(entry.id) { entries.has(entry) }
+      if @is_unfinished(entry, now) and entry.day == day and not _rest.has(entry.id) {
+        entries.has(entry)
+      }
     }
 
     if not now.is_after(day, booking.period) { entries.push(Entry { day, id, booking }) }
@@ -96,7 +118,8 @@ fn State.unfinished_on(self, day: Date, now: ShopTime) -> List<Entry> {
 }
 
 pub spec fn State.is_unfinished(self, entry: Entry, now: ShopTime) -> Bool {
-  @booking(entry.day, entry.id) == entry.booking and not now.is_after(entry.day, entry.booking.period)
+  @booking(entry.day, entry.id) == entry.booking
+    and not now.is_after(entry.day, entry.booking.period)
 }
 
 pub fn State.shop_time(self, moment: Moment) -> ShopTime {
