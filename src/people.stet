@@ -6,16 +6,18 @@
 // read what's private to them. People choose their own passwords, by a link that's mailed to them.
 import calls
 import fields
+import time { Date }
 import server/backend { After, Staff, Tx }
 import server/members
 import server/password_reset
+import ../share/shop_time { ShopTime }
 import ./account
 import ./account { UserName }
 import ./account_mail
 import ./notices
 import ./roles
 import ./roles { Role }
-import ./state { database, State }
+import ./state { database, Entry, State }
 
 // If the role went to whoever joined first, a stranger could take over a new server. If no admin
 // can sign in, a new ADMIN_EMAIL adds another, who can then disable the old ones.
@@ -77,8 +79,28 @@ Invitation is backend.Change {
 export mutation withdraw(staff: Staff, edit db: State, edit tx: Tx, id: Text) {
   if id == tx.user_id { fail calls.forbidden("You can't remove yourself.") }
   members.withdraw_invitation(edit tx, id, members.as_staff(staff), database)
+  if has_bookings_left(db, db.shop_time(tx.now), id) {
+    panic("someone who has never signed in has no bookings")
+  }
+
   db.names.remove(id)
   db.cards.remove(id)
+}
+
+fn has_bookings_left(db: State, now: ShopTime, student_id: Str) -> Bool {
+  claim result or every day: Date {
+    every _, booking in db.sheet(day).bookings {
+      booking.student_id != student_id or now.is_after(day, booking.period)
+    }
+  }
+
+  prove every day: Date {
+    every id, booking in db.sheet(day).bookings {
+      now.is_after(day, booking.period) or db.is_unfinished(Entry { day, id, booking }, now)
+    }
+  }
+
+  db.unfinished_bookings(now).any(it => it.booking.student_id == student_id)
 }
 
 export mutation set_role(staff: Staff, edit _db: State, edit tx: Tx, id: Text, role: Role) {

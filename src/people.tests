@@ -1,8 +1,10 @@
+import calls { Seen }
 import test_tabs { open_tab }
 import server/scenarios { TestClient, anonymous, checkpoint }
 import ./account { mailed_code, signed_in }
 import ./main { play }
 import ./people
+import ./ratings
 import ./reset
 import ./roles { Role }
 
@@ -59,5 +61,18 @@ test "an admin can disable another, even the first, but not themselves" with sce
     ann.send(Server.people.set_disabled(id_of(ann, "admin"), true))
     expect first.send(Server.people.list()) fails e and e.kind is :signed_out
     expect ann.send(Server.people.set_disabled(ann_id, true)) fails e and e.kind is :forbidden
+  })
+}
+
+test "an invitation can be withdrawn until it's used, even if they've been rated" with scenarios {
+  play(() => {
+    (admin, (_, ann_id)) = (signed_in("admin"), invited("ann"))
+    admin.send(Server.people.invite("bo", "bo@example.com", :student))
+    bo_id = id_of(admin, "bo")
+    change = admin.send(Server.ratings.preview(bo_id, :lathe, :beginner)).change
+    admin.send(Server.ratings.sign_off(Seen.of(change), ""))
+    admin.send(Server.people.withdraw(bo_id))
+    expect admin.send(Server.people.withdraw(ann_id)) fails e and e.kind is :invalid
+    expect admin.send(Server.people.list()).map(it => it.name).sorted() == ["Admin", "ann"]
   })
 }

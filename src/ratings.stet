@@ -45,6 +45,8 @@ fn preview_of(
   kind: Kind,
   to: Level,
 ) -> Preview {
+  claim if succeeds { result.change.from == db.rating(student_id, kind) }
+
   rerating = Rerating { student_id, kind, points: to.points, now }
   affected = db.unfinished_bookings(now).filter(entry => rerating.affects(entry.day, entry.booking))
   lost = affected
@@ -72,8 +74,21 @@ export mutation sign_off(
   if change.from == level { fail calls.invalid("That's their rating already.") }
 
   sign_off = SignOff { kind, level, supervisor_id: tx.user_id, day: now.day, note }
-  db.cards.put(student_id, Private(student_id, access.card(db, user, student_id).signed(sign_off)))
+  sign_card(edit db, user, student_id, sign_off)
   rerate(edit db, edit tx, Rerating { student_id, kind, points: level.points, now })
+}
+
+fn sign_card(edit db: State, user: User, student_id: Text, signed: SignOff) {
+  claim identical(db, State { ..old db, cards: db.cards })
+  claim if succeeds { db.cards.differs_only_at(old db.cards, student_id) }
+  claim if succeeds {
+    every kind: Kind {
+      db.rating(student_id, kind)
+        == if kind == signed.kind { signed.level } else { (old db).rating(student_id, kind) }
+    }
+  }
+
+  db.cards.put(student_id, Private(student_id, access.card(db, user, student_id).signed(signed)))
 }
 
 // Applies a new rating to every day's sheet.

@@ -6,7 +6,7 @@ import server/saved_state { Tx }
 import ../share/shop_time { Period, ShopTime }
 import ../share/skills { Kind, Level }
 import ./sheet { Booking }
-import ./state { Entry, State }
+import ./state { State }
 
 pub fn guard_bookings(before: State, after: State, edit tx: Tx, is_supervisor: Bool) {
   clock = after.shop_time(tx.now)
@@ -26,14 +26,18 @@ pub fn guard_bookings(before: State, after: State, edit tx: Tx, is_supervisor: B
   tx.guard_rule("a booking stays put", bookings_stay_put(before, after))
   tx.guard_rule("the past is never changed", past_is_fixed(before, after, clock))
   tx.guard_rule("nobody loses a booking untold", losses_are_told(before, after, tx.user_id))
-  tx.guard_rule(
+
+  kept_points = tx.keeps_rule(
     "only a rating changes a booking's points",
     only_ratings_move_points(before, after, clock),
   )
-  tx.guard_rule(
+  proved require kept_points
+
+  kept_following = tx.keeps_rule(
     "a rating changes just that student's future bookings on that kind",
     bookings_follow_ratings(before, after, clock),
   )
+  proved require kept_following
 }
 
 // A student reserves only for themselves, and changes only their own bookings.
@@ -119,16 +123,20 @@ fn only_ratings_move_points(before: State, after: State, clock: ShopTime) -> Boo
 // their shift can spare.
 fn bookings_follow_ratings(before: State, after: State, clock: ShopTime) -> Bool {
   if after.cards.all_changes(before.cards, (_, _, _) => false) { return true }
-  before.unfinished_bookings(clock).all(entry => {
-    Entry { day, id, booking } = entry
-    now = after.sheet(day).bookings.get(id)
+  before.days_from(clock.day).all(day => day_follows_ratings(before, after, clock, day))
+}
+
+fn day_follows_ratings(before: State, after: State, clock: ShopTime, day: Date) -> Bool {
+  (sheet, kept) = (before.sheet(day), after.sheet(day).bookings)
+  sheet.bookings.all((id, booking) => {
+    now = kept.get(id)
     if not clock.is_before(day, booking.period) or not is_rerated(before, after, booking) {
       return now == booking
     }
 
     points = level(after, booking.student_id, booking.kind).points else return now is none
     if now is not none { return now == Booking { ..booking, points } }
-    points > booking.points and not before.sheet(day).can_spare(booking, points)
+    points > booking.points and not sheet.can_spare(booking, points)
   })
 }
 
@@ -142,6 +150,8 @@ fn is_as_rated(db: State, booking: Booking) -> Bool {
 
 // This reads anyone's card, which main.stet allows only under `State.rules`.
 fn level(db: State, student_id: Str, kind: Kind) -> Level {
+  claim result == db.rating(student_id, kind)
+
   stored = db.cards.get(student_id) else return :unrated
   card = stored.read(private_rows.read_as(student_id)) else return :unrated
   card.level(kind)

@@ -6,8 +6,8 @@ import server/saved_state
 import server/store
 import ../share/service { Status }
 import ../share/shop_time { Period, ShopTime }
-import ../share/skills { Kind }
-import ./card { Card }
+import ../share/skills { Kind, Level }
+import ./card { Card, rating_on }
 import ./roles { Role }
 import ./rules
 import ./sheet { Booking, Sheet }
@@ -56,6 +56,10 @@ pub spec fn State.has_same_shop(self, was: State) -> Bool {
     and every key: (Text, Text) {
       was.notices.row(key) is none or @notices.row(key) is not none
     }
+}
+
+pub spec fn State.rating(self, student_id: Str, kind: Kind) -> Level {
+  rating_on(@cards.row(student_id), student_id, kind)
 }
 
 pub spec fn State.has_told(self, student_id: Text, booking_id: Text) -> Bool {
