@@ -9,6 +9,7 @@ import ../share/shop_time { ShopTime }
 import ../share/skills { Kind }
 import ./bookings { ShownBooking }
 import ./notices
+import ./sheet { is_ended }
 import ./state { Caption, Entry, MachineName, State }
 
 pub data Details { name: MachineName, model: Caption }
@@ -88,6 +89,14 @@ fn change_of(db: State, user: User, now: ShopTime, id: Str, to: Status) -> Statu
 }
 
 fn stranded(db: State, now: ShopTime, id: Str, status: Status) -> List<Entry> {
+  claim every entry in result { db.is_unfinished(entry, now) }
+  claim every entry: Entry {
+    result.has(entry)
+      == (db.is_unfinished(entry, now)
+        and entry.booking.machine_id == id
+        and not status.works_on(entry.day))
+  }
+
   db.unfinished_bookings(now)
     .filter(it => it.booking.machine_id == id and not status.works_on(it.day))
 }
@@ -100,7 +109,38 @@ export mutation set_status(staff: Staff, edit db: State, edit tx: Tx, seen: Seen
     fail calls.invalid("Choose a day after today, or leave it blank.")
   }
 
+  cancel_stranded(edit db, edit tx, now, id, status)
+  db.machines.put(id, state.Machine { ..find(db, id), status })
+}
+
+fn cancel_stranded(edit db: State, edit tx: Tx, now: ShopTime, id: Str, status: Status) {
+  claim if succeeds { db.has_same_shop(old db) }
+
+  // The machine loses its bookings on the days when it won't work, and no others are touched.
+  claim if succeeds {
+    every day: Date {
+      every booking_id: Text {
+        (was, left) = ((old db).booking(day, booking_id), db.booking(day, booking_id))
+        if was is some(booking)
+            and booking.machine_id == id
+            and not status.works_on(day)
+            and not now.is_after(day, booking.period) {
+          is_ended(was, left, now.slots_over(day)) and db.has_told(booking.student_id, booking_id)
+        } else {
+          left == was
+        }
+      }
+    }
+  }
+
+  claim if succeeds {
+    every day: Date {
+      status.works_on(day) or every _, booking in db.sheet(day).bookings {
+        booking.machine_id != id or now.is_after(day, booking.period)
+      }
+    }
+  }
+
   lost = stranded(db, now, id, status)
   notices.cancel_and_tell(edit db, edit tx, now, lost, "The machine was taken out of service.")
-  db.machines.put(id, state.Machine { ..find(db, id), status })
 }

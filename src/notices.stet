@@ -9,6 +9,7 @@ import ./state { Entry, Notice, State }
 
 // Ends what's left of each of these bookings, and leaves its student a notice.
 pub fn cancel_and_tell(edit db: State, edit tx: Tx, now: ShopTime, entries: [Entry], reason: Str) {
+  proved require every entry in entries { db.is_unfinished(entry, now) }
   claim if succeeds {
     db.has_same_shop(old db) and are_canceled(old db, db, now, entries)
   }
@@ -23,16 +24,16 @@ pub fn cancel_and_tell(edit db: State, edit tx: Tx, now: ShopTime, entries: [Ent
 
 // These bookings have been ended and their students told, and every other is as it was.
 pub spec fn are_canceled(before: State, after: State, now: ShopTime, entries: [Entry]) -> Bool {
-  (every entry in entries { after.has_told(entry.booking.student_id, entry.id) })
-    and every day: Date {
-      every id: Text {
-        if any entry in entries { entry.day == day and entry.id == id } {
-          is_ended(before.booking(day, id), after.booking(day, id), now.slots_over(day))
-        } else {
-          after.booking(day, id) == before.booking(day, id)
-        }
+  every day: Date {
+    every id: Text {
+      if before.booking(day, id) is some(booking) and entries.has(Entry { day, id, booking }) {
+        is_ended(booking, after.booking(day, id), now.slots_over(day))
+          and after.has_told(booking.student_id, id)
+      } else {
+        after.booking(day, id) == before.booking(day, id)
       }
     }
+  }
 }
 
 pub fn tell(edit db: State, edit tx: Tx, entry: Entry, reason: Str) {

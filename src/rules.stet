@@ -1,5 +1,5 @@
-// The rules about how bookings may change. `State.rules` checks them after every change, and one
-// that breaks any isn't saved. Those with a `proved require` are also proved of every mutation.
+// The rules about how bookings may change. Each is proved of every mutation. `State.rules` also
+// checks them after every change, and one that breaks any isn't saved.
 import time { Date }
 import server/private_rows
 import server/saved_state { Tx }
@@ -19,13 +19,20 @@ pub fn guard_bookings(before: State, after: State, edit tx: Tx, is_supervisor: B
   kept_rated = tx.keeps_rule("a booking takes its rating's points", booked_as_rated(before, after))
   proved require kept_rated
 
-  tx.guard_rule(
+  kept_in_service = tx.keeps_rule(
     "nobody is booked on a machine that's out of service",
     machines_work(before, after, clock),
   )
-  tx.guard_rule("a booking stays put", bookings_stay_put(before, after))
-  tx.guard_rule("the past is never changed", past_is_fixed(before, after, clock))
-  tx.guard_rule("nobody loses a booking untold", losses_are_told(before, after, tx.user_id))
+  proved require kept_in_service
+
+  kept_put = tx.keeps_rule("a booking stays put", bookings_stay_put(before, after))
+  proved require kept_put
+
+  kept_past = tx.keeps_rule("the past is never changed", past_is_fixed(before, after, clock))
+  proved require kept_past
+
+  kept_told = tx.keeps_rule("nobody loses a booking untold", losses_are_told(before, after, tx.user_id))
+  proved require kept_told
 
   kept_points = tx.keeps_rule(
     "only a rating changes a booking's points",
@@ -67,9 +74,13 @@ fn machines_work(before: State, after: State, clock: ShopTime) -> Bool {
 
   for_new_bookings and after.machines.all_changes(before.machines, (id, was, now) => {
     was?.status == now?.status
-      or after.unfinished_bookings(clock)
-        .all(it => it.booking.machine_id != id or works(after, id, it.day))
+      or after.days_from(clock.day).all(day => works(after, id, day) or is_idle(after, id, clock, day))
   })
+}
+
+// Whether the machine has no booking on that day, apart from those that are over.
+fn is_idle(db: State, machine_id: Str, clock: ShopTime, day: Date) -> Bool {
+  db.sheet(day).bookings.all((_, it) => it.machine_id != machine_id or clock.is_after(day, it.period))
 }
 
 fn works(db: State, machine_id: Str, day: Date) -> Bool {

@@ -88,6 +88,12 @@ fn closing_of(db: State, user: User, now: ShopTime, day: Date, id: Str, hours: P
 }
 
 fn bookings_left_in(db: State, now: ShopTime, day: Date, hours: Period) -> List<Entry> {
+  claim every entry in result { db.is_unfinished(entry, now) }
+  claim every entry: Entry {
+    result.has(entry)
+      == (db.is_unfinished(entry, now) and entry.day == day and hours.covers(entry.booking.period))
+  }
+
   db.unfinished_bookings(now).filter(it => it.day == day and hours.covers(it.booking.period))
 }
 
