@@ -16,7 +16,9 @@ pub fn is_admin(user: User) -> Bool { user.role >= Role.admin.rank() }
 // This is the only way for an export to look inside a training card.
 pub fn card(db: State, user: User, student_id: Str) -> Card {
   claim succeeds == (user.id == student_id or user.role >= Role.supervisor.rank())
-  claim if succeeds { every kind: Kind { result.level(kind) == db.rating(student_id, kind) } }
+  claim if succeeds {
+    every kind: Kind { result.level(kind) == db.rating(student_id, kind) }
+  }
 
   if user.id != student_id and not is_supervisor(user) { fail calls.not_found() }
   stored = db.cards.get(student_id) else return Card {}

@@ -8,7 +8,7 @@ import ./access
 import ./account
 import ./machines
 import ./notices
-import ./sheet { Booking, Obstacle }
+import ./sheet { Booking, Obstacle, is_ended }
 import ./state { Caption, Entry, State }
 
 pub type Stage = upcoming | under_way | over
@@ -52,6 +52,19 @@ export mutation reserve(
   machine_id: Text,
   period: Period,
 ) -> Text {
+  // It saves the booking that was asked for.
+  claim if succeeds {
+    (old db).machines.row(machine_id) is some(machine)
+      and (old db).rating(user.id, machine.kind).points is some(points)
+      and db.booking(day, result)
+        == Booking { student_id: user.id, machine_id, kind: machine.kind, period, points }
+  }
+
+  // The rules would all hold if every request were refused, so this says just when one isn't.
+  claim succeeds
+    == (not access.is_supervisor(user)
+      and may_book(old db, user.id, day, machine_id, period, (old db).shop_time((old tx).now)))
+
   access.check_may_reserve(user)
   machine = machines.find(db, machine_id)
   if not machine.status.works_on(day) { fail calls.invalid("{machine.name} is out of service.") }
@@ -64,13 +77,29 @@ export mutation reserve(
 
   id = tx.new_id()
   if db.booking(day, id) is not none { panic("a new id has never been used") }
-  booking = Booking { student_id: tx.user_id, machine_id, kind, period, points }
+  booking = Booking { student_id: user.id, machine_id, kind, period, points }
   sheet = db.sheet(day).with_booking(id, booking) catch obstacle {
     fail calls.invalid(explain(obstacle, machine.name, points))
   }
 
   db.sheets.put(day, sheet)
   id
+}
+
+spec fn may_book(
+  db: State,
+  student_id: Text,
+  day: Date,
+  machine_id: Text,
+  period: Period,
+  now: ShopTime,
+) -> Bool {
+  machine = db.machines.row(machine_id) else return false
+  points = db.rating(student_id, machine.kind).points else return false
+  machine.status.works_on(day)
+    and now <= ShopTime { day, slot: period.from }
+    and db.sheet(day)
+      .has_room_for(Booking { student_id, machine_id, kind: machine.kind, period, points })
 }
 
 fn explain(obstacle: Obstacle, machine_name: Str, points: Int) -> Text {
@@ -94,6 +123,19 @@ export mutation cancel(
   id: Text,
   reason: Caption = "",
 ) {
+  claim succeeds
+    == ((old db).booking(day, id) is some(was)
+      and (was.student_id == user.id or access.is_supervisor(user))
+      and not (old db).shop_time((old tx).now).is_after(day, was.period))
+
+  claim if succeeds {
+    is_ended(
+      (old db).booking(day, id),
+      db.booking(day, id),
+      (old db).shop_time((old tx).now).slots_over(day),
+    )
+  }
+
   booking = access.booking(db, user, day, id)
   now = db.shop_time(tx.now)
   if now.is_after(day, booking.period) { fail calls.invalid("That booking is already over.") }

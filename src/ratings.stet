@@ -11,7 +11,7 @@ import ./card { Note, SignOff }
 import ./notices
 import ./rerating { Rerating }
 import ./roles
-import ./sheet { Sheet }
+import ./sheet { Booking, Sheet }
 import ./state { Entry, State }
 
 // What a supervisor agrees to when they sign. `lost` has the bookings that would no longer fit.
@@ -66,6 +66,21 @@ export mutation sign_off(
   seen: Seen<RatingChange>,
   note: Note,
 ) {
+  // The student gets the rating that was asked for, and no other rating changes.
+  claim if succeeds {
+    every id: Text {
+      every kind: Kind {
+        is_rated = id == seen.value.student_id and kind == seen.value.kind
+        db.rating(id, kind) == if is_rated { seen.value.to } else { (old db).rating(id, kind) }
+      }
+    }
+  }
+
+  claim if succeeds
+      and Int(seen.value.to) > Int((old db).rating(seen.value.student_id, seen.value.kind)) {
+    is_promotion_fair(old db, db, seen.value, (old db).shop_time((old tx).now))
+  }
+
   RatingChange { student_id, kind, to: level, .. } = seen.value
   check_is_student(tx, student_id)
   (user, now) = (User.of_staff(staff), db.shop_time(tx.now))
@@ -76,6 +91,33 @@ export mutation sign_off(
   sign_off = SignOff { kind, level, supervisor_id: tx.user_id, day: now.day, note }
   sign_card(edit db, user, student_id, sign_off)
   rerate(edit db, edit tx, Rerating { student_id, kind, points: level.points, now })
+}
+
+// The brief's rule, in its own words: a promotion frees points in that student's future bookings on
+// that kind of machine alone. It relies on each of those having had its old rating's points.
+spec fn is_promotion_fair(
+  before: State,
+  after: State,
+  change: RatingChange,
+  now: ShopTime,
+) -> Bool {
+  every day: Date {
+    every id: Text {
+      (was, kept) = (before.booking(day, id), after.booking(day, id))
+      if was is some(booking)
+          and booking.student_id == change.student_id
+          and booking.kind == change.kind
+          and now < ShopTime { day, slot: booking.period.from } {
+        if before.rating(change.student_id, change.kind).points == booking.points {
+          change.to.points is some(points)
+            and points < booking.points
+            and kept == Booking { ..booking, points }
+        }
+      } else {
+        kept == was
+      }
+    }
+  }
 }
 
 fn sign_card(edit db: State, user: User, student_id: Text, signed: SignOff) {

@@ -8,8 +8,13 @@ import ../share/skills { Kind, Level }
 import ./sheet { Booking }
 import ./state { State }
 
-pub fn guard_bookings(before: State, after: State, edit tx: Tx, is_supervisor: Bool) {
-  clock = after.shop_time(tx.now)
+pub fn guard_bookings(
+  before: State,
+  after: State,
+  edit tx: Tx,
+  is_supervisor: Bool,
+  clock: ShopTime,
+) {
   kept_own = tx.keeps_rule(
     "a student books and cancels only for themselves",
     only_own_bookings(before, after, tx.user_id, is_supervisor),
@@ -31,7 +36,8 @@ pub fn guard_bookings(before: State, after: State, edit tx: Tx, is_supervisor: B
   kept_past = tx.keeps_rule("the past is never changed", past_is_fixed(before, after, clock))
   proved require kept_past
 
-  kept_told = tx.keeps_rule("nobody loses a booking untold", losses_are_told(before, after, tx.user_id))
+  kept_told =
+    tx.keeps_rule("nobody loses a booking untold", losses_are_told(before, after, tx.user_id))
   proved require kept_told
 
   kept_points = tx.keeps_rule(
@@ -74,13 +80,15 @@ fn machines_work(before: State, after: State, clock: ShopTime) -> Bool {
 
   for_new_bookings and after.machines.all_changes(before.machines, (id, was, now) => {
     was?.status == now?.status
-      or after.days_from(clock.day).all(day => works(after, id, day) or is_idle(after, id, clock, day))
+      or after.days_from(clock.day)
+        .all(day => works(after, id, day) or is_idle(after, id, clock, day))
   })
 }
 
 // Whether the machine has no booking on that day, apart from those that are over.
 fn is_idle(db: State, machine_id: Str, clock: ShopTime, day: Date) -> Bool {
-  db.sheet(day).bookings.all((_, it) => it.machine_id != machine_id or clock.is_after(day, it.period))
+  db.sheet(day).bookings
+    .all((_, it) => it.machine_id != machine_id or clock.is_after(day, it.period))
 }
 
 fn works(db: State, machine_id: Str, day: Date) -> Bool {

@@ -105,7 +105,7 @@ pub fn Sheet.obstacle(self, wanted: Booking) -> Obstacle? {
   none
 }
 
-spec fn Sheet.has_room_for(self, wanted: Booking) -> Bool {
+pub spec fn Sheet.has_room_for(self, wanted: Booking) -> Bool {
   (every _, other in @bookings { not clash(other, wanted) }) and any _, shift in @shifts {
     shift.hours.covers(wanted.period) and every slot in wanted.period.from..wanted.period.to {
       @load(slot) + wanted.points <= shift.points
@@ -155,6 +155,8 @@ pub fn Sheet.without_booking(self, id: Str) -> Sheet {
 
   claim if @bookings.get(id) is some(was) {
     every slot: Slot { result.load(slot) == @load(slot) - share_of(was, slot) }
+  } else {
+    identical(result, self)
   }
 
   var bookings = copy @bookings

@@ -62,6 +62,24 @@ pub spec fn State.rating(self, student_id: Str, kind: Kind) -> Level {
   rating_on(@cards.row(student_id), student_id, kind)
 }
 
+// Whether every booking that hasn't begun takes the points of its student's present rating.
+pub spec fn State.follows_ratings(self, now: ShopTime) -> Bool {
+  every day: Date {
+    every id: Text {
+      if @booking(day, id) is some(booking) and now.is_before(day, booking.period) {
+        @rating(booking.student_id, booking.kind).points == booking.points
+      }
+    }
+  }
+}
+
+// `State.rules` proves that each change keeps that true. It's true of a new shop, and as time
+// passes.
+pub proof fn ratings_are_followed_between_changes(db: State, now: ShopTime, later: ShopTime) {
+  claim State {}.follows_ratings(now)
+  claim if db.follows_ratings(now) and now <= later { db.follows_ratings(later) }
+}
+
 pub spec fn State.has_told(self, student_id: Text, booking_id: Text) -> Bool {
   @notices.row((student_id, booking_id)) is not none
 }
@@ -183,10 +201,10 @@ pub State is saved_state.Stored {
     proved require kept_shop
 
     // What's over has to stay over, or the rules about bookings would mean little.
-    clock_was = before.shop_time(tx.now)
+    (clock_was, clock) = (before.shop_time(tx.now), after.shop_time(tx.now))
     kept_clock = tx.keeps_rule(
       "the clock is never turned back once a booking has begun",
-      after.shop_time(tx.now) >= clock_was or not before.has_been_used(clock_was),
+      clock >= clock_was or not before.has_been_used(clock_was),
     )
     proved require kept_clock
 
@@ -218,6 +236,12 @@ pub State is saved_state.Stored {
     )
     proved require kept_notices
 
-    rules.guard_bookings(before, after, edit tx, is_supervisor)
+    rules.guard_bookings(before, after, edit tx, is_supervisor, clock)
+
+    // What the rules about points add up to. Without it, a shift could be within its points on the
+    // sheet, and yet have more beginners than the supervisor can watch.
+    if not tx.skips_proof {
+      proved require if before.follows_ratings(clock_was) { after.follows_ratings(clock) }
+    }
   }
 }
