@@ -126,7 +126,7 @@ export mutation set_time_zone(_: Staff, edit db: State, edit tx: Tx, name: Text)
   }
 
   now = db.shop_time(tx.now)
-  if db.has_been_used(now) { db.clock_held_at = now }
+  db.clock_held_at = if db.has_been_used(now) { now } else { none }
   db.time_zone = name
 }
 

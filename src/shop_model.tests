@@ -1,112 +1,175 @@
-// Runs generated days in the shop against the real server and a plain list of bookings, and
-// compares them after each step. The list is written from NOTES.md, and shares no code with the
-// server.
-import calls { Seen }
+// Takes generated steps in the real server and in paper_shop.tests, and compares what everyone is
+// shown after each one. The shop is in New York, and its shifts are on both sides of midnight.
+import calls { Edit, ExportCall, Seen }
+import time { Date }
 import server/scenarios { TestClient, kill, start, wait }
+import ../share/service { Status }
 import ../share/shop_time { Period }
 import ../share/skills { Kind, Level }
-import ./bookings
-import ./machines
+import ./account { joined, signed_in }
+import ./bookings { ShownBooking }
+import ./machines { Details }
 import ./main { play }
+import ./notices
+import ./paper_shop { Line, PaperShop, Person, Span, Watch, never_back }
+import ./people
+import ./ratings
+import ./roles { Role }
+import ./sheet { Shift }
+import ./shifts { ListedShift }
 import ./students
-import ./test_shop { Shop, march, open_shop, rate, reasons_given }
+import ./test_shop { id_of, march }
+import ./timetable
 
 type Three = Int where 0 <= it <= 2
 type Four = Int where 0 <= it <= 3
+type Six = Int where 0 <= it <= 5
+
+// Only six half hours of each day are used, so that steps often meet. `number` counts from March 1.
+table Day     | number: Int | first_slot: Int {
+  monday      | 0           | 42
+  tuesday     | 1           | 0
+  next_monday | 7           | 42
+}
+
+table Zone | title: Str         | half_hours_east: Int {
+  new_york | "America/New_York" | -10
+  chicago  | "America/Chicago"  | -12
+  st_johns | "America/St_Johns" | -7
+}
+
+data Hours { start: Six, extra_slots: Six }
 
 type Step =
-  | reserve(student: Three, machine: Four, start: Four, extra_slots: Four)
-  | cancel(which: Three, by_supervisor: Bool)
+  | reserve(student: Three, machine: Four, day: Day, start: Six, extra_slots: Three)
+  | cancel(which: Six, sender: Three?)
   | rate(student: Three, kind: Kind, level: Level)
+  | take_out(machine: Four, back_on: Day?)
   | retire(machine: Four)
-  | half_hour_passes
+  | put_back(machine: Four)
+  | post(day: Day, hours: Hours, extra_points: Six, is_weekly: Bool)
+  | change_shift(which: Four, hours: Hours, extra_points: Six)
+  | cancel_shift(which: Four)
+  | toggle_disabled(student: Three)
+  | toggle_role(student: Three)
+  | dismiss(student: Three)
+  | set_zone(Zone)
+  | pass(extra_half_hours: Four)
   | crash
 
-type Steps = List<Step> where it.size <= 14
+type Steps = List<Step> where it.size <= 24
 
-const machine_names: [Str] = ["Lathe 1", "Lathe 2", "Mill 1", "Mill 2"]
-const shift_points = 5
+const names: [Str] = ["ann", "bo", "cy"]
 
-// Times are in half hours from the start of the shift. A rating of 0 points is no rating.
-data Line { id: Text, student: Int, machine: Int, from: Int, to: Int, points: Int }
-
-data Model {
-  now: Int = -1,
-  lines: List<Line> = [],
-  points: List<List<Int>> = [[3, 3], [2, 2], [1, 1]],  // by student and kind
-  retired: List<Int> = [],
-  notices: List<Int> = [0, 0, 0],
+fn Day.span(self, hours: Hours) -> Span {
+  first = 48 * @number + @first_slot
+  Span { from: first + hours.start, to: first + min(hours.start + 1 + hours.extra_slots, 6) }
 }
 
-fn Model.load(self, slot: Int) -> Int {
-  @lines.filter(line => line.from <= slot < line.to).sum(line => line.points)
+fn date_of(span: Span) -> Date { march(1 + span.from / 48) }
+
+fn period_of(span: Span) -> Period {
+  Period { from: span.from % 48, to: span.to - span.from / 48 * 48 }
 }
 
-fn Model.accepts(self, wanted: Line) -> Bool {
-  if wanted.points == 0 or wanted.from < @now or @retired.has(wanted.machine) { return false }
-  for slot in wanted.from..wanted.to {
-    if @load(slot) + wanted.points > shift_points { return false }
-    for line in @lines.filter(it => it.from <= slot < it.to) {
-      if line.student == wanted.student or line.machine == wanted.machine { return false }
-    }
-  }
-
-  true
+fn span_of(day: Date, period: Period) -> Span {
+  Span { from: 48 * (day.day - 1) + period.from, to: 48 * (day.day - 1) + period.to }
 }
 
-fn Model.unfinished(self) -> List<Line> { @lines.filter(line => line.to > @now) }
-
-fn Model.end(edit self, ended: Line, is_told: Bool) {
-  @lines.retain(line => line.id != ended.id)
-  if ended.from < @now { @lines.push(Line { ..ended, to: @now }) }
-  if is_told { @notices[ended.student] += 1 }
+// The real shop, and its copy on paper.
+data Shops {
+  paper: PaperShop,
+  zone: Zone = :new_york,
+  admin: TestClient,
+  clients: List<TestClient>,
+  student_ids: List<Text>,
+  machine_ids: List<Text>,
 }
 
-fn Model.rate(edit self, student: Int, kind: Int, points: Int) {
-  @points[student][kind] = points
-  for line in copy @lines {
-    if line.student != student or line.machine / 2 != kind or line.from <= @now { continue }
-    @lines.retain(other => other.id != line.id)
-    repriced = Line { ..line, points }
-    if @accepts(repriced) { @lines.push(repriced) } else { @notices[student] += 1 }
+// Sends a call that has to be accepted just if it was on paper. A refusal has to be deliberate.
+fn send_expecting<T: Owned>(sender: TestClient, call: ExportCall<T>, is_accepted: Bool) {
+  if is_accepted {
+    _ = sender.send(call)
+  } else {
+    expect sender.send(call) fails e and e.kind is :invalid | :forbidden | :not_found | :signed_out
   }
 }
 
-fn take_step(edit model: Model, shop: Shop, people: [TestClient], step: Step) {
+fn Shops.take_step(edit self, step: Step) {
   match step {
-    :reserve(student, machine, from, extra_slots) => {
-      (to, points) = (from + 1 + extra_slots, model.points[student][machine / 2])
-      line = Line { id: "", student, machine, from, to, points }
-      call = shop.reserve(machine_names[machine], Period { from: 18 + from, to: 18 + to })
-      if model.accepts(line) {
-        model.lines.push(Line { ..line, id: people[student].send(call) })
-      } else {
-        expect people[student].send(call) fails e and e.kind is :invalid
-      }
-    }
-    :cancel(which, by_supervisor) => {
-      line = copy (model.unfinished().get(which) else return)
-      sender = if by_supervisor { shop.supervisor } else { people[line.student] }
-      sender.send(Server.bookings.cancel(march(2), line.id))
-      model.end(line, is_told: by_supervisor)
+    :reserve(student, machine, day, first, extra_slots) =>
+      @reserve(student, machine, day.span(Hours { start: first, extra_slots }))
+    :cancel(which, sender) => {
+      line = copy (@paper.lines.get(which) else return)
+      client = if sender is some(number) { @clients[number] } else { @admin }
+      call = Server.bookings.cancel(date_of(line.span), line.id)
+      send_expecting(client, call, @paper.cancel(line, sender.map(it => Int(it))))
     }
     :rate(student, kind, level) => {
-      points = [0, 3, 2, 1][Int(level)]
-      if points == model.points[student][Int(kind)] { return }
-      rate(shop.supervisor, people[student], kind, level)
-      model.rate(student, Int(kind), points)
+      change = @admin.send(Server.ratings.preview(@student_ids[student], kind, level)).change
+      before = copy @paper
+      is_accepted = @paper.rate(student, Int(kind), [0, 3, 2, 1][Int(level)])
+      send_expecting(@admin, Server.ratings.sign_off(Seen.of(change), ""), is_accepted)
+      if is_accepted { @expect_warned(change.lost, before) }
+    }
+    :take_out(machine, back_on) => {
+      (before, status) = (copy @paper, Status.down(back_on.map(day => march(1 + day.number))))
+      is_accepted = @paper.take_out(machine, back_on?.number else never_back)
+      @set_status(machine, status, is_accepted, before)
     }
     :retire(machine) => {
-      asking = Server.machines.status_change(shop.machine_ids[machine_names[machine]], :retired)
-      shop.supervisor.send(Server.machines.set_status(Seen.of(shop.supervisor.send(asking))))
-      model.retired.push(machine)
-      for line in model.unfinished().filter(it => it.machine == machine) {
-        model.end(line, is_told: true)
-      }
+      before = copy @paper
+      is_accepted = @paper.take_out(machine, never_back)
+      @set_status(machine, :retired, is_accepted, before)
     }
-    :half_hour_passes => if model.now < 6 {
-      wait(30m)
-      model.now += 1
+    :put_back(machine) => {
+      @paper.works_from[machine] = 0
+      @set_status(machine, :in_service, true, @paper)
+    }
+    :post(day, hours, extra_points, is_weekly) => {
+      (span, points, weeks) = (day.span(hours), 2 + extra_points, if is_weekly { 2 } else { 1 })
+      call = Server.shifts.post(date_of(span), weeks, Shift { hours: period_of(span), points })
+      send_expecting(@admin, call, @paper.post(Watch { span, points }, weeks))
+    }
+    :change_shift(which, hours, extra_points) => {
+      was = copy (@paper.shifts.get(which) else return)
+      day = Day.all.first_where(it => it.number == was.span.from / 48) else return
+      (listed, span, points) = (@find(was), day.span(hours), 2 + extra_points)
+      change = Edit.of(listed.shift, Shift { hours: period_of(span), points })
+      call = Server.shifts.update(listed.day, listed.id, change)
+      send_expecting(@admin, call, @paper.change(was, Watch { span, points }))
+    }
+    :cancel_shift(which) => {
+      (shift, before) = (copy (@paper.shifts.get(which) else return), copy @paper)
+      listed = @find(shift)
+      closing = @admin.send(Server.shifts.closing(listed.day, listed.id)) else never
+      send_expecting(@admin, Server.shifts.cancel(Seen.of(closing), ""), @paper.call_off(shift))
+      @expect_warned(closing.lost, before)
+    }
+    :toggle_disabled(student) => {
+      is_disabled = not @paper.people[student].is_disabled
+      @admin.send(Server.people.set_disabled(@student_ids[student], is_disabled))
+      @paper.set_disabled(student, is_disabled)
+      if not is_disabled { @clients[student] = signed_in(names[student]) }
+    }
+    :toggle_role(student) => {
+      edit person = @paper.people[student]
+      person.is_supervisor = not person.is_supervisor
+      role = if person.is_supervisor { Role.supervisor } else { Role.student }
+      @admin.send(Server.people.set_role(@student_ids[student], role))
+    }
+    :dismiss(student) => if not @paper.people[student].is_disabled {
+      id = @paper.people[student].notices.pop() else return
+      @clients[student].send(Server.notices.dismiss(id))
+    }
+    :set_zone(zone) => {
+      @admin.send(Server.shifts.set_time_zone(zone.title))
+      @paper.move_zone(zone.half_hours_east - @zone.half_hours_east)
+      @zone = zone
+    }
+    :pass(extra_half_hours) => {
+      wait(30m * (1 + extra_half_hours))
+      @paper.pass(1 + extra_half_hours)
     }
     :crash => {
       kill()
@@ -115,34 +178,192 @@ fn take_step(edit model: Model, shop: Shop, people: [TestClient], step: Step) {
   }
 }
 
-fn compare(model: Model, shop: Shop, people: [TestClient]) {
-  loads = shop.loads()
-  expect loads == List.filled_by(8, slot => model.load(slot))
-  expect loads.all(load => load <= shift_points)
-  for student, person in people {
-    own = model.unfinished().filter(line => line.student == student).sorted_by(line => line.from)
-    shown = person.send(Server.students.my_progress()).upcoming
-    expect shown.map(it => (copy it.id, Int(it.points))) == own.map(it => (copy it.id, it.points))
-    expect reasons_given(person).size == model.notices[student]
+fn Shops.reserve(edit self, student: Int, machine: Int, span: Span) {
+  call = Server.bookings.reserve(date_of(span), @machine_ids[machine], period_of(span))
+  line =
+    @paper.offer(student, machine, span) else return send_expecting(@clients[student], call, false)
+  @paper.lines.push(Line { ..line, id: @clients[student].send(call) })
+}
+
+fn Shops.set_status(self, machine: Int, status: Status, is_accepted: Bool, before: PaperShop) {
+  change = @admin.send(Server.machines.status_change(@machine_ids[machine], status))
+  send_expecting(@admin, Server.machines.set_status(Seen.of(change)), is_accepted)
+  if is_accepted { @expect_warned(change.lost, before) }
+}
+
+fn Shops.find(self, shift: Watch) -> ListedShift {
+  boards = @admin.send(Server.timetable.of_day(date_of(shift.span))).boards
+  copy (boards.first_where(it => it.listed.shift.hours == period_of(shift.span)) else never).listed
+}
+
+// The supervisor was shown just the bookings that their decision then cost.
+fn Shops.expect_warned(self, shown: [ShownBooking], before: PaperShop) {
+  lost =
+    before.lines.filter(was => not @paper.lines.any(it => it.id == was.id and it.span == was.span))
+  expect shown.map(it => copy it.id).sorted() == lost.map(it => copy it.id).sorted()
+}
+
+// ## Comparing
+
+fn Shops.compare(self) {
+  for number in [0, 1, 7, 8, 14] { @compare_sheet(number) }
+  for student, person in @paper.people {
+    if person.is_disabled {
+      expect @clients[student].send(Server.notices.mine()) fails e and e.kind is :signed_out
+    } else {
+      @compare_own(student)
+    }
   }
 }
 
-// Each run begins with the shift full at 10:00, so that even a few steps meet the limit.
-const opening: [Step] = [:reserve(0, 0, 2, 1), :reserve(1, 2, 0, 2), :reserve(2, 1, 3, 1)]
+// The supervisor's sheet has every shift and booking of the day, including those that are over.
+fn Shops.compare_sheet(self, day_number: Int) {
+  sheet = @admin.send(Server.timetable.of_day(march(1 + day_number)))
+  expect 48 * (sheet.now.day.day - 1) + sheet.now.slot == @paper.now
+
+  var shifts = List<Watch>(), lines = List<Line>()
+  for board in sheet.boards {
+    shift = Watch {
+      span: span_of(sheet.day, board.listed.shift.hours),
+      points: board.listed.shift.points,
+    }
+
+    shifts.push(shift)
+    expect board.listed.loads == shift.span.times().map(time => @paper.load(time))
+    expect board.listed.loads.all(load => load <= shift.points)
+    for row in board.rows {
+      for cell in row.cells {
+        if cell.use is :booked(booking) { lines.push(@line_of(booking)) }
+      }
+    }
+  }
+
+  expect shifts
+    == @paper.shifts.filter(it => it.span.from / 48 == day_number).sorted_by(it => it.span.from)
+  expect lines.sorted_by(it => copy it.id)
+    == @paper.lines.filter(it => it.span.from / 48 == day_number).sorted_by(it => copy it.id)
+}
+
+fn Shops.line_of(self, booking: ShownBooking) -> Line {
+  Line {
+    id: booking.id,
+    student: @student_ids.find(booking.student_id) else never,
+    machine: booking.machine.to_int() else never,
+    span: span_of(booking.day, booking.period),
+    points: booking.points,
+  }
+}
+
+fn Shops.compare_own(self, student: Int) {
+  (client, person) = (@clients[student], @paper.people[student])
+  progress = client.send(Server.students.my_progress())
+  own = @paper.lines.filter(line => line.student == student).sorted_by(line => line.span.from)
+  expect progress.upcoming.map(it => @line_of(it)) == own.filter(line => line.span.to > @paper.now)
+  expect client.send(Server.notices.mine()).map(it => copy it.id).sorted()
+    == person.notices.sorted()
+  for kind, skill in progress.skills {
+    times = own.filter(line => line.machine / 2 == kind).flat_map(line => line.span.times())
+    expect [0, 3, 2, 1][Int(skill.level)] == person.points[kind]
+    expect skill.slots_worked == times.count(time => time < @paper.now)
+  }
+
+  // Their sheet offers just what they could reserve, and names nobody else.
+  if person.is_supervisor { return }
+  sheet = client.send(Server.timetable.of_day(none))
+  for row in sheet.boards.flat_map(board => copy board.rows) {
+    machine = row.name.to_int() else never
+    for cell in row.cells {
+      offer = @paper.offer(student, machine, span_of(sheet.day, cell.period))
+      expect (cell.use is :open) == (offer is not none)
+      if cell.use is :booked(booking) { expect booking.student_id == @student_ids[student] }
+    }
+  }
+}
+
+// ## The runs
+
+// Each begins at 8:30 pm on Monday, with shifts that are full at times, so that even a few steps
+// meet the limit.
+const opening: [Step] = [
+  :rate(0, :lathe, :beginner),
+  :rate(0, :mill, :beginner),
+  :rate(1, :lathe, :improving),
+  :rate(1, :mill, :improving),
+  :rate(2, :lathe, :practiced),
+  :rate(2, :mill, :practiced),
+  :post(:monday, Hours { start: 0, extra_slots: 5 }, 3, true),
+  :post(:tuesday, Hours { start: 0, extra_slots: 3 }, 2, false),
+  :reserve(0, 0, :monday, 2, 1),
+  :reserve(1, 2, :monday, 0, 2),
+  :reserve(2, 1, :monday, 3, 2),
+  :reserve(2, 1, :tuesday, 0, 2),
+  :reserve(0, 2, :tuesday, 1, 1),
+  :reserve(2, 0, :next_monday, 0, 0),
+]
+
+fn compare_through(steps: [Step]) {
+  play(() => {
+    (admin, clients) = (signed_in("admin"), names.map(name => joined(name)))
+    admin.send(Server.shifts.set_time_zone(Zone.new_york.title))
+    machine_ids = List.filled_by(4, machine => {
+      admin.send(Server.machines.add(Kind.all[machine / 2], Details {
+        name: "{machine}",
+        model: "",
+      }))
+    })
+
+    wait(16h + 31m)
+    paper = PaperShop { now: 41, wall: 41, people: List.filled(3, Person { points: [0, 0] }) }
+    var shops = Shops {
+      paper,
+      admin,
+      student_ids: clients.map(it => id_of(it)),
+      clients,
+      machine_ids,
+    }
+
+    for step in opening { shops.take_step(step) }
+    expect shops.paper.lines.size == 6
+    for step in steps {
+      shops.take_step(step)
+      shops.compare()
+    }
+  })
+}
 
 test "the server agrees with a plain list of bookings" (steps: Steps) with scenarios {
   set_time_limit(120s)
-  play(() => {
-    shop = open_shop(points: shift_points)
-    people = [
-      shop.student("ann", :beginner), shop.student("bo", :improving),
-      shop.student("cy", :practiced),
-    ]
-    wait(23h + 31m)
-    var model = Model {}
-    for step in opening + steps {
-      take_step(edit model, shop, people, step)
-      compare(model, shop, people)
-    }
-  })
+  compare_through(steps)
+}
+
+test "they agree through a night that has every kind of step" with scenarios {
+  set_time_limit(120s)
+  compare_through([
+    :set_zone(:chicago),
+    :pass(3),
+    :rate(1, :mill, :practiced),
+    :rate(2, :lathe, :beginner),
+    :set_zone(:st_johns),
+    :set_zone(:new_york),
+    :crash,
+    :cancel(0, 1),
+    :toggle_role(1),
+    :rate(1, :mill, :beginner),
+    :cancel(0, 1),
+    :toggle_role(1),
+    :take_out(2, :next_monday),
+    :dismiss(0),
+    :pass(3),
+    :change_shift(2, Hours { start: 0, extra_slots: 5 }, 4),
+    :reserve(1, 3, :tuesday, 0, 2),
+    :reserve(0, 0, :tuesday, 1, 2),
+    :put_back(2),
+    :pass(1),
+    :toggle_disabled(1),
+    :toggle_disabled(1),
+    :retire(1),
+    :take_out(0, :tuesday),
+    :cancel_shift(2),
+    :post(:tuesday, Hours { start: 3, extra_slots: 2 }, 0, true),
+  ])
 }

@@ -1,0 +1,155 @@
+// The shop as plain lists, for shop_model.tests to compare the server with. It's written from
+// NOTES.md, and shares no code with the server. A time is a number of half hours since March 1
+// began on the shop's clock. Each method that the shop may refuse returns whether it was accepted.
+
+pub data Span { from: Int, to: Int }
+
+pub fn Span.has(self, time: Int) -> Bool { @from <= time < @to }
+pub fn Span.holds(self, other: Span) -> Bool { @from <= other.from and other.to <= @to }
+pub fn Span.times(self) -> List<Int> { List.filled_by(@to - @from, step => @from + step) }
+
+// Machines 0 and 1 are lathes, and 2 and 3 are mills.
+pub data Line { id: Text, student: Int, machine: Int, span: Span, points: Int }
+
+pub data Watch { span: Span, points: Int }
+
+// `points` goes by kind, and is 0 if they aren't rated. `notices` has the ids of lost bookings.
+pub data Person {
+  points: List<Int>,
+  is_supervisor: Bool = false,
+  is_disabled: Bool = false,
+  notices: List<Text> = [],
+}
+
+pub data PaperShop {
+  now: Int,
+  wall: Int,  // what a clock in the shop's time zone shows
+  people: List<Person>,
+  shifts: List<Watch> = [],
+  lines: List<Line> = [],
+  works_from: List<Int> = [0, 0, 0, 0],  // the first day on which each machine is in service
+}
+
+pub const never_back = 1000
+
+pub fn PaperShop.load(self, time: Int) -> Int {
+  @lines.filter(line => line.span.has(time)).sum(line => line.points)
+}
+
+// ## The clock
+
+pub fn PaperShop.pass(edit self, half_hours: Int) {
+  @wall += half_hours
+  @now = max(@now, @wall)
+}
+
+pub fn PaperShop.move_zone(edit self, half_hours_east: Int) {
+  @wall += half_hours_east
+  @now = if @lines.any(line => line.span.from <= @now) { max(@now, @wall) } else { @wall }
+}
+
+// ## Bookings
+
+// Returns the booking that the student would get, with no id yet.
+pub fn PaperShop.offer(self, student: Int, machine: Int, span: Span) -> Line? {
+  person = @people[student]
+  line = Line { id: "", student, machine, span, points: person.points[machine / 2] }
+  if person.is_supervisor or person.is_disabled { return none }
+  if span.from < @now or span.from / 48 < @works_from[machine] { return none }
+  if @fits(line) { line } else { none }
+}
+
+fn PaperShop.fits(self, wanted: Line) -> Bool {
+  shift = @shifts.first_where(it => it.span.holds(wanted.span)) else return false
+  for time in wanted.span.times() {
+    if wanted.points == 0 or @load(time) + wanted.points > shift.points { return false }
+    for line in @lines.filter(it => it.span.has(time)) {
+      if line.student == wanted.student or line.machine == wanted.machine { return false }
+    }
+  }
+
+  true
+}
+
+// `sender` is none for the admin.
+pub fn PaperShop.cancel(edit self, line: Line, sender: Int?) -> Bool {
+  if line.span.to <= @now { return false }
+  if sender is some(number) {
+    person = @people[number]
+    if person.is_disabled or (number != line.student and not person.is_supervisor) { return false }
+  }
+
+  @end(line, is_told: sender != line.student)
+  true
+}
+
+fn PaperShop.end(edit self, ended: Line, is_told: Bool) {
+  @lines.retain(line => line.id != ended.id)
+  if ended.span.from < @now { @lines.push(Line { ..ended, span: Span { ..ended.span, to: @now } }) }
+  if is_told { @people[ended.student].notices.push(ended.id) }
+}
+
+fn PaperShop.end_all(edit self, is_lost: fn(Line) -> Bool) {
+  for line in copy @lines {
+    if line.span.to > @now and is_lost(line) { @end(line, is_told: true) }
+  }
+}
+
+// ## What a supervisor decides
+
+pub fn PaperShop.rate(edit self, student: Int, kind: Int, points: Int) -> Bool {
+  if @people[student].is_supervisor or @people[student].points[kind] == points { return false }
+  @people[student].points[kind] = points
+  for line in copy @lines {
+    if line.student != student or line.machine / 2 != kind or line.span.from <= @now { continue }
+    @lines.retain(other => other.id != line.id)
+    repriced = Line { ..line, points }
+    if @fits(repriced) { @lines.push(repriced) } else { @people[student].notices.push(line.id) }
+  }
+
+  true
+}
+
+pub fn PaperShop.take_out(edit self, machine: Int, back_on: Int) -> Bool {
+  if back_on <= @now / 48 { return false }
+  @works_from[machine] = back_on
+  @end_all(line => line.machine == machine and line.span.from / 48 < back_on)
+  true
+}
+
+pub fn PaperShop.set_disabled(edit self, student: Int, is_disabled: Bool) {
+  @people[student].is_disabled = is_disabled
+  if is_disabled { @end_all(line => line.student == student) }
+}
+
+pub fn PaperShop.post(edit self, shift: Watch, weeks: Int) -> Bool {
+  spans = List.filled_by(weeks, week => Span {
+    from: shift.span.from + 7 * 48 * week,
+    to: shift.span.to + 7 * 48 * week,
+  })
+
+  if shift.span.to <= @now or spans.any(span => overlaps_any(span, @shifts)) { return false }
+  for span in spans { @shifts.push(Watch { span, points: shift.points }) }
+  true
+}
+
+fn overlaps_any(span: Span, shifts: [Watch]) -> Bool {
+  span.times().any(time => shifts.any(shift => shift.span.has(time)))
+}
+
+pub fn PaperShop.change(edit self, was: Watch, shift: Watch) -> Bool {
+  others = @shifts.filter(it => it != was)
+  if min(was.span.to, shift.span.to) <= @now or overlaps_any(shift.span, others) { return false }
+  if @lines.any(line => was.span.holds(line.span) and not shift.span.holds(line.span)) { return false }
+  if shift.span.times().any(time => @load(time) > shift.points) { return false }
+  @shifts = others + [shift]
+  true
+}
+
+pub fn PaperShop.call_off(edit self, shift: Watch) -> Bool {
+  if shift.span.to <= @now { return false }
+  @end_all(line => shift.span.holds(line.span))
+  @shifts.retain(it => it != shift)
+  if shift.span.from < @now { @shifts.push(Watch { ..shift, span: Span { ..shift.span, to: @now } }) }
+  true
+}
