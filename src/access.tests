@@ -1,23 +1,24 @@
-import calls { ExportCall, Seen }
+import calls { CallErrorKind, ExportCall, Seen }
 import server/access_test { Customer }
-import server/scenarios { TestClient, anonymous }
+import server/scenarios { TestClient, anonymous, checkpoint }
 import server/two_worlds
 import ../share/skills { Level }
-import ./account { joined, signed_in }
+import ./account { joined, mailed_code, signed_in }
 import ./bookings
 import ./card { Note }
 import ./machines { Details }
 import ./main { play }
 import ./people { invited }
 import ./ratings
+import ./reset
 import ./shifts
-import ./test_shop { hours, id_of, march, open_shop, post_shift }
+import ./test_shop { Shop, hours, id_of, march, open_shop, post_shift }
 
 // This fails if a user can see or change what's another's, or use what's only for supervisors. It
 // finds each export by itself, and what's meant to be shared is listed here.
 test "each route keeps users apart" with scenarios {
   set_time_limit(5m)
-  access_test.run(play, set_up_users, [
+  access_test.run(play_with_shifts, set_up_users, [
     :shared("/_calls/account/join"),
     :shared("/_calls/reset/*"),
     // Students share the machines and each day's sheet. The tests below cover what it may show.
@@ -33,13 +34,16 @@ test "each route keeps users apart" with scenarios {
 test "only a supervisor can tell what a student's email address is" with scenarios {
   set_time_limit(5m)
   two_worlds.run(play, worlds => {
-    (admin, (bo, _)) = (signed_in("admin"), invited("bo"))
+    shop = open_shop()
+    (admin, bo) = (shop.supervisor, shop.student("bo", :beginner))
     _ = worlds.secretly_either(
       owner: admin,
       outsiders: [bo, anonymous()],
       () => admin.post_call(Server.people.invite("Ann", "ann@example.com", :student)),
       () => admin.post_call(Server.people.invite("Ann", "amy@example.com", :student)),
     )
+    ann = admin.send(Server.people.list()).first_where(it => it.name == "Ann") else never
+    pry(shop, bo, ann.id)
   })
 }
 
@@ -57,9 +61,7 @@ test "a student can't tell another's rating, or what the supervisor wrote" with 
       () => admin.post_call(low),
       () => admin.post_call(high),
     )
-    _ = bo.send(shop.reserve("Lathe 1", hours(9, 10)))
-    expect bo.send(Server.ratings.preview(ann_id, :lathe, :unrated)) fails e
-      and e.kind is :forbidden
+    pry(shop, bo, ann_id)
   })
 }
 
@@ -72,9 +74,7 @@ test "a student can't tell who has a machine" with scenarios {
       shop.student("amy", :beginner),
       shop.student("bo", :beginner),
     )
-    closing = Server.shifts.closing(march(2), shop.next_shift().id)
-    retiring = Server.machines.status_change(shop.machine_ids["Lathe 1"], :retired)
-    reserving = shop.reserve("Lathe 1", hours(9, 10))
+    (ann_id, reserving) = (id_of(ann), shop.reserve("Lathe 1", hours(9, 10)))
     _ = worlds.secretly_either(
       owner: shop.supervisor,
       outsiders: [bo, anonymous()],
@@ -82,10 +82,33 @@ test "a student can't tell who has a machine" with scenarios {
       () => amy.post_call(reserving),
     )
     expect bo.send(reserving) fails e and e.message == "Lathe 1 is taken for 9:00–10:00 am."
-    _ = bo.send(shop.reserve("Lathe 2", hours(9, 10)))
-    expect bo.send(closing) fails e and e.kind is :forbidden
-    expect bo.send(retiring) fails e and e.kind is :forbidden
+    pry(shop, bo, ann_id)
   })
+}
+
+// Has Bo and a visitor make the calls whose arguments two_worlds can't find by itself.
+fn pry(shop: Shop, bo: TestClient, student_id: Text) {
+  closing = Server.shifts.closing(march(2), shop.next_shift().id)
+  retiring = Server.machines.status_change(shop.machine_ids["Lathe 1"], :retired)
+  unrating = Server.ratings.preview(student_id, :lathe, :unrated)
+  for (outsider, refusal) in [
+    (bo, CallErrorKind.forbidden),
+    (anonymous(), CallErrorKind.signed_out),
+  ] {
+    expect outsider.send(closing) fails e and e.kind == refusal
+    expect outsider.send(retiring) fails e and e.kind == refusal
+    expect outsider.send(unrating) fails e and e.kind == refusal
+  }
+
+  reserving = shop.reserve("Lathe 2", hours(9, 10))
+  expect anonymous().send(reserving) fails e and e.kind is :signed_out
+  _ = bo.send(reserving)
+
+  for (name, outsider) in [("cy", bo), ("di", anonymous())] {
+    since = checkpoint()
+    shop.supervisor.send(Server.people.invite(name, "{name}@example.com", :student))
+    outsider.send(Server.reset.set_password(mailed_code(name, since), "a-password"))
+  }
 }
 
 // List what a lower role may use after `except`, so that a route that's added later is refused too.
@@ -93,6 +116,15 @@ const only_for_admins = """
   /_calls/people/* except /_calls/people/list /_calls/people/invite /_calls/people/withdraw
   /_calls/people/set_disabled
   """
+
+// Posts a shift for each user to book in.
+fn play_with_shifts(scene: fn()) {
+  play(() => {
+    admin = signed_in("admin")
+    for day in [2, 3] { post_shift(admin, march(day), hours(9, 13), 6) }
+    scene()
+  })
+}
 
 // This is called for each of two users, on one server. If the test can't make an export work, it
 // prints a line to add here, and a release waits for that.
@@ -102,6 +134,9 @@ fn set_up_users(name: Str) -> Customer {
   ((clerk, _), (leaver, leaver_id)) =
     (invited("clerk-{name}", :supervisor), invited("left-{name}", :supervisor))
   use_the_shop(admin, user, name)
+
+  // This only works once, so it comes last, where the test can have the others try it first.
+  post_shift(admin, march(20 + (access_test.names.find(name) else 0)), hours(9, 13), 6)
   Customer {
     people: [user],
     staff: [copy admin, copy clerk],  // They may see every user's data.
@@ -120,7 +155,6 @@ fn use_the_shop(admin: TestClient, student: TestClient, name: Str) {
   machine_id =
     admin.send(Server.machines.add(:lathe, Details { name: "Lathe {number}", model: "" }))
   day = march(1 + number)
-  post_shift(admin, day, hours(9, 13), 6)
   sign_off(admin, student, :improving, "{name} holds a good tolerance")
   lost = student.send(Server.bookings.reserve(day, machine_id, hours(9, 10)))
   admin.send(Server.bookings.cancel(day, lost, "{name} was late"))

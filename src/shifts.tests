@@ -57,6 +57,16 @@ test "a shift that's over leaves the list, and can't be posted or changed" {
   })
 }
 
+test "a shift that's under way can't be moved into hours that are over" {
+  play(() => {
+    shop = open_shop()
+    wait(25h)
+    expect shop.change_shift(hours(9, 10), 6) fails e
+      and e.message == "Those hours are already over."
+    shop.change_shift(hours(9, 11), 6)
+  })
+}
+
 test "a shift that would repeat past the end of the calendar is refused" {
   play(() => {
     last_day = Date { year: 9999, month: 12, day: 31 }
