@@ -1,3 +1,4 @@
+import tasks
 import test_tabs { css }
 import server/scenarios { TestClient, wait }
 import ./account { joined, signed_in }
@@ -130,5 +131,30 @@ test "taking a rating away cancels that kind's bookings, but none that the super
     rate(shop.supervisor, ann, :lathe, :unrated)
     expect shop.loads() == [1, 1, 0, 0, 0, 0, 0, 0]
     expect reasons_given(ann) == ["You're no longer rated on the lathe."]
+  })
+}
+
+test "a lowered rating races with two reservations, and the shift ends up within its points" {
+  play(() => {
+    shop = open_shop(points: 4)
+    (ann, bo) = (shop.student("ann", :practiced), shop.student("bo", :improving))
+    seen = shop.supervisor.send(Server.ratings.preview(id_of(ann), :lathe, :beginner)).change
+    statuses = simulate(only: [], () => tasks.map_index(3, caller => match caller {
+      0 => shop.supervisor.post_call(Server.ratings.sign_off(Seen.of(seen), "")).status()
+      1 => ann.post_call(shop.reserve("Lathe 1", hours(9, 10))).status()
+      else => bo.post_call(shop.reserve("Mill 1", hours(9, 10))).status()
+    }))
+
+    // Either Ann is a beginner and one of them is refused, or both got in first, and the supervisor
+    // is asked to look again.
+    (anns, bos): (List<Int>, List<Int>) = match statuses.map(status => status < 300) {
+      [true, true, false] => ([3], [])
+      [true, false, true] => ([], [2])
+      [false, true, true] => ([1], [2])
+      else => panic("no order of the three calls gives {statuses.map(it => "{it}").join(" ")}")
+    }
+
+    expect points_booked(ann) == anns and points_booked(bo) == bos
+    expect statuses.all(status => status < 500) and reasons_given(ann).is_empty()
   })
 }
