@@ -20,7 +20,7 @@ Attention
 Ratings
 
 5. Only a supervisor can change a rating, and never their own.
-6. A promotion frees points in that student's future bookings on that kind of machine alone, and cancels nothing.
+6. A promotion frees points in that student's future bookings on that kind of machine alone, and cancels nothing. A lowered rating cancels only those that no longer fit.
 
 Who may do what
 
@@ -45,6 +45,6 @@ Who may see what
 - Canceling a shift, taking a machine out of service, retiring one or disabling an account cancels the bookings that depended on it. A shift that's canceled partway keeps its half hours that are over.
 - A machine that's out of service loses only the bookings before the day that it's due back. A retired one leaves the sheet, except on days when it was used. No two machines have the same name, and a machine's kind can't be changed.
 - A student who loses a booking gets an email, and a notice that stays on every screen until they dismiss it.
-- Supervisors don't reserve machines, and only students are rated.
+- Supervisors don't reserve machines, and only students are rated. A student who is made a supervisor keeps the bookings that they had.
 - A student's time so far on a kind of machine is their booked half hours that are over. Attendance isn't taken.
 - The sheet opens at the next day with a shift that isn't over.

@@ -9,26 +9,37 @@ Open http://127.0.0.1:8081 and sign in with those. Set the shop's time zone when
 NOTES.md has the shop's rules, and the questions that the brief left open.
 
 ## What's proved, and what's tested
-`stet prove` proves these, for all inputs:
-- The attention booked at any moment never exceeds the shift's points, and nobody is booked outside a shift. No machine has two students at once, and no student two machines. These are also checked whenever a day's sheet is made.
-- A sheet accepts a booking exactly when it lies in a shift, the machine and the student are free, and the attention fits.
+`stet prove` proves these of every change that any route or job can make. Each is also checked as the server runs, and a change that broke one wouldn't be saved.
+- The attention booked at any moment never exceeds the shift's points, and nobody is booked outside a shift. Shifts never overlap. No machine has two students at once, and no student two machines.
+- A new booking takes the points of its student's rating on that kind of machine. Only a new rating changes them, and only before the booking begins.
+- A new rating reaches that student's future bookings on that kind, on every day, and leaves every other booking alone. It only cancels one that would take more points than its shift can spare, or whose kind they're no longer rated on.
 - Only a supervisor can change a rating, and never their own. Only a supervisor can change the machines, the shifts or the time zone.
-- Applied to a day's sheet, a new rating gives its points to that student's future bookings on that kind of machine, and leaves every other booking alone. It only removes one that would take more points than before, or whose kind they're no longer rated on. A higher rating always takes fewer points. Finding the days to apply it to isn't proved, and is checked on every change.
+- A student reserves and cancels only for themselves. A booking is never moved, lengthened or handed on.
+- A machine that's out of service gets no new booking for those days, and keeps none there that isn't over.
+- A half hour that's over can't be reserved, and what was booked in it never changes. Once a booking has begun, no change turns the shop's clock back.
+- A student who loses a booking to someone else's decision is left a notice, which only they can dismiss.
+
+It also proves these, for all inputs:
+- Every future booking takes the points of its student's present rating. That's true of a new shop, and stays true through every change and as time passes.
+- Reserving succeeds exactly when a student is rated on the machine, it's in service, the time isn't over and lies in a shift, both are free, and the attention fits. It saves the booking that was asked for.
+- Canceling a booking succeeds exactly when it isn't over, and the caller is its student or a supervisor. It keeps just the half hours that are over.
+- A sign-off that's accepted sets that one rating. If it's a promotion, each of that student's future bookings on that kind is kept, with fewer points.
+- A day's sheet takes a new or changed shift exactly when it overlaps no other, strands no booking and has the points for what's booked. Posting, changing or ending one leaves the sheet's other shifts and its bookings alone, and ending one keeps its earlier half hours.
 - The one function that opens a student's training card for a query or a mutation refuses everyone but that student and supervisors.
 
-These are checked on every change, which isn't saved if it breaks one. That the app's own changes never do is only tested.
-- A student reserves and cancels only for themselves, at their rating's points, on a machine that's in service.
-- What was booked in a half hour that's over never changes.
-- A student who loses a booking to a supervisor's decision is left a notice.
+The proofs stop here:
+- They trust Stet's store and sign-in, and say nothing of a request that panics. They're about this build's changes, and not rows that another release saved.
+- "Over" and "future" go by the shop's clock. Reading it from the time zone is only tested, as is that it waits when daylight saving time ends. Nothing stops it going back if the server's own clock is set back.
+- When a supervisor's other requests are accepted is only tested. So are weekly repeats, that a shift that's over can't be changed, which bookings go with a canceled shift or a disabled account, and the list of losses that's shown first.
 
-Everything else is only tested. That includes the shop's clock, the mail, all that the page shows, and that a student isn't told who else has booked. The tests cover races, lost replies and crashes, and compare the server with a plain list of bookings over generated days. Students see the total load, so someone who can see who is at a machine may work out that person's points.
+Everything else is only tested too. That includes the mail, all that the page shows, that a visitor sees nothing, and that a student isn't told who else has booked or anyone's address. The tests cover races, lost replies and crashes. They compare the server with plain lists over generated steps, which change shifts, machines, ratings, accounts and the time zone, and pass midnight. Students see the total load, so someone who can see who is at a machine may work out that person's points.
 
     stet prove --thorough
     stet test --thorough --scripts    # needs Chromium
     stet accept                       # records the saved types, after they change
 
 ## Reading the code
-Start with src/sheet.stet, which is one day's shifts and bookings, and holds the rules about attention. src/rerating.stet is what a change of rating does to it. src/state.stet and src/rules.stet have what's saved and how it may change, and src/access.stet says who may see what. Most other files in src/ export what the screens in site/src/ call, and share/ has what both sides use.
+Start with src/sheet.stet, which is one day's shifts and bookings, and holds the rules about attention. src/rerating.stet is what a change of rating does to it. src/state.stet and src/rules.stet have what's saved and how it may change, src/shop_clock.stet says what's over, and src/access.stet says who may see what. Most other files in src/ export what the screens in site/src/ call, and share/ has what both sides use.
 
 The page uses Stet's look, data tables, dialogs, menus, toasts, tooltips and icons. Three parts that might have fit were left out:
 - extra/data_table, for the sheet itself. A booking spans several columns under a chart, and there's nothing to sort.
@@ -41,6 +52,7 @@ Stet's pages are experimental.
 For a hosting service, run `stet release --verify --target x86_64-linux-gnu` and then `stet deploy docker`, which adds a Dockerfile and out/backup. Ship everything in out/, and give it these settings. `stet doc DEPLOY BACKUPS` has the rest.
 - HOST=0.0.0.0 serves other machines, and PORT is 8080 by default. HOSTS lists the names that people call it by, separated by commas, such as notes.example.com or a router's nas.lan or nas.fritz.box. The server refuses any other, apart from an address or a local name such as localhost.
 - STET_BEHIND_PROXY=https says that a proxy in front of it handles TLS. With no proxy, as on a local network, set it to `none`. Passwords and cookies then travel unencrypted.
+- Keep the server's clock right, since the shop's clock follows it.
 - DATA is the folder that it saves in, which has to be on a disk that lasts. After the first start, set DATA_THERE=1, so that it won't start empty if that disk is missing. Back it up with `out/backup --from FOLDER --to NEW_FOLDER`, and never with cp.
 - ADMIN_EMAIL and ADMIN_PASSWORD add an admin, who is the first supervisor. Use an address that's yours, since its mail can reset the password. If no admin can sign in, a new address adds another.
 - SMTP is the mail relay's HOST:PORT, and SMTP_LOGIN is user:password@HOST if it needs a login. MAIL_FROM is the sender's address, and SITE_URL is where a mail's links lead. Without them the server starts, but nobody can join.

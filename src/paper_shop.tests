@@ -85,7 +85,10 @@ pub fn PaperShop.cancel(edit self, line: Line, sender: Int?) -> Bool {
 
 fn PaperShop.end(edit self, ended: Line, is_told: Bool) {
   @lines.retain(line => line.id != ended.id)
-  if ended.span.from < @now { @lines.push(Line { ..ended, span: Span { ..ended.span, to: @now } }) }
+  if ended.span.from < @now {
+    @lines.push(Line { ..ended, span: Span { ..ended.span, to: @now } })
+  }
+
   if is_told { @people[ended.student].notices.push(ended.id) }
 }
 
@@ -140,7 +143,10 @@ fn overlaps_any(span: Span, shifts: [Watch]) -> Bool {
 pub fn PaperShop.change(edit self, was: Watch, shift: Watch) -> Bool {
   others = @shifts.filter(it => it != was)
   if min(was.span.to, shift.span.to) <= @now or overlaps_any(shift.span, others) { return false }
-  if @lines.any(line => was.span.holds(line.span) and not shift.span.holds(line.span)) { return false }
+  if @lines.any(line => was.span.holds(line.span) and not shift.span.holds(line.span)) {
+    return false
+  }
+
   if shift.span.times().any(time => @load(time) > shift.points) { return false }
   @shifts = others + [shift]
   true
@@ -150,6 +156,9 @@ pub fn PaperShop.call_off(edit self, shift: Watch) -> Bool {
   if shift.span.to <= @now { return false }
   @end_all(line => shift.span.holds(line.span))
   @shifts.retain(it => it != shift)
-  if shift.span.from < @now { @shifts.push(Watch { ..shift, span: Span { ..shift.span, to: @now } }) }
+  if shift.span.from < @now {
+    @shifts.push(Watch { ..shift, span: Span { ..shift.span, to: @now } })
+  }
+
   true
 }

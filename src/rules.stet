@@ -95,7 +95,7 @@ fn works(db: State, machine_id: Str, day: Date) -> Bool {
   db.machines.get(machine_id) is some(machine) and machine.status.works_on(day)
 }
 
-// A booking is never moved, lengthened or handed on, so it can't slip past the rule above.
+// A booking is never moved, lengthened or handed on, so it can't slip past the rules above.
 fn bookings_stay_put(before: State, after: State) -> Bool {
   all_changed_bookings(before, after, (_, _, was, now) => {
     (some(previous), some(edited)) = (was, now) else return true
