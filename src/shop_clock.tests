@@ -65,3 +65,18 @@ test "the clock can be turned back until the first booking begins" with scenario
     expect time_in(shop) == ShopTime { day: march(2), slot }
   })
 }
+
+test "a zone further east doesn't use up a booking before its time" with scenarios {
+  play(() => {
+    shop = open_shop()
+    ann = shop.student("ann", :beginner)
+    _ = ann.send(shop.reserve("Lathe 1", hours(9, 12)))
+    wait(23h)
+    expect shop.supervisor.send(Server.shifts.set_time_zone("Asia/Tokyo")) fails e
+      and e.message.contains("the 9:00 am–12:00 pm booking on Tue, Mar 2")
+
+    progress = ann.send(Server.students.my_progress())
+    expect progress.upcoming.size == 1 and progress.skills[0].slots_worked == 0
+    expect time_in(shop) == ShopTime { day: march(2), slot: 16 }
+  })
+}
