@@ -43,9 +43,13 @@ pub fn PaperShop.pass(edit self, half_hours: Int) {
   @now = max(@now, @wall)
 }
 
-pub fn PaperShop.move_zone(edit self, half_hours_east: Int) {
-  @wall += half_hours_east
+pub fn PaperShop.move_zone(edit self, half_hours_east: Int) -> Bool {
+  wall = @wall + half_hours_east
+  passed = Span { from: @now, to: wall + 1 }
+  if wall > @now and passed.times().any(time => @load(time) > 0) { return false }
+  @wall = wall
   @now = if @lines.any(line => line.span.from <= @now) { max(@now, @wall) } else { @wall }
+  true
 }
 
 // ## Bookings

@@ -163,9 +163,9 @@ fn Shops.take_step(edit self, step: Step) {
       @clients[student].send(Server.notices.dismiss(id))
     }
     :set_zone(zone) => {
-      @admin.send(Server.shifts.set_time_zone(zone.title))
-      @paper.move_zone(zone.half_hours_east - @zone.half_hours_east)
-      @zone = zone
+      is_accepted = @paper.move_zone(zone.half_hours_east - @zone.half_hours_east)
+      send_expecting(@admin, Server.shifts.set_time_zone(zone.title), is_accepted)
+      if is_accepted { @zone = zone }
     }
     :pass(extra_half_hours) => {
       wait(30m * (1 + extra_half_hours))
@@ -340,11 +340,15 @@ test "they agree through a night that has every kind of step" with scenarios {
   set_time_limit(120s)
   compare_through([
     :set_zone(:chicago),
-    :pass(3),
+    :set_zone(:new_york),
+    :set_zone(:st_johns),
+    :pass(1),
     :rate(1, :mill, :practiced),
     :rate(2, :lathe, :beginner),
     :set_zone(:st_johns),
-    :set_zone(:new_york),
+    :pass(3),
+    :pass(0),
+    :set_zone(:chicago),
     :crash,
     :cancel(0, 1),
     :toggle_role(1),
@@ -353,7 +357,7 @@ test "they agree through a night that has every kind of step" with scenarios {
     :toggle_role(1),
     :take_out(2, :next_monday),
     :dismiss(0),
-    :pass(3),
+    :pass(2),
     :change_shift(2, Hours { start: 0, extra_slots: 5 }, 4),
     :reserve(1, 3, :tuesday, 0, 2),
     :reserve(0, 0, :tuesday, 1, 2),

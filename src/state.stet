@@ -159,6 +159,11 @@ fn has_begun(now: ShopTime, day: Date, sheet: Sheet) -> Bool {
   any _, booking in sheet.bookings { not now.is_before(day, booking.period) }
 }
 
+// Each booking that wasn't over at `from` is still to begin at `to`.
+fn is_none_skipped(sheet: Sheet, day: Date, from: ShopTime, to: ShopTime) -> Bool {
+  sheet.bookings.all((_, it) => from.is_after(day, it.period) or to.is_before(day, it.period))
+}
+
 pub State is store.Tables
 
 pub const database = saved_state.Database<State>.new()
@@ -207,6 +212,15 @@ pub State is saved_state.Stored {
       clock >= clock_was or not before.has_been_used(clock_was),
     )
     proved require kept_clock
+
+    // A booking that the clock jumped over would be lost as surely as one that was canceled.
+    kept_ahead = tx.keeps_rule(
+      "the clock is never put forward into a booking",
+      clock <= clock_was
+        or before.days_from(clock_was.day)
+          .all(day => is_none_skipped(before.sheet(day), day, clock_was, clock)),
+    )
+    proved require kept_ahead
 
     // Bookings and ratings go by a machine's kind, and old sheets still name it.
     machines_last = machines.all_changes(before.machines, (_, was, now) => {

@@ -65,8 +65,8 @@ test "only a supervisor can change the shop" {
   user = each("sam", "ann")
   rule: Text? = if user == "ann" { "only a supervisor can change the shop" } else { none }
   expect broken_by(user, db => db.machines.put("another", lathe)) == rule
-  expect broken_by(user, db => db.time_zone = "Asia/Tokyo") == rule
-  expect broken_by(user, db => db.clock_held_at = ShopTime { day: march(1), slot: 20 }) == rule
+  expect broken_by(user, db => db.time_zone = "Africa/Abidjan") == rule
+  expect broken_by(user, db => db.clock_held_at = ShopTime { day: march(1), slot: 18 }) == rule
   expect broken_by(user, db => db.sheets.put(march(2), morning_shift())) == rule
 }
 
@@ -74,6 +74,22 @@ test "the clock is never turned back once a booking has begun" {
   expect broken_by("sam", db => db.time_zone = "America/Chicago")
     == "the clock is never turned back once a booking has begun"
   expect broken_from(State {}, "sam", db => db.time_zone = "America/Chicago") is none
+}
+
+test "the clock is never put forward into a booking" {
+  rule = "the clock is never put forward into a booking"
+  expect broken_by("sam", db => db.time_zone = each("Europe/Paris", "Asia/Tokyo")) == rule
+
+  // Once Ann has left the lathe, the clock can go as far as the half hour before her next booking.
+  var before = sample_state()
+  end_booking(edit before, "now", 9)
+  jump_to = each(
+    ShopTime { day: march(1), slot: 21 },
+    ShopTime { day: march(1), slot: 22 },
+    ShopTime { day: march(2), slot: 0 },
+  )
+  broken = broken_from(before, "sam", db => db.clock_held_at = jump_to)
+  if jump_to.slot == 21 { expect broken is none } else { expect broken == rule }
 }
 
 test "a machine is never removed, and keeps its kind" {
