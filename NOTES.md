@@ -27,7 +27,7 @@ Who may do what
 7. Only a supervisor can change the machines, the shifts or the shop's time zone.
 8. A student reserves only for themselves, and cancels only their own bookings. A supervisor can cancel anyone's.
 9. Nobody loses a booking to someone else's decision without being told.
-10. Nobody can reserve a half hour that's over, or change what was booked in one. Once a booking has begun, the shop's clock never goes back.
+10. Nobody can reserve a half hour that's over, or change what was booked in one. Once a booking has begun, the shop's clock never goes back. No change puts it forward into a booking.
 
 Who may see what
 

@@ -128,6 +128,33 @@ export mutation set_time_zone(_: Staff, edit db: State, edit tx: Tx, name: Text)
   now = db.shop_time(tx.now)
   db.clock_held_at = if db.has_been_used(now) { now } else { none }
   db.time_zone = name
+  check_none_is_skipped(db, now, db.shop_time(tx.now))
+}
+
+// The clock can't be turned back again, so a booking that it jumped into would be gone for good.
+fn check_none_is_skipped(db: State, from: ShopTime, to: ShopTime) {
+  claim succeeds
+    == (to <= from or every day: Date {
+      every _, booking in db.sheet(day).bookings {
+        from.is_after(day, booking.period) or to.is_before(day, booking.period)
+      }
+    })
+
+  prove every day: Date {
+    every id, booking in db.sheet(day).bookings {
+      from.is_after(day, booking.period) or db.is_unfinished(Entry { day, id, booking }, from)
+    }
+  }
+
+  if to <= from { return }
+  skipped =
+    db.unfinished_bookings(from).first_where(it => not to.is_before(it.day, it.booking.period))
+  if skipped is some(Entry { day, booking, .. }) {
+    which = "the {booking.period.text()} booking on {day_text(day)}"
+    fail calls.invalid(
+      "That would put the clock forward into {which}. Wait until it's over, or cancel it first."
+    )
+  }
 }
 
 fn find(db: State, day: Date, id: Str) -> Shift {
