@@ -1,5 +1,5 @@
 import calls { Seen }
-import test_tabs { open_tab }
+import test_tabs { css, open_tab }
 import server/scenarios { TestClient, anonymous, checkpoint }
 import ./account { mailed_code, signed_in }
 import ./main { play }
@@ -40,6 +40,13 @@ test "an admin invites someone as a supervisor, demotes them, and disables them"
     expect ann.send(Server.people.list()) fails e and e.kind is :forbidden
     office.click("Change ann@example.com")
     office.click("Disable")
+    office.click("Keep the account")
+    expect ann.send(Server.account.me()).name == "ann"
+
+    office.click("Change ann@example.com")
+    office.click("Disable")
+    expect office.has_text(css("dialog"), "their bookings will be canceled")
+    office.click("Disable the account")
     expect ann.send(Server.people.list()) fails e and e.kind is :signed_out
   })
 }

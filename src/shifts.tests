@@ -75,7 +75,7 @@ test "a shift that would repeat past the end of the calendar is refused" {
   })
 }
 
-test "a supervisor sets the shop's clock from their device" with test_tabs {
+test "a supervisor sets the shop's clock from their device, and is asked first" with test_tabs {
   play(() => {
     sam = signed_in("admin")
     tab = open_blank_tab()
@@ -83,6 +83,11 @@ test "a supervisor sets the shop's clock from their device" with test_tabs {
     tab.visit("/shifts")
     sign_in_by_form(tab, "admin", "a-password")
     tab.click("The shop is in Pacific/Honolulu")
+    tab.click("Keep it")
+    expect sam.send(Server.shifts.schedule()).time_zone == "UTC"
+
+    tab.click("The shop is in Pacific/Honolulu")
+    tab.click("Set the clock")
     expect sam.send(Server.shifts.schedule()).now
       == ShopTime { day: Date { year: 2027, month: 2, day: 28 }, slot: 46 }
     expect not tab.is_visible("The shop is in Pacific/Honolulu")
