@@ -2,6 +2,7 @@
 // page.
 import icons { Icon }
 import extra/data_table
+import widgets/dialog
 import widgets/menus
 import ../../src/account
 import ../../src/people { Person }
@@ -61,15 +62,28 @@ view PersonMenu(person: Person, is_admin: Bool) {
         "Make {role.name}"
       </menus.MenuItem>
     }
-    <menus.MenuItem on.click={await Server.people.set_disabled(person.id, not person.is_disabled)}>
-      if person.is_disabled { "Enable" } else { "Disable" }
-    </menus.MenuItem>
+    if person.is_disabled {
+      <menus.MenuItem on.click={await Server.people.set_disabled(person.id, false)}>"Enable"</menus.MenuItem>
+    } else {
+      <menus.MenuItem on.click={await disable(person)}>"Disable"</menus.MenuItem>
+    }
     if person.is_invited {
       <menus.MenuItem on.click={await Server.people.withdraw(person.id)}>
         "Withdraw the invitation"
       </menus.MenuItem>
     }
   </menus.Menu>
+}
+
+fn disable(person: Person) {
+  is_sure = await dialog.confirm(
+    "Disable {person.email}?",
+    detail: "They'll be signed out, and their bookings will be canceled for good.",
+    accept: "Disable the account",
+    decline: "Keep the account",
+    is_destructive: true,
+  )
+  if is_sure { await Server.people.set_disabled(person.id, true) }
 }
 
 view Invite(is_admin: Bool, on.close) {

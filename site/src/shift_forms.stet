@@ -3,6 +3,7 @@ import editing { Draft }
 import icons { Icon }
 import locale
 import time { Date }
+import widgets/dialog
 import widgets/toasts
 import ../../share/shop_time { Period, Slot, day_text, slots_a_day, time_text }
 import ../../src/sheet { Shift }
@@ -113,10 +114,20 @@ pub view TimeZoneWarning(shop_zone: Str) {
       <Icon name={icons.clock}/>
       <div class="row">
         <p>"The shop's clock is set to {shop_zone}, but this device is in {here}."</p>
-        <button class="small" on.click={await Server.shifts.set_time_zone(here)}>
+        <button class="small" on.click={await move_shop_to(here)}>
           "The shop is in {here}"
         </button>
       </div>
     </div>
   }
+}
+
+fn move_shop_to(zone_name: Text) {
+  is_sure = await dialog.confirm(
+    "Set the shop's clock to {zone_name}?",
+    detail: "Keep it if you're only away. Once a booking has begun, the clock can't be turned back.",
+    accept: "Set the clock",
+    decline: "Keep it",
+  )
+  if is_sure { await Server.shifts.set_time_zone(zone_name) }
 }
