@@ -1,3 +1,4 @@
+import test_tabs { css }
 import time { Date }
 import server/scenarios { kill, start, wait }
 import ./bookings
@@ -78,5 +79,22 @@ test "a zone further east doesn't use up a booking before its time" with scenari
     progress = ann.send(Server.students.my_progress())
     expect progress.upcoming.size == 1 and progress.skills[0].slots_worked == 0
     expect time_in(shop) == ShopTime { day: march(2), slot: 16 }
+  })
+}
+
+test "the sheet says so for just as long as the clock waits" with scenarios, test_tabs {
+  play(() => {
+    shop = open_shop()
+    ann = shop.student("ann", :beginner)
+    _ = ann.send(shop.reserve("Lathe 1", hours(9, 10)))
+    wait(25h)
+    shop.supervisor.send(Server.shifts.set_time_zone("Atlantic/South_Georgia"))  // UTC-2
+    wait(119m)
+    tab = ann.open_tab("/")
+    expect tab.texts(css(".clock-waiting")) == [
+      "The clocks have gone back. This sheet stays at 10:00 am on Tue, Mar 2 until they catch up.",
+    ]
+    wait(70s)
+    expect tab.count(css(".clock-waiting")) == 0
   })
 }
