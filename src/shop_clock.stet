@@ -8,9 +8,17 @@ import ../share/shop_time { ShopTime }
 pub fn time_at(moment: Moment, zone_name: Str, held_at: ShopTime?) -> ShopTime {
   claim if held_at is some(reached) { result >= reached }
 
-  shop_zone = tzdata.load(zone_name) else panic("a time zone is looked up before it's saved")
-  latest = latest_shown(shop_zone, moment)
+  latest = latest_shown(saved_zone(zone_name), moment)
   max(latest, held_at else latest)
+}
+
+// Whether the shop's clock, which shows `now`, is ahead of the one on the wall.
+pub fn is_waiting(moment: Moment, zone_name: Str, now: ShopTime) -> Bool {
+  on_the_wall(saved_zone(zone_name), moment) < now
+}
+
+fn saved_zone(name: Str) -> Zone {
+  tzdata.load(name) else panic("a time zone is looked up before it's saved")
 }
 
 // When daylight saving time ends, the wall shows an hour twice.

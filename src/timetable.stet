@@ -9,6 +9,7 @@ import ./bookings { ShownBooking }
 import ./machines
 import ./sheet { Booking, Sheet }
 import ./shifts { ListedShift }
+import ./shop_clock
 import ./state { Entry, State }
 
 pub type Use =
@@ -49,6 +50,7 @@ pub data Rating { key kind: Kind, level: Level }
 pub data Timetable {
   now: ShopTime,
   time_zone: Text,
+  is_clock_waiting: Bool,
   day: Date,
   week: List<DaySummary>,
   boards: List<Board>,
@@ -67,6 +69,7 @@ export query of_day(user: User, db: State, moment: Now, day: Date?) -> Timetable
   Timetable {
     now,
     time_zone: db.time_zone,
+    is_clock_waiting: shop_clock.is_waiting(moment, db.time_zone, now),
     day: shown_day,
     week: monday.through(monday.plus_days(6) else shown_day).map(it => summary(db, user, it)),
     boards: shifts.listed(shown_day, viewer.sheet).map(listed => viewer.board(db, listed)),

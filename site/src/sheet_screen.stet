@@ -2,6 +2,7 @@
 import icons { Icon }
 import locale
 import time { Date }
+import ../../share/shop_time { ShopTime, day_text, time_text }
 import ../../src/timetable { Rating, Timetable }
 import ./layout { Shell }
 import ./progress { LevelBadge }
@@ -29,6 +30,7 @@ view SheetScreen(day: Date? = none) at "/" in Shell {
       "Welcome. You can reserve a machine once a supervisor has rated you, so stop by during a shift."
     </p>
   }
+  if @sheet.is_clock_waiting { <ClockWaiting now={@sheet.now}/> }
   <WeekStrip week={@sheet.week} shown={@sheet.day} today={@sheet.now.day}/>
   <Boards sheet={@sheet}/>
 }
@@ -39,6 +41,16 @@ view MyRatings(ratings: [Rating]) {
       <span>"{rating.kind.label} " <LevelBadge level={rating.level}/></span>
     }
   </a>
+}
+
+// Without this, hours that are still to come would seem to be over for no reason.
+view ClockWaiting(now: ShopTime) {
+  live shown = "{time_text(now.slot)} on {day_text(now.day)}"
+
+  <p class="alert warning clock-waiting">
+    <Icon name={icons.clock}/>
+    "The clocks have gone back. This sheet stays at {@shown} until they catch up."
+  </p>
 }
 
 view Boards(sheet: Timetable) {
