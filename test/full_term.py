@@ -1,0 +1,113 @@
+#!/usr/bin/env python3
+# Books every machine solid for a term in the built server, and then uses it as a supervisor would.
+# Nothing limits how much one student books, so the first takes every half hour by itself.
+import datetime, http.client, json, os, pathlib, re, subprocess, tempfile, time, uuid
+from concurrent.futures import ThreadPoolExecutor
+
+MACHINES, WEEKS, OPENS, CLOSES = 12, 15, 16, 40  # five days a week, from 8:00 am to 8:00 pm
+PORT, PASSWORD = int(os.environ["PORT"]), "a-long-password"
+
+
+class Client:
+    cookie = ""
+
+    def call(self, export, **arguments):
+        connection = http.client.HTTPConnection("127.0.0.1", PORT, timeout=60)
+        connection.request("POST", f"/_calls/{export}", json.dumps(arguments), {
+            "content-type": "application/json",
+            "cookie": self.cookie,
+            "idempotency-key": str(uuid.uuid4()),
+            "origin": f"http://127.0.0.1:{PORT}",
+        })
+        reply = connection.getresponse()
+        body = reply.read()
+        connection.close()
+        assert reply.status == 200, f"{export} got {reply.status}: {body[:300]}"
+        self.cookie = reply.getheader("set-cookie", self.cookie).split(";")[0]
+        return json.loads(body)
+
+
+def wait_for_line(log, pattern):
+    for _ in range(1000):
+        if found := re.search(pattern, log.read_text()):
+            return found
+        time.sleep(0.03)
+    raise TimeoutError(f"the server never logged {pattern}")
+
+
+def join(log, name):
+    student, email = Client(), f"{name}@example.com"
+    details = {"name": name, "email": email, "password": PASSWORD}
+    student.call("account/join", code=None, **details)
+    code = wait_for_line(log, rf'to "{email}".*\n(?:.*\n)*?.*mail: +(\w+-\w+-\w+)')[1]
+    student.call("account/join", code=code, **details)
+    student.id = student.call("students/my_progress")["id"]
+    return student
+
+
+def rate(admin, student, level):
+    preview = admin.call("ratings/preview", student_id=student.id, kind="lathe", level=level)
+    admin.call("ratings/sign_off", seen=preview["change"], note="")
+    return preview
+
+
+def points_booked(student):
+    return [booking["points"] for booking in student.call("students/my_progress")["upcoming"]]
+
+
+def book_solid(student, machine_id, days, length):
+    for day in days:
+        for start in range(OPENS, CLOSES, length):
+            period = {"from": start, "to": start + length}
+            student.call("bookings/reserve", day=day, machine_id=machine_id, period=period)
+
+
+def run_term(log):
+    admin = Client()
+    admin.call("account/sign_in", email="admin@example.com", password=PASSWORD)
+    first = datetime.date.today() + datetime.timedelta(3)
+    days = [str(first + datetime.timedelta(n)) for n in range(7 * WEEKS) if n % 7 < 5]
+    shift = {"hours": {"from": OPENS, "to": CLOSES}, "points": 2 * MACHINES, "title": ""}
+    for day in days[:5]:
+        admin.call("shifts/post", day=day, weeks=WEEKS, shift=shift)
+
+    machines = [
+        admin.call("machines/add", kind="lathe", details={"name": f"Lathe {n}", "model": ""})
+        for n in range(MACHINES)
+    ]
+    students = [join(log, f"student{n}") for n in range(MACHINES)]
+    for student in students:
+        rate(admin, student, "improving")
+
+    def book(n):
+        book_solid(students[n], machines[n], days, 1 if n == 0 else 2)
+
+    with ThreadPoolExecutor(MACHINES) as pool:
+        list(pool.map(book, range(MACHINES)))
+
+    keen, half_hours = students[0], len(days) * (CLOSES - OPENS)
+    assert rate(admin, keen, "practiced")["kept"] == half_hours
+    assert points_booked(keen) == [1] * half_hours
+
+
+def main():
+    with tempfile.TemporaryDirectory() as folder:
+        log = pathlib.Path(folder, "log")
+        settings = {
+            "DATA": f"{folder}/data",
+            "SMTP": "log",
+            "ADMIN_EMAIL": "admin@example.com",
+            "ADMIN_PASSWORD": PASSWORD,
+        }
+        server = subprocess.Popen(
+            [os.environ["PROGRAM"]], env=os.environ | settings, stderr=log.open("w")
+        )
+        try:
+            wait_for_line(log, "listening")
+            run_term(log)
+        finally:
+            server.terminate()
+            server.wait()
+
+
+main()
