@@ -1,10 +1,13 @@
 #!/usr/bin/env python3
-# Books every machine solid for a term in the built server, and then uses it as a supervisor would.
+# Books every machine solid for a term in the built server, and then reads each list and makes
+# each decision that goes through the bookings. Changes are saved one at a time, so a slow one holds
+# up everyone.
 # Nothing limits how much one student books, so the first takes every half hour by itself.
 import datetime, http.client, json, os, pathlib, re, subprocess, tempfile, time, uuid
 from concurrent.futures import ThreadPoolExecutor
 
 MACHINES, WEEKS, OPENS, CLOSES = 12, 15, 16, 40  # five days a week, from 8:00 am to 8:00 pm
+MOST_SECONDS = 5  # for any call, which is half of what the server allows
 PORT, PASSWORD = int(os.environ["PORT"]), "a-long-password"
 
 
@@ -12,6 +15,7 @@ class Client:
     cookie = ""
 
     def call(self, export, **arguments):
+        began = time.monotonic()
         connection = http.client.HTTPConnection("127.0.0.1", PORT, timeout=60)
         connection.request("POST", f"/_calls/{export}", json.dumps(arguments), {
             "content-type": "application/json",
@@ -22,6 +26,8 @@ class Client:
         reply = connection.getresponse()
         body = reply.read()
         connection.close()
+        took = time.monotonic() - began
+        assert took < MOST_SECONDS, f"{export} took {took:.1f} s"
         assert reply.status == 200, f"{export} got {reply.status}: {body[:300]}"
         self.cookie = reply.getheader("set-cookie", self.cookie).split(";")[0]
         return json.loads(body)
@@ -85,9 +91,39 @@ def run_term(log):
     with ThreadPoolExecutor(MACHINES) as pool:
         list(pool.map(book, range(MACHINES)))
 
+    read_everything(admin, students[0], days)
+    decide_everything(admin, students, machines, days)
+
+
+def read_everything(admin, student, days):
+    for viewer in [admin, student]:
+        [board] = viewer.call("timetable/of_day", day=days[-1])["boards"]
+        assert board["listed"]["loads"] == [2 * MACHINES] * (CLOSES - OPENS)
+
+    assert len(admin.call("shifts/schedule")["shifts"]) == len(days)
+    assert len(admin.call("students/list")) == MACHINES
+
+
+def decide_everything(admin, students, machines, days):
     keen, half_hours = students[0], len(days) * (CLOSES - OPENS)
     assert rate(admin, keen, "practiced")["kept"] == half_hours
     assert points_booked(keen) == [1] * half_hours
+
+    # Every shift is full, so a beginner fits in none.
+    assert len(rate(admin, keen, "beginner")["change"]["lost"]) == half_hours
+    assert points_booked(keen) == [] and len(keen.call("notices/mine")) == half_hours
+
+    rate(admin, students[1], "unrated")
+    retiring = admin.call("machines/status_change", id=machines[2], to="retired")
+    admin.call("machines/set_status", seen=retiring)
+    admin.call("people/set_disabled", id=students[3].id, is_disabled=True)
+    shift_id = admin.call("shifts/schedule")["shifts"][0]["id"]
+    closing = admin.call("shifts/closing", day=days[0], id=shift_id)
+    admin.call("shifts/cancel", seen=closing, reason="")
+    admin.call("shifts/set_time_zone", name="Asia/Tokyo")
+
+    loads = [listed["loads"] for listed in admin.call("shifts/schedule")["shifts"]]
+    assert loads == [[2 * (MACHINES - 4)] * (CLOSES - OPENS)] * (len(days) - 1)
 
 
 def main():
