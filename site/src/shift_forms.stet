@@ -114,9 +114,7 @@ pub view TimeZoneWarning(shop_zone: Str) {
       <Icon name={icons.clock}/>
       <div class="row">
         <p>"The shop's clock is set to {shop_zone}, but this device is in {here}."</p>
-        <button class="small" on.click={await move_shop_to(here)}>
-          "The shop is in {here}"
-        </button>
+        <button class="small" on.click={await move_shop_to(here)}>"The shop is in {here}"</button>
       </div>
     </div>
   }
