@@ -50,7 +50,7 @@ fn preview_of(
   rerating = Rerating { student_id, kind, points: to.points, now }
   affected = db.unfinished_bookings(now).filter(entry => rerating.affects(entry.day, entry.booking))
   lost = affected
-    .filter(entry => not rerating.applied(entry.day, db.sheet(entry.day)).bookings.has(entry.id))
+    .filter(entry => rerating.cancels(entry.day, db.sheet(entry.day), entry.booking))
     .filter_map(entry => bookings.shown(db, user, now, entry))
   from = access.card(db, user, student_id).level(kind)
   Preview {

@@ -20,12 +20,23 @@ pub fn Rerating.affects(self, day: Date, booking: Booking) -> Bool {
     and @now.is_before(day, booking.period)
 }
 
+// Whether this booking of the sheet's would be lost. It's far cheaper to ask than `applied` is.
+pub fn Rerating.cancels(self, day: Date, sheet: Sheet, booking: Booking) -> Bool {
+  if not @affects(day, booking) { return false }
+  points = @points else return true
+  not sheet.can_spare(booking, points)
+}
+
 // Gives each booking that's affected its new points, and removes those that then wouldn't fit.
 pub fn Rerating.applied(self, day: Date, sheet: Sheet) -> Sheet {
   claim identical(result.shifts, sheet.shifts)
   claim every id, _ in result.bookings { sheet.bookings.has(id) }
   claim every id, booking in sheet.bookings {
     @is_fair(day, sheet, booking, result.bookings.get(id))
+  }
+
+  claim every id, booking in sheet.bookings {
+    result.bookings.has(id) != @cancels(day, sheet, booking)
   }
 
   var changed = copy sheet

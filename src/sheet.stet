@@ -214,8 +214,8 @@ pub fn Sheet.repriced(self, id: Str, points: Points) -> Sheet {
   @with_booking(id, Booking { ..booking, points }) catch _ { @without_booking(id) }
 }
 
-// Whether one of this sheet's bookings would still fit if it took `points`. Only claims and rules
-// ask this, and `repriced` finds out by trying.
+// Whether one of this sheet's bookings would still fit if it took `points`. `repriced` doesn't ask
+// this, but finds out by trying.
 pub fn Sheet.can_spare(self, booking: Booking, points: Points) -> Bool {
   any _, shift in @shifts {
     shift.hours.covers(booking.period) and every slot in booking.period.from..booking.period.to {
