@@ -60,6 +60,8 @@ export mutation reserve(
         == Booking { student_id: user.id, machine_id, kind: machine.kind, period, points }
   }
 
+  claim if succeeds { is_only_change(old db, db, day, result) }
+
   // The rules would all hold if every request were refused, so this says just when one isn't.
   claim succeeds
     == (not access.is_supervisor(user)
@@ -136,6 +138,8 @@ export mutation cancel(
     )
   }
 
+  claim if succeeds { is_only_change(old db, db, day, id) }
+
   booking = access.booking(db, user, day, id)
   now = db.shop_time(tx.now)
   if now.is_after(day, booking.period) { fail calls.invalid("That booking is already over.") }
@@ -146,4 +150,15 @@ export mutation cancel(
 
   told = notices.because("{account.name_of(db, tx.user_id)} canceled it", reason)
   notices.cancel_and_tell(edit db, edit tx, now, [Entry { day, id, booking }], told)
+}
+
+// Every other booking is as it was. The rules don't say this, since they let a student drop any of
+// their own, and a supervisor anyone's.
+spec fn is_only_change(before: State, after: State, day: Date, id: Text) -> Bool {
+  every other_day: Date {
+    every other: Text {
+      (other_day == day and other == id)
+        or after.booking(other_day, other) == before.booking(other_day, other)
+    }
+  }
 }
