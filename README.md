@@ -16,13 +16,13 @@ NOTES.md has the shop's rules, and the questions that the brief left open.
 - Only a supervisor can change a rating, and never their own. Only a supervisor can change the machines, the shifts or the time zone.
 - A student reserves and cancels only for themselves. A booking is never moved, lengthened or handed on.
 - A machine that's out of service gets no new booking for those days, and keeps none there that isn't over.
-- A half hour that's over can't be reserved, and what was booked in it never changes. Once a booking has begun, no change turns the shop's clock back.
+- A half hour that's over can't be reserved, and what was booked in it never changes. Once the sheet has a booking that has begun, no change turns the shop's clock back. None puts it forward into or past a booking.
 - A student who loses a booking to someone else's decision is left a notice, which only they can dismiss.
 
 It also proves these, for all inputs:
 - Every future booking takes the points of its student's present rating. That's true of a new shop, and stays true through every change and as time passes.
-- Reserving succeeds exactly when a student is rated on the machine, it's in service, the time isn't over and lies in a shift, both are free, and the attention fits. It saves the booking that was asked for.
-- Canceling a booking succeeds exactly when it isn't over, and the caller is its student or a supervisor. It keeps just the half hours that are over.
+- Reserving succeeds exactly when a student is rated on the machine, it's in service, the time isn't over and lies in a shift, both are free, and the attention fits. It saves the booking that was asked for, and changes no other.
+- Canceling a booking succeeds exactly when it isn't over, and the caller is its student or a supervisor. It keeps just the half hours that are over, and changes no other booking.
 - A sign-off that's accepted sets that one rating. If it's a promotion, each of that student's future bookings on that kind is kept, with fewer points.
 - A day's sheet takes a new or changed shift exactly when it overlaps no other, strands no booking and has the points for what's booked. Posting, changing or ending one leaves the sheet's other shifts and its bookings alone, and ending one keeps its earlier half hours.
 - The one function that opens a student's training card for a query or a mutation refuses everyone but that student and supervisors.
@@ -30,12 +30,12 @@ It also proves these, for all inputs:
 The proofs stop here:
 - They trust Stet's store and sign-in, and say nothing of a request that panics. They're about this build's changes, and not rows that another release saved.
 - "Over" and "future" go by the shop's clock. Reading it from the time zone is only tested, as is that it waits when daylight saving time ends. Nothing stops it going back if the server's own clock is set back.
-- When a supervisor's other requests are accepted is only tested. So are weekly repeats, that a shift that's over can't be changed, which bookings go with a canceled shift or a disabled account, and the list of losses that's shown first.
+- When a supervisor's other requests are accepted is only tested. So are weekly repeats, that a shift that's over can't be changed, which bookings go with a canceled shift or a disabled account, the list of losses that's shown first, and what a notice says.
 
-Everything else is only tested too. That includes the mail, all that the page shows, that a visitor sees nothing, and that a student isn't told who else has booked or anyone's address. The tests cover races, lost replies and crashes. They compare the server with plain lists over generated steps, which change shifts, machines, ratings, accounts and the time zone, and pass midnight. Students see the total load, so someone who can see who is at a machine may work out that person's points.
+Everything else is only tested too. That includes the mail, all that the page shows, that a visitor sees nothing, and that a student isn't told who else has booked or anyone's address. The tests cover races, lost replies and crashes. They compare the server with plain lists over generated steps, which change shifts, machines, ratings, accounts and the time zone, and pass midnight. test/full_term.py times the built server with twelve machines booked solid for a term. Students see the total load, so someone who can see who is at a machine may work out that person's points.
 
     stet prove --thorough
-    stet test --thorough --scripts    # needs Chromium
+    stet test --thorough --scripts    # needs Chromium and Python 3
     stet accept                       # records the saved types, after they change
 
 ## Reading the code

@@ -1,5 +1,5 @@
-// The shop's clock, which says what's over. It never goes back, or a booking that had ended would
-// be upcoming again. Where the clock on the wall does, this one waits for it to catch up.
+// The shop's clock, which says what's over. If it went back, a booking that had ended would be
+// upcoming again. So where a zone turns the clock on the wall back, this one waits for it.
 import tzdata
 import zone { Zone }
 import ../share/shop_time { ShopTime }
