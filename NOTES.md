@@ -4,7 +4,7 @@
 The brief is silent on these. Each has the answer that the app gives today.
 
 - **Should a lowered rating reach a booking that's under way?** Today no new rating does, since "future" means that it hasn't begun. So a student whose rating is lowered or taken away stays on the machine at the old points, and the sign-off doesn't point that out. The supervisor can end the booking. The alternative is for the sign-off to end it.
-- **Is there a limit on how much one student books?** No, so one can hold a machine for a whole term. If they then lose those bookings they get a mail for each, and a decision that would cancel more than about 8,000 at once is too large to send, or 3,000 if their name is very long. Disabling the account always works.
+- **Is there a limit on how much one student books?** No, so one can hold a machine for a whole term. If they then lose those bookings they get a mail for each, and a decision that would cancel more than about 9,000 at once is too large to send, or 3,000 if their name is very long. Disabling the account has no such limit.
 - **May a shift's points change partway through?** A shift has one figure for all its hours. So if a second supervisor leaves at noon, it can't be lowered below what the morning used, and the afternoon can still be booked up to both people's points. The only way round is to cancel the rest, with its bookings, and post it again. The alternative is to split the shift at the present.
 - **What if a new time zone would turn the shop's clock back?** Until the sheet has a booking that has begun, it goes back, since a new shop starts in UTC. After that it stands still until the new zone catches up, and the sheet says so. A zone that's set too far east by mistake therefore costs the empty hours that it skipped, and any booking that falls due before it's noticed. The alternative is to let the clock go back over hours in which nothing was booked.
 - **What if the server's own clock is wrong?** The shop's follows it, both ways. If it's set back, bookings that were over are upcoming again, at their old points, even for a student who is no longer rated. The alternative is never to follow it back, but then one wrong date in the future would close the shop until that date.
