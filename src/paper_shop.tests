@@ -104,14 +104,21 @@ fn PaperShop.end_all(edit self, is_lost: fn(Line) -> Bool) {
 
 // ## What a supervisor decides
 
+// If a booking is cut in two, its second part has no id yet.
 pub fn PaperShop.rate(edit self, student: Int, kind: Int, points: Int) -> Bool {
   if @people[student].is_supervisor or @people[student].points[kind] == points { return false }
   @people[student].points[kind] = points
   for line in copy @lines {
-    if line.student != student or line.machine / 2 != kind or line.span.from <= @now { continue }
-    @lines.retain(other => other.id != line.id)
-    repriced = Line { ..line, points }
-    if @fits(repriced) { @lines.push(repriced) } else { @people[student].notices.push(line.id) }
+    if line.student != student or line.machine / 2 != kind or line.span.to <= @now { continue }
+    if line.span.has(@now) and 0 < points <= line.points { continue }
+    @end(line, is_told: false)
+    rest = if line.span.from < @now {
+      Line { ..line, id: "", span: Span { ..line.span, from: @now }, points }
+    } else {
+      Line { ..line, points }
+    }
+
+    if @fits(rest) { @lines.push(rest) } else { @people[student].notices.push(line.id) }
   }
 
   true

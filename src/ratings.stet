@@ -81,6 +81,8 @@ export mutation sign_off(
     is_promotion_fair(old db, db, seen.value, (old db).shop_time((old tx).now))
   }
 
+  claim if succeeds { is_watched_as_rated(db, seen.value, (old db).shop_time((old tx).now)) }
+
   RatingChange { student_id, kind, to: level, .. } = seen.value
   check_is_student(tx, student_id)
   (user, now) = (User.of_staff(staff), db.shop_time(tx.now))
@@ -115,6 +117,21 @@ spec fn is_promotion_fair(
         }
       } else {
         kept == was
+      }
+    }
+  }
+}
+
+// From the present half hour on, the student holds no machine of that kind without a rating, or at
+// fewer points than it takes. This relies on nothing about what was saved before.
+spec fn is_watched_as_rated(db: State, change: RatingChange, now: ShopTime) -> Bool {
+  every day: Date {
+    every id: Text {
+      if db.booking(day, id) is some(booking)
+          and booking.student_id == change.student_id
+          and booking.kind == change.kind
+          and now <= ShopTime { day, slot: booking.period.to - 1 } {
+        change.to.points is some(points) and points <= booking.points
       }
     }
   }

@@ -110,6 +110,7 @@ fn Shops.take_step(edit self, step: Step) {
       before = copy @paper
       is_accepted = @paper.rate(student, Int(kind), [0, 3, 2, 1][Int(level)])
       send_expecting(@admin, Server.ratings.sign_off(Seen.of(change), ""), is_accepted)
+      @name_new_line(student)
       if is_accepted { @expect_warned(change.lost, before) }
     }
     :take_out(machine, back_on) => {
@@ -185,6 +186,13 @@ fn Shops.reserve(edit self, student: Int, machine: Int, span: Span) {
   @paper.lines.push(Line { ..line, id: @clients[student].send(call) })
 }
 
+// The second part of a booking that was cut in two is the student's first that isn't over.
+fn Shops.name_new_line(edit self, student: Int) {
+  position = @paper.lines.find_where(line => line.id.is_empty()) else return
+  upcoming = @admin.send(Server.students.progress(@student_ids[student])).upcoming
+  @paper.lines[position].id = upcoming[0].id
+}
+
 fn Shops.set_status(self, machine: Int, status: Status, is_accepted: Bool, before: PaperShop) {
   change = @admin.send(Server.machines.status_change(@machine_ids[machine], status))
   send_expecting(@admin, Server.machines.set_status(Seen.of(change)), is_accepted)
@@ -198,8 +206,10 @@ fn Shops.find(self, shift: Watch) -> ListedShift {
 
 // The supervisor was shown just the bookings that their decision then cost.
 fn Shops.expect_warned(self, shown: [ShownBooking], before: PaperShop) {
-  lost =
-    before.lines.filter(was => not @paper.lines.any(it => it.id == was.id and it.span == was.span))
+  lost = before.lines.filter(was => was.span.times().any(time => {
+    not @paper.lines.any(it => it.student == was.student and it.span.has(time))
+  }))
+
   expect shown.map(it => copy it.id).sorted() == lost.map(it => copy it.id).sorted()
 }
 
@@ -369,5 +379,22 @@ test "they agree through a night that has every kind of step" with scenarios {
     :take_out(0, :tuesday),
     :cancel_shift(2),
     :post(:tuesday, Hours { start: 3, extra_slots: 2 }, 0, true),
+  ])
+}
+
+// At 10:00 pm Ann's booking is in its first half hour, Bo's is in its last, and Cy's is next.
+test "they agree on any two sign-offs while bookings are under way" (
+  student: Three,
+  extra_half_hours: Three,
+  first: Level,
+  second: Level,
+) with scenarios {
+  set_time_limit(120s)
+  kind = if student == 1 { Kind.mill } else { Kind.lathe }
+  compare_through([
+    :pass(2),
+    :rate(student, kind, first),
+    :pass(extra_half_hours),
+    :rate(student, kind, second),
   ])
 }

@@ -62,12 +62,15 @@ pub spec fn State.rating(self, student_id: Str, kind: Kind) -> Level {
   rating_on(@cards.row(student_id), student_id, kind)
 }
 
-// Whether every booking that hasn't begun takes the points of its student's present rating.
+// Whether every booking that isn't over takes the points of its student's present rating. One
+// that's under way may take more, since a promotion doesn't reach it.
 pub spec fn State.follows_ratings(self, now: ShopTime) -> Bool {
   every day: Date {
     every id: Text {
-      if @booking(day, id) is some(booking) and now.is_before(day, booking.period) {
-        @rating(booking.student_id, booking.kind).points == booking.points
+      if @booking(day, id) is some(booking) and not now.is_after(day, booking.period) {
+        @rating(booking.student_id, booking.kind).points is some(points)
+          and points <= booking.points
+          and (points == booking.points or not now.is_before(day, booking.period))
       }
     }
   }
