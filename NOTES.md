@@ -3,14 +3,12 @@
 ## Open questions
 The brief is silent on these. Each has the answer that the app gives today.
 
-- **Should a lowered rating reach a booking that's under way?** Today no new rating does, since "future" means that it hasn't begun. So a student whose rating is lowered or taken away stays on the machine at the old points, and the sign-off doesn't point that out. The supervisor can end the booking. The alternative is for the sign-off to end it.
 - **Is there a limit on how much one student books?** No, so one can hold a machine for a whole term. If they then lose those bookings they get a mail for each, and a decision that would cancel more than about 9,000 at once is too large to send, or 3,000 if their name is very long. Disabling the account has no such limit.
 - **May a shift's points change partway through?** A shift has one figure for all its hours. So if a second supervisor leaves at noon, it can't be lowered below what the morning used, and the afternoon can still be booked up to both people's points. The only way round is to cancel the rest, with its bookings, and post it again. The alternative is to split the shift at the present.
 - **What if a new time zone would turn the shop's clock back?** Until the sheet has a booking that has begun, it goes back, since a new shop starts in UTC. After that it stands still until the new zone catches up, and the sheet says so. A zone that's set too far east by mistake therefore costs the empty hours that it skipped, and any booking that falls due before it's noticed. The alternative is to let the clock go back over hours in which nothing was booked.
 - **What if the server's own clock is wrong?** The shop's follows it, both ways. If it's set back, bookings that were over are upcoming again, at their old points, even for a student who is no longer rated. The alternative is never to follow it back, but then one wrong date in the future would close the shop until that date.
 - **Does a student who is made a supervisor keep their bookings?** Yes. They hold their machines and points, and can be canceled but not rerated. The alternative is to cancel them, as disabling an account does.
 - **May students see the load?** Yes, and so may anyone who creates an account. Someone who sees who is alone at a machine can work out that person's rating from it. Showing only whether they'd fit would give away less.
-- **What happens when a rating is lowered?** Its future bookings take more points, and might no longer fit. Those that fit are kept at the new points, and the rest are canceled. The supervisor sees which before saving, and the student is told.
 - **May a student who hasn't been rated reserve?** No. Anyone can create an account, so the first rating is how the supervisor lets a student onto a kind of machine.
 - **Can two supervisors be on at once?** Shifts never overlap, so post one shift with both people's points.
 - **How many points is "several"?** A beginner takes 3, an improving student 2 and a practiced student 1.
@@ -20,18 +18,18 @@ Attention
 1. The attention booked at any moment never exceeds the shift's points, even when machines stand idle.
 2. Every booking lies within one shift, and no two shifts overlap.
 3. No machine has two students at once, and no student has two machines at once.
-4. A booking takes the points of its student's rating on that kind of machine, as that was when it began. Nobody reserves a kind that they aren't rated on, or a machine that's out of service.
+4. A booking takes the points of its student's rating on that kind of machine, or more if they were promoted after it began. Nobody reserves a kind that they aren't rated on, or a machine that's out of service.
 
 Ratings
 
 5. Only a supervisor can change a rating, and never their own.
-6. A promotion frees points in that student's future bookings on that kind of machine alone, and cancels nothing. A lowered rating cancels only those that no longer fit.
+6. A promotion frees points in that student's future bookings on that kind of machine alone, and cancels nothing. Once a sign-off is saved, its student holds no machine of that kind, from the present half hour on, without a rating or at fewer points than the rating takes. It ends only the bookings that no longer fit.
 
 Who may do what
 
 7. Only a supervisor can change the machines, the shifts or the shop's time zone.
 8. A student reserves only for themselves, and cancels only their own bookings. A supervisor can cancel anyone's.
-9. Nobody loses a booking to someone else's decision without being told.
+9. Nobody loses any part of a booking to someone else's decision without being told.
 10. Nobody can reserve a half hour that's over, or change what was booked in one. Once the sheet has a booking that has begun, no change turns the shop's clock back. None ever puts it forward into a booking.
 
 Who may see what
@@ -45,6 +43,10 @@ Who may see what
 - All times are on the shop's clock, whose time zone a supervisor sets. It starts as UTC. Setting it leaves shifts and bookings at the same times on that clock, and is refused if the clock would jump into or past a booking. When daylight saving time ends, the clock stands still through the hour that's repeated.
 - The half hour that's under way can still be reserved, so a student can walk in.
 - Ending a booking that's under way frees the present half hour too. The half hours before it stay on the sheet.
+- A lowered rating keeps the future bookings that fit, at the new points, and cancels the rest.
+- It reaches the booking that's under way too, from the present half hour on, unless that already takes at least the new points. If the rest fits in every half hour, it goes on at those points, as a second booking if any of it is over. If it doesn't fit, or the rating is removed, it's ended.
+- A sign-off says first what will happen to those bookings, and asks again if that changes.
+- A promotion leaves a booking that's under way alone. The exception is one that takes fewer points than even the new rating does, as after an earlier release lowered a rating. Rule 6 has that raised or ended, as for a lowered rating.
 - A shift can't be shortened past its bookings, or given fewer points than are booked. One that's over can't be posted or changed.
 - A shift can be posted for up to 26 weeks in a row. If one week clashes, none is posted. After that, each week is changed by itself.
 - Canceling a shift, taking a machine out of service, retiring one or disabling an account cancels the bookings that depended on it. A shift that's canceled partway keeps its half hours that are over.

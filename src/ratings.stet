@@ -1,4 +1,4 @@
-// A supervisor rates a student on one kind of machine, and their future bookings follow.
+// A supervisor rates a student on one kind of machine, and their bookings follow.
 import calls { Seen }
 import time { Date }
 import server/backend { Now, Staff, Tx, User }
@@ -14,13 +14,20 @@ import ./roles
 import ./sheet { Booking, Sheet }
 import ./state { Entry, State }
 
-// What a supervisor agrees to when they sign. `lost` has the bookings that would no longer fit.
+pub type Outcome = left_alone | repriced | ended
+
+// What a lowered or removed rating does to the booking that's under way.
+pub data UnderWay { booking: ShownBooking, outcome: Outcome }
+
+// What a supervisor agrees to when they sign. `lost` has the future bookings that would no longer
+// fit.
 pub data RatingChange {
   student_id: Text,
   kind: Kind,
   from: Level,
   to: Level,
   lost: List<ShownBooking>,
+  under_way: UnderWay? = none,
 }
 
 // `kept` counts the future bookings that would stay, at the new points.
@@ -48,15 +55,26 @@ fn preview_of(
   claim if succeeds { result.change.from == db.rating(student_id, kind) }
 
   rerating = Rerating { student_id, kind, points: to.points, now }
-  affected = db.unfinished_bookings(now).filter(entry => rerating.affects(entry.day, entry.booking))
-  lost = affected
-    .filter(entry => rerating.cancels(entry.day, db.sheet(entry.day), entry.booking))
-    .filter_map(entry => bookings.shown(db, user, now, entry))
   from = access.card(db, user, student_id).level(kind)
-  Preview {
-    kept: affected.size - lost.size,
-    change: RatingChange { student_id, kind, from, to, lost },
+  theirs = db.unfinished_bookings(now).filter(entry => rerating.is_about(entry.booking))
+  future = theirs.filter(entry => now.is_before(entry.day, entry.booking.period))
+  lost = future
+    .filter(entry => outcome_of(db, rerating, entry) is :ended)
+    .filter_map(entry => bookings.shown(db, user, now, entry))
+  var change = RatingChange { student_id, kind, from, to, lost }
+  if theirs.first_where(entry => not now.is_before(entry.day, entry.booking.period)) is some(entry)
+      and (Int(to) < Int(from) or rerating.affects(entry.day, entry.booking))
+      and bookings.shown(db, user, now, entry) is some(booking) {
+    change.under_way = UnderWay { booking, outcome: outcome_of(db, rerating, entry) }
   }
+
+  Preview { change, kept: future.size - lost.size }
+}
+
+fn outcome_of(db: State, rerating: Rerating, entry: Entry) -> Outcome {
+  Entry { day, booking, .. } = entry
+  if not rerating.affects(day, booking) { return :left_alone }
+  if rerating.cancels(day, db.sheet(day), booking) { :ended } else { :repriced }
 }
 
 export mutation sign_off(
@@ -81,7 +99,9 @@ export mutation sign_off(
     is_promotion_fair(old db, db, seen.value, (old db).shop_time((old tx).now))
   }
 
-  claim if succeeds { is_watched_as_rated(db, seen.value, (old db).shop_time((old tx).now)) }
+  claim if succeeds {
+    is_watched_as_rated(db, seen.value, (old db).shop_time((old tx).now))
+  }
 
   RatingChange { student_id, kind, to: level, .. } = seen.value
   check_is_student(tx, student_id)
@@ -96,7 +116,8 @@ export mutation sign_off(
 }
 
 // The brief's rule, in its own words: a promotion frees points in that student's future bookings on
-// that kind of machine alone. It relies on each of those having had its old rating's points.
+// that kind of machine alone. It relies on each of those having had its old rating's points, and on
+// one that's under way not taking fewer than even the new rating does.
 spec fn is_promotion_fair(
   before: State,
   after: State,
@@ -116,7 +137,7 @@ spec fn is_promotion_fair(
             and kept == Booking { ..booking, points }
         }
       } else {
-        kept == was
+        kept == was or (day == now.day and not is_watched_as_rated(before, change, now))
       }
     }
   }
@@ -185,31 +206,28 @@ fn rerate_day(edit db: State, edit tx: Tx, rerating: Rerating, day: Date) {
 
   sheet = db.sheet(day)
   if not sheet.bookings.any((_, booking) => rerating.affects(day, booking)) { return }
-  changed = rerating.applied(day, sheet)
+  rest_id = tx.new_id()
+  if sheet.bookings.has(rest_id) { panic("a new id has never been used") }
   for id, booking in sheet.bookings {
     invariant db.has_same_shop(old db) and identical(db.sheets, old db.sheets)
     invariant every other, was in sheet.bookings {
-      _rest.has(other) or changed.bookings.has(other) or db.has_told(was.student_id, other)
+      _rest.has(other)
+        or not rerating.cancels(day, sheet, was)
+        or db.has_told(was.student_id, other)
     }
 
-    if not changed.bookings.has(id) {
+    if rerating.cancels(day, sheet, booking) {
       notices.tell(edit db, edit tx, Entry { day, id, booking }, why_lost(rerating))
     }
   }
 
-  db.sheets.put(day, changed)
+  db.sheets.put(day, rerating.applied(day, sheet, rest_id))
 }
 
-// Each booking on this day's sheet has been treated fairly, each loss told, and none added.
+// The rating has been applied to this day's sheet, and each loss told.
 spec fn is_rerated(rerating: Rerating, day: Date, sheet: Sheet, after: State) -> Bool {
-  every id: Text {
-    now = after.booking(day, id)
-    if sheet.bookings.get(id) is some(was) {
-      rerating.is_fair(day, sheet, was, now)
-        and (now is not none or after.has_told(was.student_id, id))
-    } else {
-      now is none
-    }
+  rerating.is_applied(day, sheet, after.sheet(day)) and every id, was in sheet.bookings {
+    if rerating.cancels(day, sheet, was) { after.has_told(was.student_id, id) }
   }
 }
 

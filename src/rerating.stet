@@ -4,74 +4,119 @@ must only panic explicitly
 import time { Date }
 import ../share/shop_time { ShopTime, Slot }
 import ../share/skills { Kind, Points }
-import ./sheet { Booking, Sheet }
+import ./sheet { Booking, Sheet, is_ended }
 
 // From `now` on, a student takes `points` on one kind of machine. With none, they may not use it.
 pub data Rerating { student_id: Text, kind: Kind, points: Points?, now: ShopTime }
 
+// It reaches a booking that's under way only to end it or to raise its points.
 pub fn Rerating.affects(self, day: Date, booking: Booking) -> Bool {
   claim result
     == (booking.student_id == @student_id
       and booking.kind == @kind
-      and (day > @now.day or (day == @now.day and booking.period.from > @now.slot)))
+      and (day > @now.day
+        or (day == @now.day and booking.period.from > @now.slot)
+        or (day == @now.day
+          and booking.period.has(@now.slot)
+          and not (@points is some(points) and points <= booking.points))))
 
-  booking.student_id == @student_id
-    and booking.kind == @kind
-    and @now.is_before(day, booking.period)
+  if not @is_about(booking) or @now.is_after(day, booking.period) { return false }
+  points = @points else return true
+  points > booking.points or @now.is_before(day, booking.period)
 }
 
-// Whether this booking of the sheet's would be lost. It's far cheaper to ask than `applied` is.
+pub fn Rerating.is_about(self, booking: Booking) -> Bool {
+  booking.student_id == @student_id and booking.kind == @kind
+}
+
+// Whether this booking of the sheet's would be lost, or the rest of it if it's under way. It's far
+// cheaper to ask than `applied` is.
 pub fn Rerating.cancels(self, day: Date, sheet: Sheet, booking: Booking) -> Bool {
   if not @affects(day, booking) { return false }
   points = @points else return true
-  not sheet.can_spare(booking, points)
+  not sheet.can_spare(booking, points, @now.slots_over(day))
 }
 
-// Gives each booking that's affected its new points, and removes those that then wouldn't fit.
-pub fn Rerating.applied(self, day: Date, sheet: Sheet) -> Sheet {
+// Gives each booking that's affected its new points, and ends those that then wouldn't fit. If that
+// cuts one in two, its second part is `rest_id`.
+pub fn Rerating.applied(self, day: Date, sheet: Sheet, rest_id: Str) -> Sheet {
+  proved require not sheet.bookings.has(rest_id)
   claim identical(result.shifts, sheet.shifts)
-  claim every id, _ in result.bookings { sheet.bookings.has(id) }
-  claim every id, booking in sheet.bookings {
-    @is_fair(day, sheet, booking, result.bookings.get(id))
-  }
+  claim @is_applied(day, sheet, result)
 
-  claim every id, booking in sheet.bookings {
-    result.bookings.has(id) != @cancels(day, sheet, booking)
-  }
-
+  slot = @now.slots_over(day)
   var changed = copy sheet
   for id, booking in sheet.bookings {
     invariant identical(changed.shifts, sheet.shifts)
-    invariant every other, _ in changed.bookings { sheet.bookings.has(other) }
+    invariant every other, added in changed.bookings {
+      sheet.bookings.has(other)
+        or (other == rest_id and any cut_id, was in sheet.bookings {
+          not _rest.has(cut_id) and @cuts(day, sheet, was) and @is_rest_of(day, was, added)
+        })
+    }
+
     invariant every other, was in sheet.bookings {
       now = changed.bookings.get(other)
-      if _rest.has(other) { now == was } else { @is_fair(day, sheet, was, now) }
+      if _rest.has(other) {
+        now == was
+      } else {
+        @is_fair(day, sheet, was, now)
+          and if @cuts(day, sheet, was) { @is_rest_of(day, was, changed.bookings.get(rest_id)) }
+      }
     }
 
     // A student's bookings never overlap, so what happens to one makes no room for another.
     invariant every other, was in sheet.bookings {
       if _rest.has(other) and was.student_id == @student_id {
-        every slot in was.period.from..was.period.to { changed.load(slot) == sheet.load(slot) }
+        every time in was.period.from..was.period.to { changed.load(time) == sheet.load(time) }
       }
     }
 
     if not @affects(day, booking) { continue }
     changed = if @points is some(points) {
-      changed.repriced(id, points)
+      changed.repriced(id, points, slot, rest_id)
     } else {
-      changed.without_booking(id)
+      changed.ending(id, slot)
     }
   }
 
   changed
 }
 
+// Each booking has been treated fairly, and the only new one is the rest of one that was cut.
+pub spec fn Rerating.is_applied(self, day: Date, before: Sheet, after: Sheet) -> Bool {
+  (every id, was in before.bookings {
+    @is_fair(day, before, was, after.bookings.get(id))
+      and if @cuts(day, before, was) {
+        any _, added in after.bookings { @is_rest_of(day, was, added) }
+      }
+  })
+    and every id, added in after.bookings {
+      before.bookings.has(id) or any _, was in before.bookings {
+        @cuts(day, before, was) and @is_rest_of(day, was, added)
+      }
+    }
+}
+
 // Any other booking is left as it was. One that's affected is kept at the new points if its shift
 // can spare them. It's only lost if those are more than it had, so a promotion never costs anyone a
-// booking.
-pub spec fn Rerating.is_fair(self, day: Date, sheet: Sheet, was: Booking, now: Booking?) -> Bool {
+// booking. Either way, its half hours that are over stay as they were.
+spec fn Rerating.is_fair(self, day: Date, sheet: Sheet, was: Booking, now: Booking?) -> Bool {
   if not @affects(day, was) { return now == was }
-  points = @points else return now is none
-  if sheet.can_spare(was, points) { return now == Booking { ..was, points } }
-  now is none and points > was.points
+  slot = @now.slots_over(day)
+  points = @points else return is_ended(was, now, slot)
+  if slot <= was.period.from and sheet.can_spare(was, points, slot) {
+    return now == Booking { ..was, points }
+  }
+
+  is_ended(was, now, slot) and points > was.points
+}
+
+// Whether this booking of the sheet's is kept, but in two parts, since some of it is over.
+spec fn Rerating.cuts(self, day: Date, sheet: Sheet, was: Booking) -> Bool {
+  @affects(day, was) and not @cancels(day, sheet, was) and was.period.from < @now.slots_over(day)
+}
+
+spec fn Rerating.is_rest_of(self, day: Date, was: Booking, added: Booking?) -> Bool {
+  added is some(rest) and rest.carries_on(was, @now.slots_over(day)) and rest.points == @points
 }

@@ -7,6 +7,7 @@ import ../share/skills { Level }
 import ./bookings
 import ./main { play }
 import ./ratings
+import ./sheet { Shift }
 import ./students
 import ./test_shop { Shop, hours, id_of, march, open_shop, rate, reasons_given }
 
@@ -188,4 +189,23 @@ test "an open sign-off that would now end the booking says so, and takes a secon
     office.click("Sign off")
     expect held(ann).is_empty()
   })
+}
+
+// An earlier release left a lowered student at their old points, so one can be promoted and still
+// take too few.
+test "a rating raises a booking that's under way at too few points, whichever way it went" {
+  booking = Booking {
+    student_id: "ann",
+    machine_id: "1",
+    kind: :lathe,
+    period: hours(9, 12),
+    points: 1,
+  }
+
+  before =
+    Sheet {}.with_shift("am", Shift { hours: hours(9, 13), points: 6 }).with_booking("a", booking)
+  now = ShopTime { day: march(2), slot: 20 }
+  after =
+    Rerating { student_id: "ann", kind: :lathe, points: 2, now }.applied(march(2), before, "b")
+  expect hours(9, 13).slots().map(slot => after.load(slot)) == [1, 1, 2, 2, 2, 2, 0, 0]
 }

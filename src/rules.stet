@@ -17,11 +17,12 @@ pub fn guard_bookings(
 ) {
   kept_own = tx.keeps_rule(
     "a student books and cancels only for themselves",
-    only_own_bookings(before, after, tx.user_id, is_supervisor),
+    only_own_bookings(before, after, clock, tx.user_id, is_supervisor),
   )
   proved require kept_own
 
-  kept_rated = tx.keeps_rule("a booking takes its rating's points", booked_as_rated(before, after))
+  kept_rated =
+    tx.keeps_rule("a booking takes its rating's points", booked_as_rated(before, after, clock))
   proved require kept_rated
 
   kept_in_service = tx.keeps_rule(
@@ -36,8 +37,10 @@ pub fn guard_bookings(
   kept_past = tx.keeps_rule("the past is never changed", past_is_fixed(before, after, clock))
   proved require kept_past
 
-  kept_told =
-    tx.keeps_rule("nobody loses a booking untold", losses_are_told(before, after, tx.user_id))
+  kept_told = tx.keeps_rule(
+    "nobody loses a booking untold",
+    losses_are_told(before, after, clock, tx.user_id),
+  )
   proved require kept_told
 
   kept_points = tx.keeps_rule(
@@ -47,35 +50,56 @@ pub fn guard_bookings(
   proved require kept_points
 
   kept_following = tx.keeps_rule(
-    "a rating changes just that student's future bookings on that kind",
+    "a rating changes just that student's bookings on that kind",
     bookings_follow_ratings(before, after, clock),
   )
   proved require kept_following
 }
 
 // A student reserves only for themselves, and changes only their own bookings.
-fn only_own_bookings(before: State, after: State, user_id: Str, is_supervisor: Bool) -> Bool {
-  all_changed_bookings(before, after, (_, _, was, now) => match (was, now) {
-    (none, some(added)) => added.student_id == user_id
+fn only_own_bookings(
+  before: State,
+  after: State,
+  clock: ShopTime,
+  user_id: Str,
+  is_supervisor: Bool,
+) -> Bool {
+  all_changed_bookings(before, after, (day, _, was, now) => match (was, now) {
+    (none, some(added)) => added.student_id == user_id or is_rest(before, after, clock, day, added)
     (some(previous), _) => is_supervisor or previous.student_id == user_id
     (none, none) => true
   })
 }
 
+// Whether a booking that has been added is only the rest of one that was under way, and that a new
+// rating has cut in two.
+fn is_rest(before: State, after: State, clock: ShopTime, day: Date, added: Booking) -> Bool {
+  is_rerated(before, after, added) and before.sheet(day).bookings.any((_, whole) => {
+    added.carries_on(whole, clock.slots_over(day)) and added.points > whole.points
+  })
+}
+
+// Whether a booking that has been cut at the present goes on as another, so that no time is lost.
+fn is_carried_on(after: State, clock: ShopTime, day: Date, whole: Booking) -> Bool {
+  after.sheet(day).bookings.any((_, rest) => rest.carries_on(whole, clock.slots_over(day)))
+}
+
 // A new booking takes the points of its student's rating on that machine's kind.
-fn booked_as_rated(before: State, after: State) -> Bool {
-  all_changed_bookings(before, after, (_, _, was, now) => {
+fn booked_as_rated(before: State, after: State, clock: ShopTime) -> Bool {
+  all_changed_bookings(before, after, (day, _, was, now) => {
     if was is not none { return true }
     added = now else return true
-    machine = after.machines.get(added.machine_id) else return false
-    machine.kind == added.kind and is_as_rated(after, added)
+    is_as_rated(after, added)
+      and (after.machines.get(added.machine_id)?.kind == added.kind
+        or is_rest(before, after, clock, day, added))
   })
 }
 
 // This can be broken by adding a booking, or by changing a machine.
 fn machines_work(before: State, after: State, clock: ShopTime) -> Bool {
   for_new_bookings = all_changed_bookings(before, after, (day, _, was, now) => {
-    if was is none and now is some(added) { works(after, added.machine_id, day) } else { true }
+    (none, some(added)) = (was, now) else return true
+    works(after, added.machine_id, day) or is_rest(before, after, clock, day, added)
   })
 
   for_new_bookings and after.machines.all_changes(before.machines, (id, was, now) => {
@@ -117,45 +141,52 @@ fn part_before(booking: Booking?, slot: Int) -> Booking? {
   Booking { ..whole, period: Period { from: whole.period.from, to: min(whole.period.to, slot) } }
 }
 
-fn losses_are_told(before: State, after: State, user_id: Str) -> Bool {
-  all_changed_bookings(before, after, (_, id, was, now) => {
+fn losses_are_told(before: State, after: State, clock: ShopTime, user_id: Str) -> Bool {
+  all_changed_bookings(before, after, (day, id, was, now) => {
     previous = was else return true
     now?.period == previous.period
       or previous.student_id == user_id
       or after.notices.has((previous.student_id, id))
+      or is_carried_on(after, clock, day, previous)
   })
 }
 
-// A booking's points change only if it's in the future, and its student has just been rated on its
-// kind of machine.
+// A booking's points change only if its student has just been rated on its kind of machine. Once it
+// has begun, they can only rise.
 fn only_ratings_move_points(before: State, after: State, clock: ShopTime) -> Bool {
   all_changed_bookings(before, after, (day, _, was, now) => {
     (some(previous), some(edited)) = (was, now) else return true
     edited.points == previous.points
-      or (clock.is_before(day, previous.period)
+      or ((clock.is_before(day, previous.period) or edited.points > previous.points)
         and is_rerated(before, after, previous)
         and is_as_rated(after, edited))
   })
 }
 
-// A change of rating reaches every such booking, and cancels only those that would take more than
-// their shift can spare.
+// A change of rating reaches every such booking that's in the future, and one that's under way at
+// too few points. It ends only those that would take more than their shift can spare.
 fn bookings_follow_ratings(before: State, after: State, clock: ShopTime) -> Bool {
   if after.cards.all_changes(before.cards, (_, _, _) => false) { return true }
   before.days_from(clock.day).all(day => day_follows_ratings(before, after, clock, day))
 }
 
 fn day_follows_ratings(before: State, after: State, clock: ShopTime, day: Date) -> Bool {
-  (sheet, kept) = (before.sheet(day), after.sheet(day).bookings)
+  (sheet, kept, slot) = (before.sheet(day), after.sheet(day).bookings, clock.slots_over(day))
   sheet.bookings.all((id, booking) => {
     now = kept.get(id)
-    if not clock.is_before(day, booking.period) or not is_rerated(before, after, booking) {
+    if clock.is_after(day, booking.period) or not is_rerated(before, after, booking) {
       return now == booking
     }
 
-    points = level(after, booking.student_id, booking.kind).points else return now is none
-    if now is not none { return now == Booking { ..booking, points } }
-    points > booking.points and not sheet.can_spare(booking, points)
+    is_ended = now == part_before(booking, slot)
+    points = level(after, booking.student_id, booking.kind).points else return is_ended
+    if points <= booking.points and not clock.is_before(day, booking.period) {
+      return now == booking
+    }
+
+    if not is_ended { return now == Booking { ..booking, points } }
+    points > booking.points
+      and (is_carried_on(after, clock, day, booking) or not sheet.can_spare(booking, points, slot))
   })
 }
 

@@ -12,6 +12,15 @@ pub data Shift { hours: Period, points: Points, title: ShiftTitle = "" }
 // `points` is how much attention it takes, for as long as it lasts.
 pub data Booking { student_id: Text, machine_id: Text, kind: Kind, period: Period, points: Points }
 
+// Whether this is all that's left of `whole` from `slot` on, after it was cut there. Only its
+// points may differ.
+pub fn Booking.carries_on(self, whole: Booking, slot: Int) -> Bool {
+  self == Booking { ..whole, period: @period, points: @points }
+    and whole.period.from < slot
+    and @period.from == slot
+    and @period.to == whole.period.to
+}
+
 // Both maps go by id.
 pub data Sheet { shifts: Map<Text, Shift> = Map(), bookings: Map<Text, Booking> = Map() }
   where is_sound(shifts, bookings)
@@ -173,13 +182,18 @@ pub fn Sheet.ending(self, id: Str, slot: Slot) -> Sheet {
 
   claim if result.bookings.get(id) is some(kept) { kept.period.to <= slot }
   claim is_ended(@bookings.get(id), result.bookings.get(id), slot)
+  claim if @bookings.get(id) is some(was) {
+    every other: Slot {
+      result.load(other) == @load(other) - if other < slot { 0 } else { share_of(was, other) }
+    }
+  }
 
   booking = @bookings.get(id) else return self
   if slot <= booking.period.from { return @without_booking(id) }
   period = Period { from: booking.period.from, to: min(slot, booking.period.to) }
   var bookings = copy @bookings
   bookings[id] = Booking { ..booking, period }
-  sound_sheet(@shifts, bookings)
+  sound_sheet(copy @shifts, bookings)
 }
 
 // The half hours before `slot` stay, just as they were booked, and no others do.
@@ -192,35 +206,55 @@ pub spec fn is_ended(before: Booking?, after: Booking?, slot: Int) -> Bool {
     and kept.period.to == min(was.period.to, slot)
 }
 
-// Changes a booking's points, or removes it if its shift can't spare that many.
-pub fn Sheet.repriced(self, id: Str, points: Points) -> Sheet {
+// Changes a booking's points from `slot` on, or ends it there if its shift can't spare that many.
+// If it began earlier, those half hours stay as they were, and the rest is booked as `rest_id`.
+pub fn Sheet.repriced(self, id: Str, points: Points, slot: Slot, rest_id: Str) -> Sheet {
+  proved require @bookings.get(id) is some(was)
+    and slot < was.period.to
+    and (slot <= was.period.from or not @bookings.has(rest_id))
+
   claim identical(result.shifts, @shifts)
-  claim every other: Text {
-    other == id or result.bookings.get(other) == @bookings.get(other)
-  }
-
-  claim if @bookings.get(id) is some(was) and @can_spare(was, points) {
-    result.bookings.get(id) == Booking { ..was, points }
-  } else {
-    not result.bookings.has(id)
-  }
-
-  claim if @bookings.get(id) is some(was) and points <= was.points { result.bookings.has(id) }
   claim if @bookings.get(id) is some(was) {
-    every slot: Slot { was.period.has(slot) or result.load(slot) == @load(slot) }
+    if slot <= was.period.from and @can_spare(was, points, slot) {
+      result.bookings.get(id) == Booking { ..was, points }
+    } else {
+      is_ended(was, result.bookings.get(id), slot)
+    }
+  }
+
+  claim every other: Text {
+    if other == rest_id
+        and @bookings.get(id) is some(was)
+        and was.period.from < slot
+        and @can_spare(was, points, slot) {
+      result.bookings.get(other) is some(rest)
+        and rest.carries_on(was, slot)
+        and rest.points == points
+    } else {
+      other == id or result.bookings.get(other) == @bookings.get(other)
+    }
+  }
+
+  claim if @bookings.get(id) is some(was) and points <= was.points { @can_spare(was, points, slot) }
+  claim if @bookings.get(id) is some(was) {
+    every other: Slot { was.period.has(other) or result.load(other) == @load(other) }
   }
 
   booking = @bookings.get(id) else return self
-  @with_booking(id, Booking { ..booking, points }) catch _ { @without_booking(id) }
+  ended = @ending(id, slot)
+  period = Period { from: max(slot, booking.period.from), to: booking.period.to }
+  new_id = if booking.period.from < slot { rest_id } else { id }
+  ended.with_booking(new_id, Booking { ..booking, period, points }) catch _ { ended }
 }
 
-// Whether one of this sheet's bookings would still fit if it took `points`. `repriced` doesn't ask
-// this, but finds out by trying.
-pub fn Sheet.can_spare(self, booking: Booking, points: Points) -> Bool {
+// Whether one of this sheet's bookings would still fit if it took `points` from `from` on.
+// `repriced` doesn't ask this, but finds out by trying.
+pub fn Sheet.can_spare(self, booking: Booking, points: Points, from: Slot) -> Bool {
   any _, shift in @shifts {
-    shift.hours.covers(booking.period) and every slot in booking.period.from..booking.period.to {
-      @load(slot) - booking.points + points <= shift.points
-    }
+    shift.hours.covers(booking.period)
+      and every slot in max(from, booking.period.from)..booking.period.to {
+        @load(slot) - booking.points + points <= shift.points
+      }
   }
 }
 

@@ -13,7 +13,7 @@ import ./main { play }
 import ./notices
 import ./paper_shop { Line, PaperShop, Person, Span, Watch, never_back }
 import ./people
-import ./ratings
+import ./ratings { RatingChange, UnderWay }
 import ./roles { Role }
 import ./sheet { Shift }
 import ./shifts { ListedShift }
@@ -111,7 +111,7 @@ fn Shops.take_step(edit self, step: Step) {
       is_accepted = @paper.rate(student, Int(kind), [0, 3, 2, 1][Int(level)])
       send_expecting(@admin, Server.ratings.sign_off(Seen.of(change), ""), is_accepted)
       @name_new_line(student)
-      if is_accepted { @expect_warned(change.lost, before) }
+      if is_accepted { @expect_warned_of_rating(change, before) }
     }
     :take_out(machine, back_on) => {
       (before, status) = (copy @paper, Status.down(back_on.map(day => march(1 + day.number))))
@@ -211,6 +211,15 @@ fn Shops.expect_warned(self, shown: [ShownBooking], before: PaperShop) {
   }))
 
   expect shown.map(it => copy it.id).sorted() == lost.map(it => copy it.id).sorted()
+}
+
+// They were told too if the booking that's under way would go on at more points.
+fn Shops.expect_warned_of_rating(self, change: RatingChange, before: PaperShop) {
+  var lost = copy change.lost
+  if change.under_way is some(UnderWay { booking, outcome: :ended }) { lost.push(booking) }
+  @expect_warned(lost, before)
+  is_dearer = @paper.load(@paper.now) > before.load(before.now)
+  expect (change.under_way?.outcome is some(:repriced)) == is_dearer
 }
 
 // ## Comparing

@@ -168,7 +168,7 @@ test "only a supervisor leaves a notice, and only its student dismisses it" {
 }
 
 fn set_points(edit db: State, id: Str, points: Points) {
-  db.sheets.put(march(1), db.sheet(march(1)).repriced(id, points))
+  db.sheets.put(march(1), db.sheet(march(1)).repriced(id, points, 18, "rest"))
 }
 
 test "only a rating changes a booking's points" {
@@ -180,8 +180,8 @@ test "only a rating changes a booking's points" {
   }) == rule
 }
 
-test "a rating changes just that student's future bookings on that kind" {
-  rule = "a rating changes just that student's future bookings on that kind"
+test "a rating changes just that student's bookings on that kind" {
+  rule = "a rating changes just that student's bookings on that kind"
   expect broken_by("sam", db => {
     set_level(edit db, "ann", :lathe, :practiced)
     set_points(edit db, "later", 1)
@@ -207,13 +207,70 @@ test "a lowered rating cancels a booking only if it no longer fits" {
     machine_id: "c",
   })
 
-  name = "a rating changes just that student's future bookings on that kind"
+  name = "a rating changes just that student's bookings on that kind"
   rule: Text? = if is_room { name } else { none }
   expect broken_from(before, "sam", db => {
     set_level(edit db, "cy", :lathe, :beginner)
     end_booking(edit db, "cy's", 9)
     tell(edit db, "cy", "cy's")
   }) == rule
+}
+
+// It's 9:00, and Cy, who is practiced, has the second lathe from 8:00 to 11:00.
+fn with_cy_at_work() -> State {
+  var db = sample_state()
+  db.machines.insert("b", lathe)
+  set_level(edit db, "cy", :lathe, :practiced)
+  put_booking(edit db, "cy's", cys(hours(8, 11), 1))
+  db
+}
+
+fn cys(during: Period, points: Points) -> Booking {
+  Booking { ..booking("cy", during, points), machine_id: "b" }
+}
+
+test "a lowered rating reaches the booking that's under way, and ends it only if it must" {
+  rule = "a rating changes just that student's bookings on that kind"
+  level = each(Level.improving, :unrated)
+  expect broken_from(with_cy_at_work(), "sam", db => set_level(edit db, "cy", :lathe, level))
+    == rule
+
+  if_ended: Text? = if level is :unrated { none } else { rule }
+  expect broken_from(with_cy_at_work(), "sam", db => {
+    set_level(edit db, "cy", :lathe, level)
+    end_booking(edit db, "cy's", 9)
+    tell(edit db, "cy", "cy's")
+  }) == if_ended
+}
+
+test "a booking is only cut in two for a new rating, and its rest goes on unchanged at those points" {
+  for_others = "a student books and cancels only for themselves"
+  cases: List<(Level, Booking, Text?)> = [
+    (:improving, cys(hours(9, 11), 2), none),
+    (:improving, cys(hours(9, 11), 3), "a booking takes its rating's points"),
+    (:practiced, cys(hours(9, 11), 2), for_others),
+    (:improving, cys(hours(9, 10), 2), for_others),
+    (:improving, cys(hours(9, 12), 2), for_others),
+    (:improving, cys(hours(10, 11), 2), for_others),
+    (:improving, Booking { ..cys(hours(9, 11), 2), machine_id: "old" }, for_others),
+  ]
+
+  for (level, rest, rule) in cases {
+    expect broken_from(with_cy_at_work(), "sam", db => {
+      set_level(edit db, "cy", :lathe, level)
+      end_booking(edit db, "cy's", 9)
+      put_booking(edit db, "rest", rest)
+    }) == rule
+  }
+}
+
+test "a promotion doesn't reach a booking that has just begun" {
+  var before = sample_state()
+  put_booking(edit before, "bo's", Booking { ..booking("bo", hours(9, 10)), machine_id: "b" })
+  expect broken_from(before, "sam", db => {
+    set_level(edit db, "bo", :lathe, :practiced)
+    set_points(edit db, "bo's", 1)
+  }) == "only a rating changes a booking's points"
 }
 
 test "nobody is booked on a machine that's out of service" {

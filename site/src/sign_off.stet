@@ -3,7 +3,7 @@ import calls
 import widgets/toasts
 import ../../share/skills { Kind, Level, points_text }
 import ../../src/card { Note }
-import ../../src/ratings { Preview, RatingChange }
+import ../../src/ratings { Preview, RatingChange, UnderWay }
 import ../../src/students { Progress, Skill }
 import ./booking_views { Losses }
 import ./parts { FormButtons, RadioCard, TitledDialog }
@@ -62,9 +62,10 @@ pub view SignOffDialog(student_id: Text, name: Str, kind: Kind, current: Level, 
 }
 
 view Effects(preview: Preview) {
-  RatingChange { kind, from, to, lost, .. } = preview.change
+  RatingChange { kind, from, to, lost, under_way, .. } = preview.change
 
   if from == to { return }
+  if under_way is some(reached) { <UnderWayEffect reached={reached} level={to}/> }
   if preview.kept > 0 and from.points is some(before) and to.points is some(after) {
     bookings = preview.kept.with_noun("future {kind.name} booking", "future {kind.name} bookings")
     <p class="alert" class.success={after < before}>
@@ -72,6 +73,21 @@ view Effects(preview: Preview) {
     </p>
   }
   <Losses lost={lost}/>
+}
+
+view UnderWayEffect(reached: UnderWay, level: Level) {
+  UnderWay { booking, outcome } = reached
+  which = "booking that's under way ({booking.machine}, {booking.period.text()})"
+
+  <p class="alert" class.warning={outcome is :ended}>
+    match outcome {
+      :left_alone => "The {which} already takes {points_text(booking.points)}, and will stay as it is."
+      :repriced => if level.points is some(points) {
+        "The rest of the {which} will take {points_text(points)} instead of {booking.points}."
+      }
+      :ended => "The {which} will be ended, with a notice."
+    }
+  </p>
 }
 
 // This starts over for each level, so that only someone else's change counts as a surprise.
