@@ -1,8 +1,9 @@
-import test_tabs { css, open_blank_tab }
-import server/scenarios { wait }
+import test_tabs { BrowserTab, css, open_blank_tab }
+import server/scenarios { TestClient, kill, start, wait }
 import ./account { joined, sign_in_by_form, signed_in }
 import ./main { play }
-import ./test_shop { hours, march, open_shop, post_shift, reasons_given }
+import ./students
+import ./test_shop { Shop, hours, march, open_shop, post_shift, reasons_given }
 
 with scenarios
 
@@ -100,6 +101,94 @@ test "a student can't post a shift or set the clock" {
     ann = joined("ann")
     expect post_shift(ann, march(2), hours(9, 12), 6) fails e and e.kind is :forbidden
     expect ann.send(Server.shifts.set_time_zone("Asia/Tokyo")) fails e and e.kind is :forbidden
+  })
+}
+
+// ## Changing the points partway
+
+// It's 12:10, in a shift of 12 points from 9:00 to 5:00. Three beginners started at 9:00. Two of
+// them finished at 11:00, and Cy has a machine until 2:00. This returns the shop and Cy.
+fn after_noon() -> (Shop, TestClient) {
+  shop = open_shop()
+  shop.change_shift(hours(9, 17), 12)
+  for (name, machine) in [("ann", "Lathe 1"), ("bo", "Lathe 2")] {
+    _ = shop.student(name, :beginner).send(shop.reserve(machine, hours(9, 11)))
+  }
+
+  cy = shop.student("cy", :beginner)
+  _ = cy.send(shop.reserve("Mill 1", hours(9, 14)))
+  wait(27h + 10m)
+  (shop, cy)
+}
+
+// What the chart says of the half hour that begins at this hour.
+fn gauge(tab: BrowserTab, hour: Int) -> Text? {
+  tab.attribute(css(".load:nth-child({2 * (hour - 9) + 2})"), "aria-label")
+}
+
+// The points that are written under each half hour's load.
+fn limits(tab: BrowserTab) -> Text { tab.texts(css(".limit")).join(" ").replace("of ", "") }
+
+test "points that are lowered at noon apply from then on, and the morning keeps its own"
+    with test_tabs {
+  play(() => {
+    (shop, cy) = after_noon()
+    tab = shop.supervisor.open_tab("/")
+    tab.click("Edit the shift on Tue, Mar 2, 9:00 am–5:00 pm")
+    tab.type("Attention points", "2")
+    tab.click("Save")
+    expect tab.is_visible("3 points are booked at 12:00 pm, so the shift needs at least that many.")
+    tab.type("Attention points", "6")
+    tab.click("Save")
+
+    kill()
+    start([])
+    tab.reload()
+    expect gauge(tab, 9) == "9:00 am: 9 of 12 points booked"
+    expect gauge(tab, 12) == "12:00 pm: 3 of 6 points booked"
+    expect limits(tab) == "12 12 12 12 12 12 6 6 6 6 6 6 6 6 6 6"
+    expect tab.attribute(css(".fullness"), "aria-label") == "40% of the attention is booked"
+    expect cy.send(Server.students.my_progress()).upcoming.map(it => it.period) == [hours(9, 14)]
+    expect reasons_given(cy).is_empty()
+    tab.click("Shifts")
+    expect tab.texts(css(".peak")) == ["9 of 12"]
+  })
+}
+
+test "students can't book the attention that has left" with test_tabs {
+  play(() => {
+    (shop, _) = after_noon()
+    shop.change_shift(hours(9, 17), 6)
+    _ = shop.student("di", :beginner).send(shop.reserve("Lathe 1", hours(13, 14)))
+    ed = shop.student("ed", :practiced)
+    expect ed.send(shop.reserve("Mill 2", Period { from: 26, to: 27 })) fails e
+      and e.message
+        == "Mill 2 is free, but at 1:00 pm the supervisor has no points left, and you need 1."
+
+    tab = ed.open_tab("/")
+    tab.click("Mill 2 at 1:00 pm")
+    expect tab.is_visible(
+      "There isn't enough supervision at 1:00 pm. You need 1 point, and the supervisor has 0 to spare."
+    )
+  })
+}
+
+test "each part of a shift keeps its points through later changes, up or down" with test_tabs {
+  play(() => {
+    (shop, _) = after_noon()
+    shop.change_shift(hours(9, 17), 20)
+    shop.change_shift(hours(9, 17), 15)
+    wait(1h)
+    shop.change_shift(hours(9, 18), 3)
+    wait(1h)
+    shop.change_shift(hours(9, 18), 5)
+    tab = shop.supervisor.open_tab("/")
+    expect limits(tab) == "12 12 12 12 12 12 15 15 3 3 5 5 5 5 5 5 5 5"
+    expect tab.texts(css(".full .figure")) == ["3", "3"]
+
+    tab.click("Cancel the shift on Tue, Mar 2, 9:00 am–6:00 pm")
+    tab.click("Cancel the shift")
+    expect limits(tab) == "12 12 12 12 12 12 15 15 3 3"
   })
 }
 
