@@ -11,7 +11,14 @@ pub fn Span.times(self) -> List<Int> { List.filled_by(@to - @from, step => @from
 // Machines 0 and 1 are lathes, and 2 and 3 are mills.
 pub data Line { id: Text, student: Int, machine: Int, span: Span, points: Int }
 
-pub data Watch { span: Span, points: Int }
+// `points` has a figure for each half hour of the span.
+pub data Watch { span: Span, points: List<Int> }
+
+pub fn Watch.new(span: Span, points: Int) -> Watch {
+  Watch { span, points: span.times().map(_ => points) }
+}
+
+pub fn Watch.points_at(self, time: Int) -> Int { @points[time - @span.from] }
 
 // `points` goes by kind, and is 0 if they aren't rated. `notices` has the ids of lost bookings.
 pub data Person {
@@ -66,7 +73,7 @@ pub fn PaperShop.offer(self, student: Int, machine: Int, span: Span) -> Line? {
 fn PaperShop.fits(self, wanted: Line) -> Bool {
   shift = @shifts.first_where(it => it.span.holds(wanted.span)) else return false
   for time in wanted.span.times() {
-    if wanted.points == 0 or @load(time) + wanted.points > shift.points { return false }
+    if wanted.points == 0 or @load(time) + wanted.points > shift.points_at(time) { return false }
     for line in @lines.filter(it => it.span.has(time)) {
       if line.student == wanted.student or line.machine == wanted.machine { return false }
     }
@@ -158,8 +165,15 @@ pub fn PaperShop.change(edit self, was: Watch, shift: Watch) -> Bool {
     return false
   }
 
-  if shift.span.times().any(time => @load(time) > shift.points) { return false }
-  @shifts = others + [shift]
+  if shift.span.times().any(time => time >= @now and @load(time) > shift.points_at(time)) {
+    return false
+  }
+
+  points = shift.span.times().map(time => {
+    if time < @now and was.span.has(time) { was.points_at(time) } else { shift.points_at(time) }
+  })
+
+  @shifts[@shifts.find(was) else never] = Watch { span: shift.span, points }
   true
 }
 
@@ -168,7 +182,8 @@ pub fn PaperShop.call_off(edit self, shift: Watch) -> Bool {
   @end_all(line => shift.span.holds(line.span))
   @shifts.retain(it => it != shift)
   if shift.span.from < @now {
-    @shifts.push(Watch { ..shift, span: Span { ..shift.span, to: @now } })
+    span = Span { ..shift.span, to: @now }
+    @shifts.push(Watch { span, points: span.times().map(time => shift.points_at(time)) })
   }
 
   true

@@ -130,7 +130,7 @@ fn Shops.take_step(edit self, step: Step) {
     :post(day, hours, extra_points, is_weekly) => {
       (span, points, weeks) = (day.span(hours), 2 + extra_points, if is_weekly { 2 } else { 1 })
       call = Server.shifts.post(date_of(span), weeks, Shift { hours: period_of(span), points })
-      send_expecting(@admin, call, @paper.post(Watch { span, points }, weeks))
+      send_expecting(@admin, call, @paper.post(Watch(span, points), weeks))
     }
     :change_shift(which, hours, extra_points) => {
       was = copy (@paper.shifts.get(which) else return)
@@ -138,7 +138,7 @@ fn Shops.take_step(edit self, step: Step) {
       (listed, span, points) = (@find(was), day.span(hours), 2 + extra_points)
       change = Edit.of(listed.shift, Shift { hours: period_of(span), points })
       call = Server.shifts.update(listed.day, listed.id, change)
-      send_expecting(@admin, call, @paper.change(was, Watch { span, points }))
+      send_expecting(@admin, call, @paper.change(was, Watch(span, points)))
     }
     :cancel_shift(which) => {
       (shift, before) = (copy (@paper.shifts.get(which) else return), copy @paper)
@@ -244,12 +244,12 @@ fn Shops.compare_sheet(self, day_number: Int) {
   for board in sheet.boards {
     shift = Watch {
       span: span_of(sheet.day, board.listed.shift.hours),
-      points: board.listed.shift.points,
+      points: board.listed.loads.map(_ => Int(board.listed.shift.points)),
     }
 
     shifts.push(shift)
     expect board.listed.loads == shift.span.times().map(time => @paper.load(time))
-    expect board.listed.loads.all(load => load <= shift.points)
+    expect shift.span.times().all(time => @paper.load(time) <= shift.points_at(time))
     for row in board.rows {
       for cell in row.cells {
         if cell.use is :booked(booking) { lines.push(@line_of(booking)) }
@@ -405,5 +405,24 @@ test "they agree on any two sign-offs while bookings are under way" (
     :rate(student, kind, first),
     :pass(extra_half_hours),
     :rate(student, kind, second),
+  ])
+}
+
+// Monday's shift takes 2, 2, 5, 4, 1 and 1 of its 5 points. After each change, Bo tries to book its
+// last half hour, or Cy's rating is lowered.
+test "they agree on any two changes to the points of a shift that's under way" (
+  extra_half_hours: Three,
+  first: Six,
+  second: Six,
+) with scenarios {
+  set_time_limit(120s)
+  whole = Hours { start: 0, extra_slots: 5 }
+  compare_through([
+    :pass(3),
+    :change_shift(0, whole, first),
+    :reserve(1, 3, :monday, 5, 0),
+    :pass(extra_half_hours),
+    :change_shift(0, whole, second),
+    :rate(2, :lathe, :beginner),
   ])
 }

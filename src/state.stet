@@ -167,6 +167,19 @@ fn is_none_skipped(sheet: Sheet, day: Date, from: ShopTime, to: ShopTime) -> Boo
   sheet.bookings.all((_, it) => from.is_after(day, it.period) or to.is_before(day, it.period))
 }
 
+// Each half hour before `end` that a shift has both before and after has the points that it had.
+fn keeps_points_before(before: Sheet, after: Sheet, end: Int) -> Bool {
+  every id, was in before.shifts {
+    if after.shifts.get(id) is some(now) {
+      every slot in was.hours.from..min(was.hours.to, end) {
+        not now.hours.has(slot) or now.points == was.points
+      }
+    } else {
+      true
+    }
+  }
+}
+
 pub State is store.Tables
 
 pub const database = saved_state.Database<State>.new()
@@ -224,6 +237,13 @@ pub State is saved_state.Stored {
           .all(day => is_none_skipped(before.sheet(day), day, clock_was, clock)),
     )
     proved require kept_ahead
+
+    past_keeps_points = sheets.all_changes(before.sheets, (day, _, _) => {
+      keeps_points_before(before.sheet(day), after.sheet(day), clock.slots_over(day))
+    })
+
+    kept_past_points = tx.keeps_rule("a half hour that's over keeps its points", past_keeps_points)
+    proved require kept_past_points
 
     // Bookings and ratings go by a machine's kind, and old sheets still name it.
     machines_last = machines.all_changes(before.machines, (_, was, now) => {

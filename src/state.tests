@@ -92,6 +92,14 @@ test "the clock is never put forward into a booking" {
   if jump_to.slot == 21 { expect broken is none } else { expect broken == rule }
 }
 
+test "a half hour that's over keeps its points" {
+  rewritten = Shift { hours: hours(7, 13), points: each(3, 12) }
+  expect broken_by(
+    "sam",
+    db => db.sheets.put(march(1), db.sheet(march(1)).with_shift("am", rewritten)),
+  ) == "a half hour that's over keeps its points"
+}
+
 test "a machine is never removed, and keeps its kind" {
   rule = "a machine is never removed, and keeps its kind"
   expect broken_by("sam", db => db.machines.remove("lathe")) == rule
