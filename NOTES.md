@@ -4,7 +4,6 @@
 The brief is silent on these. Each has the answer that the app gives today.
 
 - **Is there a limit on how much one student books?** No, so one can hold a machine for a whole term. If they then lose those bookings they get a mail for each, and a decision that would cancel more than about 9,000 at once is too large to send, or 3,000 if their name is very long. Disabling the account has no such limit.
-- **May a shift's points change partway through?** A shift has one figure for all its hours. So if a second supervisor leaves at noon, it can't be lowered below what the morning used, and the afternoon can still be booked up to both people's points. The only way round is to cancel the rest, with its bookings, and post it again. The alternative is to split the shift at the present.
 - **What if a new time zone would turn the shop's clock back?** Until the sheet has a booking that has begun, it goes back, since a new shop starts in UTC. After that it stands still until the new zone catches up, and the sheet says so. A zone that's set too far east by mistake therefore costs the empty hours that it skipped, and any booking that falls due before it's noticed. The alternative is to let the clock go back over hours in which nothing was booked.
 - **What if the server's own clock is wrong?** The shop's follows it, both ways. If it's set back, bookings that were over are upcoming again, at their old points, even for a student who is no longer rated. The alternative is never to follow it back, but then one wrong date in the future would close the shop until that date.
 - **Does a student who is made a supervisor keep their bookings?** Yes. They hold their machines and points, and can be canceled but not rerated. The alternative is to cancel them, as disabling an account does.
@@ -15,7 +14,7 @@ The brief is silent on these. Each has the answer that the app gives today.
 
 ## Rules that must always hold
 Attention
-1. The attention booked at any moment never exceeds the shift's points, even when machines stand idle.
+1. The attention booked at any moment never exceeds the shift's points for that moment, even when machines stand idle.
 2. Every booking lies within one shift, and no two shifts overlap.
 3. No machine has two students at once, and no student has two machines at once.
 4. A booking takes the points of its student's rating on that kind of machine, or more if they were promoted after it began. Nobody reserves a kind that they aren't rated on, or a machine that's out of service.
@@ -30,7 +29,7 @@ Who may do what
 7. Only a supervisor can change the machines, the shifts or the shop's time zone.
 8. A student reserves only for themselves, and cancels only their own bookings. A supervisor can cancel anyone's.
 9. Nobody loses any part of a booking to someone else's decision without being told.
-10. Nobody can reserve a half hour that's over, or change what was booked in one. Once the sheet has a booking that has begun, no change turns the shop's clock back. None ever puts it forward into a booking.
+10. Nobody can reserve a half hour that's over, or change what was booked in one or the points that it had. Once the sheet has a booking that has begun, no change turns the shop's clock back. None ever puts it forward into a booking.
 
 Who may see what
 
@@ -47,7 +46,8 @@ Who may see what
 - It reaches the booking that's under way too, from the present half hour on, unless that already takes at least the new points. If the rest fits in every half hour, it goes on at those points, as a second booking if any of it is over. If it doesn't fit, or the rating is removed, it's ended.
 - A sign-off says first what will happen to those bookings, and asks again if that changes.
 - A promotion leaves a booking that's under way alone. The exception is one that takes fewer points than even the new rating does, as after an earlier release lowered a rating. Rule 6 has that raised or ended, as for a lowered rating.
-- A shift can't be shortened past its bookings, or given fewer points than are booked. One that's over can't be posted or changed.
+- A shift can't be shortened past its bookings, or given fewer points than are booked in a half hour that isn't over. One that's over can't be posted or changed.
+- New points for a shift that's under way apply from the present half hour on, and cost nobody a booking. The sheet then shows each half hour against its own figure, and the list of shifts shows the peak against that half hour's.
 - A shift can be posted for up to 26 weeks in a row. If one week clashes, none is posted. After that, each week is changed by itself.
 - Canceling a shift, taking a machine out of service, retiring one or disabling an account cancels the bookings that depended on it. A shift that's canceled partway keeps its half hours that are over.
 - A machine that's out of service loses only the bookings before the day that it's due back. A retired one leaves the sheet, except on days when it was used. No two machines have the same name, and a machine's kind can't be changed.

@@ -25,6 +25,7 @@
 .segmented-gauge { mask: linear-gradient(transparent 2px, #000 0) 0 0 / 100% calc(100% / var(--points)) }
 .load.full .gauge > span { background: var(--warning-mark) }
 .load.full .figure { color: var(--warning); font-weight: 700 }
+.limit { color: var(--muted-foreground); font-size: .72rem; line-height: 1; white-space: nowrap }
 .load.past .gauge { opacity: .45 }
 
 .cell { position: relative; display: grid; align-content: center; min-width: 0; height: 2.9rem; padding-inline: .5rem; border-radius: 4px; font-size: .85rem; line-height: 1.3; text-align: start }

@@ -7,7 +7,29 @@ import ../share/skills { Kind, Points }
 
 pub type ShiftTitle = Text where it.char_count() <= 60, "Keep the title to 60 characters."
 
-pub data Shift { hours: Period, points: Points, title: ShiftTitle = "" }
+// `earlier_points` goes by slot, and has those that were over when the shift was last changed.
+// `points` is for all the others, so ask `points_at` about any one half hour.
+pub data Shift {
+  hours: Period,
+  points: Points,
+  title: ShiftTitle = "",
+  earlier_points: List<Points> = [],
+}
+
+pub fn Shift.points_at(self, slot: Int) -> Points { @earlier_points.get(slot) else @points }
+
+// Returns `wanted`, except that this shift's half hours before `from` keep their points.
+pub fn Shift.changed_to(self, wanted: Shift, from: Slot) -> Shift {
+  claim result == Shift { ..wanted, earlier_points: result.earlier_points }
+  claim every slot: Slot {
+    result.points_at(slot)
+      == if @hours.from <= slot < min(@hours.to, from) { @points_at(slot) } else { wanted.points }
+  }
+
+  earlier_points =
+    List.filled_by(from, slot => if @hours.has(slot) { @points_at(slot) } else { wanted.points })
+  Shift { ..wanted, earlier_points }
+}
 
 // `points` is how much attention it takes, for as long as it lasts.
 pub data Booking { student_id: Text, machine_id: Text, kind: Kind, period: Period, points: Points }
@@ -64,7 +86,9 @@ fn clash(a: Booking, b: Booking) -> Bool {
 
 fn are_supervised(bookings: Map<Text, Booking>, shifts: Map<Text, Shift>) -> Bool {
   every _, shift in shifts {
-    every slot in shift.hours.from..shift.hours.to { load_of(bookings, slot) <= shift.points }
+    every slot in shift.hours.from..shift.hours.to {
+      load_of(bookings, slot) <= shift.points_at(slot)
+    }
   }
 }
 
@@ -107,7 +131,7 @@ pub fn Sheet.obstacle(self, wanted: Booking) -> Obstacle? {
   }
 
   for slot in wanted.period.from..wanted.period.to {
-    points_left = shift.points - @load(slot)
+    points_left = shift.points_at(slot) - @load(slot)
     if points_left < wanted.points { return :short_of_attention(slot, points_left) }
   }
 
@@ -117,7 +141,7 @@ pub fn Sheet.obstacle(self, wanted: Booking) -> Obstacle? {
 pub spec fn Sheet.has_room_for(self, wanted: Booking) -> Bool {
   (every _, other in @bookings { not clash(other, wanted) }) and any _, shift in @shifts {
     shift.hours.covers(wanted.period) and every slot in wanted.period.from..wanted.period.to {
-      @load(slot) + wanted.points <= shift.points
+      @load(slot) + wanted.points <= shift.points_at(slot)
     }
   }
 }
@@ -253,7 +277,7 @@ pub fn Sheet.can_spare(self, booking: Booking, points: Points, from: Slot) -> Bo
   any _, shift in @shifts {
     shift.hours.covers(booking.period)
       and every slot in max(from, booking.period.from)..booking.period.to {
-        @load(slot) - booking.points + points <= shift.points
+        @load(slot) - booking.points + points <= shift.points_at(slot)
       }
   }
 }
@@ -289,7 +313,7 @@ pub fn Sheet.with_shift(self, id: Str, shift: Shift) -> Sheet fails ShiftProblem
   shifts[id] = shift
   @check_bookings_are_in(shifts)
   for slot in shift.hours.from..shift.hours.to {
-    if @load(slot) > shift.points { fail ShiftProblem.too_few_points(slot, @load(slot)) }
+    if @load(slot) > shift.points_at(slot) { fail ShiftProblem.too_few_points(slot, @load(slot)) }
   }
 
   sound_sheet(shifts, @bookings)
@@ -302,7 +326,7 @@ spec fn Sheet.can_have_shift(self, id: Str, shift: Shift) -> Bool {
       shift.hours.covers(booking.period)
         or any other_id, other in @shifts { other_id != id and other.hours.covers(booking.period) }
     })
-    and every slot in shift.hours.from..shift.hours.to { @load(slot) <= shift.points }
+    and every slot in shift.hours.from..shift.hours.to { @load(slot) <= shift.points_at(slot) }
 }
 
 // Takes away whatever is left of a shift from `slot` on. Its bookings have to be ended first.
@@ -366,7 +390,7 @@ pub proof fn nobody_works_unwatched(sheet: Sheet, id: Text, slot: Int) {
 
   claim if sheet.bookings.get(id) is some(one) and one.period.from <= slot < one.period.to {
     any _, shift in sheet.shifts {
-      shift.hours.from <= slot < shift.hours.to and at_work <= shift.points
+      shift.hours.from <= slot < shift.hours.to and at_work <= shift.points_at(slot)
     }
   }
 

@@ -4,7 +4,8 @@ import fields
 import time { Date }
 import tzdata
 import server/backend { Now, Staff, Tx, User }
-import ../share/shop_time { Period, ShopTime, day_text, time_text }
+import ../share/shop_time { Period, ShopTime, Slot, day_text, time_text }
+import ../share/skills { Points }
 import ./bookings { ShownBooking }
 import ./notices
 import ./sheet { Sheet, Shift, ShiftProblem }
@@ -12,8 +13,15 @@ import ./state { Caption, Entry, State }
 
 pub type Weeks = Int where 1 <= it <= 26, "Choose from 1 to 26 weeks."
 
-// `loads` has the attention that's booked in each of its half hours.
-pub data ListedShift { key id: Text, day: Date, shift: Shift, booking_count: Int, loads: List<Int> }
+// For each of its half hours, `loads` has the attention that's booked, and `limits` the points.
+pub data ListedShift {
+  key id: Text,
+  day: Date,
+  shift: Shift,
+  booking_count: Int,
+  loads: List<Int>,
+  limits: List<Points>,
+}
 
 pub ListedShift is fields.Fields
 
@@ -27,6 +35,7 @@ pub fn listed(day: Date, sheet: Sheet) -> List<ListedShift> {
     shift,
     booking_count: sheet.bookings.count((_, booking) => shift.hours.covers(booking.period)),
     loads: shift.hours.slots().map(slot => sheet.load(slot)),
+    limits: shift.hours.slots().map(slot => shift.points_at(slot)),
   })
 
   shifts.sorted_by(it => it.shift.hours.from)
@@ -52,11 +61,18 @@ export mutation post(_: Staff, edit db: State, edit tx: Tx, day: Date, weeks: We
       identical(db.sheet(date).bookings, (old db).sheet(date).bookings)
     }
 
+    invariant every date: Date {
+      every id, posted in (old db).sheet(date).shifts { db.sheet(date).shifts.get(id) == posted }
+    }
+
     date = day.plus_days(7 * week) else fail calls.invalid("That's too far ahead.", field: "day")
-    save(edit db, date, tx.new_id(), shift)
+    id = tx.new_id()
+    if db.sheet(date).shifts.has(id) { panic("a new id has never been used") }
+    save(edit db, date, id, Shift { ..shift, earlier_points: [] })
   }
 }
 
+// New points apply from the present half hour on.
 export mutation update(
   _: Staff,
   edit db: State,
@@ -65,9 +81,20 @@ export mutation update(
   id: Text,
   change: Edit<Shift>,
 ) -> Shift {
+  claim if succeeds {
+    db.sheet(day).shifts.get(id) == result and every slot: Slot {
+      slot < (old db).shop_time(moment).slots_over(day) or result.points_at(slot) == result.points
+    }
+  }
+
+  // No booking loses any time, and nobody gets a notice.
+  claim identical(db.notices, (old db).notices) and every date: Date {
+    identical(db.sheet(date).bookings, (old db).sheet(date).bookings)
+  }
+
   now = db.shop_time(moment)
   saved = find(db, day, id)
-  shift = change.over(saved)
+  shift = saved.changed_to(change.over(saved), now.slots_over(day))
   if now.is_after(day, saved.hours) or now.is_after(day, shift.hours) { fail already_over() }
   save(edit db, day, id, shift)
   shift

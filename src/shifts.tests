@@ -3,7 +3,7 @@ import server/scenarios { TestClient, kill, start, wait }
 import ./account { joined, sign_in_by_form, signed_in }
 import ./main { play }
 import ./students
-import ./test_shop { Shop, hours, march, open_shop, post_shift, reasons_given }
+import ./test_shop { Shop, hours, march, open_shop, post_shift, rate, reasons_given }
 
 with scenarios
 
@@ -189,6 +189,33 @@ test "each part of a shift keeps its points through later changes, up or down" w
     tab.click("Cancel the shift on Tue, Mar 2, 9:00 am–6:00 pm")
     tab.click("Cancel the shift")
     expect limits(tab) == "12 12 12 12 12 12 15 15 3 3"
+  })
+}
+
+test "a caller can't choose the points of a shift's earlier half hours" {
+  play(() => {
+    sam = signed_in("admin")
+    forged = Shift { hours: hours(8, 10), points: 6, earlier_points: List.filled(48, 99) }
+    sam.send(Server.shifts.post(march(1), 1, forged))
+    listed = copy sam.send(Server.shifts.schedule()).shifts[0]
+    _ = sam.send(Server.shifts.update(march(1), listed.id, Edit.of(listed.shift, Shift {
+      ..forged,
+      points: 4,
+    })))
+
+    expect sam.send(Server.shifts.schedule()).shifts[0].limits == [6, 6, 4, 4]
+  })
+}
+
+test "a lowered rating has to fit the points that are left, and not the morning's" {
+  play(() => {
+    (shop, _) = after_noon()
+    di = shop.student("di", :practiced)
+    _ = di.send(shop.reserve("Lathe 1", hours(12, 15)))
+    shop.change_shift(hours(9, 17), 5)
+    wait(30m)
+    rate(shop.supervisor, di, :lathe, :beginner)
+    expect shop.loads()[6..12] == [4, 3, 3, 3, 0, 0] and reasons_given(di).size == 1
   })
 }
 

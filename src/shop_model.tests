@@ -244,7 +244,7 @@ fn Shops.compare_sheet(self, day_number: Int) {
   for board in sheet.boards {
     shift = Watch {
       span: span_of(sheet.day, board.listed.shift.hours),
-      points: board.listed.loads.map(_ => Int(board.listed.shift.points)),
+      points: board.listed.limits.map(points => Int(points)),
     }
 
     shifts.push(shift)

@@ -172,7 +172,7 @@ fn keeps_points_before(before: Sheet, after: Sheet, end: Int) -> Bool {
   every id, was in before.shifts {
     if after.shifts.get(id) is some(now) {
       every slot in was.hours.from..min(was.hours.to, end) {
-        not now.hours.has(slot) or now.points == was.points
+        not now.hours.has(slot) or now.points_at(slot) == was.points_at(slot)
       }
     } else {
       true

@@ -90,7 +90,8 @@ fn next_open_day(db: State, now: ShopTime) -> Date {
 
 fn summary(db: State, user: User, day: Date) -> DaySummary {
   Sheet { shifts: posted, bookings: booked } = db.sheet(day)
-  offered = posted.values().sum(shift => shift.points * shift.hours.size())
+  offered =
+    posted.values().sum(shift => shift.hours.slots().sum(slot => Int(shift.points_at(slot))))
   used = booked.values().sum(booking => booking.points * booking.period.size())
   DaySummary {
     day,

@@ -56,30 +56,35 @@ view TimeAxis(hours: Period, current_slot: Int?) {
   </div>
 }
 
-// Each half hour is a column with a segment for each of the shift's points.
+// Each half hour is a column with a segment for each of its points. If those were changed partway,
+// each column says what they are.
 view LoadChart(listed: ListedShift, slots_over: Int) {
-  live points = listed.shift.points
+  live has_one_limit = listed.limits.min() == listed.limits.max()
 
-  <div class="lane chart" role="group" aria-label="Attention" style.--points={@points}>
+  <div class="lane chart" role="group" aria-label="Attention">
     <div class="name">
       <strong>"Attention"</strong>
-      <small>"booked, of {points_text(@points)}"</small>
+      <small>
+        if @has_one_limit { "booked, of {points_text(listed.limits[0])}" } else { "points booked" }
+      </small>
     </div>
     for index, load in listed.loads key index {
-      slot = listed.shift.hours.from + index
-      label = "{time_text(slot)}: {load} of {points_text(@points)} booked"
+      (slot, points) = (listed.shift.hours.from + index, listed.limits[index])
+      label = "{time_text(slot)}: {load} of {points_text(points)} booked"
       <div
         class="load"
-        class.full={load == @points}
+        class.full={load == points}
         class.past={slot < slots_over}
+        style.--points={points}
         role="img"
         aria-label={label}
         data-tip={label}
       >
-        <span class="gauge" class.segmented-gauge={@points <= 16}>
-          <span style.height="{100 * load / @points}%"></span>
+        <span class="gauge" class.segmented-gauge={points <= 16}>
+          <span style.height="{100 * load / points}%"></span>
         </span>
         <span class="figure">"{load}"</span>
+        if not @has_one_limit { <span class="limit">"of {points}"</span> }
       </div>
     }
   </div>

@@ -77,6 +77,7 @@ view EditShift(listed: ListedShift, on.close) {
       }
     >
       <ShiftFields shift={edit @draft}/>
+      <p class="muted">"Half hours that are over keep the points that they had."</p>
       <FormButtons submit="Save" on.cancel={on.close()}/>
     </form>
   </TitledDialog>

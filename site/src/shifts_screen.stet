@@ -40,15 +40,17 @@ view ShiftsScreen() at "/shifts" in Shell {
   <data_table.Footer table={@table}/>
 }
 
+// The peak is shown against the points of the last half hour that reaches it.
 view LoadSummary(listed: ListedShift) {
-  live points = listed.shift.points
+  ListedShift { loads, limits, .. } = listed
+  peak = loads.find_last_where(load => load == loads.max()) else return
 
   <span class="row">
     <span class="sparkline" aria-hidden="true">
-      for slot, load in listed.loads key slot {
-        <span class.full={load == @points} style.height="{100 * load / @points}%"></span>
+      for index, load in loads key index {
+        <span class.full={load == limits[index]} style.height="{100 * load / limits[index]}%"></span>
       }
     </span>
-    <span class="peak">"{listed.loads.max() else 0} of {@points}"</span>
+    <span class="peak">"{loads[peak]} of {limits[peak]}"</span>
   </span>
 }

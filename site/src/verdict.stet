@@ -45,8 +45,9 @@ pub fn on_supervision(listed: ListedShift, row: Row, period: Period) -> Verdict 
 
 // A shift that has been shortened since the period was chosen has no points in what it lost.
 fn points_left(listed: ListedShift, slot: Int) -> Int {
-  load = listed.loads.get(slot - listed.shift.hours.from) else return 0
-  listed.shift.points - load
+  index = slot - listed.shift.hours.from
+  load = listed.loads.get(index) else return 0
+  listed.limits[index] - load
 }
 
 // The period to offer first: as much as is open from `start`, up to two hours.
