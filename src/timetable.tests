@@ -1,7 +1,8 @@
 import test_tabs { BrowserTab, css }
-import server/scenarios { TestClient, wait }
+import server/scenarios { TestClient, move_clock, wait }
 import ./account { joined, signed_in }
 import ./main { play }
+import ./students
 import ./test_shop { Shop, hours, march, open_shop, post_shift, rate }
 
 with scenarios
@@ -212,6 +213,59 @@ test "a sheet that's left open follows the clock" with test_tabs {
     expect tab.is_visible("That time has already passed.") and tab.is_disabled("Reserve")
   })
 }
+
+// ## A sheet that's left open
+
+const monday = "Monday, March 1, 2027"
+const tuesday = "Tuesday, March 2, 2027"
+
+// It's 10:50 on Monday. Ann has a lathe until the day's only shift ends at 11:00.
+fn closing_time() -> (Shop, TestClient) {
+  shop = open_shop()
+  post_shift(shop.supervisor, march(1), hours(9, 11), 6)
+  ann = shop.student("ann", :beginner)
+  _ = ann.send(shop.reserve("Lathe 1", hours(9, 11), day: march(1)))
+  wait(110m)
+  (shop, ann)
+}
+
+// An open sheet asks the server every two seconds, which makes a long wait slow.
+fn skip_ahead(time: Duration) {
+  move_clock(time)
+  wait(5s)
+}
+
+test "a sign-off outlasts the day's last shift, and only a fresh sheet moves on" with test_tabs {
+  play(() => {
+    (shop, ann) = closing_time()
+    tab = shop.supervisor.open_tab("/")
+    tab.click("ann on Lathe 1, 9:00–11:00 am")
+    tab.click("Change the lathe rating")
+    tab.type("Note for the student (optional)", "Good facing cut.")
+    skip_ahead(15m)
+    expect tab.value("Note for the student (optional)") == "Good facing cut."
+    tab.click("Sign off")
+    expect ann.send(Server.students.my_progress()).sign_offs[0].note == "Good facing cut."
+
+    tab.click("Close")
+    wait(5s)
+    expect_day(tab, monday)
+    expect tab.is_visible("Over")
+    match each("new tab", "reload", "link", "another screen") {
+      "new tab" => return expect_day(shop.supervisor.open_tab("/"), tuesday)
+      "reload" => tab.reload()
+      "link" => tab.click("Sheet")
+      else => {
+        tab.click("Machines")
+        tab.click("Sheet")
+      }
+    }
+
+    expect_day(tab, tuesday)
+  })
+}
+
+fn expect_day(tab: BrowserTab, day: Str) { expect tab.texts(css("h1")) == [day] }
 
 // ## The whole page
 
