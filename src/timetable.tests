@@ -1,7 +1,9 @@
+import calls { Seen }
 import test_tabs { BrowserTab, css }
 import server/scenarios { TestClient, move_clock, wait }
 import ./account { joined, signed_in }
 import ./main { play }
+import ./shifts
 import ./students
 import ./test_shop { Shop, hours, march, open_shop, post_shift, rate }
 
@@ -266,6 +268,82 @@ test "a sign-off outlasts the day's last shift, and only a fresh sheet moves on"
 }
 
 fn expect_day(tab: BrowserTab, day: Str) { expect tab.texts(css("h1")) == [day] }
+
+// What makes a fresh sheet open at another day than this one did.
+type Upheaval = closing | midnight | earlier_shift | canceled_shift
+
+test "no sheet changes day under a dialog, and only closing time holds it afterwards"
+    with test_tabs {
+  set_time_limit(120s)
+  play(() => {
+    (shop, ann) = closing_time()
+    upheaval = each(Upheaval.all)
+    is_late = upheaval is :earlier_shift | :canceled_shift
+    if is_late { wait(15m) }
+    shown = if is_late { tuesday } else { monday }
+    (viewer, opener) = each(
+      (shop.supervisor, "Post a shift"),
+      (shop.supervisor, "The shop is in UTC"),
+      (ann, "Reserve Mill 1"),
+    )
+
+    shop.supervisor.send(Server.shifts.set_time_zone("Africa/Abidjan"))  // which keeps UTC's time
+    tab = viewer.open_tab("/")
+    tab.click(opener)
+    match upheaval {
+      :closing => move_clock(15m)
+      :midnight => move_clock(14h)
+      :earlier_shift => post_shift(shop.supervisor, march(1), hours(14, 15), 6)
+      :canceled_shift => {
+        closing = Server.shifts.closing(march(2), shop.next_shift().id)
+        shop.supervisor.send(
+          Server.shifts.cancel(Seen.of(shop.supervisor.send(closing) else never), "")
+        )
+      }
+    }
+
+    wait(5s)
+
+    // A student's dialog goes with the shift that it was for.
+    if upheaval != :canceled_shift or opener != "Reserve Mill 1" {
+      expect_day(tab, shown)
+      expect tab.count(css("dialog")) == 1
+      tab.press("escape")
+    }
+
+    wait(5s)
+    expect_day(tab, if upheaval is :midnight { tuesday } else { monday })
+  })
+}
+
+test "a held sheet still follows other people's changes, and moves on at midnight" with test_tabs {
+  play(() => {
+    (shop, _) = closing_time()
+    tab = shop.supervisor.open_tab("/")
+    skip_ahead(13h)
+    post_shift(shop.supervisor, march(3), hours(9, 10), 6)
+    wait(5s)
+    expect_day(tab, monday)
+    expect tab.is_visible("9:00–10:00 am")
+    skip_ahead(15m)
+    expect_day(tab, tuesday)
+  })
+}
+
+test "a chosen day stays, until the sheet is opened afresh" with test_tabs {
+  play(() => {
+    (shop, _) = closing_time()
+    tab = shop.supervisor.open_tab("/")
+    skip_ahead(15m)
+    tab.click("Next week")
+    expect_day(tab, "Monday, March 8, 2027")
+    tab.click("Previous week")
+    skip_ahead(14h)
+    expect_day(tab, monday)
+    tab.click("Sheet")
+    expect_day(tab, tuesday)
+  })
+}
 
 // ## The whole page
 
