@@ -54,4 +54,4 @@ Who may see what
 - A student who loses a booking gets an email, and a notice that stays on every screen until they dismiss it.
 - Supervisors don't reserve machines, and only students are rated.
 - A student's time so far on a kind of machine is their booked half hours that are over. Attendance isn't taken.
-- The sheet opens at the next day with a shift that isn't over. Unless a day was chosen, it moves on when that day's last shift ends, and closes any dialog that's open on it.
+- The sheet opens at the next day with a shift that isn't over. Unless a day was chosen, it follows that day while it's open, but never under a dialog, and it stays on a day that had a shift until midnight. A reload, or the link to the sheet, opens it afresh.

@@ -13,6 +13,7 @@ import ./ratings
 import ./reset
 import ./shifts
 import ./test_shop { Shop, hours, id_of, march, open_shop, post_shift }
+import ./timetable
 
 // This fails if a user can see or change what's another's, or use what's only for supervisors. It
 // finds each export by itself, and what's meant to be shared is listed here.
@@ -26,6 +27,7 @@ test "each route keeps users apart" with scenarios {
     :shared_input("/_calls/bookings/reserve", "day"),
     :shared_table("sheets"),
     :shared_reply("/_calls/timetable/of_day"),
+    :shared_reply("/_calls/timetable/of_held_day"),
   ])
 }
 
@@ -100,6 +102,7 @@ fn pry(shop: Shop, bo: TestClient, student_id: Text) {
     expect outsider.send(unrating) fails e and e.kind == refusal
   }
 
+  _ = bo.send(Server.timetable.of_held_day(march(2)))
   reserving = shop.reserve("Lathe 2", hours(9, 10))
   expect anonymous().send(reserving) fails e and e.kind is :signed_out
   _ = bo.send(reserving)

@@ -79,6 +79,11 @@ export query of_day(user: User, db: State, moment: Now, day: Date?) -> Timetable
   }
 }
 
+// For a page that may be holding its sheet at a day. It costs nothing while there's none.
+export query of_held_day(user: User, db: State, moment: Now, day: Date?) -> Timetable? {
+  of_day(user, db, moment, try day)
+}
+
 fn next_open_day(db: State, now: ShopTime) -> Date {
   for row in db.sheets.all().from(now.day) {
     day = row.key()

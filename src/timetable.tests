@@ -238,6 +238,7 @@ fn skip_ahead(time: Duration) {
 }
 
 test "a sign-off outlasts the day's last shift, and only a fresh sheet moves on" with test_tabs {
+  set_time_limit(120s)
   play(() => {
     (shop, ann) = closing_time()
     tab = shop.supervisor.open_tab("/")
@@ -258,8 +259,8 @@ test "a sign-off outlasts the day's last shift, and only a fresh sheet moves on"
       "reload" => tab.reload()
       "link" => tab.click("Sheet")
       else => {
-        tab.click("Machines")
-        tab.click("Sheet")
+        tab.click("Your account")
+        tab.back()
       }
     }
 
@@ -338,7 +339,7 @@ test "a chosen day stays, until the sheet is opened afresh" with test_tabs {
     tab.click("Next week")
     expect_day(tab, "Monday, March 8, 2027")
     tab.click("Previous week")
-    skip_ahead(14h)
+    skip_ahead(each(1h, 14h))
     expect_day(tab, monday)
     tab.click("Sheet")
     expect_day(tab, tuesday)

@@ -9,6 +9,7 @@ import ../../src/account
 import ../../src/notices
 import ./notice_list { NoticeList }
 import ./sign_in { SignInAgain }
+import ./steady_sheet { start_afresh }
 
 // Goes around every screen, including the sign-in form.
 pub view Layout(children: view()) {
@@ -39,7 +40,7 @@ pub view Shell(children: view()) in Layout {
 
   <div class="shell">
     <header>
-      <a class="brand" href="/"><Icon name={icons.eye}/>"Watchful Eye"</a>
+      <a class="brand" href="/" on.click={start_afresh()}><Icon name={icons.eye}/>"Watchful Eye"</a>
       <nav>
         <NavLink section="" icon={icons.calendar_days}>"Sheet"</NavLink>
         if @me.is_supervisor {
@@ -74,6 +75,7 @@ view NavLink(section: Str, icon: icons.Drawing, children: view()) {
   <a
     href={if section.is_empty() { "/" } else { "/{section}" }}
     aria-current={if @is_current { "page" }}
+    on.click={if section.is_empty() { start_afresh() }}
   >
     <Icon name={icon}/>children()
   </a>

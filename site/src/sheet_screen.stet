@@ -8,10 +8,13 @@ import ./layout { Shell }
 import ./progress { LevelBadge }
 import ./shift_board { Legend, ShiftBoard }
 import ./shift_forms { PostShiftButton, TimeZoneWarning }
+import ./steady_sheet { steady_sheet }
 import ./week_strip { WeekStrip }
 
 view SheetScreen(day: Date? = none) at "/" in Shell {
-  live sheet = await Server.timetable.of_day(day)
+  live offered = await Server.timetable.of_day(day)
+  live steady = steady_sheet(day, @offered)
+  live sheet = @steady.sheet
 
   <title>"Booking sheet"</title>
   <header>

@@ -48,7 +48,10 @@ view LoadSummary(listed: ListedShift) {
   <span class="row">
     <span class="sparkline" aria-hidden="true">
       for index, load in loads key index {
-        <span class.full={load == limits[index]} style.height="{100 * load / limits[index]}%"></span>
+        <span
+          class.full={load == limits[index]}
+          style.height="{100 * load / limits[index]}%"
+        ></span>
       }
     </span>
     <span class="peak">"{loads[peak]} of {limits[peak]}"</span>
