@@ -2,7 +2,7 @@
 // shown after each one. The shop is in New York, and its shifts are on both sides of midnight.
 import calls { Edit, ExportCall, Seen }
 import time { Date }
-import server/scenarios { TestClient, kill, start, wait }
+import server/scenarios { Checkpoint, TestClient, checkpoint, kill, start, wait }
 import ../share/service { Status }
 import ../share/shop_time { Period }
 import ../share/skills { Kind, Level }
@@ -299,6 +299,17 @@ fn Shops.compare_own(self, student: Int) {
   }
 }
 
+// Whatever the step was, each student whom it cost bookings gets one mail, with a line for each.
+fn Shops.compare_mail(self, before: PaperShop, since: Checkpoint) {
+  wait(2s)
+  for student, person in @paper.people {
+    lost = person.notices.count(id => not before.people[student].notices.has(id))
+    mails = since.outgoing_calls("MAIL {names[student]}@example.com")
+    listed = mails.map(mail => mail.body.lines().count(line => line.starts_with("Canceled: ")))
+    if lost == 0 { expect listed.is_empty() } else { expect listed == [lost] }
+  }
+}
+
 // ## The runs
 
 // Each begins at 8:30 pm on Monday, with shifts that are full at times, so that even a few steps
@@ -344,8 +355,10 @@ fn compare_through(steps: [Step]) {
     for step in opening { shops.take_step(step) }
     expect shops.paper.lines.size == 6
     for step in steps {
+      (before, since) = (copy shops.paper, checkpoint())
       shops.take_step(step)
       shops.compare()
+      shops.compare_mail(before, since)
     }
   })
 }
@@ -425,4 +438,17 @@ test "they agree on any two changes to the points of a shift that's under way" (
     :change_shift(0, whole, second),
     :rate(2, :lathe, :beginner),
   ])
+}
+
+test "they agree on each kind of decision that costs a student several bookings" with scenarios {
+  set_time_limit(120s)
+  decision = each(
+    Step.rate(2, :lathe, :unrated),
+    Step.rate(2, :lathe, :beginner),
+    Step.take_out(1, none),
+    Step.retire(1),
+    Step.cancel_shift(0),
+    Step.toggle_disabled(2),
+  )
+  compare_through([:reserve(2, 1, :monday, 0, 0), :pass(0), decision])
 }
