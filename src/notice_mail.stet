@@ -7,22 +7,43 @@ import server/jobs
 import server/mail
 import ../share/shop_time { day_text }
 import ./mail_settings { Mailer }
-import ./state { Notice, database }
+import ./state { Entry, Notice, database }
 
+// The bookings that one decision cost a student.
+data Losses { student_id: Text, booking_ids: List<Text> }
+
+Losses is Json {
+  is_saved = true
+  version = 2
+
+  fn upgrade(take key: NoticeKey) -> Losses {
+    Losses { student_id: key.student_id, booking_ids: [key.booking_id] }
+  }
+}
+
+// An earlier release's job, which may still be waiting.
 data NoticeKey { student_id: Text, booking_id: Text }
 
-NoticeKey is Json { is_saved = true }
+NoticeKey is Json
 
 data NoticeMails {}
 
 NoticeMails is jobs.Queue {
   name = "notice_mails"
-  Value = NoticeKey
+  Value = Losses
 }
 
-// The job is saved in the same change as the notice, so a crash can't lose it.
-pub fn add(edit tx: Tx, student_id: Str, booking_id: Str) {
-  NoticeMails {}.add(edit tx, student_id, NoticeKey { student_id, booking_id })
+// Adds one mail for each student. Its job is saved in the same change as their notices, so a crash
+// can't lose it.
+pub fn add(edit tx: Tx, lost: [Entry]) {
+  var by_student = Map<Text, List<Text>>()
+  for entry in lost {
+    by_student.get_or_insert(entry.booking.student_id, []).push(entry.id)
+  }
+
+  for student_id, booking_ids in by_student {
+    NoticeMails {}.add(edit tx, student_id, Losses { student_id, booking_ids })
+  }
 }
 
 // Sends them until the server stops. `account_mail.send_links` logs what's wrong with the settings.
@@ -31,24 +52,36 @@ pub fn send_all() {
   NoticeMails {}.run_calls(database, :one_peer, job => send(mailer, job.value))
 }
 
-// If this fails, it's called again later. Someone who has dismissed the notice by then needs no
-// mail.
-fn send(mailer: Mailer, key: NoticeKey) {
-  notice = database.state().notices.get((key.student_id, key.booking_id)) else return
-  student = database.members().get(key.student_id) else return
+// If this fails, it's called again later. A notice that has been dismissed by then needs no mail.
+fn send(mailer: Mailer, losses: Losses) {
+  db = database.state()
+  notices = losses.booking_ids
+    .filter_map(id => db.notices.get((losses.student_id, id)))
+    .sorted_by(notice => (notice.day, notice.period.from))
+  first = notices.first() else return
+  student = database.members().get(losses.student_id) else return
   address = smtp.Address.parse_international(student.name)
     else fail jobs.give_up(error.other("the student's address can't be mailed"))
   message = smtp.Mail {
     sender: smtp.Mailbox { name: "", address: mailer.sender },
     to: [smtp.Mailbox { name: "", address }],
-    subject: "Your shop booking on {day_text(notice.day)} was canceled",
-    text: text_of(notice),
+    subject: subject_of(notices),
+    text: "{notices.map(line_for).join("\n")}\n\n{first.reason}\n",
   }
 
   with mail.Transport = mailer.relay { jobs.require_sent(mail.try_send("", message)) }
 }
 
-fn text_of(notice: Notice) -> Text {
-  Notice { day, period, machine, reason } = notice
-  "Canceled: {machine} on {day_text(day)}, {period.text()}.\n\n{reason}\n"
+fn subject_of(notices: [Notice]) -> Text {
+  [only] = notices else return "{notices.size} of your shop bookings were canceled"
+  "Your shop booking on {day_text(only.day)} was canceled"
+}
+
+fn line_for(notice: Notice) -> Text {
+  "Canceled: {notice.machine} on {day_text(notice.day)}, {notice.period.text()}."
+}
+
+test "a job that an earlier release left is still read" {
+  expect json.decode_saved<Losses>(`{"student_id":"ann","booking_id":"b1"}`)
+    == Losses { student_id: "ann", booking_ids: ["b1"] }
 }

@@ -7,28 +7,28 @@ import ./notice_mail
 import ./sheet { is_ended }
 import ./state { Entry, Notice, State }
 
-// Ends what's left of each of these bookings, and leaves its student a notice.
+// Ends what's left of each of these bookings, and tells its student.
 pub fn cancel_and_tell(edit db: State, edit tx: Tx, now: ShopTime, entries: [Entry], reason: Str) {
   proved require every entry in entries { db.is_unfinished(entry, now) }
   claim if succeeds {
-    db.has_same_shop(old db) and are_canceled(old db, db, now, entries)
+    db.has_same_shop(old db) and are_ended(old db, db, now, entries) and are_told(db, entries)
   }
 
   for done, entry in entries {
-    invariant db.has_same_shop(old db) and are_canceled(old db, db, now, entries[..done])
+    invariant db.has_same_shop(old db) and are_ended(old db, db, now, entries[..done])
 
     db.sheets.put(entry.day, db.sheet(entry.day).ending(entry.id, now.slots_over(entry.day)))
-    tell(edit db, edit tx, entry, reason)
   }
+
+  tell(edit db, edit tx, entries, reason)
 }
 
-// These bookings have been ended and their students told, and every other is as it was.
-pub spec fn are_canceled(before: State, after: State, now: ShopTime, entries: [Entry]) -> Bool {
+// These bookings have been ended, and every other is as it was.
+spec fn are_ended(before: State, after: State, now: ShopTime, entries: [Entry]) -> Bool {
   every day: Date {
     every id: Text {
       if before.booking(day, id) is some(booking) and entries.has(Entry { day, id, booking }) {
         is_ended(booking, after.booking(day, id), now.slots_over(day))
-          and after.has_told(booking.student_id, id)
       } else {
         after.booking(day, id) == before.booking(day, id)
       }
@@ -36,11 +36,27 @@ pub spec fn are_canceled(before: State, after: State, now: ShopTime, entries: [E
   }
 }
 
-pub fn tell(edit db: State, edit tx: Tx, entry: Entry, reason: Str) {
-  Entry { day, id, booking } = entry
-  notice = Notice { day, period: booking.period, machine: db.machine_name(booking), reason }
-  db.notices.put((booking.student_id, id), notice)
-  notice_mail.add(edit tx, booking.student_id, id)
+spec fn are_told(db: State, entries: [Entry]) -> Bool {
+  every entry in entries { db.has_told(entry.booking.student_id, entry.id) }
+}
+
+// Leaves a notice for each of these bookings, and mails each of their students once. So a decision
+// calls this just once, with all that it cost.
+pub fn tell(edit db: State, edit tx: Tx, entries: [Entry], reason: Str) {
+  claim if succeeds {
+    db.has_same_shop(old db) and identical(db.sheets, old db.sheets) and are_told(db, entries)
+  }
+
+  for done, entry in entries {
+    invariant db.has_same_shop(old db) and identical(db.sheets, old db.sheets)
+    invariant are_told(db, entries[..done])
+
+    Entry { day, id, booking } = entry
+    notice = Notice { day, period: booking.period, machine: db.machine_name(booking), reason }
+    db.notices.put((booking.student_id, id), notice)
+  }
+
+  notice_mail.add(edit tx, entries)
 }
 
 // Words what happened, with the supervisor's own reason if they gave one.

@@ -1,6 +1,8 @@
 import calls { Seen }
 import test_tabs { css }
-import server/scenarios { TestClient, becomes_true, checkpoint, kill, last_as_reply, start, wait }
+import server/scenarios {
+  TestClient, becomes_true, checkpoint, kill, last_as_reply, set_peer, start, wait,
+}
 import ./bookings
 import ./machines
 import ./main { play }
@@ -128,6 +130,21 @@ test "a sign-off's one mail has the booking that was under way, and then the lat
     wait(2m)
     expect mails_to("ann", since) == [anns_five + ["You're no longer rated on the lathe."]]
     expect mails_to("bo", since).is_empty()
+  })
+}
+
+test "a mail that's waiting outlasts a restart, and leaves out only what has been dismissed" {
+  play(() => {
+    (shop, ann, _) = five_tuesdays()
+    set_peer("smtp", :down)
+    retire_lathe(shop)
+    ann.send(Server.notices.dismiss(ann.send(Server.notices.mine())[0].id))
+    kill()
+    since = checkpoint()
+    set_peer("smtp", :ok)
+    start([])
+    wait(5m)
+    expect mails_to("ann", since) == [anns_five[1..] + [lathe_is_out]]
   })
 }
 

@@ -11,7 +11,7 @@ import ./card { Note, SignOff }
 import ./notices
 import ./rerating { Rerating }
 import ./roles
-import ./sheet { Booking, Sheet }
+import ./sheet { Booking }
 import ./state { Entry, State }
 
 pub type Outcome = left_alone | repriced | ended
@@ -171,19 +171,29 @@ fn sign_card(edit db: State, user: User, student_id: Text, signed: SignOff) {
   db.cards.put(student_id, Private(student_id, access.card(db, user, student_id).signed(signed)))
 }
 
-// Applies a new rating to every day's sheet.
+// Applies a new rating to every day's sheet, and tells the student what it cost them.
 fn rerate(edit db: State, edit tx: Tx, rerating: Rerating) {
   claim if succeeds { db.has_same_shop(old db) }
   claim if succeeds {
-    every day: Date { is_rerated(rerating, day, (old db).sheet(day), db) }
+    every day: Date { rerating.is_applied(day, (old db).sheet(day), db.sheet(day)) }
   }
 
+  claim if succeeds {
+    every day: Date {
+      every id, was in (old db).sheet(day).bookings {
+        if rerating.cancels(day, (old db).sheet(day), was) { db.has_told(was.student_id, id) }
+      }
+    }
+  }
+
+  lost =
+    db.unfinished_bookings(rerating.now).filter(entry => outcome_of(db, rerating, entry) is :ended)
   days = db.days_from(rerating.now.day)
   for done, day in days {
     invariant db.has_same_shop(old db)
     invariant every other: Date {
       if days[..done].has(other) {
-        is_rerated(rerating, other, (old db).sheet(other), db)
+        rerating.is_applied(other, (old db).sheet(other), db.sheet(other))
       } else {
         identical(db.sheet(other), (old db).sheet(other))
       }
@@ -191,11 +201,13 @@ fn rerate(edit db: State, edit tx: Tx, rerating: Rerating) {
 
     rerate_day(edit db, edit tx, rerating, day)
   }
+
+  notices.tell(edit db, edit tx, lost, why_lost(rerating))
 }
 
 fn rerate_day(edit db: State, edit tx: Tx, rerating: Rerating, day: Date) {
   claim if succeeds {
-    db.has_same_shop(old db) and is_rerated(rerating, day, (old db).sheet(day), db)
+    db.has_same_shop(old db) and rerating.is_applied(day, (old db).sheet(day), db.sheet(day))
   }
 
   claim if succeeds {
@@ -208,27 +220,7 @@ fn rerate_day(edit db: State, edit tx: Tx, rerating: Rerating, day: Date) {
   if not sheet.bookings.any((_, booking) => rerating.affects(day, booking)) { return }
   rest_id = tx.new_id()
   if sheet.bookings.has(rest_id) { panic("a new id has never been used") }
-  for id, booking in sheet.bookings {
-    invariant db.has_same_shop(old db) and identical(db.sheets, old db.sheets)
-    invariant every other, was in sheet.bookings {
-      _rest.has(other)
-        or not rerating.cancels(day, sheet, was)
-        or db.has_told(was.student_id, other)
-    }
-
-    if rerating.cancels(day, sheet, booking) {
-      notices.tell(edit db, edit tx, Entry { day, id, booking }, why_lost(rerating))
-    }
-  }
-
   db.sheets.put(day, rerating.applied(day, sheet, rest_id))
-}
-
-// The rating has been applied to this day's sheet, and each loss told.
-spec fn is_rerated(rerating: Rerating, day: Date, sheet: Sheet, after: State) -> Bool {
-  rerating.is_applied(day, sheet, after.sheet(day)) and every id, was in sheet.bookings {
-    if rerating.cancels(day, sheet, was) { after.has_told(was.student_id, id) }
-  }
 }
 
 fn why_lost(rerating: Rerating) -> Text {
