@@ -51,7 +51,7 @@ Who may see what
 - A shift can be posted for up to 26 weeks in a row. If one week clashes, none is posted. After that, each week is changed by itself.
 - Canceling a shift, taking a machine out of service, retiring one or disabling an account cancels the bookings that depended on it. A shift that's canceled partway keeps its half hours that are over.
 - A machine that's out of service loses only the bookings before the day that it's due back. A retired one leaves the sheet, except on days when it was used. No two machines have the same name, and a machine's kind can't be changed.
-- A student gets a notice for each booking that they lose, which stays on every screen until they dismiss it.
+- A student gets a notice for each booking that they lose, which stays on every screen until they dismiss it. With several, one click dismisses all that were shown, and no others.
 - One decision sends each student one email, with the reason and their lost bookings, earliest first. If it has to wait, it leaves out the notices that they've dismissed by then, and isn't sent if that's all of them.
 - Supervisors don't reserve machines, and only students are rated.
 - A student's time so far on a kind of machine is their booked half hours that are over. Attendance isn't taken.

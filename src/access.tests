@@ -152,15 +152,19 @@ fn set_up_users(name: Str) -> Customer {
   }
 }
 
-// Gives a student a rating, a booking and a notice. Each has a machine and a shift of their own.
+// Gives a student a rating, a booking, and enough notices for each way of dismissing them.
+// Each has a machine and a shift of their own.
 fn use_the_shop(admin: TestClient, student: TestClient, name: Str) {
   number = (access_test.names.find(name) else 0) + 1
   machine_id =
     admin.send(Server.machines.add(:lathe, Details { name: "Lathe {number}", model: "" }))
   day = march(1 + number)
   sign_off(admin, student, :improving, "{name} holds a good tolerance")
-  lost = student.send(Server.bookings.reserve(day, machine_id, hours(9, 10)))
-  admin.send(Server.bookings.cancel(day, lost, "{name} was late"))
+  for _ in 0..3 {
+    lost = student.send(Server.bookings.reserve(day, machine_id, hours(9, 10)))
+    admin.send(Server.bookings.cancel(day, lost, "{name} was late"))
+  }
+
   _ = student.send(Server.bookings.reserve(day, machine_id, hours(10, 11)))
   student.send(
     Server.bookings.cancel(

@@ -78,3 +78,13 @@ export query mine(user: User, db: State) -> List<ShownNotice> {
 export mutation dismiss(edit db: State, edit tx: Tx, id: Text) {
   db.notices.remove((tx.user_id, id))
 }
+
+// This takes the ids that were shown, so that a notice that has come since then stays.
+export mutation dismiss_all(edit db: State, edit tx: Tx, ids: List<Text>) {
+  claim every key: (Text, Text) {
+    is_dismissed = key.0 == tx.user_id and ids.has(key.1)
+    db.notices.row(key) == if is_dismissed { none } else { (old db).notices.row(key) }
+  }
+
+  for id in ids { db.notices.remove((tx.user_id, id)) }
+}

@@ -40,6 +40,7 @@ test "only the student who lost a booking has a notice, or can dismiss it" {
     shop.supervisor.send(Server.bookings.cancel(march(2), lost))
     bo.send(Server.bookings.cancel(march(2), bo.send(shop.reserve("Mill 2", hours(9, 10)))))
     bo.send(Server.notices.dismiss(lost))
+    bo.send(Server.notices.dismiss_all([lost]))
     expect reasons_given(ann) == ["Admin canceled it."] and reasons_given(bo).is_empty()
   })
 }

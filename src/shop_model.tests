@@ -53,6 +53,7 @@ type Step =
   | toggle_disabled(student: Three)
   | toggle_role(student: Three)
   | dismiss(student: Three)
+  | dismiss_all(student: Three, unseen: Three)
   | set_zone(Zone)
   | pass(extra_half_hours: Four)
   | crash
@@ -162,6 +163,12 @@ fn Shops.take_step(edit self, step: Step) {
     :dismiss(student) => if not @paper.people[student].is_disabled {
       id = @paper.people[student].notices.pop() else return
       @clients[student].send(Server.notices.dismiss(id))
+    }
+    :dismiss_all(student, unseen) => if not @paper.people[student].is_disabled {
+      all = copy @paper.people[student].notices
+      shown = max(0, all.size - unseen)
+      @paper.people[student].notices = all[shown..]
+      @clients[student].send(Server.notices.dismiss_all(all[..shown]))
     }
     :set_zone(zone) => {
       is_accepted = @paper.move_zone(zone.half_hours_east - @zone.half_hours_east)
@@ -398,6 +405,7 @@ test "they agree through a night that has every kind of step" with scenarios {
     :toggle_disabled(1),
     :toggle_disabled(1),
     :retire(1),
+    :dismiss_all(2, 0),
     :take_out(0, :tuesday),
     :cancel_shift(2),
     :post(:tuesday, Hours { start: 3, extra_slots: 2 }, 0, true),
@@ -450,5 +458,5 @@ test "they agree on each kind of decision that costs a student several bookings"
     Step.cancel_shift(0),
     Step.toggle_disabled(2),
   )
-  compare_through([:reserve(2, 1, :monday, 0, 0), :pass(0), decision])
+  compare_through([:reserve(2, 1, :monday, 0, 0), :pass(0), decision, :dismiss_all(2, 1)])
 }

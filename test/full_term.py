@@ -92,7 +92,7 @@ def run_term(log):
         list(pool.map(book, range(MACHINES)))
 
     read_everything(admin, students[0], days)
-    decide_everything(admin, students, machines, days)
+    decide_everything(log, admin, students, machines, days)
 
 
 def read_everything(admin, student, days):
@@ -104,14 +104,18 @@ def read_everything(admin, student, days):
     assert len(admin.call("students/list")) == MACHINES
 
 
-def decide_everything(admin, students, machines, days):
+def decide_everything(log, admin, students, machines, days):
     keen, half_hours = students[0], len(days) * (CLOSES - OPENS)
     assert rate(admin, keen, "practiced")["kept"] == half_hours
     assert points_booked(keen) == [1] * half_hours
 
     # Every shift is full, so a beginner fits in none.
     assert len(rate(admin, keen, "beginner")["change"]["lost"]) == half_hours
-    assert points_booked(keen) == [] and len(keen.call("notices/mine")) == half_hours
+    notices = keen.call("notices/mine")
+    assert points_booked(keen) == [] and len(notices) == half_hours
+    wait_for_line(log, f"{half_hours} of your shop bookings were canceled")
+    keen.call("notices/dismiss_all", ids=[notice["id"] for notice in notices])
+    assert keen.call("notices/mine") == []
 
     rate(admin, students[1], "unrated")
     retiring = admin.call("machines/status_change", id=machines[2], to="retired")

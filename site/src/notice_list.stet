@@ -4,6 +4,16 @@ import ../../share/shop_time { day_text }
 import ../../src/notices { ShownNotice }
 
 pub view NoticeList(unread: [ShownNotice]) {
+  if unread.size > 1 {
+    <div class="row dismiss-all">
+      <button
+        class="small end"
+        on.click={await Server.notices.dismiss_all(unread.map(it => copy it.id))}
+      >
+        "Dismiss all {unread.size}"
+      </button>
+    </div>
+  }
   for notice in unread {
     booking = "{notice.machine} on {day_text(notice.day)}, {notice.period.text()}"
     <div class="alert warning lost-booking" role="status">
