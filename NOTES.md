@@ -1,16 +1,7 @@
 # Notes
 
 ## Open questions
-The brief is silent on these. Each has the answer that the app gives today.
-
-- **Is there a limit on how much one student books?** No, so one can hold a machine for a whole term. If they then lose those bookings they get a mail for each, and a decision that would cancel more than about 9,000 at once is too large to send, or 3,000 if their name is very long. Disabling the account has no such limit.
-- **What if a new time zone would turn the shop's clock back?** Until the sheet has a booking that has begun, it goes back, since a new shop starts in UTC. After that it stands still until the new zone catches up, and the sheet says so. A zone that's set too far east by mistake therefore costs the empty hours that it skipped, and any booking that falls due before it's noticed. The alternative is to let the clock go back over hours in which nothing was booked.
-- **What if the server's own clock is wrong?** The shop's follows it, both ways. If it's set back, bookings that were over are upcoming again, at their old points, even for a student who is no longer rated. The alternative is never to follow it back, but then one wrong date in the future would close the shop until that date.
-- **Does a student who is made a supervisor keep their bookings?** Yes. They hold their machines and points, and can be canceled but not rerated. The alternative is to cancel them, as disabling an account does.
-- **May students see the load?** Yes, and so may anyone who creates an account. Someone who sees who is alone at a machine can work out that person's rating from it. Showing only whether they'd fit would give away less.
-- **May a student who hasn't been rated reserve?** No. Anyone can create an account, so the first rating is how the supervisor lets a student onto a kind of machine.
-- **Can two supervisors be on at once?** Shifts never overlap, so post one shift with both people's points.
-- **How many points is "several"?** A beginner takes 3, an improving student 2 and a practiced student 1.
+There are none.
 
 ## Rules that must always hold
 Attention
@@ -40,6 +31,12 @@ Who may see what
 ## Other rules that a user would notice
 - Shifts and bookings start and end on the hour or the half hour, within one day.
 - All times are on the shop's clock, whose time zone a supervisor sets. It starts as UTC. Setting it leaves shifts and bookings at the same times on that clock, and is refused if the clock would jump into or past a booking. When daylight saving time ends, the clock stands still through the hour that's repeated.
+- Until the sheet has a booking that has begun, a new time zone can turn the clock back. After that the clock stands still until the new zone catches up, and the sheet says so.
+- A beginner takes 3 points, an improving student 2 and a practiced student 1. Anyone can create an account, so the first rating is how a supervisor lets a student onto a kind of machine.
+- Nothing limits how much one student books.
+- When two supervisors are on at once, they post one shift with both people's points.
+- A student who is made a supervisor keeps their bookings. Those hold their machines and points, and can be canceled but not rerated.
+- Anyone with an account sees the load, even though that can give away the rating of someone who is alone at a machine.
 - The half hour that's under way can still be reserved, so a student can walk in.
 - Ending a booking that's under way frees the present half hour too. The half hours before it stay on the sheet.
 - A lowered rating keeps the future bookings that fit, at the new points, and cancels the rest.

@@ -6,33 +6,40 @@ A booking sheet for a university machine shop, where the limit is the supervisor
 
 Open http://127.0.0.1:8081 and sign in with those. Set the shop's time zone when the page offers to, list the machines, and post a shift. Students join with a code that's mailed to them, which `stet run` prints, and can reserve once they're rated. On the People screen an admin can make others supervisors or admins, and any admin can demote or disable the rest.
 
-NOTES.md has the shop's rules, and the questions that the brief left open.
+NOTES.md has the shop's rules.
+
+## Limits
+- **The clock follows the server's, both ways.** If that's set back, bookings that were over are upcoming again, at their old points, even for a student who is no longer rated.
+- **A time zone can't take the clock back once a booking has begun.** The clock waits for the new zone to catch up. So a zone that's set too far east by mistake costs the empty hours that it skipped, and any booking that falls due before it's noticed.
+- **A decision can cancel up to about 9,000 bookings at once,** or 3,000 if their student's name is very long. A larger one is refused as too large to send. Disabling an account has no such limit. Nothing limits how much one student books.
 
 ## What's proved, and what's tested
 `stet prove` proves these of every change that any route or job can make. Each is also checked as the server runs, and a change that broke one wouldn't be saved.
-- The attention booked at any moment never exceeds the shift's points, and nobody is booked outside a shift. Shifts never overlap. No machine has two students at once, and no student two machines.
-- A new booking takes the points of its student's rating on that kind of machine. Only a new rating changes them, and only before the booking begins.
-- A new rating reaches that student's future bookings on that kind, on every day, and leaves every other booking alone. It only cancels one that would take more points than its shift can spare, or whose kind they're no longer rated on.
+- The attention booked at any moment never exceeds the shift's points for that moment, and nobody is booked outside a shift. Shifts never overlap. No machine has two students at once, and no student two machines.
+- A new booking takes the points of its student's rating on that kind of machine. Only a new rating changes them, and once the booking has begun they can only rise.
+- A new rating reaches that student's future bookings on that kind, on every day, and one that's under way at too few points. It leaves every other booking alone. It only ends one that would take more points than its shift can spare, or whose kind they're no longer rated on.
 - Only a supervisor can change a rating, and never their own. Only a supervisor can change the machines, the shifts or the time zone.
-- A student reserves and cancels only for themselves. A booking is never moved, lengthened or handed on.
+- A student reserves and cancels only for themselves. A booking is never moved, lengthened or handed on. A new rating may cut one in two at the present, and its rest goes on with the same student, machine and end.
 - A machine that's out of service gets no new booking for those days, and keeps none there that isn't over.
-- A half hour that's over can't be reserved, and what was booked in it never changes. Once the sheet has a booking that has begun, no change turns the shop's clock back. None puts it forward into or past a booking.
-- A student who loses a booking to someone else's decision is left a notice, which only they can dismiss.
+- A half hour that's over can't be reserved, and what was booked in it never changes. Nor do its points, while it stays in its shift. Once the sheet has a booking that has begun, no change turns the shop's clock back. None puts it forward into or past a booking.
+- A student who loses any part of a booking to someone else's decision is left a notice, which only they can dismiss.
 
 It also proves these, for all inputs:
-- Every future booking takes the points of its student's present rating. That's true of a new shop, and stays true through every change and as time passes.
+- Every future booking takes the points of its student's present rating, and one that's under way takes at least those. That's true of a new shop, and stays true through every change and as time passes.
 - Reserving succeeds exactly when a student is rated on the machine, it's in service, the time isn't over and lies in a shift, both are free, and the attention fits. It saves the booking that was asked for, and changes no other.
 - Canceling a booking succeeds exactly when it isn't over, and the caller is its student or a supervisor. It keeps just the half hours that are over, and changes no other booking.
-- A sign-off that's accepted sets that one rating. If it's a promotion, each of that student's future bookings on that kind is kept, with fewer points.
+- A sign-off that's accepted sets that one rating. From the present half hour on, its student then holds no machine of that kind without a rating, or at fewer points than it takes. If it's a promotion, each of that student's future bookings on that kind is kept, with fewer points.
 - A day's sheet takes a new or changed shift exactly when it overlaps no other, strands no booking and has the points for what's booked. Posting, changing or ending one leaves the sheet's other shifts and its bookings alone, and ending one keeps its earlier half hours.
+- A change to a shift gives one figure to all its half hours from the present on, and touches no booking or notice.
+- Dismissing several notices removes just those that were named, and only the caller's own.
 - The one function that opens a student's training card for a query or a mutation refuses everyone but that student and supervisors.
 
 The proofs stop here:
 - They trust Stet's store and sign-in, and say nothing of a request that panics. They're about this build's changes, and not rows that another release saved.
 - "Over" and "future" go by the shop's clock. Reading it from the time zone is only tested, as is that it waits when daylight saving time ends. Nothing stops it going back if the server's own clock is set back.
-- When a supervisor's other requests are accepted is only tested. So are weekly repeats, that a shift that's over can't be changed, which bookings go with a canceled shift or a disabled account, the list of losses that's shown first, and what a notice says.
+- When a supervisor's other requests are accepted is only tested. So are weekly repeats, that a shift that's over can't be changed, which bookings go with a canceled shift or a disabled account, that a changed shift gets the points that were asked for, what a decision says first that it will do, and what a notice says.
 
-Everything else is only tested too. That includes the mail, all that the page shows, that a visitor sees nothing, and that a student isn't told who else has booked or anyone's address. The tests cover races, lost replies and crashes. They compare the server with plain lists over generated steps, which change shifts, machines, ratings, accounts and the time zone, and pass midnight. test/full_term.py times the built server with twelve machines booked solid for a term. Students see the total load, so someone who can see who is at a machine may work out that person's points.
+Everything else is only tested too. That includes the mail and that a decision sends each student just one, all that the page shows and when the sheet changes day, that a visitor sees nothing, and that a student isn't told who else has booked or anyone's address. The tests cover races, lost replies and crashes. They compare the server and its mail with plain lists over generated steps, which change shifts, machines, ratings, accounts and the time zone, and pass midnight. test/full_term.py times the built server with twelve machines booked solid for a term. Students see the total load, so someone who can see who is at a machine may work out that person's points.
 
     stet prove --thorough
     stet test --thorough --scripts    # needs Chromium and Python 3
@@ -54,5 +61,6 @@ For a hosting service, run `stet release --verify --target x86_64-linux-gnu` and
 - STET_BEHIND_PROXY=https says that a proxy in front of it handles TLS. With no proxy, as on a local network, set it to `none`. Passwords and cookies then travel unencrypted.
 - Keep the server's clock right, since the shop's clock follows it.
 - DATA is the folder that it saves in, which has to be on a disk that lasts. After the first start, set DATA_THERE=1, so that it won't start empty if that disk is missing. Back it up with `out/backup --from FOLDER --to NEW_FOLDER`, and never with cp.
+- Back up before an upgrade, since an earlier release may refuse what a later one has saved.
 - ADMIN_EMAIL and ADMIN_PASSWORD add an admin, who is the first supervisor. Use an address that's yours, since its mail can reset the password. If no admin can sign in, a new address adds another.
 - SMTP is the mail relay's HOST:PORT, and SMTP_LOGIN is user:password@HOST if it needs a login. MAIL_FROM is the sender's address, and SITE_URL is where a mail's links lead. Without them the server starts, but nobody can join.
