@@ -11,6 +11,7 @@ import ./card { Note, SignOff }
 import ./notices
 import ./rerating { Rerating }
 import ./roles
+import ./rules
 import ./sheet { Booking }
 import ./state { Entry, State }
 
@@ -112,7 +113,12 @@ export mutation sign_off(
 
   sign_off = SignOff { kind, level, supervisor_id: tx.user_id, day: now.day, note }
   sign_card(edit db, user, student_id, sign_off)
-  rerate(edit db, edit tx, Rerating { student_id, kind, points: level.points, now })
+  rerating = Rerating { student_id, kind, points: level.points, now }
+  rerate(edit db, edit tx, rerating)
+  prove db.shop_time(tx.now) == now
+  prove every day: Date { rerating.is_applied(day, (old db).sheet(day), db.sheet(day)) }
+  proof is_fair_to_student(old db, db, seen.value, rerating)
+  proof rules.rerating_keeps_rules(old db, db, rerating)
 }
 
 // The brief's rule, in its own words: a promotion frees points in that student's future bookings on
@@ -158,6 +164,42 @@ spec fn is_watched_as_rated(db: State, change: RatingChange, now: ShopTime) -> B
   }
 }
 
+proof fn is_fair_to_student(before: State, after: State, change: RatingChange, rerating: Rerating) {
+  require rerating.student_id == change.student_id
+    and rerating.kind == change.kind
+    and rerating.points == change.to.points
+  require every day: Date {
+    rerating.is_applied(day, before.sheet(day), after.sheet(day))
+  }
+
+  claim is_watched_as_rated(after, change, rerating.now)
+  claim if Int(change.to) > Int(before.rating(change.student_id, change.kind)) {
+    is_promotion_fair(before, after, change, rerating.now)
+  }
+
+  prove every day: Date {
+    every id: Text {
+      if after.booking(day, id) is some(left)
+          and rerating.is_about(left)
+          and not rerating.now.is_after(day, left.period) {
+        rerating.points is some(points) and points <= left.points
+      }
+    }
+  } by {
+    rerating.leaves_none_short(day, before.sheet(day), after.sheet(day), id)
+  }
+
+  prove every day: Date {
+    every id: Text {
+      if after.booking(day, id) is not none and before.booking(day, id) is none {
+        day == rerating.now.day and not is_watched_as_rated(before, change, rerating.now)
+      }
+    }
+  } by {
+    rerating.adds_only_for_short(day, before.sheet(day), after.sheet(day), id)
+  }
+}
+
 fn sign_card(edit db: State, user: User, student_id: Text, signed: SignOff) {
   claim identical(db, State { ..old db, cards: db.cards })
   claim if succeeds { db.cards.differs_only_at(old db.cards, student_id) }
@@ -178,16 +220,9 @@ fn rerate(edit db: State, edit tx: Tx, rerating: Rerating) {
     every day: Date { rerating.is_applied(day, (old db).sheet(day), db.sheet(day)) }
   }
 
-  claim if succeeds {
-    every day: Date {
-      every id, was in (old db).sheet(day).bookings {
-        if rerating.cancels(day, (old db).sheet(day), was) { db.has_told(was.student_id, id) }
-      }
-    }
-  }
+  claim if succeeds { db.has_told_of(old db, rerating) }
 
-  lost =
-    db.unfinished_bookings(rerating.now).filter(entry => outcome_of(db, rerating, entry) is :ended)
+  lost = lost_to(db, rerating)
   days = db.days_from(rerating.now.day)
   for done, day in days {
     invariant db.has_same_shop(old db)
@@ -203,6 +238,24 @@ fn rerate(edit db: State, edit tx: Tx, rerating: Rerating) {
   }
 
   notices.tell(edit db, edit tx, lost, why_lost(rerating))
+}
+
+fn lost_to(db: State, rerating: Rerating) -> List<Entry> {
+  claim every day: Date {
+    every id, booking in db.sheet(day).bookings {
+      if rerating.cancels(day, db.sheet(day), booking) { result.has(Entry { day, id, booking }) }
+    }
+  }
+
+  prove every day: Date {
+    every id, booking in db.sheet(day).bookings {
+      if rerating.affects(day, booking) {
+        db.is_unfinished(Entry { day, id, booking }, rerating.now)
+      }
+    }
+  }
+
+  db.unfinished_bookings(rerating.now).filter(entry => outcome_of(db, rerating, entry) is :ended)
 }
 
 fn rerate_day(edit db: State, edit tx: Tx, rerating: Rerating, day: Date) {

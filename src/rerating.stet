@@ -48,11 +48,19 @@ pub fn Rerating.applied(self, day: Date, sheet: Sheet, rest_id: Str) -> Sheet {
   var changed = copy sheet
   for id, booking in sheet.bookings {
     invariant identical(changed.shifts, sheet.shifts)
-    invariant every other, added in changed.bookings {
-      sheet.bookings.has(other)
-        or (other == rest_id and any cut_id, was in sheet.bookings {
-          not _rest.has(cut_id) and @cuts(day, sheet, was) and @is_rest_of(day, was, added)
-        })
+    invariant every other: Text {
+      if not sheet.bookings.has(other) and changed.bookings.get(other) is some(added) {
+        other == rest_id and @is_rest(day, sheet, added)
+      }
+    }
+
+    // Only one booking can be under way, so `rest_id` is free until its turn.
+    invariant every other, was in sheet.bookings {
+      if _rest.has(other)
+          and was.student_id == @student_id
+          and was.period.from < slot < was.period.to {
+        not changed.bookings.has(rest_id)
+      }
     }
 
     invariant every other, was in sheet.bookings {
@@ -61,7 +69,9 @@ pub fn Rerating.applied(self, day: Date, sheet: Sheet, rest_id: Str) -> Sheet {
         now == was
       } else {
         @is_fair(day, sheet, was, now)
-          and if @cuts(day, sheet, was) { @is_rest_of(day, was, changed.bookings.get(rest_id)) }
+          and if @cuts(day, sheet, was) {
+            changed.bookings.get(rest_id) is some(rest) and rest.carries_on(was, slot)
+          }
       }
     }
 
@@ -85,17 +95,43 @@ pub fn Rerating.applied(self, day: Date, sheet: Sheet, rest_id: Str) -> Sheet {
 
 // Each booking has been treated fairly, and the only new one is the rest of one that was cut.
 pub spec fn Rerating.is_applied(self, day: Date, before: Sheet, after: Sheet) -> Bool {
-  (every id, was in before.bookings {
-    @is_fair(day, before, was, after.bookings.get(id))
-      and if @cuts(day, before, was) {
-        any _, added in after.bookings { @is_rest_of(day, was, added) }
-      }
-  })
-    and every id, added in after.bookings {
-      before.bookings.has(id) or any _, was in before.bookings {
-        @cuts(day, before, was) and @is_rest_of(day, was, added)
-      }
+  opaque
+
+  every id: Text {
+    now = after.bookings.get(id)
+    if before.bookings.get(id) is some(was) {
+      @is_fair(day, before, was, now)
+        and if @cuts(day, before, was) { after.has_rest_of(was, @now.slots_over(day)) }
+    } else {
+      if now is some(added) { @is_rest(day, before, added) }
     }
+  }
+}
+
+// Afterwards the rating has nothing left to do, and the student's future bookings take its points.
+pub proof fn Rerating.leaves_none_short(self, day: Date, before: Sheet, after: Sheet, id: Text) {
+  require @is_applied(day, before, after)
+  claim if after.bookings.get(id) is some(left)
+      and @is_about(left)
+      and not @now.is_after(day, left.period) {
+    @points is some(points)
+      and points <= left.points
+      and (points == left.points or not @now.is_before(day, left.period))
+  }
+}
+
+// A booking is only added if one that's under way took too few points.
+pub proof fn Rerating.adds_only_for_short(self, day: Date, before: Sheet, after: Sheet, id: Text) {
+  require @is_applied(day, before, after)
+  claim if after.bookings.has(id) and not before.bookings.has(id) {
+    day == @now.day and any whole_id: Text {
+      before.bookings.get(whole_id) is some(whole)
+        and @is_about(whole)
+        and whole.period.has(@now.slot)
+        and @points is some(points)
+        and whole.points < points
+    }
+  }
 }
 
 // Any other booking is left as it was. One that's affected is kept at the new points if its shift
@@ -117,6 +153,10 @@ spec fn Rerating.cuts(self, day: Date, sheet: Sheet, was: Booking) -> Bool {
   @affects(day, was) and not @cancels(day, sheet, was) and was.period.from < @now.slots_over(day)
 }
 
-spec fn Rerating.is_rest_of(self, day: Date, was: Booking, added: Booking?) -> Bool {
-  added is some(rest) and rest.carries_on(was, @now.slots_over(day)) and rest.points == @points
+// Whether a new booking is the rest of one of the sheet's that was under way, at the new points.
+spec fn Rerating.is_rest(self, day: Date, sheet: Sheet, added: Booking) -> Bool {
+  @is_about(added)
+    and added.points == @points
+    and ShopTime { day, slot: added.period.from } == @now
+    and sheet.has_whole_of(added, @now.slots_over(day))
 }

@@ -5,6 +5,7 @@ import server/private_rows
 import server/saved_state { Tx }
 import ../share/shop_time { Period, ShopTime }
 import ../share/skills { Kind, Level }
+import ./rerating { Rerating }
 import ./sheet { Booking }
 import ./state { State }
 
@@ -74,14 +75,7 @@ fn only_own_bookings(
 // Whether a booking that has been added is only the rest of one that was under way, and that a new
 // rating has cut in two.
 fn is_rest(before: State, after: State, clock: ShopTime, day: Date, added: Booking) -> Bool {
-  is_rerated(before, after, added) and before.sheet(day).bookings.any((_, whole) => {
-    added.carries_on(whole, clock.slots_over(day)) and added.points > whole.points
-  })
-}
-
-// Whether a booking that has been cut at the present goes on as another, so that no time is lost.
-fn is_carried_on(after: State, clock: ShopTime, day: Date, whole: Booking) -> Bool {
-  after.sheet(day).bookings.any((_, rest) => rest.carries_on(whole, clock.slots_over(day)))
+  is_rerated(before, after, added) and before.sheet(day).has_whole_of(added, clock.slots_over(day))
 }
 
 // A new booking takes the points of its student's rating on that machine's kind.
@@ -123,10 +117,14 @@ fn works(db: State, machine_id: Str, day: Date) -> Bool {
 fn bookings_stay_put(before: State, after: State) -> Bool {
   all_changed_bookings(before, after, (_, _, was, now) => {
     (some(previous), some(edited)) = (was, now) else return true
-    edited == Booking { ..previous, period: edited.period, points: edited.points }
-      and edited.period.from == previous.period.from
-      and edited.period.to <= previous.period.to
+    stays_put(previous, edited)
   })
+}
+
+fn stays_put(previous: Booking, edited: Booking) -> Bool {
+  edited == Booking { ..previous, period: edited.period, points: edited.points }
+    and edited.period.from == previous.period.from
+    and edited.period.to <= previous.period.to
 }
 
 fn past_is_fixed(before: State, after: State, clock: ShopTime) -> Bool {
@@ -141,13 +139,14 @@ fn part_before(booking: Booking?, slot: Int) -> Booking? {
   Booking { ..whole, period: Period { from: whole.period.from, to: min(whole.period.to, slot) } }
 }
 
+// Nothing is lost if a booking is cut at the present, and the rest goes on as another.
 fn losses_are_told(before: State, after: State, clock: ShopTime, user_id: Str) -> Bool {
   all_changed_bookings(before, after, (day, id, was, now) => {
     previous = was else return true
     now?.period == previous.period
       or previous.student_id == user_id
       or after.notices.has((previous.student_id, id))
-      or is_carried_on(after, clock, day, previous)
+      or after.sheet(day).has_rest_of(previous, clock.slots_over(day))
   })
 }
 
@@ -156,11 +155,22 @@ fn losses_are_told(before: State, after: State, clock: ShopTime, user_id: Str) -
 fn only_ratings_move_points(before: State, after: State, clock: ShopTime) -> Bool {
   all_changed_bookings(before, after, (day, _, was, now) => {
     (some(previous), some(edited)) = (was, now) else return true
-    edited.points == previous.points
-      or ((clock.is_before(day, previous.period) or edited.points > previous.points)
-        and is_rerated(before, after, previous)
-        and is_as_rated(after, edited))
+    may_move_points(before, after, clock, day, previous, edited)
   })
+}
+
+fn may_move_points(
+  before: State,
+  after: State,
+  clock: ShopTime,
+  day: Date,
+  previous: Booking,
+  edited: Booking,
+) -> Bool {
+  edited.points == previous.points
+    or ((clock.is_before(day, previous.period) or edited.points > previous.points)
+      and is_rerated(before, after, previous)
+      and is_as_rated(after, edited))
 }
 
 // A change of rating reaches every such booking that's in the future, and one that's under way at
@@ -171,9 +181,9 @@ fn bookings_follow_ratings(before: State, after: State, clock: ShopTime) -> Bool
 }
 
 fn day_follows_ratings(before: State, after: State, clock: ShopTime, day: Date) -> Bool {
-  (sheet, kept, slot) = (before.sheet(day), after.sheet(day).bookings, clock.slots_over(day))
+  (sheet, kept, slot) = (before.sheet(day), after.sheet(day), clock.slots_over(day))
   sheet.bookings.all((id, booking) => {
-    now = kept.get(id)
+    now = kept.bookings.get(id)
     if clock.is_after(day, booking.period) or not is_rerated(before, after, booking) {
       return now == booking
     }
@@ -186,7 +196,7 @@ fn day_follows_ratings(before: State, after: State, clock: ShopTime, day: Date) 
 
     if not is_ended { return now == Booking { ..booking, points } }
     points > booking.points
-      and (is_carried_on(after, clock, day, booking) or not sheet.can_spare(booking, points, slot))
+      and (kept.has_rest_of(booking, slot) or not sheet.can_spare(booking, points, slot))
   })
 }
 
@@ -205,6 +215,54 @@ fn level(db: State, student_id: Str, kind: Kind) -> Level {
   stored = db.cards.get(student_id) else return :unrated
   card = stored.read(private_rows.read_as(student_id)) else return :unrated
   card.level(kind)
+}
+
+// A rating that has been applied to every sheet, with each loss told, keeps the rules above.
+pub proof fn rerating_keeps_rules(before: State, after: State, rerating: Rerating) {
+  require after.has_new_rating(before, rerating)
+  require every day: Date {
+    rerating.is_applied(day, before.sheet(day), after.sheet(day))
+  }
+
+  require after.has_told_of(before, rerating)
+
+  spec clock = rerating.now
+  claim every day: Date {
+    every id, added in after.sheet(day).bookings {
+      before.sheet(day).bookings.has(id)
+        or (is_rest(before, after, clock, day, added)
+          and is_as_rated(after, added)
+          and added.period.from >= clock.slots_over(day))
+    }
+  }
+
+  claim every day: Date {
+    every id, was in before.sheet(day).bookings {
+      part_before(was, clock.slots_over(day))
+        == part_before(after.sheet(day).bookings.get(id), clock.slots_over(day))
+    }
+  }
+
+  claim every day: Date {
+    every id, was in before.sheet(day).bookings {
+      if after.sheet(day).bookings.get(id) is some(edited) {
+        stays_put(was, edited) and may_move_points(before, after, clock, day, was, edited)
+      }
+    }
+  }
+
+  claim every day: Date {
+    every id, was in before.sheet(day).bookings {
+      after.sheet(day).bookings.get(id)?.period == was.period
+        or after.has_told(was.student_id, id)
+        or after.sheet(day).has_rest_of(was, clock.slots_over(day))
+    }
+  }
+
+  claim bookings_follow_ratings(before, after, clock)
+  claim if before.follows_ratings(clock) { after.follows_ratings(clock) }
+
+  prove every day: Date { day_follows_ratings(before, after, clock, day) }
 }
 
 // Tests each booking that was added, edited or removed. `rule` is given its day, its id, and the

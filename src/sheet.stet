@@ -259,7 +259,7 @@ pub fn Sheet.repriced(self, id: Str, points: Points, slot: Slot, rest_id: Str) -
     }
   }
 
-  claim if @bookings.get(id) is some(was) and points <= was.points { @can_spare(was, points, slot) }
+  claim if @bookings.get(id) is some(was) and points <= was.points { result.bookings.has(id) }
   claim if @bookings.get(id) is some(was) {
     every other: Slot { was.period.has(other) or result.load(other) == @load(other) }
   }
@@ -268,7 +268,12 @@ pub fn Sheet.repriced(self, id: Str, points: Points, slot: Slot, rest_id: Str) -
   ended = @ending(id, slot)
   period = Period { from: max(slot, booking.period.from), to: booking.period.to }
   new_id = if booking.period.from < slot { rest_id } else { id }
-  ended.with_booking(new_id, Booking { ..booking, period, points }) catch _ { ended }
+  rest = Booking { ..booking, period, points }
+  prove identical(ended.without_booking(new_id), ended)
+  prove every time in period.from..period.to { ended.load(time) == @load(time) - booking.points }
+  prove every _, other in ended.bookings { not clash(other, rest) }
+  prove ended.has_room_for(rest) == @can_spare(booking, points, slot)
+  ended.with_booking(new_id, rest) catch _ { ended }
 }
 
 // Whether one of this sheet's bookings would still fit if it took `points` from `from` on.
@@ -280,6 +285,16 @@ pub fn Sheet.can_spare(self, booking: Booking, points: Points, from: Slot) -> Bo
         @load(slot) - booking.points + points <= shift.points_at(slot)
       }
   }
+}
+
+// Whether one of this sheet's bookings is the whole that `rest` was cut from, at fewer points.
+pub fn Sheet.has_whole_of(self, rest: Booking, slot: Int) -> Bool {
+  any _, whole in @bookings { rest.carries_on(whole, slot) and whole.points < rest.points }
+}
+
+// Whether one of this sheet's bookings carries `whole` on from `slot`.
+pub fn Sheet.has_rest_of(self, whole: Booking, slot: Int) -> Bool {
+  any _, rest in @bookings { rest.carries_on(whole, slot) }
 }
 
 // ## Shifts

@@ -8,6 +8,7 @@ import ../share/service { Status }
 import ../share/shop_time { Period, ShopTime }
 import ../share/skills { Kind, Level }
 import ./card { Card, rating_on }
+import ./rerating { Rerating }
 import ./roles { Role }
 import ./rules
 import ./sheet { Booking, Sheet }
@@ -62,6 +63,19 @@ pub spec fn State.rating(self, student_id: Str, kind: Kind) -> Level {
   rating_on(@cards.row(student_id), student_id, kind)
 }
 
+// Whether this is the one rating that has changed since `was`.
+pub spec fn State.has_new_rating(self, was: State, rerating: Rerating) -> Bool {
+  every id: Text {
+    every kind: Kind {
+      if id == rerating.student_id and kind == rerating.kind {
+        @rating(id, kind) != was.rating(id, kind) and @rating(id, kind).points == rerating.points
+      } else {
+        @rating(id, kind) == was.rating(id, kind)
+      }
+    }
+  }
+}
+
 // Whether every booking that isn't over takes the points of its student's present rating. One
 // that's under way may take more, since a promotion doesn't reach it.
 pub spec fn State.follows_ratings(self, now: ShopTime) -> Bool {
@@ -85,6 +99,15 @@ pub proof fn ratings_are_followed_between_changes(db: State, now: ShopTime, late
 
 pub spec fn State.has_told(self, student_id: Text, booking_id: Text) -> Bool {
   @notices.row((student_id, booking_id)) is not none
+}
+
+// Whether there's a notice of each booking in `was` that the rating cancels.
+pub spec fn State.has_told_of(self, was: State, rerating: Rerating) -> Bool {
+  every day: Date {
+    every id, booking in was.sheet(day).bookings {
+      if rerating.cancels(day, was.sheet(day), booking) { @has_told(booking.student_id, id) }
+    }
+  }
 }
 
 // Returns the days that have a sheet, from `first` on. This filters the keys, since a proof doesn't
