@@ -185,8 +185,6 @@ proof fn is_fair_to_student(before: State, after: State, change: RatingChange, r
         rerating.points is some(points) and points <= left.points
       }
     }
-  } by {
-    rerating.leaves_none_short(day, before.sheet(day), after.sheet(day), id)
   }
 
   prove every day: Date {
@@ -244,14 +242,6 @@ fn lost_to(db: State, rerating: Rerating) -> List<Entry> {
   claim every day: Date {
     every id, booking in db.sheet(day).bookings {
       if rerating.cancels(day, db.sheet(day), booking) { result.has(Entry { day, id, booking }) }
-    }
-  }
-
-  prove every day: Date {
-    every id, booking in db.sheet(day).bookings {
-      if rerating.affects(day, booking) {
-        db.is_unfinished(Entry { day, id, booking }, rerating.now)
-      }
     }
   }
 

@@ -108,18 +108,6 @@ pub spec fn Rerating.is_applied(self, day: Date, before: Sheet, after: Sheet) ->
   }
 }
 
-// Afterwards the rating has nothing left to do, and the student's future bookings take its points.
-pub proof fn Rerating.leaves_none_short(self, day: Date, before: Sheet, after: Sheet, id: Text) {
-  require @is_applied(day, before, after)
-  claim if after.bookings.get(id) is some(left)
-      and @is_about(left)
-      and not @now.is_after(day, left.period) {
-    @points is some(points)
-      and points <= left.points
-      and (points == left.points or not @now.is_before(day, left.period))
-  }
-}
-
 // A booking is only added if one that's under way took too few points.
 pub proof fn Rerating.adds_only_for_short(self, day: Date, before: Sheet, after: Sheet, id: Text) {
   require @is_applied(day, before, after)

@@ -217,7 +217,8 @@ fn level(db: State, student_id: Str, kind: Kind) -> Level {
   card.level(kind)
 }
 
-// A rating that has been applied to every sheet, with each loss told, keeps the rules above.
+// A rating that has been applied to every sheet, with each loss told, keeps the rules above. Each
+// claim has the shape of the test that needs it, without which that proof isn't found in time.
 pub proof fn rerating_keeps_rules(before: State, after: State, rerating: Rerating) {
   require after.has_new_rating(before, rerating)
   require every day: Date {
