@@ -397,7 +397,7 @@ fn Sheet.check_bookings_are_in(self, shifts: Map<Text, Shift>) {
 // ## The harm that the rules are for
 
 // Whenever students are at machines, a supervisor is on who can watch them all. This is worded
-// without the helpers above, so that a slip in one of those can't hide in both.
+// without the helpers that add up the load, so that a slip in one of those can't hide in both.
 pub proof fn nobody_works_unwatched(sheet: Sheet, id: Text, slot: Int) {
   spec at_work = sheet.bookings.values().sum(booking => {
     if booking.period.from <= slot and slot < booking.period.to { booking.points } else { 0 }
