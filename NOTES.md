@@ -18,15 +18,20 @@ Ratings
 Who may do what
 
 7. Only a supervisor can change the machines, the shifts or the shop's time zone.
-8. A student reserves only for themselves, and cancels only their own bookings. A supervisor can cancel anyone's.
-9. Nobody loses any part of a booking to someone else's decision without being told.
+8. A student reserves and waits only for themselves, and cancels or withdraws only their own bookings and requests. A supervisor can cancel or remove anyone's.
+9. Nobody loses a request, or any part of a booking, to someone else's decision without being told.
 10. Nobody can reserve a half hour that's over, or change what was booked in one or the points that it had. Once the sheet has a booking that has begun, no change turns the shop's clock back. None ever puts it forward into a booking.
 
 Who may see what
 
 11. A visitor sees nothing but the sign-in form.
-12. A student sees the shifts, the machines, when each is taken and the total attention booked. They're never shown who else has booked, or anyone else's rating, sign-offs or email address.
-13. A supervisor sees every booking and rating. An admin is a supervisor who also gives out roles.
+12. A student sees the shifts, the machines, when each is taken and the total attention booked. They're never shown who else has booked or is waiting, whose place they got, or anyone else's rating, sign-offs or email address.
+13. A supervisor sees every booking, request and rating. An admin is a supervisor who also gives out roles.
+
+The waiting list
+
+14. After every change, no waiting request could be booked as things stand, and none has been booked ahead of an older one that fitted.
+15. The list books a student only for what they themselves asked, just once, and tells them. It keeps every rule that reserving does, and alters no other booking.
 
 ## Other rules that a user would notice
 - Shifts and bookings start and end on the hour or the half hour, within one day.
@@ -35,7 +40,7 @@ Who may see what
 - A beginner takes 3 points, an improving student 2 and a practiced student 1. Anyone can create an account, so the first rating is how a supervisor lets a student onto a kind of machine.
 - Nothing limits how much one student books.
 - When two supervisors are on at once, they post one shift with both people's points.
-- A student who is made a supervisor keeps their bookings. Those hold their machines and points, and can be canceled but not rerated.
+- A student who is made a supervisor keeps their bookings, but not their requests. The bookings hold their machines and points, and can be canceled but not rerated.
 - Anyone with an account sees the load, even though that can give away the rating of someone who is alone at a machine.
 - The half hour that's under way can still be reserved, so a student can walk in.
 - Ending a booking that's under way frees the present half hour too. The half hours before it stay on the sheet.
@@ -49,7 +54,20 @@ Who may see what
 - Canceling a shift, taking a machine out of service, retiring one or disabling an account cancels the bookings that depended on it. A shift that's canceled partway keeps its half hours that are over.
 - A machine that's out of service loses only the bookings before the day that it's due back. A retired one leaves the sheet, except on days when it was used. No two machines have the same name, and a machine's kind can't be changed.
 - A student gets a notice for each booking that they lose, which stays on every screen until they dismiss it. With several, one click dismisses all that were shown, and no others.
-- One decision sends each student one email, with the reason and their lost bookings, earliest first. If it has to wait, it leaves out the notices that they've dismissed by then, and isn't sent if that's all of them.
-- Supervisors don't reserve machines, and only students are rated.
+- One change sends each student one email, with all that they lost and why, earliest first, and then all that they gained. If it has to wait, it leaves out the notices that they've dismissed by then, and isn't sent if that's all of them.
+- Supervisors don't reserve machines or wait for them, and only students are rated.
 - A student's time so far on a kind of machine is their booked half hours that are over. Attendance isn't taken.
 - The sheet opens at the next day with a shift that isn't over. Unless a day was chosen, it follows that day while it's open, but never under a dialog, and it stays on a day that had a shift until midnight. A reload, or the link to the sheet, opens it afresh.
+
+The waiting list
+- Where a machine is taken or attention is short, the sheet offers to wait, also from a taken half hour. A request names a period, and either that machine or any of its kind. It holds no machine and no points, and stops nobody from reserving.
+- The student must be rated on that kind, and a named machine must be in service that day. The period must lie in one shift, mustn't have begun, and mustn't overlap their own bookings or requests. A refusal says why.
+- A student may have five requests waiting. One that already fits is simply reserved, with no notice or mail, even if they have five.
+- Whatever change lets a request fit also books it, oldest first. One that doesn't fit is passed over, and keeps its place.
+- It gets its whole period or nothing, at the student's rating then. "Any" takes the first machine in the sheet's order that's in service and free throughout. It then leaves the list for good, and is an ordinary booking.
+- The student gets a mail and a notice of the good news, which give the machine and time, and ask them to cancel if they can't come. Once that booking is canceled, the notice says so instead, as does a mail that's still waiting.
+- A student can withdraw their own request. Reserving a period that overlaps it withdraws it too, and the page says so first.
+- A request lapses without a notice when its period begins, even if a new time zone is what brought that time on. Turning the clock back doesn't revive it.
+- A supervisor can remove anyone's request, with an optional reason. It's closed when its shift is canceled or no longer covers it, its named machine is retired or out of service that day, or its student loses that rating, is disabled or becomes a supervisor. Either way the student is told why, by notice and mail. With a lowered rating it keeps its place.
+- Requests never block a supervisor's decision, or make it ask again.
+- A student sees their requests with their bookings, and under the shift on the sheet. Each says whether it lacks a machine, attention or both, and how many older requests overlap its period, on any kind of machine. A supervisor sees each shift's list under it, oldest first, with names, machines, periods and points.
