@@ -149,7 +149,7 @@ export mutation cancel(
   }
 
   told = notices.because("{account.name_of(db, tx.user_id)} canceled it", reason)
-  notices.cancel_and_tell(edit db, edit tx, now, [Entry { day, id, booking }], told)
+  notices.cancel_and_tell(edit db, now, [Entry { day, id, booking }], told)
 }
 
 // Every other booking is as it was. The rules don't say this, since they let a student drop any of

@@ -109,11 +109,11 @@ export mutation set_status(staff: Staff, edit db: State, edit tx: Tx, seen: Seen
     fail calls.invalid("Choose a day after today, or leave it blank.")
   }
 
-  cancel_stranded(edit db, edit tx, now, id, status)
+  cancel_stranded(edit db, now, id, status)
   db.machines.put(id, state.Machine { ..find(db, id), status })
 }
 
-fn cancel_stranded(edit db: State, edit tx: Tx, now: ShopTime, id: Str, status: Status) {
+fn cancel_stranded(edit db: State, now: ShopTime, id: Str, status: Status) {
   claim if succeeds { db.has_same_shop(old db) }
 
   // The machine loses its bookings on the days when it won't work, and no others are touched.
@@ -142,5 +142,5 @@ fn cancel_stranded(edit db: State, edit tx: Tx, now: ShopTime, id: Str, status: 
   }
 
   lost = stranded(db, now, id, status)
-  notices.cancel_and_tell(edit db, edit tx, now, lost, "The machine was taken out of service.")
+  notices.cancel_and_tell(edit db, now, lost, "The machine was taken out of service.")
 }

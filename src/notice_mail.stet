@@ -7,7 +7,7 @@ import server/jobs
 import server/mail
 import ../share/shop_time { day_text }
 import ./mail_settings { Mailer }
-import ./state { Entry, Notice, database }
+import ./state { Notice, State, database }
 
 // The bookings that one decision cost a student.
 data Losses { student_id: Text, booking_ids: List<Text> }
@@ -33,13 +33,14 @@ NoticeMails is jobs.Queue {
   Value = Losses
 }
 
-// Adds one mail for each student. Its job is saved in the same change as their notices, so a crash
-// can't lose it.
-pub fn add(edit tx: Tx, lost: [Entry]) {
+// Adds one mail for each student whom a change has left notices. Its job is saved in that change,
+// so a crash can't lose it.
+pub fn add(before: State, after: State, edit tx: Tx) {
   var by_student = Map<Text, List<Text>>()
-  for entry in lost {
-    by_student.get_or_insert(entry.booking.student_id, []).push(entry.id)
-  }
+  _ = after.notices.all_changes(before.notices, ((student_id, id), _, notice) => {
+    if notice is not none { by_student.get_or_insert(student_id, []).push(id) }
+    true
+  })
 
   for student_id, booking_ids in by_student {
     NoticeMails {}.add(edit tx, student_id, Losses { student_id, booking_ids })

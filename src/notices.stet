@@ -3,16 +3,13 @@ import time { Date }
 import server/backend { Tx, User }
 import ../share/shop_time { Period, ShopTime }
 import ./access
-import ./notice_mail
 import ./sheet { is_ended }
 import ./state { Entry, Notice, State }
 
 // Ends what's left of each of these bookings, and tells its student.
-pub fn cancel_and_tell(edit db: State, edit tx: Tx, now: ShopTime, entries: [Entry], reason: Str) {
+pub fn cancel_and_tell(edit db: State, now: ShopTime, entries: [Entry], reason: Str) {
   proved require every entry in entries { db.is_unfinished(entry, now) }
-  claim if succeeds {
-    db.has_same_shop(old db) and are_ended(old db, db, now, entries) and are_told(db, entries)
-  }
+  claim db.has_same_shop(old db) and are_ended(old db, db, now, entries) and are_told(db, entries)
 
   for done, entry in entries {
     invariant db.has_same_shop(old db) and are_ended(old db, db, now, entries[..done])
@@ -20,7 +17,7 @@ pub fn cancel_and_tell(edit db: State, edit tx: Tx, now: ShopTime, entries: [Ent
     db.sheets.put(entry.day, db.sheet(entry.day).ending(entry.id, now.slots_over(entry.day)))
   }
 
-  tell(edit db, edit tx, entries, reason)
+  tell(edit db, entries, reason)
 }
 
 // These bookings have been ended, and every other is as it was.
@@ -40,12 +37,9 @@ spec fn are_told(db: State, entries: [Entry]) -> Bool {
   every entry in entries { db.has_told(entry.booking.student_id, entry.id) }
 }
 
-// Leaves a notice for each of these bookings, and mails each of their students once. So a decision
-// calls this just once, with all that it cost.
-pub fn tell(edit db: State, edit tx: Tx, entries: [Entry], reason: Str) {
-  claim if succeeds {
-    db.has_same_shop(old db) and identical(db.sheets, old db.sheets) and are_told(db, entries)
-  }
+// Leaves a notice for each of these bookings. `State.add_to_change` sees that they're mailed.
+pub fn tell(edit db: State, entries: [Entry], reason: Str) {
+  claim db.has_same_shop(old db) and identical(db.sheets, old db.sheets) and are_told(db, entries)
 
   for done, entry in entries {
     invariant db.has_same_shop(old db) and identical(db.sheets, old db.sheets)
@@ -55,8 +49,6 @@ pub fn tell(edit db: State, edit tx: Tx, entries: [Entry], reason: Str) {
     notice = Notice { day, period: booking.period, machine: db.machine_name(booking), reason }
     db.notices.put((booking.student_id, id), notice)
   }
-
-  notice_mail.add(edit tx, entries)
 }
 
 // Words what happened, with the supervisor's own reason if they gave one.

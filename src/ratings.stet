@@ -235,7 +235,7 @@ fn rerate(edit db: State, edit tx: Tx, rerating: Rerating) {
     rerate_day(edit db, edit tx, rerating, day)
   }
 
-  notices.tell(edit db, edit tx, lost, why_lost(rerating))
+  notices.tell(edit db, lost, why_lost(rerating))
 }
 
 fn lost_to(db: State, rerating: Rerating) -> List<Entry> {

@@ -138,7 +138,7 @@ export mutation cancel(
   seen.check_unchanged(closing_of(db, User.of_staff(staff), now, day, id, hours))
   lost = bookings_left_in(db, now, day, hours)
   told = notices.because("The shift was canceled", reason)
-  notices.cancel_and_tell(edit db, edit tx, now, lost, told)
+  notices.cancel_and_tell(edit db, now, lost, told)
   sheet = db.sheet(day).with_shift_ended(id, now.slots_over(day)) catch _ {
     panic("its bookings have just been ended")
   }

@@ -8,6 +8,7 @@ import ../share/service { Status }
 import ../share/shop_time { Period, ShopTime }
 import ../share/skills { Kind, Level }
 import ./card { Card, rating_on }
+import ./notice_mail
 import ./rerating { Rerating }
 import ./roles { Role }
 import ./rules
@@ -220,6 +221,11 @@ pub State is saved_state.Stored {
   keeps_members = true
   keeps_jobs = true
   staff_role = Role.supervisor.rank()  // The lowest rank for an export that takes `Staff`.
+
+  // This ends every change, so that no mutation can forget it.
+  fn add_to_change(before: State, edit after: State, edit tx: saved_state.Tx) {
+    notice_mail.add(before, after, edit tx)
+  }
 
   // This runs after every change, whichever mutation, job or sign-up made it. If a rule is broken,
   // nothing is saved. Each is also proved of every mutation.
