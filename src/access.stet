@@ -4,8 +4,10 @@ import calls
 import time { Date }
 import server/backend { User }
 import server/private_rows
+import ../share/shop_time { ShopTime }
 import ../share/skills { Kind, Points }
 import ./card { Card }
+import ./request { Request }
 import ./roles { Role }
 import ./sheet { Booking }
 import ./state { Notice, State }
@@ -29,20 +31,37 @@ pub fn check_may_reserve(user: User) {
   if is_supervisor(user) { fail calls.forbidden("Only students reserve machines.") }
 }
 
+pub fn check_may_wait(user: User) {
+  if is_supervisor(user) { fail calls.forbidden("Only students wait for a place.") }
+}
+
 // The attention that the user would take on this kind of machine, or none if they may not reserve
 // it.
 pub fn points_to_reserve(db: State, user: User, kind: Kind) -> Points? {
   if is_supervisor(user) { none } else { card(db, user, user.id).level(kind).points }
 }
 
-// Whether the user may know whose booking this is, and cancel it.
-pub fn may_manage(user: User, booking: Booking) -> Bool {
-  booking.student_id == user.id or is_supervisor(user)
+// Whether the user may know that a booking or a request is this student's, and cancel it.
+pub fn may_manage(user: User, student_id: Str) -> Bool {
+  student_id == user.id or is_supervisor(user)
 }
 
 pub fn booking(db: State, user: User, day: Date, id: Str) -> Booking {
-  if db.sheet(day).bookings.get(id) is some(found) and may_manage(user, found) { return found }
+  if db.sheet(day).bookings.get(id) is some(found) and may_manage(user, found.student_id) {
+    return found
+  }
+
   fail calls.not_found("That booking is no longer on the sheet.")
+}
+
+pub fn request(db: State, user: User, now: ShopTime, day: Date, id: Text) -> Request {
+  if db.requests.get((day, id)) is some(found)
+      and now.is_before(day, found.period)
+      and may_manage(user, found.student_id) {
+    return found
+  }
+
+  fail calls.not_found("That request is no longer waiting.")
 }
 
 pub fn own_notices(db: State, user: User) -> List<((Text, Text), Notice)> {

@@ -1,4 +1,5 @@
 import calls { CallErrorKind, ExportCall, Seen }
+import time { Date }
 import server/access_test { Customer }
 import server/scenarios { TestClient, anonymous, checkpoint }
 import server/two_worlds
@@ -10,6 +11,7 @@ import ./machines { Details }
 import ./main { play }
 import ./people { invited }
 import ./ratings
+import ./requests
 import ./reset
 import ./shifts
 import ./test_shop { Shop, hours, id_of, march, open_shop, post_shift }
@@ -25,6 +27,8 @@ test "each route keeps users apart" with scenarios {
     // Students share the machines and each day's sheet. The tests below cover what it may show.
     :shared_input("/_calls/bookings/reserve", "machine_id"),
     :shared_input("/_calls/bookings/reserve", "day"),
+    :shared_input("/_calls/requests/join", "wanted"),
+    :shared_input("/_calls/requests/join", "day"),
     :shared_table("sheets"),
     :shared_reply("/_calls/timetable/of_day"),
     :shared_reply("/_calls/timetable/of_held_day"),
@@ -120,11 +124,15 @@ const only_for_admins = """
   /_calls/people/set_disabled
   """
 
-// Posts a shift for each user to book in.
+// Posts a shift for each user to book in, and one to wait in.
 fn play_with_shifts(scene: fn()) {
   play(() => {
     admin = signed_in("admin")
-    for day in [2, 3] { post_shift(admin, march(day), hours(9, 13), 6) }
+    for day in [2, 3] {
+      post_shift(admin, march(day), hours(9, 13), 6)
+      post_shift(admin, march(day), hours(14, 18), 1)
+    }
+
     scene()
   })
 }
@@ -137,6 +145,7 @@ fn set_up_users(name: Str) -> Customer {
   ((clerk, _), (leaver, leaver_id)) =
     (invited("clerk-{name}", :supervisor), invited("left-{name}", :supervisor))
   use_the_shop(admin, user, name)
+  post_and_cancel_shift(admin, march(10 + (access_test.names.find(name) else 0)))
 
   // This only works once, so it comes last, where the test can have the others try it first.
   post_shift(admin, march(20 + (access_test.names.find(name) else 0)), hours(9, 13), 6)
@@ -152,8 +161,8 @@ fn set_up_users(name: Str) -> Customer {
   }
 }
 
-// Gives a student a rating, a booking, and enough notices for each way of dismissing them.
-// Each has a machine and a shift of their own.
+// Gives a student a rating, a booking, a request, and enough notices for each way of dismissing
+// them. Each has a machine and a shift of their own.
 fn use_the_shop(admin: TestClient, student: TestClient, name: Str) {
   number = (access_test.names.find(name) else 0) + 1
   machine_id =
@@ -172,6 +181,18 @@ fn use_the_shop(admin: TestClient, student: TestClient, name: Str) {
       student.send(Server.bookings.reserve(day, machine_id, hours(11, 12))),
     )
   )
+
+  // The day's second shift has too few points for them.
+  waiting = Server.requests.join(day, :machine(machine_id), hours(14, 15))
+  student.send(Server.requests.withdraw(day, student.send(waiting).id))
+  _ = student.send(waiting)
+}
+
+fn post_and_cancel_shift(admin: TestClient, day: Date) {
+  post_shift(admin, day, hours(9, 13), 6)
+  id = admin.send(Server.shifts.schedule()).shifts.first_where(it => it.day == day)?.id else never
+  closing = admin.send(Server.shifts.closing(day, id)) else never
+  admin.send(Server.shifts.cancel(Seen.of(closing), ""))
 }
 
 fn signing(admin: TestClient, student: TestClient, level: Level, note: Note) -> ExportCall<()> {

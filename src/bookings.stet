@@ -30,7 +30,7 @@ pub fn shown(db: State, user: User, now: ShopTime, entry: Entry) -> ShownBooking
   claim (result is not none) == (entry.booking.student_id == user.id or access.is_supervisor(user))
 
   Entry { day, id, booking } = entry
-  if not access.may_manage(user, booking) { return none }
+  if not access.may_manage(user, booking.student_id) { return none }
   Booking { student_id, kind, period, points, .. } = booking
   machine = db.machine_name(booking)
   student = account.name_of(db, student_id)
@@ -85,7 +85,17 @@ export mutation reserve(
   }
 
   db.sheets.put(day, sheet)
+  withdraw_requests(edit db, user.id, day, period)
   id
+}
+
+// A student can't use a place while they're at another machine.
+fn withdraw_requests(edit db: State, student_id: Str, day: Date, period: Period) {
+  for (key, request) in db.requests.all().under(day).to_list() {
+    if request.student_id == student_id and request.period.overlaps(period) {
+      db.requests.remove(key)
+    }
+  }
 }
 
 spec fn may_book(

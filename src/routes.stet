@@ -9,6 +9,7 @@ import ./notice_mail
 import ./notices
 import ./people
 import ./ratings
+import ./requests
 import ./reset
 import ./shifts
 import ./state { database }
@@ -30,6 +31,7 @@ pub fn add(edit router: backend.Router) {
   notices.add_routes(edit router)
   people.add_routes(edit router)
   ratings.add_routes(edit router)
+  requests.add_routes(edit router)
   reset.add_routes(edit router)
   shifts.add_routes(edit router)
   students.add_routes(edit router)

@@ -146,7 +146,16 @@ pub spec fn Sheet.has_room_for(self, wanted: Booking) -> Bool {
   }
 }
 
-fn Sheet.shift_covering(self, period: Period) -> Shift? {
+pub fn Sheet.is_free(self, machine_id: Str, period: Period) -> Bool {
+  every _, other in @bookings { other.machine_id != machine_id or not other.period.overlaps(period) }
+}
+
+pub fn Sheet.has_attention_for(self, period: Period, points: Points) -> Bool {
+  shift = @shift_covering(period) else return false
+  every slot in period.from..period.to { @load(slot) + points <= shift.points_at(slot) }
+}
+
+pub fn Sheet.shift_covering(self, period: Period) -> Shift? {
   for _, shift in @shifts {
     if shift.hours.covers(period) { return shift }
   }

@@ -9,6 +9,7 @@ import ../share/shop_time { Period, ShopTime }
 import ../share/skills { Kind, Level }
 import ./card { Card, rating_on }
 import ./notice_mail
+import ./request { Request }
 import ./rerating { Rerating }
 import ./roles { Role }
 import ./rules
@@ -36,6 +37,8 @@ pub type State {
   pub sheets: store.Table<Date, Sheet> = store.Table(),
   pub cards: store.Table<Text, Private<Card>> = store.Table(),     // by student id
   pub notices: store.Table<(Text, Text), Notice> = store.Table(),  // by student and booking id
+  // By day and id, so a day's oldest comes first. One that has lapsed may still be here.
+  pub requests: store.Table<(Date, Text), Request> = store.Table(),
   pub time_zone: Text = "UTC",
   pub clock_held_at: ShopTime? = none,  // The shop's clock never shows an earlier time.
 }
@@ -171,6 +174,24 @@ pub spec fn State.is_unfinished(self, entry: Entry, now: ShopTime) -> Bool {
     and not now.is_after(entry.day, entry.booking.period)
 }
 
+// A request, with where it's saved.
+pub data Waiting { day: Date, id: Text, request: Request }
+
+// Returns everyone's requests that haven't lapsed, day by day, and oldest first within each.
+pub fn State.waiting(self, now: ShopTime) -> List<Waiting> {
+  still_waiting(@requests.all().from(now.day).to_list(), now)
+}
+
+pub fn State.waiting_on(self, day: Date, now: ShopTime) -> List<Waiting> {
+  still_waiting(@requests.all().under(day).to_list(), now)
+}
+
+fn still_waiting(rows: [((Date, Text), Request)], now: ShopTime) -> List<Waiting> {
+  rows
+    .map((((day, id), request)) => Waiting { day, id, request })
+    .filter(it => now.is_before(it.day, it.request.period))
+}
+
 pub fn State.shop_time(self, moment: Moment) -> ShopTime {
   shop_clock.time_at(moment, @time_zone, @clock_held_at)
 }
@@ -231,7 +252,7 @@ pub State is saved_state.Stored {
   // nothing is saved. Each is also proved of every mutation.
   fn rules(before: State, after: State, edit tx: saved_state.Tx) {
     // A new table won't compile until it's listed here.
-    State { names, machines, sheets, cards, notices, time_zone, clock_held_at } = after
+    State { names, machines, sheets, cards, notices, requests, time_zone, clock_held_at } = after
     is_supervisor = tx.role >= Role.supervisor.rank()
 
     only_own_name = names.all_changes(before.names, (member_id, _, _) => member_id == tx.user_id)
@@ -301,6 +322,16 @@ pub State is saved_state.Stored {
       only_own_dismissals,
     )
     proved require kept_notices
+
+    only_own_requests = requests.all_changes(before.requests, (_, was, now) => {
+      now is none or (was is none and now?.student_id == tx.user_id)
+    })
+
+    kept_requests = tx.keeps_rule(
+      "a student waits only for themselves, and a request is never edited",
+      only_own_requests,
+    )
+    proved require kept_requests
 
     rules.guard_bookings(before, after, edit tx, is_supervisor, clock)
 

@@ -288,3 +288,25 @@ test "nobody is booked on a machine that's out of service" {
   on_old_lathe = Booking { ..booking("bo", hours(10, 11)), machine_id: "old" }
   expect broken_by("bo", db => put_booking(edit db, "new", on_old_lathe)) == rule
 }
+
+// ## The waiting list
+
+fn request(student_id: Str, during: Period) -> Request {
+  Request { student_id, kind: :lathe, machine_id: "lathe", period: during }
+}
+
+// Bo waits for the lathe from 11:00 to 12:00, when Ann has it.
+fn with_bo_waiting() -> State {
+  var db = sample_state()
+  db.requests.put((march(1), "wish"), request("bo", hours(11, 12)))
+  db
+}
+
+test "a student waits only for themselves, and a request is never edited" {
+  rule = "a student waits only for themselves, and a request is never edited"
+  wish = request("bo", hours(11, 13))
+  expect broken_by("bo", db => db.requests.put((march(1), "wish"), wish)) is none
+  expect broken_by(each("ann", "sam"), db => db.requests.put((march(1), "wish"), wish)) == rule
+  expect broken_from(with_bo_waiting(), "bo", db => db.requests.put((march(1), "wish"), wish))
+    == rule
+}

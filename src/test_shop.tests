@@ -2,6 +2,7 @@
 import calls { Edit, ExportCall, Seen }
 import time { Date }
 import server/scenarios { TestClient }
+import ../share/service { Status }
 import ../share/shop_time { Period }
 import ../share/skills { Kind, Level, Points }
 import ./account { joined, signed_in }
@@ -9,6 +10,7 @@ import ./bookings
 import ./machines { Details }
 import ./notices
 import ./ratings
+import ./requests { Joined, ShownRequest, Wanted }
 import ./sheet { Shift }
 import ./shifts { ListedShift }
 import ./students
@@ -17,6 +19,11 @@ pub fn march(day: Int) -> Date { Date { year: 2027, month: 3, day } }
 
 // Takes whole hours on a 24-hour clock.
 pub fn hours(from: Int, to: Int) -> Period { Period { from: 2 * from, to: 2 * to } }
+
+// Takes a time such as 10.5, for 10:30.
+pub fn between(from: F64, to: F64) -> Period {
+  Period { from: (2.0 * from).to_int() else never, to: (2.0 * to).to_int() else never }
+}
 
 pub fn post_shift(supervisor: TestClient, day: Date, during: Period, points: Points) {
   supervisor.send(Server.shifts.post(day, 1, Shift { hours: during, points }))
@@ -68,6 +75,19 @@ pub fn Shop.reserve(self, machine: Str, during: Period, day: Date = march(2)) ->
   Server.bookings.reserve(day, @machine_ids[machine], during)
 }
 
+// `machine` is a name, or "any lathe" or "any mill".
+pub fn Shop.wait_for(self, machine: Str, during: Period, day: Date = march(2)) -> ExportCall<Joined> {
+  wanted: Wanted = if machine.strip_prefix("any ") is some(kind) {
+    :any_of(Kind.from_name(kind) else never)
+  } else {
+    :machine(@machine_ids[machine])
+  }
+
+  Server.requests.join(day, wanted, during)
+}
+
+pub fn requests_of(student: TestClient) -> List<ShownRequest> { student.send(Server.requests.mine()) }
+
 pub fn Shop.next_shift(self) -> ListedShift {
   copy @supervisor.send(Server.shifts.schedule()).shifts[0]
 }
@@ -79,4 +99,34 @@ pub fn Shop.change_shift(self, during: Period, points: Points) {
   listed = @next_shift()
   change = Edit.of(listed.shift, Shift { hours: during, points })
   _ = @supervisor.send(Server.shifts.update(listed.day, listed.id, change))
+}
+
+pub fn Shop.set_status(self, machine: Str, status: Status) {
+  change = @supervisor.send(Server.machines.status_change(@machine_ids[machine], status))
+  @supervisor.send(Server.machines.set_status(Seen.of(change)))
+}
+
+// On both kinds, Ann, Bo and Cy are beginners, Di is improving and Ed is practiced.
+pub data Class { ann: TestClient, bo: TestClient, cy: TestClient, di: TestClient, ed: TestClient }
+
+// Ann has Lathe 1 for 9:00–11:00, and Bo has Mill 1 for 9:00–12:00. The load is 6 6 6 6 3 3 0 0.
+pub fn full_shop() -> (Shop, Class) {
+  shop = open_shop()
+  class = Class {
+    ann: shop.student("ann", :beginner),
+    bo: shop.student("bo", :beginner),
+    cy: shop.student("cy", :beginner),
+    di: shop.student("di", :improving),
+    ed: shop.student("ed", :practiced),
+  }
+
+  _ = class.ann.send(shop.reserve("Lathe 1", hours(9, 11)))
+  _ = class.bo.send(shop.reserve("Mill 1", hours(9, 12)))
+  (shop, class)
+}
+
+// Their bookings that aren't over, as in "Lathe 1, 9:00–11:00 am, at 3".
+pub fn bookings_of(student: TestClient) -> List<Text> {
+  upcoming = student.send(Server.students.my_progress()).upcoming
+  upcoming.map(it => "{it.machine}, {it.period.text()}, at {it.points}")
 }

@@ -1,0 +1,134 @@
+// A student joins the waiting list, and leaves it.
+import calls
+import time { Date }
+import server/backend { Now, Tx, User }
+import ../share/shop_time { Period, ShopTime }
+import ../share/skills { Kind, Points }
+import ./access
+import ./account
+import ./bookings
+import ./machines
+import ./request { Request }
+import ./sheet { Sheet }
+import ./state { State, Waiting }
+
+const most_requests = 5
+
+pub type Wanted = machine(id: Text) | any_of(Kind)
+
+// `reserved` names the machine if there was room, and then `id` is a booking's.
+pub data Joined { id: Text, reserved: Text? }
+
+export mutation join(
+  user: User,
+  edit db: State,
+  edit tx: Tx,
+  day: Date,
+  wanted: Wanted,
+  period: Period,
+) -> Joined {
+  access.check_may_wait(user)
+  request = request_for(db, user.id, day, wanted, period)
+  points = access.points_to_reserve(db, user, request.kind)
+    else fail calls.invalid("Ask a supervisor to rate you on the {request.kind.name} first.")
+  now = db.shop_time(tx.now)
+  if not now.is_before(day, period) { fail calls.invalid("That time has already begun.") }
+  check_sheet_allows(db.sheet(day), request)
+  own = db.waiting(now).filter(it => it.request.student_id == user.id)
+  if own.first_where(it => it.day == day and it.request.period.overlaps(period)) is some(other) {
+    fail calls.invalid("You're already waiting for {other.request.period.text()}.")
+  }
+
+  if request.offer(db, day, points) is some(booking) {
+    id = bookings.reserve(user, edit db, edit tx, day, booking.machine_id, period)
+    return Joined { id, reserved: db.machine_name(booking) }
+  }
+
+  if own.size >= most_requests {
+    fail calls.invalid("You can have {most_requests} requests waiting. Withdraw one first.")
+  }
+
+  id = tx.new_id()
+  db.requests.insert((day, id), request)
+  Joined { id, reserved: none }
+}
+
+fn request_for(db: State, student_id: Str, day: Date, wanted: Wanted, period: Period) -> Request {
+  match wanted {
+    :any_of(kind) => Request { student_id, kind, machine_id: none, period }
+    :machine(id) => {
+      machine = machines.find(db, id)
+      if not machine.status.works_on(day) {
+        fail calls.invalid("{machine.name} is out of service.")
+      }
+
+      Request { student_id, kind: machine.kind, machine_id: id, period }
+    }
+  }
+}
+
+fn check_sheet_allows(sheet: Sheet, request: Request) {
+  if sheet.shift_covering(request.period) is none {
+    fail calls.invalid("A request has to fit within one of the supervisor's shifts.")
+  }
+
+  for _, booking in sheet.bookings {
+    if booking.student_id == request.student_id and booking.period.overlaps(request.period) {
+      fail calls.invalid("You already have a machine for {booking.period.text()}.")
+    }
+  }
+}
+
+export mutation withdraw(user: User, edit db: State, edit tx: Tx, day: Date, id: Text) {
+  _ = access.request(db, user, db.shop_time(tx.now), day, id)
+  db.requests.remove((day, id))
+}
+
+// ## Seeing them
+
+// `older` counts the older requests that overlap its period.
+pub data ShownRequest {
+  key id: Text,
+  day: Date,
+  period: Period,
+  machine: Text,
+  student: Text,
+  points: Points,
+  lacks_machine: Bool,
+  lacks_attention: Bool,
+  older: Int,
+}
+
+// Returns the day's requests that the user may see, oldest first.
+pub fn shown_on(db: State, user: User, now: ShopTime, day: Date) -> List<ShownRequest> {
+  (sheet, list) = (db.sheet(day), db.waiting_on(day, now))
+  var shown = List<ShownRequest>()
+  for place, Waiting { id, request, .. } in list {
+    if not access.may_manage(user, request.student_id) { continue }
+    Request { student_id, kind, period, .. } = request
+    points = access.card(db, user, student_id).level(kind).points
+      else panic("a request is closed when its student loses the rating")
+    shown.push(ShownRequest {
+      id,
+      day,
+      period,
+      machine: request.machine_name(db),
+      student: account.name_of(db, student_id),
+      points,
+      lacks_machine: request.free_machine(db, day, sheet) is none,
+      lacks_attention: not sheet.has_attention_for(period, points),
+      older: list[..place].count(other => other.request.period.overlaps(period)),
+    })
+  }
+
+  shown
+}
+
+// Returns the user's own requests, earliest first.
+export query mine(user: User, db: State, moment: Now) -> List<ShownRequest> {
+  now = db.shop_time(moment)
+  own = db.waiting(now).filter(it => it.request.student_id == user.id)
+  var shown = List<ShownRequest>()
+  for day in Set.of(own.map(it => it.day)) { shown.append(shown_on(db, user, now, day)) }
+  shown.sorted_by(it => (it.day, it.period.from))
+}

@@ -1,0 +1,138 @@
+import tasks
+import server/scenarios { anonymous, kill, start, wait }
+import ./account { joined }
+import ./main { play }
+import ./test_shop {
+  Class, between, bookings_of, full_shop, hours, march, post_shift, reasons_given, requests_of,
+}
+
+with scenarios
+
+test "a request holds nothing, and says what it lacks and how many are older" {
+  play(() => {
+    (shop, Class { ann, cy, di, ed, .. }) = full_shop()
+    _ = cy.send(shop.wait_for("any lathe", hours(10, 12)))
+    _ = di.send(shop.wait_for("Mill 1", between(10.5, 11.5)))
+    _ = ed.send(shop.wait_for("Mill 1", between(11.5, 12.0)))
+    _ = ed.send(shop.wait_for("Lathe 2", hours(9, 10)))
+    expect shop.loads() == [6, 6, 6, 6, 3, 3, 0, 0]
+
+    shown = [ann, cy, di, ed].flat_map(student => requests_of(student))
+    expect shown.map(it => (it.machine[..], it.lacks_machine, it.lacks_attention, it.older)) == [
+      ("Any lathe", false, true, 0),
+      ("Mill 1", true, true, 1),
+      ("Lathe 2", false, true, 0),
+      ("Mill 1", true, false, 1),
+    ]
+
+    // Ann takes the attention that Cy would have needed from 11:00.
+    _ = ann.send(shop.reserve("Lathe 2", hours(11, 12)))
+  })
+}
+
+test "each mistake in joining is explained" {
+  play(() => {
+    (shop, Class { ann, cy, .. }) = full_shop()
+    post_shift(shop.supervisor, march(1), hours(9, 11), 6)
+    post_shift(shop.supervisor, march(2), hours(13, 15), 6)
+    shop.set_status("Lathe 2", :down(march(3)))
+    _ = cy.send(shop.wait_for("any lathe", hours(9, 10)))
+    mistakes = [
+      (
+        ann,
+        shop.wait_for("Mill 2", hours(10, 12)),
+        "You already have a machine for 9:00–11:00 am.",
+      ),
+      (
+        cy,
+        shop.wait_for("Mill 1", between(9.5, 11.0)),
+        "You're already waiting for 9:00–10:00 am.",
+      ),
+      (cy, shop.wait_for("Lathe 2", hours(10, 11)), "Lathe 2 is out of service."),
+      (cy, shop.wait_for("Mill 1", hours(9, 10), day: march(1)), "That time has already begun."),
+      (
+        cy,
+        shop.wait_for("any mill", hours(12, 14)),
+        "A request has to fit within one of the supervisor's shifts.",
+      ),
+      (
+        cy,
+        Server.requests.join(march(2), :machine("nothing"), hours(10, 11)),
+        "The shop has no such machine.",
+      ),
+      (
+        joined("flo"),
+        shop.wait_for("any mill", hours(9, 10)),
+        "Ask a supervisor to rate you on the mill first.",
+      ),
+      (shop.supervisor, shop.wait_for("Mill 1", hours(9, 10)), "Only students wait for a place."),
+    ]
+
+    for (person, call, reason) in mistakes {
+      expect person.send(call) fails e and e.message == reason
+    }
+
+    expect anonymous().send(shop.wait_for("Mill 1", hours(9, 10))) fails e and e.kind is :signed_out
+    expect requests_of(cy).size == 1
+  })
+}
+
+const too_many = "You can have 5 requests waiting. Withdraw one first."
+
+fn half_hour(slot: Int) -> Period { Period { from: slot, to: slot + 1 } }
+
+test "a student has five requests at most, and reserving withdraws those that it overlaps" {
+  play(() => {
+    (shop, Class { cy, di, ed, .. }) = full_shop()
+    for slot in 18..23 { _ = ed.send(shop.wait_for("Mill 1", half_hour(slot))) }
+    expect ed.send(shop.wait_for("Mill 1", half_hour(23))) fails e and e.message == too_many
+    _ = ed.send(shop.reserve("Mill 2", hours(11, 12)))
+    expect requests_of(ed).map(it => it.period.from) == [18, 19, 20, 21]
+
+    expect ed.send(shop.wait_for("any lathe", hours(9, 10))) fails e
+      and e.message == "You're already waiting for 9:00–9:30 am."
+    for request in requests_of(ed) {
+      expect di.send(Server.requests.withdraw(march(2), request.id)) fails e
+        and e.kind is :not_found
+    }
+
+    expect cy.send(shop.wait_for("any lathe", hours(12, 13))).reserved == "Lathe 1"
+    expect bookings_of(cy) == ["Lathe 1, 12:00–1:00 pm, at 3"] and requests_of(cy).is_empty()
+    expect shop.loads() == [6, 6, 6, 6, 4, 4, 3, 3]
+    expect reasons_given(cy).is_empty() and reasons_given(ed).is_empty()
+  })
+}
+
+test "the five are counted over every day, but not one that fits, has lapsed or was withdrawn" {
+  play(() => {
+    (shop, Class { cy, .. }) = full_shop()
+    post_shift(shop.supervisor, march(3), hours(9, 13), 2)
+    for slot in 18..23 { _ = cy.send(shop.wait_for("Mill 1", half_hour(slot))) }
+    expect cy.send(shop.wait_for("Mill 2", hours(12, 13))).reserved == "Mill 2"
+
+    sixth = shop.wait_for("any mill", hours(9, 10), day: march(3))
+    expect cy.send(sixth) fails e and e.message == too_many
+    if each(true, false) {
+      wait(24h)
+    } else {
+      cy.send(Server.requests.withdraw(march(2), requests_of(cy)[0].id))
+    }
+
+    _ = cy.send(sixth)
+    expect requests_of(cy).map(it => it.period.from) == [19, 20, 21, 22, 18]
+  })
+}
+
+test "six requests race, and just five are taken" {
+  play(() => {
+    (shop, Class { ed, .. }) = full_shop()
+    simulate(only: [], () => {
+      replies = tasks.map_index(6, i => ed.post_call(shop.wait_for("Mill 1", half_hour(18 + i))))
+      expect replies.count(reply => reply.status() == 200) == 5
+    })
+
+    kill()
+    start([])
+    expect requests_of(ed).size == 5
+  })
+}
