@@ -1,4 +1,5 @@
-// A notice is mailed too, so that a student doesn't walk to the shop for a booking that's gone.
+// A notice is mailed too, so that a student doesn't walk to the shop for a booking that's gone, or
+// miss one that they've been given.
 import error
 import json { Json }
 import smtp
@@ -7,17 +8,19 @@ import server/jobs
 import server/mail
 import ../share/shop_time { day_text }
 import ./mail_settings { Mailer }
-import ./state { Notice, State, database }
+import ./notices { ShownNotice }
+import ./state { State, database }
 
-// The bookings that one decision cost a student.
-data Losses { student_id: Text, booking_ids: List<Text> }
+// The notices that one change left a student.
+data Letter { student_id: Text, notice_ids: List<Text> }
 
-Losses is Json {
+Letter is Json {
   is_saved = true
   version = 2
+  notice_ids as "booking_ids"
 
-  fn upgrade(take key: NoticeKey) -> Losses {
-    Losses { student_id: key.student_id, booking_ids: [key.booking_id] }
+  fn upgrade(take key: NoticeKey) -> Letter {
+    Letter { student_id: key.student_id, notice_ids: [key.booking_id] }
   }
 }
 
@@ -30,7 +33,7 @@ data NoticeMails {}
 
 NoticeMails is jobs.Queue {
   name = "notice_mails"
-  Value = Losses
+  Value = Letter
 }
 
 // Adds one mail for each student whom a change has left notices. Its job is saved in that change,
@@ -42,8 +45,8 @@ pub fn add(before: State, after: State, edit tx: Tx) {
     true
   })
 
-  for student_id, booking_ids in by_student {
-    NoticeMails {}.add(edit tx, student_id, Losses { student_id, booking_ids })
+  for student_id, notice_ids in by_student {
+    NoticeMails {}.add(edit tx, student_id, Letter { student_id, notice_ids })
   }
 }
 
@@ -54,35 +57,54 @@ pub fn send_all() {
 }
 
 // If this fails, it's called again later. A notice that has been dismissed by then needs no mail.
-fn send(mailer: Mailer, losses: Losses) {
+fn send(mailer: Mailer, letter: Letter) {
   db = database.state()
-  notices = losses.booking_ids
-    .filter_map(id => db.notices.get((losses.student_id, id)))
-    .sorted_by(notice => (notice.day, notice.period.from))
-  first = notices.first() else return
-  student = database.members().get(losses.student_id) else return
+  unread = letter.notice_ids
+    .filter_map(id => notices.shown(db, id, try db.notices.get((letter.student_id, id))))
+    .sorted_by(notice => (Int(notice.headline), notice.day, notice.period.from))
+  if unread.is_empty() { return }
+  student = database.members().get(letter.student_id) else return
   address = smtp.Address.parse_international(student.name)
     else fail jobs.give_up(error.other("the student's address can't be mailed"))
   message = smtp.Mail {
     sender: smtp.Mailbox { name: "", address: mailer.sender },
     to: [smtp.Mailbox { name: "", address }],
-    subject: subject_of(notices),
-    text: "{notices.map(line_for).join("\n")}\n\n{first.reason}\n",
+    subject: subject_of(unread),
+    text: text_of(unread),
   }
 
   with mail.Transport = mailer.relay { jobs.require_sent(mail.try_send("", message)) }
 }
 
-fn subject_of(notices: [Notice]) -> Text {
-  [only] = notices else return "{notices.size} of your shop bookings were canceled"
-  "Your shop booking on {day_text(only.day)} was canceled"
+fn subject_of(unread: [ShownNotice]) -> Text {
+  if unread.any(it => it.headline != unread[0].headline) {
+    return "Your shop bookings have changed"
+  }
+
+  (count, day) = (unread.size, day_text(unread[0].day))
+  match (unread[0].headline, count) {
+    (:canceled | :had_place, 1) => "Your shop booking on {day} was canceled"
+    (:canceled | :had_place, _) => "{count} of your shop bookings were canceled"
+    (:has_place, 1) => "You have a place in the shop on {day}"
+    (:has_place, _) => "You have {count} places in the shop"
+  }
 }
 
-fn line_for(notice: Notice) -> Text {
-  "Canceled: {notice.machine} on {day_text(notice.day)}, {notice.period.text()}."
+// Each reason is given once, below the lines that it's about.
+fn text_of(unread: [ShownNotice]) -> Text {
+  var by_reason = Map<Text, Text>()
+  for ShownNotice { headline, day, period, machine, reason, .. } in unread {
+    line = "{headline.label}: {machine} on {day_text(day)}, {period.text()}.\n"
+    by_reason.get_or_insert(reason, "").add(line)
+  }
+
+  by_reason.map((reason, lines) => "{lines}\n{reason}\n").join("\n")
 }
 
 test "a job that an earlier release left is still read" {
-  expect json.decode_saved<Losses>(`{"student_id":"ann","booking_id":"b1"}`)
-    == Losses { student_id: "ann", booking_ids: ["b1"] }
+  saved = each(
+    `{"student_id":"ann","booking_id":"b1"}`,
+    `{"stet_version":2,"student_id":"ann","booking_ids":["b1"]}`,
+  )
+  expect json.decode_saved<Letter>(saved) == Letter { student_id: "ann", notice_ids: ["b1"] }
 }

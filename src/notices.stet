@@ -1,10 +1,12 @@
-// When a supervisor's decision costs a student a booking, the student is told why.
+// When a supervisor's decision costs a student a booking, the student is told why. They're told too
+// when the waiting list gives them one.
 import time { Date }
 import server/backend { Tx, User }
+import ../share/headline { Headline }
 import ../share/shop_time { Period, ShopTime }
 import ./access
-import ./sheet { is_ended }
-import ./state { Entry, Notice, State }
+import ./sheet { Booking, is_ended }
+import ./state { Entry, Notice, State, notice_id_for }
 
 // Ends what's left of each of these bookings, and tells its student.
 pub fn cancel_and_tell(edit db: State, now: ShopTime, entries: [Entry], reason: Str) {
@@ -51,20 +53,47 @@ pub fn tell(edit db: State, entries: [Entry], reason: Str) {
   }
 }
 
+// `id` is both the request's and the booking's.
+pub fn tell_of_place(edit db: State, day: Date, id: Str, booking: Booking) {
+  db.notices.put((booking.student_id, notice_id_for(id)), Notice {
+    day,
+    period: booking.period,
+    machine: db.machine_name(booking),
+    reason: "Please cancel it if you can't come.",
+    news: :booked(id),
+  })
+}
+
 // Words what happened, with the supervisor's own reason if they gave one.
 pub fn because(what: Str, reason: Str) -> Text {
   if reason.is_blank() { "{what}." } else { "{what}: {reason}" }
 }
 
-pub data ShownNotice { key id: Text, day: Date, period: Period, machine: Text, reason: Text }
+pub data ShownNotice {
+  key id: Text,
+  headline: Headline,
+  day: Date,
+  period: Period,
+  machine: Text,
+  reason: Text,
+}
+
+// Good news mustn't send someone to the shop for a booking that has since gone.
+pub fn shown(db: State, id: Str, notice: Notice) -> ShownNotice {
+  Notice { day, period, machine, reason, news } = notice
+  headline: Headline = match news {
+    :canceled => :canceled
+    :booked(booking_id) => if db.booking(day, booking_id) is none { :had_place } else { :has_place }
+  }
+
+  said: Text = if headline is :had_place { "It has since been canceled." } else { reason }
+  ShownNotice { id, headline, day, period, machine, reason: said }
+}
 
 export query mine(user: User, db: State) -> List<ShownNotice> {
-  shown = access.own_notices(db, user).map((((_, id), notice)) => {
-    Notice { day, period, machine, reason } = notice
-    ShownNotice { id, day, period, machine, reason }
-  })
-
-  shown.sorted_by(notice => (notice.day, notice.period.from))
+  access.own_notices(db, user)
+    .map((((_, id), notice)) => shown(db, id, notice))
+    .sorted_by(notice => (notice.day, notice.period.from))
 }
 
 export mutation dismiss(edit db: State, edit tx: Tx, id: Text) {

@@ -1,13 +1,13 @@
-import calls { Seen }
 import test_tabs { css }
 import server/scenarios {
   TestClient, becomes_true, checkpoint, kill, last_as_reply, set_peer, start, wait,
 }
 import ./bookings
-import ./machines
 import ./main { play }
 import ./people
-import ./test_shop { Shop, hours, id_of, march, open_shop, post_shift, rate, reasons_given }
+import ./test_shop {
+  Shop, hours, id_of, mails_to, march, open_shop, post_shift, rate, reasons_given,
+}
 
 with scenarios
 
@@ -87,23 +87,7 @@ fn five_tuesdays() -> (Shop, TestClient, TestClient) {
   (shop, ann, bo)
 }
 
-fn retire_lathe(shop: Shop) {
-  change =
-    shop.supervisor.send(Server.machines.status_change(shop.machine_ids["Lathe 1"], :retired))
-  shop.supervisor.send(Server.machines.set_status(Seen.of(change)))
-}
-
-// The lines of each mail that they've been sent, with a plain dash in each period.
-fn mails_to(name: Str, since: scenarios.Checkpoint) -> List<List<Text>> {
-  since.outgoing_calls("MAIL {name}@example.com").map(mail => {
-    mail.body
-      .replace("=E2=80=93", "-")
-      .replace("–", "-")
-      .lines()
-      .map(line => Text(line.trim()))
-      .filter(line => not line.is_empty())
-  })
-}
+fn retire_lathe(shop: Shop) { shop.set_status("Lathe 1", :retired) }
 
 const anns_five: List<Text> =
   [2, 9, 16, 23, 30].map(day => "Canceled: Lathe 1 on Tue, Mar {day}, 9:00-10:00 am.")

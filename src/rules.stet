@@ -1,4 +1,4 @@
-// The rules about how bookings may change. Each is proved of every mutation. `State.rules` also
+// The rules about how bookings, requests and notices may change. Each is proved of every mutation. `State.rules` also
 // checks them after every change, and one that breaks any isn't saved.
 import time { Date }
 import server/private_rows
@@ -7,7 +7,7 @@ import ../share/shop_time { Period, ShopTime }
 import ../share/skills { Kind, Level }
 import ./rerating { Rerating }
 import ./sheet { Booking }
-import ./state { State }
+import ./state { State, notice_id_for }
 
 pub fn guard_bookings(
   before: State,
@@ -57,6 +57,62 @@ pub fn guard_bookings(
   proved require kept_following
 }
 
+// A request has lapsed if it has begun by `clock`.
+pub fn guard_notices_and_requests(
+  before: State,
+  after: State,
+  edit tx: Tx,
+  is_supervisor: Bool,
+  clock: ShopTime,
+) {
+  kept_notices = tx.keeps_rule(
+    "only a supervisor or the waiting list leaves a notice, and only its student dismisses it",
+    only_own_dismissals(before, after, tx.user_id, is_supervisor),
+  )
+  proved require kept_notices
+
+  kept_requests = tx.keeps_rule(
+    "a student waits only for themselves, and a request is never edited",
+    only_own_requests(before, after, tx.user_id),
+  )
+  proved require kept_requests
+
+  kept_told = tx.keeps_rule(
+    "nobody loses a request untold",
+    lost_requests_are_told(before, after, clock, tx.user_id),
+  )
+  proved require kept_told
+}
+
+fn only_own_dismissals(before: State, after: State, user_id: Str, is_supervisor: Bool) -> Bool {
+  after.notices.all_changes(before.notices, ((student_id, id), _, now) => {
+    if now is none { return student_id == user_id }
+    is_supervisor or is_about_request(before, after, student_id, id)
+  })
+}
+
+// Whether this is the notice for one of the student's requests that has just left the list.
+fn is_about_request(before: State, after: State, student_id: Str, notice_id: Str) -> Bool {
+  not after.requests.all_changes(before.requests, ((_, id), was, now) => {
+    not (now is none and was?.student_id == student_id and notice_id_for(id) == notice_id)
+  })
+}
+
+fn only_own_requests(before: State, after: State, user_id: Str) -> Bool {
+  after.requests.all_changes(before.requests, (_, was, now) => {
+    now is none or (was is none and now?.student_id == user_id)
+  })
+}
+
+fn lost_requests_are_told(before: State, after: State, clock: ShopTime, user_id: Str) -> Bool {
+  after.requests.all_changes(before.requests, ((day, id), was, now) => {
+    (some(lost), none) = (was, now) else return true
+    lost.student_id == user_id
+      or not clock.is_before(day, lost.period)
+      or after.notices.has((lost.student_id, notice_id_for(id)))
+  })
+}
+
 // A student reserves only for themselves, and changes only their own bookings.
 fn only_own_bookings(
   before: State,
@@ -65,8 +121,10 @@ fn only_own_bookings(
   user_id: Str,
   is_supervisor: Bool,
 ) -> Bool {
-  all_changed_bookings(before, after, (day, _, was, now) => match (was, now) {
-    (none, some(added)) => added.student_id == user_id or is_rest(before, after, clock, day, added)
+  all_changed_bookings(before, after, (day, id, was, now) => match (was, now) {
+    (none, some(added)) => added.student_id == user_id
+      or is_rest(before, after, clock, day, added)
+      or is_granted(before, after, clock, day, id, added)
     (some(previous), _) => is_supervisor or previous.student_id == user_id
     (none, none) => true
   })
@@ -76,6 +134,24 @@ fn only_own_bookings(
 // rating has cut in two.
 fn is_rest(before: State, after: State, clock: ShopTime, day: Date, added: Booking) -> Bool {
   is_rerated(before, after, added) and before.sheet(day).has_whole_of(added, clock.slots_over(day))
+}
+
+// Whether a booking that has been added is just what its student was waiting for. Their request has
+// to leave the list, so that it can't be booked twice, and they have to be told.
+fn is_granted(
+  before: State,
+  after: State,
+  clock: ShopTime,
+  day: Date,
+  id: Text,
+  added: Booking,
+) -> Bool {
+  asked = before.requests.get((day, id)) else return false
+  (added.student_id, added.kind, added.period) == (asked.student_id, asked.kind, asked.period)
+    and (asked.machine_id is none or asked.machine_id == added.machine_id)
+    and clock.is_before(day, added.period)
+    and not after.requests.has((day, id))
+    and after.notices.has((added.student_id, notice_id_for(id)))
 }
 
 // A new booking takes the points of its student's rating on that machine's kind.

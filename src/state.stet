@@ -15,6 +15,7 @@ import ./roles { Role }
 import ./rules
 import ./sheet { Booking, Sheet }
 import ./shop_clock
+import ./waiting_list
 
 // A form shows the message that follows each `where`.
 pub type UserName = Text
@@ -27,8 +28,14 @@ pub type Caption = Text where it.char_count() <= 80, "Keep this to 80 characters
 
 pub data Machine { name: MachineName, model: Caption, kind: Kind, status: Status = :in_service }
 
-// What a student is told of a booking that they've lost.
-pub data Notice { day: Date, period: Period, machine: Text, reason: Text }
+pub type News = canceled | booked(booking_id: Text)
+
+// What a student is told of a booking that they've lost, or of what became of a request.
+pub data Notice { day: Date, period: Period, machine: Text, reason: Text, news: News = :canceled }
+
+// A booking's notice has the booking's id. A request's can't, since it hands that on to its
+// booking.
+pub fn notice_id_for(request_id: Str) -> Text { "{request_id}-request" }
 
 pub type State {
   // By user id. Show these to others, and not email addresses.
@@ -36,7 +43,7 @@ pub type State {
   pub machines: store.Table<Text, Machine> = store.Table(),  // by id
   pub sheets: store.Table<Date, Sheet> = store.Table(),
   pub cards: store.Table<Text, Private<Card>> = store.Table(),     // by student id
-  pub notices: store.Table<(Text, Text), Notice> = store.Table(),  // by student and booking id
+  pub notices: store.Table<(Text, Text), Notice> = store.Table(),  // by student and id
   // By day and id, so a day's oldest comes first. One that has lapsed may still be here.
   pub requests: store.Table<(Date, Text), Request> = store.Table(),
   pub time_zone: Text = "UTC",
@@ -245,6 +252,7 @@ pub State is saved_state.Stored {
 
   // This ends every change, so that no mutation can forget it.
   fn add_to_change(before: State, edit after: State, edit tx: saved_state.Tx) {
+    waiting_list.settle(before, edit after, tx)
     notice_mail.add(before, after, edit tx)
   }
 
@@ -252,7 +260,8 @@ pub State is saved_state.Stored {
   // nothing is saved. Each is also proved of every mutation.
   fn rules(before: State, after: State, edit tx: saved_state.Tx) {
     // A new table won't compile until it's listed here.
-    State { names, machines, sheets, cards, notices, requests, time_zone, clock_held_at } = after
+    State { names, machines, sheets, cards, notices: _, requests: _, time_zone, clock_held_at } =
+      after
     is_supervisor = tx.role >= Role.supervisor.rank()
 
     only_own_name = names.all_changes(before.names, (member_id, _, _) => member_id == tx.user_id)
@@ -313,26 +322,7 @@ pub State is saved_state.Stored {
     )
     proved require kept_ratings
 
-    only_own_dismissals = notices.all_changes(before.notices, ((student_id, _), _, now) => {
-      if now is none { student_id == tx.user_id } else { is_supervisor }
-    })
-
-    kept_notices = tx.keeps_rule(
-      "only a supervisor leaves a notice, and only its student dismisses it",
-      only_own_dismissals,
-    )
-    proved require kept_notices
-
-    only_own_requests = requests.all_changes(before.requests, (_, was, now) => {
-      now is none or (was is none and now?.student_id == tx.user_id)
-    })
-
-    kept_requests = tx.keeps_rule(
-      "a student waits only for themselves, and a request is never edited",
-      only_own_requests,
-    )
-    proved require kept_requests
-
+    rules.guard_notices_and_requests(before, after, edit tx, is_supervisor, max(clock_was, clock))
     rules.guard_bookings(before, after, edit tx, is_supervisor, clock)
 
     // What the rules about points add up to. Without it, a shift could be within its points on the

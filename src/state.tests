@@ -168,11 +168,18 @@ test "nobody loses a booking untold" {
   }) == rule
 }
 
-test "only a supervisor leaves a notice, and only its student dismisses it" {
-  rule = "only a supervisor leaves a notice, and only its student dismisses it"
+test "only a supervisor or the waiting list leaves a notice, and only its student dismisses it" {
+  rule = "only a supervisor or the waiting list leaves a notice, and only its student dismisses it"
   expect broken_by("bo", db => tell(edit db, "ann", "later")) == rule
   expect broken_by(each("ann", "sam"), db => db.notices.remove(("bo", "lost"))) == rule
   expect broken_by("bo", db => db.notices.remove(("bo", "lost"))) is none
+
+  // A request's notice only goes to its student, as it leaves the list.
+  expect broken_from(with_bo_waiting(), "ann", db => tell_of_wish(edit db, "bo")) == rule
+  expect broken_from(with_bo_waiting(), "bo", db => {
+    db.requests.remove((march(1), "wish"))
+    tell_of_wish(edit db, "ann")
+  }) == rule
 }
 
 fn set_points(edit db: State, id: Str, points: Points) {
@@ -309,4 +316,51 @@ test "a student waits only for themselves, and a request is never edited" {
   expect broken_by(each("ann", "sam"), db => db.requests.put((march(1), "wish"), wish)) == rule
   expect broken_from(with_bo_waiting(), "bo", db => db.requests.put((march(1), "wish"), wish))
     == rule
+}
+
+fn tell_of_wish(edit db: State, student_id: Text) {
+  tell(edit db, student_id, notice_id_for("wish"))
+}
+
+test "nobody loses a request untold" {
+  rule = "nobody loses a request untold"
+  expect broken_from(with_bo_waiting(), "bo", db => db.requests.remove((march(1), "wish"))) is none
+  expect broken_from(with_bo_waiting(), each("ann", "sam"), db => {
+    db.requests.remove((march(1), "wish"))
+  }) == rule
+
+  var lapsed = sample_state()
+  lapsed.requests.put((march(1), "wish"), request("bo", hours(9, 10)))
+  expect broken_from(lapsed, "ann", db => db.requests.remove((march(1), "wish"))) is none
+}
+
+// What may be missing when Ann cancels, and Bo is given her place.
+type Slip = no_slip | still_waits | untold
+
+test "the list books a student only for what they asked, just once, and tells them" {
+  asked = booking("bo", hours(11, 12))
+  cases: List<(Booking, Slip)> = [
+    (asked, :no_slip),
+    (asked, :still_waits),
+    (asked, :untold),
+    (booking("bo", hours(11, 13)), :no_slip),
+    (Booking { ..asked, period: Period { from: 22, to: 23 } }, :no_slip),
+    (Booking { ..asked, machine_id: "b" }, :no_slip),
+    (booking("cy", hours(11, 12)), :no_slip),
+  ]
+
+  for (given, slip) in cases {
+    broken = broken_from(with_bo_waiting(), "ann", db => {
+      end_booking(edit db, "later", 9)
+      put_booking(edit db, "wish", given)
+      if slip != :still_waits { db.requests.remove((march(1), "wish")) }
+      if slip == :no_slip { tell_of_wish(edit db, "bo") }
+    })
+
+    match slip {
+      :no_slip if given == asked => expect broken is none
+      :untold => expect broken == "nobody loses a request untold"
+      else => expect broken == "a student books and cancels only for themselves"
+    }
+  }
 }

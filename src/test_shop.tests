@@ -1,7 +1,7 @@
 // What the scenes set their shop up with. A scene starts on Monday, March 1, 2027, just after 9:00.
 import calls { Edit, ExportCall, Seen }
 import time { Date }
-import server/scenarios { TestClient }
+import server/scenarios { Checkpoint, TestClient }
 import ../share/service { Status }
 import ../share/shop_time { Period }
 import ../share/skills { Kind, Level, Points }
@@ -129,4 +129,22 @@ pub fn full_shop() -> (Shop, Class) {
 pub fn bookings_of(student: TestClient) -> List<Text> {
   upcoming = student.send(Server.students.my_progress()).upcoming
   upcoming.map(it => "{it.machine}, {it.period.text()}, at {it.points}")
+}
+
+// The lines of each mail that they've been sent, with a plain dash in each period.
+pub fn mails_to(name: Str, since: Checkpoint) -> List<List<Text>> {
+  since.outgoing_calls("MAIL {name}@example.com").map(mail => {
+    mail.body
+      .replace("=E2=80=93", "-")
+      .replace("–", "-")
+      .lines()
+      .map(line => Text(line.trim()))
+      .filter(line => not line.is_empty())
+  })
+}
+
+// The call that cancels their next booking.
+pub fn canceling(student: TestClient) -> ExportCall<()> {
+  next = copy student.send(Server.students.my_progress()).upcoming[0]
+  Server.bookings.cancel(next.day, next.id)
 }

@@ -1,4 +1,4 @@
-// The bookings that a student has lost. They stay above every screen until they're dismissed.
+// What a student has lost or been given. Each stays above every screen until it's dismissed.
 import icons { Icon }
 import ../../share/shop_time { day_text }
 import ../../src/notices { ShownNotice }
@@ -16,10 +16,14 @@ pub view NoticeList(unread: [ShownNotice]) {
   }
   for notice in unread {
     booking = "{notice.machine} on {day_text(notice.day)}, {notice.period.text()}"
-    <div class="alert warning lost-booking" role="status">
-      <Icon name={icons.calendar_x}/>
+    is_good = notice.headline is :has_place
+    <div
+      class={if is_good { "alert success good-news" } else { "alert warning lost-booking" }}
+      role="status"
+    >
+      <Icon name={if is_good { icons.party_popper } else { icons.calendar_x }}/>
       <div class="row">
-        <p><strong>"Canceled: {booking}."</strong>" {notice.reason}"</p>
+        <p><strong>"{notice.headline.label}: {booking}."</strong>" {notice.reason}"</p>
         <button
           class="small end"
           aria-label="Dismiss the notice about {booking}"
