@@ -1,7 +1,9 @@
 // How a notice begins, on the page and in its mail.
 
+// A mail lists them in this order.
 pub table Headline | label: Str {
   canceled         | "Canceled"
+  request_closed   | "Request closed"
   has_place        | "You have a place"
   had_place        | "You had a place"
 }

@@ -142,5 +142,5 @@ fn cancel_stranded(edit db: State, now: ShopTime, id: Str, status: Status) {
   }
 
   lost = stranded(db, now, id, status)
-  notices.cancel_and_tell(edit db, now, lost, "The machine was taken out of service.")
+  notices.cancel_and_tell(edit db, now, lost, notices.machine_out)
 }

@@ -19,8 +19,11 @@ import ./state { database }
 
 // Only access.card, the waiting list and the rules can look inside a training card. This doesn't
 // cover a copy of one.
-claim never uses private_rows.read_as
-  except [access.card, state.State.add_to_change, state.State.rules]
+claim never uses private_rows.read_as except [
+  access.card,
+  state.State.add_to_change,
+  state.State.rules,
+]
 
 fn main() {
   system.private_file_modes()  // so that this machine's other users can't read what it saves

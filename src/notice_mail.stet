@@ -85,6 +85,8 @@ fn subject_of(unread: [ShownNotice]) -> Text {
   match (unread[0].headline, count) {
     (:canceled | :had_place, 1) => "Your shop booking on {day} was canceled"
     (:canceled | :had_place, _) => "{count} of your shop bookings were canceled"
+    (:request_closed, 1) => "Your request for {day} was closed"
+    (:request_closed, _) => "{count} of your requests were closed"
     (:has_place, 1) => "You have a place in the shop on {day}"
     (:has_place, _) => "You have {count} places in the shop"
   }

@@ -1,12 +1,13 @@
-// When a supervisor's decision costs a student a booking, the student is told why. They're told too
-// when the waiting list gives them one.
+// When a supervisor's decision costs a student a booking or a request, the student is told why.
+// They're told too when the waiting list gives them a place.
 import time { Date }
 import server/backend { Tx, User }
 import ../share/headline { Headline }
 import ../share/shop_time { Period, ShopTime }
+import ../share/skills { Kind }
 import ./access
 import ./sheet { Booking, is_ended }
-import ./state { Entry, Notice, State, notice_id_for }
+import ./state { Entry, Notice, State, Waiting, notice_id_for }
 
 // Ends what's left of each of these bookings, and tells its student.
 pub fn cancel_and_tell(edit db: State, now: ShopTime, entries: [Entry], reason: Str) {
@@ -53,6 +54,19 @@ pub fn tell(edit db: State, entries: [Entry], reason: Str) {
   }
 }
 
+// Takes a request off the list, and tells its student why.
+pub fn close_and_tell(edit db: State, waiting: Waiting, reason: Str) {
+  Waiting { day, id, request } = waiting
+  db.requests.remove((day, id))
+  db.notices.put((request.student_id, notice_id_for(id)), Notice {
+    day,
+    period: request.period,
+    machine: request.machine_name(db),
+    reason,
+    news: :request_closed,
+  })
+}
+
 // `id` is both the request's and the booking's.
 pub fn tell_of_place(edit db: State, day: Date, id: Str, booking: Booking) {
   db.notices.put((booking.student_id, notice_id_for(id)), Notice {
@@ -63,6 +77,12 @@ pub fn tell_of_place(edit db: State, day: Date, id: Str, booking: Booking) {
     news: :booked(id),
   })
 }
+
+// These can cost a student both bookings and requests, and their mail then gives the reason once.
+pub const account_disabled = "Your account was disabled."
+pub const machine_out = "The machine was taken out of service."
+
+pub fn unrated_on(kind: Kind) -> Text { "You're no longer rated on the {kind.name}." }
 
 // Words what happened, with the supervisor's own reason if they gave one.
 pub fn because(what: Str, reason: Str) -> Text {
@@ -83,6 +103,7 @@ pub fn shown(db: State, id: Str, notice: Notice) -> ShownNotice {
   Notice { day, period, machine, reason, news } = notice
   headline: Headline = match news {
     :canceled => :canceled
+    :request_closed => :request_closed
     :booked(booking_id) => if db.booking(day, booking_id) is none { :had_place } else { :has_place }
   }
 

@@ -121,7 +121,7 @@ export mutation set_disabled(
     members.disable(edit tx, id, members.as_staff(staff), database)
     now = db.shop_time(tx.now)
     lost = db.unfinished_bookings(now).filter(it => it.booking.student_id == id)
-    notices.cancel_and_tell(edit db, now, lost, "Your account was disabled.")
+    notices.cancel_and_tell(edit db, now, lost, notices.account_disabled)
   } else {
     members.enable(edit tx, id, members.as_staff(staff), database)
   }

@@ -268,7 +268,7 @@ fn rerate_day(edit db: State, edit tx: Tx, rerating: Rerating, day: Date) {
 
 fn why_lost(rerating: Rerating) -> Text {
   kind = rerating.kind.name
-  points = rerating.points else return "You're no longer rated on the {kind}."
+  points = rerating.points else return notices.unrated_on(rerating.kind)
   "You now take {points_text(points)} on the {kind}, and that shift didn't have enough left."
 }
 

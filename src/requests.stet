@@ -8,9 +8,10 @@ import ./access
 import ./account
 import ./bookings
 import ./machines
+import ./notices
 import ./request { Request }
 import ./sheet { Sheet }
-import ./state { State, Waiting }
+import ./state { Caption, State, Waiting }
 
 const most_requests = 5
 
@@ -79,9 +80,23 @@ fn check_sheet_allows(sheet: Sheet, request: Request) {
   }
 }
 
-export mutation withdraw(user: User, edit db: State, edit tx: Tx, day: Date, id: Text) {
-  _ = access.request(db, user, db.shop_time(tx.now), day, id)
-  db.requests.remove((day, id))
+// `reason` is for a supervisor to give the student.
+export mutation withdraw(
+  user: User,
+  edit db: State,
+  edit tx: Tx,
+  day: Date,
+  id: Text,
+  reason: Caption = "",
+) {
+  request = access.request(db, user, db.shop_time(tx.now), day, id)
+  if request.student_id == tx.user_id {
+    db.requests.remove((day, id))
+    return
+  }
+
+  told = notices.because("{account.name_of(db, tx.user_id)} removed it", reason)
+  notices.close_and_tell(edit db, Waiting { day, id, request }, told)
 }
 
 // ## Seeing them

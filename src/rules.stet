@@ -1,5 +1,5 @@
-// The rules about how bookings, requests and notices may change. Each is proved of every mutation. `State.rules` also
-// checks them after every change, and one that breaks any isn't saved.
+// The rules about how bookings, requests and notices may change. Each is proved of every mutation.
+// `State.rules` also checks them after every change, and one that breaks any isn't saved.
 import time { Date }
 import server/private_rows
 import server/saved_state { Tx }

@@ -147,7 +147,9 @@ pub spec fn Sheet.has_room_for(self, wanted: Booking) -> Bool {
 }
 
 pub fn Sheet.is_free(self, machine_id: Str, period: Period) -> Bool {
-  every _, other in @bookings { other.machine_id != machine_id or not other.period.overlaps(period) }
+  every _, other in @bookings {
+    other.machine_id != machine_id or not other.period.overlaps(period)
+  }
 }
 
 pub fn Sheet.has_attention_for(self, period: Period, points: Points) -> Bool {

@@ -139,6 +139,12 @@ export mutation cancel(
   lost = bookings_left_in(db, now, day, hours)
   told = notices.because("The shift was canceled", reason)
   notices.cancel_and_tell(edit db, now, lost, told)
+
+  // The list would close these by itself, but it doesn't know the supervisor's reason.
+  for waiting in db.waiting_on(day, now) {
+    if hours.covers(waiting.request.period) { notices.close_and_tell(edit db, waiting, told) }
+  }
+
   sheet = db.sheet(day).with_shift_ended(id, now.slots_over(day)) catch _ {
     panic("its bookings have just been ended")
   }

@@ -28,7 +28,7 @@ pub type Caption = Text where it.char_count() <= 80, "Keep this to 80 characters
 
 pub data Machine { name: MachineName, model: Caption, kind: Kind, status: Status = :in_service }
 
-pub type News = canceled | booked(booking_id: Text)
+pub type News = canceled | request_closed | booked(booking_id: Text)
 
 // What a student is told of a booking that they've lost, or of what became of a request.
 pub data Notice { day: Date, period: Period, machine: Text, reason: Text, news: News = :canceled }

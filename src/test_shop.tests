@@ -76,7 +76,12 @@ pub fn Shop.reserve(self, machine: Str, during: Period, day: Date = march(2)) ->
 }
 
 // `machine` is a name, or "any lathe" or "any mill".
-pub fn Shop.wait_for(self, machine: Str, during: Period, day: Date = march(2)) -> ExportCall<Joined> {
+pub fn Shop.wait_for(
+  self,
+  machine: Str,
+  during: Period,
+  day: Date = march(2),
+) -> ExportCall<Joined> {
   wanted: Wanted = if machine.strip_prefix("any ") is some(kind) {
     :any_of(Kind.from_name(kind) else never)
   } else {
@@ -86,7 +91,9 @@ pub fn Shop.wait_for(self, machine: Str, during: Period, day: Date = march(2)) -
   Server.requests.join(day, wanted, during)
 }
 
-pub fn requests_of(student: TestClient) -> List<ShownRequest> { student.send(Server.requests.mine()) }
+pub fn requests_of(student: TestClient) -> List<ShownRequest> {
+  student.send(Server.requests.mine())
+}
 
 pub fn Shop.next_shift(self) -> ListedShift {
   copy @supervisor.send(Server.shifts.schedule()).shifts[0]

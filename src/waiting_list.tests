@@ -1,10 +1,11 @@
+import calls { Seen }
 import tasks
 import test_tabs { css }
 import server/scenarios { checkpoint, kill, set_peer, start, wait }
-import ./bookings
 import ./machines { Details }
 import ./main { play }
 import ./people
+import ./ratings
 import ./requests
 import ./shifts
 import ./test_shop {
@@ -200,5 +201,123 @@ test "good news that's still waiting isn't mailed if it's dismissed, and says so
     } else {
       expect mails_to("cy", since) == [stale]
     }
+  })
+}
+
+// ## Removed and closed
+
+test "a retired machine closes its requests, and one mail has a student's loss and gain" {
+  play(() => {
+    (shop, Class { cy, ed, .. }) = full_shop()
+    _ = ed.send(shop.reserve("Lathe 1", hours(12, 13)))
+    _ = cy.send(shop.wait_for("Lathe 1", hours(9, 10)))
+    _ = ed.send(shop.wait_for("any mill", hours(9, 10)))
+    since = checkpoint()
+    shop.set_status("Lathe 1", :retired)
+    expect requests_of(cy).is_empty() and bookings_of(cy).is_empty()
+    expect bookings_of(ed) == ["Mill 2, 9:00–10:00 am, at 1"]
+    expect shop.loads() == [4, 4, 3, 3, 3, 3, 0, 0]
+
+    wait(2m)
+    why = "The machine was taken out of service."
+    expect mails_to("ann", since) == [["Canceled: Lathe 1 on Tue, Mar 2, 9:00-11:00 am.", why]]
+    expect mails_to("cy", since) == [["Request closed: Lathe 1 on Tue, Mar 2, 9:00-10:00 am.", why]]
+    expect mails_to("ed", since) == [
+      [
+        "Canceled: Lathe 1 on Tue, Mar 2, 12:00-1:00 pm.",
+        why,
+        "You have a place: Mill 2 on Tue, Mar 2, 9:00-10:00 am.",
+        please_cancel,
+      ],
+    ]
+  })
+}
+
+test "a shortened shift, a removed rating and a canceled shift each give their own reason" {
+  play(() => {
+    (shop, Class { cy, di, ed, .. }) = full_shop()
+    _ = cy.send(shop.wait_for("any lathe", hours(10, 13)))
+    _ = di.send(shop.wait_for("Mill 2", hours(9, 10)))
+    _ = ed.send(shop.wait_for("Lathe 2", hours(9, 10)))
+    since = checkpoint()
+    shop.change_shift(hours(9, 12), 6)
+    expect [cy, di, ed].map(it => requests_of(it).size) == [0, 1, 1]
+    rate(shop.supervisor, di, :mill, :unrated)
+    expect [cy, di, ed].map(it => requests_of(it).size) == [0, 0, 1]
+    closing = shop.supervisor.send(Server.shifts.closing(march(2), shop.next_shift().id)) else never
+    shop.supervisor.send(Server.shifts.cancel(Seen.of(closing), "Snow day"))
+    expect requests_of(ed).is_empty()
+
+    wait(2m)
+    for (name, student, request, why) in [
+      (
+        "cy",
+        cy,
+        "Any lathe on Tue, Mar 2, 10:00 am-1:00 pm",
+        "The shift was changed, and no longer covers that time.",
+      ),
+      ("di", di, "Mill 2 on Tue, Mar 2, 9:00-10:00 am", "You're no longer rated on the mill."),
+      ("ed", ed, "Lathe 2 on Tue, Mar 2, 9:00-10:00 am", "The shift was canceled: Snow day"),
+    ] {
+      expect reasons_given(student) == [why]
+      expect mails_to(name, since) == [["Request closed: {request}.", why]]
+    }
+  })
+}
+
+test "someone who is disabled or made a supervisor loses their requests, and is told why" {
+  play(() => {
+    (shop, Class { ann, .. }) = full_shop()
+    _ = ann.send(shop.wait_for("Mill 1", hours(11, 12)))
+    (id, since) = (id_of(ann), checkpoint())
+    is_disabled = each(true, false)
+    if is_disabled {
+      shop.supervisor.send(Server.people.set_disabled(id, true))
+    } else {
+      shop.supervisor.send(Server.people.set_role(id, :supervisor))
+    }
+
+    wait(2m)
+    closed = "Request closed: Mill 1 on Tue, Mar 2, 11:00 am-12:00 pm."
+    lines: List<Text> = if is_disabled {
+      ["Canceled: Lathe 1 on Tue, Mar 2, 9:00-11:00 am.", closed, "Your account was disabled."]
+    } else {
+      [closed, "You're now a supervisor."]
+    }
+
+    expect mails_to("ann", since) == [lines]
+  })
+}
+
+test "a supervisor removes a request, with or without a reason" {
+  play(() => {
+    (shop, Class { cy, .. }) = full_shop()
+    id = cy.send(shop.wait_for("any mill", hours(9, 10))).id
+    (reason, told) = each(("", "Admin removed it."), ("See me", "Admin removed it: See me"))
+    since = checkpoint()
+    shop.supervisor.send(Server.requests.withdraw(march(2), id, reason))
+    expect requests_of(cy).is_empty() and reasons_given(cy) == [told]
+    wait(2m)
+    expect mails_to("cy", since)
+      == [["Request closed: Any mill on Tue, Mar 2, 9:00-10:00 am.", told]]
+  })
+}
+
+test "a request that's made after a decision was shown doesn't make it ask again" {
+  play(() => {
+    (shop, Class { cy, .. }) = full_shop()
+    admin = shop.supervisor
+    closing = admin.send(Server.shifts.closing(march(2), shop.next_shift().id)) else never
+    retiring = admin.send(Server.machines.status_change(shop.machine_ids["Mill 1"], :retired))
+    unrating = admin.send(Server.ratings.preview(id_of(cy), :mill, :unrated)).change
+    _ = cy.send(shop.wait_for("Mill 1", hours(9, 10)))
+    admin.send(
+      each(
+        Server.shifts.cancel(Seen.of(closing), ""),
+        Server.machines.set_status(Seen.of(retiring)),
+        Server.ratings.sign_off(Seen.of(unrating), ""),
+      )
+    )
+    expect requests_of(cy).is_empty() and reasons_given(cy).size == 1
   })
 }
