@@ -45,6 +45,9 @@ button.name:hover strong { color: var(--primary-text); text-decoration: underlin
 .cell.level-1 { background: color-mix(in oklab, var(--chart-1) 6%, var(--selected)); color: var(--foreground) }
 .booked.own { background: var(--primary); color: var(--primary-foreground) }
 
+.waiting { display: grid; grid-template-columns: minmax(0, 1fr); gap: .4rem; margin-top: .5rem }
+.waiting > * { margin: 0 }
+
 .legend { display: flex; flex-wrap: wrap; gap: .4rem 1.25rem; padding: 0; color: var(--muted-foreground); font-size: .85rem; list-style: none }
 .legend li { display: flex; align-items: center; gap: .4rem; margin: 0 }
 .legend .cell { width: 1.4rem; height: 1.1rem }

@@ -72,9 +72,10 @@ fieldset[name=code] { display: contents }
 
 .student-summary { padding: .6rem .8rem; border-radius: var(--radius); background: var(--muted) }
 
-/* A list of bookings */
-.bookings > li { gap: .9rem }
-.bookings > li > div > small { white-space: normal }
+/* A list of bookings or requests */
+:is(.bookings, .requests) > li { gap: .9rem }
+:is(.bookings, .requests) > li > div > small { white-space: normal }
+.requests .lack { color: var(--warning) }
 .calendar-leaf { flex: none; display: grid; width: 3rem; border: 1px solid var(--border); border-radius: var(--radius); background: var(--card); color: inherit; text-align: center; text-decoration: none; overflow: hidden }
 .calendar-leaf small { background: var(--primary); color: var(--primary-foreground); font-size: .72rem }
 .calendar-leaf strong { font-size: 1.15rem }

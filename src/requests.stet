@@ -1,8 +1,9 @@
 // A student joins the waiting list, and leaves it.
 import calls
+import fields
 import time { Date }
 import server/backend { Now, Tx, User }
-import ../share/shop_time { Period, ShopTime }
+import ../share/shop_time { Period, ShopTime, slots_a_day }
 import ../share/skills { Kind, Points }
 import ./access
 import ./account
@@ -114,13 +115,21 @@ pub data ShownRequest {
   older: Int,
 }
 
-// Returns the day's requests that the user may see, oldest first.
-pub fn shown_on(db: State, user: User, now: ShopTime, day: Date) -> List<ShownRequest> {
+pub ShownRequest is fields.Fields
+
+// Returns the requests within these hours that the user may see, oldest first.
+pub fn shown_during(
+  db: State,
+  user: User,
+  now: ShopTime,
+  day: Date,
+  hours: Period,
+) -> List<ShownRequest> {
   (sheet, list) = (db.sheet(day), db.waiting_on(day, now))
   var shown = List<ShownRequest>()
   for place, Waiting { id, request, .. } in list {
-    if not access.may_manage(user, request.student_id) { continue }
     Request { student_id, kind, period, .. } = request
+    if not hours.covers(period) or not access.may_manage(user, student_id) { continue }
     points = access.card(db, user, student_id).level(kind).points
       else panic("a request is closed when its student loses the rating")
     shown.push(ShownRequest {
@@ -144,6 +153,9 @@ export query mine(user: User, db: State, moment: Now) -> List<ShownRequest> {
   now = db.shop_time(moment)
   own = db.waiting(now).filter(it => it.request.student_id == user.id)
   var shown = List<ShownRequest>()
-  for day in Set.of(own.map(it => it.day)) { shown.append(shown_on(db, user, now, day)) }
+  for day in Set.of(own.map(it => it.day)) {
+    shown.append(shown_during(db, user, now, day, Period { from: 0, to: slots_a_day }))
+  }
+
   shown.sorted_by(it => (it.day, it.period.from))
 }

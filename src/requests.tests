@@ -1,9 +1,11 @@
 import tasks
+import test_tabs { css }
 import server/scenarios { anonymous, kill, start, wait }
 import ./account { joined }
 import ./main { play }
 import ./test_shop {
-  Class, between, bookings_of, full_shop, hours, march, post_shift, reasons_given, requests_of,
+  Class, Shop, between, bookings_of, full_shop, hours, march, post_shift, reasons_given,
+  requests_of,
 }
 
 with scenarios
@@ -134,5 +136,85 @@ test "six requests race, and just five are taken" {
     kill()
     start([])
     expect requests_of(ed).size == 5
+  })
+}
+
+// ## Through the page
+
+// Cy waits for any lathe for 10:00–12:00, and then Di for Mill 2 for 10:00–11:00. There's a
+// second shift that day.
+fn two_waiting() -> (Shop, Class) {
+  (shop, class) = full_shop()
+  post_shift(shop.supervisor, march(2), hours(14, 16), 1)
+  _ = class.cy.send(shop.wait_for("any lathe", hours(10, 12)))
+  _ = class.di.send(shop.wait_for("Mill 2", hours(10, 11)))
+  (shop, class)
+}
+
+test "a student sees their own requests under the shift and with their bookings" with test_tabs {
+  play(() => {
+    (shop, Class { ann, di, ed, .. }) = two_waiting()
+    _ = ed.send(shop.wait_for("Lathe 1", between(10.5, 11.0)))
+    _ = ed.send(shop.wait_for("Mill 1", hours(11, 12)))
+    expect ed.open_tab("/").texts(css(".lack, .older")) == [
+      "Lacks a machine and attention", "2 older requests overlap it",
+      "Lacks a machine", "1 older request overlaps it",
+    ]
+
+    tab = di.open_tab("/")
+    (lack, older) = ("Lacks attention", "1 older request overlaps it")
+    expect tab.texts(css(".requests div > *")) == ["Mill 2", "10:00–11:00 am", lack, older]
+    expect not tab.screen().contains("cy") and ann.open_tab("/").count(css(".waiting")) == 0
+    tab.click("My bookings")
+    expect tab.texts(css(".requests div > *")) == ["Mill 2", "Tuesday, 10:00–11:00 am", lack, older]
+    tab.click("Withdraw your request: Mill 2 on Tue, Mar 2, 10:00–11:00 am")
+    tab.click("Withdraw the request")
+    expect tab.count(css(".requests")) == 0 and reasons_given(di).is_empty()
+  })
+}
+
+test "a supervisor sees each shift's list under it, oldest first, and removes one" with test_tabs {
+  play(() => {
+    (shop, Class { bo, cy, di, .. }) = two_waiting()
+    _ = bo.send(shop.wait_for("Lathe 1", hours(14, 15)))
+    _ = di.send(shop.wait_for("any mill", hours(9, 10)))
+    tab = shop.supervisor.open_tab("/")
+    expect tab.texts(css(".board:first-of-type td:not(:last-child)"))
+        .chunks(4)
+        .map(row => row.join(" | "))
+      == [
+        "cy | Any lathe | 10:00 am–12:00 pm | 3",
+        "di | Mill 2 | 10:00–11:00 am | 2",
+        "di | Any mill | 9:00–10:00 am | 2",
+      ]
+    expect tab.texts(css(".board:last-of-type td strong")) == ["bo"]
+
+    tab.click("Remove cy's request: Any lathe on Tue, Mar 2, 10:00 am–12:00 pm")
+    tab.type("Reason (optional)", "See me first.")
+    tab.click("Remove the request")
+    expect tab.texts(css("td strong")) == ["di", "di", "bo"]
+    expect cy.open_tab("/ratings").texts(css(".lost-booking p")) == [
+      "Request closed: Any lathe on Tue, Mar 2, 10:00 am–12:00 pm. Admin removed it: See me first.",
+    ]
+  })
+}
+
+test "a request that has lapsed is on nobody's screen" with test_tabs {
+  play(() => {
+    (shop, Class { cy, .. }) = two_waiting()
+    wait(25h + 10m)
+    expect shop.supervisor.open_tab("/").count(css(".waiting")) == 0
+    expect cy.open_tab(each("/", "/bookings")).count(css(".requests, .alert")) == 0
+  })
+}
+
+test "both lists fit a phone" with test_tabs {
+  play(() => {
+    (shop, Class { cy, .. }) = two_waiting()
+    (viewer, address) = each((shop.supervisor, "/"), (cy, "/"), (cy, "/bookings"))
+    tab = viewer.open_tab(address)
+    tab.resize(390, 800)
+    expect not tab.overflows_horizontally(css("html"))
+    expect not tab.overflows_horizontally(css(".waiting, main > section"))
   })
 }

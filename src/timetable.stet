@@ -7,6 +7,7 @@ import ../share/skills { Kind, Level, Points }
 import ./access
 import ./bookings { ShownBooking }
 import ./machines
+import ./requests { ShownRequest }
 import ./sheet { Booking, Sheet }
 import ./shifts { ListedShift }
 import ./shop_clock
@@ -35,7 +36,8 @@ pub data Row {
   cells: List<Cell>,
 }
 
-pub data Board { listed: ListedShift, is_over: Bool, rows: List<Row> }
+// `waiting` has the shift's requests that the viewer may see, oldest first.
+pub data Board { listed: ListedShift, is_over: Bool, rows: List<Row>, waiting: List<ShownRequest> }
 
 // `percent_booked` is the share of the day's attention.
 pub data DaySummary {
@@ -116,7 +118,12 @@ fn Viewer.board(self, db: State, listed: ListedShift) -> Board {
   })
 
   rows = in_shop.map(((id, machine)) => @row(db, hours, id, machine))
-  Board { listed, is_over: @now.is_after(@day, hours), rows }
+  Board {
+    listed,
+    is_over: @now.is_after(@day, hours),
+    rows,
+    waiting: requests.shown_during(db, @user, @now, @day, hours),
+  }
 }
 
 fn Viewer.row(self, db: State, hours: Period, id: Str, machine: state.Machine) -> Row {

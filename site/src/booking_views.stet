@@ -1,5 +1,6 @@
 // Bookings in a list, and the dialog that opens from one on the sheet.
 import locale
+import time { Date }
 import ../../share/shop_time { day_text }
 import ../../share/skills { points_text }
 import ../../src/bookings { ShownBooking }
@@ -12,10 +13,7 @@ pub view BookingList(upcoming: [ShownBooking], is_supervisor: Bool) {
   <ul class="list bookings">
     for booking in upcoming {
       <li>
-        <a class="calendar-leaf" href="/?day={booking.day}" aria-label={day_text(booking.day)}>
-          <small>{locale.date(booking.day, :short_month)}</small>
-          <strong>"{booking.day.day}"</strong>
-        </a>
+        <CalendarLeaf day={booking.day}/>
         <div>
           <strong>{booking.machine}</strong>
           <small>"{locale.date(booking.day, :weekday)}, {booking.period.text()}"</small>
@@ -28,6 +26,13 @@ pub view BookingList(upcoming: [ShownBooking], is_supervisor: Bool) {
       </li>
     }
   </ul>
+}
+
+pub view CalendarLeaf(day: Date) {
+  <a class="calendar-leaf" href="/?day={day}" aria-label={day_text(day)}>
+    <small>{locale.date(day, :short_month)}</small>
+    <strong>"{day.day}"</strong>
+  </a>
 }
 
 view CancelButton(booking: ShownBooking, is_supervisor: Bool) {

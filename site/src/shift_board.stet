@@ -5,6 +5,7 @@ import ../../share/skills { points_text }
 import ../../src/shifts { ListedShift }
 import ../../src/timetable { Board }
 import ./machine_lane { MachineLane }
+import ./request_views { OwnRequests, ShiftRequests }
 import ./shift_forms { ShiftActions }
 
 const least_cell_width = 38  // in pixels, as board.css has it
@@ -42,6 +43,17 @@ pub view ShiftBoard(board: Board, now: ShopTime, is_supervisor: Bool) {
       </div>
     </div>
     if board.rows.is_empty() { <p class="empty">"No machines are listed."</p> }
+    if not board.waiting.is_empty() {
+      <div class="waiting">
+        if is_supervisor {
+          <h3>"Waiting, oldest first"</h3>
+          <ShiftRequests waiting={board.waiting}/>
+        } else {
+          <h3>"You're waiting for"</h3>
+          <OwnRequests waiting={board.waiting} shows_days={false}/>
+        }
+      </div>
+    }
   </article>
 }
 

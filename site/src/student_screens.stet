@@ -1,8 +1,10 @@
 // One student's page, as a supervisor sees it and as they see it themselves.
+import ../../src/requests
 import ../../src/students
 import ./booking_views { BookingList }
 import ./layout { Shell }
 import ./progress { SignOffList, SkillCard }
+import ./request_views { OwnRequests }
 import ./sign_off { SignOffButton }
 
 view StudentScreen(id: Text) at "/students/{id}" in Shell {
@@ -25,13 +27,23 @@ view StudentScreen(id: Text) at "/students/{id}" in Shell {
 
 view MyBookings() at "/bookings" in Shell {
   live mine = await Server.students.my_progress()
+  live waiting = await Server.requests.mine()
 
   <title>"My bookings"</title>
   <h1>"My bookings"</h1>
   if @mine.upcoming.is_empty() {
-    <p class="empty">"You have nothing booked." <a href="/">"Find a machine"</a></p>
+    <p class="empty">"You have nothing booked. " <a href="/">"Find a machine"</a></p>
   }
   <BookingList upcoming={@mine.upcoming} is_supervisor={false}/>
+  if not @waiting.is_empty() {
+    <section>
+      <hgroup>
+        <h2>"You're waiting for"</h2>
+        <p>"If there's room before one of these begins, it's booked for you, and you get an email."</p>
+      </hgroup>
+      <OwnRequests waiting={@waiting} shows_days={true}/>
+    </section>
+  }
 }
 
 view MyRatings() at "/ratings" in Shell {
