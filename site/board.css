@@ -36,6 +36,8 @@
 .cell.shut { background: var(--muted) }
 .cell.down { border: 1px dashed var(--input); color: var(--muted-foreground) }
 .cell.taken { background: var(--accent); color: var(--muted-foreground) }
+.taken > button { position: absolute; inset-block: 0; border-radius: 4px }
+.taken > button:hover, button.cell.short:hover { box-shadow: inset 0 0 0 2px var(--ring) }
 button.open::after { content: "+"; color: var(--primary-text); font-size: 1.1rem; text-align: center; opacity: .55 }
 button.cell.open:hover { background: var(--selected); box-shadow: inset 0 0 0 2px var(--ring) }
 button.name:hover strong { color: var(--primary-text); text-decoration: underline }

@@ -11,6 +11,8 @@
 .pair { display: grid; grid-template-columns: 1fr 1fr; gap: 1rem }
 .verdicts { display: grid; gap: .4rem }
 .verdicts > p { margin: 0 }
+.wait-offer { display: grid; gap: .6rem; padding: .7rem .8rem; border: 1px solid var(--border); border-radius: var(--radius) }
+.wait-offer > p { margin: 0 }
 .alert > .row { flex: 1; max-width: none }
 .columns.top { align-items: start }
 

@@ -199,6 +199,72 @@ test "a supervisor sees each shift's list under it, oldest first, and removes on
   })
 }
 
+test "a student waits from a taken half hour, or from one that's short of attention"
+    with test_tabs {
+  play(() => {
+    (_, Class { cy, .. }) = full_shop()
+    tab = cy.open_tab("/")
+    (cell, button, shown) = each(
+      ("Lathe 1 at 10:00 am", "Wait for Lathe 1", "Lathe 1"),
+      ("Mill 2 at 10:00 am", "Wait for any mill", "Any mill"),
+    )
+    tab.click(cell)
+    tab.type("Until", "12:00 pm (2 h)")
+    expect tab.is_disabled("Reserve")
+    tab.click(button)
+    expect tab.is_visible("You're on the waiting list for Tue, Mar 2, 10:00 am–12:00 pm.")
+    expect tab.texts(css(".requests strong")) == [shown] and tab.count(css("dialog")) == 0
+  })
+}
+
+test "waiting for any machine reserves one that's free" with test_tabs {
+  play(() => {
+    (_, Class { cy, .. }) = full_shop()
+    tab = cy.open_tab("/")
+    tab.click("Mill 1 at 11:30 am")
+    tab.click("Wait for any mill")
+    expect tab.is_visible("Mill 2 is yours on Tue, Mar 2, 11:30 am–12:00 pm.")
+    expect tab.count(css(".waiting")) == 0 and bookings_of(cy).size == 1
+  })
+}
+
+test "the dialog says why a student can't wait" with test_tabs {
+  play(() => {
+    (_, Class { ann, cy, ed, .. }) = two_waiting()
+    wait(24h + 40m)
+    (student, cell, why) = each(
+      (ann, "Mill 1 at 10:30 am", "You can't wait for a time when you have a machine."),
+      (cy, "Mill 1 at 11:00 am", "You're already waiting for 10:00 am–12:00 pm."),
+      (ed, "Mill 1 at 9:30 am", "You can't wait for a time that has begun."),
+    )
+    tab = student.open_tab("/")
+    expect not tab.is_visible("Mill 1 at 9:00 am")
+    tab.click(cell)
+    expect tab.texts(css(".wait-offer > *")) == [why]
+  })
+}
+
+test "a sixth request is refused, and the page says first what reserving withdraws" with test_tabs {
+  play(() => {
+    (shop, Class { ed, .. }) = full_shop()
+    for slot in 18..23 { _ = ed.send(shop.wait_for("Mill 1", half_hour(slot))) }
+    tab = ed.open_tab("/")
+    tab.click("Mill 1 at 11:30 am")
+    tab.click("Wait for Mill 1")
+    expect tab.has_text(css("dialog"), too_many)
+    tab.press("escape")
+
+    tab.click("Mill 2 at 11:30 am")
+    expect tab.count(css(".withdraws, .wait-offer")) == 0
+    tab.type("From", "11:00 am")
+    tab.type("Until", "12:00 pm (1 h)")
+    expect tab.texts(css(".withdraws"))
+      == ["Reserving withdraws your request: Mill 1, 11:00–11:30 am."]
+    tab.click("Reserve")
+    expect tab.count(css(".requests li")) == 4
+  })
+}
+
 test "a request that has lapsed is on nobody's screen" with test_tabs {
   play(() => {
     (shop, Class { cy, .. }) = two_waiting()

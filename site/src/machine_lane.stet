@@ -1,12 +1,12 @@
-// One machine's row in a shift. A student reserves by choosing a half hour in it.
-import ../../share/shop_time { time_text }
+// One machine's row in a shift. A student reserves, or waits, by choosing a half hour in it.
+import ../../share/shop_time { ShopTime, time_text }
 import ../../src/bookings { ShownBooking }
 import ../../src/timetable { Board, Cell, Row, Use }
 import ./booking_views { BookingDialog }
 import ./progress { Pips }
 import ./reserve_dialog { ReserveDialog }
 
-pub view MachineLane(board: Board, row: Row, is_supervisor: Bool) {
+pub view MachineLane(board: Board, now: ShopTime, row: Row, is_supervisor: Bool) {
   var start: Int? = none
   live may_choose = not is_supervisor and not board.is_over
 
@@ -33,7 +33,12 @@ pub view MachineLane(board: Board, row: Row, is_supervisor: Bool) {
         :down(status) => <div class="cell down" style.grid-column="span {cell.period.size()}">
           <span>{status.text()}</span>
         </div>
-        :taken => <TakenCell cell={cell}/>
+        :taken => <TakenCell
+          name={row.name}
+          cell={cell}
+          choose_from={if @may_choose { now.slots_over(board.listed.day) } else { cell.period.to }}
+          on.choose={@start = value}
+        />
         else => <IdleCell
           name={row.name}
           cell={cell}
@@ -44,7 +49,7 @@ pub view MachineLane(board: Board, row: Row, is_supervisor: Bool) {
     }
   </div>
   if @start is some(start) {
-    <ReserveDialog listed={board.listed} row={row} start={start} on.close={@start = none}/>
+    <ReserveDialog board={board} now={now} row={row} start={start} on.close={@start = none}/>
   }
 }
 
@@ -78,10 +83,21 @@ view IdleCell(name: Str, cell: Cell, may_choose: Bool, on.choose) {
   }
 }
 
-view TakenCell(cell: Cell) {
+// Each of its half hours from `choose_from` on has a button over it.
+view TakenCell(name: Str, cell: Cell, choose_from: Int, on.choose: Int) {
   <div class="cell taken" style.grid-column="span {cell.period.size()}">
     <span class.sr-only={cell.period.size() < 2}>"Taken"</span>
     <small class.sr-only={cell.period.size() < 3}>{cell.period.text()}</small>
+    for slot in max(choose_from, cell.period.from)..cell.period.to {
+      <button
+        class="plain"
+        style.left="{100 * (slot - cell.period.from) / cell.period.size()}%"
+        style.right="{100 * (cell.period.to - slot - 1) / cell.period.size()}%"
+        tabindex="-1"
+        aria-label="{name} at {time_text(slot)}"
+        on.click={on.choose(slot)}
+      ></button>
+    }
   </div>
 }
 

@@ -38,7 +38,7 @@ pub view ShiftBoard(board: Board, now: ShopTime, is_supervisor: Bool) {
         <TimeAxis hours={@shift.hours} current_slot={@current_slot}/>
         <LoadChart listed={board.listed} slots_over={@slots_over}/>
         for row in board.rows {
-          <MachineLane board={board} row={row} is_supervisor={is_supervisor}/>
+          <MachineLane board={board} now={now} row={row} is_supervisor={is_supervisor}/>
         }
       </div>
     </div>
@@ -116,6 +116,7 @@ pub view Legend(is_supervisor: Bool) {
       <li><span class="cell taken"></span>"Taken"</li>
       <li><span class="cell booked own"></span>"Yours"</li>
       <li><span class="cell shut"></span>"Past, or not open to you"</li>
+      <li>"Choose a half hour that's taken or short of supervision to wait for it."</li>
     }
   </ul>
 }

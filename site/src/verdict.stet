@@ -1,9 +1,9 @@
 // Whether a period on one machine would work, as the sheet on the screen has it. The server decides
 // again when the student reserves.
-import ../../share/shop_time { Period, time_text }
+import ../../share/shop_time { Period, ShopTime, time_text }
 import ../../share/skills { points_text }
 import ../../src/shifts { ListedShift }
-import ../../src/timetable { Row }
+import ../../src/timetable { Board, Row, Use }
 
 pub data Verdict { is_fine: Bool, text: Text }
 
@@ -41,6 +41,32 @@ pub fn on_supervision(listed: ListedShift, row: Row, period: Period) -> Verdict 
 
   text = "{finding} You need {points_text(needed)}, and the supervisor has {left} to spare."
   Verdict { is_fine: left >= needed, text }
+}
+
+// Returns none unless a taken machine or a lack of attention is in the way, which waiting may cure.
+pub fn on_waiting(board: Board, now: ShopTime, row: Row, period: Period) -> Verdict? {
+  if row.points is none or not meets(row, period, use => use is :taken | :short_of_attention) {
+    return none
+  }
+
+  problem: Text = if not now.is_before(board.listed.day, period) {
+    "You can't wait for a time that has begun."
+  } else if board.rows.any(other => meets(other, period, use => use is :booked(_))) {
+    "You can't wait for a time when you have a machine."
+  } else if board.waiting.first_where(it => it.period.overlaps(period)) is some(request) {
+    "You're already waiting for {request.period.text()}."
+  } else {
+    return Verdict {
+      is_fine: true,
+      text: "You can wait for a place. If there's room in time, it's booked for you, and you get an email.",
+    }
+  }
+
+  Verdict { is_fine: false, text: problem }
+}
+
+fn meets(row: Row, period: Period, is_wanted: fn(Use) -> Bool) -> Bool {
+  row.cells.any(cell => cell.period.overlaps(period) and is_wanted(cell.use))
 }
 
 // A shift that has been shortened since the period was chosen has no points in what it lost.
