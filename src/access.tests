@@ -14,7 +14,10 @@ import ./ratings
 import ./requests
 import ./reset
 import ./shifts
-import ./test_shop { Shop, hours, id_of, march, open_shop, post_shift }
+import ./test_shop {
+  Shop, bookings_of, canceling, hours, id_of, march, open_shop, post_shift, reasons_given,
+  requests_of,
+}
 import ./timetable
 
 // This fails if a user can see or change what's another's, or use what's only for supervisors. It
@@ -88,6 +91,56 @@ test "a student can't tell who has a machine" with scenarios {
       () => amy.post_call(reserving),
     )
     expect bo.send(reserving) fails e and e.message == "Lathe 1 is taken for 9:00–10:00 am."
+    pry(shop, bo, ann_id)
+  })
+}
+
+test "a student can't tell who else is waiting" with scenarios {
+  set_time_limit(5m)
+  two_worlds.run(play, worlds => {
+    shop = open_shop()
+    (ann, amy, bo) = (
+      shop.student("ann", :beginner),
+      shop.student("amy", :beginner),
+      shop.student("bo", :beginner),
+    )
+    shop.set_status("Mill 2", :retired)
+    _ = shop.student("ed", :beginner).send(shop.reserve("Mill 1", hours(11, 12)))
+    (ann_id, waiting) = (id_of(ann), shop.wait_for("any mill", hours(11, 12)))
+    _ = worlds.secretly_either(
+      owner: shop.supervisor,
+      outsiders: [bo, anonymous()],
+      () => ann.post_call(waiting),
+      () => amy.post_call(waiting),
+    )
+    _ = bo.send(waiting)
+    expect requests_of(bo).map(it => it.older) == [1]
+    _ = bo.send(Server.timetable.of_day(march(2)))
+    pry(shop, bo, ann_id)
+  })
+}
+
+test "a student can't tell whose place they got" with scenarios {
+  set_time_limit(5m)
+  two_worlds.run(play, worlds => {
+    shop = open_shop()
+    (ann, amy, bo) = (
+      shop.student("ann", :beginner),
+      shop.student("amy", :beginner),
+      shop.student("bo", :beginner),
+    )
+    (ann_id, reserving) = (id_of(ann), shop.reserve("Lathe 1", hours(10, 11)))
+    _ = worlds.secretly_either(
+      owner: shop.supervisor,
+      outsiders: [bo, anonymous()],
+      () => ann.post_call(reserving),
+      () => amy.post_call(reserving),
+    )
+    _ = bo.send(shop.wait_for("Lathe 1", hours(10, 11)))
+    _ = shop.supervisor.send(Server.timetable.of_day(march(2)))
+    holder = if bookings_of(ann).is_empty() { amy } else { ann }
+    holder.send(canceling(holder))
+    expect reasons_given(bo).size == 1
     pry(shop, bo, ann_id)
   })
 }

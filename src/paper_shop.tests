@@ -6,10 +6,14 @@ pub data Span { from: Int, to: Int }
 
 pub fn Span.has(self, time: Int) -> Bool { @from <= time < @to }
 pub fn Span.holds(self, other: Span) -> Bool { @from <= other.from and other.to <= @to }
+pub fn Span.meets(self, other: Span) -> Bool { @times().any(time => other.has(time)) }
 pub fn Span.times(self) -> List<Int> { List.filled_by(@to - @from, step => @from + step) }
 
 // Machines 0 and 1 are lathes, and 2 and 3 are mills.
 pub data Line { id: Text, student: Int, machine: Int, span: Span, points: Int }
+
+// A request, which any of `machines` would meet.
+pub data Wish { id: Text, student: Int, machines: List<Int>, span: Span }
 
 // `points` has a figure for each half hour of the span.
 pub data Watch { span: Span, points: List<Int> }
@@ -20,7 +24,7 @@ pub fn Watch.new(span: Span, points: Int) -> Watch {
 
 pub fn Watch.points_at(self, time: Int) -> Int { @points[time - @span.from] }
 
-// `points` goes by kind, and is 0 if they aren't rated. `notices` has the ids of lost bookings.
+// `points` goes by kind, and is 0 if they aren't rated. `notices` has their ids.
 pub data Person {
   points: List<Int>,
   is_supervisor: Bool = false,
@@ -34,6 +38,7 @@ pub data PaperShop {
   people: List<Person>,
   shifts: List<Watch> = [],
   lines: List<Line> = [],
+  wishes: List<Wish> = [],  // oldest first
   works_from: List<Int> = [0, 0, 0, 0],  // the first day on which each machine is in service
 }
 
@@ -70,6 +75,11 @@ pub fn PaperShop.offer(self, student: Int, machine: Int, span: Span) -> Line? {
   if @fits(line) { line } else { none }
 }
 
+pub fn PaperShop.reserve(edit self, line: Line) {
+  @lines.push(line)
+  @wishes.retain(wish => wish.student != line.student or not wish.span.meets(line.span))
+}
+
 fn PaperShop.fits(self, wanted: Line) -> Bool {
   shift = @shifts.first_where(it => it.span.holds(wanted.span)) else return false
   for time in wanted.span.times() {
@@ -84,14 +94,14 @@ fn PaperShop.fits(self, wanted: Line) -> Bool {
 
 // `sender` is none for the admin.
 pub fn PaperShop.cancel(edit self, line: Line, sender: Int?) -> Bool {
-  if line.span.to <= @now { return false }
-  if sender is some(number) {
-    person = @people[number]
-    if person.is_disabled or (number != line.student and not person.is_supervisor) { return false }
-  }
-
+  if line.span.to <= @now or not @may_act_for(sender, line.student) { return false }
   @end(line, is_told: sender != line.student)
   true
+}
+
+fn PaperShop.may_act_for(self, sender: Int?, student: Int) -> Bool {
+  number = sender else return true
+  not @people[number].is_disabled and (number == student or @people[number].is_supervisor)
 }
 
 fn PaperShop.end(edit self, ended: Line, is_told: Bool) {
@@ -106,6 +116,72 @@ fn PaperShop.end(edit self, ended: Line, is_told: Bool) {
 fn PaperShop.end_all(edit self, is_lost: fn(Line) -> Bool) {
   for line in copy @lines {
     if line.span.to > @now and is_lost(line) { @end(line, is_told: true) }
+  }
+}
+
+// ## The waiting list
+
+pub fn PaperShop.may_wait(self, wish: Wish) -> Bool {
+  own = @wishes.filter(it => it.student == wish.student)
+  @is_possible(wish)
+    and @now < wish.span.from
+    and not @lines.any(line => line.student == wish.student and line.span.meets(wish.span))
+    and not own.any(it => it.span.meets(wish.span))
+    and (own.size < 5 or @place_for(wish) is not none)
+}
+
+fn PaperShop.is_possible(self, wish: Wish) -> Bool {
+  person = @people[wish.student]
+  not person.is_supervisor
+    and not person.is_disabled
+    and @points_for(wish) > 0
+    and @shifts.any(shift => shift.span.holds(wish.span))
+    and (wish.machines.size > 1 or @works_from[wish.machines[0]] <= wish.span.from / 48)
+}
+
+pub fn PaperShop.points_for(self, wish: Wish) -> Int {
+  @people[wish.student].points[wish.machines[0] / 2]
+}
+
+pub fn PaperShop.place_for(self, wish: Wish) -> Line? {
+  places = wish.machines.filter_map(machine => @offer(wish.student, machine, wish.span))
+  Line { ..try places.first(), id: wish.id }
+}
+
+pub fn PaperShop.lacks_machine(self, wish: Wish) -> Bool {
+  wish.machines.all(machine => {
+    wish.span.from / 48 < @works_from[machine]
+      or @lines.any(line => line.machine == machine and line.span.meets(wish.span))
+  })
+}
+
+pub fn PaperShop.lacks_attention(self, wish: Wish) -> Bool {
+  shift = @shifts.first_where(it => it.span.holds(wish.span)) else never
+  wish.span.times().any(time => @load(time) + @points_for(wish) > shift.points_at(time))
+}
+
+pub fn PaperShop.withdraw(edit self, wish: Wish, sender: Int?) -> Bool {
+  if not @may_act_for(sender, wish.student) { return false }
+  @strike(wish, is_told: sender != wish.student)
+  true
+}
+
+fn PaperShop.strike(edit self, wish: Wish, is_told: Bool) {
+  @wishes.retain(it => it.id != wish.id)
+  if is_told { @people[wish.student].notices.push("{wish.id}-request") }
+}
+
+// This follows every step. After each booking, it looks again from the oldest.
+pub fn PaperShop.settle(edit self) {
+  @wishes.retain(wish => @now < wish.span.from)
+  for wish in copy @wishes {
+    if not @is_possible(wish) { @strike(wish, is_told: true) }
+  }
+
+  loop {
+    wish = copy (@wishes.first_where(it => @place_for(it) is not none) else return)
+    @lines.push(@place_for(wish) else never)
+    @strike(wish, is_told: true)
   }
 }
 

@@ -11,9 +11,10 @@ import ./bookings { ShownBooking }
 import ./machines { Details }
 import ./main { play }
 import ./notices
-import ./paper_shop { Line, PaperShop, Person, Span, Watch, never_back }
+import ./paper_shop { Line, PaperShop, Person, Span, Watch, Wish, never_back }
 import ./people
 import ./ratings { RatingChange, UnderWay }
+import ./requests { ShownRequest, Wanted }
 import ./roles { Role }
 import ./sheet { Shift }
 import ./shifts { ListedShift }
@@ -43,6 +44,8 @@ data Hours { start: Six, extra_slots: Six }
 type Step =
   | reserve(student: Three, machine: Four, day: Day, start: Six, extra_slots: Three)
   | cancel(which: Six, sender: Three?)
+  | wait(student: Three, machine: Four, is_any: Bool, day: Day, start: Six, extra_slots: Three)
+  | withdraw(which: Six, sender: Three?)
   | rate(student: Three, kind: Kind, level: Level)
   | take_out(machine: Four, back_on: Day?)
   | retire(machine: Four)
@@ -97,6 +100,11 @@ fn send_expecting<T: Owned>(sender: TestClient, call: ExportCall<T>, is_accepted
 }
 
 fn Shops.take_step(edit self, step: Step) {
+  @ask_for(step)
+  @paper.settle()
+}
+
+fn Shops.ask_for(edit self, step: Step) {
   match step {
     :reserve(student, machine, day, first, extra_slots) =>
       @reserve(student, machine, day.span(Hours { start: first, extra_slots }))
@@ -105,6 +113,14 @@ fn Shops.take_step(edit self, step: Step) {
       client = if sender is some(number) { @clients[number] } else { @admin }
       call = Server.bookings.cancel(date_of(line.span), line.id)
       send_expecting(client, call, @paper.cancel(line, sender.map(it => Int(it))))
+    }
+    :wait(student, machine, is_any, day, first, extra_slots) =>
+      @join(student, machine, is_any, day.span(Hours { start: first, extra_slots }))
+    :withdraw(which, sender) => {
+      wish = copy (@paper.wishes.get(which) else return)
+      client = if sender is some(number) { @clients[number] } else { @admin }
+      call = Server.requests.withdraw(date_of(wish.span), wish.id)
+      send_expecting(client, call, @paper.withdraw(wish, sender.map(it => Int(it))))
     }
     :rate(student, kind, level) => {
       change = @admin.send(Server.ratings.preview(@student_ids[student], kind, level)).change
@@ -190,7 +206,18 @@ fn Shops.reserve(edit self, student: Int, machine: Int, span: Span) {
   call = Server.bookings.reserve(date_of(span), @machine_ids[machine], period_of(span))
   line =
     @paper.offer(student, machine, span) else return send_expecting(@clients[student], call, false)
-  @paper.lines.push(Line { ..line, id: @clients[student].send(call) })
+  @paper.reserve(Line { ..line, id: @clients[student].send(call) })
+}
+
+fn Shops.join(edit self, student: Int, machine: Int, is_any: Bool, span: Span) {
+  kind = machine / 2
+  wanted: Wanted = if is_any { :any_of(Kind.all[kind]) } else { :machine(@machine_ids[machine]) }
+  call = Server.requests.join(date_of(span), wanted, period_of(span))
+  var wish = Wish { id: "", student, machines: [machine], span }
+  if is_any { wish.machines = [2 * kind, 2 * kind + 1] }
+  if not @paper.may_wait(wish) { return send_expecting(@clients[student], call, false) }
+  wish.id = @clients[student].send(call).id
+  if @paper.place_for(wish) is some(line) { @paper.reserve(line) } else { @paper.wishes.push(wish) }
 }
 
 // The second part of a booking that was cut in two is the student's first that isn't over.
@@ -257,6 +284,7 @@ fn Shops.compare_sheet(self, day_number: Int) {
     shifts.push(shift)
     expect board.listed.loads == shift.span.times().map(time => @paper.load(time))
     expect shift.span.times().all(time => @paper.load(time) <= shift.points_at(time))
+    expect board.waiting == @requests_on_paper(wish => shift.span.holds(wish.span))
     for row in board.rows {
       for cell in row.cells {
         if cell.use is :booked(booking) { lines.push(@line_of(booking)) }
@@ -268,6 +296,26 @@ fn Shops.compare_sheet(self, day_number: Int) {
     == @paper.shifts.filter(it => it.span.from / 48 == day_number).sorted_by(it => it.span.from)
   expect lines.sorted_by(it => copy it.id)
     == @paper.lines.filter(it => it.span.from / 48 == day_number).sorted_by(it => copy it.id)
+}
+
+fn Shops.requests_on_paper(self, is_shown: fn(Wish) -> Bool) -> List<ShownRequest> {
+  @paper.wishes.filter(is_shown).map(wish => ShownRequest {
+    id: wish.id,
+    day: date_of(wish.span),
+    period: period_of(wish.span),
+    machine: if wish.machines is [only] {
+      "{only}"
+    } else {
+      "Any {Kind.all[wish.machines[0] / 2].name}"
+    },
+    student: names[wish.student],
+    points: @paper.points_for(wish),
+    lacks_machine: @paper.lacks_machine(wish),
+    lacks_attention: @paper.lacks_attention(wish),
+    older: @paper.wishes[..@paper.wishes.find(wish) else never].count(
+      it => it.span.meets(wish.span)
+    ),
+  })
 }
 
 fn Shops.line_of(self, booking: ShownBooking) -> Line {
@@ -287,6 +335,8 @@ fn Shops.compare_own(self, student: Int) {
   expect progress.upcoming.map(it => @line_of(it)) == own.filter(line => line.span.to > @paper.now)
   expect client.send(Server.notices.mine()).map(it => copy it.id).sorted()
     == person.notices.sorted()
+  expect client.send(Server.requests.mine())
+    == @requests_on_paper(wish => wish.student == student).sorted_by(it => (it.day, it.period.from))
   for kind, skill in progress.skills {
     times = own.filter(line => line.machine / 2 == kind).flat_map(line => line.span.times())
     expect [0, 3, 2, 1][Int(skill.level)] == person.points[kind]
@@ -296,6 +346,7 @@ fn Shops.compare_own(self, student: Int) {
   // Their sheet offers just what they could reserve, and names nobody else.
   if person.is_supervisor { return }
   sheet = client.send(Server.timetable.of_day(none))
+  expect sheet.boards.flat_map(board => copy board.waiting).all(it => it.student == names[student])
   for row in sheet.boards.flat_map(board => copy board.rows) {
     machine = row.name.to_int() else never
     for cell in row.cells {
@@ -306,15 +357,33 @@ fn Shops.compare_own(self, student: Int) {
   }
 }
 
-// Whatever the step was, each student whom it cost bookings gets one mail, with a line for each.
+// Whatever the step was, each student whom it left notices gets one mail, with a line for each.
 fn Shops.compare_mail(self, before: PaperShop, since: Checkpoint) {
   wait(2s)
   for student, person in @paper.people {
-    lost = person.notices.count(id => not before.people[student].notices.has(id))
-    mails = since.outgoing_calls("MAIL {names[student]}@example.com")
-    listed = mails.map(mail => mail.body.lines().count(line => line.starts_with("Canceled: ")))
-    if lost == 0 { expect listed.is_empty() } else { expect listed == [lost] }
+    told = person.notices.filter(id => not before.people[student].notices.has(id))
+    lost = told.count(id => before.lines.any(line => line.id == id))
+    gained = before.wishes.count(
+      wish => wish.student == student and @paper.lines.any(it => it.id == wish.id)
+    )
+    listed = since.outgoing_calls("MAIL {names[student]}@example.com")
+      .map(mail => { count_lines(mail.body) })
+
+    if told.is_empty() {
+      expect listed.is_empty()
+    } else {
+      expect listed == [(lost, told.size - lost - gained, gained)]
+    }
   }
+}
+
+// How many bookings a mail says were canceled, how many requests closed, and how many places given.
+fn count_lines(body: Str) -> (Int, Int, Int) {
+  (
+    body.lines().count(line => line.starts_with("Canceled: ")),
+    body.lines().count(line => line.starts_with("Request closed: ")),
+    body.lines().count(line => line.starts_with("You have a place: ")),
+  )
 }
 
 // ## The runs
@@ -338,7 +407,7 @@ const opening: [Step] = [
   :reserve(2, 0, :next_monday, 0, 0),
 ]
 
-fn compare_through(steps: [Step]) {
+fn compare_through(steps: [Step], requests: [Step] = []) {
   play(() => {
     (admin, clients) = (signed_in("admin"), names.map(name => joined(name)))
     admin.send(Server.shifts.set_time_zone(Zone.new_york.title))
@@ -360,7 +429,8 @@ fn compare_through(steps: [Step]) {
     }
 
     for step in opening { shops.take_step(step) }
-    expect shops.paper.lines.size == 6
+    for step in requests { shops.take_step(step) }
+    expect shops.paper.lines.size == 6 and shops.paper.wishes.size == requests.size
     for step in steps {
       (before, since) = (copy shops.paper, checkpoint())
       shops.take_step(step)
@@ -459,4 +529,47 @@ test "they agree on each kind of decision that costs a student several bookings"
     Step.toggle_disabled(2),
   )
   compare_through([:reserve(2, 1, :monday, 0, 0), :pass(0), decision, :dismiss_all(2, 1)])
+}
+
+// None of these fits after the opening, and some compete for one machine or for the same points.
+const queue: [Step] = [
+  :wait(2, 2, true, :monday, 2, 0),
+  :wait(1, 1, false, :monday, 3, 1),
+  :wait(0, 2, false, :monday, 0, 1),
+  :wait(2, 2, false, :monday, 0, 1),
+  :wait(1, 0, true, :tuesday, 1, 1),
+  :wait(0, 1, false, :monday, 4, 1),
+  :wait(0, 0, false, :next_monday, 0, 0),
+  :wait(1, 0, false, :next_monday, 0, 1),
+]
+
+test "they agree while students are waiting" (steps: Steps) with scenarios {
+  set_time_limit(120s)
+  compare_through(steps, requests: queue)
+}
+
+test "they agree on each kind of change that books or closes a request" with scenarios {
+  set_time_limit(120s)
+  change = each(
+    Step.cancel(0, 0),
+    Step.cancel(1, none),
+    Step.cancel(2, 2),
+    Step.cancel(5, 2),
+    Step.rate(0, :lathe, :practiced),
+    Step.rate(1, :lathe, :beginner),
+    Step.rate(2, :lathe, :unrated),
+    Step.take_out(1, :tuesday),
+    Step.retire(2),
+    Step.change_shift(0, Hours { start: 0, extra_slots: 5 }, 5),
+    Step.cancel_shift(0),
+    Step.toggle_disabled(2),
+    Step.toggle_role(1),
+    Step.withdraw(2, none),
+    Step.reserve(0, 3, :monday, 5, 0),
+    Step.set_zone(:chicago),
+  )
+  compare_through(
+    [change, :pass(1), :put_back(1), :cancel(1, none), :cancel(0, none)],
+    requests: queue,
+  )
 }
