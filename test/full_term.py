@@ -2,11 +2,13 @@
 # Books every machine solid for a term in the built server, and then reads each list and makes
 # each decision that goes through the bookings. Changes are saved one at a time, so a slow one holds
 # up everyone.
-# Nothing limits how much one student books, so the first takes every half hour by itself.
+# Nothing limits how much one student books, so the first takes every half hour by itself. A crowd
+# waits meanwhile, all for the last machine on the last day.
 import datetime, http.client, json, os, pathlib, re, subprocess, tempfile, time, uuid
 from concurrent.futures import ThreadPoolExecutor
 
 MACHINES, WEEKS, OPENS, CLOSES = 12, 15, 16, 40  # five days a week, from 8:00 am to 8:00 pm
+CROWD = 100  # students, with five requests each
 MOST_SECONDS = 5  # for any call, which is half of what the server allows
 PORT, PASSWORD = int(os.environ["PORT"]), "a-long-password"
 
@@ -91,8 +93,39 @@ def run_term(log):
     with ThreadPoolExecutor(MACHINES) as pool:
         list(pool.map(book, range(MACHINES)))
 
+    crowd = [wait_in_line(log, admin, f"waiter{n}", machines[-1], days[-1]) for n in range(CROWD)]
     read_everything(admin, students[0], days)
     decide_everything(log, admin, students, machines, days)
+    serve_the_crowd(admin, students[-1], crowd, days[-1])
+
+
+def wait_in_line(log, admin, name, machine_id, day):
+    student = join(log, name)
+    rate(admin, student, "practiced")
+    for start in range(OPENS, OPENS + 20, 4):
+        period = {"from": start, "to": start + 4}
+        student.call("requests/join", day=day, wanted={"machine": machine_id}, period=period)
+    return student
+
+
+def waiting_on(admin, day):
+    [board] = admin.call("timetable/of_day", day=day)["boards"]
+    return board["waiting"]
+
+
+def serve_the_crowd(admin, holder, crowd, day):
+    assert [request["older"] for request in crowd[-1].call("requests/mine")] == [CROWD - 1] * 5
+    admin.call("requests/withdraw", day=day, id=waiting_on(admin, day)[-1]["id"], reason="")
+    admin.call("people/set_disabled", id=holder.id, is_disabled=True)
+    assert points_booked(crowd[0]) == [1] * 5 and points_booked(crowd[1]) == []
+
+    first = crowd[0].call("students/my_progress")["upcoming"][0]
+    crowd[0].call("bookings/cancel", day=day, id=first["id"], reason="")
+    assert points_booked(crowd[1]) == [1] and len(waiting_on(admin, day)) == 5 * CROWD - 7
+
+    shift_id = admin.call("shifts/schedule")["shifts"][-1]["id"]
+    admin.call("shifts/cancel", seen=admin.call("shifts/closing", day=day, id=shift_id), reason="")
+    assert len(crowd[2].call("notices/mine")) == 5 and crowd[2].call("requests/mine") == []
 
 
 def read_everything(admin, student, days):
@@ -101,7 +134,7 @@ def read_everything(admin, student, days):
         assert board["listed"]["loads"] == [2 * MACHINES] * (CLOSES - OPENS)
 
     assert len(admin.call("shifts/schedule")["shifts"]) == len(days)
-    assert len(admin.call("students/list")) == MACHINES
+    assert len(admin.call("students/list")) == MACHINES + CROWD
 
 
 def decide_everything(log, admin, students, machines, days):
