@@ -91,14 +91,37 @@ export mutation reserve(
 
 // A student can't use a place while they're at another machine.
 fn withdraw_requests(edit db: State, student_id: Str, day: Date, period: Period) {
-  for (key, request) in db.requests.all().under(day).to_list() {
+  claim identical(db, State { ..old db, requests: db.requests })
+  claim every key: (Date, Text) {
+    was = (old db).requests.row(key)
+    is_in_the_way = key.0 == day
+      and was is some(it)
+      and it.student_id == student_id
+      and it.period.overlaps(period)
+    db.requests.row(key) == if is_in_the_way { none } else { was }
+  }
+
+  keys = db.requests.keys_in(:under(day))
+  prove every id: Text { db.requests.row((day, id)) is none or keys.has((day, id)) }
+  prove every key in keys { key.0 == day }
+  for done, key in keys {
+    invariant every other: (Date, Text) {
+      was = (old db).requests.row(other)
+      is_gone = keys[..done].has(other)
+        and was is some(it)
+        and it.student_id == student_id
+        and it.period.overlaps(period)
+      db.requests.row(other) == if is_gone { none } else { was }
+    }
+
+    request = db.requests.get(key) else continue
     if request.student_id == student_id and request.period.overlaps(period) {
       db.requests.remove(key)
     }
   }
 }
 
-spec fn may_book(
+pub spec fn may_book(
   db: State,
   student_id: Text,
   day: Date,

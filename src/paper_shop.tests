@@ -38,7 +38,7 @@ pub data PaperShop {
   people: List<Person>,
   shifts: List<Watch> = [],
   lines: List<Line> = [],
-  wishes: List<Wish> = [],  // oldest first
+  wishes: List<Wish> = [],               // oldest first
   works_from: List<Int> = [0, 0, 0, 0],  // the first day on which each machine is in service
 }
 

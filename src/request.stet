@@ -1,7 +1,8 @@
 // A student's request for a place, and the booking that it could be given.
 import time { Date }
-import ../share/shop_time { Period }
+import ../share/shop_time { Period, ShopTime }
 import ../share/skills { Kind, Points }
+import ./bookings { may_book }
 import ./machines
 import ./sheet { Booking, Sheet }
 import ./state { Machine, State }
@@ -15,13 +16,48 @@ pub fn Request.booking_on(self, machine_id: Str, points: Points) -> Booking {
 
 // Returns the booking that it would get as things stand, if its student takes `points`.
 pub fn Request.offer(self, db: State, day: Date, points: Points) -> Booking? {
+  claim if result is some(given) {
+    given == @booking_on(given.machine_id, points) and @fits_on(db, day, given.machine_id, points)
+  } else {
+    every id: Text { not @fits_on(db, day, id, points) }
+  }
+
   sheet = db.sheet(day)
   booking = @booking_on(try @free_machine(db, day, sheet), points)
   if sheet.obstacle(booking) is none { booking } else { none }
 }
 
+pub spec fn Request.fits_on(self, db: State, day: Date, machine_id: Text, points: Points) -> Bool {
+  @may_use(db, day, machine_id) and db.sheet(day).has_room_for(@booking_on(machine_id, points))
+}
+
+pub spec fn Request.may_use(self, db: State, day: Date, machine_id: Text) -> Bool {
+  db.machines.row(machine_id) is some(machine)
+    and machine.kind == @kind
+    and machine.status.works_on(day)
+    and (@machine_id is none or @machine_id == machine_id)
+}
+
+// Whether it hasn't lapsed, and its student could reserve its period on a machine that they asked
+// for.
+pub spec fn Request.could_be_booked(self, db: State, day: Date, now: ShopTime) -> Bool {
+  opaque
+
+  now.is_before(day, @period) and any machine_id: Text {
+    db.machines.row(machine_id)?.kind == @kind
+      and (@machine_id is none or @machine_id == machine_id)
+      and may_book(db, @student_id, day, machine_id, @period, now)
+  }
+}
+
 // Returns the id of the first machine that would do, and that's in service and free throughout.
 pub fn Request.free_machine(self, db: State, day: Date, sheet: Sheet) -> Text? {
+  claim if result is some(found) {
+    @may_use(db, day, found) and sheet.is_free(found, @period)
+  } else {
+    every id: Text { not (@may_use(db, day, id) and sheet.is_free(id, @period)) }
+  }
+
   for (id, machine) in machines.in_order(db) {
     if @accepts(id, machine) and machine.status.works_on(day) and sheet.is_free(id, @period) {
       return id

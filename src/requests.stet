@@ -29,6 +29,20 @@ export mutation join(
   wanted: Wanted,
   period: Period,
 ) -> Joined {
+  // It saves the request that was asked for, or else the booking.
+  claim if succeeds {
+    if result.reserved is none {
+      db.requests.row((day, result.id)) is some(saved)
+        and (saved.student_id, saved.period) == (user.id, period)
+        and is_wanted(wanted, saved.kind, saved.machine_id)
+        and (wanted is :machine(_) or saved.machine_id is none)
+    } else {
+      db.booking(day, result.id) is some(booked)
+        and (booked.student_id, booked.period) == (user.id, period)
+        and is_wanted(wanted, booked.kind, booked.machine_id)
+    }
+  }
+
   access.check_may_wait(user)
   request = request_for(db, user.id, day, wanted, period)
   points = access.points_to_reserve(db, user, request.kind)
@@ -53,6 +67,10 @@ export mutation join(
   id = tx.new_id()
   db.requests.insert((day, id), request)
   Joined { id, reserved: none }
+}
+
+spec fn is_wanted(wanted: Wanted, kind: Kind, machine_id: Text?) -> Bool {
+  wanted == :any_of(kind) or (wanted is :machine(id) and machine_id == id)
 }
 
 fn request_for(db: State, student_id: Str, day: Date, wanted: Wanted, period: Period) -> Request {
@@ -90,6 +108,14 @@ export mutation withdraw(
   id: Text,
   reason: Caption = "",
 ) {
+  claim succeeds
+    == ((old db).requests.row((day, id)) is some(was)
+      and (was.student_id == user.id or access.is_supervisor(user))
+      and (old db).shop_time((old tx).now).is_before(day, was.period))
+  claim if succeeds {
+    db.requests.row((day, id)) is none and db.requests.differs_only_at(old db.requests, (day, id))
+  }
+
   request = access.request(db, user, db.shop_time(tx.now), day, id)
   if request.student_id == tx.user_id {
     db.requests.remove((day, id))
@@ -125,6 +151,13 @@ pub fn shown_during(
   day: Date,
   hours: Period,
 ) -> List<ShownRequest> {
+  claim if succeeds {
+    every it in result {
+      db.requests.row((day, it.id)) is some(saved)
+        and (saved.student_id == user.id or access.is_supervisor(user))
+    }
+  }
+
   (sheet, list) = (db.sheet(day), db.waiting_on(day, now))
   var shown = List<ShownRequest>()
   for place, Waiting { id, request, .. } in list {

@@ -6,8 +6,12 @@ import server/saved_state { Tx }
 import ../share/shop_time { Period, ShopTime }
 import ../share/skills { Kind, Level }
 import ./rerating { Rerating }
+import ./roles { Role }
 import ./sheet { Booking }
 import ./state { State, notice_id_for }
+import ./waiting_list { has_same_decisions, only_grants }
+
+part rule_proofs
 
 pub fn guard_bookings(
   before: State,
@@ -84,7 +88,9 @@ pub fn guard_notices_and_requests(
   proved require kept_told
 }
 
-fn only_own_dismissals(before: State, after: State, user_id: Str, is_supervisor: Bool) -> Bool {
+fn only_own_dismissals(before: State, after: State, user_id: Text, is_supervisor: Bool) -> Bool {
+  claim if tells_fairly(before, after, user_id, is_supervisor) { result }
+
   after.notices.all_changes(before.notices, ((student_id, id), _, now) => {
     if now is none { return student_id == user_id }
     is_supervisor or is_about_request(before, after, student_id, id)
@@ -93,8 +99,10 @@ fn only_own_dismissals(before: State, after: State, user_id: Str, is_supervisor:
 
 // Whether this is the notice for one of the student's requests that has just left the list.
 fn is_about_request(before: State, after: State, student_id: Str, notice_id: Str) -> Bool {
-  not after.requests.all_changes(before.requests, ((_, id), was, now) => {
-    not (now is none and was?.student_id == student_id and notice_id_for(id) == notice_id)
+  before.requests.all().keys().any(key => {
+    not after.requests.has(key)
+      and before.requests.get(key)?.student_id == student_id
+      and notice_id_for(key.1) == notice_id
   })
 }
 
@@ -104,7 +112,9 @@ fn only_own_requests(before: State, after: State, user_id: Str) -> Bool {
   })
 }
 
-fn lost_requests_are_told(before: State, after: State, clock: ShopTime, user_id: Str) -> Bool {
+fn lost_requests_are_told(before: State, after: State, clock: ShopTime, user_id: Text) -> Bool {
+  claim if queues_fairly(before, after, clock, user_id) { result }
+
   after.requests.all_changes(before.requests, ((day, id), was, now) => {
     (some(lost), none) = (was, now) else return true
     lost.student_id == user_id
@@ -118,9 +128,14 @@ fn only_own_bookings(
   before: State,
   after: State,
   clock: ShopTime,
-  user_id: Str,
+  user_id: Text,
   is_supervisor: Bool,
 ) -> Bool {
+  claim if adds_only_asked(before, after, clock, user_id)
+      and edits_only_own(before, after, user_id, is_supervisor) {
+    result
+  }
+
   all_changed_bookings(before, after, (day, id, was, now) => match (was, now) {
     (none, some(added)) => added.student_id == user_id
       or is_rest(before, after, clock, day, added)
@@ -156,6 +171,8 @@ fn is_granted(
 
 // A new booking takes the points of its student's rating on that machine's kind.
 fn booked_as_rated(before: State, after: State, clock: ShopTime) -> Bool {
+  claim if adds_fairly(before, after, clock) { result }
+
   all_changed_bookings(before, after, (day, _, was, now) => {
     if was is not none { return true }
     added = now else return true
@@ -167,6 +184,8 @@ fn booked_as_rated(before: State, after: State, clock: ShopTime) -> Bool {
 
 // This can be broken by adding a booking, or by changing a machine.
 fn machines_work(before: State, after: State, clock: ShopTime) -> Bool {
+  claim if adds_fairly(before, after, clock) and clears_machines(before, after, clock) { result }
+
   for_new_bookings = all_changed_bookings(before, after, (day, _, was, now) => {
     (none, some(added)) = (was, now) else return true
     works(after, added.machine_id, day) or is_rest(before, after, clock, day, added)
@@ -191,6 +210,8 @@ fn works(db: State, machine_id: Str, day: Date) -> Bool {
 
 // A booking is never moved, lengthened or handed on, so it can't slip past the rules above.
 fn bookings_stay_put(before: State, after: State) -> Bool {
+  claim if keeps_places(before, after) { result }
+
   all_changed_bookings(before, after, (_, _, was, now) => {
     (some(previous), some(edited)) = (was, now) else return true
     stays_put(previous, edited)
@@ -204,6 +225,8 @@ fn stays_put(previous: Booking, edited: Booking) -> Bool {
 }
 
 fn past_is_fixed(before: State, after: State, clock: ShopTime) -> Bool {
+  claim if adds_fairly(before, after, clock) and keeps_past(before, after, clock) { result }
+
   all_changed_bookings(before, after, (day, _, was, now) => {
     part_before(was, clock.slots_over(day)) == part_before(now, clock.slots_over(day))
   })
@@ -216,7 +239,9 @@ fn part_before(booking: Booking?, slot: Int) -> Booking? {
 }
 
 // Nothing is lost if a booking is cut at the present, and the rest goes on as another.
-fn losses_are_told(before: State, after: State, clock: ShopTime, user_id: Str) -> Bool {
+fn losses_are_told(before: State, after: State, clock: ShopTime, user_id: Text) -> Bool {
+  claim if tells_losses(before, after, clock, user_id) { result }
+
   all_changed_bookings(before, after, (day, id, was, now) => {
     previous = was else return true
     now?.period == previous.period
@@ -229,6 +254,8 @@ fn losses_are_told(before: State, after: State, clock: ShopTime, user_id: Str) -
 // A booking's points change only if its student has just been rated on its kind of machine. Once it
 // has begun, they can only rise.
 fn only_ratings_move_points(before: State, after: State, clock: ShopTime) -> Bool {
+  claim if keeps_points(before, after, clock) { result }
+
   all_changed_bookings(before, after, (day, _, was, now) => {
     (some(previous), some(edited)) = (was, now) else return true
     may_move_points(before, after, clock, day, previous, edited)
@@ -252,6 +279,8 @@ fn may_move_points(
 // A change of rating reaches every such booking that's in the future, and one that's under way at
 // too few points. It ends only those that would take more than their shift can spare.
 fn bookings_follow_ratings(before: State, after: State, clock: ShopTime) -> Bool {
+  claim if rerates_fairly(before, after, clock) { result }
+
   if after.cards.all_changes(before.cards, (_, _, _) => false) { return true }
   before.days_from(clock.day).all(day => day_follows_ratings(before, after, clock, day))
 }
@@ -306,28 +335,13 @@ pub proof fn rerating_keeps_rules(before: State, after: State, rerating: Reratin
   spec clock = rerating.now
   claim every day: Date {
     every id, added in after.sheet(day).bookings {
-      before.sheet(day).bookings.has(id)
-        or (is_rest(before, after, clock, day, added)
-          and is_as_rated(after, added)
-          and added.period.from >= clock.slots_over(day))
+      before.sheet(day).bookings.has(id) or is_rest(before, after, clock, day, added)
     }
   }
 
-  claim every day: Date {
-    every id, was in before.sheet(day).bookings {
-      part_before(was, clock.slots_over(day))
-        == part_before(after.sheet(day).bookings.get(id), clock.slots_over(day))
-    }
-  }
-
-  claim every day: Date {
-    every id, was in before.sheet(day).bookings {
-      if after.sheet(day).bookings.get(id) is some(edited) {
-        stays_put(was, edited) and may_move_points(before, after, clock, day, was, edited)
-      }
-    }
-  }
-
+  claim adds_fairly(before, after, clock)
+  claim keeps_places(before, after) and keeps_past(before, after, clock)
+  claim keeps_points(before, after, clock)
   claim every day: Date {
     every id, was in before.sheet(day).bookings {
       after.sheet(day).bookings.get(id)?.period == was.period
@@ -336,10 +350,8 @@ pub proof fn rerating_keeps_rules(before: State, after: State, rerating: Reratin
     }
   }
 
-  claim bookings_follow_ratings(before, after, clock)
+  claim every day: Date { day_follows_ratings(before, after, clock, day) }
   claim if before.follows_ratings(clock) { after.follows_ratings(clock) }
-
-  prove every day: Date { day_follows_ratings(before, after, clock, day) }
 }
 
 // Tests each booking that was added, edited or removed. `rule` is given its day, its id, and the

@@ -146,6 +146,13 @@ pub spec fn Sheet.has_room_for(self, wanted: Booking) -> Bool {
   }
 }
 
+// Whether it has the same shifts as `other`, and at least its bookings and its load.
+pub spec fn Sheet.is_fuller_than(self, other: Sheet) -> Bool {
+  identical(@shifts, other.shifts)
+    and (every id, booking in other.bookings { @bookings.get(id) == booking })
+    and every slot: Slot { @load(slot) >= other.load(slot) }
+}
+
 pub fn Sheet.is_free(self, machine_id: Str, period: Period) -> Bool {
   every _, other in @bookings {
     other.machine_id != machine_id or not other.period.overlaps(period)

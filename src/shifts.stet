@@ -139,17 +139,23 @@ export mutation cancel(
   lost = bookings_left_in(db, now, day, hours)
   told = notices.because("The shift was canceled", reason)
   notices.cancel_and_tell(edit db, now, lost, told)
-
-  // The list would close these by itself, but it doesn't know the supervisor's reason.
-  for waiting in db.waiting_on(day, now) {
-    if hours.covers(waiting.request.period) { notices.close_and_tell(edit db, waiting, told) }
-  }
-
+  close_requests(edit db, now, day, hours, told)
   sheet = db.sheet(day).with_shift_ended(id, now.slots_over(day)) catch _ {
     panic("its bookings have just been ended")
   }
 
   db.sheets.put(day, sheet)
+}
+
+// The waiting list would close these by itself, but it doesn't know the supervisor's reason.
+fn close_requests(edit db: State, now: ShopTime, day: Date, hours: Period, reason: Str) {
+  claim db.has_only_closed_requests(old db)
+
+  for waiting in db.waiting_on(day, now) {
+    invariant db.has_only_closed_requests(old db)
+
+    if hours.covers(waiting.request.period) { notices.close_and_tell(edit db, waiting, reason) }
+  }
 }
 
 // A new shop's clock starts in UTC, so it has to be free to go back until the shop is in use.

@@ -112,6 +112,11 @@ pub spec fn State.has_told(self, student_id: Text, booking_id: Text) -> Bool {
   @notices.row((student_id, booking_id)) is not none
 }
 
+// `returns` spares a proof from showing that the id isn't too long to fit in memory.
+pub spec fn State.has_told_of_request(self, student_id: Text, request_id: Text) -> Bool {
+  if notice_id_for(request_id) returns id { @notices.row((student_id, id)) is not none }
+}
+
 // Whether there's a notice of each booking in `was` that the rating cancels.
 pub spec fn State.has_told_of(self, was: State, rerating: Rerating) -> Bool {
   every day: Date {
@@ -186,17 +191,53 @@ pub data Waiting { day: Date, id: Text, request: Request }
 
 // Returns everyone's requests that haven't lapsed, day by day, and oldest first within each.
 pub fn State.waiting(self, now: ShopTime) -> List<Waiting> {
-  still_waiting(@requests.all().from(now.day).to_list(), now)
+  @requests.all()
+    .from(now.day)
+    .to_list()
+    .map((((day, id), request)) => Waiting { day, id, request })
+    .filter(it => now.is_before(it.day, it.request.period))
 }
 
 pub fn State.waiting_on(self, day: Date, now: ShopTime) -> List<Waiting> {
-  still_waiting(@requests.all().under(day).to_list(), now)
+  claim every it in result { it.day == day and @requests.row((day, it.id)) == it.request }
+
+  var waiting = List<Waiting>()
+  for (_, id) in @requests.keys_in(:under(day)) {
+    invariant every it in waiting { it.day == day and @requests.row((day, it.id)) == it.request }
+
+    request = @requests.get((day, id)) else continue
+    if now.is_before(day, request.period) { waiting.push(Waiting { day, id, request }) }
+  }
+
+  waiting
 }
 
-fn still_waiting(rows: [((Date, Text), Request)], now: ShopTime) -> List<Waiting> {
-  rows
-    .map((((day, id), request)) => Waiting { day, id, request })
-    .filter(it => now.is_before(it.day, it.request.period))
+// Whether all that has happened since `was` is that requests have gone, with their students told.
+pub spec fn State.has_only_closed_requests(self, was: State) -> Bool {
+  identical(self, State { ..was, requests: @requests, notices: @notices })
+    and (every key: (Text, Text) {
+      was.notices.row(key) is none or @notices.row(key) is not none
+    })
+    and every key: (Date, Text) {
+      @requests.row(key) == was.requests.row(key)
+        or (@requests.row(key) is none
+          and was.requests.row(key) is some(gone)
+          and @has_told(gone.student_id, notice_id_for(key.1)))
+    }
+}
+
+// Whether no request is waiting that could be booked.
+pub spec fn State.keeps_nobody_waiting(self, now: ShopTime) -> Bool {
+  every key: (Date, Text) {
+    if @requests.row(key) is some(request) { not request.could_be_booked(self, key.0, now) }
+  }
+}
+
+// `waiting_list.settle` proves that each change keeps that true. It's true of a shop with no
+// requests, and as time passes.
+pub proof fn nobody_is_kept_waiting_between_changes(db: State, now: ShopTime, later: ShopTime) {
+  claim State { ..db, requests: store.Table() }.keeps_nobody_waiting(now)
+  claim if db.keeps_nobody_waiting(now) and now <= later { db.keeps_nobody_waiting(later) }
 }
 
 pub fn State.shop_time(self, moment: Moment) -> ShopTime {
@@ -252,7 +293,21 @@ pub State is saved_state.Stored {
 
   // This ends every change, so that no mutation can forget it.
   fn add_to_change(before: State, edit after: State, edit tx: saved_state.Tx) {
-    waiting_list.settle(before, edit after, tx)
+    (clock_was, clock) = (before.shop_time(tx.now), after.shop_time(tx.now))
+    spec is_supervisor = tx.role >= Role.supervisor.rank()
+
+    // Each mutation is proved to be fair by itself, before the waiting list adds to it.
+    proved require rules.adds_only_own(before, after, clock, tx.user_id)
+    proved require rules.adds_fairly(before, after, clock)
+    proved require rules.edits_fairly(before, after, clock, tx.user_id, is_supervisor)
+    proved require rules.clears_machines(before, after, clock)
+    proved require rules.rerates_fairly(before, after, clock)
+    proved require if before.follows_ratings(clock_was) { after.follows_ratings(clock) }
+    proved require rules.only_supervisors_tell(before, after, tx.user_id, is_supervisor)
+    proved require rules.only_supervisors_remove(before, after, tx.user_id, is_supervisor)
+    proved require waiting_list.leaves_little_to_do(before, after, tx, clock_was, clock)
+
+    rules.settle_waiting_list(before, edit after, tx, clock_was, clock)
     notice_mail.add(before, after, edit tx)
   }
 

@@ -1,6 +1,6 @@
 // The waiting list, as a student sees their part of it and as a supervisor sees a shift's.
-import extra/data_table
 import locale
+import extra/data_table
 import ../../share/shop_time { day_text }
 import ../../src/requests { ShownRequest }
 import ./booking_views { CalendarLeaf }
@@ -66,11 +66,7 @@ view WithdrawButton(request: ShownRequest, is_supervisor: Bool) {
   live what = "{request.machine} on {day_text(request.day)}, {request.period.text()}"
   var is_asking = false
 
-  <button
-    class="small"
-    aria-label="{@verb} {@whose} request: {@what}"
-    on.click={@is_asking = true}
-  >
+  <button class="small" aria-label="{@verb} {@whose} request: {@what}" on.click={@is_asking = true}>
     {@verb}
   </button>
   if @is_asking {

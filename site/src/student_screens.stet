@@ -39,7 +39,9 @@ view MyBookings() at "/bookings" in Shell {
     <section>
       <hgroup>
         <h2>"You're waiting for"</h2>
-        <p>"If there's room before one of these begins, it's booked for you, and you get an email."</p>
+        <p>
+          "If there's room before one of these begins, it's booked for you, and you get an email."
+        </p>
       </hgroup>
       <OwnRequests waiting={@waiting} shows_days={true}/>
     </section>
