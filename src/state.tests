@@ -349,18 +349,23 @@ test "the list books a student only for what they asked, just once, and tells th
     (booking("cy", hours(11, 12)), :no_slip),
   ]
 
+  // This tests the rule by itself, since `run_rules` would have the list finish the job first.
+  before = with_bo_waiting()
   for (given, slip) in cases {
-    broken = broken_from(with_bo_waiting(), "ann", db => {
-      end_booking(edit db, "later", 9)
-      put_booking(edit db, "wish", given)
-      if slip != :still_waits { db.requests.remove((march(1), "wish")) }
-      if slip == :no_slip { tell_of_wish(edit db, "bo") }
-    })
+    var after = copy before
+    end_booking(edit after, "later", 9)
+    put_booking(edit after, "wish", given)
+    if slip != :still_waits { after.requests.remove((march(1), "wish")) }
+    if slip != :untold { tell_of_wish(edit after, "bo") }
 
-    match slip {
-      :no_slip if given == asked => expect broken is none
-      :untold => expect broken == "nobody loses a request untold"
-      else => expect broken == "a student books and cancels only for themselves"
+    var tx = saved_state.fake_tx("ann", march(1).start_of_day() + 9h)
+    tx.skip_proof()
+    rules.guard_bookings(before, after, edit tx, false, before.shop_time(tx.now))
+    broken = tx.broken_rule.map(it => "{it.text()}")
+    if given == asked and slip == :no_slip {
+      expect broken is none
+    } else {
+      expect broken == "a student books and cancels only for themselves"
     }
   }
 }
