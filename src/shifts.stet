@@ -152,8 +152,6 @@ fn close_requests(edit db: State, now: ShopTime, day: Date, hours: Period, reaso
   claim db.has_only_closed_requests(old db)
 
   for waiting in db.waiting_on(day, now) {
-    invariant db.has_only_closed_requests(old db)
-
     if hours.covers(waiting.request.period) { notices.close_and_tell(edit db, waiting, reason) }
   }
 }

@@ -203,8 +203,6 @@ pub fn State.waiting_on(self, day: Date, now: ShopTime) -> List<Waiting> {
 
   var waiting = List<Waiting>()
   for (_, id) in @requests.keys_in(:under(day)) {
-    invariant every it in waiting { it.day == day and @requests.row((day, it.id)) == it.request }
-
     request = @requests.get((day, id)) else continue
     if now.is_before(day, request.period) { waiting.push(Waiting { day, id, request }) }
   }

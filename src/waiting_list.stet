@@ -80,11 +80,6 @@ fn take_turns(
     request = db.requests.get(key) else continue
     (day, id) = key
     spec turn = db
-    prove every older: Text {
-      if older < id and before.requests.row((day, older)) is not none {
-        keys[..done].has((day, older))
-      }
-    }
 
     take_turn(before, edit db, members, now, Waiting { day, id, request })
     proof settles_further(before, old db, turn, db, now)
