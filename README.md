@@ -31,7 +31,7 @@ It also proves these, for all inputs:
 - Reserving succeeds exactly when a student is rated on the machine, it's in service, the time isn't over and lies in a shift, both are free, and the attention fits. It saves the booking that was asked for, changes no other, and withdraws just their requests that overlap it.
 - Canceling a booking succeeds exactly when it isn't over, and the caller is its student or a supervisor. It keeps just the half hours that are over, and changes no other booking.
 - No request is waiting that its student could reserve. That's true of a shop with none, and stays true through every change and as time passes.
-- The list only adds bookings, and alters none. At its turn a request is booked exactly when its student is neither disabled nor a supervisor, and could reserve it. No older one of that day fits then. One that isn't booked stays, unless it has lapsed, or its student, shift or named machine can no longer be had.
+- The list only adds bookings, and alters none. At its turn a request is booked exactly when its student is neither disabled nor a supervisor, and could reserve it. No older one of that day fits then. One that isn't booked stays, unless it has lapsed, or there's one of the reasons to close it that NOTES.md gives.
 - Joining the list saves the request or the booking that was asked for. Withdrawing a request succeeds exactly when it hasn't lapsed, and the caller is its student or a supervisor.
 - The function that lists requests gives a student only their own.
 - A sign-off that's accepted sets that one rating. From the present half hour on, its student then holds no machine of that kind without a rating, or at fewer points than it takes. If it's a promotion, each of that student's future bookings on that kind is kept, with fewer points.
