@@ -1,7 +1,7 @@
 # Notes
 
 ## Open questions
-There are none.
+- Should a move also take the half hours that are already over? The ticket shows a moved booking on the new machine in place of the old, but rule 10 says that they never change. So they stay on the old machine, and only the rest moves.
 
 ## Rules that must always hold
 Attention
@@ -32,6 +32,11 @@ The waiting list
 
 14. After every change, no waiting request could be booked as things stand, and none has been booked ahead of an older one that fitted.
 15. The list books a student only for what they themselves asked, just once, and tells them. It keeps every rule that reserving does, and alters no other booking.
+
+Moving a booking
+
+16. A move costs nobody any time at a machine, and alters nobody else's booking.
+17. Only a supervisor can move a booking, and its student is always told.
 
 ## Other rules that a user would notice
 - Shifts and bookings start and end on the hour or the half hour, within one day.
@@ -70,4 +75,11 @@ The waiting list
 - A request lapses without a notice when its period begins, even if a new time zone is what brought that time on. Turning the clock back doesn't revive it.
 - A supervisor can remove anyone's request, with an optional reason. It's closed when its shift is canceled or no longer covers it, its named machine is retired or out of service that day, or its student loses that rating, is disabled or becomes a supervisor. Either way the student is told why, by notice and mail. With a lowered rating it keeps its place.
 - Requests never block a supervisor's decision, or make it ask again.
-- A student sees their requests with their bookings, and under the shift on the sheet. Each says whether it lacks a machine, attention or both, and how many older requests overlap its period, on any kind of machine. A supervisor sees each shift's list under it, oldest first, with names, machines, periods and points.
+- A student sees their requests with their bookings, and under the shift on the sheet. Each says whether it's waiting for a machine, supervision or both, and how many older requests overlap its period, on any kind of machine. A supervisor sees each shift's list under it, oldest first, with names, machines, periods and points.
+
+Moving a booking
+- A supervisor can move a booking that isn't over from its dialog on the sheet, with an optional reason. They're offered the other machines of its kind that are in service that day and free for it, in the sheet's order. A move to any other is refused, with the reason.
+- It keeps its student, its period and its points, even if the student has been promoted since it began. It needs no spare attention, and the waiting list can have the old machine at once.
+- If any of it is over, that part stays on the old machine, and the rest goes on as a second booking. The new machine only has to be free for the rest.
+- Each move gives its student one notice and one mail, with both machines, the time that moved and the reason. That includes a supervisor who moves a booking of their own.
+- An earlier notice that gave them the old machine then says that they had a place there, and that it has since been moved. It isn't mailed again, but a mail that's still waiting says the same. A move's notice and waiting mail also say so once the booking is canceled or ended early.
