@@ -157,12 +157,12 @@ test "a student sees their own requests under the shift and with their bookings"
     _ = ed.send(shop.wait_for("Lathe 1", between(10.5, 11.0)))
     _ = ed.send(shop.wait_for("Mill 1", hours(11, 12)))
     expect ed.open_tab("/").texts(css(".lack, .older")) == [
-      "Lacks a machine and attention", "2 older requests overlap it",
-      "Lacks a machine", "1 older request overlaps it",
+      "Waiting for a machine and supervision", "2 older requests overlap it",
+      "Waiting for a machine", "1 older request overlaps it",
     ]
 
     tab = di.open_tab("/")
-    (lack, older) = ("Lacks attention", "1 older request overlaps it")
+    (lack, older) = ("Waiting for supervision", "1 older request overlaps it")
     expect tab.texts(css(".requests div > *")) == ["Mill 2", "10:00–11:00 am", lack, older]
     expect not tab.screen().contains("cy") and ann.open_tab("/").count(css(".waiting")) == 0
     tab.click("My bookings")

@@ -27,8 +27,8 @@ pub view OwnRequests(waiting: [ShownRequest], shows_days: Bool) {
 }
 
 fn lack_text(request: ShownRequest) -> Str {
-  if not request.lacks_machine { return "Lacks attention" }
-  if request.lacks_attention { "Lacks a machine and attention" } else { "Lacks a machine" }
+  if not request.lacks_machine { return "Waiting for supervision" }
+  if request.lacks_attention { "Waiting for a machine and supervision" } else { "Waiting for a machine" }
 }
 
 fn older_text(count: Int) -> Text {
