@@ -9,6 +9,9 @@
 .account { display: flex; align-items: center; gap: .5rem; color: inherit; text-decoration: none }
 .actions { justify-content: end; flex-wrap: nowrap; --gap: .25rem }
 .pair { display: grid; grid-template-columns: 1fr 1fr; gap: 1rem }
+/* Each select is at least as wide as its longest choice, so they stack where that doesn't fit. */
+.period { --gap: 1rem }
+.period > label { flex: auto }
 .verdicts { display: grid; gap: .4rem }
 .verdicts > p { margin: 0 }
 .wait-offer { display: grid; gap: .6rem; padding: .7rem .8rem; border: 1px solid var(--border); border-radius: var(--radius) }

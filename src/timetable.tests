@@ -368,3 +368,18 @@ test "the sheet fits a phone, and opens a long shift near the present" with test
     expect 0.0 < tab.bounding_box("Lathe 1 at 9:00 am").x < 250.0
   })
 }
+
+test "the reserving dialog has room for all of Until" with test_tabs {
+  play(() => {
+    shop = open_shop()
+    post_shift(shop.supervisor, march(3), hours(0, 24), 6)
+    tab = shop.student("ann", :beginner).open_tab("/?day=2027-03-03")
+    tab.resize(each(320, 390, 1280), 800)
+    tab.click("Reserve Lathe 1")
+
+    // A select cuts its text off without overflowing. "10:30 am (10 h 30 min)" needs about 185
+    // pixels.
+    expect tab.bounding_box("Until").width >= 185.0
+    expect not tab.overflows_horizontally(css("dialog"))
+  })
+}

@@ -31,7 +31,7 @@ pub view ReserveDialog(board: Board, now: ShopTime, row: Row, start: Int, on.clo
 
   <TitledDialog title="Reserve {row.name}" subtitle={day_text(@day)} on.close={on.close()}>
     <form data-never-store="" on.submit={reserve()}>
-      <div class="pair">
+      <div class="row period">
         <label>
           "From"
           <select value={edit @from} on.change={@to = verdict.suggested_end(row, @from)}>
