@@ -43,6 +43,15 @@ pub fn Booking.carries_on(self, whole: Booking, slot: Int) -> Bool {
     and @period.to == whole.period.to
 }
 
+// Whether this is all of `whole` that isn't over at `slot`, on another machine and otherwise
+// unchanged.
+pub fn Booking.is_move_of(self, whole: Booking, slot: Int) -> Bool {
+  self == Booking { ..whole, machine_id: @machine_id, period: @period }
+    and @machine_id != whole.machine_id
+    and @period.from == max(slot, whole.period.from)
+    and @period.to == whole.period.to
+}
+
 // Both maps go by id.
 pub data Sheet { shifts: Map<Text, Shift> = Map(), bookings: Map<Text, Booking> = Map() }
   where is_sound(shifts, bookings)
@@ -313,6 +322,49 @@ pub fn Sheet.has_whole_of(self, rest: Booking, slot: Int) -> Bool {
 // Whether one of this sheet's bookings carries `whole` on from `slot`.
 pub fn Sheet.has_rest_of(self, whole: Booking, slot: Int) -> Bool {
   any _, rest in @bookings { rest.carries_on(whole, slot) }
+}
+
+// ## Moving
+
+// Puts a booking on another machine from `slot` on, or fails if that one is taken. If it began
+// earlier, those half hours stay as they were, and the rest is booked as `moved_id`.
+pub fn Sheet.moved(self, id: Str, machine_id: Str, slot: Slot, moved_id: Str) -> Sheet
+    fails Obstacle {
+  proved require @bookings.get(id) is some(was)
+    and slot < was.period.to
+    and machine_id != was.machine_id
+    and if slot <= was.period.from { moved_id == id } else { not @bookings.has(moved_id) }
+
+  // It needs no spare attention.
+  claim if @bookings.get(id) is some(was) { succeeds == @is_free(machine_id, was.left_at(slot)) }
+  claim if succeeds { identical(result.shifts, @shifts) }
+  claim if succeeds and @bookings.get(id) is some(was) {
+    result.bookings.get(moved_id) is some(moved)
+      and moved.is_move_of(was, slot)
+      and moved.machine_id == machine_id
+      and (moved_id == id or is_ended(was, result.bookings.get(id), slot))
+  }
+
+  claim if succeeds {
+    every other: Text {
+      other == id or other == moved_id or result.bookings.get(other) == @bookings.get(other)
+    }
+  }
+
+  claim if succeeds {
+    every time: Slot { result.load(time) == @load(time) }
+  }
+
+  booking = @bookings.get(id) else return self
+  moved = Booking { ..booking, machine_id, period: booking.left_at(slot) }
+  @ending(id, slot).with_booking(moved_id, moved)
+}
+
+// The part of its period that isn't over at `slot`.
+pub fn Booking.left_at(self, slot: Slot) -> Period {
+  require slot < @period.to
+
+  Period { from: max(slot, @period.from), to: @period.to }
 }
 
 // ## Shifts

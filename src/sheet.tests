@@ -50,6 +50,24 @@ test "a shift can't overlap another, or be cut below its bookings" {
   expect morning().with_shift("am", Shift { hours: period(20, 22), points: 3 }).load(21) == 3
 }
 
+test "a booking moves whole in a full shift, unless the machine is taken for any of it" {
+  full = morning().with_booking("2", booking("bo", "second", period(21, 23), 1))
+  slot = each(0, 20)
+  expect full.moved("1", "third", slot, "1").bookings["1"]
+    == booking("ann", "third", period(20, 22), 3)
+  expect full.moved("1", "second", slot, "1") fails Obstacle.machine_taken(Period {
+    from: 21,
+    to: 23,
+  })
+}
+
+test "a move leaves the half hours that are over, and doesn't need the machine for those" {
+  sheet = morning().with_booking("2", booking("bo", "second", period(19, 21), 1))
+  moved = sheet.moved("1", "second", 21, "rest")
+  expect moved.bookings["1"] == booking("ann", "first", period(20, 21), 3)
+  expect moved.bookings["rest"] == booking("ann", "second", period(21, 22), 3)
+}
+
 type Few = Int where 0 <= it <= 3
 data Request { student: Few, machine: Few, start: Few, extra_slots: Few, extra_points: Few }
 
