@@ -24,6 +24,10 @@ pub fn settle_waiting_list(
     edits_fairly(before, after, clock, tx.user_id, is_supervisor)
   }
 
+  claim if moves_fairly(before, decided, clock, is_supervisor) {
+    moves_fairly(before, after, clock, is_supervisor)
+  }
+
   claim if clears_machines(before, decided, clock) { clears_machines(before, after, clock) }
   claim if rerates_fairly(before, decided, clock) { rerates_fairly(before, after, clock) }
   claim if decided.follows_ratings(clock) { after.follows_ratings(clock) }
@@ -50,6 +54,7 @@ spec fn adds_only_asked(before: State, after: State, clock: ShopTime, user_id: T
       before.sheet(day).bookings.has(id)
         or added.student_id == user_id
         or is_rest(before, after, clock, day, added)
+        or is_moved_rest(before, clock, day, added)
         or was_asked_for(before, after, clock, day, id, added)
     }
   }
@@ -76,7 +81,7 @@ pub spec fn adds_fairly(before: State, after: State, clock: ShopTime) -> Bool {
   every day: Date {
     every id, added in after.sheet(day).bookings {
       before.sheet(day).bookings.has(id)
-        or (is_as_rated(after, added)
+        or ((is_as_rated(after, added) or is_moved_rest(before, clock, day, added))
           and added.period.from >= clock.slots_over(day)
           and (is_rest(before, after, clock, day, added)
             or (after.machines.row(added.machine_id)?.kind == added.kind
@@ -141,8 +146,26 @@ spec fn tells_losses(before: State, after: State, clock: ShopTime, user_id: Text
         or was.student_id == user_id
         or after.notices.row((was.student_id, id)) is not none
         or after.sheet(day).has_rest_of(was, clock.slots_over(day))
+        or after.sheet(day).has_move_of(was, clock.slots_over(day))
     }
   }
+}
+
+pub spec fn moves_fairly(before: State, after: State, clock: ShopTime, is_supervisor: Bool) -> Bool {
+  every day: Date {
+    every id, now in after.sheet(day).bookings {
+      if is_moved(before, clock, day, before.booking(day, id), now) {
+        is_supervisor
+          and after.machines.row(now.machine_id)?.kind == now.kind
+          and works(after, now.machine_id, day)
+          and is_newly_told(before, after, now.student_id)
+      }
+    }
+  }
+}
+
+spec fn is_newly_told(before: State, after: State, student_id: Text) -> Bool {
+  any id: Text { after.has_told(student_id, id) and not before.has_told(student_id, id) }
 }
 
 pub spec fn clears_machines(before: State, after: State, clock: ShopTime) -> Bool {
@@ -194,6 +217,7 @@ pub spec fn adds_only_own(before: State, decided: State, clock: ShopTime, user_i
       before.sheet(day).bookings.has(id)
         or added.student_id == user_id
         or is_rest(before, decided, clock, day, added)
+        or is_moved_rest(before, clock, day, added)
     }
   }
 }

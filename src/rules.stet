@@ -39,6 +39,12 @@ pub fn guard_bookings(
   kept_put = tx.keeps_rule("a booking stays put", bookings_stay_put(before, after))
   proved require kept_put
 
+  kept_moves = tx.keeps_rule(
+    "only a supervisor moves a booking, to a working machine of its kind, and its student is told",
+    moves_are_fair(before, after, clock, is_supervisor),
+  )
+  proved require kept_moves
+
   kept_past = tx.keeps_rule("the past is never changed", past_is_fixed(before, after, clock))
   proved require kept_past
 
@@ -139,6 +145,7 @@ fn only_own_bookings(
   all_changed_bookings(before, after, (day, id, was, now) => match (was, now) {
     (none, some(added)) => added.student_id == user_id
       or is_rest(before, after, clock, day, added)
+      or is_moved_rest(before, clock, day, added)
       or is_granted(before, after, clock, day, id, added)
     (some(previous), _) => is_supervisor or previous.student_id == user_id
     (none, none) => true
@@ -149,6 +156,15 @@ fn only_own_bookings(
 // rating has cut in two.
 fn is_rest(before: State, after: State, clock: ShopTime, day: Date, added: Booking) -> Bool {
   is_rerated(before, after, added) and before.sheet(day).has_whole_of(added, clock.slots_over(day))
+}
+
+// Whether a booking that has been added is only the rest of one that was under way on another
+// machine. `moves_are_fair` says who may do that.
+fn is_moved_rest(before: State, clock: ShopTime, day: Date, added: Booking) -> Bool {
+  slot = clock.slots_over(day)
+  any _, whole in before.sheet(day).bookings {
+    whole.period.from < slot and added.is_move_of(whole, slot)
+  }
 }
 
 // Whether a booking that has been added is just what its student was waiting for. Their request has
@@ -169,14 +185,15 @@ fn is_granted(
     and after.notices.has((added.student_id, notice_id_for(id)))
 }
 
-// A new booking takes the points of its student's rating on that machine's kind.
+// A new booking takes the points of its student's rating on that machine's kind. The rest of one
+// that's moved keeps the points that it had.
 fn booked_as_rated(before: State, after: State, clock: ShopTime) -> Bool {
   claim if adds_fairly(before, after, clock) { result }
 
   all_changed_bookings(before, after, (day, _, was, now) => {
     if was is not none { return true }
     added = now else return true
-    is_as_rated(after, added)
+    (is_as_rated(after, added) or is_moved_rest(before, clock, day, added))
       and (after.machines.get(added.machine_id)?.kind == added.kind
         or is_rest(before, after, clock, day, added))
   })
@@ -208,7 +225,8 @@ fn works(db: State, machine_id: Str, day: Date) -> Bool {
   db.machines.get(machine_id) is some(machine) and machine.status.works_on(day)
 }
 
-// A booking is never moved, lengthened or handed on, so it can't slip past the rules above.
+// A booking is never moved to another time, lengthened or handed on, so it can't slip past the
+// rules above. If its machine changes, nothing else does.
 fn bookings_stay_put(before: State, after: State) -> Bool {
   claim if keeps_places(before, after) { result }
 
@@ -219,9 +237,37 @@ fn bookings_stay_put(before: State, after: State) -> Bool {
 }
 
 fn stays_put(previous: Booking, edited: Booking) -> Bool {
+  if edited.machine_id != previous.machine_id {
+    return edited == Booking { ..previous, machine_id: edited.machine_id }
+  }
+
   edited == Booking { ..previous, period: edited.period, points: edited.points }
     and edited.period.from == previous.period.from
     and edited.period.to <= previous.period.to
+}
+
+fn moves_are_fair(before: State, after: State, clock: ShopTime, is_supervisor: Bool) -> Bool {
+  claim if moves_fairly(before, after, clock, is_supervisor) { result }
+
+  all_changed_bookings(before, after, (day, _, was, now) => {
+    booking = now else return true
+    not is_moved(before, clock, day, was, booking)
+      or (is_supervisor
+        and after.machines.get(booking.machine_id)?.kind == booking.kind
+        and works(after, booking.machine_id, day)
+        and has_new_notice(before, after, booking.student_id))
+  })
+}
+
+fn is_moved(before: State, clock: ShopTime, day: Date, was: Booking?, now: Booking) -> Bool {
+  previous = was else return is_moved_rest(before, clock, day, now)
+  previous.machine_id != now.machine_id
+}
+
+fn has_new_notice(before: State, after: State, student_id: Text) -> Bool {
+  claim if is_newly_told(before, after, student_id) { result }
+
+  after.notices.keys_in(:under(student_id)).any(key => not before.notices.has(key))
 }
 
 fn past_is_fixed(before: State, after: State, clock: ShopTime) -> Bool {
@@ -248,6 +294,7 @@ fn losses_are_told(before: State, after: State, clock: ShopTime, user_id: Text) 
       or previous.student_id == user_id
       or after.notices.has((previous.student_id, id))
       or after.sheet(day).has_rest_of(previous, clock.slots_over(day))
+      or after.sheet(day).has_move_of(previous, clock.slots_over(day))
   })
 }
 

@@ -360,6 +360,11 @@ pub fn Sheet.moved(self, id: Str, machine_id: Str, slot: Slot, moved_id: Str) ->
   @ending(id, slot).with_booking(moved_id, moved)
 }
 
+// Whether one of this sheet's bookings has `whole` on another machine from `slot` on.
+pub fn Sheet.has_move_of(self, whole: Booking, slot: Int) -> Bool {
+  any _, moved in @bookings { moved.is_move_of(whole, slot) }
+}
+
 // The part of its period that isn't over at `slot`.
 pub fn Booking.left_at(self, slot: Slot) -> Period {
   require slot < @period.to

@@ -298,6 +298,7 @@ pub State is saved_state.Stored {
     proved require rules.adds_only_own(before, after, clock, tx.user_id)
     proved require rules.adds_fairly(before, after, clock)
     proved require rules.edits_fairly(before, after, clock, tx.user_id, is_supervisor)
+    proved require rules.moves_fairly(before, after, clock, is_supervisor)
     proved require rules.clears_machines(before, after, clock)
     proved require rules.rerates_fairly(before, after, clock)
     proved require if before.follows_ratings(clock_was) { after.follows_ratings(clock) }

@@ -296,6 +296,84 @@ test "nobody is booked on a machine that's out of service" {
   expect broken_by("bo", db => put_booking(edit db, "new", on_old_lathe)) == rule
 }
 
+// ## Moving
+
+// The sample, with a second lathe and a mill.
+fn with_idle_machines() -> State {
+  var db = sample_state()
+  db.machines.insert("b", lathe)
+  db.machines.insert("mill", Machine { ..lathe, kind: :mill })
+  db
+}
+
+// It's 9:00, so "now" is cut in two.
+fn move_booking(edit db: State, id: Str, machine_id: Str) {
+  moved_id: Str = if id == "now" { "rest" } else { id }
+  db.sheets.put(march(1), db.sheet(march(1)).moved(id, machine_id, 18, moved_id))
+}
+
+test "only a supervisor moves a booking, to a working machine of its kind, and its student is told" {
+  rule =
+    "only a supervisor moves a booking, to a working machine of its kind, and its student is told"
+  var before = with_idle_machines()
+  tell(edit before, "ann", "earlier")
+  id = each("now", "later")
+  expect broken_from(before, each("ann", "sam"), db => move_booking(edit db, id, "b")) == rule
+
+  // Older rules are the first to refuse a new booking on the wrong machine.
+  cases: List<(Str, Str, Text?)> = [
+    ("b", "ann", none),
+    ("b", "bo", rule),
+    ("mill", "ann", if id == "now" { "a booking takes its rating's points" } else { rule }),
+    (
+      "old",
+      "ann",
+      if id == "now" { "nobody is booked on a machine that's out of service" } else { rule },
+    ),
+  ]
+
+  for (machine_id, told, broken) in cases {
+    expect broken_from(before, "sam", db => {
+      move_booking(edit db, id, machine_id)
+      tell(edit db, told, "move")
+    }) == broken
+  }
+}
+
+test "a student can't move their booking, even in a change that leaves them a notice" {
+  before = with_idle_machines()
+  var after = copy before
+  move_booking(edit after, each("now", "later"), "b")
+  tell(edit after, "ann", "move")
+  var tx = saved_state.fake_tx("ann", march(1).start_of_day() + 9h)
+  tx.skip_proof()
+  rules.guard_bookings(before, after, edit tx, false, before.shop_time(tx.now))
+  expect tx.broken_rule is some(broken) and "{broken.text()}".starts_with("only a supervisor moves")
+}
+
+test "a move changes only the machine, and not in a half hour that's over" {
+  for_others = "a student books and cancels only for themselves"
+  cases: List<(Str, Booking, Text)> = [
+    ("later", booking("ann", Period { from: 22, to: 23 }), "a booking stays put"),
+    ("later", booking("ann", hours(11, 12), 2), "a booking stays put"),
+    ("later", booking("bo", hours(11, 12)), "a booking stays put"),
+    ("now", booking("ann", hours(8, 10)), "the past is never changed"),
+    ("rest", booking("ann", Period { from: 18, to: 19 }), for_others),
+    ("rest", booking("ann", Period { from: 19, to: 20 }), for_others),
+    ("rest", booking("ann", hours(9, 11)), for_others),
+    ("rest", booking("ann", hours(9, 10), 2), for_others),
+    ("rest", booking("bo", hours(9, 10)), for_others),
+  ]
+
+  for (id, moved, rule) in cases {
+    expect broken_from(with_idle_machines(), "sam", db => {
+      if id == "rest" { end_booking(edit db, "now", 9) }
+      put_booking(edit db, id, Booking { ..moved, machine_id: "b" })
+      tell(edit db, moved.student_id, "move")
+    }) == rule
+  }
+}
+
 // ## The waiting list
 
 fn request(student_id: Str, during: Period) -> Request {
