@@ -4,6 +4,7 @@
 pub table Headline | label: Str {
   canceled         | "Canceled"
   request_closed   | "Request closed"
+  moved | "You have a new machine"
   has_place        | "You have a place"
   had_place        | "You had a place"
 }

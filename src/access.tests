@@ -19,6 +19,7 @@ import ./test_shop {
   requests_of,
 }
 import ./timetable
+import ./moves
 
 // This fails if a user can see or change what's another's, or use what's only for supervisors. It
 // finds each export by itself, and what's meant to be shared is listed here.
@@ -162,7 +163,9 @@ fn pry(shop: Shop, bo: TestClient, student_id: Text) {
   _ = bo.send(Server.timetable.of_held_day(march(2)))
   reserving = shop.reserve("Lathe 2", hours(9, 10))
   expect anonymous().send(reserving) fails e and e.kind is :signed_out
-  _ = bo.send(reserving)
+  moving = Server.moves.offer(march(2), bo.send(reserving))
+  expect bo.send(moving) fails e and e.kind is :forbidden
+  expect anonymous().send(moving) fails e and e.kind is :signed_out
 
   for (name, outsider) in [("cy", bo), ("di", anonymous())] {
     since = checkpoint()
@@ -207,7 +210,7 @@ fn set_up_users(name: Str) -> Customer {
     staff: [copy admin, copy clerk],  // They may see every user's data.
     staff_only: [
       "/_calls/people/*", "/_calls/machines/*", "/_calls/shifts/*", "/_calls/ratings/*",
-      "/_calls/students/list", "/_calls/students/progress",
+      "/_calls/moves/*", "/_calls/students/list", "/_calls/students/progress",
     ],
     refused: [(signed_out, "/_calls/account/me"), (clerk, only_for_admins)],
     leavers: [(leaver, admin.new_call(Server.people.set_disabled(leaver_id, true)))],

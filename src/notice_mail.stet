@@ -87,6 +87,7 @@ fn subject_of(unread: [ShownNotice]) -> Text {
     (:canceled | :had_place, _) => "{count} of your shop bookings were canceled"
     (:request_closed, 1) => "Your request for {day} was closed"
     (:request_closed, _) => "{count} of your requests were closed"
+    (:moved, _) => "Your shop booking on {day} was moved to another machine"
     (:has_place, 1) => "You have a place in the shop on {day}"
     (:has_place, _) => "You have {count} places in the shop"
   }

@@ -1,5 +1,5 @@
 // When a supervisor's decision costs a student a booking or a request, the student is told why.
-// They're told too when the waiting list gives them a place.
+// They're told too when the waiting list gives them a place, and when their booking is moved.
 import time { Date }
 import server/backend { Tx, User }
 import ../share/headline { Headline }
@@ -78,6 +78,18 @@ pub fn tell_of_place(edit db: State, day: Date, id: Str, booking: Booking) {
   })
 }
 
+// `moved` is the booking on its new machine.
+pub fn tell_of_move(edit db: State, notice_id: Text, moved: Entry, reason: Str) {
+  Entry { day, id, booking } = moved
+  db.notices.insert((booking.student_id, notice_id), Notice {
+    day,
+    period: booking.period,
+    machine: db.machine_name(booking),
+    reason,
+    news: :moved(id),
+  })
+}
+
 // These can cost a student both bookings and requests, and their mail then gives the reason once.
 pub const account_disabled = "Your account was disabled."
 pub const machine_out = "The machine was taken out of service."
@@ -104,6 +116,7 @@ pub fn shown(db: State, id: Str, notice: Notice) -> ShownNotice {
   headline: Headline = match news {
     :canceled => :canceled
     :request_closed => :request_closed
+    :moved(_) => :moved
     :booked(booking_id) => if db.booking(day, booking_id) is none { :had_place } else { :has_place }
   }
 

@@ -5,6 +5,7 @@ import ./account
 import ./account_mail
 import ./bookings
 import ./machines
+import ./moves
 import ./notice_mail
 import ./notices
 import ./people
@@ -28,6 +29,7 @@ pub fn add(edit router: backend.Router) {
   account.add_routes(edit router)
   bookings.add_routes(edit router)
   machines.add_routes(edit router)
+  moves.add_routes(edit router)
   notices.add_routes(edit router)
   people.add_routes(edit router)
   ratings.add_routes(edit router)

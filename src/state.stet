@@ -28,13 +28,14 @@ pub type Caption = Text where it.char_count() <= 80, "Keep this to 80 characters
 
 pub data Machine { name: MachineName, model: Caption, kind: Kind, status: Status = :in_service }
 
-pub type News = canceled | request_closed | booked(booking_id: Text)
+pub type News = canceled | request_closed | booked(booking_id: Text) | moved(booking_id: Text)
 
-// What a student is told of a booking that they've lost, or of what became of a request.
+// What a student is told of a booking that they've lost or that has been moved, or of what became of
+// a request.
 pub data Notice { day: Date, period: Period, machine: Text, reason: Text, news: News = :canceled }
 
 // A booking's notice has the booking's id. A request's can't, since it hands that on to its
-// booking.
+// booking. Each move's has a new id.
 pub fn notice_id_for(request_id: Str) -> Text { "{request_id}-request" }
 
 pub type State {
