@@ -6,5 +6,6 @@ pub table Headline | label: Str {
   request_closed   | "Request closed"
   moved | "You have a new machine"
   has_place        | "You have a place"
+  moved_since | "You had a place"
   had_place        | "You had a place"
 }

@@ -65,6 +65,7 @@ export mutation move(
     fail calls.invalid("{machine.name} is taken for {period.text()}.")
   }
 
+  notices.supersede(edit db, day, Booking { ..booking, period: booking.left_at(slot) })
   db.sheets.put(day, sheet)
   what = "{account.name_of(db, tx.user_id)} moved your booking from {db.machine_name(booking)}"
   moved = Entry { day, id: moved_id, booking: sheet.bookings[moved_id] }

@@ -1,14 +1,15 @@
 import calls { ExportCall }
 import tasks
-import server/scenarios { TestClient, anonymous, checkpoint, kill, start, wait }
+import server/scenarios { TestClient, anonymous, checkpoint, kill, set_peer, start, wait }
 import ./bookings { ShownBooking }
 import ./machines { Details }
 import ./main { play }
+import ./notices
 import ./people
 import ./students
 import ./test_shop {
-  Class, Shop, between, bookings_of, canceling, full_shop, hours, id_of, mails_to, march, rate,
-  reasons_given,
+  Class, Shop, between, bookings_of, canceling, full_shop, hours, id_of, mails_to, march,
+  post_shift, rate, reasons_given,
 }
 import ./timetable
 
@@ -194,5 +195,118 @@ test "a move is saved once, with its notice, even if the server crashes" {
     kill()
     start([])
     expect bookings_of(ann) == ["Lathe 2, 9:00–11:00 am, at 3"] and reasons_given(ann).size == 1
+  })
+}
+
+// ## Earlier notices
+
+fn notices_of(student: TestClient) -> List<Text> {
+  student.send(Server.notices.mine()).map(it => "{it.headline.label}: {it.machine}. {it.reason}")
+}
+
+// Cy waited for Lathe 1 for 9:00–11:00, and got it when Ann canceled.
+fn give_cy_a_place(shop: Shop, class: Class) {
+  _ = class.cy.send(shop.wait_for("Lathe 1", hours(9, 11)))
+  class.ann.send(canceling(class.ann))
+}
+
+const left_lathe_1 = "You had a place: Lathe 1. It has since been moved to another machine."
+const got_lathe_2 = "You have a new machine: Lathe 2. Admin moved your booking from Lathe 1."
+
+const lost_lathe_2 =
+  "You had a place: Lathe 2. Admin moved your booking from Lathe 1. It has since been canceled."
+
+test "no notice goes on giving a student a machine that they've left or lost" {
+  play(() => {
+    (shop, class) = full_shop()
+    give_cy_a_place(shop, class)
+    wait(2m)
+    (cy, since) = (class.cy, checkpoint())
+    _ = shop.supervisor.send(moving(shop, cy, "Lathe 2"))
+    expect notices_of(cy) == [left_lathe_1, got_lathe_2]
+    wait(2m)
+    expect mails_to("cy", since).map(lines => lines.size) == [2]
+
+    move_back = moving(shop, cy, "Lathe 1")
+    shop.supervisor.send(canceling(cy))
+    expect notices_of(cy) == [
+      "Canceled: Lathe 2. Admin canceled it.",
+      "You had a place: Lathe 1. It has since been canceled.",
+      lost_lathe_2,
+    ]
+    expect shop.supervisor.send(move_back) fails e
+      and e.message == "That booking is no longer on the sheet."
+    expect shop.loads() == [3, 3, 3, 3, 3, 3, 0, 0]
+  })
+}
+
+test "mail that's waiting says where a booking has moved on, and gives each move's reason" {
+  play(() => {
+    (shop, class) = full_shop()
+    set_peer("smtp", :down)
+    give_cy_a_place(shop, class)
+    _ = shop.supervisor.send(moving(shop, class.cy, "Lathe 2", "It chatters"))
+    _ = shop.supervisor.send(moving(shop, class.cy, "Lathe 1", "Mended!"))
+    kill()
+    since = checkpoint()
+    set_peer("smtp", :ok)
+    start([])
+    wait(5m)
+    (when, moved_on) =
+      ("on Tue, Mar 2, 9:00-11:00 am.", "It has since been moved to another machine.")
+    expect mails_to("cy", since).map(lines => lines.join(" ").replace("= ", "")).sorted() == [
+      "You had a place: Lathe 1 {when} {moved_on}",
+      "You had a place: Lathe 2 {when} Admin moved your booking from Lathe 1: It chatters. {moved_on}",
+      "You have a new machine: Lathe 1 {when} Admin moved your booking from Lathe 2: Mended!",
+    ]
+  })
+}
+
+test "dismissing one move's notice neither hides the next nor revives an earlier one" {
+  play(() => {
+    (shop, class) = full_shop()
+    give_cy_a_place(shop, class)
+    cy = class.cy
+    _ = shop.supervisor.send(moving(shop, cy, "Lathe 2"))
+    dismissing = Server.notices.dismiss(cy.send(Server.notices.mine())[1].id)
+    _ = shop.supervisor.send(moving(shop, cy, "Lathe 1"))
+    cy.send(dismissing)
+    expect notices_of(cy)
+      == [left_lathe_1, "You have a new machine: Lathe 1. Admin moved your booking from Lathe 2."]
+  })
+}
+
+test "notices follow a booking that's under way, through each cut and to an early end" {
+  play(() => {
+    (shop, class) = full_shop()
+    cy = class.cy
+    rate(shop.supervisor, cy, :lathe, :practiced)
+    give_cy_a_place(shop, class)
+    wait(24h + 40m)
+    rate(shop.supervisor, cy, :lathe, :improving)
+    _ = shop.supervisor.send(moving(shop, cy, "Lathe 2"))
+    expect notices_of(cy) == [left_lathe_1, got_lathe_2]
+
+    wait(30m)
+    rate(shop.supervisor, cy, :lathe, :beginner)
+    expect notices_of(cy) == [left_lathe_1, got_lathe_2]
+    wait(each(0m, 30m))
+    cy.send(canceling(cy))
+    expect notices_of(cy) == [left_lathe_1, lost_lathe_2]
+  })
+}
+
+test "a move leaves the notices about a student's other bookings alone" {
+  play(() => {
+    (shop, Class { ann, .. }) = full_shop()
+    post_shift(shop.supervisor, march(3), hours(9, 13), 6)
+    for (day, during) in [(march(2), hours(11, 12)), (march(3), hours(9, 11))] {
+      id = ann.send(shop.reserve("Lathe 2", during, day))
+      _ = shop.supervisor.send(Server.moves.move(day, id, shop.machine_ids["Lathe 1"]))
+    }
+
+    before = notices_of(ann)
+    _ = shop.supervisor.send(moving(shop, ann, "Lathe 2"))
+    expect before.size == 2 and notices_of(ann) == [got_lathe_2] + before
   })
 }

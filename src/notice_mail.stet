@@ -37,11 +37,11 @@ NoticeMails is jobs.Queue {
 }
 
 // Adds one mail for each student whom a change has left notices. Its job is saved in that change,
-// so a crash can't lose it.
+// so a crash can't lose it. A notice that's superseded has had its mail.
 pub fn add(before: State, after: State, edit tx: Tx) {
   var by_student = Map<Text, List<Text>>()
   _ = after.notices.all_changes(before.notices, ((student_id, id), _, notice) => {
-    if notice is not none { by_student.get_or_insert(student_id, []).push(id) }
+    if notice?.is_superseded == false { by_student.get_or_insert(student_id, []).push(id) }
     true
   })
 
@@ -87,7 +87,7 @@ fn subject_of(unread: [ShownNotice]) -> Text {
     (:canceled | :had_place, _) => "{count} of your shop bookings were canceled"
     (:request_closed, 1) => "Your request for {day} was closed"
     (:request_closed, _) => "{count} of your requests were closed"
-    (:moved, _) => "Your shop booking on {day} was moved to another machine"
+    (:moved | :moved_since, _) => "Your shop booking on {day} was moved to another machine"
     (:has_place, 1) => "You have a place in the shop on {day}"
     (:has_place, _) => "You have {count} places in the shop"
   }

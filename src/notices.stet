@@ -6,7 +6,7 @@ import ../share/headline { Headline }
 import ../share/shop_time { Period, ShopTime }
 import ../share/skills { Kind }
 import ./access
-import ./sheet { Booking, is_ended }
+import ./sheet { Booking, Sheet, is_ended }
 import ./state { Entry, Notice, State, Waiting, notice_id_for }
 
 // Ends what's left of each of these bookings, and tells its student.
@@ -90,6 +90,26 @@ pub fn tell_of_move(edit db: State, notice_id: Text, moved: Entry, reason: Str) 
   })
 }
 
+// Marks each notice that gave the student the machine that they're leaving. This goes by the
+// machine and the time, since a booking that was cut in two goes on under another id.
+pub fn supersede(edit db: State, day: Date, leaving: Booking) {
+  for (key, notice) in db.notices.all().under(leaving.student_id).to_list() {
+    if notice.day == day
+        and notice.period.overlaps(leaving.period)
+        and given_by(db, notice)?.machine_id == leaving.machine_id {
+      db.notices.put(key, Notice { ..notice, is_superseded: true })
+    }
+  }
+}
+
+// Returns what's left on the sheet of the booking that this notice gave its student.
+fn given_by(db: State, notice: Notice) -> Booking? {
+  match notice.news {
+    :booked(id) | :moved(id) => db.booking(notice.day, id)
+    :canceled | :request_closed => none
+  }
+}
+
 // These can cost a student both bookings and requests, and their mail then gives the reason once.
 pub const account_disabled = "Your account was disabled."
 pub const machine_out = "The machine was taken out of service."
@@ -110,18 +130,50 @@ pub data ShownNotice {
   reason: Text,
 }
 
-// Good news mustn't send someone to the shop for a booking that has since gone.
 pub fn shown(db: State, id: Str, notice: Notice) -> ShownNotice {
-  Notice { day, period, machine, reason, news } = notice
-  headline: Headline = match news {
-    :canceled => :canceled
-    :request_closed => :request_closed
-    :moved(_) => :moved
-    :booked(booking_id) => if db.booking(day, booking_id) is none { :had_place } else { :has_place }
+  Notice { day, period, machine, reason, news, .. } = notice
+  headline = headline_of(db, notice)
+  since: Str? = match headline {
+    :had_place => "It has since been canceled."
+    :moved_since => "It has since been moved to another machine."
+    else => none
   }
 
-  said: Text = if headline is :had_place { "It has since been canceled." } else { reason }
+  // A move's reason is still worth reading, but a plea to cancel isn't.
+  said: Text = match (since, news) {
+    (none, _) => reason
+    (some(change), :moved(_)) => "{with_full_stop(reason)} {change}"
+    (some(change), _) => change
+  }
+
   ShownNotice { id, headline, day, period, machine, reason: said }
+}
+
+// Good news mustn't send someone to the shop for a booking that has since gone, or to a machine
+// that's no longer theirs.
+fn headline_of(db: State, notice: Notice) -> Headline {
+  if notice.news is :canceled { return :canceled }
+  if notice.news is :request_closed { return :request_closed }
+  given = given_by(db, notice) else return :had_place
+  if notice.is_superseded { return :moved_since }
+  if notice.news is :booked(_) { return :has_place }
+  if is_still_held(db.sheet(notice.day), given, notice.period) { :moved } else { :had_place }
+}
+
+// Whether its student has its machine throughout the period, even if a new rating has cut it in
+// two.
+fn is_still_held(sheet: Sheet, given: Booking, period: Period) -> Bool {
+  every slot in period.from..period.to {
+    any _, it in sheet.bookings {
+      it.student_id == given.student_id
+        and it.machine_id == given.machine_id
+        and it.period.has(slot)
+    }
+  }
+}
+
+fn with_full_stop(text: Str) -> Text {
+  if [".", "!", "?"].any(stop => text.ends_with(stop)) { text } else { "{text}." }
 }
 
 export query mine(user: User, db: State) -> List<ShownNotice> {

@@ -32,7 +32,14 @@ pub type News = canceled | request_closed | booked(booking_id: Text) | moved(boo
 
 // What a student is told of a booking that they've lost or that has been moved, or of what became of
 // a request.
-pub data Notice { day: Date, period: Period, machine: Text, reason: Text, news: News = :canceled }
+pub data Notice {
+  day: Date,
+  period: Period,
+  machine: Text,
+  reason: Text,
+  news: News = :canceled,
+  is_superseded: Bool = false,  // It gave them a machine, and they've since been moved off that.
+}
 
 // A booking's notice has the booking's id. A request's can't, since it hands that on to its
 // booking. Each move's has a new id.
