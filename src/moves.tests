@@ -1,6 +1,9 @@
 import calls { ExportCall }
 import tasks
-import server/scenarios { TestClient, anonymous, checkpoint, kill, set_peer, start, wait }
+import test_tabs { BrowserTab, css, role }
+import server/scenarios {
+  Checkpoint, TestClient, anonymous, checkpoint, kill, set_peer, start, wait,
+}
 import ./bookings { ShownBooking }
 import ./machines { Details }
 import ./main { play }
@@ -41,6 +44,12 @@ fn on_sheet(shop: Shop) -> List<Text> {
   })
 }
 
+fn subjects_to(name: Str, since: Checkpoint) -> List<Text> {
+  since.outgoing_calls("MAIL {name}@example.com").map(mail => mail.header("subject"))
+}
+
+const moved_subject = "Your shop booking on Tue, Mar 2 was moved to another machine"
+
 fn add_lathe(edit shop: Shop, name: Str) {
   shop.machine_ids[name] =
     shop.supervisor.send(Server.machines.add(:lathe, Details { name, model: "" }))
@@ -60,6 +69,7 @@ test "a booking moves in a full shift, its student is told, and it's an ordinary
     why = "Admin moved your booking from Lathe 1: The chuck is worn"
     expect mails_to("ann", since)
       == [["You have a new machine: Lathe 2 on Tue, Mar 2, 9:00-11:00 am.", why]]
+    expect subjects_to("ann", since) == [moved_subject]
     expect mails_to("bo", since).is_empty() and reasons_given(bo).is_empty()
 
     kill()
@@ -254,11 +264,12 @@ test "mail that's waiting says where a booking has moved on, and gives each move
     wait(5m)
     (when, moved_on) =
       ("on Tue, Mar 2, 9:00-11:00 am.", "It has since been moved to another machine.")
-    expect mails_to("cy", since).map(lines => lines.join(" ").replace("= ", "")).sorted() == [
+    expect mails_to("cy", since).map(lines => lines.join(" ")).sorted() == [
       "You had a place: Lathe 1 {when} {moved_on}",
       "You had a place: Lathe 2 {when} Admin moved your booking from Lathe 1: It chatters. {moved_on}",
       "You have a new machine: Lathe 1 {when} Admin moved your booking from Lathe 2: Mended!",
     ]
+    expect subjects_to("cy", since) == List.filled(3, Text(moved_subject))
   })
 }
 
@@ -308,5 +319,121 @@ test "a move leaves the notices about a student's other bookings alone" {
     before = notices_of(ann)
     _ = shop.supervisor.send(moving(shop, ann, "Lathe 2"))
     expect before.size == 2 and notices_of(ann) == [got_lathe_2] + before
+  })
+}
+
+// ## Through the page
+
+fn open_move_dialog(shop: Shop, who: Str, machine: Str, period: Str) -> BrowserTab {
+  tab = shop.supervisor.open_tab("/")
+  tab.click("{who} on {machine}, {period}")
+  tab.click("Move {machine} on Tue, Mar 2, {period}")
+  tab
+}
+
+test "a supervisor moves a booking from the sheet, and its student reads why" with test_tabs {
+  play(() => {
+    (shop, Class { ann, .. }) = full_shop()
+    office = open_move_dialog(shop, "ann", "Lathe 1", "9:00–11:00 am")
+    expect office.texts(css(".choices strong")) == ["Lathe 2"]
+    expect office.texts(css("form .muted")) == ["ann will be told."]
+    office.type("Reason (optional)", "The chuck is worn")
+    office.click("Move the booking")
+    expect office.is_visible("ann now has Lathe 2.") and office.count(css("dialog[open]")) == 0
+    expect office.is_visible("ann on Lathe 2, 9:00–11:00 am")
+    expect office.count(css(".machine .booked")) == 2
+
+    tab = ann.open_tab("/")
+    expect tab.texts(css(".moved p")) == [
+      "You have a new machine: Lathe 2 on Tue, Mar 2, 9:00–11:00 am. Admin moved your booking from Lathe 1: The chuck is worn",
+    ]
+    expect tab.count(css(".lost-booking")) == 0
+    tab.click("You on Lathe 2, 9:00–11:00 am")
+    expect tab.texts(css("dialog footer button")) == ["Cancel booking", "Close"]
+  })
+}
+
+test "the dialog says when there's no machine to move to" with test_tabs {
+  play(() => {
+    (shop, Class { ed, .. }) = full_shop()
+    shop.change_shift(hours(9, 13), 7)
+    _ = ed.send(shop.reserve("Lathe 2", between(10.5, 11.5)))
+    shop.set_status("Mill 2", :down(march(3)))
+    (who, machine, kind, period) = each(
+      ("ann", "Lathe 1", "lathe", "9:00–11:00 am"),
+      ("bo", "Mill 1", "mill", "9:00 am–12:00 pm"),
+    )
+    office = open_move_dialog(shop, who, machine, period)
+    expect office.texts(css("dialog .alert"))
+      == ["There's no machine to move to. No other {kind} is in service and free for {period}."]
+    expect not office.is_visible("Move the booking")
+  })
+}
+
+test "the old machine goes to a student who's waiting for it" with test_tabs {
+  play(() => {
+    (shop, Class { ann, di, ed, .. }) = full_shop()
+    shop.change_shift(hours(9, 13), 7)
+    _ = di.send(shop.wait_for("Lathe 2", hours(9, 10)))
+    _ = ed.send(shop.wait_for("Lathe 1", hours(9, 10)))
+    expect di.open_tab("/").texts(css(".lack")) == ["Waiting for supervision"]
+    expect ed.open_tab("/").texts(css(".lack")) == ["Waiting for a machine"]
+    _ = shop.supervisor.send(moving(shop, ann, "Lathe 2"))
+    expect bookings_of(ed) == ["Lathe 1, 9:00–10:00 am, at 1"]
+    expect shop.loads() == [7, 7, 6, 6, 3, 3, 0, 0]
+    expect di.open_tab("/").texts(css(".lack")) == ["Waiting for a machine and supervision"]
+  })
+}
+
+test "a booking that's over offers no move, and one that's partly over says what stays"
+    with test_tabs {
+  play(() => {
+    (shop, _) = full_shop()
+    wait(26h + 10m)
+    office = open_move_dialog(shop, "bo", "Mill 1", "9:00 am–12:00 pm")
+    expect office.texts(css("form .muted"))
+      == ["The time before 11:00 am is over, and stays on Mill 1. bo will be told."]
+    office.click("Move the booking")
+    expect office.is_visible("bo on Mill 1, 9:00–11:00 am")
+    expect office.is_visible("bo on Mill 2, 11:00 am–12:00 pm")
+    expect office.count(css("dialog[open]")) == 0
+
+    office.click("ann on Lathe 1, 9:00–11:00 am")
+    expect office.texts(css("dialog footer button")) == ["Close"]
+  })
+}
+
+test "if the chosen machine is taken meanwhile, the supervisor is told, and chooses again"
+    with test_tabs {
+  play(() => {
+    (opened, Class { ann, ed, .. }) = full_shop()
+    var shop = opened
+    add_lathe(edit shop, "Lathe 3")
+    shop.change_shift(hours(9, 13), 7)
+    office = open_move_dialog(shop, "ann", "Lathe 1", "9:00–11:00 am")
+    office.set_network(:late_request(1500ms))
+    office.click("Move the booking")
+    _ = ed.send(shop.reserve("Lathe 2", hours(9, 10)))
+    wait(10s)
+    office.set_network(:ok)
+    expect office.is_visible("Lathe 2 is taken for 9:00–10:00 am.")
+    expect office.texts(css(".choices strong")) == ["Lathe 3"]
+    expect office.is_disabled("Move the booking")
+    office.click(role(:radio, "Lathe 3"))
+    office.click("Move the booking")
+    expect bookings_of(ann) == ["Lathe 3, 9:00–11:00 am, at 3"]
+  })
+}
+
+test "a move from a page that's out of date is refused, and it says why" with test_tabs {
+  play(() => {
+    (shop, Class { ann, .. }) = full_shop()
+    office = open_move_dialog(shop, "ann", "Lathe 1", "9:00–11:00 am")
+    office.set_network(:late_request(1500ms))
+    office.click("Move the booking")
+    ann.send(canceling(ann))
+    wait(5s)
+    expect office.screen().contains("That booking is no longer on the sheet.")
+    expect shop.loads() == [3, 3, 3, 3, 3, 3, 0, 0] and reasons_given(ann).is_empty()
   })
 }

@@ -5,6 +5,7 @@ import ../../share/shop_time { day_text }
 import ../../share/skills { points_text }
 import ../../src/bookings { ShownBooking }
 import ../../src/students
+import ./move_dialog { MoveDialog }
 import ./parts { DangerButtons, Field, TitledDialog }
 import ./progress { LevelBadge, Pips }
 import ./sign_off { SignOffButton }
@@ -67,7 +68,16 @@ view CancelButton(booking: ShownBooking, is_supervisor: Bool) {
   }
 }
 
-fn describe(booking: ShownBooking) -> Text {
+view MoveButton(booking: ShownBooking, on.move) {
+  var is_open = false
+
+  <button class="small" aria-label="Move {describe(booking)}" on.click={@is_open = true}>
+    "Move booking"
+  </button>
+  if @is_open { <MoveDialog booking={booking} on.move={on.move()} on.close={@is_open = false}/> }
+}
+
+pub fn describe(booking: ShownBooking) -> Text {
   "{booking.machine} on {day_text(booking.day)}, {booking.period.text()}"
 }
 
@@ -100,6 +110,7 @@ pub view BookingDialog(booking: ShownBooking, is_supervisor: Bool, on.close) {
     if is_supervisor { <StudentSummary booking={booking}/> }
     <footer class="row">
       if booking.stage != :over {
+        if is_supervisor { <MoveButton booking={booking} on.move={on.close()}/> }
         <CancelButton booking={booking} is_supervisor={is_supervisor}/>
       }
       <button class="small end" autofocus on.click={on.close()}>"Close"</button>

@@ -1,5 +1,7 @@
-// What a student has lost or been given. Each stays above every screen until it's dismissed.
+// What a student has lost, been given or been moved to. Each stays above every screen until it's
+// dismissed.
 import icons { Icon }
+import ../../share/headline { Headline }
 import ../../share/shop_time { day_text }
 import ../../src/notices { ShownNotice }
 
@@ -16,12 +18,8 @@ pub view NoticeList(unread: [ShownNotice]) {
   }
   for notice in unread {
     booking = "{notice.machine} on {day_text(notice.day)}, {notice.period.text()}"
-    is_good = notice.headline is :has_place
-    <div
-      class={if is_good { "alert success good-news" } else { "alert warning lost-booking" }}
-      role="status"
-    >
-      <Icon name={if is_good { icons.party_popper } else { icons.calendar_x }}/>
+    <div class={class_of(notice.headline)} role="status">
+      <Icon name={icon_of(notice.headline)}/>
       <div class="row">
         <p><strong>"{notice.headline.label}: {booking}."</strong>" {notice.reason}"</p>
         <button
@@ -33,5 +31,19 @@ pub view NoticeList(unread: [ShownNotice]) {
         </button>
       </div>
     </div>
+  }
+}
+
+table class_of(headline: Headline) -> Literal {
+  :has_place => "alert success good-news"
+  :moved or :moved_since => "alert moved"
+  else => "alert warning lost-booking"
+}
+
+fn icon_of(headline: Headline) -> icons.Drawing {
+  match headline {
+    :has_place => icons.party_popper
+    :moved | :moved_since => icons.arrow_right_left
+    else => icons.calendar_x
   }
 }
