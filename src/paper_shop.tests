@@ -207,6 +207,40 @@ pub fn PaperShop.rate(edit self, student: Int, kind: Int, points: Int) -> Bool {
   true
 }
 
+// The machines that a booking could be moved to.
+pub fn PaperShop.destinations(self, line: Line) -> List<Int> {
+  left = line.span.times().filter(time => time >= @now)
+  [0, 1, 2, 3].filter(machine => {
+    not left.is_empty()
+      and machine != line.machine
+      and machine / 2 == line.machine / 2
+      and @works_from[machine] <= line.span.from / 48
+      and not @lines.any(it => it.machine == machine and left.any(time => it.span.has(time)))
+  })
+}
+
+pub fn PaperShop.may_move(self, line: Line, machine: Int, sender: Int?) -> Bool {
+  is_allowed = if sender is some(number) {
+    @people[number].is_supervisor and not @people[number].is_disabled
+  } else {
+    true
+  }
+
+  is_allowed and @destinations(line).has(machine)
+}
+
+// `rest_id` is only used if some of the booking is over.
+pub fn PaperShop.move(edit self, line: Line, machine: Int, rest_id: Str, notice_id: Str) {
+  @end(line, is_told: false)
+  if line.span.from < @now {
+    @lines.push(Line { ..line, id: rest_id, machine, span: Span { ..line.span, from: @now } })
+  } else {
+    @lines.push(Line { ..line, machine })
+  }
+
+  @people[line.student].notices.push(notice_id)
+}
+
 pub fn PaperShop.take_out(edit self, machine: Int, back_on: Int) -> Bool {
   if back_on <= @now / 48 { return false }
   @works_from[machine] = back_on

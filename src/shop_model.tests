@@ -10,6 +10,7 @@ import ./account { joined, signed_in }
 import ./bookings { ShownBooking }
 import ./machines { Details }
 import ./main { play }
+import ./moves
 import ./notices
 import ./paper_shop { Line, PaperShop, Person, Span, Watch, Wish, never_back }
 import ./people
@@ -25,6 +26,7 @@ import ./timetable
 type Three = Int where 0 <= it <= 2
 type Four = Int where 0 <= it <= 3
 type Six = Int where 0 <= it <= 5
+type Eight = Int where 0 <= it <= 7
 
 // Only six half hours of each day are used, so that steps often meet. `number` counts from March 1.
 table Day     | number: Int | first_slot: Int {
@@ -44,6 +46,8 @@ data Hours { start: Six, extra_slots: Six }
 type Step =
   | reserve(student: Three, machine: Four, day: Day, start: Six, extra_slots: Three)
   | cancel(which: Six, sender: Three?)
+  | move(which: Six, machine: Four, sender: Three?)
+  | move_over(which: Eight)  // to the other machine of its kind
   | wait(student: Three, machine: Four, is_any: Bool, day: Day, start: Six, extra_slots: Three)
   | withdraw(which: Six, sender: Three?)
   | rate(student: Three, kind: Kind, level: Level)
@@ -113,6 +117,12 @@ fn Shops.ask_for(edit self, step: Step) {
       client = if sender is some(number) { @clients[number] } else { @admin }
       call = Server.bookings.cancel(date_of(line.span), line.id)
       send_expecting(client, call, @paper.cancel(line, sender.map(it => Int(it))))
+    }
+    :move(which, machine, sender) =>
+      @move(copy (@paper.lines.get(which) else return), machine, sender)
+    :move_over(which) => {
+      line = copy (@paper.lines.get(which) else return)
+      @move(line, line.machine / 2 * 2 + 1 - line.machine % 2, none)
     }
     :wait(student, machine, is_any, day, first, extra_slots) =>
       @join(student, machine, is_any, day.span(Hours { start: first, extra_slots }))
@@ -207,6 +217,29 @@ fn Shops.reserve(edit self, student: Int, machine: Int, span: Span) {
   line =
     @paper.offer(student, machine, span) else return send_expecting(@clients[student], call, false)
   @paper.reserve(Line { ..line, id: @clients[student].send(call) })
+}
+
+fn Shops.move(edit self, line: Line, machine: Int, sender: Three?) {
+  (day, student) = (date_of(line.span), copy @clients[line.student])
+  offered = @admin.send(Server.moves.offer(day, line.id))?.destinations else []
+  expect offered.map(it => it.name.to_int() else never) == @paper.destinations(line)
+
+  client = copy if sender is some(number) { @clients[number] } else { @admin }
+  call = Server.moves.move(day, line.id, @machine_ids[machine])
+  if not @paper.may_move(line, machine, sender.map(it => Int(it))) {
+    return send_expecting(client, call, false)
+  }
+
+  id = client.send(call)
+  giving = student.send(Server.notices.mine()).filter(it => {
+    it.headline is :moved | :has_place and span_of(it.day, it.period).has(line.span.to - 1)
+  })
+
+  // No notice still gives them the old machine, and one new one gives them the new.
+  expect giving.filter(it => it.machine == "{line.machine}").is_empty()
+  moved = giving.filter(it => not @paper.people[line.student].notices.has(it.id))
+  expect moved.map(it => copy it.machine) == ["{machine}"]
+  @paper.move(line, machine, id, moved[0].id)
 }
 
 fn Shops.join(edit self, student: Int, machine: Int, is_any: Bool, span: Span) {
@@ -335,6 +368,12 @@ fn Shops.compare_own(self, student: Int) {
   expect progress.upcoming.map(it => @line_of(it)) == own.filter(line => line.span.to > @paper.now)
   expect client.send(Server.notices.mine()).map(it => copy it.id).sorted()
     == person.notices.sorted()
+  for notice in client.send(Server.notices.mine()) {
+    if notice.headline is not :moved { continue }
+    held = own.filter(line => "{line.machine}" == notice.machine)
+    expect span_of(notice.day, notice.period).times().all(time => held.any(it => it.span.has(time)))
+  }
+
   expect client.send(Server.requests.mine())
     == @requests_on_paper(wish => wish.student == student).sorted_by(it => (it.day, it.period.from))
   for kind, skill in progress.skills {
@@ -366,23 +405,26 @@ fn Shops.compare_mail(self, before: PaperShop, since: Checkpoint) {
     gained = before.wishes.count(
       wish => wish.student == student and @paper.lines.any(it => it.id == wish.id)
     )
+    moved = told.count(id => not id.ends_with("-request")) - lost
     listed = since.outgoing_calls("MAIL {names[student]}@example.com")
       .map(mail => { count_lines(mail.body) })
 
     if told.is_empty() {
       expect listed.is_empty()
     } else {
-      expect listed == [(lost, told.size - lost - gained, gained)]
+      expect listed == [(lost, told.size - lost - gained - moved, gained, moved)]
     }
   }
 }
 
-// How many bookings a mail says were canceled, how many requests closed, and how many places given.
-fn count_lines(body: Str) -> (Int, Int, Int) {
+// How many bookings a mail says were canceled, how many requests closed, how many places given, and
+// how many bookings moved.
+fn count_lines(body: Str) -> (Int, Int, Int, Int) {
   (
     body.lines().count(line => line.starts_with("Canceled: ")),
     body.lines().count(line => line.starts_with("Request closed: ")),
     body.lines().count(line => line.starts_with("You have a place: ")),
+    body.lines().count(line => line.starts_with("You have a new machine: ")),
   )
 }
 
@@ -463,10 +505,13 @@ test "they agree through a night that has every kind of step" with scenarios {
     :toggle_role(1),
     :rate(1, :mill, :beginner),
     :cancel(0, 1),
+    :move(3, 0, 1),
     :toggle_role(1),
+    :move(3, 1, 1),
     :take_out(2, :next_monday),
     :dismiss(0),
     :pass(2),
+    :move_over(5),
     :change_shift(2, Hours { start: 0, extra_slots: 5 }, 4),
     :reserve(1, 3, :tuesday, 0, 2),
     :reserve(0, 0, :tuesday, 1, 2),
@@ -496,6 +541,20 @@ test "they agree on any two sign-offs while bookings are under way" (
     :rate(student, kind, first),
     :pass(extra_half_hours),
     :rate(student, kind, second),
+  ])
+}
+
+// Bo's booking begins at 9:00 pm and ends at 10:30, and the other mill is idle.
+test "they agree on two moves of a booking, whenever they come and whatever follows"
+    with scenarios {
+  set_time_limit(120s)
+  compare_through([
+    :pass(each(0, 1)),
+    :move_over(1),
+    each(Step.pass(0), Step.rate(1, :mill, :practiced), Step.rate(1, :mill, :beginner)),
+    :move_over(each(5, 6)),
+    :pass(0),
+    each(Step.retire(2), Step.retire(3)),
   ])
 }
 
@@ -555,6 +614,8 @@ test "they agree on each kind of change that books or closes a request" with sce
     Step.cancel(1, none),
     Step.cancel(2, 2),
     Step.cancel(5, 2),
+    Step.move_over(1),
+    Step.move_over(5),
     Step.rate(0, :lathe, :practiced),
     Step.rate(1, :lathe, :beginner),
     Step.rate(2, :lathe, :unrated),
