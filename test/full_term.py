@@ -137,6 +137,16 @@ def read_everything(admin, student, days):
     assert len(admin.call("students/list")) == MACHINES + CROWD
 
 
+# Moves all of a student's last day, on which the crowd is waiting, to an idle machine.
+def move_bookings(admin, student, idle, day):
+    theirs = [it for it in student.call("students/my_progress")["upcoming"] if it["day"] == day]
+    for booking in theirs:
+        offer = admin.call("moves/offer", day=day, id=booking["id"])
+        assert [machine["id"] for machine in offer["destinations"]] == idle
+        admin.call("moves/move", day=day, id=booking["id"], machine_id=idle[0], reason="x" * 80)
+    assert len(student.call("notices/mine")) == len(theirs) == (CLOSES - OPENS) // 2
+
+
 def decide_everything(log, admin, students, machines, days):
     keen, half_hours = students[0], len(days) * (CLOSES - OPENS)
     assert rate(admin, keen, "practiced")["kept"] == half_hours
@@ -151,6 +161,7 @@ def decide_everything(log, admin, students, machines, days):
     assert keen.call("notices/mine") == []
 
     rate(admin, students[1], "unrated")
+    move_bookings(admin, students[4], machines[:2], days[-1])
     retiring = admin.call("machines/status_change", id=machines[2], to="retired")
     admin.call("machines/set_status", seen=retiring)
     admin.call("people/set_disabled", id=students[3].id, is_disabled=True)
