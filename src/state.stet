@@ -30,8 +30,8 @@ pub data Machine { name: MachineName, model: Caption, kind: Kind, status: Status
 
 pub type News = canceled | request_closed | booked(booking_id: Text) | moved(booking_id: Text)
 
-// What a student is told of a booking that they've lost or that has been moved, or of what became of
-// a request.
+// What a student is told of a booking that they've lost or that has been moved, or of what became
+// of a request.
 pub data Notice {
   day: Date,
   period: Period,

@@ -74,7 +74,9 @@ view MoveButton(booking: ShownBooking, on.move) {
   <button class="small" aria-label="Move {describe(booking)}" on.click={@is_open = true}>
     "Move booking"
   </button>
-  if @is_open { <MoveDialog booking={booking} on.move={on.move()} on.close={@is_open = false}/> }
+  if @is_open {
+    <MoveDialog booking={booking} on.move={on.move()} on.close={@is_open = false}/>
+  }
 }
 
 pub fn describe(booking: ShownBooking) -> Text {

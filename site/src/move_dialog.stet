@@ -32,6 +32,7 @@ view MoveForm(booking: ShownBooking, offer: Offer, on.move, on.close) {
     await on.move()
   }
 
+  // allow(unchecked-edit): the form suggests the first machine, and holds nothing that's saved.
   <form data-never-store="" on.submit={await move_to_chosen(form)}>
     if offer.destinations.is_empty() {
       <p class="alert">

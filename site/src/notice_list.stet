@@ -35,9 +35,9 @@ pub view NoticeList(unread: [ShownNotice]) {
 }
 
 table class_of(headline: Headline) -> Literal {
-  :has_place => "alert success good-news"
+  :has_place             => "alert success good-news"
   :moved or :moved_since => "alert moved"
-  else => "alert warning lost-booking"
+  else                   => "alert warning lost-booking"
 }
 
 fn icon_of(headline: Headline) -> icons.Drawing {

@@ -28,7 +28,11 @@ pub view OwnRequests(waiting: [ShownRequest], shows_days: Bool) {
 
 fn lack_text(request: ShownRequest) -> Str {
   if not request.lacks_machine { return "Waiting for supervision" }
-  if request.lacks_attention { "Waiting for a machine and supervision" } else { "Waiting for a machine" }
+  if request.lacks_attention {
+    "Waiting for a machine and supervision"
+  } else {
+    "Waiting for a machine"
+  }
 }
 
 fn older_text(count: Int) -> Text {
