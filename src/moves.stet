@@ -1,13 +1,12 @@
 // A supervisor moves a booking to another machine of its kind.
 import calls
 import time { Date }
-import server/backend { Now, Staff, Tx, User }
+import server/backend { Now, Staff, Tx }
 import ../share/shop_time { Period, ShopTime }
-import ./access
 import ./account
 import ./machines
 import ./notices
-import ./sheet { Booking }
+import ./sheet { Booking, Sheet }
 import ./state { Caption, Entry, Machine, State }
 
 pub data Destination { key id: Text, name: Text, model: Text }
@@ -35,6 +34,11 @@ export query offer(_: Staff, db: State, moment: Now, day: Date, id: Text) -> Off
 }
 
 fn why_unfit(booking: Booking, day: Date, machine_id: Str, machine: Machine) -> Text? {
+  claim (result is none)
+    == (machine_id != booking.machine_id
+      and machine.kind == booking.kind
+      and machine.status.works_on(day))
+
   if machine_id == booking.machine_id { return "That booking is already on {machine.name}." }
   if machine.kind != booking.kind { return "{machine.name} isn't a {booking.kind.name}." }
   if not machine.status.works_on(day) { return "{machine.name} is out of service." }
@@ -44,7 +48,7 @@ fn why_unfit(booking: Booking, day: Date, machine_id: Str, machine: Machine) -> 
 // Moves what's left of a booking, and returns its id, which is new if any of the booking is over.
 // `reason` is for the student.
 export mutation move(
-  staff: Staff,
+  _: Staff,
   edit db: State,
   edit tx: Tx,
   day: Date,
@@ -52,7 +56,23 @@ export mutation move(
   machine_id: Text,
   reason: Caption = "",
 ) -> Text {
-  booking = access.booking(db, User.of_staff(staff), day, id)
+  spec began = (old db).shop_time((old tx).now)
+  claim succeeds == may_move(old db, began, day, id, machine_id)
+
+  // It's on the machine that was asked for, and its student has a new notice of that.
+  claim if succeeds {
+    (old db).booking(day, id) is some(was)
+      and db.booking(day, result) is some(moved)
+      and moved.is_move_of(was, began.slots_over(day))
+      and moved.machine_id == machine_id
+      and is_announced(old db, db, Entry { day, id: result, booking: moved })
+  }
+
+  claim if succeeds and (old db).booking(day, id) is some(was) {
+    is_harmless(old db, db, was.student_id)
+  }
+
+  booking = db.booking(day, id) else fail calls.not_found("That booking is no longer on the sheet.")
   now = db.shop_time(tx.now)
   if now.is_after(day, booking.period) { fail calls.invalid("That booking is already over.") }
   machine = machines.find(db, machine_id)
@@ -77,4 +97,54 @@ fn unused_id(db: State, edit tx: Tx, day: Date) -> Text {
   id = tx.new_id()
   if db.booking(day, id) is not none { panic("a new id has never been used") }
   id
+}
+
+// The booking isn't over, and the machine is another of its kind that's in service that day, and
+// that nobody has in the time that's left. Attention doesn't come into it.
+spec fn may_move(db: State, now: ShopTime, day: Date, id: Text, machine_id: Text) -> Bool {
+  booking = db.booking(day, id) else return false
+  machine = db.machines.row(machine_id) else return false
+  not now.is_after(day, booking.period)
+    and machine_id != booking.machine_id
+    and machine.kind == booking.kind
+    and machine.status.works_on(day)
+    and every _, other in db.sheet(day).bookings {
+      other.machine_id != machine_id
+        or other.period.to <= now.slots_over(day)
+        or not other.period.overlaps(booking.period)
+    }
+}
+
+spec fn is_announced(before: State, after: State, moved: Entry) -> Bool {
+  any key: (Text, Text) {
+    key.0 == moved.booking.student_id
+      and before.notices.row(key) is none
+      and after.notices.row(key) is some(notice)
+      and (notice.day, notice.period) == (moved.day, moved.booking.period)
+      and after.machines.row(moved.booking.machine_id)?.name == notice.machine
+      and notice.news == :moved(moved.id)
+      and not notice.is_superseded
+  }
+}
+
+// Everyone has a machine in just the half hours that they did, and nobody else's booking is
+// altered. This is worded without the helpers that make the move.
+spec fn is_harmless(before: State, after: State, student_id: Text) -> Bool {
+  every day: Date {
+    (every id, was in before.sheet(day).bookings {
+      was.student_id == student_id or after.booking(day, id) == was
+    })
+      and every anyone: Text {
+        every slot: Int {
+          has_machine(after.sheet(day), anyone, slot)
+            == has_machine(before.sheet(day), anyone, slot)
+        }
+      }
+  }
+}
+
+spec fn has_machine(sheet: Sheet, student_id: Text, slot: Int) -> Bool {
+  any _, it in sheet.bookings {
+    it.student_id == student_id and it.period.from <= slot < it.period.to
+  }
 }

@@ -93,6 +93,11 @@ pub fn tell_of_move(edit db: State, notice_id: Text, moved: Entry, reason: Str) 
 // Marks each notice that gave the student the machine that they're leaving. This goes by the
 // machine and the time, since a booking that was cut in two goes on under another id.
 pub fn supersede(edit db: State, day: Date, leaving: Booking) {
+  claim identical(db, State { ..old db, notices: db.notices })
+  claim every key: (Text, Text) {
+    (db.notices.row(key) is none) == ((old db).notices.row(key) is none)
+  }
+
   for (key, notice) in db.notices.all().under(leaving.student_id).to_list() {
     if notice.day == day
         and notice.period.overlaps(leaving.period)

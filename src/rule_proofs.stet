@@ -42,6 +42,7 @@ pub fn settle_waiting_list(
   proof grants_add_fairly(before, decided, after, clock, latest, tx.user_id)
   proof grants_edit_nothing(before, decided, after, clock, latest, tx.user_id, is_supervisor)
   proof grants_suit_shop(before, decided, after, clock, latest)
+  proof grants_move_nothing(before, decided, after, clock, latest, is_supervisor)
 }
 
 // ## The rules, said of every row
@@ -151,7 +152,12 @@ spec fn tells_losses(before: State, after: State, clock: ShopTime, user_id: Text
   }
 }
 
-pub spec fn moves_fairly(before: State, after: State, clock: ShopTime, is_supervisor: Bool) -> Bool {
+pub spec fn moves_fairly(
+  before: State,
+  after: State,
+  clock: ShopTime,
+  is_supervisor: Bool,
+) -> Bool {
   every day: Date {
     every id, now in after.sheet(day).bookings {
       if is_moved(before, clock, day, before.booking(day, id), now) {
@@ -165,7 +171,9 @@ pub spec fn moves_fairly(before: State, after: State, clock: ShopTime, is_superv
 }
 
 spec fn is_newly_told(before: State, after: State, student_id: Text) -> Bool {
-  any id: Text { after.has_told(student_id, id) and not before.has_told(student_id, id) }
+  any key: (Text, Text) {
+    key.0 == student_id and before.notices.row(key) is none and after.notices.row(key) is not none
+  }
 }
 
 pub spec fn clears_machines(before: State, after: State, clock: ShopTime) -> Bool {
@@ -341,6 +349,33 @@ proof fn grants_suit_shop(
   prove every day: Date {
     every id, added in after.sheet(day).bookings {
       decided.booking(day, id) == added or works(after, added.machine_id, day)
+    }
+  }
+}
+
+proof fn grants_move_nothing(
+  before: State,
+  decided: State,
+  after: State,
+  clock: ShopTime,
+  latest: ShopTime,
+  is_supervisor: Bool,
+) {
+  require has_same_decisions(decided, after) and only_grants(before, decided, after, latest)
+  require clock <= latest
+  require every key: (Text, Text) {
+    decided.notices.row(key) is none or after.notices.row(key) is not none
+  }
+
+  claim if moves_fairly(before, decided, clock, is_supervisor) {
+    moves_fairly(before, after, clock, is_supervisor)
+  }
+
+  // The list only books what hasn't begun, which can't be the rest of anything.
+  prove every day: Date {
+    every id, added in after.sheet(day).bookings {
+      decided.booking(day, id) == added
+        or not is_moved(before, clock, day, before.booking(day, id), added)
     }
   }
 }

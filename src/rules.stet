@@ -389,6 +389,7 @@ pub proof fn rerating_keeps_rules(before: State, after: State, rerating: Reratin
   claim adds_fairly(before, after, clock)
   claim keeps_places(before, after) and keeps_past(before, after, clock)
   claim keeps_points(before, after, clock)
+  claim moves_fairly(before, after, clock, false)
   claim every day: Date {
     every id, was in before.sheet(day).bookings {
       after.sheet(day).bookings.get(id)?.period == was.period
