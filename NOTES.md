@@ -82,4 +82,4 @@ Moving a booking
 - It keeps its student, its period and its points, even if the student has been promoted since it began. It needs no spare attention, and the waiting list can have the old machine at once.
 - If any of it is over, that part stays on the old machine, and the rest goes on as a second booking. The new machine only has to be free for the rest.
 - Each move gives its student one notice and one mail, with both machines, the time that moved and the reason. That includes a supervisor who moves a booking of their own.
-- An earlier notice that gave them the old machine then says that they had a place there, and that it has since been moved. It isn't mailed again, but a mail that's still waiting says the same. A move's notice and waiting mail also say so once the booking is canceled or ended early.
+- An earlier notice that gave them the old machine then says that they had a place there, and that it has since been moved. It isn't mailed again, but a mail that's still waiting says the same. Once a moved booking is canceled or ended early, the last move's notice and waiting mail say that instead.

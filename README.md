@@ -1,6 +1,6 @@
 # Watchful Eye
 
-A booking sheet for a university machine shop, where the limit is the supervisor's attention and not the machines. The supervisor lists the lathes and mills, posts shifts with a number of attention points, and rates each student on each kind of machine. A beginner takes 3 points, an improving student 2 and a practiced student 1. Students reserve from a sheet that shows which free machines also have enough supervision. Where there's no room they can join a waiting list, which books them as soon as there is. The supervisor sees the load through each shift, and signs students off from the same sheet.
+A booking sheet for a university machine shop, where the limit is the supervisor's attention and not the machines. The supervisor lists the lathes and mills, posts shifts with a number of attention points, and rates each student on each kind of machine. A beginner takes 3 points, an improving student 2 and a practiced student 1. Students reserve from a sheet that shows which free machines also have enough supervision. Where there's no room they can join a waiting list, which books them as soon as there is. The supervisor sees the load through each shift, and from the same sheet signs students off, or moves them to another machine.
 
     ADMIN_EMAIL=you@example.com ADMIN_PASSWORD=… stet run --watch    # needs Node 22.15 or later
 
@@ -17,11 +17,12 @@ NOTES.md has the shop's rules.
 ## What's proved, and what's tested
 `stet prove` proves these of every change that any route or job can make. Each is also checked as the server runs, and a change that broke one wouldn't be saved.
 - The attention booked at any moment never exceeds the shift's points for that moment, and nobody is booked outside a shift. Shifts never overlap. No machine has two students at once, and no student two machines.
-- A new booking takes the points of its student's rating on that kind of machine. Only a new rating changes them, and once the booking has begun they can only rise.
+- A new booking takes the points of its student's rating on that kind of machine, unless it's the rest of one that was moved. Only a new rating changes them, and once the booking has begun they can only rise.
 - A new rating reaches that student's future bookings on that kind, on every day, and one that's under way at too few points. It leaves every other booking alone. It only ends one that would take more points than its shift can spare, or whose kind they're no longer rated on.
 - Only a supervisor can change a rating, and never their own. Only a supervisor can change the machines, the shifts or the time zone.
-- A student reserves, waits and cancels only for themselves. A request is never edited, and a booking is never moved, lengthened or handed on. A new rating may cut one in two at the present, and its rest goes on with the same student, machine and end.
-- Apart from that, someone else's change books a student only for a request of theirs that hasn't begun, with its period and a machine that it asked for. The request then leaves the list, and they're left a notice.
+- A student reserves, waits and cancels only for themselves. A request is never edited, and a booking is never moved to another time, lengthened or handed on. A new rating may cut one in two at the present, and its rest goes on with the same student, machine and end.
+- Only a supervisor can move a booking, or the rest of one that's under way, to another machine. That machine is of its kind and in service that day. The booking keeps its student, its time and its points, and the student is left a new notice.
+- Apart from those, someone else's change books a student only for a request of theirs that hasn't begun, with its period and a machine that it asked for. The request then leaves the list, and they're left a notice.
 - A machine that's out of service gets no new booking for those days, and keeps none there that isn't over.
 - A half hour that's over can't be reserved, and what was booked in it never changes. Nor do its points, while it stays in its shift. Once the sheet has a booking that has begun, no change turns the shop's clock back. None puts it forward into or past a booking.
 - A student who loses any part of a booking, or a request that hasn't lapsed, to someone else's change is left a notice, which only they can dismiss.
@@ -30,6 +31,7 @@ It also proves these, for all inputs:
 - Every future booking takes the points of its student's present rating, and one that's under way takes at least those. That's true of a new shop, and stays true through every change and as time passes.
 - Reserving succeeds exactly when a student is rated on the machine, it's in service, the time isn't over and lies in a shift, both are free, and the attention fits. It saves the booking that was asked for, changes no other, and withdraws just their requests that overlap it.
 - Canceling a booking succeeds exactly when it isn't over, and the caller is its student or a supervisor. It keeps just the half hours that are over, and changes no other booking.
+- A supervisor's move succeeds exactly when the booking isn't over, and the machine is another of its kind that's in service that day and free for what's left. It needs no spare attention. What's left is then on that machine, and its student has a new notice with that machine and time. Everyone has a machine in just the half hours that they did, and nobody else's booking is altered.
 - No request is waiting that its student could reserve. That's true of a shop with none, and stays true through every change and as time passes.
 - The list only adds bookings, and alters none. At its turn a request is booked exactly when its student is neither disabled nor a supervisor, and could reserve it. No older one of that day fits then. One that isn't booked stays, unless it has lapsed, or there's one of the reasons to close it that NOTES.md gives.
 - Joining the list saves the request or the booking that was asked for. Withdrawing a request succeeds exactly when it hasn't lapsed, and the caller is its student or a supervisor.
@@ -42,20 +44,21 @@ It also proves these, for all inputs:
 
 The proofs stop here:
 - They trust Stet's store and sign-in, and say nothing of a request that panics. They're about this build's changes, and not rows that another release saved.
-- What's said above of reserving, canceling, a sign-off and a changed shift is about that step itself. The list may then add bookings and notices in the same change.
+- What's said above of reserving, canceling, moving, a sign-off and a changed shift is about that step itself. The list may then add bookings and notices in the same change.
 - Finding the days whose sheets a student's change has edited, and so which requests get a turn, is only tested. "Older" goes by the order of the store's ids.
 - "Over" and "future" go by the shop's clock. Reading it from the time zone is only tested, as is that it waits when daylight saving time ends. Nothing stops it going back if the server's own clock is set back.
 - When a supervisor's other requests are accepted is only tested. So are weekly repeats, that a shift that's over can't be changed, which bookings go with a canceled shift or a disabled account, that a changed shift gets the points that were asked for, what a decision says first that it will do, and what a notice says.
-- When a student may join the list is only tested, including the limit of five. So is which machine "any" gets, and what a request says that it lacks or has ahead of it.
+- When a student may join the list is only tested, including the limit of five. So is which machine "any" gets, and what a request says that it's waiting for or has ahead of it.
+- Which machines a move's dialog offers is only tested. So is that its notice gives the old machine and the reason, and that earlier notices stop giving the old machine.
 
-Everything else is only tested too. That includes the mail and that a change sends each student just one, all that the page shows and when the sheet changes day, that a visitor sees nothing, and that a student isn't told who else has booked or is waiting, whose place they got, or anyone's address. The tests cover races, lost replies and crashes. They compare the server and its mail with plain lists over generated steps, which wait for places, change shifts, machines, ratings, accounts and the time zone, and pass midnight. test/full_term.py times the built server with twelve machines booked solid for a term, and 500 requests waiting. Students see the total load, so someone who can see who is at a machine may work out that person's points.
+Everything else is only tested too. That includes the mail and that a change sends each student just one, all that the page shows and when the sheet changes day, that a visitor sees nothing, and that a student isn't told who else has booked or is waiting, whose place they got, or anyone's address. The tests cover races, lost replies and crashes. They compare the server and its mail with plain lists over generated steps, which wait for places, move bookings, change shifts, machines, ratings, accounts and the time zone, and pass midnight. test/full_term.py times the built server with twelve machines booked solid for a term, and 500 requests waiting. Students see the total load, so someone who can see who is at a machine may work out that person's points.
 
     stet prove --thorough
     stet test --thorough --scripts    # needs Chromium and Python 3
     stet accept                       # records the saved types, after they change
 
 ## Reading the code
-Start with src/sheet.stet, which is one day's shifts and bookings, and holds the rules about attention. src/rerating.stet is what a change of rating does to it, and src/waiting_list.stet is what the list does at the end of each change. src/state.stet and src/rules.stet have what's saved and how it may change, src/shop_clock.stet says what's over, and src/access.stet says who may see what. Most other files in src/ export what the screens in site/src/ call, and share/ has what both sides use.
+Start with src/sheet.stet, which is one day's shifts and bookings, and holds the rules about attention. src/rerating.stet is what a change of rating does to it, src/moves.stet moves a booking to another machine, and src/waiting_list.stet is what the list does at the end of each change. src/state.stet and src/rules.stet have what's saved and how it may change, src/shop_clock.stet says what's over, and src/access.stet says who may see what. Most other files in src/ export what the screens in site/src/ call, and share/ has what both sides use.
 
 The page uses Stet's look, data tables, dialogs, menus, toasts, tooltips and icons. Three parts that might have fit were left out:
 - extra/data_table, for the sheet itself. A booking spans several columns under a chart, and there's nothing to sort. A student's few requests are a list, like their bookings.
