@@ -15,43 +15,47 @@ NOTES.md has the shop's rules.
 - **A long waiting list slows changes down.** A supervisor's change looks at every request, and a student's booking or cancellation at those of its day. With 2,750 requests for a machine that's taken, that added about 15 ms. In the worst case that we could build, 2,500 that each miss only in the last half hour of a full day, it added a second.
 
 ## What's proved, and what's tested
-`stet prove` proves these of every change that any route or job can make. Each is also checked as the server runs, and a change that broke one wouldn't be saved.
+`stet prove` proves these of every change that the server can make. Each is also checked as it runs, and a change that broke one wouldn't be saved.
 - The attention booked at any moment never exceeds the shift's points for that moment, and nobody is booked outside a shift. Shifts never overlap. No machine has two students at once, and no student two machines.
 - A new booking takes the points of its student's rating on that kind of machine, unless it's the rest of one that was moved. Only a new rating changes them, and once the booking has begun they can only rise.
 - A new rating reaches that student's future bookings on that kind, on every day, and one that's under way at too few points. It leaves every other booking alone. It only ends one that would take more points than its shift can spare, or whose kind they're no longer rated on.
 - Only a supervisor can change a rating, and never their own. Only a supervisor can change the machines, the shifts or the time zone.
-- A student reserves, waits and cancels only for themselves. A request is never edited, and a booking is never moved to another time, lengthened or handed on. A new rating may cut one in two at the present, and its rest goes on with the same student, machine and end.
+- A student reserves, waits and cancels only for themselves. A request for a place on the waiting list is never edited. A booking is never moved to another time, lengthened or handed on, though a new rating or a move may cut one in two at the present half hour.
 - Only a supervisor can move a booking, or the rest of one that's under way, to another machine. That machine is of its kind and in service that day. The booking keeps its student, its time and its points, and the student is left a new notice.
-- Apart from those, someone else's change books a student only for a request of theirs that hasn't begun, with its period and a machine that it asked for. The request then leaves the list, and they're left a notice.
+- The waiting list books a student only for a request of theirs that hasn't begun, for its period and on a machine that it asked for. The request then leaves the list, and they're left a notice. Nobody else can book a student more time.
 - A machine that's out of service gets no new booking for those days, and keeps none there that isn't over.
 - A half hour that's over can't be reserved, and what was booked in it never changes. Nor do its points, while it stays in its shift. Once the sheet has a booking that has begun, no change turns the shop's clock back. None puts it forward into or past a booking.
-- A student who loses any part of a booking, or a request that hasn't lapsed, to someone else's change is left a notice, which only they can dismiss.
+- A student who loses a request, or any part of a booking, to someone else's change is left a notice, which only they can dismiss. The exception is a request that lapses because its period has begun, even if a new time zone caused that.
 
 It also proves these, for all inputs:
 - Every future booking takes the points of its student's present rating, and one that's under way takes at least those. That's true of a new shop, and stays true through every change and as time passes.
-- Reserving succeeds exactly when a student is rated on the machine, it's in service, the time isn't over and lies in a shift, both are free, and the attention fits. It saves the booking that was asked for, changes no other, and withdraws just their requests that overlap it.
+- Reserving succeeds exactly when a student is rated on the machine, it's in service, the time isn't over and lies in a shift, both are free, and the attention fits. It saves the booking that was asked for, and changes no other. That it withdraws just their requests that overlap it is only tested.
 - Canceling a booking succeeds exactly when it isn't over, and the caller is its student or a supervisor. It keeps just the half hours that are over, and changes no other booking.
 - A supervisor's move succeeds exactly when the booking isn't over, and the machine is another of its kind that's in service that day and free for what's left. It needs no spare attention. What's left is then on that machine, and its student has a new notice with that machine and time. Everyone has a machine in just the half hours that they did, and nobody else's booking is altered.
-- No request is waiting that its student could reserve. That's true of a shop with none, and stays true through every change and as time passes.
-- The list only adds bookings, and alters none. At its turn a request is booked exactly when its student is neither disabled nor a supervisor, and could reserve it. No older one of that day fits then. One that isn't booked stays, unless it has lapsed, or there's one of the reasons to close it that NOTES.md gives.
-- Joining the list saves the request or the booking that was asked for. Withdrawing a request succeeds exactly when it hasn't lapsed, and the caller is its student or a supervisor.
-- The function that lists requests gives a student only their own.
+- Once the waiting list has run, nobody is waiting for a place that they could reserve, and time passing doesn't change that. That it runs after every change, and looks at each day that the change touched, is only tested.
+- The list alters no existing booking, and books no request ahead of an older one of that day that fits. At its turn, a request is booked exactly when its student could reserve it, and is neither disabled nor a supervisor. Otherwise it stays, unless it has lapsed, or there's one of the reasons to close it that NOTES.md gives.
+- Joining the list saves the request that was asked for, or else that booking. Withdrawing a request succeeds exactly when it hasn't lapsed, and the caller is its student or a supervisor.
+- A student's list of requests has only their own.
 - A sign-off that's accepted sets that one rating. From the present half hour on, its student then holds no machine of that kind without a rating, or at fewer points than it takes. If it's a promotion, each of that student's future bookings on that kind is kept, with fewer points.
-- A day's sheet takes a new or changed shift exactly when it overlaps no other, strands no booking and has the points for what's booked. Posting, changing or ending one leaves the sheet's other shifts and its bookings alone, and ending one keeps its earlier half hours.
-- A change to a shift gives one figure to all its half hours from the present on, and touches no booking or notice.
+- A day's sheet takes a new or changed shift exactly when it overlaps no other, leaves no booking outside a shift and has the points for what's booked. Posting, changing or ending one leaves the sheet's other shifts and its bookings alone, and ending one keeps its earlier half hours. A shift's bookings are canceled before it's ended.
+- A change to a shift gives the same points to all its half hours from the present on, and touches no booking or notice.
 - Dismissing several notices removes just those that were named, and only the caller's own.
-- The one function that opens a student's training card for a query or a mutation refuses everyone but that student and supervisors. Only the waiting list and the rules can also look inside one.
+- Only that student or a supervisor can look up a student's ratings and sign-offs. The waiting list and the checks above read them too.
 
 The proofs stop here:
-- They trust Stet's store and sign-in, and say nothing of a request that panics. They're about this build's changes, and not rows that another release saved.
-- What's said above of reserving, canceling, moving, a sign-off and a changed shift is about that step itself. The list may then add bookings and notices in the same change.
-- Finding the days whose sheets a student's change has edited, and so which requests get a turn, is only tested. "Older" goes by the order of the store's ids.
+- They trust Stet's store and sign-in, and say nothing of a call that panics. They're about this build's changes, and not data that another release saved. "Older" goes by the order of the store's ids.
+- What's said of reserving, canceling, moving, a sign-off and a changed shift is about that step itself. The list may then book or close requests, and leave notices, in the same change.
 - "Over" and "future" go by the shop's clock. Reading it from the time zone is only tested, as is that it waits when daylight saving time ends. Nothing stops it going back if the server's own clock is set back.
-- When a supervisor's other requests are accepted is only tested. So are weekly repeats, that a shift that's over can't be changed, which bookings go with a canceled shift or a disabled account, that a changed shift gets the points that were asked for, what a decision says first that it will do, and what a notice says.
-- When a student may join the list is only tested, including the limit of five. So is which machine "any" gets, and what a request says that it's waiting for or has ahead of it.
-- Which machines a move's dialog offers is only tested. So is that its notice gives the old machine and the reason, and that earlier notices stop giving the old machine.
+- It's proved that a notice is left, but not what it says, apart from a move's new machine and time. Nor is it proved that an earlier notice is put right when its booking is moved or canceled.
 
-Everything else is only tested too. That includes the mail and that a change sends each student just one, all that the page shows and when the sheet changes day, that a visitor sees nothing, and that a student isn't told who else has booked or is waiting, whose place they got, or anyone's address. The tests cover races, lost replies and crashes. They compare the server and its mail with plain lists over generated steps, which wait for places, move bookings, change shifts, machines, ratings, accounts and the time zone, and pass midnight. test/full_term.py times the built server with twelve machines booked solid for a term, and 500 requests waiting. Students see the total load, so someone who can see who is at a machine may work out that person's points.
+Everything else is only tested. That includes:
+- Who may do and see what: that only an admin makes someone a supervisor, that a visitor sees nothing, and that a student isn't told who else has booked or is waiting, whose place they got, or anyone's address. Students see the total load, so someone who can see who is at a machine may work out that person's points.
+- A supervisor's other decisions: when each is accepted, what it says first that it will do, weekly repeats, that a shift that's over can't be changed, that a changed shift gets the points that were asked for, and which bookings go with a canceled shift or a disabled account.
+- The waiting list: when a student may join it, the limit of five, which machine "any" gets, and what a request says that it's waiting for or has ahead of it.
+- The mail, and that a change sends each student just one.
+- All that the page shows, including which machines a move's dialog offers, and when the sheet changes day.
+
+The tests cover races, lost replies and crashes. They compare the server and its mail with plain lists over generated steps, which wait for places, move bookings, change shifts, machines, ratings, accounts and the time zone, and pass midnight. test/full_term.py times the built server with twelve machines booked solid for a term, and 500 requests waiting.
 
     stet prove --thorough
     stet test --thorough --scripts    # needs Chromium and Python 3
