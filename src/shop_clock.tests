@@ -1,11 +1,15 @@
+import calls { Seen }
 import test_tabs { css }
 import time { Date }
 import server/scenarios { kill, start, wait }
+import ../share/shop_time { Period }
+import ../share/skills { Points }
 import ./bookings
 import ./main { play }
 import ./shifts
 import ./students
-import ./test_shop { Shop, hours, march, open_shop, rate }
+import ./test_shop { Shop, hours, march, open_shop, post_shift, rate }
+import ./timetable
 
 test "the clock waits through the hour that's repeated when daylight saving time ends" {
   day = Date { year: 2027, month: 11, day: 7 }
@@ -96,5 +100,87 @@ test "the sheet says so for just as long as the clock waits" with scenarios, tes
     ]
     wait(70s)
     expect tab.count(css(".clock-waiting")) == 0
+  })
+}
+
+// ## Half hours that come back
+
+// It's 4:00 pm on Monday by the shop's clock, which is still on UTC. That's 11:00 am in New York,
+// and 8:00 am in Los Angeles. The supervisor has just posted a shift for today.
+fn new_shop(during: Period, points: Points) -> Shop {
+  shop = open_shop()
+  wait(7h)
+  post_shift(shop.supervisor, march(1), during, points)
+  shop
+}
+
+fn mondays_shifts(shop: Shop) -> List<(Period, List<Points>)> {
+  boards = shop.supervisor.send(Server.timetable.of_day(march(1))).boards
+  boards.map(it => (it.listed.shift.hours, copy it.listed.limits))
+}
+
+fn cancel_next_shift(shop: Shop) {
+  next = shop.next_shift()
+  closing = shop.supervisor.send(Server.shifts.closing(next.day, next.id)) else never
+  shop.supervisor.send(Server.shifts.cancel(Seen.of(closing), ""))
+}
+
+test "half hours that are no longer over have their shift's latest points" with scenarios {
+  play(() => {
+    (first, latest) = each((6, 3), (3, 6))
+    shop = new_shop(hours(13, 17), first)
+    shop.change_shift(hours(13, 17), latest)
+    shop.supervisor.send(Server.shifts.set_time_zone("America/Los_Angeles"))
+    expect shop.next_shift().limits == List.filled(8, latest)
+
+    (ann, bo) = (shop.student("ann", :beginner), shop.student("bo", :beginner))
+    _ = ann.send(shop.reserve("Lathe 1", hours(13, 15), march(1)))
+    second = shop.reserve("Lathe 2", hours(13, 15), march(1))
+    if latest == 6 {
+      _ = bo.send(second)
+    } else {
+      expect bo.send(second) fails e and e.message.contains("the supervisor has no points left")
+    }
+  })
+}
+
+test "a shift that was canceled doesn't come back with the clock" with scenarios {
+  play(() => {
+    shop = new_shop(hours(13, 17), 6)
+    cancel_next_shift(shop)
+    kill()
+    start([])
+    shop.supervisor.send(Server.shifts.set_time_zone("America/Los_Angeles"))
+    expect mondays_shifts(shop).is_empty()
+
+    (ann, reserving) =
+      (shop.student("ann", :beginner), shop.reserve("Lathe 1", hours(13, 15), march(1)))
+    expect ann.send(reserving) fails e
+      and e.message == "A booking has to fit within one of the supervisor's shifts."
+    post_shift(shop.supervisor, march(1), hours(13, 17), 6)
+    _ = ann.send(reserving)
+  })
+}
+
+test "half hours that are still over stay as they were, until another zone brings them back"
+    with scenarios {
+  play(() => {
+    shop = new_shop(hours(9, 17), 6)
+    is_canceled = each(false, true)
+    if is_canceled { cancel_next_shift(shop) } else { shop.change_shift(hours(9, 17), 3) }
+    shop.supervisor.send(Server.shifts.set_time_zone("America/New_York"))
+    morning: List<Points> = [6, 6, 6, 6]
+    if is_canceled {
+      expect mondays_shifts(shop) == [(hours(9, 11), morning)]
+    } else {
+      expect mondays_shifts(shop) == [(hours(9, 17), morning + List.filled(12, Points(3)))]
+    }
+
+    shop.supervisor.send(Server.shifts.set_time_zone("America/Los_Angeles"))
+    if is_canceled {
+      expect mondays_shifts(shop).is_empty()
+    } else {
+      expect mondays_shifts(shop) == [(hours(9, 17), List.filled(16, Points(3)))]
+    }
   })
 }
