@@ -15,11 +15,12 @@ pub data Line { id: Text, student: Int, machine: Int, span: Span, points: Int }
 // A request, which any of `machines` would meet.
 pub data Wish { id: Text, student: Int, machines: List<Int>, span: Span }
 
-// `points` has a figure for each half hour of the span.
-pub data Watch { span: Span, points: List<Int> }
+// `points` has a figure for each half hour of the span. `offered` is the last figure that the
+// supervisor gave, or none if they've canceled it.
+pub data Watch { span: Span, points: List<Int>, offered: Int? }
 
 pub fn Watch.new(span: Span, points: Int) -> Watch {
-  Watch { span, points: span.times().map(_ => points) }
+  Watch { span, points: span.times().map(_ => points), offered: points }
 }
 
 pub fn Watch.points_at(self, time: Int) -> Int { @points[time - @span.from] }
@@ -61,7 +62,15 @@ pub fn PaperShop.move_zone(edit self, half_hours_east: Int) -> Bool {
   if wall > @now and passed.times().any(time => @load(time) > 0) { return false }
   @wall = wall
   @now = if @lines.any(line => line.span.from <= @now) { max(@now, @wall) } else { @wall }
+  @shifts = @shifts.filter_map(shift => shift.as_of(@now))
   true
+}
+
+// What's over stays as it was, and the rest is as it was last offered.
+fn Watch.as_of(self, now: Int) -> Watch? {
+  points = @span.times().filter_map(time => if time < now { @points_at(time) } else { @offered })
+  if points.is_empty() { return none }
+  Watch { span: Span { ..@span, to: @span.from + points.size }, points, offered: @offered }
 }
 
 // ## Bookings
@@ -260,7 +269,7 @@ pub fn PaperShop.post(edit self, shift: Watch, weeks: Int) -> Bool {
   })
 
   if shift.span.to <= @now or spans.any(span => overlaps_any(span, @shifts)) { return false }
-  for span in spans { @shifts.push(Watch { span, points: shift.points }) }
+  for span in spans { @shifts.push(Watch { ..shift, span }) }
   true
 }
 
@@ -283,7 +292,7 @@ pub fn PaperShop.change(edit self, was: Watch, shift: Watch) -> Bool {
     if time < @now and was.span.has(time) { was.points_at(time) } else { shift.points_at(time) }
   })
 
-  @shifts[@shifts.find(was) else never] = Watch { span: shift.span, points }
+  @shifts[@shifts.find(was) else never] = Watch { ..shift, points }
   true
 }
 
@@ -291,10 +300,6 @@ pub fn PaperShop.call_off(edit self, shift: Watch) -> Bool {
   if shift.span.to <= @now { return false }
   @end_all(line => shift.span.holds(line.span))
   @shifts.retain(it => it != shift)
-  if shift.span.from < @now {
-    span = Span { ..shift.span, to: @now }
-    @shifts.push(Watch { span, points: span.times().map(time => shift.points_at(time)) })
-  }
-
+  if Watch { ..shift, offered: none }.as_of(@now) is some(past) { @shifts.push(past) }
   true
 }

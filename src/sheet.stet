@@ -8,19 +8,26 @@ import ../share/skills { Kind, Points }
 pub type ShiftTitle = Text where it.char_count() <= 60, "Keep the title to 60 characters."
 
 // `earlier_points` goes by slot, and has those that were over when the shift was last changed.
-// `points` is for all the others, so ask `points_at` about any one half hour.
+// `points` is for all the others, so ask `points_at` about any one half hour. A canceled shift has
+// only the `hours` that were over by then.
 pub data Shift {
   hours: Period,
   points: Points,
   title: ShiftTitle = "",
   earlier_points: List<Points> = [],
+  is_canceled: Bool = false,
 }
 
 pub fn Shift.points_at(self, slot: Int) -> Points { @earlier_points.get(slot) else @points }
 
+// Whether this half hour is as the supervisor last offered it.
+pub spec fn Shift.is_as_offered(self, slot: Int) -> Bool {
+  not @hours.has(slot) or (not @is_canceled and @points_at(slot) == @points)
+}
+
 // Returns `wanted`, except that this shift's half hours before `from` keep their points.
 pub fn Shift.changed_to(self, wanted: Shift, from: Slot) -> Shift {
-  claim result == Shift { ..wanted, earlier_points: result.earlier_points }
+  claim result == Shift { ..wanted, earlier_points: result.earlier_points, is_canceled: false }
   claim every slot: Slot {
     result.points_at(slot)
       == if @hours.from <= slot < min(@hours.to, from) { @points_at(slot) } else { wanted.points }
@@ -28,7 +35,7 @@ pub fn Shift.changed_to(self, wanted: Shift, from: Slot) -> Shift {
 
   earlier_points =
     List.filled_by(from, slot => if @hours.has(slot) { @points_at(slot) } else { wanted.points })
-  Shift { ..wanted, earlier_points }
+  Shift { ..wanted, earlier_points, is_canceled: false }
 }
 
 // `points` is how much attention it takes, for as long as it lasts.
@@ -441,7 +448,7 @@ pub fn Sheet.with_shift_ended(self, id: Str, slot: Slot) -> Sheet fails ShiftPro
   claim if succeeds {
     if @shifts.get(id) is some(was) and was.hours.from < slot {
       result.shifts.get(id) is some(kept)
-        and kept == Shift { ..was, hours: kept.hours }
+        and kept == Shift { ..was, hours: kept.hours, is_canceled: true }
         and kept.hours.from == was.hours.from
         and kept.hours.to == min(was.hours.to, slot)
     } else {
@@ -452,7 +459,7 @@ pub fn Sheet.with_shift_ended(self, id: Str, slot: Slot) -> Sheet fails ShiftPro
   shift = @shifts.get(id) else return self
   if shift.hours.from < slot {
     hours = Period { from: shift.hours.from, to: min(slot, shift.hours.to) }
-    return @with_shift(id, Shift { ..shift, hours })
+    return @with_shift(id, Shift { ..shift, hours, is_canceled: true })
   }
 
   var shifts = copy @shifts

@@ -65,10 +65,17 @@ export mutation post(_: Staff, edit db: State, edit tx: Tx, day: Date, weeks: We
       every id, posted in (old db).sheet(date).shifts { db.sheet(date).shifts.get(id) == posted }
     }
 
+    invariant every date: Date {
+      every id, posted in db.sheet(date).shifts {
+        (old db).sheet(date).shifts.get(id) == posted
+          or (posted.earlier_points.is_empty() and not posted.is_canceled)
+      }
+    }
+
     date = day.plus_days(7 * week) else fail calls.invalid("That's too far ahead.", field: "day")
     id = tx.new_id()
     if db.sheet(date).shifts.has(id) { panic("a new id has never been used") }
-    save(edit db, date, id, Shift { ..shift, earlier_points: [] })
+    save(edit db, date, id, Shift { ..shift, earlier_points: [], is_canceled: false })
   }
 }
 

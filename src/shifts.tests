@@ -192,18 +192,25 @@ test "each part of a shift keeps its points through later changes, up or down" w
   })
 }
 
-test "a caller can't choose the points of a shift's earlier half hours" {
+test "a caller can't choose the points of a shift's earlier half hours, or mark it canceled" {
   play(() => {
     sam = signed_in("admin")
-    forged = Shift { hours: hours(8, 10), points: 6, earlier_points: List.filled(48, 99) }
+    forged = Shift {
+      hours: hours(8, 10),
+      points: 6,
+      earlier_points: List.filled(48, 99),
+      is_canceled: true,
+    }
+
     sam.send(Server.shifts.post(march(1), 1, forged))
     listed = copy sam.send(Server.shifts.schedule()).shifts[0]
-    _ = sam.send(Server.shifts.update(march(1), listed.id, Edit.of(listed.shift, Shift {
+    changed = sam.send(Server.shifts.update(march(1), listed.id, Edit.of(listed.shift, Shift {
       ..forged,
       points: 4,
     })))
 
     expect sam.send(Server.shifts.schedule()).shifts[0].limits == [6, 6, 4, 4]
+    expect not listed.shift.is_canceled and not changed.is_canceled
   })
 }
 

@@ -307,17 +307,14 @@ fn Shops.compare_sheet(self, day_number: Int) {
   sheet = @admin.send(Server.timetable.of_day(march(1 + day_number)))
   expect 48 * (sheet.now.day.day - 1) + sheet.now.slot == @paper.now
 
-  var shifts = List<Watch>(), lines = List<Line>()
+  var shifts = List<(Span, List<Int>)>(), lines = List<Line>()
   for board in sheet.boards {
-    shift = Watch {
-      span: span_of(sheet.day, board.listed.shift.hours),
-      points: board.listed.limits.map(points => Int(points)),
-    }
-
-    shifts.push(shift)
-    expect board.listed.loads == shift.span.times().map(time => @paper.load(time))
-    expect shift.span.times().all(time => @paper.load(time) <= shift.points_at(time))
-    expect board.waiting == @requests_on_paper(wish => shift.span.holds(wish.span))
+    span = span_of(sheet.day, board.listed.shift.hours)
+    limits = board.listed.limits.map(points => Int(points))
+    shifts.push((span, limits))
+    expect board.listed.loads == span.times().map(time => @paper.load(time))
+    expect span.times().all(time => @paper.load(time) <= limits[time - span.from])
+    expect board.waiting == @requests_on_paper(wish => span.holds(wish.span))
     for row in board.rows {
       for cell in row.cells {
         if cell.use is :booked(booking) { lines.push(@line_of(booking)) }
@@ -326,7 +323,10 @@ fn Shops.compare_sheet(self, day_number: Int) {
   }
 
   expect shifts
-    == @paper.shifts.filter(it => it.span.from / 48 == day_number).sorted_by(it => it.span.from)
+    == @paper.shifts
+      .filter(it => it.span.from / 48 == day_number)
+      .sorted_by(it => it.span.from)
+      .map(it => (it.span, copy it.points))
   expect lines.sorted_by(it => copy it.id)
     == @paper.lines.filter(it => it.span.from / 48 == day_number).sorted_by(it => copy it.id)
 }
@@ -430,8 +430,7 @@ fn count_lines(body: Str) -> (Int, Int, Int, Int) {
 
 // ## The runs
 
-// Each begins at 8:30 pm on Monday, with shifts that are full at times, so that even a few steps
-// meet the limit.
+// Each begins at 8:30 pm on Monday.
 const opening: [Step] = [
   :rate(0, :lathe, :beginner),
   :rate(0, :mill, :beginner),
@@ -441,6 +440,10 @@ const opening: [Step] = [
   :rate(2, :mill, :practiced),
   :post(:monday, Hours { start: 0, extra_slots: 5 }, 3, true),
   :post(:tuesday, Hours { start: 0, extra_slots: 3 }, 2, false),
+]
+
+// These fill the shifts at times, so that even a few steps meet the limit.
+const first_bookings: [Step] = [
   :reserve(0, 0, :monday, 2, 1),
   :reserve(1, 2, :monday, 0, 2),
   :reserve(2, 1, :monday, 3, 2),
@@ -449,7 +452,7 @@ const opening: [Step] = [
   :reserve(2, 0, :next_monday, 0, 0),
 ]
 
-fn compare_through(steps: [Step], requests: [Step] = []) {
+fn compare_through(steps: [Step], booked: [Step] = first_bookings, requests: [Step] = []) {
   play(() => {
     (admin, clients) = (signed_in("admin"), names.map(name => joined(name)))
     admin.send(Server.shifts.set_time_zone(Zone.new_york.title))
@@ -471,8 +474,9 @@ fn compare_through(steps: [Step], requests: [Step] = []) {
     }
 
     for step in opening { shops.take_step(step) }
+    for step in booked { shops.take_step(step) }
     for step in requests { shops.take_step(step) }
-    expect shops.paper.lines.size == 6 and shops.paper.wishes.size == requests.size
+    expect shops.paper.lines.size == booked.size and shops.paper.wishes.size == requests.size
     for step in steps {
       (before, since) = (copy shops.paper, checkpoint())
       shops.take_step(step)
@@ -588,6 +592,60 @@ test "they agree on each kind of decision that costs a student several bookings"
     Step.toggle_disabled(2),
   )
   compare_through([:reserve(2, 1, :monday, 0, 0), :pass(0), decision, :dismiss_all(2, 1)])
+}
+
+// What a supervisor does to the shifts and the clock while nothing is booked.
+type SetupStep =
+  | change_shift(which: Three, hours: Hours, extra_points: Six)
+  | cancel_shift(which: Three)
+  | post(day: Day, hours: Hours, extra_points: Six)
+  | set_zone(Zone)
+  | pass
+
+type SetupSteps = List<SetupStep> where it.size <= 10
+
+fn SetupStep.step(self) -> Step {
+  match self {
+    :change_shift(which, hours, extra_points) => :change_shift(which, hours, extra_points)
+    :cancel_shift(which) => :cancel_shift(which)
+    :post(day, hours, extra_points) => :post(day, hours, extra_points, false)
+    :set_zone(zone) => :set_zone(zone)
+    :pass => :pass(1)
+  }
+}
+
+// St. John's is as far east as these go, and Chicago as far west. Monday's shift is under way there
+// when it's first changed or canceled.
+test "they agree on whatever was done to the shifts before the clock went back" (
+  extra_half_hours: Three,
+  extra_points: Six?,
+  steps: SetupSteps,
+) with scenarios {
+  set_time_limit(120s)
+  whole = Hours { start: 0, extra_slots: 5 }
+  decision = extra_points.map(it => Step.change_shift(0, whole, it)) else :cancel_shift(0)
+  first: List<Step> = [:set_zone(:st_johns), :pass(extra_half_hours), decision]
+  last: List<Step> = [:set_zone(:chicago), :reserve(0, 0, :monday, 3, 1)]
+  compare_through(first + steps.map(it => it.step()) + last, booked: [])
+}
+
+// The clock goes from 12:30 am on Tuesday back to 10:00 pm on Monday.
+test "they agree when the clock goes back past midnight" with scenarios {
+  set_time_limit(120s)
+  whole = Hours { start: 0, extra_slots: 5 }
+  compare_through(
+    [
+      :set_zone(:st_johns),
+      :pass(2),
+      each(Step.change_shift(0, whole, 0), Step.cancel_shift(0)),
+      :pass(1),
+      each(Step.change_shift(2, whole, 5), Step.cancel_shift(1), Step.cancel_shift(2)),
+      :set_zone(:chicago),
+      :reserve(0, 0, :monday, 3, 1),
+      :reserve(0, 0, :tuesday, 0, 0),
+    ],
+    booked: [],
+  )
 }
 
 // None of these fits after the opening, and some compete for one machine or for the same points.

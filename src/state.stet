@@ -116,6 +116,34 @@ pub proof fn ratings_are_followed_between_changes(db: State, now: ShopTime, late
   claim if db.follows_ratings(now) and now <= later { db.follows_ratings(later) }
 }
 
+// Whether every half hour of a shift that isn't over is as the supervisor last offered it.
+pub spec fn State.follows_offers(self, now: ShopTime) -> Bool {
+  every day: Date {
+    every _, shift in @sheet(day).shifts {
+      every slot: Int { slot < now.slots_over(day) or shift.is_as_offered(slot) }
+    }
+  }
+}
+
+// `State.add_to_change` has each mutation keep that true. It's true of a new shop, and as time
+// passes.
+pub proof fn offers_are_followed_between_changes(db: State, now: ShopTime, later: ShopTime) {
+  claim State {}.follows_offers(now)
+  claim if db.follows_offers(now) and now <= later { db.follows_offers(later) }
+}
+
+// The harm that this is for: students booked for more attention than was last offered, or in a
+// shift that was canceled.
+pub proof fn nobody_books_withdrawn_attention(db: State, now: ShopTime, day: Date, slot: Int) {
+  claim if db.follows_offers(now) and slot >= now.slots_over(day) {
+    every _, booking in db.sheet(day).bookings {
+      not booking.period.has(slot) or any _, shift in db.sheet(day).shifts {
+        shift.hours.has(slot) and not shift.is_canceled and db.sheet(day).load(slot) <= shift.points
+      }
+    }
+  }
+}
+
 pub spec fn State.has_told(self, student_id: Text, booking_id: Text) -> Bool {
   @notices.row((student_id, booking_id)) is not none
 }
@@ -310,6 +338,7 @@ pub State is saved_state.Stored {
     proved require rules.clears_machines(before, after, clock)
     proved require rules.rerates_fairly(before, after, clock)
     proved require if before.follows_ratings(clock_was) { after.follows_ratings(clock) }
+    proved require if before.follows_offers(clock_was) { after.follows_offers(clock) }
     proved require rules.only_supervisors_tell(before, after, tx.user_id, is_supervisor)
     proved require rules.only_supervisors_remove(before, after, tx.user_id, is_supervisor)
     proved require waiting_list.leaves_little_to_do(before, after, tx, clock_was, clock)
