@@ -5,7 +5,7 @@
 
 ## Rules that must always hold
 Attention
-1. The attention booked at any moment never exceeds the shift's points for that moment, even when machines stand idle.
+1. The attention booked at any moment never exceeds the shift's points for that moment, even when machines stand idle. No change of time zone lets students book more than the supervisor last offered for that time.
 2. Every booking lies within one shift, and no two shifts overlap.
 3. No machine has two students at once, and no student has two machines at once.
 4. A booking takes the points of its student's rating on that kind of machine, or more if they were promoted after it began. Nobody reserves a kind that they aren't rated on, or a machine that's out of service.
@@ -42,6 +42,7 @@ Moving a booking
 - Shifts and bookings start and end on the hour or the half hour, within one day.
 - All times are on the shop's clock, whose time zone a supervisor sets. It starts as UTC. Setting it leaves shifts and bookings at the same times on that clock, and is refused if the clock would jump into or past a booking. When daylight saving time ends, the clock stands still through the hour that's repeated.
 - Until the sheet has a booking that has begun, a new time zone can turn the clock back. After that the clock stands still until the new zone catches up, and the sheet says so.
+- When the clock goes back, each half hour that's no longer over has its shift's latest points, or no shift if that was canceled. Those that are still over stay as they were.
 - A beginner takes 3 points, an improving student 2 and a practiced student 1. Anyone can create an account, so the first rating is how a supervisor lets a student onto a kind of machine.
 - Nothing limits how much one student books.
 - When two supervisors are on at once, they post one shift with both people's points.

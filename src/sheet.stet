@@ -38,6 +38,22 @@ pub fn Shift.changed_to(self, wanted: Shift, from: Slot) -> Shift {
   Shift { ..wanted, earlier_points, is_canceled: false }
 }
 
+// Gives its latest points to the half hours from `from` until `to`.
+fn Shift.reopened(self, from: Slot, to: Slot) -> Shift {
+  claim result == Shift { ..self, earlier_points: result.earlier_points }
+  claim every slot: Int {
+    result.points_at(slot) == if from <= slot < to { @points } else { @points_at(slot) }
+  }
+
+  earlier_points = List.filled_by(@earlier_points.size, slot => if from <= slot < to {
+    @points
+  } else {
+    @points_at(slot)
+  })
+
+  Shift { ..self, earlier_points }
+}
+
 // `points` is how much attention it takes, for as long as it lasts.
 pub data Booking { student_id: Text, machine_id: Text, kind: Kind, period: Period, points: Points }
 
@@ -413,7 +429,7 @@ pub fn Sheet.with_shift(self, id: Str, shift: Shift) -> Sheet fails ShiftProblem
     if @load(slot) > shift.points_at(slot) { fail ShiftProblem.too_few_points(slot, @load(slot)) }
   }
 
-  sound_sheet(shifts, @bookings)
+  sound_sheet(shifts, copy @bookings)
 }
 
 // It overlaps no other shift, holds every booking that no other does, and has the points for them.
@@ -466,6 +482,47 @@ pub fn Sheet.with_shift_ended(self, id: Str, slot: Slot) -> Sheet fails ShiftPro
   _ = shifts.swap_remove(id)
   @check_bookings_are_in(shifts)
   sound_sheet(shifts, @bookings)
+}
+
+// For when the half hours from `from` until `to` are no longer over. Each gets its shift's latest
+// points, or leaves a shift that was canceled.
+pub fn Sheet.reopened(self, from: Slot, to: Slot) -> Sheet fails ShiftProblem {
+  claim if succeeds { result.is_reopening_of(self, from, to) }
+
+  var sheet = copy self
+  for id, shift in @shifts {
+    invariant identical(sheet.bookings, @bookings)
+    invariant every other: Text {
+      (was, now) = (@shifts.get(other), sheet.shifts.get(other))
+      if _rest.has(other) { now == was } else { is_reopened(was, now, from, to) }
+    }
+
+    sheet = if shift.is_canceled {
+      sheet.with_shift_ended(id, from)
+    } else {
+      sheet.with_shift(id, shift.reopened(from, to))
+    }
+  }
+
+  sheet
+}
+
+pub spec fn Sheet.is_reopening_of(self, was: Sheet, from: Int, to: Int) -> Bool {
+  identical(@bookings, was.bookings)
+    and every id: Text { is_reopened(was.shifts.get(id), @shifts.get(id), from, to) }
+}
+
+// A shift that was canceled keeps just its half hours before `from`, and any other keeps them all.
+// Only those from `from` until `to` get new points.
+spec fn is_reopened(before: Shift?, after: Shift?, from: Int, to: Int) -> Bool {
+  was = before else return after is none
+  now = after else return was.is_canceled and from <= was.hours.from
+  now == Shift { ..was, hours: now.hours, earlier_points: now.earlier_points }
+    and now.hours.from == was.hours.from
+    and now.hours.to == (if was.is_canceled { min(was.hours.to, from) } else { was.hours.to })
+    and every slot in now.hours.from..now.hours.to {
+      now.points_at(slot) == if from <= slot < to { was.points } else { was.points_at(slot) }
+    }
 }
 
 fn Sheet.check_bookings_are_in(self, shifts: Map<Text, Shift>) {

@@ -50,6 +50,13 @@ test "a shift can't overlap another, or be cut below its bookings" {
   expect morning().with_shift("am", Shift { hours: period(20, 22), points: 3 }).load(21) == 3
 }
 
+// An earlier release could turn the clock back and leave old points, which students then booked.
+test "reopening leaves the half hours that weren't over, and so costs nobody a booking" {
+  lowered = Shift { hours: period(18, 24), points: 2, earlier_points: List.filled(22, 4) }
+  shift = copy morning().with_shift("am", lowered).reopened(19, 20).shifts["am"]
+  expect shift.hours.slots().map(slot => shift.points_at(slot)) == [4, 2, 4, 4, 2, 2]
+}
+
 test "a booking moves whole in a full shift, unless the machine is taken for any of it" {
   full = morning().with_booking("2", booking("bo", "second", period(21, 23), 1))
   slot = each(0, 20)

@@ -172,7 +172,43 @@ export mutation set_time_zone(_: Staff, edit db: State, edit tx: Tx, name: Text)
   now = db.shop_time(tx.now)
   db.clock_held_at = if db.has_been_used(now) { now } else { none }
   db.time_zone = name
-  check_none_is_skipped(db, now, db.shop_time(tx.now))
+  new_time = db.shop_time(tx.now)
+  check_none_is_skipped(db, now, new_time)
+  if new_time < now { reopen(edit db, new_time, now) }
+}
+
+// The clock has gone back, so the half hours from `from` until `to` are no longer over.
+fn reopen(edit db: State, from: ShopTime, to: ShopTime) {
+  claim identical(db, State { ..old db, sheets: db.sheets })
+  claim if succeeds {
+    every day: Date {
+      if from.day <= day <= to.day {
+        db.sheet(day).is_reopening_of((old db).sheet(day), from.slots_over(day), to.slots_over(day))
+      } else {
+        identical(db.sheet(day), (old db).sheet(day))
+      }
+    }
+  }
+
+  days = db.days_from(from.day)
+  for done, day in days {
+    invariant identical(db, State { ..old db, sheets: db.sheets })
+    invariant every other: Date {
+      (was, now) = ((old db).sheet(other), db.sheet(other))
+      if days[..done].has(other) and other <= to.day {
+        now.is_reopening_of(was, from.slots_over(other), to.slots_over(other))
+      } else {
+        identical(now, was)
+      }
+    }
+
+    if day > to.day { continue }
+    sheet = db.sheet(day).reopened(from.slots_over(day), to.slots_over(day)) catch problem {
+      fail calls.invalid(explain(day, problem))
+    }
+
+    db.sheets.put(day, sheet)
+  }
 }
 
 // The clock can't be turned back again, so a booking that it jumped into would be gone for good.
