@@ -1,4 +1,3 @@
-import calls { Seen }
 import test_tabs { css }
 import time { Date }
 import server/scenarios { kill, start, wait }
@@ -119,12 +118,6 @@ fn mondays_shifts(shop: Shop) -> List<(Period, List<Points>)> {
   boards.map(it => (it.listed.shift.hours, copy it.listed.limits))
 }
 
-fn cancel_next_shift(shop: Shop) {
-  next = shop.next_shift()
-  closing = shop.supervisor.send(Server.shifts.closing(next.day, next.id)) else never
-  shop.supervisor.send(Server.shifts.cancel(Seen.of(closing), ""))
-}
-
 test "half hours that are no longer over have their shift's latest points" with scenarios {
   play(() => {
     (first, latest) = each((6, 3), (3, 6))
@@ -147,7 +140,7 @@ test "half hours that are no longer over have their shift's latest points" with 
 test "a shift that was canceled doesn't come back with the clock" with scenarios {
   play(() => {
     shop = new_shop(hours(13, 17), 6)
-    cancel_next_shift(shop)
+    shop.cancel_shift()
     kill()
     start([])
     shop.supervisor.send(Server.shifts.set_time_zone("America/Los_Angeles"))
@@ -167,7 +160,7 @@ test "half hours that are still over stay as they were, until another zone bring
   play(() => {
     shop = new_shop(hours(9, 17), 6)
     is_canceled = each(false, true)
-    if is_canceled { cancel_next_shift(shop) } else { shop.change_shift(hours(9, 17), 3) }
+    if is_canceled { shop.cancel_shift() } else { shop.change_shift(hours(9, 17), 3) }
     shop.supervisor.send(Server.shifts.set_time_zone("America/New_York"))
     morning: List<Points> = [6, 6, 6, 6]
     if is_canceled {

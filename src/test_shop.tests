@@ -108,6 +108,12 @@ pub fn Shop.change_shift(self, during: Period, points: Points) {
   _ = @supervisor.send(Server.shifts.update(listed.day, listed.id, change))
 }
 
+pub fn Shop.cancel_shift(self) {
+  listed = @next_shift()
+  closing = @supervisor.send(Server.shifts.closing(listed.day, listed.id)) else never
+  @supervisor.send(Server.shifts.cancel(Seen.of(closing), ""))
+}
+
 pub fn Shop.set_status(self, machine: Str, status: Status) {
   change = @supervisor.send(Server.machines.status_change(@machine_ids[machine], status))
   @supervisor.send(Server.machines.set_status(Seen.of(change)))

@@ -1,16 +1,18 @@
 import calls { Seen }
 import tasks
 import test_tabs { css }
-import server/scenarios { checkpoint, kill, set_peer, start, wait }
+import server/scenarios { TestClient, checkpoint, kill, set_peer, start, wait }
 import ./machines { Details }
 import ./main { play }
+import ./moves
+import ./notices
 import ./people
 import ./ratings
 import ./requests
 import ./shifts
 import ./test_shop {
-  Class, between, bookings_of, canceling, full_shop, hours, id_of, mails_to, march, open_shop, rate,
-  reasons_given, requests_of,
+  Class, Shop, between, bookings_of, canceling, full_shop, hours, id_of, mails_to, march, open_shop,
+  rate, reasons_given, requests_of,
 }
 
 with scenarios
@@ -201,6 +203,105 @@ test "good news that's still waiting isn't mailed if it's dismissed, and says so
     } else {
       expect mails_to("cy", since) == [stale]
     }
+  })
+}
+
+// ## A place that's cut short
+
+// Their notice of a place from the list.
+fn news_of_place(student: TestClient) -> Text {
+  notices = student.send(Server.notices.mine())
+  found = notices.first_where(it => it.headline is not :canceled) else never
+  "{found.headline.label}. {found.reason}"
+}
+
+const still_theirs = "You have a place. {please_cancel}"
+const since_canceled = "You had a place. It has since been canceled."
+
+// It's 9:40 on Tuesday, and the list has given this student Ann's Lathe 1 for 9:00–11:00.
+fn start_work(shop: Shop, class: Class, student: TestClient) {
+  _ = student.send(shop.wait_for("Lathe 1", hours(9, 11)))
+  class.ann.send(canceling(class.ann))
+  wait(24h + 40m)
+}
+
+type Ending = by_supervisor | by_student | retired | unrated | shift_canceled
+
+test "a place that's cut short says that it was canceled, however that happened" {
+  play(() => {
+    (shop, class) = full_shop()
+    (cy, ending) = (class.cy, each(Ending.all))
+    start_work(shop, class, cy)
+    match ending {
+      :by_supervisor => shop.supervisor.send(canceling(cy))
+      :by_student => cy.send(canceling(cy))
+      :retired => shop.set_status("Lathe 1", :retired)
+      :unrated => rate(shop.supervisor, cy, :lathe, :unrated)
+      :shift_canceled => shop.cancel_shift()
+    }
+
+    expect news_of_place(cy) == since_canceled
+    expect reasons_given(cy).size == if ending is :by_student { 1 } else { 2 }
+    if ending is not :shift_canceled { expect shop.loads() == [6, 3, 3, 3, 3, 3, 0, 0] }
+  })
+}
+
+test "a place that carries on under a new rating isn't canceled, unless it's then cut short"
+    with test_tabs {
+  play(() => {
+    (shop, class) = full_shop()
+    di = class.di
+    start_work(shop, class, di)
+    rate(shop.supervisor, di, :lathe, :beginner)
+    expect shop.loads() == [5, 6, 6, 6, 3, 3, 0, 0] and news_of_place(di) == still_theirs
+    wait(30m)
+    shop.supervisor.send(canceling(di))
+    expect shop.loads() == [5, 6, 3, 3, 3, 3, 0, 0]
+    expect di.open_tab("/ratings").texts(css(".alert p")) == [
+      "You had a place: Lathe 1 on Tue, Mar 2, 9:00–11:00 am. It has since been canceled.",
+      "Canceled: Lathe 1 on Tue, Mar 2, 9:30–11:00 am. Admin canceled it.",
+    ]
+  })
+}
+
+test "a place that runs to its end isn't canceled" {
+  play(() => {
+    (shop, class) = full_shop()
+    start_work(shop, class, class.di)
+    if each(false, true) { rate(shop.supervisor, class.di, :lathe, :beginner) }
+    wait(90m)
+    expect news_of_place(class.di) == still_theirs
+  })
+}
+
+test "a place stays canceled if its student reserves that time again, and is then moved" {
+  play(() => {
+    (shop, class) = full_shop()
+    di = class.di
+    start_work(shop, class, di)
+    if each(false, true) { rate(shop.supervisor, di, :lathe, :beginner) }
+    di.send(canceling(di))
+    id = di.send(shop.reserve("Lathe 1", between(9.5, 11.0)))
+    expect news_of_place(di) == since_canceled
+    _ = shop.supervisor.send(Server.moves.move(march(2), id, shop.machine_ids["Lathe 2"]))
+    expect news_of_place(di) == since_canceled
+  })
+}
+
+test "a mail that's waiting doesn't offer a place that has been cut short" {
+  play(() => {
+    (shop, Class { ann, cy, .. }) = full_shop()
+    _ = cy.send(shop.wait_for("Lathe 1", hours(9, 11)))
+    wait(23h + 50m)
+    set_peer("smtp", :down)
+    ann.send(canceling(ann))
+    wait(45m)
+    cy.send(canceling(cy))
+    since = checkpoint()
+    set_peer("smtp", :ok)
+    wait(15m)
+    expect mails_to("cy", since)
+      == [["You had a place: Lathe 1 on Tue, Mar 2, 9:00-11:00 am.", "It has since been canceled."]]
   })
 }
 
