@@ -25,6 +25,12 @@ pub fn Watch.new(span: Span, points: Int) -> Watch {
 
 pub fn Watch.points_at(self, time: Int) -> Int { @points[time - @span.from] }
 
+pub type Fate = held | moved | canceled
+
+// What became of the machine that a notice gave a student. However its booking is cut or moved,
+// it's their one that ends at `until`.
+pub data Place { notice_id: Text, student: Int, until: Int, fate: Fate = :held }
+
 // `points` goes by kind, and is 0 if they aren't rated. `notices` has their ids.
 pub data Person {
   points: List<Int>,
@@ -39,6 +45,7 @@ pub data PaperShop {
   people: List<Person>,
   shifts: List<Watch> = [],
   lines: List<Line> = [],
+  places: List<Place> = [],
   wishes: List<Wish> = [],               // oldest first
   works_from: List<Int> = [0, 0, 0, 0],  // the first day on which each machine is in service
 }
@@ -104,7 +111,8 @@ fn PaperShop.fits(self, wanted: Line) -> Bool {
 // `sender` is none for the admin.
 pub fn PaperShop.cancel(edit self, line: Line, sender: Int?) -> Bool {
   if line.span.to <= @now or not @may_act_for(sender, line.student) { return false }
-  @end(line, is_told: sender != line.student)
+  @end(line)
+  @lose(line, is_told: sender != line.student)
   true
 }
 
@@ -113,18 +121,31 @@ fn PaperShop.may_act_for(self, sender: Int?, student: Int) -> Bool {
   not @people[number].is_disabled and (number == student or @people[number].is_supervisor)
 }
 
-fn PaperShop.end(edit self, ended: Line, is_told: Bool) {
+fn PaperShop.end(edit self, ended: Line) {
   @lines.retain(line => line.id != ended.id)
   if ended.span.from < @now {
     @lines.push(Line { ..ended, span: Span { ..ended.span, to: @now } })
   }
+}
 
-  if is_told { @people[ended.student].notices.push(ended.id) }
+fn PaperShop.lose(edit self, lost: Line, is_told: Bool) {
+  @mark_places(lost, :canceled)
+  if is_told { @people[lost.student].notices.push(lost.id) }
+}
+
+fn PaperShop.mark_places(edit self, line: Line, fate: Fate) {
+  for edit place in @places {
+    if (place.student, place.until) == (line.student, line.span.to) and place.fate != :canceled {
+      place.fate = fate
+    }
+  }
 }
 
 fn PaperShop.end_all(edit self, is_lost: fn(Line) -> Bool) {
   for line in copy @lines {
-    if line.span.to > @now and is_lost(line) { @end(line, is_told: true) }
+    if line.span.to <= @now or not is_lost(line) { continue }
+    @end(line)
+    @lose(line, is_told: true)
   }
 }
 
@@ -190,6 +211,7 @@ pub fn PaperShop.settle(edit self) {
   loop {
     wish = copy (@wishes.first_where(it => @place_for(it) is not none) else return)
     @lines.push(@place_for(wish) else never)
+    @places.push(Place { notice_id: "{wish.id}-request", student: wish.student, until: wish.span.to })
     @strike(wish, is_told: true)
   }
 }
@@ -203,14 +225,14 @@ pub fn PaperShop.rate(edit self, student: Int, kind: Int, points: Int) -> Bool {
   for line in copy @lines {
     if line.student != student or line.machine / 2 != kind or line.span.to <= @now { continue }
     if line.span.has(@now) and 0 < points <= line.points { continue }
-    @end(line, is_told: false)
+    @end(line)
     rest = if line.span.from < @now {
       Line { ..line, id: "", span: Span { ..line.span, from: @now }, points }
     } else {
       Line { ..line, points }
     }
 
-    if @fits(rest) { @lines.push(rest) } else { @people[student].notices.push(line.id) }
+    if @fits(rest) { @lines.push(rest) } else { @lose(line, is_told: true) }
   }
 
   true
@@ -240,13 +262,15 @@ pub fn PaperShop.may_move(self, line: Line, machine: Int, sender: Int?) -> Bool 
 
 // `rest_id` is only used if some of the booking is over.
 pub fn PaperShop.move(edit self, line: Line, machine: Int, rest_id: Str, notice_id: Str) {
-  @end(line, is_told: false)
+  @end(line)
   if line.span.from < @now {
     @lines.push(Line { ..line, id: rest_id, machine, span: Span { ..line.span, from: @now } })
   } else {
     @lines.push(Line { ..line, machine })
   }
 
+  @mark_places(line, :moved)
+  @places.push(Place { notice_id, student: line.student, until: line.span.to })
   @people[line.student].notices.push(notice_id)
 }
 

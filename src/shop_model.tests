@@ -3,6 +3,7 @@
 import calls { Edit, ExportCall, Seen }
 import time { Date }
 import server/scenarios { Checkpoint, TestClient, checkpoint, kill, start, wait }
+import ../share/headline { Headline }
 import ../share/service { Status }
 import ../share/shop_time { Period }
 import ../share/skills { Kind, Level }
@@ -12,7 +13,7 @@ import ./machines { Details }
 import ./main { play }
 import ./moves
 import ./notices
-import ./paper_shop { Line, PaperShop, Person, Span, Watch, Wish, never_back }
+import ./paper_shop { Fate, Line, PaperShop, Person, Span, Watch, Wish, never_back }
 import ./people
 import ./ratings { RatingChange, UnderWay }
 import ./requests { ShownRequest, Wanted }
@@ -46,8 +47,10 @@ data Hours { start: Six, extra_slots: Six }
 type Step =
   | reserve(student: Three, machine: Four, day: Day, start: Six, extra_slots: Three)
   | cancel(which: Six, sender: Three?)
+  | cancel_newest(sender: Three?)
   | move(which: Six, machine: Four, sender: Three?)
   | move_over(which: Eight)  // to the other machine of its kind
+  | move_newest
   | wait(student: Three, machine: Four, is_any: Bool, day: Day, start: Six, extra_slots: Three)
   | withdraw(which: Six, sender: Three?)
   | rate(student: Three, kind: Kind, level: Level)
@@ -112,18 +115,12 @@ fn Shops.ask_for(edit self, step: Step) {
   match step {
     :reserve(student, machine, day, first, extra_slots) =>
       @reserve(student, machine, day.span(Hours { start: first, extra_slots }))
-    :cancel(which, sender) => {
-      line = copy (@paper.lines.get(which) else return)
-      client = if sender is some(number) { @clients[number] } else { @admin }
-      call = Server.bookings.cancel(date_of(line.span), line.id)
-      send_expecting(client, call, @paper.cancel(line, sender.map(it => Int(it))))
-    }
+    :cancel(which, sender) => @cancel(copy (@paper.lines.get(which) else return), sender)
+    :cancel_newest(sender) => @cancel(copy (@paper.lines.last() else return), sender)
     :move(which, machine, sender) =>
       @move(copy (@paper.lines.get(which) else return), machine, sender)
-    :move_over(which) => {
-      line = copy (@paper.lines.get(which) else return)
-      @move(line, line.machine / 2 * 2 + 1 - line.machine % 2, none)
-    }
+    :move_over(which) => @move_over(copy (@paper.lines.get(which) else return))
+    :move_newest => @move_over(copy (@paper.lines.last() else return))
     :wait(student, machine, is_any, day, first, extra_slots) =>
       @join(student, machine, is_any, day.span(Hours { start: first, extra_slots }))
     :withdraw(which, sender) => {
@@ -217,6 +214,16 @@ fn Shops.reserve(edit self, student: Int, machine: Int, span: Span) {
   line =
     @paper.offer(student, machine, span) else return send_expecting(@clients[student], call, false)
   @paper.reserve(Line { ..line, id: @clients[student].send(call) })
+}
+
+fn Shops.cancel(edit self, line: Line, sender: Three?) {
+  client = if sender is some(number) { @clients[number] } else { @admin }
+  call = Server.bookings.cancel(date_of(line.span), line.id)
+  send_expecting(client, call, @paper.cancel(line, sender.map(it => Int(it))))
+}
+
+fn Shops.move_over(edit self, line: Line) {
+  @move(line, line.machine / 2 * 2 + 1 - line.machine % 2, none)
 }
 
 fn Shops.move(edit self, line: Line, machine: Int, sender: Three?) {
@@ -361,6 +368,13 @@ fn Shops.line_of(self, booking: ShownBooking) -> Line {
   }
 }
 
+table fate_in(headline: Headline) -> Fate? {
+  :has_place or :moved         => :held
+  :moved_since                 => :moved
+  :had_place                   => :canceled
+  :canceled or :request_closed => none
+}
+
 fn Shops.compare_own(self, student: Int) {
   (client, person) = (@clients[student], @paper.people[student])
   progress = client.send(Server.students.my_progress())
@@ -369,7 +383,9 @@ fn Shops.compare_own(self, student: Int) {
   expect client.send(Server.notices.mine()).map(it => copy it.id).sorted()
     == person.notices.sorted()
   for notice in client.send(Server.notices.mine()) {
-    if notice.headline is not :moved { continue }
+    expect fate_in(notice.headline)
+      == @paper.places.first_where(it => it.notice_id == notice.id)?.fate
+    if notice.headline is not :moved | :has_place { continue }
     held = own.filter(line => "{line.machine}" == notice.machine)
     expect span_of(notice.day, notice.period).times().all(time => held.any(it => it.span.has(time)))
   }
@@ -645,6 +661,37 @@ test "they agree when the clock goes back past midnight" with scenarios {
       :reserve(0, 0, :tuesday, 0, 0),
     ],
     booked: [],
+  )
+}
+
+// What can happen to Cy's place from the list, which is lathe 0 for 9:00–10:30 pm.
+const turns_of_fate: [Step] = [
+  :pass(0),
+  :cancel_newest(none),
+  :cancel_newest(2),
+  :move_newest,
+  :rate(2, :lathe, :improving),
+  :rate(2, :lathe, :beginner),
+  :rate(2, :lathe, :unrated),
+  :reserve(2, 0, :monday, 1, 1),
+  :reserve(2, 0, :monday, 2, 0),
+  :retire(0),
+  :cancel_shift(0),
+]
+
+type Turn = Int where 0 <= it <= 10
+type Turns = List<Turn> where it.size <= 5
+
+test "they agree on what a notice says of a place, whatever becomes of it" (
+  early: Turn,
+  later: Turns,
+) with scenarios {
+  set_time_limit(120s)
+  begun: List<Step> = [:cancel(0, 0), :pass(0), turns_of_fate[early], :pass(0), each(turns_of_fate)]
+  compare_through(
+    begun + later.map(turn => turns_of_fate[turn]),
+    booked: [:reserve(0, 0, :monday, 0, 2)],
+    requests: [:wait(2, 0, false, :monday, 0, 2)],
   )
 }
 
