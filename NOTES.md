@@ -19,7 +19,7 @@ Who may do what
 
 7. Only a supervisor can change the machines, the shifts or the shop's time zone.
 8. A student reserves and waits only for themselves, and cancels or withdraws only their own bookings and requests. A supervisor can cancel or remove anyone's.
-9. Nobody loses a request, or any part of a booking, to someone else's decision without being told.
+9. Nobody loses a request, or any part of a booking, to someone else's decision without being told. No notice or newly sent mail tells a student that they have a place that's been canceled.
 10. Nobody can reserve a half hour that's over, or change what was booked in one or the points that it had. Once the sheet has a booking that has begun, no change turns the shop's clock back. None ever puts it forward into a booking.
 
 Who may see what
@@ -71,7 +71,7 @@ The waiting list
 - A student may have five requests waiting. One that already fits is simply reserved, with no notice or mail, even if they have five.
 - Whatever change lets a request fit also books it, oldest first. One that doesn't fit is passed over, and keeps its place.
 - It gets its whole period or nothing, at the student's rating then. "Any" takes the first machine in the sheet's order that's in service and free throughout. It then leaves the list for good, and is an ordinary booking.
-- The student gets a mail and a notice of the good news, which give the machine and time, and ask them to cancel if they can't come. Once that booking is canceled, the notice says so instead, as does a mail that's still waiting.
+- The student gets a mail and a notice of the good news, which give the machine and time, and ask them to cancel if they can't come. Once that booking is canceled or cut short, however and whenever, the notice says that it has since been canceled, as does a mail that's still waiting. Reserving that time again doesn't change that. One that carries on under a new rating, or runs to its end, isn't canceled.
 - A student can withdraw their own request. Reserving a period that overlaps it withdraws it too, and the page says so first.
 - A request lapses without a notice when its period begins, even if a new time zone is what brought that time on. Turning the clock back doesn't revive it.
 - A supervisor can remove anyone's request, with an optional reason. It's closed when its shift is canceled or no longer covers it, its named machine is retired or out of service that day, or its student loses that rating, is disabled or becomes a supervisor. Either way the student is told why, by notice and mail. With a lowered rating it keeps its place.
@@ -83,4 +83,4 @@ Moving a booking
 - It keeps its student, its period and its points, even if the student has been promoted since it began. It needs no spare attention, and the waiting list can have the old machine at once.
 - If any of it is over, that part stays on the old machine, and the rest goes on as a second booking. The new machine only has to be free for the rest.
 - Each move gives its student one notice and one mail, with both machines, the time that moved and the reason. That includes a supervisor who moves a booking of their own.
-- An earlier notice that gave them the old machine then says that they had a place there, and that it has since been moved. It isn't mailed again, but a mail that's still waiting says the same. Once a moved booking is canceled or ended early, the last move's notice and waiting mail say that instead.
+- An earlier notice that gave them the old machine then says that they had a place there, and that it has since been moved. It isn't mailed again, but a mail that's still waiting says the same. Once a moved booking is canceled or ended early, every notice and waiting mail that gave it says that instead.

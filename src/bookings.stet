@@ -56,8 +56,14 @@ export mutation reserve(
   claim if succeeds {
     (old db).machines.row(machine_id) is some(machine)
       and (old db).rating(user.id, machine.kind).points is some(points)
-      and db.booking(day, result)
-        == Booking { student_id: user.id, machine_id, kind: machine.kind, period, points }
+      and db.booking(day, result) == Booking {
+        student_id: user.id,
+        machine_id,
+        kind: machine.kind,
+        period,
+        points,
+        first_id: result,
+      }
   }
 
   claim if succeeds { is_only_change(old db, db, day, result) }
@@ -79,7 +85,7 @@ export mutation reserve(
 
   id = tx.new_id()
   if db.booking(day, id) is not none { panic("a new id has never been used") }
-  booking = Booking { student_id: user.id, machine_id, kind, period, points }
+  booking = Booking { student_id: user.id, machine_id, kind, period, points, first_id: id }
   sheet = db.sheet(day).with_booking(id, booking) catch obstacle {
     fail calls.invalid(explain(obstacle, machine.name, points))
   }

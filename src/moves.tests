@@ -221,6 +221,7 @@ fn give_cy_a_place(shop: Shop, class: Class) {
 }
 
 const left_lathe_1 = "You had a place: Lathe 1. It has since been moved to another machine."
+const lost_lathe_1 = "You had a place: Lathe 1. It has since been canceled."
 const got_lathe_2 = "You have a new machine: Lathe 2. Admin moved your booking from Lathe 1."
 
 const lost_lathe_2 =
@@ -239,11 +240,7 @@ test "no notice goes on giving a student a machine that they've left or lost" {
 
     move_back = moving(shop, cy, "Lathe 1")
     shop.supervisor.send(canceling(cy))
-    expect notices_of(cy) == [
-      "Canceled: Lathe 2. Admin canceled it.",
-      "You had a place: Lathe 1. It has since been canceled.",
-      lost_lathe_2,
-    ]
+    expect notices_of(cy) == ["Canceled: Lathe 2. Admin canceled it.", lost_lathe_1, lost_lathe_2]
     expect shop.supervisor.send(move_back) fails e
       and e.message == "That booking is no longer on the sheet."
     expect shop.loads() == [3, 3, 3, 3, 3, 3, 0, 0]
@@ -303,7 +300,7 @@ test "notices follow a booking that's under way, through each cut and to an earl
     expect notices_of(cy) == [left_lathe_1, got_lathe_2]
     wait(each(0m, 30m))
     cy.send(canceling(cy))
-    expect notices_of(cy) == [left_lathe_1, lost_lathe_2]
+    expect notices_of(cy) == [lost_lathe_1, lost_lathe_2]
   })
 }
 

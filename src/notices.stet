@@ -160,19 +160,20 @@ fn headline_of(db: State, notice: Notice) -> Headline {
   if notice.news is :canceled { return :canceled }
   if notice.news is :request_closed { return :request_closed }
   given = given_by(db, notice) else return :had_place
+  if not is_still_held(db.sheet(notice.day), given, notice) { return :had_place }
   if notice.is_superseded { return :moved_since }
-  if notice.news is :booked(_) { return :has_place }
-  if is_still_held(db.sheet(notice.day), given, notice.period) { :moved } else { :had_place }
+  if notice.news is :booked(_) { :has_place } else { :moved }
 }
 
-// Whether its student has its machine throughout the period, even if a new rating has cut it in
-// two.
-fn is_still_held(sheet: Sheet, given: Booking, period: Period) -> Bool {
-  every slot in period.from..period.to {
+// Whether the booking still has all the time that the notice gave, even if a new rating or a move
+// has cut it in two. The student and the machine are for bookings that have no `first_id`.
+fn is_still_held(sheet: Sheet, given: Booking, notice: Notice) -> Bool {
+  every slot in notice.period.from..notice.period.to {
     any _, it in sheet.bookings {
-      it.student_id == given.student_id
-        and it.machine_id == given.machine_id
-        and it.period.has(slot)
+      it.period.has(slot)
+        and it.first_id == given.first_id
+        and it.student_id == given.student_id
+        and (it.machine_id == given.machine_id or notice.is_superseded)
     }
   }
 }

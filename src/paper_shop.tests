@@ -211,7 +211,12 @@ pub fn PaperShop.settle(edit self) {
   loop {
     wish = copy (@wishes.first_where(it => @place_for(it) is not none) else return)
     @lines.push(@place_for(wish) else never)
-    @places.push(Place { notice_id: "{wish.id}-request", student: wish.student, until: wish.span.to })
+    @places.push(Place {
+      notice_id: "{wish.id}-request",
+      student: wish.student,
+      until: wish.span.to,
+    })
+
     @strike(wish, is_told: true)
   }
 }

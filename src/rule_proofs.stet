@@ -71,7 +71,8 @@ spec fn was_asked_for(
   added: Booking,
 ) -> Bool {
   before.requests.row((day, id)) is some(asked)
-    and added == asked.booking_on(added.machine_id, added.points)
+    and added
+      == Booking { ..asked.booking_on(added.machine_id, added.points), first_id: added.first_id }
     and (asked.machine_id is none or asked.machine_id == added.machine_id)
     and clock.is_before(day, added.period)
     and after.requests.row((day, id)) is none

@@ -54,8 +54,17 @@ fn Shift.reopened(self, from: Slot, to: Slot) -> Shift {
   Shift { ..self, earlier_points }
 }
 
-// `points` is how much attention it takes, for as long as it lasts.
-pub data Booking { student_id: Text, machine_id: Text, kind: Kind, period: Period, points: Points }
+// `points` is how much attention it takes, for as long as it lasts. `first_id` is the id that it
+// was booked under, which both parts keep if it's cut in two. An earlier release's bookings have
+// none.
+pub data Booking {
+  student_id: Text,
+  machine_id: Text,
+  kind: Kind,
+  period: Period,
+  points: Points,
+  first_id: Text = "",
+}
 
 // Whether this is all that's left of `whole` from `slot` on, after it was cut there. Only its
 // points may differ.

@@ -138,7 +138,8 @@ fn take_turn(before: State, edit db: State, members: Members, now: ShopTime, wai
 
   points = points_of(db, request.student_id, request.kind)
     else return notices.close_and_tell(edit db, waiting, notices.unrated_on(request.kind))
-  booking = request.offer(db, day, points) else return
+  offer = request.offer(db, day, points) else return
+  booking = Booking { ..offer, first_id: id }
   if before.booking(day, id) is not none or db.booking(day, id) is not none {
     panic("a request's id isn't a booking's until it has left the list")
   }

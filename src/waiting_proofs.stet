@@ -66,7 +66,7 @@ pub spec fn is_as_asked(
   asked: Request,
   given: Booking,
 ) -> Bool {
-  given == asked.booking_on(given.machine_id, given.points)
+  given == Booking { ..asked.booking_on(given.machine_id, given.points), first_id: given.first_id }
     and asked.may_use(db, day, given.machine_id)
     and db.rating(asked.student_id, asked.kind).points == given.points
     and now.is_before(day, asked.period)
