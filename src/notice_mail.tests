@@ -1,0 +1,150 @@
+import server/scenarios {
+  Behavior, Checkpoint, PeerResponse, TestClient, checkpoint, kill, set_peer, set_peer_behavior,
+  start, wait,
+}
+import ./account { signed_in }
+import ./bookings
+import ./main { play }
+import ./test_shop {
+  Class, Shop, canceling, full_shop, hours, mails_to, march, open_shop, reasons_given,
+}
+
+with scenarios
+
+// How each mail that they've been sent begins.
+fn headlines_to(name: Str, since: Checkpoint) -> List<Text> {
+  mails_to(name, since).map(lines => Text(lines[0].cut(':').0))
+}
+
+fn restart() {
+  kill()
+  start([])
+}
+
+test "after an outage, a place that was given back is the last that its student hears" {
+  play(() => {
+    (shop, Class { ann, cy, .. }) = full_shop()
+    since = checkpoint()
+    set_peer("smtp", :down)
+    shop.supervisor.send(canceling(ann))
+    _ = cy.send(shop.reserve("Lathe 1", hours(9, 11)))
+    _ = ann.send(shop.wait_for("Lathe 1", hours(9, 11)))
+    wait(each(5m, 2h))
+    if each(false, true) { restart() }
+    is_dismissed = each(false, true)
+    if is_dismissed {
+      ann.send(Server.notices.dismiss(ann.send(Server.notices.mine())[0].id))
+    }
+
+    set_peer("smtp", :ok)
+    cy.send(canceling(cy))
+    wait(15m)
+    both: List<Text> = ["Canceled", "You have a place"]
+    expect headlines_to("ann", since) == both[if is_dismissed { 1 } else { 0 }..]
+  })
+}
+
+test "a place that's ended during an outage is mailed as lost, and then its cancellation is" {
+  play(() => {
+    (shop, Class { ann, cy, .. }) = full_shop()
+    _ = cy.send(shop.wait_for("Lathe 1", hours(9, 11)))
+    wait(23h + 50m)
+    since = checkpoint()
+    set_peer("smtp", :down)
+    ann.send(canceling(ann))
+    wait(45m)
+    shop.supervisor.send(canceling(cy))
+    set_peer("smtp", :ok)
+    wait(15m)
+    expect headlines_to("cy", since) == ["You had a place", "Canceled"]
+  })
+}
+
+// ## What holds a mail up
+
+const deferred = PeerResponse.status(451)
+const refused = PeerResponse.status(550)
+
+fn answer_mail_to(name: Str, response: PeerResponse) {
+  set_peer_behavior("smtp", Behavior { response, path: "{name}@example.com" }, optional: true)
+}
+
+// Makes a change that sends the student a mail with this number, and returns its notice's id.
+fn tell(shop: Shop, student: TestClient, number: Int) -> Text {
+  id = student.send(shop.reserve("Lathe 1", hours(9, 10)))
+  shop.supervisor.send(Server.bookings.cancel(march(2), id, "{number}"))
+  wait(2s)
+  id
+}
+
+fn numbers_mailed(name: Str, since: Checkpoint) -> List<Int> {
+  mails_to(name, since).map(lines => {
+    lines[1].strip_prefix("Admin canceled it: ")?.to_int() else never
+  })
+}
+
+fn ann_and_bo() -> (Shop, TestClient, TestClient) {
+  shop = open_shop()
+  (shop, shop.student("ann", :beginner), shop.student("bo", :beginner))
+}
+
+test "one student's mail never waits for another's" {
+  play(() => {
+    (shop, ann, bo) = ann_and_bo()
+    since = checkpoint()
+    answer_mail_to("ann", deferred)
+    for number in 0..12 {
+      _ = tell(shop, ann, number)
+      wait(1m)
+      _ = tell(shop, bo, number)
+      expect numbers_mailed("bo", since).size == number + 1
+    }
+
+    expect numbers_mailed("ann", since).is_empty()
+  })
+}
+
+test "a mail that has been dismissed holds up no later one" {
+  play(() => {
+    (shop, ann, _) = ann_and_bo()
+    since = checkpoint()
+    answer_mail_to("ann", deferred)
+    ann.send(Server.notices.dismiss(tell(shop, ann, 1)))
+    set_peer("smtp", :ok)
+    _ = tell(shop, ann, 2)
+    expect numbers_mailed("ann", since) == [2]
+  })
+}
+
+test "a mail that's refused for good holds up no later one, and never follows it" {
+  play(() => {
+    (shop, ann, _) = ann_and_bo()
+    since = checkpoint()
+    answer_mail_to("ann", each(refused, deferred))
+    _ = tell(shop, ann, 1)
+    answer_mail_to("ann", refused)
+    _ = tell(shop, ann, 2)
+    set_peer("smtp", :ok)
+    _ = tell(shop, ann, 3)
+    expect numbers_mailed("ann", since) == [3]
+    wait(1h)
+    expect numbers_mailed("ann", since) == [3]
+  })
+}
+
+test "a mail is dropped after three days of its own, and its notice stays" {
+  play(() => {
+    (shop, ann, _) = ann_and_bo()
+    since = checkpoint()
+    if each(false, true) { set_peer("smtp", :down) } else { answer_mail_to("ann", deferred) }
+    _ = tell(shop, ann, 1)
+    wait(4h)
+    _ = tell(shop, ann, 2)
+    (outage, mailed) = each((66h, [1, 2][..]), (70h, [2][..]), (74h, [0][..0]))
+    wait(outage)
+    set_peer("smtp", :ok)
+    wait(15m)
+    expect numbers_mailed("ann", since) == mailed
+    expect reasons_given(signed_in("ann")).size == 2
+  })
+}
