@@ -148,3 +148,76 @@ test "a mail is dropped after three days of its own, and its notice stays" {
     expect reasons_given(signed_in("ann")).size == 2
   })
 }
+
+// ## Whatever the relay does
+
+type Who = ann | bo
+type Minutes = Int where 0 <= it <= 30
+
+type Trouble = nothing | relay_down | deferring(Who) | restarting | dismissing_oldest
+
+// Each round has some trouble, then a change that mails one student, and then a wait.
+data Round { trouble: Trouble, told: Who, minutes: Minutes }
+
+type Rounds = List<Round> where 3 <= it.size <= 10
+
+test "each student gets the mails that they haven't dismissed, once each and in order" (
+  rounds: Rounds,
+) {
+  set_time_limit(120s)
+  play(() => {
+    (shop, ann, bo) = ann_and_bo()
+    since = checkpoint()
+    var due = List.filled(2, List<(Int, Text)>())  // each student's numbers and notices
+    set_peer("smtp", :down)
+    for number, Round { trouble, told, minutes } in rounds {
+      student = if told is :ann { ann } else { bo }
+      edit theirs = due[Int(told)]
+      match trouble {
+        :nothing => set_peer("smtp", :ok, optional: true)
+        :relay_down => set_peer("smtp", :down, optional: true)
+        :deferring(who) => answer_mail_to(who.name, deferred)
+        :restarting => restart()
+        :dismissing_oldest => {
+          mailed = numbers_mailed(told.name, since)
+          if theirs.find_where(it => not mailed.has(it.0)) is some(waiting) {
+            student.send(Server.notices.dismiss(theirs.remove(waiting).1))
+          }
+        }
+      }
+
+      theirs.push((number, tell(shop, student, number)))
+      wait(1m * minutes)
+    }
+
+    set_peer("smtp", :ok, optional: true)
+    wait(15m)
+    for who in Who.all {
+      expect numbers_mailed(who.name, since) == due[Int(who)].map(it => it.0)
+    }
+  })
+}
+
+test "a crash while mail is catching up loses none, and at worst repeats the last" {
+  set_time_limit(120s)
+  play(() => {
+    (shop, ann, _) = ann_and_bo()
+    since = checkpoint()
+    answer_mail_to("ann", deferred)
+    for number in 1..=2 { _ = tell(shop, ann, number) }
+    id = ann.send(shop.reserve("Lathe 1", hours(9, 10)))
+    set_peer("smtp", :ok)
+    same_call = shop.supervisor.with_header("idempotency-key", "third")
+    third = Server.bookings.cancel(march(2), id, "3")
+    simulate(() => {
+      _ = same_call.post_call(third)
+      wait(2s)
+    })
+
+    restart()
+    same_call.send(third)
+    wait(15m)
+    mailed = numbers_mailed("ann", since)
+    expect mailed == mailed.sorted() and [1, 2, 3].all(number => mailed.has(number))
+  })
+}
