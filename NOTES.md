@@ -19,7 +19,7 @@ Who may do what
 
 7. Only a supervisor can change the machines, the shifts or the shop's time zone.
 8. A student reserves and waits only for themselves, and cancels or withdraws only their own bookings and requests. A supervisor can cancel or remove anyone's.
-9. Nobody loses a request, or any part of a booking, to someone else's decision without being told. No notice or newly sent mail tells a student that they have a place that's been canceled.
+9. Nobody loses a request, or any part of a booking, to someone else's decision without being told. No notice or newly sent mail tells a student that they have a place that's been canceled, and their mails about bookings and requests go out in the order of their changes.
 10. Nobody can reserve a half hour that's over, or change what was booked in one or the points that it had. Once the sheet has a booking that has begun, no change turns the shop's clock back. None ever puts it forward into a booking.
 
 Who may see what
@@ -61,6 +61,7 @@ Moving a booking
 - A machine that's out of service loses only the bookings before the day that it's due back. A retired one leaves the sheet, except on days when it was used. No two machines have the same name, and a machine's kind can't be changed.
 - A student gets a notice for each booking that they lose, which stays on every screen until they dismiss it. With several, one click dismisses all that were shown, and no others.
 - One change sends each student one email, with all that they lost and why, earliest first, and then all that they gained. If it has to wait, it leaves out the notices that they've dismissed by then, and isn't sent if that's all of them.
+- A student's mail waits for their earlier ones, across a restart too, and never for another student's. One that's dismissed, refused for good or given up holds up no later one.
 - Supervisors don't reserve machines or wait for them, and only students are rated.
 - A student's time so far on a kind of machine is their booked half hours that are over. Attendance isn't taken.
 - The sheet opens at the next day with a shift that isn't over. Unless a day was chosen, it follows that day while it's open, but never under a dialog, and it stays on a day that had a shift until midnight. A reload, or the link to the sheet, opens it afresh.

@@ -261,7 +261,7 @@ test "mail that's waiting says where a booking has moved on, and gives each move
     wait(5m)
     (when, moved_on) =
       ("on Tue, Mar 2, 9:00-11:00 am.", "It has since been moved to another machine.")
-    expect mails_to("cy", since).map(lines => lines.join(" ")).sorted() == [
+    expect mails_to("cy", since).map(lines => lines.join(" ")) == [
       "You had a place: Lathe 1 {when} {moved_on}",
       "You had a place: Lathe 2 {when} Admin moved your booking from Lathe 1: It chatters. {moved_on}",
       "You have a new machine: Lathe 1 {when} Admin moved your booking from Lathe 2: Mended!",

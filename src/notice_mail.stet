@@ -6,13 +6,15 @@ import smtp
 import server/backend { Tx }
 import server/jobs
 import server/mail
+import server/rules
 import ../share/shop_time { day_text }
 import ./mail_settings { Mailer }
 import ./notices { ShownNotice }
 import ./state { State, database }
 
-// The notices that one change left a student.
-data Letter { student_id: Text, notice_ids: List<Text> }
+// The notices that one change left a student. A later letter's `id` sorts after an earlier one's.
+// An earlier release's letters have none, and go by when they were added.
+data Letter { student_id: Text, notice_ids: List<Text>, id: Text = "" }
 
 Letter is Json {
   is_saved = true
@@ -46,26 +48,65 @@ pub fn add(before: State, after: State, edit tx: Tx) {
   })
 
   for student_id, notice_ids in by_student {
-    NoticeMails {}.add(edit tx, student_id, Letter { student_id, notice_ids })
+    letter = Letter { student_id, notice_ids, id: tx.new_id() }
+    NoticeMails {}.add(edit tx, student_id, letter)
   }
 }
 
 // Sends them until the server stops. `account_mail.send_links` logs what's wrong with the settings.
 pub fn send_all() {
   mailer = mail_settings.mailer() catch _ { return }
-  NoticeMails {}.run_calls(database, :one_peer, job => send(mailer, job.value))
+  options = jobs.Options { max_concurrent_per_owner: 1, give_up: :after(longest_wait) }
+  NoticeMails {}.run_calls(database, :one_peer, job => send_in_order(mailer, job), options)
 }
 
-// If this fails, it's called again later. A notice that has been dismissed by then needs no mail.
-fn send(mailer: Mailer, letter: Letter) {
+const longest_wait = 72h
+
+// The queue tries a student's jobs one at a time, but in any order, so each first sends those that
+// are older. If this fails, it's called again later.
+fn send_in_order(mailer: Mailer, job: jobs.Job<Letter>) {
+  for older in waiting_for(job.value.student_id) {
+    if older.idempotency_key == job.idempotency_key { break }
+    verdict = try_send(mailer, older.value)
+    is_hopeless = verdict is :give_up(_, _) or Clock.now() - older.added_at >= longest_wait
+    jobs.require_sent(verdict) catch failure {
+      if not is_hopeless { fail failure }
+      Log.line("jobs: gave up on {older.idempotency_key} in notice_mails: {failure}")
+    }
+
+    _ = database.change(rules.no_caller(), (_, tx) => NoticeMails {}.cancel(edit tx, older))
+  }
+
+  jobs.require_sent(try_send(mailer, job.value))
+}
+
+// Returns a student's jobs that haven't been given up, oldest first. A queue only shows the one
+// that's due next, so this takes them all off a copy.
+fn waiting_for(student_id: Str) -> List<jobs.Job<Letter>> {
+  waiting = database.change(rules.no_caller(), (_, tx) => {
+    var scratch = copy tx, found = List<jobs.Job<Letter>>()
+    while NoticeMails {}.first_for(scratch, student_id) is some(next) {
+      // allow(lost-edit): the jobs have to stay in the queue.
+      NoticeMails {}.cancel(edit scratch, next)
+      found.push(next)
+    }
+
+    found
+  })
+
+  waiting.sorted_by(it => (copy it.value.id, it.added_at))
+}
+
+// A notice that has been dismissed by now needs no mail.
+fn try_send(mailer: Mailer, letter: Letter) -> error.Verdict<Text> {
   db = database.state()
   unread = letter.notice_ids
     .filter_map(id => notices.shown(db, id, try db.notices.get((letter.student_id, id))))
     .sorted_by(notice => (Int(notice.headline), notice.day, notice.period.from))
-  if unread.is_empty() { return }
-  student = database.members().get(letter.student_id) else return
+  if unread.is_empty() { return :done("") }
+  student = database.members().get(letter.student_id) else return :done("")
   address = smtp.Address.parse_international(student.name)
-    else fail jobs.give_up(error.other("the student's address can't be mailed"))
+    else return :give_up(error.other("the student's address can't be mailed"), none)
   message = smtp.Mail {
     sender: smtp.Mailbox { name: "", address: mailer.sender },
     to: [smtp.Mailbox { name: "", address }],
@@ -73,7 +114,7 @@ fn send(mailer: Mailer, letter: Letter) {
     text: text_of(unread),
   }
 
-  with mail.Transport = mailer.relay { jobs.require_sent(mail.try_send("", message)) }
+  with mail.Transport = mailer.relay { mail.try_send("", message) }
 }
 
 fn subject_of(unread: [ShownNotice]) -> Text {

@@ -92,7 +92,7 @@ test "one student's mail never waits for another's" {
   play(() => {
     (shop, ann, bo) = ann_and_bo()
     since = checkpoint()
-    answer_mail_to("ann", deferred)
+    answer_mail_to("ann", :status(each(421, 450, 451, 452)))
     for number in 0..12 {
       _ = tell(shop, ann, number)
       wait(1m)
