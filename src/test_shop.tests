@@ -114,6 +114,13 @@ pub fn Shop.cancel_shift(self) {
   @supervisor.send(Server.shifts.cancel(Seen.of(closing), ""))
 }
 
+// `machine` is the name that it had when the shop opened.
+pub fn Shop.renaming(self, machine: Str, details: Details) -> ExportCall<Details> {
+  id = @machine_ids[machine]
+  saved = copy (@supervisor.send(Server.machines.list()).first_where(it => it.id == id) else never)
+  Server.machines.update(id, Edit.of(saved.details, details))
+}
+
 pub fn Shop.set_status(self, machine: Str, status: Status) {
   change = @supervisor.send(Server.machines.status_change(@machine_ids[machine], status))
   @supervisor.send(Server.machines.set_status(Seen.of(change)))

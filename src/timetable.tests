@@ -2,10 +2,11 @@ import calls { Seen }
 import test_tabs { BrowserTab, css }
 import server/scenarios { TestClient, move_clock, wait }
 import ./account { joined, signed_in }
+import ./machines { Details }
 import ./main { play }
 import ./shifts
 import ./students
-import ./test_shop { Shop, hours, march, open_shop, post_shift, rate }
+import ./test_shop { Shop, bookings_of, full_shop, hours, march, open_shop, post_shift, rate }
 
 with scenarios
 
@@ -366,6 +367,38 @@ test "the sheet fits a phone, and opens a long shift near the present" with test
     tab.click("Sheet")
     expect not tab.overflows_horizontally(css("html"))
     expect 0.0 < tab.bounding_box("Lathe 1 at 9:00 am").x < 250.0
+  })
+}
+
+fn rename_machines(shop: Shop, names: [Text]) {
+  for number, machine in ["Lathe 1", "Lathe 2", "Mill 1", "Mill 2"] {
+    _ = shop.supervisor.send(shop.renaming(machine, Details { name: names[number], model: "" }))
+  }
+}
+
+test "machines whose names differ only at the end can be told apart" with test_tabs {
+  set_time_limit(120s)
+  play(() => {
+    (shop, class) = full_shop()
+    names: List<Text> = [
+      "South Bend toolroom lathe no 1",
+      "South Bend toolroom lathe no 2",
+      "Bridgeport Mill 1",
+      "Bridgeport Mill 2",
+    ]
+    rename_machines(shop, names)
+    (office, tab) = (shop.supervisor.open_tab("/"), class.ed.open_tab("/"))
+    for width in [1280, 390, 320] {
+      for viewer in [office, tab] {
+        viewer.resize(width, 800)
+        expect viewer.texts(css(".machine strong")) == names
+        expect not viewer.overflows_horizontally(css(".machine strong"))
+      }
+    }
+
+    tab.click("Bridgeport Mill 2 at 12:00 pm")
+    tab.click("Reserve")
+    expect bookings_of(class.ed) == ["Bridgeport Mill 2, 12:00–1:00 pm, at 1"]
   })
 }
 
