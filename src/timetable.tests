@@ -402,6 +402,50 @@ test "machines whose names differ only at the end can be told apart" with test_t
   })
 }
 
+table Glyph | text: Str {
+  wide      | "W"
+  narrow    | "i"
+  space     | " "
+  hyphen    | "-"
+  hanzi     | "銑"
+}
+
+type Glyphs = List<Glyph> where it.size <= 29
+
+test "any name shows whole beside its own row, whose half hours line up with the chart" (
+  first: Glyphs,
+  second: Glyphs,
+) with test_tabs {
+  set_time_limit(120s)
+  play(() => {
+    shop = open_shop()
+    drawn = [first, second].map(glyphs => glyphs.map(it => it.text).join(""))
+    rename_machines(shop, ["{drawn[0]}1", "W".repeat(30), "{drawn[1]}2", "W ".repeat(15)])
+    for viewer in [shop.supervisor, shop.student("ed", :practiced)] {
+      tab = viewer.open_tab("/")
+      for width in [1280, 641, 390, 320] {
+        tab.resize(width, 800)
+        expect_names_whole(tab)
+      }
+    }
+  })
+}
+
+// The sheet has four machines, and eight half hours in which nothing is booked.
+fn expect_names_whole(tab: BrowserTab) {
+  expect not tab.overflows_horizontally(css("html, .machine strong"))
+  (names, cells) =
+    (tab.bounding_boxes(css(".machine strong")), tab.bounding_boxes(css(".machine > .cell")))
+  loads = tab.bounding_boxes(css(".load"))
+  expect names.size == 4 and cells.size == 32
+  for index, cell in cells {
+    (name, load) = (names[index / 8], loads[index % 8])
+    expect name.x >= 0.0 and name.x + name.width <= cell.x
+    expect cell.y <= name.y and name.y + name.height <= cell.y + cell.height
+    expect (cell.x, cell.width) == (load.x, load.width)
+  }
+}
+
 test "the reserving dialog has room for all of Until" with test_tabs {
   play(() => {
     shop = open_shop()
