@@ -64,6 +64,7 @@ Moving a booking
 - A student's mail waits for their earlier ones, across a restart too, and never for another student's. One that's dismissed, refused for good or given up holds up no later one.
 - Supervisors don't reserve machines or wait for them, and only students are rated.
 - A student's time so far on a kind of machine is their booked half hours that are over. Attendance isn't taken.
+- The sheet shows each machine's whole name, on several lines if need be, down to 320 pixels wide.
 - The sheet opens at the next day with a shift that isn't over. Unless a day was chosen, it follows that day while it's open, but never under a dialog, and it stays on a day that had a shift until midnight. A reload, or the link to the sheet, opens it afresh.
 
 The waiting list

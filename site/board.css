@@ -10,8 +10,9 @@
 .lane { display: grid; grid-template-columns: var(--name-width) repeat(var(--slots), minmax(0, 1fr)); gap: 3px }
 .lane > .name, .cell { grid-template-columns: minmax(0, 1fr); gap: 0 }
 .lane > .name { border-radius: 0; position: sticky; inset-inline-start: 0; z-index: 1; display: grid; align-content: center; padding-inline-end: .5rem; background: var(--card); line-height: 1.3 }
-.lane > .name > * { overflow: hidden; text-overflow: ellipsis; white-space: nowrap }
-.lane > .name small { color: var(--muted-foreground) }
+/* Names may differ only at the end, so they wrap, and their row grows. */
+.lane > .name strong { overflow-wrap: anywhere; white-space: normal }
+.lane > .name small { overflow: hidden; color: var(--muted-foreground); text-overflow: ellipsis; white-space: nowrap }
 .lathe + .mill { margin-top: .5rem }
 
 .axis > span { height: 1.4rem; padding-inline-start: .3rem; color: var(--muted-foreground); font-size: .78rem; white-space: nowrap }
@@ -29,6 +30,8 @@
 .load.past .gauge { opacity: .45 }
 
 .cell { position: relative; display: grid; align-content: center; min-width: 0; height: 2.9rem; padding-inline: .5rem; border-radius: 4px; font-size: .85rem; line-height: 1.3; text-align: start }
+.machine > .name { padding-block: .25rem }
+.machine > .cell { height: auto; min-height: 2.9rem }
 .cell > * { overflow: hidden; text-overflow: ellipsis; white-space: nowrap }
 .cell small { color: inherit; font-size: .75rem }
 .cell.open { background: var(--card); box-shadow: inset 0 0 0 1px color-mix(in oklab, var(--input) 60%, transparent) }

@@ -21,6 +21,9 @@
 
 /* A dialog that's opened from a table's cell mustn't inherit that cell's text styles. */
 dialog { white-space: normal; text-align: start }
+/* A machine's name may be one long word. */
+dialog :is(h2, p, strong), .wait-offer button { overflow-wrap: anywhere }
+.wait-offer button { max-width: 100%; height: auto; padding-block: .35rem; white-space: normal }
 
 /* Signing in */
 .welcome {

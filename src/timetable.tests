@@ -446,6 +446,22 @@ fn expect_names_whole(tab: BrowserTab) {
   }
 }
 
+test "the sheet's dialogs have room for a long name on a phone" with test_tabs {
+  play(() => {
+    (shop, class) = full_shop()
+    (long, other) = ("W".repeat(30), "M".repeat(30))
+    rename_machines(shop, [long, other, "Mill 1", "Mill 2"])
+    (office, tab) = (shop.supervisor.open_tab("/"), class.ed.open_tab("/"))
+    for viewer in [office, tab] { viewer.resize(320, 800) }
+    tab.click("{long} at 9:00 am")
+    expect not tab.overflows_horizontally(css("dialog"))
+    office.click("ann on {long}, 9:00–11:00 am")
+    expect not office.overflows_horizontally(css("dialog"))
+    office.click("Move {long} on Tue, Mar 2, 9:00–11:00 am")
+    expect not office.overflows_horizontally(css("dialog"))
+  })
+}
+
 test "the reserving dialog has room for all of Until" with test_tabs {
   play(() => {
     shop = open_shop()
