@@ -27,6 +27,27 @@ test "a supervisor lists machines, lathes first, and renames one" with test_tabs
   })
 }
 
+fn named(name: Str) -> Details { Details { name, model: "" } }
+
+test "a name that only differs from another in its spaces is refused" {
+  play(() => {
+    shop = open_shop()
+    for name in ["Lathe  1", "Lathe\t1", "Lathe\u{a0}1"] {
+      taken = "There's already a machine called Lathe 1."
+      expect shop.supervisor.send(Server.machines.add(:lathe, named(name))) fails e
+        and e.message == taken
+      expect shop.supervisor.send(shop.renaming("Lathe 2", named(name))) fails e
+        and e.message == taken
+    }
+
+    for name in ["Lathe 11", "Lathe1"] {
+      _ = shop.supervisor.send(Server.machines.add(:lathe, named(name)))
+    }
+
+    _ = shop.supervisor.send(shop.renaming("Lathe 1", named("LATHE 1")))
+  })
+}
+
 test "a student can't add a machine" {
   play(() => {
     adding = Server.machines.add(:lathe, Details { name: "Mine", model: "" })
