@@ -48,6 +48,51 @@ test "a name that only differs from another in its spaces is refused" {
   })
 }
 
+// What may come after a word, and whether a reader sees a gap there.
+table Gap     | text: Str  | shows: Bool {
+  space       | " "        | true
+  tab         | "\t"       | true
+  line_break  | "\n"       | true
+  no_break    | "\u{a0}"   | true
+  thin        | "\u{2009}" | true
+  ideographic | "\u{3000}" | true
+  zero_width  | "\u{200b}" | false
+  soft_hyphen | "\u{ad}"   | false
+}
+
+type Gaps = List<Gap> where it.size <= 3
+
+// A way to type "Saw 1" or "Saw1", for a new machine or as Mill 2's new name.
+data Typing { before: Gaps, between: Gaps, after: Gaps, is_upper: Bool, is_renaming: Bool }
+
+fn typed(gaps: Gaps) -> Text { gaps.map(it => it.text).join("") }
+
+test "a name is refused just when another machine's reads the same" (typings: List<Typing>) {
+  set_time_limit(120s)
+  play(() => {
+    shop = open_shop()
+    var readings = Map<Text, Text>()  // by machine
+    for number, Typing { before, between, after, is_upper, is_renaming } in typings {
+      word = if is_upper { "SAW" } else { "Saw" }
+      details = named("{typed(before)}{word}{typed(between)}1{typed(after)}")
+      reading = if between.any(it => it.shows) { "saw 1" } else { "saw1" }
+      machine: Text = if is_renaming { "Mill 2" } else { "{number}" }
+      reply = if is_renaming {
+        shop.supervisor.post_call(shop.renaming(machine, details))
+      } else {
+        shop.supervisor.post_call(Server.machines.add(:lathe, details))
+      }
+
+      if readings.any((other, it) => other != machine and it == reading) {
+        expect reply.contains("There's already a machine called")
+      } else {
+        expect reply.status() == 200
+        readings[machine] = reading
+      }
+    }
+  })
+}
+
 test "a student can't add a machine" {
   play(() => {
     adding = Server.machines.add(:lathe, Details { name: "Mine", model: "" })
