@@ -38,6 +38,10 @@ Moving a booking
 16. A move costs nobody any time at a machine, and alters nobody else's booking.
 17. Only a supervisor can move a booking, and its student is always told.
 
+The sheet
+
+18. Students can tell any two machines apart on the sheet.
+
 ## Other rules that a user would notice
 - Shifts and bookings start and end on the hour or the half hour, within one day.
 - All times are on the shop's clock, whose time zone a supervisor sets. It starts as UTC. Setting it leaves shifts and bookings at the same times on that clock, and is refused if the clock would jump into or past a booking. When daylight saving time ends, the clock stands still through the hour that's repeated.
@@ -58,7 +62,8 @@ Moving a booking
 - New points for a shift that's under way apply from the present half hour on, and cost nobody a booking. The sheet then shows each half hour against its own figure, and the list of shifts shows the peak against that half hour's.
 - A shift can be posted for up to 26 weeks in a row. If one week clashes, none is posted. After that, each week is changed by itself.
 - Canceling a shift, taking a machine out of service, retiring one or disabling an account cancels the bookings that depended on it. A shift that's canceled partway keeps its half hours that are over.
-- A machine that's out of service loses only the bookings before the day that it's due back. A retired one leaves the sheet, except on days when it was used. No two machines have the same name, and a machine's kind can't be changed.
+- A machine that's out of service loses only the bookings before the day that it's due back. A retired one leaves the sheet, except on days when it was used. A machine's kind can't be changed.
+- A new or changed name is refused if another machine has it. Case doesn't count, nor do characters that don't show, and any run of spaces, of any kind, counts as one. A pair that's already saved stays until either is renamed.
 - A student gets a notice for each booking that they lose, which stays on every screen until they dismiss it. With several, one click dismisses all that were shown, and no others.
 - One change sends each student one email, with all that they lost and why, earliest first, and then all that they gained. If it has to wait, it leaves out the notices that they've dismissed by then, and isn't sent if that's all of them.
 - A student's mail waits for their earlier ones, across a restart too, and never for another student's. One that's dismissed, refused for good or given up holds up no later one.

@@ -59,13 +59,22 @@ export mutation update(_: Staff, edit db: State, id: Text, change: Edit<Details>
   details
 }
 
-// Students find their machine by its name, so no two may look alike.
+// Students find their machine by its name, so no two may look alike. An earlier release may have
+// saved two that do, and each of those can keep its name until it's given another.
 fn check_name_is_free(db: State, id: Str, name: Str) {
+  if db.machines.get(id)?.name == name { return }
+  wanted = as_read(name)
   for other_id, other in db.machines.all().to_map() {
-    if other_id != id and unicode.name_key(other.name) == unicode.name_key(name) {
+    if other_id != id and as_read(other.name) == wanted {
       fail calls.invalid("There's already a machine called {other.name}.", field: "name")
     }
   }
+}
+
+// This leaves out case, characters that don't show, and how many spaces there are or of what kind.
+fn as_read(name: Str) -> Text {
+  visible = unicode.split_where(name, unicode.is_default_ignorable).join("")
+  unicode.name_key(unicode.words(visible).join(" "))
 }
 
 // ## Out of service

@@ -48,6 +48,19 @@ test "a name that only differs from another in its spaces is refused" {
   })
 }
 
+test "either of a pair that's already saved can keep its name, or be given another" {
+  var db = State {}
+  for (id, name) in [("one", "Lathe 1"), ("two", "Lathe  1")] {
+    db.machines.insert(id, state.Machine { name, model: "", kind: :lathe })
+  }
+
+  for id, machine in db.machines.all().to_map() {
+    check_name_is_free(db, id, machine.name)
+    check_name_is_free(db, id, "Lathe 2")
+    expect check_name_is_free(db, id, "Lathe   1") fails _
+  }
+}
+
 // What may come after a word, and whether a reader sees a gap there.
 table Gap     | text: Str  | shows: Bool {
   space       | " "        | true
