@@ -1,7 +1,8 @@
 # Notes
 
 ## Open questions
-- Should a move also take the half hours that are already over? The ticket shows a moved booking on the new machine in place of the old, but rule 10 says that they never change. So they stay on the old machine, and only the rest moves.
+- An earlier release saved a shift that was canceled partway just like one that ran to its end. If the clock is turned back over one after the upgrade, those half hours come back, and it has to be canceled again. Should every such shift be dropped instead? That would lose the ones that weren't canceled, so they're kept.
+- Should letters that look alike, such as a Latin and a Cyrillic "a", count as one in a machine's name? The ticket names only spaces, so they don't.
 
 ## Rules that must always hold
 Attention
@@ -20,7 +21,7 @@ Who may do what
 7. Only a supervisor can change the machines, the shifts or the shop's time zone.
 8. A student reserves and waits only for themselves, and cancels or withdraws only their own bookings and requests. A supervisor can cancel or remove anyone's.
 9. Nobody loses a request, or any part of a booking, to someone else's decision without being told. No notice or newly sent mail tells a student that they have a place that's been canceled, and their mails about bookings and requests go out in the order of their changes.
-10. Nobody can reserve a half hour that's over, or change what was booked in one or the points that it had. Once the sheet has a booking that has begun, no change turns the shop's clock back. None ever puts it forward into a booking.
+10. Nobody can reserve a half hour that's over, or change what was booked in one or the points that it had, though an empty one loses its points if it's taken out of its shift. Once the sheet has a booking that has begun, no change turns the shop's clock back. None ever puts it forward into a booking.
 
 Who may see what
 
@@ -50,7 +51,7 @@ The sheet
 - A beginner takes 3 points, an improving student 2 and a practiced student 1. Anyone can create an account, so the first rating is how a supervisor lets a student onto a kind of machine.
 - Nothing limits how much one student books.
 - When two supervisors are on at once, they post one shift with both people's points.
-- A student who is made a supervisor keeps their bookings, but not their requests. The bookings hold their machines and points, and can be canceled but not rerated.
+- A student who is made a supervisor keeps their bookings, but not their requests. The bookings hold their machines and points, and can be canceled but not rerated. A call of theirs that's under way just then may still go through, and so leave them a new booking or request.
 - Anyone with an account sees the load, even though that can give away the rating of someone who is alone at a machine.
 - The half hour that's under way can still be reserved, so a student can walk in.
 - Ending a booking that's under way frees the present half hour too. The half hours before it stay on the sheet.
@@ -65,7 +66,7 @@ The sheet
 - A machine that's out of service loses only the bookings before the day that it's due back. A retired one leaves the sheet, except on days when it was used. A machine's kind can't be changed.
 - A new or changed name is refused if another machine has it. Case doesn't count, nor do characters that don't show, and any run of spaces, of any kind, counts as one. A pair that's already saved stays until either is renamed.
 - A student gets a notice for each booking that they lose, which stays on every screen until they dismiss it. With several, one click dismisses all that were shown, and no others.
-- One change sends each student one email, with all that they lost and why, earliest first, and then all that they gained. If it has to wait, it leaves out the notices that they've dismissed by then, and isn't sent if that's all of them.
+- One change sends each student one email, with their lost bookings, then their closed requests, and then all that they gained. Each kind is earliest first, and says why. If it has to wait, it leaves out the notices that they've dismissed by then, and isn't sent if that's all of them.
 - A student's mail waits for their earlier ones, across a restart too, and never for another student's. One that's dismissed, refused for good or given up holds up no later one.
 - Supervisors don't reserve machines or wait for them, and only students are rated.
 - A student's time so far on a kind of machine is their booked half hours that are over. Attendance isn't taken.

@@ -11,6 +11,9 @@ NOTES.md has the shop's rules.
 ## Limits
 - **The clock follows the server's, both ways.** If that's set back, bookings that were over are upcoming again, at their old points, even for a student who is no longer rated.
 - **A time zone can't take the clock back once a booking has begun.** The clock waits for the new zone to catch up. So a zone that's set too far east by mistake costs the empty hours that it skipped, and any booking that falls due before it's noticed.
+- **A shift that an earlier release canceled partway can come back** if a time zone then turns the clock back over it, since that release didn't record that it was canceled. Cancel it again.
+- **Mail that can't be sent for three days is dropped,** though its notice stays.
+- **The waiting list takes any room that a supervisor makes to lower a shift's points,** unless they remove its requests first.
 - **A decision can cancel up to about 9,000 bookings at once,** or 3,000 if their student's name is very long. A larger one is refused as too large to send. Disabling an account has no such limit. Nothing limits how much one student books.
 - **A long waiting list slows changes down.** A supervisor's change looks at every request, and a student's booking or cancellation at those of its day. With 2,750 requests for a machine that's taken, that added about 15 ms. In the worst case that we could build, 2,500 that each miss only in the last half hour of a full day, it added a second.
 
@@ -29,6 +32,7 @@ NOTES.md has the shop's rules.
 
 It also proves these, for all inputs:
 - Every future booking takes the points of its student's present rating, and one that's under way takes at least those. That's true of a new shop, and stays true through every change and as time passes.
+- Every half hour of a shift that isn't over has the shift's latest points, and none is in a shift that's marked as canceled. That too is true of a new shop, as time passes and through every change, even a time zone that turns the clock back. So nobody is booked there for more than those points. That canceling a shift marks it, and that a time zone takes away no other shift, are only tested.
 - Reserving succeeds exactly when a student is rated on the machine, it's in service, the time isn't over and lies in a shift, both are free, and the attention fits. It saves the booking that was asked for, and changes no other. That it withdraws just their requests that overlap it is only tested.
 - Canceling a booking succeeds exactly when it isn't over, and the caller is its student or a supervisor. It keeps just the half hours that are over, and changes no other booking.
 - A supervisor's move succeeds exactly when the booking isn't over, and the machine is another of its kind that's in service that day and free for what's left. It needs no spare attention. What's left is then on that machine, and its student has a new notice with that machine and time. Everyone has a machine in just the half hours that they did, and nobody else's booking is altered.
@@ -46,16 +50,17 @@ The proofs stop here:
 - They trust Stet's store and sign-in, and say nothing of a call that panics. They're about this build's changes, and not data that another release saved. "Older" goes by the order of the store's ids.
 - What's said of reserving, canceling, moving, a sign-off and a changed shift is about that step itself. The list may then book or close requests, and leave notices, in the same change.
 - "Over" and "future" go by the shop's clock. Reading it from the time zone is only tested, as is that it waits when daylight saving time ends. Nothing stops it going back if the server's own clock is set back.
-- It's proved that a notice is left, but not what it says, apart from a move's new machine and time. Nor is it proved that an earlier notice is put right when its booking is moved or canceled.
+- It's proved that a notice is left, but not what it says, apart from a move's new machine and time. Nor is it proved that an earlier notice is put right when its booking is moved, canceled or cut short.
 
 Everything else is only tested. That includes:
 - Who may do and see what: that only an admin makes someone a supervisor, that a visitor sees nothing, and that a student isn't told who else has booked or is waiting, whose place they got, or anyone's address. Students see the total load, so someone who can see who is at a machine may work out that person's points.
 - A supervisor's other decisions: when each is accepted, what it says first that it will do, weekly repeats, that a shift that's over can't be changed, that a changed shift gets the points that were asked for, and which bookings go with a canceled shift or a disabled account.
 - The waiting list: when a student may join it, the limit of five, which machine "any" gets, and what a request says that it's waiting for or has ahead of it.
-- The mail, and that a change sends each student just one.
-- All that the page shows, including which machines a move's dialog offers, and when the sheet changes day.
+- The mail: that a change sends each student just one, and that a student's go out in order and wait for nobody else's.
+- That a machine can't be given a name that reads like another's.
+- All that the page shows, including that the sheet has room for each machine's name, which machines a move's dialog offers, and when the sheet changes day.
 
-The tests cover races, lost replies and crashes. They compare the server and its mail with plain lists over generated steps, which wait for places, move bookings, change shifts, machines, ratings, accounts and the time zone, and pass midnight. test/full_term.py times the built server with twelve machines booked solid for a term, and 500 requests waiting.
+The tests cover races, lost replies and crashes. They compare the server and its mail with plain lists over generated steps, which wait for places, move bookings, change shifts, machines, ratings, accounts and the time zone, and pass midnight. Others generate outages of the mail relay, and machines' names. test/full_term.py times the built server with twelve machines booked solid for a term, and 500 requests waiting.
 
     stet prove --thorough
     stet test --thorough --scripts    # needs Chromium and Python 3

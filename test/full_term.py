@@ -168,7 +168,8 @@ def decide_everything(log, admin, students, machines, days):
     shift_id = admin.call("shifts/schedule")["shifts"][0]["id"]
     closing = admin.call("shifts/closing", day=days[0], id=shift_id)
     admin.call("shifts/cancel", seen=closing, reason="")
-    admin.call("shifts/set_time_zone", name="Asia/Tokyo")
+    for zone in ["Asia/Tokyo", "America/Los_Angeles"]:
+        admin.call("shifts/set_time_zone", name=zone)
 
     loads = [listed["loads"] for listed in admin.call("shifts/schedule")["shifts"]]
     assert loads == [[2 * (MACHINES - 4)] * (CLOSES - OPENS)] * (len(days) - 1)
