@@ -83,10 +83,20 @@ pub fn Rerating.applied(self, day: Date, sheet: Sheet, rest_id: Str) -> Sheet {
     }
 
     if not @affects(day, booking) { continue }
+    spec earlier = changed
     changed = if @points is some(points) {
       changed.repriced(id, points, slot, rest_id)
     } else {
       changed.ending(id, slot)
+    }
+
+    // Only this booking's half hours have a new load, and its student has no other in those.
+    prove every time: Slot {
+      booking.period.has(time) or changed.load(time) == earlier.load(time)
+    }
+
+    prove every other, was in sheet.bookings {
+      other == id or was.student_id != @student_id or not was.period.overlaps(booking.period)
     }
   }
 

@@ -45,10 +45,8 @@ fn Shift.reopened(self, from: Slot, to: Slot) -> Shift {
     result.points_at(slot) == if from <= slot < to { @points } else { @points_at(slot) }
   }
 
-  earlier_points = List.filled_by(@earlier_points.size, slot => if from <= slot < to {
-    @points
-  } else {
-    @points_at(slot)
+  earlier_points = List.filled_by(@earlier_points.size, slot => {
+    if from <= slot < to { @points } else { @points_at(slot) }
   })
 
   Shift { ..self, earlier_points }

@@ -9,7 +9,7 @@ import ../share/skills { Points }
 import ./bookings { ShownBooking }
 import ./notices
 import ./sheet { Sheet, Shift, ShiftProblem }
-import ./state { Caption, Entry, State }
+import ./state { Caption, Entry, State, keeps_points_before }
 
 pub type Weeks = Int where 1 <= it <= 26, "Choose from 1 to 26 weeks."
 
@@ -175,6 +175,7 @@ export mutation set_time_zone(_: Staff, edit db: State, edit tx: Tx, name: Text)
   new_time = db.shop_time(tx.now)
   check_none_is_skipped(db, now, new_time)
   if new_time < now { reopen(edit db, new_time, now) }
+  prove db.shop_time(tx.now) == new_time
 }
 
 // The clock has gone back, so the half hours from `from` until `to` are no longer over.
@@ -187,6 +188,13 @@ fn reopen(edit db: State, from: ShopTime, to: ShopTime) {
       } else {
         identical(db.sheet(day), (old db).sheet(day))
       }
+    }
+  }
+
+  // The half hours that are still over keep their points.
+  claim if succeeds {
+    every day: Date {
+      keeps_points_before((old db).sheet(day), db.sheet(day), from.slots_over(day))
     }
   }
 

@@ -295,7 +295,7 @@ fn is_none_skipped(sheet: Sheet, day: Date, from: ShopTime, to: ShopTime) -> Boo
 }
 
 // Each half hour before `end` that a shift has both before and after has the points that it had.
-fn keeps_points_before(before: Sheet, after: Sheet, end: Int) -> Bool {
+pub fn keeps_points_before(before: Sheet, after: Sheet, end: Int) -> Bool {
   every id, was in before.shifts {
     if after.shifts.get(id) is some(now) {
       every slot in was.hours.from..min(was.hours.to, end) {
