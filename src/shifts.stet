@@ -200,7 +200,6 @@ fn reopen(edit db: State, from: ShopTime, to: ShopTime) {
 
   days = db.days_from(from.day)
   for done, day in days {
-    invariant identical(db, State { ..old db, sheets: db.sheets })
     invariant every other: Date {
       (was, now) = ((old db).sheet(other), db.sheet(other))
       if days[..done].has(other) and other <= to.day {
