@@ -680,16 +680,17 @@ const turns_of_fate: [Step] = [
 ]
 
 type Turn = Int where 0 <= it <= 10
-type Turns = List<Turn> where it.size <= 5
+type Turns = List<Turn> where it.size <= 6
 
 test "they agree on what a notice says of a place, whatever becomes of it" (
   early: Turn,
   later: Turns,
 ) with scenarios {
   set_time_limit(120s)
-  begun: List<Step> = [:cancel(0, 0), :pass(0), turns_of_fate[early], :pass(0), each(turns_of_fate)]
+  begun: List<Step> = [:cancel(0, 0), :pass(0), turns_of_fate[early], :pass(0)]
+  last: List<Step> = [:cancel_newest(none)]
   compare_through(
-    begun + later.map(turn => turns_of_fate[turn]),
+    begun + later.map(turn => turns_of_fate[turn]) + last,
     booked: [:reserve(0, 0, :monday, 0, 2)],
     requests: [:wait(2, 0, false, :monday, 0, 2)],
   )
