@@ -1,4 +1,5 @@
 import calls { Seen }
+import random
 import test_tabs { BrowserTab, css }
 import server/scenarios { TestClient, move_clock, wait }
 import ./account { joined, signed_in }
@@ -410,22 +411,31 @@ table Glyph | text: Str {
   hanzi     | "銑"
 }
 
-type Glyphs = List<Glyph> where it.size <= 29
-
-test "any name shows whole beside its own row, whose half hours line up with the chart" (
-  first: Glyphs,
-  second: Glyphs,
-) with test_tabs {
+// Each run starts a browser, so this draws all its names in one.
+test "any name shows whole beside its own row, whose half hours line up with the chart"
+    with test_tabs {
   set_time_limit(120s)
   play(() => {
     shop = open_shop()
-    drawn = [first, second].map(glyphs => glyphs.map(it => it.text).join(""))
-    rename_machines(shop, ["{drawn[0]}1", "W".repeat(30), "{drawn[1]}2", "W ".repeat(15)])
-    for viewer in [shop.supervisor, shop.student("ed", :practiced)] {
-      tab = viewer.open_tab("/")
-      for width in [1280, 641, 390, 320] {
-        tab.resize(width, 800)
-        expect_names_whole(tab)
+    tabs = [shop.supervisor.open_tab("/"), shop.student("ed", :practiced).open_tab("/")]
+    var rng = random.new(1)
+    for round in 0..6 {
+      var names = List.filled_by(4, number => "{number}")
+      for edit name in names {
+        for _ in 0..rng.below(30) { name.add(Glyph.all[rng.below(Glyph.all.size)].text) }
+      }
+
+      if round == 0 {
+        names = ["W".repeat(30), "W ".repeat(15), "銑".repeat(30), "i"]
+      }
+
+      rename_machines(shop, names)
+      for tab in tabs {
+        tab.reload()
+        for width in [1280, 641, 390, 320] {
+          tab.resize(width, 800)
+          expect_names_whole(tab)
+        }
       }
     }
   })
