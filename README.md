@@ -11,7 +11,8 @@ NOTES.md has the shop's rules.
 ## Limits
 - **The clock follows the server's, both ways.** If that's set back, bookings that were over are upcoming again, at their old points, even for a student who is no longer rated.
 - **A time zone can't take the clock back once a booking has begun.** The clock waits for the new zone to catch up. So a zone that's set too far east by mistake costs the empty hours that it skipped, and any booking that falls due before it's noticed.
-- **A shift that an earlier release canceled partway can come back** if a time zone then turns the clock back over it, since that release didn't record that it was canceled. Cancel it again.
+- **A shift that an earlier release canceled partway can come back** if a time zone then turns the clock back over it, since that release didn't record that it was canceled. It looks just like one that ran to its end, so it's kept. Cancel it again.
+- **Letters of different alphabets count as different in a machine's name,** even if they look alike, as a Latin and a Cyrillic "a" do.
 - **Mail that can't be sent for three days is dropped,** though its notice stays.
 - **The waiting list takes any room that a supervisor makes to lower a shift's points,** unless they remove its requests first.
 - **A decision can cancel up to about 9,000 bookings at once,** or 3,000 if their student's name is very long. A larger one is refused as too large to send. Disabling an account has no such limit. Nothing limits how much one student books.
