@@ -3,7 +3,7 @@ import test_tabs { css }
 import server/scenarios { anonymous, kill, start, wait }
 import ./account { joined }
 import ./main { play }
-import ./test_shop { hours, march, open_shop }
+import ./test_shop { Class, full_shop, hours, id_of, march, open_shop, reasons_given }
 
 with scenarios
 
@@ -151,6 +151,34 @@ test "a student's list has their own bookings in order, and they cancel one" wit
     tab.click("Cancel the booking")
     tab.click("My bookings")
     expect tab.is_visible("Find a machine")
+  })
+}
+
+test "ending a booking asks first, and only a supervisor is asked for a reason" with test_tabs {
+  play(() => {
+    (shop, Class { ann, bo, .. }) = full_shop()
+    wait(25h + 10m)
+    tab = ann.open_tab("/bookings")
+    tab.click(css("button", text: "End booking"))
+    expect tab.texts(css("dialog h2, dialog p")) == [
+      "End this booking?",
+      "Lathe 1 on Tue, Mar 2, 9:00–11:00 am",
+      "The machine and the attention go back on the sheet for someone else.",
+    ]
+    expect not tab.is_visible("Reason (optional)")
+    tab.click("Keep it")
+    expect tab.count(css("dialog")) == 0 and shop.loads() == [6, 6, 6, 6, 3, 3, 0, 0]
+    tab.click(css("button", text: "End booking"))
+    tab.click("End the booking")
+    expect shop.loads() == [6, 6, 3, 3, 3, 3, 0, 0] and reasons_given(ann).is_empty()
+
+    office = shop.supervisor.open_tab("/students/{id_of(bo)}")
+    office.click("End Mill 1 on Tue, Mar 2, 9:00 am–12:00 pm")
+    expect office.texts(css("dialog form p")) == ["bo will be told."]
+    office.type("Reason (optional)", "Left early")
+    office.click("End the booking")
+    expect reasons_given(bo) == ["Admin canceled it: Left early"]
+    expect shop.loads() == [6, 6, 0, 0, 0, 0, 0, 0]
   })
 }
 

@@ -1,9 +1,7 @@
 import calls { ExportCall }
 import tasks
 import test_tabs { BrowserTab, css, role }
-import server/scenarios {
-  Checkpoint, TestClient, anonymous, checkpoint, kill, set_peer, start, wait,
-}
+import server/scenarios { TestClient, anonymous, checkpoint, kill, set_peer, start, wait }
 import ./bookings { ShownBooking }
 import ./machines { Details }
 import ./main { play }
@@ -12,7 +10,7 @@ import ./people
 import ./students
 import ./test_shop {
   Class, Shop, between, bookings_of, canceling, full_shop, hours, id_of, mails_to, march,
-  post_shift, rate, reasons_given,
+  post_shift, rate, reasons_given, subjects_to,
 }
 import ./timetable
 
@@ -42,10 +40,6 @@ fn on_sheet(shop: Shop) -> List<Text> {
     :booked(it) = cell.use else return none
     "{it.machine}, {it.period.text()}: {it.student} at {it.points}"
   })
-}
-
-fn subjects_to(name: Str, since: Checkpoint) -> List<Text> {
-  since.outgoing_calls("MAIL {name}@example.com").map(mail => mail.header("subject"))
 }
 
 const moved_subject = "Your shop booking on Tue, Mar 2 was moved to another machine"

@@ -6,7 +6,8 @@ import ./account { signed_in }
 import ./bookings
 import ./main { play }
 import ./test_shop {
-  Class, Shop, canceling, full_shop, hours, mails_to, march, open_shop, reasons_given,
+  Class, Shop, canceling, full_shop, hours, mails_to, march, open_shop, post_shift, reasons_given,
+  subjects_to,
 }
 
 with scenarios
@@ -57,6 +58,71 @@ test "a place that's ended during an outage is mailed as lost, and then its canc
     set_peer("smtp", :ok)
     wait(15m)
     expect headlines_to("cy", since) == ["You had a place", "Canceled"]
+  })
+}
+
+// ## What one mail says
+
+test "a mail has a lost booking before an earlier request, and gives their one reason once" {
+  play(() => {
+    (shop, Class { cy, .. }) = full_shop()
+    post_shift(shop.supervisor, march(5), hours(9, 13), 6)
+    _ = cy.send(shop.reserve("Lathe 1", hours(9, 11), day: march(5)))
+    _ = cy.send(shop.wait_for("Lathe 1", hours(9, 11)))
+    since = checkpoint()
+    shop.set_status("Lathe 1", :retired)
+    wait(2m)
+    expect subjects_to("cy", since) == ["Your shop bookings have changed"]
+    expect mails_to("cy", since) == [
+      [
+        "Canceled: Lathe 1 on Fri, Mar 5, 9:00-11:00 am.",
+        "Request closed: Lathe 1 on Tue, Mar 2, 9:00-11:00 am.",
+        "The machine was taken out of service.",
+      ],
+    ]
+    expect subjects_to("ann", since) == ["Your shop booking on Tue, Mar 2 was canceled"]
+  })
+}
+
+// Cy waits for Lathe 1 for 10:00–11:00, and then for 9:00–10:00.
+fn cy_waits_twice() -> (Shop, Class) {
+  (shop, class) = full_shop()
+  for during in [hours(10, 11), hours(9, 10)] {
+    _ = class.cy.send(shop.wait_for("Lathe 1", during))
+  }
+
+  (shop, class)
+}
+
+test "two places come in one mail, earliest first, and each notice follows its own booking" {
+  play(() => {
+    (shop, Class { ann, cy, .. }) = cy_waits_twice()
+    since = checkpoint()
+    ann.send(canceling(ann))
+    wait(2m)
+    expect subjects_to("cy", since) == ["You have 2 places in the shop"]
+    expect mails_to("cy", since) == [
+      [
+        "You have a place: Lathe 1 on Tue, Mar 2, 9:00-10:00 am.",
+        "You have a place: Lathe 1 on Tue, Mar 2, 10:00-11:00 am.",
+        "Please cancel it if you can't come.",
+      ],
+    ]
+
+    cy.send(canceling(cy))
+    expect cy.send(Server.notices.mine()).map(it => (it.period, it.headline.label))
+      == [(hours(9, 10), "You had a place"), (hours(10, 11), "You have a place")]
+    expect shop.loads() == [3, 3, 6, 6, 3, 3, 0, 0]
+  })
+}
+
+test "two requests that are closed together come in one mail" {
+  play(() => {
+    (shop, _) = cy_waits_twice()
+    since = checkpoint()
+    shop.set_status("Lathe 1", :retired)
+    wait(2m)
+    expect subjects_to("cy", since) == ["2 of your requests were closed"]
   })
 }
 

@@ -5,7 +5,9 @@ import ./account { joined, signed_in }
 import ./main { play }
 import ./people { invited }
 import ./students
-import ./test_shop { hours, id_of, levels_of, march, open_shop, post_shift, rate, reasons_given }
+import ./test_shop {
+  Class, full_shop, hours, id_of, levels_of, march, open_shop, post_shift, rate, reasons_given,
+}
 
 with scenarios
 
@@ -56,6 +58,15 @@ test "a sign-off from a screen that's behind doesn't undo another supervisor's" 
     expect sam.send(Server.ratings.sign_off(Seen.of(seen), "")) fails e
       and e.code == "changed_elsewhere"
     expect levels_of(ann) == [Level.practiced, :unrated]
+  })
+}
+
+test "a sign-off of the rating that a student already has is refused" {
+  play(() => {
+    (shop, Class { ann, .. }) = full_shop()
+    expect rate(shop.supervisor, ann, :lathe, :beginner) fails e
+      and e.message == "That's their rating already."
+    expect ann.send(Server.students.my_progress()).sign_offs.size == 2
   })
 }
 

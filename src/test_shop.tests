@@ -163,6 +163,10 @@ pub fn mails_to(name: Str, since: Checkpoint) -> List<List<Text>> {
   })
 }
 
+pub fn subjects_to(name: Str, since: Checkpoint) -> List<Text> {
+  since.outgoing_calls("MAIL {name}@example.com").map(mail => mail.header("subject"))
+}
+
 // The call that cancels their next booking.
 pub fn canceling(student: TestClient) -> ExportCall<()> {
   next = copy student.send(Server.students.my_progress()).upcoming[0]

@@ -175,6 +175,30 @@ test "the dialog says when the machine or the student isn't free" with test_tabs
   })
 }
 
+test "the dialog says what's in the way, and offers no wait that couldn't cure it" with test_tabs {
+  play(() => {
+    (shop, class) = full_shop()
+    shop.set_status("Mill 2", :down(none))
+    cases: List<(TestClient, Str, List<Text>)> = [
+      (class.ann, "Mill 2", ["Mill 2 is out of service."]),
+      (class.ann, "Lathe 1", ["You already have Lathe 1 for 9:00–11:00 am."]),
+      (
+        joined("flo"),
+        "Lathe 2",
+        ["Lathe 2 is free.", "A supervisor has to rate you on the lathe first."],
+      ),
+    ]
+
+    for (student, machine, said) in cases {
+      tab = student.open_tab("/")
+      tab.click("Reserve {machine}")
+      tab.type("From", "10:00 am")
+      expect tab.texts(css(".verdicts p"))[..said.size] == said
+      expect tab.is_disabled("Reserve") and tab.count(css(".wait-offer")) == 0
+    }
+  })
+}
+
 test "of two students who both see the last points as free, the second is told" with test_tabs {
   play(() => {
     shop = open_shop(points: 4)
