@@ -1,5 +1,5 @@
-// The rules about how bookings, requests and notices may change. Each is proved of every mutation.
-// `State.rules` also checks them after every change, and one that breaks any isn't saved.
+// The rules about how what's saved may change. Each is proved of every mutation. `State.rules` also
+// checks them after every change, and one that breaks any isn't saved.
 import time { Date }
 import server/private_rows
 import server/saved_state { Tx }
@@ -7,11 +7,86 @@ import ../share/shop_time { Period, ShopTime }
 import ../share/skills { Kind, Level }
 import ./rerating { Rerating }
 import ./roles { Role }
-import ./sheet { Booking }
+import ./sheet { Booking, Sheet }
 import ./state { State, notice_id_for }
 import ./waiting_list { has_same_decisions, only_grants }
 
 part rule_proofs
+
+pub fn guard_names_and_shop(before: State, after: State, edit tx: Tx, is_supervisor: Bool) {
+  kept_names = tx.keeps_rule(
+    "only a supervisor can set someone else's name",
+    only_own_name(before, after, tx.user_id) or is_supervisor,
+  )
+  proved require kept_names
+
+  kept_shop = tx.keeps_rule(
+    "only a supervisor can change the shop",
+    is_supervisor or shop_is_unchanged(before, after),
+  )
+  proved require kept_shop
+}
+
+pub fn guard_clock(before: State, after: State, edit tx: Tx, clock_was: ShopTime, clock: ShopTime) {
+  // What's over has to stay over, or the rules about bookings would mean little.
+  kept_clock = tx.keeps_rule(
+    "the clock is never turned back once a booking has begun",
+    clock >= clock_was or not before.has_been_used(clock_was),
+  )
+  proved require kept_clock
+
+  // A booking that the clock jumped over would be lost as surely as one that was canceled.
+  kept_ahead = tx.keeps_rule(
+    "the clock is never put forward into a booking",
+    clock <= clock_was or skips_no_booking(before, clock_was, clock),
+  )
+  proved require kept_ahead
+
+  kept_past_points = tx.keeps_rule(
+    "a half hour that's over keeps its points",
+    past_keeps_points(before, after, clock),
+  )
+  proved require kept_past_points
+}
+
+pub fn guard_machines_and_ratings(before: State, after: State, edit tx: Tx, is_supervisor: Bool) {
+  kept_machines =
+    tx.keeps_rule("a machine is never removed, and keeps its kind", machines_last(before, after))
+  proved require kept_machines
+
+  kept_ratings = tx.keeps_rule(
+    "only a supervisor can change a rating, and never their own",
+    only_supervisors_rate(before, after, tx.user_id, is_supervisor),
+  )
+  proved require kept_ratings
+}
+
+// A request has lapsed if it has begun by `clock`.
+pub fn guard_notices_and_requests(
+  before: State,
+  after: State,
+  edit tx: Tx,
+  is_supervisor: Bool,
+  clock: ShopTime,
+) {
+  kept_notices = tx.keeps_rule(
+    "only a supervisor or the waiting list leaves a notice, and only its student dismisses it",
+    only_own_dismissals(before, after, tx.user_id, is_supervisor),
+  )
+  proved require kept_notices
+
+  kept_requests = tx.keeps_rule(
+    "a student waits only for themselves, and a request is never edited",
+    only_own_requests(before, after, tx.user_id),
+  )
+  proved require kept_requests
+
+  kept_told = tx.keeps_rule(
+    "nobody loses a request untold",
+    lost_requests_are_told(before, after, clock, tx.user_id),
+  )
+  proved require kept_told
+}
 
 pub fn guard_bookings(
   before: State,
@@ -67,32 +142,63 @@ pub fn guard_bookings(
   proved require kept_following
 }
 
-// A request has lapsed if it has begun by `clock`.
-pub fn guard_notices_and_requests(
-  before: State,
-  after: State,
-  edit tx: Tx,
-  is_supervisor: Bool,
-  clock: ShopTime,
-) {
-  kept_notices = tx.keeps_rule(
-    "only a supervisor or the waiting list leaves a notice, and only its student dismisses it",
-    only_own_dismissals(before, after, tx.user_id, is_supervisor),
-  )
-  proved require kept_notices
+// ## The shop and its clock
 
-  kept_requests = tx.keeps_rule(
-    "a student waits only for themselves, and a request is never edited",
-    only_own_requests(before, after, tx.user_id),
-  )
-  proved require kept_requests
-
-  kept_told = tx.keeps_rule(
-    "nobody loses a request untold",
-    lost_requests_are_told(before, after, clock, tx.user_id),
-  )
-  proved require kept_told
+fn only_own_name(before: State, after: State, user_id: Str) -> Bool {
+  after.names.all_changes(before.names, (member_id, _, _) => member_id == user_id)
 }
+
+fn shop_is_unchanged(before: State, after: State) -> Bool {
+  after.machines.all_changes(before.machines, (_, _, _) => false)
+    and after.time_zone == before.time_zone
+    and after.clock_held_at == before.clock_held_at
+    and after.sheets.all_changes(before.sheets, (day, _, _) => {
+      after.sheet(day).shifts == before.sheet(day).shifts
+    })
+}
+
+// Each booking that wasn't over at `from` is still to begin at `to`.
+fn skips_no_booking(db: State, from: ShopTime, to: ShopTime) -> Bool {
+  db.days_from(from.day).all(day => is_none_skipped(db.sheet(day), day, from, to))
+}
+
+fn is_none_skipped(sheet: Sheet, day: Date, from: ShopTime, to: ShopTime) -> Bool {
+  sheet.bookings.all((_, it) => from.is_after(day, it.period) or to.is_before(day, it.period))
+}
+
+fn past_keeps_points(before: State, after: State, clock: ShopTime) -> Bool {
+  after.sheets.all_changes(before.sheets, (day, _, _) => {
+    keeps_points_before(before.sheet(day), after.sheet(day), clock.slots_over(day))
+  })
+}
+
+// Each half hour before `end` that a shift has both before and after has the points that it had.
+pub fn keeps_points_before(before: Sheet, after: Sheet, end: Int) -> Bool {
+  every id, was in before.shifts {
+    if after.shifts.get(id) is some(now) {
+      every slot in was.hours.from..min(was.hours.to, end) {
+        not now.hours.has(slot) or now.points_at(slot) == was.points_at(slot)
+      }
+    } else {
+      true
+    }
+  }
+}
+
+// Bookings and ratings go by a machine's kind, and old sheets still name it.
+fn machines_last(before: State, after: State) -> Bool {
+  after.machines.all_changes(before.machines, (_, was, now) => {
+    was is none or now?.kind == was?.kind
+  })
+}
+
+fn only_supervisors_rate(before: State, after: State, user_id: Str, is_supervisor: Bool) -> Bool {
+  after.cards.all_changes(before.cards, (student_id, _, _) => {
+    is_supervisor and student_id != user_id
+  })
+}
+
+// ## Notices and requests
 
 fn only_own_dismissals(before: State, after: State, user_id: Text, is_supervisor: Bool) -> Bool {
   claim if tells_fairly(before, after, user_id, is_supervisor) { result }
@@ -128,6 +234,8 @@ fn lost_requests_are_told(before: State, after: State, clock: ShopTime, user_id:
       or after.notices.has((lost.student_id, notice_id_for(id)))
   })
 }
+
+// ## Bookings
 
 // A student reserves only for themselves, and changes only their own bookings.
 fn only_own_bookings(

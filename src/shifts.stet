@@ -8,8 +8,9 @@ import ../share/shop_time { Period, ShopTime, Slot, day_text, time_text }
 import ../share/skills { Points }
 import ./bookings { ShownBooking }
 import ./notices
+import ./rules { keeps_points_before }
 import ./sheet { Sheet, Shift, ShiftProblem }
-import ./state { Caption, Entry, State, keeps_points_before }
+import ./state { Caption, Entry, State }
 
 pub type Weeks = Int where 1 <= it <= 26, "Choose from 1 to 26 weeks."
 

@@ -289,24 +289,6 @@ fn has_begun(now: ShopTime, day: Date, sheet: Sheet) -> Bool {
   any _, booking in sheet.bookings { not now.is_before(day, booking.period) }
 }
 
-// Each booking that wasn't over at `from` is still to begin at `to`.
-fn is_none_skipped(sheet: Sheet, day: Date, from: ShopTime, to: ShopTime) -> Bool {
-  sheet.bookings.all((_, it) => from.is_after(day, it.period) or to.is_before(day, it.period))
-}
-
-// Each half hour before `end` that a shift has both before and after has the points that it had.
-pub fn keeps_points_before(before: Sheet, after: Sheet, end: Int) -> Bool {
-  every id, was in before.shifts {
-    if after.shifts.get(id) is some(now) {
-      every slot in was.hours.from..min(was.hours.to, end) {
-        not now.hours.has(slot) or now.points_at(slot) == was.points_at(slot)
-      }
-    } else {
-      true
-    }
-  }
-}
-
 pub State is store.Tables
 
 pub const database = saved_state.Database<State>.new()
@@ -351,75 +333,29 @@ pub State is saved_state.Stored {
   // nothing is saved. Each is also proved of every mutation.
   fn rules(before: State, after: State, edit tx: saved_state.Tx) {
     // A new table won't compile until it's listed here.
-    State { names, machines, sheets, cards, notices: _, requests: _, time_zone, clock_held_at } =
-      after
+    State {
+      names: _,
+      machines: _,
+      sheets: _,
+      cards: _,
+      notices: _,
+      requests: _,
+      time_zone: _,
+      clock_held_at: _,
+    } = after
+
     is_supervisor = tx.role >= Role.supervisor.rank()
-
-    only_own_name = names.all_changes(before.names, (member_id, _, _) => member_id == tx.user_id)
-    kept_names =
-      tx.keeps_rule("only a supervisor can set someone else's name", only_own_name or is_supervisor)
-    proved require kept_names
-
-    shop_is_unchanged = machines.all_changes(before.machines, (_, _, _) => false)
-      and time_zone == before.time_zone
-      and clock_held_at == before.clock_held_at
-      and sheets.all_changes(before.sheets, (day, _, _) => {
-        after.sheet(day).shifts == before.sheet(day).shifts
-      })
-
-    kept_shop =
-      tx.keeps_rule("only a supervisor can change the shop", is_supervisor or shop_is_unchanged)
-    proved require kept_shop
-
-    // What's over has to stay over, or the rules about bookings would mean little.
     (clock_was, clock) = (before.shop_time(tx.now), after.shop_time(tx.now))
-    kept_clock = tx.keeps_rule(
-      "the clock is never turned back once a booking has begun",
-      clock >= clock_was or not before.has_been_used(clock_was),
-    )
-    proved require kept_clock
 
-    // A booking that the clock jumped over would be lost as surely as one that was canceled.
-    kept_ahead = tx.keeps_rule(
-      "the clock is never put forward into a booking",
-      clock <= clock_was
-        or before.days_from(clock_was.day)
-          .all(day => is_none_skipped(before.sheet(day), day, clock_was, clock)),
-    )
-    proved require kept_ahead
-
-    past_keeps_points = sheets.all_changes(before.sheets, (day, _, _) => {
-      keeps_points_before(before.sheet(day), after.sheet(day), clock.slots_over(day))
-    })
-
-    kept_past_points = tx.keeps_rule("a half hour that's over keeps its points", past_keeps_points)
-    proved require kept_past_points
-
-    // Bookings and ratings go by a machine's kind, and old sheets still name it.
-    machines_last = machines.all_changes(before.machines, (_, was, now) => {
-      was is none or now?.kind == was?.kind
-    })
-
-    kept_machines = tx.keeps_rule("a machine is never removed, and keeps its kind", machines_last)
-    proved require kept_machines
-
-    only_supervisors_rate = cards.all_changes(before.cards, (student_id, _, _) => {
-      is_supervisor and student_id != tx.user_id
-    })
-
-    kept_ratings = tx.keeps_rule(
-      "only a supervisor can change a rating, and never their own",
-      only_supervisors_rate,
-    )
-    proved require kept_ratings
-
+    rules.guard_names_and_shop(before, after, edit tx, is_supervisor)
+    rules.guard_clock(before, after, edit tx, clock_was, clock)
+    rules.guard_machines_and_ratings(before, after, edit tx, is_supervisor)
     rules.guard_notices_and_requests(before, after, edit tx, is_supervisor, max(clock_was, clock))
     rules.guard_bookings(before, after, edit tx, is_supervisor, clock)
 
     // What the rules about points add up to. Without it, a shift could be within its points on the
-    // sheet, and yet have more beginners than the supervisor can watch.
-    if not tx.skips_proof {
-      proved require if before.follows_ratings(clock_was) { after.follows_ratings(clock) }
-    }
+    // sheet, and yet have more beginners than the supervisor can watch. This is about what's
+    // saved, where `add_to_change` asks it only of the mutation, before the waiting list has run.
+    proved require if before.follows_ratings(clock_was) { after.follows_ratings(clock) }
   }
 }
