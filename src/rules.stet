@@ -8,6 +8,7 @@ import ../share/skills { Kind, Level }
 import ./rerating { Rerating }
 import ./roles { Role }
 import ./sheet { Booking, Sheet }
+import ./shop_clock
 import ./state { State, notice_id_for }
 import ./waiting_list { has_same_decisions, only_grants }
 
@@ -31,7 +32,7 @@ pub fn guard_clock(before: State, after: State, edit tx: Tx, clock_was: ShopTime
   // What's over has to stay over, or the rules about bookings would mean little.
   kept_clock = tx.keeps_rule(
     "the clock is never turned back once a booking has begun",
-    clock >= clock_was or not before.has_been_used(clock_was),
+    clock >= clock_was or not shop_clock.has_been_used(before, clock_was),
   )
   proved require kept_clock
 

@@ -1,15 +1,14 @@
-// The shifts that a supervisor posts, and the shop's clock that they go by.
+// The shifts that a supervisor posts.
 import calls { CallError, Edit, Seen }
 import fields
 import time { Date }
-import tzdata
 import server/backend { Now, Staff, Tx, User }
 import ../share/shop_time { Period, ShopTime, Slot, day_text, time_text }
 import ../share/skills { Points }
 import ./bookings { ShownBooking }
 import ./notices
-import ./rules { keeps_points_before }
 import ./sheet { Sheet, Shift, ShiftProblem }
+import ./shop_clock
 import ./state { Caption, Entry, State }
 
 pub type Weeks = Int where 1 <= it <= 26, "Choose from 1 to 26 weeks."
@@ -164,85 +163,8 @@ fn close_requests(edit db: State, now: ShopTime, day: Date, hours: Period, reaso
   }
 }
 
-// A new shop's clock starts in UTC, so it has to be free to go back until the shop is in use.
 export mutation set_time_zone(_: Staff, edit db: State, edit tx: Tx, name: Text) {
-  if tzdata.load(name) is none {
-    fail calls.invalid("The server doesn't know that time zone.")
-  }
-
-  now = db.shop_time(tx.now)
-  db.clock_held_at = if db.has_been_used(now) { now } else { none }
-  db.time_zone = name
-  new_time = db.shop_time(tx.now)
-  check_none_is_skipped(db, now, new_time)
-  if new_time < now { reopen(edit db, new_time, now) }
-  prove db.shop_time(tx.now) == new_time
-}
-
-// The clock has gone back, so the half hours from `from` until `to` are no longer over.
-fn reopen(edit db: State, from: ShopTime, to: ShopTime) {
-  claim identical(db, State { ..old db, sheets: db.sheets })
-  claim if succeeds {
-    every day: Date {
-      if from.day <= day <= to.day {
-        db.sheet(day).is_reopening_of((old db).sheet(day), from.slots_over(day), to.slots_over(day))
-      } else {
-        identical(db.sheet(day), (old db).sheet(day))
-      }
-    }
-  }
-
-  // The half hours that are still over keep their points.
-  claim if succeeds {
-    every day: Date {
-      keeps_points_before((old db).sheet(day), db.sheet(day), from.slots_over(day))
-    }
-  }
-
-  days = db.days_from(from.day)
-  for done, day in days {
-    invariant every other: Date {
-      (was, now) = ((old db).sheet(other), db.sheet(other))
-      if days[..done].has(other) and other <= to.day {
-        now.is_reopening_of(was, from.slots_over(other), to.slots_over(other))
-      } else {
-        identical(now, was)
-      }
-    }
-
-    if day > to.day { continue }
-    sheet = db.sheet(day).reopened(from.slots_over(day), to.slots_over(day)) catch problem {
-      fail calls.invalid(explain(day, problem))
-    }
-
-    db.sheets.put(day, sheet)
-  }
-}
-
-// The clock can't be turned back again, so a booking that it jumped into would be gone for good.
-fn check_none_is_skipped(db: State, from: ShopTime, to: ShopTime) {
-  claim succeeds
-    == (to <= from or every day: Date {
-      every _, booking in db.sheet(day).bookings {
-        from.is_after(day, booking.period) or to.is_before(day, booking.period)
-      }
-    })
-
-  prove every day: Date {
-    every id, booking in db.sheet(day).bookings {
-      from.is_after(day, booking.period) or db.is_unfinished(Entry { day, id, booking }, from)
-    }
-  }
-
-  if to <= from { return }
-  skipped =
-    db.unfinished_bookings(from).first_where(it => not to.is_before(it.day, it.booking.period))
-  if skipped is some(Entry { day, booking, .. }) {
-    which = "the {booking.period.text()} booking on {day_text(day)}"
-    fail calls.invalid(
-      "That would put the clock forward into {which}. Wait until it's over, or cancel it first."
-    )
-  }
+  shop_clock.set_zone(edit db, tx.now, name)
 }
 
 fn find(db: State, day: Date, id: Str) -> Shift {
@@ -257,7 +179,7 @@ fn save(edit db: State, day: Date, id: Str, shift: Shift) {
   db.sheets.put(day, sheet)
 }
 
-fn explain(day: Date, problem: ShiftProblem) -> Text {
+pub fn explain(day: Date, problem: ShiftProblem) -> Text {
   match problem {
     :overlaps(hours) => "That overlaps the {hours.text()} shift on {day_text(day)}."
     :strands_booking(period) =>

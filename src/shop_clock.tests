@@ -1,11 +1,9 @@
 import test_tabs { css }
-import time { Date }
 import server/scenarios { kill, start, wait }
 import ../share/shop_time { Period }
 import ../share/skills { Points }
 import ./bookings
 import ./main { play }
-import ./shifts
 import ./students
 import ./test_shop { Shop, hours, march, open_shop, post_shift, rate }
 import ./timetable

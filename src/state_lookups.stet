@@ -5,17 +5,6 @@ pub fn State.shop_time(self, moment: Moment) -> ShopTime {
   shop_clock.time_at(moment, @time_zone, @clock_held_at)
 }
 
-// Whether any booking has begun. Until one has, the shop is still being set up.
-pub fn State.has_been_used(self, now: ShopTime) -> Bool {
-  claim result == any day: Date { has_begun(now, day, @sheet(day)) }
-
-  @sheets.all().keys().any(day => has_begun(now, day, @sheet(day)))
-}
-
-fn has_begun(now: ShopTime, day: Date, sheet: Sheet) -> Bool {
-  any _, booking in sheet.bookings { not now.is_before(day, booking.period) }
-}
-
 pub fn State.sheet(self, day: Date) -> Sheet { @sheets.get(day) else Sheet {} }
 
 pub fn State.machine_name(self, booking: Booking) -> Text {
