@@ -10,25 +10,48 @@ import ./state { Machine, State }
 // With no `machine_id`, any machine of that kind will do.
 pub data Request { student_id: Text, kind: Kind, machine_id: Text?, period: Period }
 
-pub fn Request.booking_on(self, machine_id: Str, points: Points) -> Booking {
-  Booking { student_id: @student_id, machine_id, kind: @kind, period: @period, points }
+// `id` is the request's, which it hands on to its booking.
+pub fn Request.booking_on(self, id: Str, machine_id: Str, points: Points) -> Booking {
+  Booking {
+    student_id: @student_id,
+    machine_id,
+    kind: @kind,
+    period: @period,
+    points,
+    first_id: id,
+  }
 }
 
-// Returns the booking that it would get as things stand, if its student takes `points`.
-pub fn Request.offer(self, db: State, day: Date, points: Points) -> Booking? {
-  claim if result is some(given) {
-    given == @booking_on(given.machine_id, points) and @fits_on(db, day, given.machine_id, points)
+// Whether this is the booking that the request with this id asks for, apart from which machine it's
+// on and its points. It's worded without `booking_on`, so that a slip there can't hide in both.
+pub spec fn Request.is_met_by(self, id: Text, given: Booking) -> Bool {
+  given == Booking {
+    student_id: @student_id,
+    machine_id: given.machine_id,
+    kind: @kind,
+    period: @period,
+    points: given.points,
+    first_id: id,
+  }
+}
+
+// Returns the id of the machine that it would get as things stand, if its student takes `points`.
+pub fn Request.machine_with_room(self, db: State, day: Date, points: Points) -> Text? {
+  claim if result is some(found) {
+    @fits_on(db, day, found, points)
   } else {
     every id: Text { not @fits_on(db, day, id, points) }
   }
 
   sheet = db.sheet(day)
-  booking = @booking_on(try @free_machine(db, day, sheet), points)
-  if sheet.obstacle(booking) is none { booking } else { none }
+  machine_id = try @free_machine(db, day, sheet)
+  wanted = Booking { student_id: @student_id, machine_id, kind: @kind, period: @period, points }
+  if sheet.obstacle(wanted) is none { wanted.machine_id } else { none }
 }
 
-pub spec fn Request.fits_on(self, db: State, day: Date, machine_id: Text, points: Points) -> Bool {
-  @may_use(db, day, machine_id) and db.sheet(day).has_room_for(@booking_on(machine_id, points))
+spec fn Request.fits_on(self, db: State, day: Date, machine_id: Text, points: Points) -> Bool {
+  wanted = Booking { student_id: @student_id, machine_id, kind: @kind, period: @period, points }
+  @may_use(db, day, machine_id) and db.sheet(day).has_room_for(wanted)
 }
 
 pub spec fn Request.may_use(self, db: State, day: Date, machine_id: Text) -> Bool {

@@ -55,9 +55,9 @@ export mutation join(
     fail calls.invalid("You're already waiting for {other.request.period.text()}.")
   }
 
-  if request.offer(db, day, points) is some(booking) {
-    id = bookings.reserve(user, edit db, edit tx, day, booking.machine_id, period)
-    return Joined { id, reserved: db.machine_name(booking) }
+  if request.machine_with_room(db, day, points) is some(machine_id) {
+    id = bookings.reserve(user, edit db, edit tx, day, machine_id, period)
+    return Joined { id, reserved: machines.find(db, machine_id).name }
   }
 
   if own.size >= most_requests {

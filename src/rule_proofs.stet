@@ -61,7 +61,8 @@ spec fn adds_only_asked(before: State, after: State, clock: ShopTime, user_id: T
   }
 }
 
-// This is `is_granted`, which a proof can't call, since the text that it builds could be too long.
+// This says all that `is_granted` does. A proof can't call that, since the text that it builds
+// could be too long.
 spec fn was_asked_for(
   before: State,
   after: State,
@@ -71,8 +72,7 @@ spec fn was_asked_for(
   added: Booking,
 ) -> Bool {
   before.requests.row((day, id)) is some(asked)
-    and added
-      == Booking { ..asked.booking_on(added.machine_id, added.points), first_id: added.first_id }
+    and asked.is_met_by(id, added)
     and (asked.machine_id is none or asked.machine_id == added.machine_id)
     and clock.is_before(day, added.period)
     and after.requests.row((day, id)) is none
@@ -220,11 +220,12 @@ spec fn queues_fairly(before: State, after: State, clock: ShopTime, user_id: Tex
 
 // ## What a mutation may do by itself, which is less than the list may
 
+// A new booking that had no `first_id` would pass for an earlier release's.
 pub spec fn adds_only_own(before: State, decided: State, clock: ShopTime, user_id: Text) -> Bool {
   every day: Date {
     every id, added in decided.sheet(day).bookings {
       before.sheet(day).bookings.has(id)
-        or added.student_id == user_id
+        or (added.student_id == user_id and added.first_id == id)
         or is_rest(before, decided, clock, day, added)
         or is_moved_rest(before, clock, day, added)
     }

@@ -138,13 +138,13 @@ fn take_turn(before: State, edit db: State, members: Members, now: ShopTime, wai
 
   points = points_of(db, request.student_id, request.kind)
     else return notices.close_and_tell(edit db, waiting, notices.unrated_on(request.kind))
-  offer = request.offer(db, day, points) else return
-  booking = Booking { ..offer, first_id: id }
+  machine_id = request.machine_with_room(db, day, points) else return
+  booking = request.booking_on(id, machine_id, points)
   if before.booking(day, id) is not none or db.booking(day, id) is not none {
     panic("a request's id isn't a booking's until it has left the list")
   }
 
-  sheet = db.sheet(day).with_booking(id, booking) catch _ { panic("an offer fits its sheet") }
+  sheet = db.sheet(day).with_booking(id, booking) catch _ { panic("that machine has room") }
   db.sheets.put(day, sheet)
   db.requests.remove((day, id))
   notices.tell_of_place(edit db, day, id, booking)

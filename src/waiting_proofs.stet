@@ -19,7 +19,7 @@ pub spec fn only_grants(before: State, decided: State, after: State, now: ShopTi
           and after.requests.row((day, id)) is none
           and decided.requests.row((day, id)) is some(asked)
           and after.booking(day, id) is some(given)
-          and is_as_asked(decided, now, day, asked, given)
+          and is_as_asked(decided, now, day, id, asked, given)
           and after.has_told(asked.student_id, notice_id_for(id)))
     }
   }
@@ -63,10 +63,11 @@ pub spec fn is_as_asked(
   db: State,
   now: ShopTime,
   day: Date,
+  id: Text,
   asked: Request,
   given: Booking,
 ) -> Bool {
-  given == Booking { ..asked.booking_on(given.machine_id, given.points), first_id: given.first_id }
+  asked.is_met_by(id, given)
     and asked.may_use(db, day, given.machine_id)
     and db.rating(asked.student_id, asked.kind).points == given.points
     and now.is_before(day, asked.period)
