@@ -6,6 +6,7 @@ import ../share/shop_time { Period, ShopTime, time_text }
 import ../share/skills { Kind, Points, points_text }
 import ./access
 import ./account
+import ./ids
 import ./machines
 import ./notices
 import ./sheet { Booking, Obstacle, is_ended }
@@ -83,8 +84,7 @@ export mutation reserve(
     fail calls.invalid("That time has already passed.")
   }
 
-  id = tx.new_id()
-  if db.booking(day, id) is not none { panic("a new id has never been used") }
+  id = ids.unused_in(db.sheet(day).bookings, edit tx)
   booking = Booking { student_id: user.id, machine_id, kind, period, points, first_id: id }
   sheet = db.sheet(day).with_booking(id, booking) catch obstacle {
     fail calls.invalid(explain(obstacle, machine.name, points))

@@ -4,6 +4,7 @@ import time { Date }
 import server/backend { Now, Staff, Tx }
 import ../share/shop_time { Period, ShopTime }
 import ./account
+import ./ids
 import ./machines
 import ./notices
 import ./sheet { Booking, Sheet }
@@ -79,7 +80,12 @@ export mutation move(
   if why_unfit(booking, day, machine_id, machine) is some(why) { fail calls.invalid(why) }
 
   slot = now.slots_over(day)
-  moved_id = if booking.period.from < slot { unused_id(db, edit tx, day) } else { copy id }
+  moved_id = if booking.period.from < slot {
+    ids.unused_in(db.sheet(day).bookings, edit tx)
+  } else {
+    copy id
+  }
+
   sheet = db.sheet(day).moved(id, machine_id, slot, moved_id) catch obstacle {
     :machine_taken(period) = obstacle else panic("a move takes no more attention or time")
     fail calls.invalid("{machine.name} is taken for {period.text()}.")
@@ -91,12 +97,6 @@ export mutation move(
   moved = Entry { day, id: moved_id, booking: sheet.bookings[moved_id] }
   notices.tell_of_move(edit db, tx.new_id(), moved, notices.because(what, reason))
   moved_id
-}
-
-fn unused_id(db: State, edit tx: Tx, day: Date) -> Text {
-  id = tx.new_id()
-  if db.booking(day, id) is not none { panic("a new id has never been used") }
-  id
 }
 
 // The booking isn't over, and the machine is another of its kind that's in service that day, and

@@ -8,6 +8,7 @@ import ../share/skills { Kind, Level, points_text }
 import ./access
 import ./bookings { ShownBooking }
 import ./card { Note, SignOff }
+import ./ids
 import ./notices
 import ./rerating { Rerating }
 import ./roles
@@ -261,8 +262,7 @@ fn rerate_day(edit db: State, edit tx: Tx, rerating: Rerating, day: Date) {
 
   sheet = db.sheet(day)
   if not sheet.bookings.any((_, booking) => rerating.affects(day, booking)) { return }
-  rest_id = tx.new_id()
-  if sheet.bookings.has(rest_id) { panic("a new id has never been used") }
+  rest_id = ids.unused_in(sheet.bookings, edit tx)
   db.sheets.put(day, rerating.applied(day, sheet, rest_id))
 }
 

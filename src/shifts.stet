@@ -6,6 +6,7 @@ import server/backend { Now, Staff, Tx, User }
 import ../share/shop_time { Period, ShopTime, Slot, day_text, time_text }
 import ../share/skills { Points }
 import ./bookings { ShownBooking }
+import ./ids
 import ./notices
 import ./sheet { Sheet, Shift, ShiftProblem }
 import ./shop_clock
@@ -73,8 +74,7 @@ export mutation post(_: Staff, edit db: State, edit tx: Tx, day: Date, weeks: We
     }
 
     date = day.plus_days(7 * week) else fail calls.invalid("That's too far ahead.", field: "day")
-    id = tx.new_id()
-    if db.sheet(date).shifts.has(id) { panic("a new id has never been used") }
+    id = ids.unused_in(db.sheet(date).shifts, edit tx)
     save(edit db, date, id, Shift { ..shift, earlier_points: [], is_canceled: false })
   }
 }
