@@ -4,6 +4,7 @@ import calls
 import time { Date }
 import server/backend { User }
 import server/private_rows
+import ../share/refusals
 import ../share/shop_time { ShopTime }
 import ../share/skills { Kind, Points }
 import ./card { Card }
@@ -41,6 +42,12 @@ pub fn points_to_reserve(db: State, user: User, kind: Kind) -> Points? {
   if is_supervisor(user) { none } else { card(db, user, user.id).level(kind).points }
 }
 
+// The same, for a student who has asked for a machine of this kind, and is refused if there's none.
+pub fn points_if_rated(db: State, user: User, kind: Kind) -> Points {
+  points_to_reserve(db, user, kind)
+    else fail calls.invalid("Ask a supervisor to rate you on the {kind.name} first.")
+}
+
 // Whether the user may know that a booking or a request is this student's, and cancel it.
 pub fn may_manage(user: User, student_id: Str) -> Bool {
   student_id == user.id or is_supervisor(user)
@@ -51,7 +58,7 @@ pub fn booking(db: State, user: User, day: Date, id: Str) -> Booking {
     return found
   }
 
-  fail calls.not_found("That booking is no longer on the sheet.")
+  fail calls.not_found(refusals.booking_is_gone)
 }
 
 pub fn request(db: State, user: User, now: ShopTime, day: Date, id: Text) -> Request {

@@ -2,6 +2,7 @@
 import calls
 import time { Date }
 import server/backend { Tx, User }
+import ../share/refusals
 import ../share/shop_time { Period, ShopTime, time_text }
 import ../share/skills { Kind, Points, points_text }
 import ./access
@@ -75,13 +76,11 @@ export mutation reserve(
       and may_book(old db, user.id, day, machine_id, period, (old db).shop_time((old tx).now)))
 
   access.check_may_reserve(user)
-  machine = machines.find(db, machine_id)
-  if not machine.status.works_on(day) { fail calls.invalid("{machine.name} is out of service.") }
+  machine = machines.find_working(db, machine_id, day)
   kind = machine.kind
-  points = access.points_to_reserve(db, user, kind)
-    else fail calls.invalid("Ask a supervisor to rate you on the {kind.name} first.")
+  points = access.points_if_rated(db, user, kind)
   if period.from < db.shop_time(tx.now).slots_over(day) {
-    fail calls.invalid("That time has already passed.")
+    fail calls.invalid(refusals.time_has_passed)
   }
 
   id = ids.unused_in(db.sheet(day).bookings, edit tx)
@@ -146,8 +145,8 @@ pub spec fn may_book(
 fn explain(obstacle: Obstacle, machine_name: Str, points: Int) -> Text {
   match obstacle {
     :outside_shifts => "A booking has to fit within one of the supervisor's shifts."
-    :machine_taken(period) => "{machine_name} is taken for {period.text()}."
-    :student_busy(period) => "You already have a machine for {period.text()}."
+    :machine_taken(period) => refusals.taken(machine_name, period)
+    :student_busy(period) => refusals.already_booked(period)
     :short_of_attention(slot, points_left) => {
       left = if points_left == 0 { "no points" } else { "only {points_text(points_left)}" }
       "{machine_name} is free, but at {time_text(slot)} the supervisor has {left} left, and you need {points}."
@@ -181,7 +180,7 @@ export mutation cancel(
 
   booking = access.booking(db, user, day, id)
   now = db.shop_time(tx.now)
-  if now.is_after(day, booking.period) { fail calls.invalid("That booking is already over.") }
+  check_not_over(now, day, booking)
   if booking.student_id == tx.user_id {
     db.sheets.put(day, db.sheet(day).ending(id, now.slots_over(day)))
     return
@@ -189,6 +188,10 @@ export mutation cancel(
 
   told = notices.because("{account.name_of(db, tx.user_id)} canceled it", reason)
   notices.cancel_and_tell(edit db, now, [Entry { day, id, booking }], told)
+}
+
+pub fn check_not_over(now: ShopTime, day: Date, booking: Booking) {
+  if now.is_after(day, booking.period) { fail calls.invalid("That booking is already over.") }
 }
 
 // Every other booking is as it was. The rules don't say this, since they let a student drop any of

@@ -4,6 +4,7 @@ import fields
 import time { Date }
 import unicode
 import server/backend { Now, Staff, Tx, User }
+import ../share/refusals
 import ../share/service { Status }
 import ../share/shop_time { ShopTime }
 import ../share/skills { Kind }
@@ -25,6 +26,13 @@ pub fn in_order(db: State) -> List<(Text, state.Machine)> {
 
 pub fn find(db: State, id: Str) -> state.Machine {
   db.machines.get(id) else fail calls.not_found("The shop has no such machine.")
+}
+
+// For a student who wants the machine on this day.
+pub fn find_working(db: State, id: Str, day: Date) -> state.Machine {
+  machine = find(db, id)
+  if not machine.status.works_on(day) { fail calls.invalid(refusals.out_of_service(machine.name)) }
+  machine
 }
 
 fn details_of(saved: state.Machine) -> Details { Details { name: saved.name, model: saved.model } }

@@ -2,8 +2,10 @@
 import calls
 import time { Date }
 import server/backend { Now, Staff, Tx }
+import ../share/refusals
 import ../share/shop_time { Period, ShopTime }
 import ./account
+import ./bookings
 import ./ids
 import ./machines
 import ./notices
@@ -42,7 +44,7 @@ fn why_unfit(booking: Booking, day: Date, machine_id: Str, machine: Machine) -> 
 
   if machine_id == booking.machine_id { return "That booking is already on {machine.name}." }
   if machine.kind != booking.kind { return "{machine.name} isn't a {booking.kind.name}." }
-  if not machine.status.works_on(day) { return "{machine.name} is out of service." }
+  if not machine.status.works_on(day) { return refusals.out_of_service(machine.name) }
   none
 }
 
@@ -73,9 +75,9 @@ export mutation move(
     is_harmless(old db, db, was.student_id)
   }
 
-  booking = db.booking(day, id) else fail calls.not_found("That booking is no longer on the sheet.")
+  booking = db.booking(day, id) else fail calls.not_found(refusals.booking_is_gone)
   now = db.shop_time(tx.now)
-  if now.is_after(day, booking.period) { fail calls.invalid("That booking is already over.") }
+  bookings.check_not_over(now, day, booking)
   machine = machines.find(db, machine_id)
   if why_unfit(booking, day, machine_id, machine) is some(why) { fail calls.invalid(why) }
 
@@ -88,7 +90,7 @@ export mutation move(
 
   sheet = db.sheet(day).moved(id, machine_id, slot, moved_id) catch obstacle {
     :machine_taken(period) = obstacle else panic("a move takes no more attention or time")
-    fail calls.invalid("{machine.name} is taken for {period.text()}.")
+    fail calls.invalid(refusals.taken(machine.name, period))
   }
 
   notices.supersede(edit db, day, Booking { ..booking, period: booking.left_at(slot) })

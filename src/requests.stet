@@ -3,6 +3,7 @@ import calls
 import fields
 import time { Date }
 import server/backend { Now, Tx, User }
+import ../share/refusals
 import ../share/shop_time { Period, ShopTime, slots_a_day }
 import ../share/skills { Kind, Points }
 import ./access
@@ -45,14 +46,13 @@ export mutation join(
 
   access.check_may_wait(user)
   request = request_for(db, user.id, day, wanted, period)
-  points = access.points_to_reserve(db, user, request.kind)
-    else fail calls.invalid("Ask a supervisor to rate you on the {request.kind.name} first.")
+  points = access.points_if_rated(db, user, request.kind)
   now = db.shop_time(tx.now)
   if not now.is_before(day, period) { fail calls.invalid("That time has already begun.") }
   check_sheet_allows(db.sheet(day), request)
   own = db.waiting(now).filter(it => it.request.student_id == user.id)
   if own.first_where(it => it.day == day and it.request.period.overlaps(period)) is some(other) {
-    fail calls.invalid("You're already waiting for {other.request.period.text()}.")
+    fail calls.invalid(refusals.already_waiting(other.request.period))
   }
 
   if request.machine_with_room(db, day, points) is some(machine_id) {
@@ -77,12 +77,8 @@ fn request_for(db: State, student_id: Str, day: Date, wanted: Wanted, period: Pe
   match wanted {
     :any_of(kind) => Request { student_id, kind, machine_id: none, period }
     :machine(id) => {
-      machine = machines.find(db, id)
-      if not machine.status.works_on(day) {
-        fail calls.invalid("{machine.name} is out of service.")
-      }
-
-      Request { student_id, kind: machine.kind, machine_id: id, period }
+      kind = machines.find_working(db, id, day).kind
+      Request { student_id, kind, machine_id: id, period }
     }
   }
 }
@@ -94,7 +90,7 @@ fn check_sheet_allows(sheet: Sheet, request: Request) {
 
   for _, booking in sheet.bookings {
     if booking.student_id == request.student_id and booking.period.overlaps(request.period) {
-      fail calls.invalid("You already have a machine for {booking.period.text()}.")
+      fail calls.invalid(refusals.already_booked(booking.period))
     }
   }
 }

@@ -1,5 +1,6 @@
 // Whether a period on one machine would work, as the sheet on the screen has it. The server decides
 // again when the student reserves.
+import ../../share/refusals
 import ../../share/shop_time { Period, ShopTime, time_text }
 import ../../share/skills { points_text }
 import ../../src/shifts { ListedShift }
@@ -12,10 +13,10 @@ pub fn on_machine(row: Row, period: Period) -> Verdict {
     if not cell.period.overlaps(period) { continue }
     problem: Text = match cell.use {
       :open | :short_of_attention | :not_rated => continue
-      :over => "That time has already passed."
+      :over => refusals.time_has_passed
       :busy_elsewhere => "You have another machine at {time_text(cell.period.from)}."
-      :down(_) => "{row.name} is out of service."
-      :taken => "{row.name} is taken for {cell.period.text()}."
+      :down(_) => refusals.out_of_service(row.name)
+      :taken => refusals.taken(row.name, cell.period)
       :booked(_) => "You already have {row.name} for {cell.period.text()}."
     }
 
@@ -54,7 +55,7 @@ pub fn on_waiting(board: Board, now: ShopTime, row: Row, period: Period) -> Verd
   } else if board.rows.any(other => meets(other, period, use => use is :booked(_))) {
     "You can't wait for a time when you have a machine."
   } else if board.waiting.first_where(it => it.period.overlaps(period)) is some(request) {
-    "You're already waiting for {request.period.text()}."
+    refusals.already_waiting(request.period)
   } else {
     return Verdict {
       is_fine: true,
