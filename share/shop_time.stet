@@ -84,6 +84,11 @@ pub fn length_text(slots: Int) -> Text {
 
 pub fn day_text(day: Date) -> Text { zone.format("%a, %b %-d", day.start_of_day()) }
 
+// How a booking, a request or a notice is named, on the page and in mail.
+pub fn place_text(machine: Str, day: Date, period: Period) -> Text {
+  "{machine} on {day_text(day)}, {period.text()}"
+}
+
 expect [0, 1, 19, 24, 27, 48].map(time_text)
   == ["12:00 am", "12:30 am", "9:30 am", "12:00 pm", "1:30 pm", "12:00 am"]
 
@@ -92,3 +97,6 @@ expect Period { from: 23, to: 26 }.text() == "11:30 am–1:00 pm"
 expect Period { from: 16, to: 48 }.text() == "8:00 am–12:00 am"
 expect [0, 1, 2, 5].map(length_text) == ["0 h", "30 min", "1 h", "2 h 30 min"]
 expect day_text(Date { year: 2027, month: 3, day: 1 }) == "Mon, Mar 1"
+
+expect place_text("Lathe 1", Date { year: 2027, month: 3, day: 2 }, Period { from: 18, to: 22 })
+  == "Lathe 1 on Tue, Mar 2, 9:00–11:00 am"

@@ -7,7 +7,7 @@ import server/backend { Tx }
 import server/jobs
 import server/mail
 import server/rules
-import ../share/shop_time { day_text }
+import ../share/shop_time { day_text, place_text }
 import ./mail_settings { Mailer }
 import ./notices { ShownNotice }
 import ./state { State, database }
@@ -138,7 +138,7 @@ fn subject_of(unread: [ShownNotice]) -> Text {
 fn text_of(unread: [ShownNotice]) -> Text {
   var by_reason = Map<Text, Text>()
   for ShownNotice { headline, day, period, machine, reason, .. } in unread {
-    line = "{headline.label}: {machine} on {day_text(day)}, {period.text()}.\n"
+    line = "{headline.label}: {place_text(machine, day, period)}.\n"
     by_reason.get_or_insert(reason, "").add(line)
   }
 

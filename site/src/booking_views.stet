@@ -1,7 +1,7 @@
 // Bookings in a list, and the dialog that opens from one on the sheet.
 import locale
 import time { Date }
-import ../../share/shop_time { day_text }
+import ../../share/shop_time { day_text, place_text }
 import ../../share/skills { points_text }
 import ../../src/bookings { ShownBooking }
 import ../../src/students
@@ -80,7 +80,7 @@ view MoveButton(booking: ShownBooking, on.move) {
 }
 
 pub fn describe(booking: ShownBooking) -> Text {
-  "{booking.machine} on {day_text(booking.day)}, {booking.period.text()}"
+  place_text(booking.machine, booking.day, booking.period)
 }
 
 // Warns a supervisor of the bookings that their decision would cancel.

@@ -2,7 +2,7 @@
 // dismissed.
 import icons { Icon }
 import ../../share/headline { Headline }
-import ../../share/shop_time { day_text }
+import ../../share/shop_time { place_text }
 import ../../src/notices { ShownNotice }
 
 pub view NoticeList(unread: [ShownNotice]) {
@@ -17,14 +17,14 @@ pub view NoticeList(unread: [ShownNotice]) {
     </div>
   }
   for notice in unread {
-    booking = "{notice.machine} on {day_text(notice.day)}, {notice.period.text()}"
+    place = place_text(notice.machine, notice.day, notice.period)
     <div class={class_of(notice.headline)} role="status">
       <Icon name={icon_of(notice.headline)}/>
       <div class="row">
-        <p><strong>"{notice.headline.label}: {booking}."</strong>" {notice.reason}"</p>
+        <p><strong>"{notice.headline.label}: {place}."</strong>" {notice.reason}"</p>
         <button
           class="small end"
-          aria-label="Dismiss the notice about {booking}"
+          aria-label="Dismiss the notice about {place}"
           on.click={await Server.notices.dismiss(notice.id)}
         >
           "Got it"

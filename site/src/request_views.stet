@@ -1,7 +1,7 @@
 // The waiting list, as a student sees their part of it and as a supervisor sees a shift's.
 import locale
 import extra/data_table
-import ../../share/shop_time { day_text }
+import ../../share/shop_time { place_text }
 import ../../src/requests { ShownRequest }
 import ./booking_views { CalendarLeaf }
 import ./parts { DangerButtons, Field, TitledDialog }
@@ -67,7 +67,7 @@ pub view ShiftRequests(waiting: List<ShownRequest>) {
 view WithdrawButton(request: ShownRequest, is_supervisor: Bool) {
   live verb = if is_supervisor { "Remove" } else { "Withdraw" }
   live whose: Text = if is_supervisor { "{request.student}'s" } else { "your" }
-  live what = "{request.machine} on {day_text(request.day)}, {request.period.text()}"
+  live what = place_text(request.machine, request.day, request.period)
   var is_asking = false
 
   <button class="small" aria-label="{@verb} {@whose} request: {@what}" on.click={@is_asking = true}>
