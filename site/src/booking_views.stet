@@ -5,8 +5,9 @@ import ../../share/shop_time { day_text, place_text }
 import ../../share/skills { points_text }
 import ../../src/bookings { ShownBooking }
 import ../../src/students
+import ./give_up_dialog { GiveUpDialog }
 import ./move_dialog { MoveDialog }
-import ./parts { DangerButtons, Field, TitledDialog }
+import ./parts { TitledDialog }
 import ./progress { LevelBadge, Pips }
 import ./sign_off { SignOffButton }
 
@@ -44,27 +45,17 @@ view CancelButton(booking: ShownBooking, is_supervisor: Bool) {
     "{@verb} booking"
   </button>
   if @is_asking {
-    <TitledDialog
+    <GiveUpDialog
       title="{@verb} this booking?"
       subtitle={describe(booking)}
+      submit="{@verb} the booking"
+      is_supervisor={is_supervisor}
+      student={booking.student}
+      consequence="The machine and the attention go back on the sheet for someone else."
+      sample_reason="Didn't show up"
+      on.confirm={await Server.bookings.cancel(booking.day, booking.id, value)}
       on.close={@is_asking = false}
-    >
-      <form
-        on.submit={
-          await Server.bookings.cancel(booking.day, booking.id, form)
-          @is_asking = false
-        }
-      >
-        if is_supervisor {
-          <Field label="Reason (optional)" name="reason" placeholder="Didn't show up"/>
-          <p class="muted">"{booking.student} will be told."</p>
-        } else {
-          <input type="hidden" name="reason" value=""/>
-          <p>"The machine and the attention go back on the sheet for someone else."</p>
-        }
-        <DangerButtons submit="{@verb} the booking" on.cancel={@is_asking = false}/>
-      </form>
-    </TitledDialog>
+    />
   }
 }
 

@@ -4,7 +4,7 @@ import extra/data_table
 import ../../share/shop_time { place_text }
 import ../../src/requests { ShownRequest }
 import ./booking_views { CalendarLeaf }
-import ./parts { DangerButtons, Field, TitledDialog }
+import ./give_up_dialog { GiveUpDialog }
 
 pub view OwnRequests(waiting: [ShownRequest], shows_days: Bool) {
   <ul class="list requests">
@@ -74,22 +74,15 @@ view WithdrawButton(request: ShownRequest, is_supervisor: Bool) {
     {@verb}
   </button>
   if @is_asking {
-    <TitledDialog title="{@verb} {@whose} request?" subtitle={@what} on.close={@is_asking = false}>
-      <form
-        on.submit={
-          await Server.requests.withdraw(request.day, request.id, form)
-          @is_asking = false
-        }
-      >
-        if is_supervisor {
-          <Field label="Reason (optional)" name="reason"/>
-          <p class="muted">"{request.student} will be told."</p>
-        } else {
-          <input type="hidden" name="reason" value=""/>
-          <p>"If you ask again later, you'll be at the end of the list."</p>
-        }
-        <DangerButtons submit="{@verb} the request" on.cancel={@is_asking = false}/>
-      </form>
-    </TitledDialog>
+    <GiveUpDialog
+      title="{@verb} {@whose} request?"
+      subtitle={@what}
+      submit="{@verb} the request"
+      is_supervisor={is_supervisor}
+      student={request.student}
+      consequence="If you ask again later, you'll be at the end of the list."
+      on.confirm={await Server.requests.withdraw(request.day, request.id, value)}
+      on.close={@is_asking = false}
+    />
   }
 }
