@@ -142,7 +142,7 @@ fn cancel_stranded(edit db: State, now: ShopTime, id: Str, status: Status) {
             and booking.machine_id == id
             and not status.works_on(day)
             and not now.is_after(day, booking.period) {
-          is_ended(was, left, now.slots_over(day)) and db.has_told(booking.student_id, booking_id)
+          is_ended(was, left, now.slots_over(day)) and db.has_notice(booking.student_id, booking_id)
         } else {
           left == was
         }

@@ -37,7 +37,7 @@ spec fn are_ended(before: State, after: State, now: ShopTime, entries: [Entry]) 
 }
 
 spec fn are_told(db: State, entries: [Entry]) -> Bool {
-  every entry in entries { db.has_told(entry.booking.student_id, entry.id) }
+  every entry in entries { db.has_notice(entry.booking.student_id, entry.id) }
 }
 
 // Leaves a notice for each of these bookings. `State.add_to_change` sees that they're mailed.

@@ -15,12 +15,12 @@ pub data Line { id: Text, student: Int, machine: Int, span: Span, points: Int }
 // A request, which any of `machines` would meet.
 pub data Wish { id: Text, student: Int, machines: List<Int>, span: Span }
 
-// `points` has a figure for each half hour of the span. `offered` is the last figure that the
+// `points` has a figure for each half hour of the span. `latest` is the last figure that the
 // supervisor gave, or none if they've canceled it.
-pub data Watch { span: Span, points: List<Int>, offered: Int? }
+pub data Watch { span: Span, points: List<Int>, latest: Int? }
 
 pub fn Watch.new(span: Span, points: Int) -> Watch {
-  Watch { span, points: span.times().map(_ => points), offered: points }
+  Watch { span, points: span.times().map(_ => points), latest: points }
 }
 
 pub fn Watch.points_at(self, time: Int) -> Int { @points[time - @span.from] }
@@ -73,17 +73,17 @@ pub fn PaperShop.move_zone(edit self, half_hours_east: Int) -> Bool {
   true
 }
 
-// What's over stays as it was, and the rest is as it was last offered.
+// What's over stays as it was, and the rest has the latest figure.
 fn Watch.as_of(self, now: Int) -> Watch? {
-  points = @span.times().filter_map(time => if time < now { @points_at(time) } else { @offered })
+  points = @span.times().filter_map(time => if time < now { @points_at(time) } else { @latest })
   if points.is_empty() { return none }
-  Watch { span: Span { ..@span, to: @span.from + points.size }, points, offered: @offered }
+  Watch { span: Span { ..@span, to: @span.from + points.size }, points, latest: @latest }
 }
 
 // ## Bookings
 
 // Returns the booking that the student would get, with no id yet.
-pub fn PaperShop.offer(self, student: Int, machine: Int, span: Span) -> Line? {
+pub fn PaperShop.line_for(self, student: Int, machine: Int, span: Span) -> Line? {
   person = @people[student]
   line = Line { id: "", student, machine, span, points: person.points[machine / 2] }
   if person.is_supervisor or person.is_disabled { return none }
@@ -174,7 +174,7 @@ pub fn PaperShop.points_for(self, wish: Wish) -> Int {
 }
 
 pub fn PaperShop.place_for(self, wish: Wish) -> Line? {
-  places = wish.machines.filter_map(machine => @offer(wish.student, machine, wish.span))
+  places = wish.machines.filter_map(machine => @line_for(wish.student, machine, wish.span))
   Line { ..try places.first(), id: wish.id }
 }
 
@@ -329,6 +329,6 @@ pub fn PaperShop.call_off(edit self, shift: Watch) -> Bool {
   if shift.span.to <= @now { return false }
   @end_all(line => shift.span.holds(line.span))
   @shifts.retain(it => it != shift)
-  if Watch { ..shift, offered: none }.as_of(@now) is some(past) { @shifts.push(past) }
+  if Watch { ..shift, latest: none }.as_of(@now) is some(past) { @shifts.push(past) }
   true
 }

@@ -219,7 +219,7 @@ fn rerate(edit db: State, edit tx: Tx, rerating: Rerating) {
     every day: Date { rerating.is_applied(day, (old db).sheet(day), db.sheet(day)) }
   }
 
-  claim if succeeds { db.has_told_of(old db, rerating) }
+  claim if succeeds { db.has_notices_for_losses(old db, rerating) }
 
   lost = lost_to(db, rerating)
   days = db.days_from(rerating.now.day)

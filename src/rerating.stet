@@ -50,7 +50,7 @@ pub fn Rerating.applied(self, day: Date, sheet: Sheet, rest_id: Str) -> Sheet {
     invariant identical(changed.shifts, sheet.shifts)
     invariant every other: Text {
       if not sheet.bookings.has(other) and changed.bookings.get(other) is some(added) {
-        other == rest_id and @is_rest(day, sheet, added)
+        other == rest_id and @is_repriced_rest(day, sheet, added)
       }
     }
 
@@ -111,9 +111,9 @@ pub spec fn Rerating.is_applied(self, day: Date, before: Sheet, after: Sheet) ->
     now = after.bookings.get(id)
     if before.bookings.get(id) is some(was) {
       @is_fair(day, before, was, now)
-        and if @cuts(day, before, was) { after.has_rest_of(was, @now.slots_over(day)) }
+        and if @cuts(day, before, was) { after.has_repriced_rest_of(was, @now.slots_over(day)) }
     } else {
-      if now is some(added) { @is_rest(day, before, added) }
+      if now is some(added) { @is_repriced_rest(day, before, added) }
     }
   }
 }
@@ -152,9 +152,9 @@ spec fn Rerating.cuts(self, day: Date, sheet: Sheet, was: Booking) -> Bool {
 }
 
 // Whether a new booking is the rest of one of the sheet's that was under way, at the new points.
-spec fn Rerating.is_rest(self, day: Date, sheet: Sheet, added: Booking) -> Bool {
+spec fn Rerating.is_repriced_rest(self, day: Date, sheet: Sheet, added: Booking) -> Bool {
   @is_about(added)
     and added.points == @points
     and ShopTime { day, slot: added.period.from } == @now
-    and sheet.has_whole_of(added, @now.slots_over(day))
+    and sheet.has_cheaper_whole_of(added, @now.slots_over(day))
 }

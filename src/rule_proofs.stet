@@ -54,7 +54,7 @@ spec fn adds_only_asked(before: State, after: State, clock: ShopTime, user_id: T
     every id, added in after.sheet(day).bookings {
       before.sheet(day).bookings.has(id)
         or added.student_id == user_id
-        or is_rest(before, after, clock, day, added)
+        or is_repriced_rest(before, after, clock, day, added)
         or is_moved_rest(before, clock, day, added)
         or was_asked_for(before, after, clock, day, id, added)
     }
@@ -76,7 +76,7 @@ spec fn was_asked_for(
     and (asked.machine_id is none or asked.machine_id == added.machine_id)
     and clock.is_before(day, added.period)
     and after.requests.row((day, id)) is none
-    and after.has_told(added.student_id, notice_id_for(id))
+    and after.has_notice(added.student_id, notice_id_for(id))
 }
 
 pub spec fn adds_fairly(before: State, after: State, clock: ShopTime) -> Bool {
@@ -85,7 +85,7 @@ pub spec fn adds_fairly(before: State, after: State, clock: ShopTime) -> Bool {
       before.sheet(day).bookings.has(id)
         or ((is_as_rated(after, added) or is_moved_rest(before, clock, day, added))
           and added.period.from >= clock.slots_over(day)
-          and (is_rest(before, after, clock, day, added)
+          and (is_repriced_rest(before, after, clock, day, added)
             or (after.machines.row(added.machine_id)?.kind == added.kind
               and works(after, added.machine_id, day))))
     }
@@ -102,7 +102,7 @@ pub spec fn edits_fairly(
   edits_only_own(before, after, user_id, is_supervisor)
     and keeps_places(before, after)
     and keeps_past(before, after, clock)
-    and keeps_points(before, after, clock)
+    and keeps_booking_points(before, after, clock)
     and tells_losses(before, after, clock, user_id)
 }
 
@@ -131,11 +131,11 @@ spec fn keeps_past(before: State, after: State, clock: ShopTime) -> Bool {
   }
 }
 
-spec fn keeps_points(before: State, after: State, clock: ShopTime) -> Bool {
+spec fn keeps_booking_points(before: State, after: State, clock: ShopTime) -> Bool {
   every day: Date {
     every id, was in before.sheet(day).bookings {
       if after.sheet(day).bookings.get(id) is some(edited) {
-        may_move_points(before, after, clock, day, was, edited)
+        may_reprice(before, after, clock, day, was, edited)
       }
     }
   }
@@ -147,7 +147,7 @@ spec fn tells_losses(before: State, after: State, clock: ShopTime, user_id: Text
       after.sheet(day).bookings.get(id)?.period == was.period
         or was.student_id == user_id
         or after.notices.row((was.student_id, id)) is not none
-        or after.sheet(day).has_rest_of(was, clock.slots_over(day))
+        or after.sheet(day).has_repriced_rest_of(was, clock.slots_over(day))
         or after.sheet(day).has_move_of(was, clock.slots_over(day))
     }
   }
@@ -213,7 +213,7 @@ spec fn queues_fairly(before: State, after: State, clock: ShopTime, user_id: Tex
       (some(was), some(now)) => now == was
       (some(lost), none) => lost.student_id == user_id
         or not clock.is_before(key.0, lost.period)
-        or after.has_told_of_request(lost.student_id, key.1)
+        or after.has_notice_for_request(lost.student_id, key.1)
     }
   }
 }
@@ -226,7 +226,7 @@ pub spec fn adds_only_own(before: State, decided: State, clock: ShopTime, user_i
     every id, added in decided.sheet(day).bookings {
       before.sheet(day).bookings.has(id)
         or (added.student_id == user_id and added.first_id == id)
-        or is_rest(before, decided, clock, day, added)
+        or is_repriced_rest(before, decided, clock, day, added)
         or is_moved_rest(before, clock, day, added)
     }
   }
@@ -256,7 +256,7 @@ pub spec fn only_supervisors_remove(
       (none, some(added)) => added.student_id == user_id
       (some(was), some(now)) => now == was
       (some(lost), none) => lost.student_id == user_id
-        or (is_supervisor and decided.has_told_of_request(lost.student_id, key.1))
+        or (is_supervisor and decided.has_notice_for_request(lost.student_id, key.1))
     }
   }
 }
@@ -330,8 +330,8 @@ proof fn grants_edit_nothing(
 
   prove every day: Date {
     every _, was in before.sheet(day).bookings {
-      if decided.sheet(day).has_rest_of(was, clock.slots_over(day)) {
-        after.sheet(day).has_rest_of(was, clock.slots_over(day))
+      if decided.sheet(day).has_repriced_rest_of(was, clock.slots_over(day)) {
+        after.sheet(day).has_repriced_rest_of(was, clock.slots_over(day))
       }
     }
   }

@@ -45,7 +45,7 @@ pub fn guard_clock(before: State, after: State, edit tx: Tx, clock_was: ShopTime
 
   kept_past_points = tx.keeps_rule(
     "a half hour that's over keeps its points",
-    past_keeps_points(before, after, clock),
+    past_keeps_shift_points(before, after, clock),
   )
   proved require kept_past_points
 }
@@ -132,7 +132,7 @@ pub fn guard_bookings(
 
   kept_points = tx.keeps_rule(
     "only a rating changes a booking's points",
-    only_ratings_move_points(before, after, clock),
+    only_ratings_reprice(before, after, clock),
   )
   proved require kept_points
 
@@ -167,14 +167,14 @@ fn is_none_skipped(sheet: Sheet, day: Date, from: ShopTime, to: ShopTime) -> Boo
   sheet.bookings.all((_, it) => from.is_after(day, it.period) or to.is_before(day, it.period))
 }
 
-fn past_keeps_points(before: State, after: State, clock: ShopTime) -> Bool {
+fn past_keeps_shift_points(before: State, after: State, clock: ShopTime) -> Bool {
   after.sheets.all_changes(before.sheets, (day, _, _) => {
-    keeps_points_before(before.sheet(day), after.sheet(day), clock.slots_over(day))
+    keeps_shift_points_before(before.sheet(day), after.sheet(day), clock.slots_over(day))
   })
 }
 
 // Each half hour before `end` that a shift has both before and after has the points that it had.
-pub fn keeps_points_before(before: Sheet, after: Sheet, end: Int) -> Bool {
+pub fn keeps_shift_points_before(before: Sheet, after: Sheet, end: Int) -> Bool {
   every id, was in before.shifts {
     if after.shifts.get(id) is some(now) {
       every slot in was.hours.from..min(was.hours.to, end) {
@@ -253,7 +253,7 @@ fn only_own_bookings(
 
   all_changed_bookings(before, after, (day, id, was, now) => match (was, now) {
     (none, some(added)) => added.student_id == user_id
-      or is_rest(before, after, clock, day, added)
+      or is_repriced_rest(before, after, clock, day, added)
       or is_moved_rest(before, clock, day, added)
       or is_granted(before, after, clock, day, id, added)
     (some(previous), _) => is_supervisor or previous.student_id == user_id
@@ -263,8 +263,15 @@ fn only_own_bookings(
 
 // Whether a booking that has been added is only the rest of one that was under way, and that a new
 // rating has cut in two.
-fn is_rest(before: State, after: State, clock: ShopTime, day: Date, added: Booking) -> Bool {
-  is_rerated(before, after, added) and before.sheet(day).has_whole_of(added, clock.slots_over(day))
+fn is_repriced_rest(
+  before: State,
+  after: State,
+  clock: ShopTime,
+  day: Date,
+  added: Booking,
+) -> Bool {
+  is_rerated(before, after, added)
+    and before.sheet(day).has_cheaper_whole_of(added, clock.slots_over(day))
 }
 
 // Whether a booking that has been added is only the rest of one that was under way on another
@@ -304,7 +311,7 @@ fn booked_as_rated(before: State, after: State, clock: ShopTime) -> Bool {
     added = now else return true
     (is_as_rated(after, added) or is_moved_rest(before, clock, day, added))
       and (after.machines.get(added.machine_id)?.kind == added.kind
-        or is_rest(before, after, clock, day, added))
+        or is_repriced_rest(before, after, clock, day, added))
   })
 }
 
@@ -314,7 +321,7 @@ fn machines_work(before: State, after: State, clock: ShopTime) -> Bool {
 
   for_new_bookings = all_changed_bookings(before, after, (day, _, was, now) => {
     (none, some(added)) = (was, now) else return true
-    works(after, added.machine_id, day) or is_rest(before, after, clock, day, added)
+    works(after, added.machine_id, day) or is_repriced_rest(before, after, clock, day, added)
   })
 
   for_new_bookings and after.machines.all_changes(before.machines, (id, was, now) => {
@@ -402,23 +409,23 @@ fn losses_are_told(before: State, after: State, clock: ShopTime, user_id: Text) 
     now?.period == previous.period
       or previous.student_id == user_id
       or after.notices.has((previous.student_id, id))
-      or after.sheet(day).has_rest_of(previous, clock.slots_over(day))
+      or after.sheet(day).has_repriced_rest_of(previous, clock.slots_over(day))
       or after.sheet(day).has_move_of(previous, clock.slots_over(day))
   })
 }
 
 // A booking's points change only if its student has just been rated on its kind of machine. Once it
 // has begun, they can only rise.
-fn only_ratings_move_points(before: State, after: State, clock: ShopTime) -> Bool {
-  claim if keeps_points(before, after, clock) { result }
+fn only_ratings_reprice(before: State, after: State, clock: ShopTime) -> Bool {
+  claim if keeps_booking_points(before, after, clock) { result }
 
   all_changed_bookings(before, after, (day, _, was, now) => {
     (some(previous), some(edited)) = (was, now) else return true
-    may_move_points(before, after, clock, day, previous, edited)
+    may_reprice(before, after, clock, day, previous, edited)
   })
 }
 
-fn may_move_points(
+fn may_reprice(
   before: State,
   after: State,
   clock: ShopTime,
@@ -457,7 +464,7 @@ fn day_follows_ratings(before: State, after: State, clock: ShopTime, day: Date) 
 
     if not is_ended { return now == Booking { ..booking, points } }
     points > booking.points
-      and (kept.has_rest_of(booking, slot) or not sheet.can_spare(booking, points, slot))
+      and (kept.has_repriced_rest_of(booking, slot) or not sheet.can_spare(booking, points, slot))
   })
 }
 
@@ -486,24 +493,24 @@ pub proof fn rerating_keeps_rules(before: State, after: State, rerating: Reratin
     rerating.is_applied(day, before.sheet(day), after.sheet(day))
   }
 
-  require after.has_told_of(before, rerating)
+  require after.has_notices_for_losses(before, rerating)
 
   spec clock = rerating.now
   claim every day: Date {
     every id, added in after.sheet(day).bookings {
-      before.sheet(day).bookings.has(id) or is_rest(before, after, clock, day, added)
+      before.sheet(day).bookings.has(id) or is_repriced_rest(before, after, clock, day, added)
     }
   }
 
   claim adds_fairly(before, after, clock)
   claim keeps_places(before, after) and keeps_past(before, after, clock)
-  claim keeps_points(before, after, clock)
+  claim keeps_booking_points(before, after, clock)
   claim moves_fairly(before, after, clock, false)
   claim every day: Date {
     every id, was in before.sheet(day).bookings {
       after.sheet(day).bookings.get(id)?.period == was.period
-        or after.has_told(was.student_id, id)
-        or after.sheet(day).has_rest_of(was, clock.slots_over(day))
+        or after.has_notice(was.student_id, id)
+        or after.sheet(day).has_repriced_rest_of(was, clock.slots_over(day))
     }
   }
 

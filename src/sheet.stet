@@ -20,8 +20,8 @@ pub data Shift {
 
 pub fn Shift.points_at(self, slot: Int) -> Points { @earlier_points.get(slot) else @points }
 
-// Whether this half hour is as the supervisor last offered it.
-pub spec fn Shift.is_as_offered(self, slot: Int) -> Bool {
+// Whether this half hour, if the shift has it, has the latest points and hasn't been canceled.
+pub spec fn Shift.is_current_at(self, slot: Int) -> Bool {
   not @hours.has(slot) or (not @is_canceled and @points_at(slot) == @points)
 }
 
@@ -345,12 +345,13 @@ pub fn Sheet.can_spare(self, booking: Booking, points: Points, from: Slot) -> Bo
 }
 
 // Whether one of this sheet's bookings is the whole that `rest` was cut from, at fewer points.
-pub fn Sheet.has_whole_of(self, rest: Booking, slot: Int) -> Bool {
+pub fn Sheet.has_cheaper_whole_of(self, rest: Booking, slot: Int) -> Bool {
   any _, whole in @bookings { rest.carries_on(whole, slot) and whole.points < rest.points }
 }
 
-// Whether one of this sheet's bookings carries `whole` on from `slot`.
-pub fn Sheet.has_rest_of(self, whole: Booking, slot: Int) -> Bool {
+// Whether one of this sheet's bookings carries `whole` on from `slot`, on the same machine, as
+// after a new rating. For the rest that a move leaves, see `has_move_of`.
+pub fn Sheet.has_repriced_rest_of(self, whole: Booking, slot: Int) -> Bool {
   any _, rest in @bookings { rest.carries_on(whole, slot) }
 }
 

@@ -76,14 +76,14 @@ test "a move leaves the half hours that are over, and doesn't need the machine f
 }
 
 type Few = Int where 0 <= it <= 3
-data Request { student: Few, machine: Few, start: Few, extra_slots: Few, extra_points: Few }
+data Reservation { student: Few, machine: Few, start: Few, extra_slots: Few, extra_points: Few }
 
 // The model is a paper sheet, with a line for each half hour that lists who is where.
-test "reserving agrees with a paper sheet" (requests: List<Request>) {
+test "reserving agrees with a paper sheet" (reservations: List<Reservation>) {
   var sheet = Sheet {}.with_shift("am", Shift { hours: period(0, 6), points: 5 })
-  var paper = List.filled(7, List<Request>())
-  for number, request in requests {
-    Request { student, machine, start, extra_slots, extra_points } = request
+  var paper = List.filled(7, List<Reservation>())
+  for number, reservation in reservations {
+    Reservation { student, machine, start, extra_slots, extra_points } = reservation
     end = start + 1 + extra_slots
     fits = end <= 6 and paper[start..end].all(line => {
       line.all(other => other.student != student and other.machine != machine)
@@ -94,7 +94,7 @@ test "reserving agrees with a paper sheet" (requests: List<Request>) {
     expect (sheet.obstacle(wanted) is none) == fits
     if not fits { continue }
     sheet = sheet.with_booking("{number}", wanted)
-    for slot in start..end { paper[slot].push(request) }
+    for slot in start..end { paper[slot].push(reservation) }
   }
 
   for slot, line in paper {

@@ -6,7 +6,7 @@ import time { Date }
 import tzdata
 import zone { Zone }
 import ../share/shop_time { ShopTime, day_text }
-import ./rules { keeps_points_before }
+import ./rules { keeps_shift_points_before }
 import ./sheet { Sheet }
 import ./shifts
 import ./state { Entry, State }
@@ -86,7 +86,7 @@ fn reopen(edit db: State, from: ShopTime, to: ShopTime) {
   // The half hours that are still over keep their points.
   claim if succeeds {
     every day: Date {
-      keeps_points_before((old db).sheet(day), db.sheet(day), from.slots_over(day))
+      keeps_shift_points_before((old db).sheet(day), db.sheet(day), from.slots_over(day))
     }
   }
 

@@ -211,8 +211,8 @@ fn Shops.ask_for(edit self, step: Step) {
 
 fn Shops.reserve(edit self, student: Int, machine: Int, span: Span) {
   call = Server.bookings.reserve(date_of(span), @machine_ids[machine], period_of(span))
-  line =
-    @paper.offer(student, machine, span) else return send_expecting(@clients[student], call, false)
+  line = @paper.line_for(student, machine, span)
+    else return send_expecting(@clients[student], call, false)
   @paper.reserve(Line { ..line, id: @clients[student].send(call) })
 }
 
@@ -405,8 +405,8 @@ fn Shops.compare_own(self, student: Int) {
   for row in sheet.boards.flat_map(board => copy board.rows) {
     machine = row.name.to_int() else never
     for cell in row.cells {
-      offer = @paper.offer(student, machine, span_of(sheet.day, cell.period))
-      expect (cell.use is :open) == (offer is not none)
+      line = @paper.line_for(student, machine, span_of(sheet.day, cell.period))
+      expect (cell.use is :open) == (line is not none)
       if cell.use is :booked(booking) { expect booking.student_id == @student_ids[student] }
     }
   }
@@ -544,6 +544,13 @@ test "they agree through a night that has every kind of step" with scenarios {
     :take_out(0, :tuesday),
     :cancel_shift(2),
     :post(:tuesday, Hours { start: 3, extra_slots: 2 }, 0, true),
+    // Next Monday, Ann is given Bo's mill from the list, and Cy gives up waiting for it.
+    :reserve(1, 3, :next_monday, 2, 1),
+    :wait(0, 3, false, :next_monday, 2, 1),
+    :wait(2, 3, false, :next_monday, 3, 0),
+    :withdraw(1, 2),
+    :cancel_newest(1),
+    :move_newest,
   ])
 }
 

@@ -91,7 +91,7 @@ pub State is saved_state.Stored {
     proved require rules.clears_machines(before, after, clock)
     proved require rules.rerates_fairly(before, after, clock)
     proved require if before.follows_ratings(clock_was) { after.follows_ratings(clock) }
-    proved require if before.follows_offers(clock_was) { after.follows_offers(clock) }
+    proved require if before.has_current_shifts(clock_was) { after.has_current_shifts(clock) }
     proved require rules.only_supervisors_tell(before, after, tx.user_id, is_supervisor)
     proved require rules.only_supervisors_remove(before, after, tx.user_id, is_supervisor)
     proved require waiting_list.leaves_little_to_do(before, after, tx, clock_was, clock)

@@ -60,26 +60,27 @@ pub proof fn ratings_are_followed_between_changes(db: State, now: ShopTime, late
 
 // ## Shifts
 
-// Whether every half hour of a shift that isn't over is as the supervisor last offered it.
-pub spec fn State.follows_offers(self, now: ShopTime) -> Bool {
+// Whether every half hour of a shift that isn't over has its latest points, and none is in a
+// shift that was canceled.
+pub spec fn State.has_current_shifts(self, now: ShopTime) -> Bool {
   every day: Date {
     every _, shift in @sheet(day).shifts {
-      every slot: Int { slot < now.slots_over(day) or shift.is_as_offered(slot) }
+      every slot: Int { slot < now.slots_over(day) or shift.is_current_at(slot) }
     }
   }
 }
 
 // `State.add_to_change` has each mutation keep that true. It's true of a new shop, and as time
 // passes.
-pub proof fn offers_are_followed_between_changes(db: State, now: ShopTime, later: ShopTime) {
-  claim State {}.follows_offers(now)
-  claim if db.follows_offers(now) and now <= later { db.follows_offers(later) }
+pub proof fn shifts_stay_current_between_changes(db: State, now: ShopTime, later: ShopTime) {
+  claim State {}.has_current_shifts(now)
+  claim if db.has_current_shifts(now) and now <= later { db.has_current_shifts(later) }
 }
 
-// The harm that this is for: students booked for more attention than was last offered, or in a
+// The harm that this is for: students booked for more than the shift's latest points, or in a
 // shift that was canceled.
 pub proof fn nobody_books_withdrawn_attention(db: State, now: ShopTime, day: Date, slot: Int) {
-  claim if db.follows_offers(now) and slot >= now.slots_over(day) {
+  claim if db.has_current_shifts(now) and slot >= now.slots_over(day) {
     every _, booking in db.sheet(day).bookings {
       not booking.period.has(slot) or any _, shift in db.sheet(day).shifts {
         shift.hours.has(slot) and not shift.is_canceled and db.sheet(day).load(slot) <= shift.points
@@ -90,20 +91,21 @@ pub proof fn nobody_books_withdrawn_attention(db: State, now: ShopTime, day: Dat
 
 // ## Notices
 
-pub spec fn State.has_told(self, student_id: Text, booking_id: Text) -> Bool {
-  @notices.row((student_id, booking_id)) is not none
+pub spec fn State.has_notice(self, student_id: Text, notice_id: Text) -> Bool {
+  @notices.row((student_id, notice_id)) is not none
 }
 
-// `returns` spares a proof from showing that the id isn't too long to fit in memory.
-pub spec fn State.has_told_of_request(self, student_id: Text, request_id: Text) -> Bool {
+// This takes the request's id, and not its notice's. `returns` spares a proof from showing that the
+// notice's id isn't too long to fit in memory.
+pub spec fn State.has_notice_for_request(self, student_id: Text, request_id: Text) -> Bool {
   if notice_id_for(request_id) returns id { @notices.row((student_id, id)) is not none }
 }
 
 // Whether there's a notice of each booking in `was` that the rating cancels.
-pub spec fn State.has_told_of(self, was: State, rerating: Rerating) -> Bool {
+pub spec fn State.has_notices_for_losses(self, was: State, rerating: Rerating) -> Bool {
   every day: Date {
     every id, booking in was.sheet(day).bookings {
-      if rerating.cancels(day, was.sheet(day), booking) { @has_told(booking.student_id, id) }
+      if rerating.cancels(day, was.sheet(day), booking) { @has_notice(booking.student_id, id) }
     }
   }
 }
@@ -120,7 +122,7 @@ pub spec fn State.has_only_closed_requests(self, was: State) -> Bool {
       @requests.row(key) == was.requests.row(key)
         or (@requests.row(key) is none
           and was.requests.row(key) is some(gone)
-          and @has_told(gone.student_id, notice_id_for(key.1)))
+          and @has_notice(gone.student_id, notice_id_for(key.1)))
     }
 }
 

@@ -41,7 +41,7 @@ pub fn levels_of(student: TestClient) -> List<Level> {
   student.send(Server.students.my_progress()).skills.map(skill => skill.level)
 }
 
-// Why they've lost each booking, as their notices say.
+// The reason that each of their notices gives, whatever it's about.
 pub fn reasons_given(student: TestClient) -> List<Text> {
   student.send(Server.notices.mine()).map(notice => notice.reason)
 }

@@ -20,7 +20,7 @@ pub spec fn only_grants(before: State, decided: State, after: State, now: ShopTi
           and decided.requests.row((day, id)) is some(asked)
           and after.booking(day, id) is some(given)
           and is_as_asked(decided, now, day, id, asked, given)
-          and after.has_told(asked.student_id, notice_id_for(id)))
+          and after.has_notice(asked.student_id, notice_id_for(id)))
     }
   }
 }
@@ -32,7 +32,7 @@ spec fn only_removes(before: State, decided: State, after: State, now: ShopTime)
         and before.requests.row(key) is not none
         and decided.requests.row(key) is some(gone)
         and (not now.is_before(key.0, gone.period)
-          or after.has_told(gone.student_id, notice_id_for(key.1))))
+          or after.has_notice(gone.student_id, notice_id_for(key.1))))
   }
 }
 
