@@ -3,10 +3,8 @@ import time { Date }
 import server/access_test { Customer }
 import server/scenarios { TestClient, anonymous, checkpoint }
 import server/two_worlds
-import ../share/skills { Level }
 import ./account { joined, mailed_code, signed_in }
 import ./bookings
-import ./card { Note }
 import ./machines { Details }
 import ./main { play }
 import ./people { invited }
@@ -15,8 +13,8 @@ import ./requests
 import ./reset
 import ./shifts
 import ./test_shop {
-  Shop, bookings_of, canceling, hours, id_of, march, open_shop, post_shift, reasons_given,
-  requests_of,
+  Shop, bookings_of, canceling, canceling_shift, hours, id_of, march, open_shop, post_shift, rate,
+  reasons_given, requests_of, signing_off,
 }
 import ./timetable
 import ./moves
@@ -63,8 +61,8 @@ test "a student can't tell another's rating, or what the supervisor wrote" with 
     shop = open_shop()
     (admin, ann, bo) = (shop.supervisor, joined("ann"), shop.student("bo", :beginner))
     ann_id = id_of(ann)
-    (low, high) =
-      (signing(admin, ann, :beginner, "Nervous"), signing(admin, ann, :practiced, "Steady"))
+    low = signing_off(admin, ann_id, :lathe, :beginner, "Nervous")
+    high = signing_off(admin, ann_id, :lathe, :practiced, "Steady")
     _ = worlds.secretly_either(
       owner: admin,
       outsiders: [bo, anonymous()],
@@ -224,7 +222,7 @@ fn use_the_shop(admin: TestClient, student: TestClient, name: Str) {
   machine_id =
     admin.send(Server.machines.add(:lathe, Details { name: "Lathe {number}", model: "" }))
   day = march(1 + number)
-  sign_off(admin, student, :improving, "{name} holds a good tolerance")
+  rate(admin, student, :lathe, :improving, "{name} holds a good tolerance")
   for _ in 0..3 {
     lost = student.send(Server.bookings.reserve(day, machine_id, hours(9, 10)))
     admin.send(Server.bookings.cancel(day, lost, "{name} was late"))
@@ -246,16 +244,5 @@ fn use_the_shop(admin: TestClient, student: TestClient, name: Str) {
 
 fn post_and_cancel_shift(admin: TestClient, day: Date) {
   post_shift(admin, day, hours(9, 13), 6)
-  id = admin.send(Server.shifts.schedule()).shifts.first_where(it => it.day == day)?.id else never
-  closing = admin.send(Server.shifts.closing(day, id)) else never
-  admin.send(Server.shifts.cancel(Seen.of(closing), ""))
-}
-
-fn signing(admin: TestClient, student: TestClient, level: Level, note: Note) -> ExportCall<()> {
-  change = admin.send(Server.ratings.preview(id_of(student), :lathe, level)).change
-  Server.ratings.sign_off(Seen.of(change), note)
-}
-
-fn sign_off(admin: TestClient, student: TestClient, level: Level, note: Note) {
-  admin.send(signing(admin, student, level, note))
+  admin.send(canceling_shift(admin, day))
 }

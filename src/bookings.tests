@@ -1,9 +1,9 @@
 import tasks
 import test_tabs { css }
-import server/scenarios { anonymous, kill, start, wait }
+import server/scenarios { anonymous, wait }
 import ./account { joined }
 import ./main { play }
-import ./test_shop { Class, full_shop, hours, id_of, march, open_shop, reasons_given }
+import ./test_shop { Class, full_shop, hours, id_of, march, open_shop, reasons_given, restart }
 
 with scenarios
 
@@ -85,8 +85,7 @@ test "a booking is saved once, even if the server crashes or its disk fails" {
     same_call = shop.student("ann", :beginner).with_header("idempotency-key", "first")
     _ = simulate(() => same_call.post_call(shop.reserve("Mill 1", hours(9, 10))))
     _ = same_call.send(shop.reserve("Mill 1", hours(9, 10)))
-    kill()
-    start([])
+    restart()
     expect shop.loads() == [3, 3, 0, 0, 0, 0, 0, 0]
   })
 }

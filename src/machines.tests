@@ -2,7 +2,7 @@ import test_tabs { css }
 import server/scenarios { wait }
 import ./account { joined, signed_in }
 import ./main { play }
-import ./test_shop { Shop, hours, march, open_shop, post_shift, reasons_given }
+import ./test_shop { hours, march, open_shop, post_shift, reasons_given }
 
 with scenarios
 
@@ -113,11 +113,6 @@ test "a student can't add a machine" {
   })
 }
 
-fn set_mill_status(shop: Shop, status: Status) {
-  change = shop.supervisor.send(Server.machines.status_change(shop.machine_ids["Mill 1"], status))
-  shop.supervisor.send(Server.machines.set_status(Seen.of(change)))
-}
-
 test "a machine that's down loses its bookings until the day it's back" with test_tabs {
   play(() => {
     shop = open_shop()
@@ -145,9 +140,9 @@ test "a machine that's down loses its bookings until the day it's back" with tes
 test "a machine comes back by itself, on a day after today" {
   play(() => {
     shop = open_shop()
-    expect set_mill_status(shop, :down(march(1))) fails e
+    expect shop.set_status("Mill 1", :down(march(1))) fails e
       and e.message == "Choose a day after today, or leave it blank."
-    set_mill_status(shop, :down(march(2)))
+    shop.set_status("Mill 1", :down(march(2)))
     expect shop.supervisor.send(Server.machines.list())[2].status == :down(march(2))
     wait(15h)
     expect shop.supervisor.send(Server.machines.list())[2].status == :in_service
@@ -160,7 +155,7 @@ test "a retired machine stays only on the days when it was used" with test_tabs 
     post_shift(shop.supervisor, march(3), hours(9, 13), 6)
     _ = shop.student("ann", :practiced).send(shop.reserve("Mill 1", hours(9, 12)))
     wait(25h)
-    set_mill_status(shop, :retired)
+    shop.set_status("Mill 1", :retired)
     tab = shop.supervisor.open_tab("/")
     expect tab.is_visible("ann on Mill 1, 9:00–10:00 am")
     tab.visit("/?day=2027-03-03")

@@ -1,7 +1,7 @@
 import calls { ExportCall }
 import tasks
 import test_tabs { BrowserTab, css, role }
-import server/scenarios { TestClient, anonymous, checkpoint, kill, set_peer, start, wait }
+import server/scenarios { TestClient, anonymous, checkpoint, set_peer, wait }
 import ./bookings { ShownBooking }
 import ./machines { Details }
 import ./main { play }
@@ -10,7 +10,7 @@ import ./people
 import ./students
 import ./test_shop {
   Class, Shop, between, bookings_of, canceling, full_shop, hours, id_of, mails_to, march,
-  post_shift, rate, reasons_given, subjects_to,
+  post_shift, rate, reasons_given, restart, restart_with_relay_back, subjects_to,
 }
 import ./timetable
 
@@ -66,8 +66,7 @@ test "a booking moves in a full shift, its student is told, and it's an ordinary
     expect subjects_to("ann", since) == [moved_subject]
     expect mails_to("bo", since).is_empty() and reasons_given(bo).is_empty()
 
-    kill()
-    start([])
+    restart()
     shop.set_status("Lathe 1", :retired)
     expect bookings_of(ann) == ["Lathe 2, 9:00–11:00 am, at 3"] and reasons_given(ann) == [why]
     rate(shop.supervisor, ann, :lathe, :improving)
@@ -196,8 +195,7 @@ test "a move is saved once, with its notice, even if the server crashes" {
     same_call = shop.supervisor.with_header("idempotency-key", "first")
     _ = simulate(() => same_call.post_call(move_ann))
     _ = same_call.send(move_ann)
-    kill()
-    start([])
+    restart()
     expect bookings_of(ann) == ["Lathe 2, 9:00–11:00 am, at 3"] and reasons_given(ann).size == 1
   })
 }
@@ -248,10 +246,7 @@ test "mail that's waiting says where a booking has moved on, and gives each move
     give_cy_a_place(shop, class)
     _ = shop.supervisor.send(moving(shop, class.cy, "Lathe 2", "It chatters"))
     _ = shop.supervisor.send(moving(shop, class.cy, "Lathe 1", "Mended!"))
-    kill()
-    since = checkpoint()
-    set_peer("smtp", :ok)
-    start([])
+    since = restart_with_relay_back()
     wait(5m)
     (when, moved_on) =
       ("on Tue, Mar 2, 9:00-11:00 am.", "It has since been moved to another machine.")

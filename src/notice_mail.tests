@@ -1,13 +1,12 @@
 import server/scenarios {
-  Behavior, Checkpoint, PeerResponse, TestClient, checkpoint, kill, set_peer, set_peer_behavior,
-  start, wait,
+  Behavior, Checkpoint, PeerResponse, TestClient, checkpoint, set_peer, set_peer_behavior, wait,
 }
 import ./account { signed_in }
 import ./bookings
 import ./main { play }
 import ./test_shop {
-  Class, Shop, canceling, full_shop, hours, mails_to, march, open_shop, post_shift, reasons_given,
-  subjects_to,
+  Class, Shop, canceling, dismiss_first, full_shop, hours, mails_to, march, open_shop, post_shift,
+  reasons_given, restart, subjects_to,
 }
 
 with scenarios
@@ -15,11 +14,6 @@ with scenarios
 // How each mail that they've been sent begins.
 fn headlines_to(name: Str, since: Checkpoint) -> List<Text> {
   mails_to(name, since).map(lines => Text(lines[0].cut(':').0))
-}
-
-fn restart() {
-  kill()
-  start([])
 }
 
 test "after an outage, a place that was given back is the last that its student hears" {
@@ -33,9 +27,7 @@ test "after an outage, a place that was given back is the last that its student 
     wait(each(5m, 2h))
     if each(false, true) { restart() }
     is_dismissed = each(false, true)
-    if is_dismissed {
-      ann.send(Server.notices.dismiss(ann.send(Server.notices.mine())[0].id))
-    }
+    if is_dismissed { dismiss_first(ann) }
 
     set_peer("smtp", :ok)
     cy.send(canceling(cy))

@@ -1,13 +1,12 @@
 import test_tabs { css }
-import server/scenarios {
-  TestClient, becomes_true, checkpoint, kill, last_as_reply, set_peer, start, wait,
-}
+import server/scenarios { TestClient, becomes_true, checkpoint, last_as_reply, set_peer, wait }
 import ./bookings
 import ./main { play }
 import ./people
 import ./sheet { Shift }
 import ./test_shop {
-  Shop, hours, id_of, mails_to, march, open_shop, post_shift, rate, reasons_given,
+  Shop, dismiss_first, hours, id_of, mails_to, march, open_shop, post_shift, rate, reasons_given,
+  restart, restart_with_relay_back,
 }
 
 with scenarios
@@ -63,8 +62,7 @@ test "the notice is mailed to that student alone, even if the server is killed a
     (ann, _) = (shop.student("ann", :beginner), shop.student("bo", :beginner))
     (lost, since) = (ann.send(shop.reserve("Mill 1", hours(9, 10))), checkpoint())
     shop.supervisor.send(Server.bookings.cancel(march(2), lost, "A class needs it."))
-    kill()
-    start([])
+    restart()
     expect becomes_true(2m, () => not since.outgoing_calls("MAIL ann@example.com").is_empty())
     body = last_as_reply(since.outgoing_calls("MAIL ann@example.com")).body
     expect body.contains("Mill 1 on Tue, Mar 2, 9:00") and body.contains("A class needs it.")
@@ -154,11 +152,8 @@ test "a mail that's waiting outlasts a restart, and leaves out only what has bee
     (shop, ann, _) = five_tuesdays()
     set_peer("smtp", :down)
     retire_lathe(shop)
-    ann.send(Server.notices.dismiss(ann.send(Server.notices.mine())[0].id))
-    kill()
-    since = checkpoint()
-    set_peer("smtp", :ok)
-    start([])
+    dismiss_first(ann)
+    since = restart_with_relay_back()
     wait(5m)
     expect mails_to("ann", since) == [anns_five[1..] + [lathe_is_out]]
   })

@@ -4,19 +4,20 @@ import server/scenarios { TestClient, anonymous, checkpoint }
 import ./account { mailed_code, signed_in }
 import ./main { play }
 import ./people
-import ./ratings
 import ./reset
 import ./roles { Role }
+import ./test_shop { signing_off }
 
 // Returns someone whom the admin has invited, and their account's id.
 pub fn invited(name: Str, role: Role = :student) -> (TestClient, Text) {
   (admin, since) = (signed_in("admin"), checkpoint())
   admin.send(Server.people.invite(name, "{name}@example.com", role))
   anonymous().send(Server.reset.set_password(mailed_code(name, since), "a-password"))
-  (signed_in(name), id_of(admin, name))
+  (signed_in(name), listed_id(admin, name))
 }
 
-fn id_of(staff: TestClient, name: Str) -> Text {
+// Finds someone on the People screen, even if they've never signed in.
+fn listed_id(staff: TestClient, name: Str) -> Text {
   everyone = staff.send(Server.people.list())
   copy (everyone.first_where(it => it.email == "{name}@example.com") else panic("not listed")).id
 }
@@ -65,7 +66,7 @@ test "a supervisor can't give a role, or change their equals or an admin" with s
 test "an admin can disable another, even the first, but not themselves" with scenarios {
   play(() => {
     ((ann, ann_id), first) = (invited("ann", :admin), signed_in("admin"))
-    ann.send(Server.people.set_disabled(id_of(ann, "admin"), true))
+    ann.send(Server.people.set_disabled(listed_id(ann, "admin"), true))
     expect first.send(Server.people.list()) fails e and e.kind is :signed_out
     expect ann.send(Server.people.set_disabled(ann_id, true)) fails e and e.kind is :forbidden
   })
@@ -75,9 +76,8 @@ test "an invitation can be withdrawn until it's used, even if they've been rated
   play(() => {
     (admin, (_, ann_id)) = (signed_in("admin"), invited("ann"))
     admin.send(Server.people.invite("bo", "bo@example.com", :student))
-    bo_id = id_of(admin, "bo")
-    change = admin.send(Server.ratings.preview(bo_id, :lathe, :beginner)).change
-    admin.send(Server.ratings.sign_off(Seen.of(change), ""))
+    bo_id = listed_id(admin, "bo")
+    admin.send(signing_off(admin, bo_id, :lathe, :beginner))
     admin.send(Server.people.withdraw(bo_id))
     expect admin.send(Server.people.withdraw(ann_id)) fails e and e.kind is :invalid
     expect admin.send(Server.people.list()).map(it => it.name).sorted() == ["Admin", "ann"]

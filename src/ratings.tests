@@ -1,12 +1,13 @@
 import tasks
 import test_tabs { css }
-import server/scenarios { TestClient, wait }
+import server/scenarios { wait }
 import ./account { joined, signed_in }
 import ./main { play }
 import ./people { invited }
 import ./students
 import ./test_shop {
-  Class, full_shop, hours, id_of, levels_of, march, open_shop, post_shift, rate, reasons_given,
+  Class, bookings_of, full_shop, hours, id_of, levels_of, march, open_shop, post_shift, rate,
+  reasons_given, signing_off,
 }
 
 with scenarios
@@ -53,10 +54,9 @@ test "a supervisor can't rate themselves or another supervisor" {
 test "a sign-off from a screen that's behind doesn't undo another supervisor's" {
   play(() => {
     (admin, (sam, _), ann) = (signed_in("admin"), invited("sam", :supervisor), joined("ann"))
-    seen = sam.send(Server.ratings.preview(id_of(ann), :lathe, :beginner)).change
+    signing = signing_off(sam, id_of(ann), :lathe, :beginner)
     rate(admin, ann, :lathe, :practiced)
-    expect sam.send(Server.ratings.sign_off(Seen.of(seen), "")) fails e
-      and e.code == "changed_elsewhere"
+    expect sam.send(signing) fails e and e.code == "changed_elsewhere"
     expect levels_of(ann) == [Level.practiced, :unrated]
   })
 }
@@ -71,10 +71,6 @@ test "a sign-off of the rating that a student already has is refused" {
 }
 
 // ## What a rating does to bookings
-
-fn points_booked(student: TestClient) -> List<Int> {
-  student.send(Server.students.my_progress()).upcoming.map(booking => Int(booking.points))
-}
 
 test "a promotion frees points in that student's future bookings on that kind alone" {
   play(() => {
@@ -91,7 +87,13 @@ test "a promotion frees points in that student's future bookings on that kind al
 
     wait(24h + 10m)  // so that Ann's first booking is under way
     rate(shop.supervisor, ann, :lathe, :practiced)
-    expect points_booked(ann) == [3, 3, 1, 1] and points_booked(bo) == [3]
+    expect bookings_of(ann) == [
+      "Lathe 1, 9:00–10:00 am, at 3",
+      "Mill 1, 10:00–11:00 am, at 3",
+      "Lathe 2, 11:00 am–12:00 pm, at 1",
+      "Lathe 1, 9:00–10:00 am, at 1",
+    ]
+    expect bookings_of(bo) == ["Lathe 1, 11:00 am–12:00 pm, at 3"]
     _ = cy.send(shop.reserve("Mill 2", hours(11, 12)))
     expect shop.loads() == [3, 3, 3, 3, 6, 6, 0, 0] and reasons_given(ann).is_empty()
   })
@@ -134,10 +136,9 @@ test "taking a rating away cancels that kind's bookings, but none that the super
     shop = open_shop()
     ann = shop.student("ann", :practiced)
     _ = ann.send(shop.reserve("Mill 1", hours(9, 10)))
-    seen = shop.supervisor.send(Server.ratings.preview(id_of(ann), :lathe, :unrated)).change
+    signing = signing_off(shop.supervisor, id_of(ann), :lathe, :unrated)
     _ = ann.send(shop.reserve("Lathe 1", hours(10, 11)))
-    expect shop.supervisor.send(Server.ratings.sign_off(Seen.of(seen), "")) fails e
-      and e.code == "changed_elsewhere"
+    expect shop.supervisor.send(signing) fails e and e.code == "changed_elsewhere"
 
     rate(shop.supervisor, ann, :lathe, :unrated)
     expect shop.loads() == [1, 1, 0, 0, 0, 0, 0, 0]
@@ -149,9 +150,9 @@ test "a lowered rating races with two reservations, and the shift ends up within
   play(() => {
     shop = open_shop(points: 4)
     (ann, bo) = (shop.student("ann", :practiced), shop.student("bo", :improving))
-    seen = shop.supervisor.send(Server.ratings.preview(id_of(ann), :lathe, :beginner)).change
+    signing = signing_off(shop.supervisor, id_of(ann), :lathe, :beginner)
     statuses = simulate(only: [], () => tasks.map_index(3, caller => match caller {
-      0 => shop.supervisor.post_call(Server.ratings.sign_off(Seen.of(seen), "")).status()
+      0 => shop.supervisor.post_call(signing).status()
       1 => ann.post_call(shop.reserve("Lathe 1", hours(9, 10))).status()
       else => bo.post_call(shop.reserve("Mill 1", hours(9, 10))).status()
     }))
@@ -165,7 +166,8 @@ test "a lowered rating races with two reservations, and the shift ends up within
       else => panic("no order of the three calls gives {statuses.map(it => "{it}").join(" ")}")
     }
 
-    expect points_booked(ann) == anns and points_booked(bo) == bos
+    expect bookings_of(ann) == anns.map(points => "Lathe 1, 9:00–10:00 am, at {points}")
+    expect bookings_of(bo) == bos.map(points => "Mill 1, 9:00–10:00 am, at {points}")
     expect statuses.all(status => status < 500) and reasons_given(ann).is_empty()
   })
 }

@@ -1,11 +1,11 @@
 import tasks
 import test_tabs { css }
-import server/scenarios { anonymous, kill, start, wait }
+import server/scenarios { anonymous, wait }
 import ./account { joined }
 import ./main { play }
 import ./test_shop {
   Class, Shop, between, bookings_of, full_shop, hours, march, post_shift, reasons_given,
-  requests_of,
+  requests_of, restart,
 }
 
 with scenarios
@@ -133,8 +133,7 @@ test "six requests race, and just five are taken" {
       expect replies.count(reply => reply.status() == 200) == 5
     })
 
-    kill()
-    start([])
+    restart()
     expect requests_of(ed).size == 5
   })
 }

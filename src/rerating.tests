@@ -6,10 +6,11 @@ import ../share/shop_time { Period }
 import ../share/skills { Level }
 import ./bookings
 import ./main { play }
-import ./ratings
 import ./sheet { Shift }
 import ./students
-import ./test_shop { Shop, hours, id_of, march, open_shop, rate, reasons_given }
+import ./test_shop {
+  Shop, bookings_of, hours, id_of, march, open_shop, rate, reasons_given, signing_off,
+}
 
 with scenarios
 
@@ -40,11 +41,6 @@ fn choose(shop: Shop, student: TestClient, kind: Kind, level: Level) -> BrowserT
 
 fn warnings(office: BrowserTab) -> List<Text> { office.texts(css("dialog .alert")) }
 
-// The period and the points of each of their bookings that isn't over.
-fn held(student: TestClient) -> List<(Period, Int)> {
-  student.send(Server.students.my_progress()).upcoming.map(it => (it.period, Int(it.points)))
-}
-
 fn slots_on_lathe(student: TestClient) -> Int {
   student.send(Server.students.my_progress()).skills[Int(Kind.lathe)].slots_worked
 }
@@ -62,7 +58,8 @@ test "the rest of a booking takes a lowered rating's points, if it fits" with te
     ]
 
     office.click("Sign off")
-    expect shop.loads() == [4, 4, 6, 6, 6, 6, 3, 3] and held(ann) == [(hours(10, 12), 3)]
+    expect shop.loads() == [4, 4, 6, 6, 6, 6, 3, 3]
+      and bookings_of(ann) == ["Lathe 1, 10:00 am–12:00 pm, at 3"]
     expect reasons_given(ann).is_empty() and slots_on_lathe(ann) == 2
     office.click("Sheet")
     expect office.is_visible("ann on Lathe 1, 9:00–10:00 am")
@@ -82,7 +79,7 @@ test "a booking ends if one half hour can't spare the new points, and its studen
 
     office.click("Sign off")
     expect shop.loads() == [4, 4, 3, 3, 3, 4, 4, 3]
-    expect held(ann).is_empty() and slots_on_lathe(ann) == 2
+    expect bookings_of(ann).is_empty() and slots_on_lathe(ann) == 2
     expect reasons_given(ann)
       == ["You now take 3 points on the lathe, and that shift didn't have enough left."]
     expect becomes_true(2m, () => since.outgoing_calls("MAIL ann@example.com").size == 1)
@@ -118,7 +115,8 @@ test "a student whose rating is taken away leaves the machine, and is told" with
     expect warnings(office) == [anns_will_end]
 
     office.click("Sign off")
-    expect shop.loads() == [first_hour, first_hour, 3, 3, 3, 3, 3, 3] and held(ann).is_empty()
+    expect shop.loads() == [first_hour, first_hour, 3, 3, 3, 3, 3, 3]
+      and bookings_of(ann).is_empty()
     expect reasons_given(ann) == ["You're no longer rated on the lathe."]
   })
 }
@@ -139,7 +137,8 @@ test "another kind, a promotion, or points that it already takes leave a booking
       expect warnings(office) == said
       office.click("Sign off")
       expect office.is_visible("The rating has been changed.")
-      expect shop.loads() == [4, 4, 4, 4, 4, 4, 3, 3] and held(bo) == [(hours(9, 13), 3)]
+      expect shop.loads() == [4, 4, 4, 4, 4, 4, 3, 3]
+        and bookings_of(bo) == ["Mill 1, 9:00 am–1:00 pm, at 3"]
       expect reasons_given(bo).is_empty()
     }
   })
@@ -151,7 +150,8 @@ test "a rating that's lowered twice in a half hour leaves the hours before it as
     wait(1h)
     rate(shop.supervisor, ann, :lathe, :improving)
     rate(shop.supervisor, ann, :lathe, :beginner)
-    expect shop.loads() == [4, 4, 6, 6, 6, 6, 3, 3] and held(ann) == [(hours(10, 12), 3)]
+    expect shop.loads() == [4, 4, 6, 6, 6, 6, 3, 3]
+      and bookings_of(ann) == ["Lathe 1, 10:00 am–12:00 pm, at 3"]
     wait(30m)
     rate(shop.supervisor, ann, :lathe, :unrated)
     expect shop.loads() == [4, 4, 6, 3, 3, 3, 3, 3] and slots_on_lathe(ann) == 3
@@ -161,17 +161,16 @@ test "a rating that's lowered twice in a half hour leaves the hours before it as
 test "a sign-off asks again if what it would do has changed, and not just as time passes" {
   play(() => {
     (shop, ann, _) = morning()
-    seen = shop.supervisor.send(Server.ratings.preview(id_of(ann), :lathe, :beginner)).change
-    signing = Server.ratings.sign_off(Seen.of(seen), "")
+    signing = signing_off(shop.supervisor, id_of(ann), :lathe, :beginner)
     cy = shop.student("cy", :practiced)
     in_the_way = cy.send(shop.reserve("Mill 2", hours(11, 12)))
     expect shop.supervisor.send(signing) fails e and e.code == "changed_elsewhere"
-    expect held(ann) == [(hours(9, 12), 1)]
+    expect bookings_of(ann) == ["Lathe 1, 9:00 am–12:00 pm, at 1"]
 
     cy.send(Server.bookings.cancel(march(2), in_the_way))
     wait(1h)
     shop.supervisor.send(signing)
-    expect held(ann) == [(hours(10, 12), 3)]
+    expect bookings_of(ann) == ["Lathe 1, 10:00 am–12:00 pm, at 3"]
   })
 }
 
@@ -184,10 +183,10 @@ test "an open sign-off that would now end the booking says so, and takes a secon
     wait(5s)
     expect warnings(office) == [anns_will_end]
     office.click("Sign off")
-    expect held(ann) == [(hours(9, 12), 1)]
+    expect bookings_of(ann) == ["Lathe 1, 9:00 am–12:00 pm, at 1"]
     wait(1s)
     office.click("Sign off")
-    expect held(ann).is_empty()
+    expect bookings_of(ann).is_empty()
   })
 }
 

@@ -1,9 +1,11 @@
 import test_tabs { BrowserTab, css, open_blank_tab }
-import server/scenarios { TestClient, kill, start, wait }
+import server/scenarios { TestClient, wait }
 import ./account { joined, sign_in_by_form, signed_in }
 import ./main { play }
-import ./students
-import ./test_shop { Shop, hours, march, open_shop, post_shift, rate, reasons_given }
+import ./test_shop {
+  Shop, bookings_of, canceling_shift, hours, march, open_shop, post_shift, rate, reasons_given,
+  restart,
+}
 
 with scenarios
 
@@ -141,14 +143,13 @@ test "points that are lowered at noon apply from then on, and the morning keeps 
     tab.type("Attention points", "6")
     tab.click("Save")
 
-    kill()
-    start([])
+    restart()
     tab.reload()
     expect gauge(tab, 9) == "9:00 am: 9 of 12 points booked"
     expect gauge(tab, 12) == "12:00 pm: 3 of 6 points booked"
     expect limits(tab) == "12 12 12 12 12 12 6 6 6 6 6 6 6 6 6 6"
     expect tab.attribute(css(".fullness"), "aria-label") == "40% of the attention is booked"
-    expect cy.send(Server.students.my_progress()).upcoming.map(it => it.period) == [hours(9, 14)]
+    expect bookings_of(cy) == ["Mill 1, 9:00 am–2:00 pm, at 3"]
     expect reasons_given(cy).is_empty()
     tab.click("Shifts")
     expect tab.texts(css(".peak")) == ["9 of 12"]
@@ -252,10 +253,9 @@ test "a shift that's canceled partway keeps what's over, and nothing unseen is c
     shop = open_shop()
     ann = shop.student("ann", :beginner)
     wait(24h)
-    seen = shop.supervisor.send(Server.shifts.closing(march(2), shop.next_shift().id)) else never
+    closing = canceling_shift(shop.supervisor, march(2))
     _ = ann.send(shop.reserve("Mill 1", hours(9, 12)))
-    expect shop.supervisor.send(Server.shifts.cancel(Seen.of(seen), "")) fails e
-      and e.code == "changed_elsewhere"
+    expect shop.supervisor.send(closing) fails e and e.code == "changed_elsewhere"
 
     wait(70m)
     tab = shop.supervisor.open_tab("/")

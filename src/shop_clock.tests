@@ -1,11 +1,11 @@
 import test_tabs { css }
-import server/scenarios { kill, start, wait }
+import server/scenarios { wait }
 import ../share/shop_time { Period }
 import ../share/skills { Points }
 import ./bookings
 import ./main { play }
 import ./students
-import ./test_shop { Shop, hours, march, open_shop, post_shift, rate }
+import ./test_shop { Shop, bookings_of, hours, march, open_shop, post_shift, rate, restart }
 import ./timetable
 
 test "the clock waits through the hour that's repeated when daylight saving time ends" {
@@ -41,10 +41,9 @@ test "a zone further west doesn't bring back a booking that's over" with scenari
     wait(25h)
     rate(shop.supervisor, ann, :lathe, :unrated)
     shop.supervisor.send(Server.shifts.set_time_zone("Atlantic/South_Georgia"))  // UTC-2
-    kill()
-    start([])
+    restart()
 
-    expect ann.send(Server.students.my_progress()).upcoming.is_empty()
+    expect bookings_of(ann).is_empty()
     expect ann.send(Server.bookings.cancel(march(2), id)) fails e
       and e.message == "That booking is already over."
     expect bo.send(shop.reserve("Mill 1", hours(9, 10))) fails e
@@ -139,8 +138,7 @@ test "a shift that was canceled doesn't come back with the clock" with scenarios
   play(() => {
     shop = new_shop(hours(13, 17), 6)
     shop.cancel_shift()
-    kill()
-    start([])
+    restart()
     shop.supervisor.send(Server.shifts.set_time_zone("America/Los_Angeles"))
     expect mondays_shifts(shop).is_empty()
 

@@ -2,7 +2,7 @@
 // shown after each one. The shop is in New York, and its shifts are on both sides of midnight.
 import calls { Edit, ExportCall, Seen }
 import time { Date }
-import server/scenarios { Checkpoint, TestClient, checkpoint, kill, start, wait }
+import server/scenarios { Checkpoint, TestClient, checkpoint, wait }
 import ../share/headline { Headline }
 import ../share/service { Status }
 import ../share/shop_time { Period }
@@ -21,7 +21,7 @@ import ./roles { Role }
 import ./sheet { Shift }
 import ./shifts { ListedShift }
 import ./students
-import ./test_shop { id_of, march }
+import ./test_shop { id_of, march, rate, restart }
 import ./timetable
 
 type Three = Int where 0 <= it <= 2
@@ -202,10 +202,7 @@ fn Shops.ask_for(edit self, step: Step) {
       wait(30m * (1 + extra_half_hours))
       @paper.pass(1 + extra_half_hours)
     }
-    :crash => {
-      kill()
-      start([])
-    }
+    :crash => restart()
   }
 }
 

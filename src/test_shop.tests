@@ -1,18 +1,20 @@
 // What the scenes set their shop up with. A scene starts on Monday, March 1, 2027, just after 9:00.
 import calls { Edit, ExportCall, Seen }
 import time { Date }
-import server/scenarios { Checkpoint, TestClient }
+import server/scenarios { Checkpoint, TestClient, checkpoint, kill, set_peer, start }
 import ../share/service { Status }
 import ../share/shop_time { Period }
 import ../share/skills { Kind, Level, Points }
 import ./account { joined, signed_in }
 import ./bookings
+import ./card { Note }
 import ./machines { Details }
 import ./notices
 import ./ratings
 import ./requests { Joined, ShownRequest, Wanted }
 import ./sheet { Shift }
 import ./shifts { ListedShift }
+import ./state { Caption }
 import ./students
 
 pub fn march(day: Int) -> Date { Date { year: 2027, month: 3, day } }
@@ -25,15 +27,47 @@ pub fn between(from: F64, to: F64) -> Period {
   Period { from: (2.0 * from).to_int() else never, to: (2.0 * to).to_int() else never }
 }
 
+// Kills the server, and starts it again.
+pub fn restart() {
+  kill()
+  start([])
+}
+
+// The mail relay comes back while the server is down. This returns that moment.
+pub fn restart_with_relay_back() -> Checkpoint {
+  kill()
+  since = checkpoint()
+  set_peer("smtp", :ok)
+  start([])
+  since
+}
+
 pub fn post_shift(supervisor: TestClient, day: Date, during: Period, points: Points) {
   supervisor.send(Server.shifts.post(day, 1, Shift { hours: during, points }))
 }
 
 pub fn id_of(person: TestClient) -> Text { person.send(Server.students.my_progress()).id }
 
-pub fn rate(supervisor: TestClient, student: TestClient, kind: Kind, level: Level) {
-  change = supervisor.send(Server.ratings.preview(id_of(student), kind, level)).change
-  supervisor.send(Server.ratings.sign_off(Seen.of(change), ""))
+// The call that signs a student off, from a screen that shows how things stand now.
+pub fn signing_off(
+  supervisor: TestClient,
+  student_id: Text,
+  kind: Kind,
+  level: Level,
+  note: Note = "",
+) -> ExportCall<()> {
+  change = supervisor.send(Server.ratings.preview(student_id, kind, level)).change
+  Server.ratings.sign_off(Seen.of(change), note)
+}
+
+pub fn rate(
+  supervisor: TestClient,
+  student: TestClient,
+  kind: Kind,
+  level: Level,
+  note: Note = "",
+) {
+  supervisor.send(signing_off(supervisor, id_of(student), kind, level, note))
 }
 
 // Their ratings on the lathe and the mill.
@@ -44,6 +78,10 @@ pub fn levels_of(student: TestClient) -> List<Level> {
 // The reason that each of their notices gives, whatever it's about.
 pub fn reasons_given(student: TestClient) -> List<Text> {
   student.send(Server.notices.mine()).map(notice => notice.reason)
+}
+
+pub fn dismiss_first(student: TestClient) {
+  student.send(Server.notices.dismiss(student.send(Server.notices.mine())[0].id))
 }
 
 // `machine_ids` goes by name.
@@ -108,10 +146,17 @@ pub fn Shop.change_shift(self, during: Period, points: Points) {
   _ = @supervisor.send(Server.shifts.update(listed.day, listed.id, change))
 }
 
-pub fn Shop.cancel_shift(self) {
-  listed = @next_shift()
-  closing = @supervisor.send(Server.shifts.closing(listed.day, listed.id)) else never
-  @supervisor.send(Server.shifts.cancel(Seen.of(closing), ""))
+// The call that cancels the first shift on this day that isn't over, as things stand now.
+pub fn canceling_shift(supervisor: TestClient, day: Date, reason: Caption = "") -> ExportCall<()> {
+  schedule = supervisor.send(Server.shifts.schedule())
+  id = schedule.shifts.first_where(it => it.day == day)?.id else never
+  closing = supervisor.send(Server.shifts.closing(day, id)) else never
+  Server.shifts.cancel(Seen.of(closing), reason)
+}
+
+// Cancels the next shift.
+pub fn Shop.cancel_shift(self, reason: Caption = "") {
+  @supervisor.send(canceling_shift(@supervisor, @next_shift().day, reason))
 }
 
 // `machine` is the name that it had when the shop opened.
@@ -121,9 +166,14 @@ pub fn Shop.renaming(self, machine: Str, details: Details) -> ExportCall<Details
   Server.machines.update(id, Edit.of(saved.details, details))
 }
 
-pub fn Shop.set_status(self, machine: Str, status: Status) {
+// The call that changes a machine's status, as things stand now.
+pub fn Shop.setting_status(self, machine: Str, status: Status) -> ExportCall<()> {
   change = @supervisor.send(Server.machines.status_change(@machine_ids[machine], status))
-  @supervisor.send(Server.machines.set_status(Seen.of(change)))
+  Server.machines.set_status(Seen.of(change))
+}
+
+pub fn Shop.set_status(self, machine: Str, status: Status) {
+  @supervisor.send(@setting_status(machine, status))
 }
 
 // On both kinds, Ann, Bo and Cy are beginners, Di is improving and Ed is practiced.

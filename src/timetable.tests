@@ -321,12 +321,7 @@ test "no sheet changes day under a dialog, and only closing time holds it afterw
       :closing => move_clock(15m)
       :midnight => move_clock(14h)
       :earlier_shift => post_shift(shop.supervisor, march(1), hours(14, 15), 6)
-      :canceled_shift => {
-        closing = Server.shifts.closing(march(2), shop.next_shift().id)
-        shop.supervisor.send(
-          Server.shifts.cancel(Seen.of(shop.supervisor.send(closing) else never), "")
-        )
-      }
+      :canceled_shift => shop.cancel_shift()
     }
 
     wait(5s)

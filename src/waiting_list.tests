@@ -1,18 +1,18 @@
 import calls { Seen }
 import tasks
 import test_tabs { css }
-import server/scenarios { TestClient, checkpoint, kill, set_peer, start, wait }
+import server/scenarios { TestClient, checkpoint, set_peer, wait }
 import ./machines { Details }
 import ./main { play }
 import ./moves
 import ./notices
 import ./people
-import ./ratings
 import ./requests
 import ./shifts
 import ./test_shop {
-  Class, Shop, between, bookings_of, canceling, full_shop, hours, id_of, mails_to, march, open_shop,
-  rate, reasons_given, requests_of,
+  Class, Shop, between, bookings_of, canceling, canceling_shift, dismiss_first, full_shop, hours,
+  id_of, mails_to, march, open_shop, rate, reasons_given, requests_of, restart,
+  restart_with_relay_back, signing_off,
 }
 
 with scenarios
@@ -24,8 +24,7 @@ test "a cancellation books the oldest request, which has outlasted a restart" wi
     (shop, Class { ann, cy, di, .. }) = full_shop()
     _ = cy.send(shop.wait_for("any lathe", hours(10, 12)))
     _ = di.send(shop.wait_for("Mill 2", hours(10, 11)))
-    kill()
-    start([])
+    restart()
     since = checkpoint()
     ann.send(canceling(ann))
     expect bookings_of(cy) == ["Lathe 1, 10:00 am–12:00 pm, at 3"] and requests_of(cy).is_empty()
@@ -152,8 +151,7 @@ test "a cancellation and its booking are saved together, even if the server cras
     _ = cy.send(shop.wait_for("any lathe", hours(9, 11)))
     leaving = canceling(ann)
     _ = simulate(() => ann.post_call(leaving))
-    kill()
-    start([])
+    restart()
     expect shop.loads() == [6, 6, 6, 6, 3, 3, 0, 0]
     expect reasons_given(cy).size == bookings_of(cy).size
       and requests_of(cy).size == bookings_of(ann).size
@@ -183,16 +181,9 @@ test "good news that's still waiting isn't mailed if it's dismissed, and says so
     set_peer("smtp", :down)
     ann.send(canceling(ann))
     is_dismissed = each(true, false)
-    if is_dismissed {
-      cy.send(Server.notices.dismiss(cy.send(Server.notices.mine())[0].id))
-    } else {
-      cy.send(canceling(cy))
-    }
+    if is_dismissed { dismiss_first(cy) } else { cy.send(canceling(cy)) }
 
-    kill()
-    since = checkpoint()
-    set_peer("smtp", :ok)
-    start([])
+    since = restart_with_relay_back()
     wait(5m)
     stale: List<Text> = [
       "You had a place: Lathe 1 on Tue, Mar 2, 9:00-11:00 am.",
@@ -345,8 +336,7 @@ test "a shortened shift, a removed rating and a canceled shift each give their o
     expect [cy, di, ed].map(it => requests_of(it).size) == [0, 1, 1]
     rate(shop.supervisor, di, :mill, :unrated)
     expect [cy, di, ed].map(it => requests_of(it).size) == [0, 0, 1]
-    closing = shop.supervisor.send(Server.shifts.closing(march(2), shop.next_shift().id)) else never
-    shop.supervisor.send(Server.shifts.cancel(Seen.of(closing), "Snow day"))
+    shop.cancel_shift("Snow day")
     expect requests_of(ed).is_empty()
 
     wait(2m)
@@ -408,17 +398,13 @@ test "a request that's made after a decision was shown doesn't make it ask again
   play(() => {
     (shop, Class { cy, .. }) = full_shop()
     admin = shop.supervisor
-    closing = admin.send(Server.shifts.closing(march(2), shop.next_shift().id)) else never
-    retiring = admin.send(Server.machines.status_change(shop.machine_ids["Mill 1"], :retired))
-    unrating = admin.send(Server.ratings.preview(id_of(cy), :mill, :unrated)).change
-    _ = cy.send(shop.wait_for("Mill 1", hours(9, 10)))
-    admin.send(
-      each(
-        Server.shifts.cancel(Seen.of(closing), ""),
-        Server.machines.set_status(Seen.of(retiring)),
-        Server.ratings.sign_off(Seen.of(unrating), ""),
-      )
+    decision = each(
+      canceling_shift(admin, march(2)),
+      shop.setting_status("Mill 1", :retired),
+      signing_off(admin, id_of(cy), :mill, :unrated),
     )
+    _ = cy.send(shop.wait_for("Mill 1", hours(9, 10)))
+    admin.send(decision)
     expect requests_of(cy).is_empty() and reasons_given(cy).size == 1
   })
 }
