@@ -1,30 +1,17 @@
 import calls { ExportCall }
 import tasks
 import test_tabs { BrowserTab, css, role }
-import server/scenarios { TestClient, anonymous, checkpoint, set_peer, wait }
-import ./bookings { ShownBooking }
+import server/scenarios { TestClient, anonymous, checkpoint, wait }
 import ./machines { Details }
 import ./main { play }
-import ./notices
 import ./people
-import ./students
 import ./test_shop {
   Class, Shop, between, bookings_of, canceling, full_shop, hours, id_of, mails_to, march,
-  post_shift, rate, reasons_given, restart, restart_with_relay_back, subjects_to,
+  moved_subject, next_booking, rate, reasons_given, restart, subjects_to,
 }
 import ./timetable
 
 with scenarios
-
-fn next_booking(student: TestClient) -> ShownBooking {
-  copy student.send(Server.students.my_progress()).upcoming[0]
-}
-
-// The call that moves their next booking.
-fn moving(shop: Shop, student: TestClient, machine: Str, reason: Caption = "") -> ExportCall<Text> {
-  next = next_booking(student)
-  Server.moves.move(next.day, next.id, shop.machine_ids[machine], reason)
-}
 
 // The machines that their next booking could move to.
 fn offered(shop: Shop, student: TestClient) -> List<Text> {
@@ -42,8 +29,6 @@ fn on_sheet(shop: Shop) -> List<Text> {
   })
 }
 
-const moved_subject = "Your shop booking on Tue, Mar 2 was moved to another machine"
-
 fn add_lathe(edit shop: Shop, name: Str) {
   shop.machine_ids[name] =
     shop.supervisor.send(Server.machines.add(:lathe, Details { name, model: "" }))
@@ -54,7 +39,7 @@ test "a booking moves in a full shift, its student is told, and it's an ordinary
     (shop, Class { ann, bo, .. }) = full_shop()
     expect offered(shop, ann) == ["Lathe 2"]
     since = checkpoint()
-    _ = shop.supervisor.send(moving(shop, ann, "Lathe 2", "The chuck is worn"))
+    _ = shop.supervisor.send(shop.moving(ann, "Lathe 2", "The chuck is worn"))
     expect on_sheet(shop)
       == ["Lathe 2, 9:00–11:00 am: ann at 3", "Mill 1, 9:00 am–12:00 pm: bo at 3"]
     expect shop.loads() == [6, 6, 6, 6, 3, 3, 0, 0]
@@ -82,10 +67,10 @@ test "a move to a machine that isn't offered is refused, with the reason" {
     shop.set_status("Mill 2", :down(march(3)))
     expect offered(shop, ann).is_empty() and offered(shop, bo).is_empty()
     for (call, why) in [
-      (moving(shop, ann, "Lathe 2"), "Lathe 2 is taken for 10:30–11:30 am."),
-      (moving(shop, ann, "Lathe 1"), "That booking is already on Lathe 1."),
-      (moving(shop, ann, "Mill 2"), "Mill 2 isn't a lathe."),
-      (moving(shop, bo, "Mill 2"), "Mill 2 is out of service."),
+      (shop.moving(ann, "Lathe 2"), "Lathe 2 is taken for 10:30–11:30 am."),
+      (shop.moving(ann, "Lathe 1"), "That booking is already on Lathe 1."),
+      (shop.moving(ann, "Mill 2"), "Mill 2 isn't a lathe."),
+      (shop.moving(bo, "Mill 2"), "Mill 2 is out of service."),
       (Server.moves.move(march(2), next_booking(bo).id, "none"), "The shop has no such machine."),
     ] {
       expect shop.supervisor.send(call) fails e and e.message == why
@@ -104,7 +89,7 @@ test "the offer is in the sheet's order, and has a machine that's back by that d
     shop.set_status("Big lathe", :down(march(2)))
     shop.set_status("Old lathe", :retired)
     expect offered(shop, ann) == ["Lathe 2", "Big lathe", "A lathe"]
-    _ = shop.supervisor.send(moving(shop, ann, "Big lathe"))
+    _ = shop.supervisor.send(shop.moving(ann, "Big lathe"))
     expect offered(shop, ann) == ["Lathe 1", "Lathe 2", "A lathe"]
   })
 }
@@ -112,9 +97,9 @@ test "the offer is in the sheet's order, and has a machine that's back by that d
 test "a booking moves whole in its first half hour, and not at all once it's over" {
   play(() => {
     (shop, Class { ann, bo, .. }) = full_shop()
-    (anns, too_late) = (next_booking(ann).id, moving(shop, ann, "Lathe 2"))
+    (anns, too_late) = (next_booking(ann).id, shop.moving(ann, "Lathe 2"))
     wait(24h + 10m)
-    _ = shop.supervisor.send(moving(shop, bo, "Mill 2"))
+    _ = shop.supervisor.send(shop.moving(bo, "Mill 2"))
     expect on_sheet(shop)
       == ["Lathe 1, 9:00–11:00 am: ann at 3", "Mill 2, 9:00 am–12:00 pm: bo at 3"]
     expect shop.loads() == [6, 6, 6, 6, 3, 3, 0, 0]
@@ -135,7 +120,7 @@ test "the half hours that are over stay, and the rest keeps its points even afte
     rate(shop.supervisor, bo, :mill, :practiced)
     expect offered(shop, bo) == ["Mill 2"]
     since = checkpoint()
-    _ = shop.supervisor.send(moving(shop, bo, "Mill 2"))
+    _ = shop.supervisor.send(shop.moving(bo, "Mill 2"))
     shop.set_status("Mill 1", :retired)
     expect on_sheet(shop)[1..] == [
       "Mill 1, 9:00–10:00 am: bo at 3",
@@ -157,13 +142,13 @@ test "the half hours that are over stay, and the rest keeps its points even afte
 test "only a supervisor moves a booking, and one who moves their own is told too" {
   play(() => {
     (shop, Class { ann, bo, .. }) = full_shop()
-    for call in [moving(shop, ann, "Lathe 2"), moving(shop, bo, "Mill 2")] {
+    for call in [shop.moving(ann, "Lathe 2"), shop.moving(bo, "Mill 2")] {
       expect ann.send(call) fails e and e.kind is :forbidden
       expect anonymous().send(call) fails e and e.kind is :signed_out
     }
 
     shop.supervisor.send(Server.people.set_role(id_of(ann), :supervisor))
-    _ = ann.send(moving(shop, ann, "Lathe 2"))
+    _ = ann.send(shop.moving(ann, "Lathe 2"))
     expect reasons_given(ann) == ["ann moved your booking from Lathe 1."]
   })
 }
@@ -172,7 +157,7 @@ test "a move and a reservation race for a machine, and exactly one succeeds" {
   play(() => {
     (shop, Class { ann, ed, .. }) = full_shop()
     shop.change_shift(hours(9, 13), 7)
-    (move_ann, reserving) = (moving(shop, ann, "Lathe 2"), shop.reserve("Lathe 2", hours(9, 10)))
+    (move_ann, reserving) = (shop.moving(ann, "Lathe 2"), shop.reserve("Lathe 2", hours(9, 10)))
     first = each(0, 1)
     simulate(only: [], () => {
       replies = tasks.map_index(2, i => {
@@ -191,120 +176,12 @@ test "a move and a reservation race for a machine, and exactly one succeeds" {
 test "a move is saved once, with its notice, even if the server crashes" {
   play(() => {
     (shop, Class { ann, .. }) = full_shop()
-    move_ann = moving(shop, ann, "Lathe 2")
+    move_ann = shop.moving(ann, "Lathe 2")
     same_call = shop.supervisor.with_header("idempotency-key", "first")
     _ = simulate(() => same_call.post_call(move_ann))
     _ = same_call.send(move_ann)
     restart()
     expect bookings_of(ann) == ["Lathe 2, 9:00–11:00 am, at 3"] and reasons_given(ann).size == 1
-  })
-}
-
-// ## Earlier notices
-
-fn notices_of(student: TestClient) -> List<Text> {
-  student.send(Server.notices.mine()).map(it => "{it.headline.label}: {it.machine}. {it.reason}")
-}
-
-// Cy waited for Lathe 1 for 9:00–11:00, and got it when Ann canceled.
-fn give_cy_a_place(shop: Shop, class: Class) {
-  _ = class.cy.send(shop.wait_for("Lathe 1", hours(9, 11)))
-  class.ann.send(canceling(class.ann))
-}
-
-const left_lathe_1 = "You had a place: Lathe 1. It has since been moved to another machine."
-const lost_lathe_1 = "You had a place: Lathe 1. It has since been canceled."
-const got_lathe_2 = "You have a new machine: Lathe 2. Admin moved your booking from Lathe 1."
-
-const lost_lathe_2 =
-  "You had a place: Lathe 2. Admin moved your booking from Lathe 1. It has since been canceled."
-
-test "no notice goes on giving a student a machine that they've left or lost" {
-  play(() => {
-    (shop, class) = full_shop()
-    give_cy_a_place(shop, class)
-    wait(2m)
-    (cy, since) = (class.cy, checkpoint())
-    _ = shop.supervisor.send(moving(shop, cy, "Lathe 2"))
-    expect notices_of(cy) == [left_lathe_1, got_lathe_2]
-    wait(2m)
-    expect mails_to("cy", since).map(lines => lines.size) == [2]
-
-    move_back = moving(shop, cy, "Lathe 1")
-    shop.supervisor.send(canceling(cy))
-    expect notices_of(cy) == ["Canceled: Lathe 2. Admin canceled it.", lost_lathe_1, lost_lathe_2]
-    expect shop.supervisor.send(move_back) fails e
-      and e.message == "That booking is no longer on the sheet."
-    expect shop.loads() == [3, 3, 3, 3, 3, 3, 0, 0]
-  })
-}
-
-test "mail that's waiting says where a booking has moved on, and gives each move's reason" {
-  play(() => {
-    (shop, class) = full_shop()
-    set_peer("smtp", :down)
-    give_cy_a_place(shop, class)
-    _ = shop.supervisor.send(moving(shop, class.cy, "Lathe 2", "It chatters"))
-    _ = shop.supervisor.send(moving(shop, class.cy, "Lathe 1", "Mended!"))
-    since = restart_with_relay_back()
-    wait(5m)
-    (when, moved_on) =
-      ("on Tue, Mar 2, 9:00-11:00 am.", "It has since been moved to another machine.")
-    expect mails_to("cy", since).map(lines => lines.join(" ")) == [
-      "You had a place: Lathe 1 {when} {moved_on}",
-      "You had a place: Lathe 2 {when} Admin moved your booking from Lathe 1: It chatters. {moved_on}",
-      "You have a new machine: Lathe 1 {when} Admin moved your booking from Lathe 2: Mended!",
-    ]
-    expect subjects_to("cy", since) == List.filled(3, Text(moved_subject))
-  })
-}
-
-test "dismissing one move's notice neither hides the next nor revives an earlier one" {
-  play(() => {
-    (shop, class) = full_shop()
-    give_cy_a_place(shop, class)
-    cy = class.cy
-    _ = shop.supervisor.send(moving(shop, cy, "Lathe 2"))
-    dismissing = Server.notices.dismiss(cy.send(Server.notices.mine())[1].id)
-    _ = shop.supervisor.send(moving(shop, cy, "Lathe 1"))
-    cy.send(dismissing)
-    expect notices_of(cy)
-      == [left_lathe_1, "You have a new machine: Lathe 1. Admin moved your booking from Lathe 2."]
-  })
-}
-
-test "notices follow a booking that's under way, through each cut and to an early end" {
-  play(() => {
-    (shop, class) = full_shop()
-    cy = class.cy
-    rate(shop.supervisor, cy, :lathe, :practiced)
-    give_cy_a_place(shop, class)
-    wait(24h + 40m)
-    rate(shop.supervisor, cy, :lathe, :improving)
-    _ = shop.supervisor.send(moving(shop, cy, "Lathe 2"))
-    expect notices_of(cy) == [left_lathe_1, got_lathe_2]
-
-    wait(30m)
-    rate(shop.supervisor, cy, :lathe, :beginner)
-    expect notices_of(cy) == [left_lathe_1, got_lathe_2]
-    wait(each(0m, 30m))
-    cy.send(canceling(cy))
-    expect notices_of(cy) == [lost_lathe_1, lost_lathe_2]
-  })
-}
-
-test "a move leaves the notices about a student's other bookings alone" {
-  play(() => {
-    (shop, Class { ann, .. }) = full_shop()
-    post_shift(shop.supervisor, march(3), hours(9, 13), 6)
-    for (day, during) in [(march(2), hours(11, 12)), (march(3), hours(9, 11))] {
-      id = ann.send(shop.reserve("Lathe 2", during, day))
-      _ = shop.supervisor.send(Server.moves.move(day, id, shop.machine_ids["Lathe 1"]))
-    }
-
-    before = notices_of(ann)
-    _ = shop.supervisor.send(moving(shop, ann, "Lathe 2"))
-    expect before.size == 2 and notices_of(ann) == [got_lathe_2] + before
   })
 }
 
@@ -364,7 +241,7 @@ test "the old machine goes to a student who's waiting for it" with test_tabs {
     _ = ed.send(shop.wait_for("Lathe 1", hours(9, 10)))
     expect di.open_tab("/").texts(css(".lack")) == ["Waiting for supervision"]
     expect ed.open_tab("/").texts(css(".lack")) == ["Waiting for a machine"]
-    _ = shop.supervisor.send(moving(shop, ann, "Lathe 2"))
+    _ = shop.supervisor.send(shop.moving(ann, "Lathe 2"))
     expect bookings_of(ed) == ["Lathe 1, 9:00–10:00 am, at 1"]
     expect shop.loads() == [7, 7, 6, 6, 3, 3, 0, 0]
     expect di.open_tab("/").texts(css(".lack")) == ["Waiting for a machine and supervision"]

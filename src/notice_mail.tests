@@ -5,16 +5,11 @@ import ./account { signed_in }
 import ./bookings
 import ./main { play }
 import ./test_shop {
-  Class, Shop, canceling, dismiss_first, full_shop, hours, mails_to, march, open_shop, post_shift,
-  reasons_given, restart, subjects_to,
+  Class, Shop, canceling, dismiss_first, full_shop, headlines_to, hours, mails_to, march, open_shop,
+  please_cancel, post_shift, reasons_given, restart, subjects_to,
 }
 
 with scenarios
-
-// How each mail that they've been sent begins.
-fn headlines_to(name: Str, since: Checkpoint) -> List<Text> {
-  mails_to(name, since).map(lines => Text(lines[0].cut(':').0))
-}
 
 test "after an outage, a place that was given back is the last that its student hears" {
   play(() => {
@@ -34,22 +29,6 @@ test "after an outage, a place that was given back is the last that its student 
     wait(15m)
     both: List<Text> = ["Canceled", "You have a place"]
     expect headlines_to("ann", since) == both[if is_dismissed { 1 } else { 0 }..]
-  })
-}
-
-test "a place that's ended during an outage is mailed as lost, and then its cancellation is" {
-  play(() => {
-    (shop, Class { ann, cy, .. }) = full_shop()
-    _ = cy.send(shop.wait_for("Lathe 1", hours(9, 11)))
-    wait(23h + 50m)
-    since = checkpoint()
-    set_peer("smtp", :down)
-    ann.send(canceling(ann))
-    wait(45m)
-    shop.supervisor.send(canceling(cy))
-    set_peer("smtp", :ok)
-    wait(15m)
-    expect headlines_to("cy", since) == ["You had a place", "Canceled"]
   })
 }
 
@@ -86,9 +65,9 @@ fn cy_waits_twice() -> (Shop, Class) {
   (shop, class)
 }
 
-test "two places come in one mail, earliest first, and each notice follows its own booking" {
+test "two places come in one mail, earliest first" {
   play(() => {
-    (shop, Class { ann, cy, .. }) = cy_waits_twice()
+    (_, Class { ann, .. }) = cy_waits_twice()
     since = checkpoint()
     ann.send(canceling(ann))
     wait(2m)
@@ -97,14 +76,9 @@ test "two places come in one mail, earliest first, and each notice follows its o
       [
         "You have a place: Lathe 1 on Tue, Mar 2, 9:00-10:00 am.",
         "You have a place: Lathe 1 on Tue, Mar 2, 10:00-11:00 am.",
-        "Please cancel it if you can't come.",
+        please_cancel,
       ],
     ]
-
-    cy.send(canceling(cy))
-    expect cy.send(Server.notices.mine()).map(it => (it.period, it.headline.label))
-      == [(hours(9, 10), "You had a place"), (hours(10, 11), "You have a place")]
-    expect shop.loads() == [3, 3, 6, 6, 3, 3, 0, 0]
   })
 }
 

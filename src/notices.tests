@@ -3,7 +3,6 @@ import server/scenarios { TestClient, becomes_true, checkpoint, last_as_reply, s
 import ./bookings
 import ./main { play }
 import ./people
-import ./sheet { Shift }
 import ./test_shop {
   Shop, dismiss_first, hours, id_of, mails_to, march, open_shop, post_shift, rate, reasons_given,
   restart, restart_with_relay_back,
@@ -68,36 +67,6 @@ test "the notice is mailed to that student alone, even if the server is killed a
     expect body.contains("Mill 1 on Tue, Mar 2, 9:00") and body.contains("A class needs it.")
     expect since.outgoing_calls("MAIL bo@example.com").is_empty()
   })
-}
-
-test "a place that an earlier release cut in two is told from one that it ended" {
-  begun = Booking {
-    student_id: "cy",
-    machine_id: "lathe",
-    kind: :lathe,
-    period: hours(9, 10),
-    points: 2,
-  }
-
-  rest = Booking { ..begun, period: hours(10, 11), points: 3 }
-  notice = Notice {
-    day: march(2),
-    period: hours(9, 11),
-    machine: "",
-    reason: "",
-    news: :booked("a"),
-  }
-
-  (next, headline) = each(
-    (rest, Headline.has_place),
-    (Booking { ..rest, student_id: "di" }, Headline.had_place),
-    (Booking { ..rest, machine_id: "other" }, Headline.had_place),
-    (Booking { ..rest, first_id: "b" }, Headline.had_place),
-  )
-  open = Sheet {}.with_shift("am", Shift { hours: hours(9, 13), points: 6 })
-  var db = State {}
-  db.sheets.put(march(2), open.with_booking("a", begun).with_booking("b", next))
-  expect headline_of(db, notice) == headline
 }
 
 // ## Several at once

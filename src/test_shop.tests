@@ -6,9 +6,10 @@ import ../share/service { Status }
 import ../share/shop_time { Period }
 import ../share/skills { Kind, Level, Points }
 import ./account { joined, signed_in }
-import ./bookings
+import ./bookings { ShownBooking }
 import ./card { Note }
 import ./machines { Details }
+import ./moves
 import ./notices
 import ./ratings
 import ./requests { Joined, ShownRequest, Wanted }
@@ -201,6 +202,27 @@ pub fn bookings_of(student: TestClient) -> List<Text> {
   upcoming.map(it => "{it.machine}, {it.period.text()}, at {it.points}")
 }
 
+pub fn next_booking(student: TestClient) -> ShownBooking {
+  copy student.send(Server.students.my_progress()).upcoming[0]
+}
+
+// The call that cancels their next booking.
+pub fn canceling(student: TestClient) -> ExportCall<()> {
+  next = next_booking(student)
+  Server.bookings.cancel(next.day, next.id)
+}
+
+// The call that moves their next booking.
+pub fn Shop.moving(
+  self,
+  student: TestClient,
+  machine: Str,
+  reason: Caption = "",
+) -> ExportCall<Text> {
+  next = next_booking(student)
+  Server.moves.move(next.day, next.id, @machine_ids[machine], reason)
+}
+
 // The lines of each mail that they've been sent, with a plain dash in each period.
 pub fn mails_to(name: Str, since: Checkpoint) -> List<List<Text>> {
   since.outgoing_calls("MAIL {name}@example.com").map(mail => {
@@ -217,8 +239,10 @@ pub fn subjects_to(name: Str, since: Checkpoint) -> List<Text> {
   since.outgoing_calls("MAIL {name}@example.com").map(mail => mail.header("subject"))
 }
 
-// The call that cancels their next booking.
-pub fn canceling(student: TestClient) -> ExportCall<()> {
-  next = copy student.send(Server.students.my_progress()).upcoming[0]
-  Server.bookings.cancel(next.day, next.id)
+// How each mail that they've been sent begins.
+pub fn headlines_to(name: Str, since: Checkpoint) -> List<Text> {
+  mails_to(name, since).map(lines => Text(lines[0].cut(':').0))
 }
+
+pub const please_cancel = "Please cancel it if you can't come."
+pub const moved_subject = "Your shop booking on Tue, Mar 2 was moved to another machine"

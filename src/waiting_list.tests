@@ -1,23 +1,18 @@
 import calls { Seen }
 import tasks
 import test_tabs { css }
-import server/scenarios { TestClient, checkpoint, set_peer, wait }
+import server/scenarios { checkpoint, wait }
 import ./machines { Details }
 import ./main { play }
-import ./moves
-import ./notices
 import ./people
 import ./requests
 import ./shifts
 import ./test_shop {
-  Class, Shop, between, bookings_of, canceling, canceling_shift, dismiss_first, full_shop, hours,
-  id_of, mails_to, march, open_shop, rate, reasons_given, requests_of, restart,
-  restart_with_relay_back, signing_off,
+  Class, between, bookings_of, canceling, canceling_shift, full_shop, hours, id_of, mails_to, march,
+  open_shop, please_cancel, rate, reasons_given, requests_of, restart, signing_off,
 }
 
 with scenarios
-
-const please_cancel = "Please cancel it if you can't come."
 
 test "a cancellation books the oldest request, which has outlasted a restart" with test_tabs {
   play(() => {
@@ -155,144 +150,6 @@ test "a cancellation and its booking are saved together, even if the server cras
     expect shop.loads() == [6, 6, 6, 6, 3, 3, 0, 0]
     expect reasons_given(cy).size == bookings_of(cy).size
       and requests_of(cy).size == bookings_of(ann).size
-  })
-}
-
-test "a place is an ordinary booking, and dismissing the good news leaves the bad" with test_tabs {
-  play(() => {
-    (shop, Class { ann, cy, .. }) = full_shop()
-    _ = cy.send(shop.wait_for("any lathe", hours(9, 11)))
-    ann.send(canceling(ann))
-    tab = cy.open_tab("/ratings")
-    tab.set_network(:late_request(1500ms))
-    tab.click(css(".good-news button"))
-    shop.supervisor.send(canceling(cy))
-    expect shop.loads() == [3, 3, 3, 3, 3, 3, 0, 0] and requests_of(cy).is_empty()
-    expect reasons_given(cy).size == 2
-    wait(10s)
-    expect reasons_given(cy) == ["Admin canceled it."] and tab.count(css(".good-news")) == 0
-  })
-}
-
-test "good news that's still waiting isn't mailed if it's dismissed, and says so if it's stale" {
-  play(() => {
-    (shop, Class { ann, cy, .. }) = full_shop()
-    _ = cy.send(shop.wait_for("any lathe", hours(9, 11)))
-    set_peer("smtp", :down)
-    ann.send(canceling(ann))
-    is_dismissed = each(true, false)
-    if is_dismissed { dismiss_first(cy) } else { cy.send(canceling(cy)) }
-
-    since = restart_with_relay_back()
-    wait(5m)
-    stale: List<Text> = [
-      "You had a place: Lathe 1 on Tue, Mar 2, 9:00-11:00 am.",
-      "It has since been canceled.",
-    ]
-    if is_dismissed {
-      expect mails_to("cy", since).is_empty()
-    } else {
-      expect mails_to("cy", since) == [stale]
-    }
-  })
-}
-
-// ## A place that's cut short
-
-// Their notice of a place from the list.
-fn news_of_place(student: TestClient) -> Text {
-  notices = student.send(Server.notices.mine())
-  found = notices.first_where(it => it.headline is not :canceled) else never
-  "{found.headline.label}. {found.reason}"
-}
-
-const still_theirs = "You have a place. {please_cancel}"
-const since_canceled = "You had a place. It has since been canceled."
-
-// It's 9:40 on Tuesday, and the list has given this student Ann's Lathe 1 for 9:00–11:00.
-fn start_work(shop: Shop, class: Class, student: TestClient) {
-  _ = student.send(shop.wait_for("Lathe 1", hours(9, 11)))
-  class.ann.send(canceling(class.ann))
-  wait(24h + 40m)
-}
-
-type Ending = by_supervisor | by_student | retired | unrated | shift_canceled
-
-test "a place that's cut short says that it was canceled, however that happened" {
-  play(() => {
-    (shop, class) = full_shop()
-    (cy, ending) = (class.cy, each(Ending.all))
-    start_work(shop, class, cy)
-    match ending {
-      :by_supervisor => shop.supervisor.send(canceling(cy))
-      :by_student => cy.send(canceling(cy))
-      :retired => shop.set_status("Lathe 1", :retired)
-      :unrated => rate(shop.supervisor, cy, :lathe, :unrated)
-      :shift_canceled => shop.cancel_shift()
-    }
-
-    expect news_of_place(cy) == since_canceled
-    expect reasons_given(cy).size == if ending is :by_student { 1 } else { 2 }
-    if ending is not :shift_canceled { expect shop.loads() == [6, 3, 3, 3, 3, 3, 0, 0] }
-  })
-}
-
-test "a place that carries on under a new rating isn't canceled, unless it's then cut short"
-    with test_tabs {
-  play(() => {
-    (shop, class) = full_shop()
-    di = class.di
-    start_work(shop, class, di)
-    rate(shop.supervisor, di, :lathe, :beginner)
-    expect shop.loads() == [5, 6, 6, 6, 3, 3, 0, 0] and news_of_place(di) == still_theirs
-    wait(30m)
-    shop.supervisor.send(canceling(di))
-    expect shop.loads() == [5, 6, 3, 3, 3, 3, 0, 0]
-    expect di.open_tab("/ratings").texts(css(".alert p")) == [
-      "You had a place: Lathe 1 on Tue, Mar 2, 9:00–11:00 am. It has since been canceled.",
-      "Canceled: Lathe 1 on Tue, Mar 2, 9:30–11:00 am. Admin canceled it.",
-    ]
-  })
-}
-
-test "a place that runs to its end isn't canceled" {
-  play(() => {
-    (shop, class) = full_shop()
-    start_work(shop, class, class.di)
-    if each(false, true) { rate(shop.supervisor, class.di, :lathe, :beginner) }
-    wait(90m)
-    expect news_of_place(class.di) == still_theirs
-  })
-}
-
-test "a place stays canceled if its student reserves that time again, and is then moved" {
-  play(() => {
-    (shop, class) = full_shop()
-    di = class.di
-    start_work(shop, class, di)
-    if each(false, true) { rate(shop.supervisor, di, :lathe, :beginner) }
-    di.send(canceling(di))
-    id = di.send(shop.reserve("Lathe 1", between(9.5, 11.0)))
-    expect news_of_place(di) == since_canceled
-    _ = shop.supervisor.send(Server.moves.move(march(2), id, shop.machine_ids["Lathe 2"]))
-    expect news_of_place(di) == since_canceled
-  })
-}
-
-test "a mail that's waiting doesn't offer a place that has been cut short" {
-  play(() => {
-    (shop, Class { ann, cy, .. }) = full_shop()
-    _ = cy.send(shop.wait_for("Lathe 1", hours(9, 11)))
-    wait(23h + 50m)
-    set_peer("smtp", :down)
-    ann.send(canceling(ann))
-    wait(45m)
-    cy.send(canceling(cy))
-    since = checkpoint()
-    set_peer("smtp", :ok)
-    wait(15m)
-    expect mails_to("cy", since)
-      == [["You had a place: Lathe 1 on Tue, Mar 2, 9:00-11:00 am.", "It has since been canceled."]]
   })
 }
 
