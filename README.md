@@ -28,14 +28,14 @@ Once it prints `ready 8080`, open http://127.0.0.1:8080. You'll play three peopl
 Press Ctrl-C to stop the server, and delete data/ to start again. In a real shop, set the time zone when the page offers to. On the People screen an admin can make others supervisors or admins, and any admin can demote or disable the rest.
 
 ## What's proved, and what's only tested
-A rule that's proved holds for every input, and `stet prove` checks the proof. A rule that's tested has held in the cases that the tests try. Anything that isn't called proved here is only tested.
+A rule that's proved holds for every input, and `stet prove` checks the proof. A rule that's tested has held in the cases that the tests try. Anything that isn't called proved here is only tested. The rules in src/rules.stet are also checked as the server runs, and a change that broke one wouldn't be saved.
 
 ### The brief's three rules
 **The attention booked at any moment never exceeds the shift's points.** This is proved, and so is what it rests on. Nobody is booked outside a shift, and shifts never overlap. Every future booking takes the points of its student's present rating, and one that's under way takes at least those. Every half hour that isn't over has its shift's latest points, even after a time zone turns the clock back.
 
 **Only a supervisor can change a rating.** This is proved, as is that they can't change their own, and that a sign-off sets just the one rating that was asked for.
 
-**A promotion frees points in that student's future bookings on that kind of machine alone.** This is proved, and each of those bookings is kept. It's also proved that no new rating touches any other booking, except one of theirs on that kind that's under way at too few points. A booking is only ended if its shift can't spare the new points, or the rating is removed. What a sign-off says first that it will do is only tested.
+**A promotion frees points in that student's future bookings on that kind of machine alone.** This is proved, and each of those bookings is kept. It's also proved that a lowered or removed rating reaches just those bookings too, and that one that's under way on that kind is left alone if it already takes enough points. A rating only ends a booking whose shift can't spare the new points, or whose kind its student is no longer rated on. What a sign-off says first that it will do is only tested.
 
 ### Getting a machine
 It's proved that reserving succeeds exactly when a student is rated on the machine, it's in service, the time isn't over and lies in a shift, both are free, and the attention fits. It saves the booking that was asked for, and changes no other. No machine ever has two students at once, and no student has two machines.
